@@ -1,0 +1,62 @@
+// Floats with about 32 digits, each held as the sum of two F64s ("double-double" arithmetic).
+//
+// A precision is a sum of squares, so it needs twice the digits of the numbers that it was made
+// from. With plain F64s, a sharp relation would wipe out a vague prior that's added to it.
+
+// `high` is the F64 nearest to the number, and `low` is what that leaves over.
+pub type Wide { pub readonly high: F64, low: F64 }
+
+pub fn Wide.from_float(x: F64) -> Wide { Wide { high: x, low: 0.0 } }
+
+// Returns digits * 10^exponent.
+pub fn Wide.from_decimal(digits: Int, exponent: Int) -> Wide {
+  require -400 <= exponent <= 400
+
+  // An Int can have more bits than an F64, but each of its halves fits.
+  whole = exact_sum(F64(digits >> 32).ldexp(32), F64(digits & 0xffff_ffff))
+
+  // 10^400 would overflow, but 5^400 doesn't, and scaling by a power of two is exact.
+  fives = power_of_five(exponent.abs())
+  scaled = if exponent < 0 { whole.over(fives) } else { whole.times(fives) }
+  Wide { high: scaled.high.ldexp(exponent), low: scaled.low.ldexp(exponent) }
+}
+
+pub fn Wide.negated(self) -> Wide { Wide { high: -@high, low: -@low } }
+
+// The error is about 1e-32 of the larger operand, even if the two nearly cancel.
+pub fn Wide.plus(self, other: Wide) -> Wide {
+  highs = exact_sum(@high, other.high)
+  exact_sum(highs.high, highs.low + (@low + other.low))
+}
+
+pub fn Wide.times(self, other: Wide) -> Wide {
+  high = @high * other.high
+  lost = @high.mul_add(other.high, -high)
+  exact_sum(high, lost + (@high * other.low + @low * other.high))
+}
+
+pub fn Wide.over(self, divisor: Wide) -> Wide {
+  guess = @high / divisor.high
+  remainder = @plus(divisor.times(Wide.from_float(-guess)))
+  exact_sum(guess, remainder.high / divisor.high)
+}
+
+// Adds two floats and keeps the rounding error. This is Knuth's two-sum, and regrouping it would
+// make that error zero.
+fn exact_sum(a: F64, b: F64) -> Wide {
+  high = a + b
+  share_of_b = high - a
+  Wide { high, low: (a - (high - share_of_b)) + (b - share_of_b) }
+}
+
+fn power_of_five(exponent: Int) -> Wide {
+  require 0 <= exponent < 1 << 9
+
+  var power = Wide.from_float(1.0)
+  for bit in reverse 0..9 {
+    power = power.times(power)
+    if ((exponent >> bit) & 1) == 1 { power = power.times(Wide.from_float(5.0)) }
+  }
+
+  power
+}
