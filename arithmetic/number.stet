@@ -1,0 +1,54 @@
+// Rounded numbers that still know whether they're exactly zero.
+//
+// Whether a variable is undetermined depends on whether a precision is zero, and floats can't say.
+// What rounding leaves of a zero can be larger than a real but weak piece of evidence. So every
+// calculation is done twice: in wide floats for its value, and in residues to recognize a zero.
+
+import ./residue { Residue }
+import ./wide { Wide }
+
+pub type Number { value: Wide, exact: Residue }
+
+pub const zero = Number { value: Wide.from_float(0.0), exact: 0 }
+pub const one = Number { value: Wide.from_float(1.0), exact: 1 }
+
+// Reads a float as the decimal that it prints as, so that 0.1 + 0.2 - 0.3 is exactly zero. Returns
+// none for NaN and the infinities.
+pub fn Number.from_float(x: F64) -> Number? {
+  (digits, exponent) = try x.decimal_digits()
+  Number {
+    value: Wide.from_decimal(digits, exponent),
+    exact: residue.from_decimal(digits, exponent),
+  }
+}
+
+// The value as it was calculated, which for a zero is whatever rounding left. See `cleaned`.
+pub fn Number.rounded(self) -> F64 { @value.high }
+
+// Whether the number would be zero if nothing had been rounded.
+pub fn Number.is_zero(self) -> Bool { @exact == 0 }
+
+// Drops the rounding error from a zero.
+pub fn Number.cleaned(self) -> Number {
+  if @is_zero() { zero } else { self }
+}
+
+pub fn Number.negated(self) -> Number {
+  Number { value: @value.negated(), exact: residue.negated(@exact) }
+}
+
+pub fn Number.plus(self, other: Number) -> Number {
+  Number { value: @value.plus(other.value), exact: residue.plus(@exact, other.exact) }
+}
+
+pub fn Number.minus(self, other: Number) -> Number { @plus(other.negated()) }
+
+pub fn Number.times(self, other: Number) -> Number {
+  Number { value: @value.times(other.value), exact: residue.times(@exact, other.exact) }
+}
+
+pub fn Number.inverse(self) -> Number {
+  require not @is_zero()
+
+  Number { value: one.value.over(@value), exact: residue.inverse(@exact) }
+}

@@ -1,0 +1,23 @@
+fn number(x: F64) -> Number { Number.from_float(x) else panic("x is finite") }
+
+expect Number.from_float(F64.nan()) is none and Number.from_float(F64.infinity()) is none
+expect number(0.1).plus(number(0.2)).minus(number(0.3)).is_zero()
+expect number(-0.0).is_zero()
+
+test "a zero is recognized though rounding leaves something of it" {
+  thirds = number(3.0).inverse()
+  large = number(7e-30).inverse()
+  rest = thirds.plus(large).minus(large).minus(thirds)
+  expect rest.rounded() != 0.0
+  expect rest.is_zero() and rest.cleaned().rounded() == 0.0
+}
+
+test "a number that rounding has lost isn't taken for zero" {
+  large = number(7e-60).inverse()
+  rest = one.plus(large).minus(large)
+  expect rest.rounded() == 0.0 and not rest.is_zero()
+}
+
+test "only a float's own value cancels it" (a: F64, b: F64) {
+  if a.is_finite() and b.is_finite() { expect number(a).minus(number(b)).is_zero() == (a == b) }
+}
