@@ -25,6 +25,8 @@ pub fn Number.from_float(x: F64) -> Number? {
 // The value as it was calculated, which for a zero is whatever rounding left. See `cleaned`.
 pub fn Number.rounded(self) -> F64 { @value.high }
 
+pub fn Number.is_finite(self) -> Bool { @value.high.is_finite() }
+
 // Whether the number would be zero if nothing had been rounded.
 pub fn Number.is_zero(self) -> Bool { @exact == 0 }
 

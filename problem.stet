@@ -1,0 +1,18 @@
+// The ways in which a call on a belief can fail.
+
+pub type Problem =
+  | not_finite         // A mean, a value or a coefficient is NaN or infinite.
+  | bad_variance(F64)  // A variance has to be positive and finite.
+  | unknown_variable(Text)
+  | out_of_range  // A precision or an answer is too large for an F64.
+
+Problem is Shown {
+  fn text(self) -> Text {
+    match self {
+      :not_finite => "a number isn't finite"
+      :bad_variance(variance) => "a variance has to be positive and finite, and {variance} isn't"
+      :unknown_variable(name) => "the belief has no variable called {name}"
+      :out_of_range => "a precision or an answer is too large for a float"
+    }
+  }
+}
