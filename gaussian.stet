@@ -3,6 +3,9 @@
 
 pub module
 
+part summary
+
+import ./algebra/factored { Estimate, Factored }
 import ./algebra/quadratic { Pooling, Quadratic }
 import ./arithmetic/number { Number, zero }
 import ./problem

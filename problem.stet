@@ -4,7 +4,8 @@ pub type Problem =
   | not_finite         // A mean, a value or a coefficient is NaN or infinite.
   | bad_variance(F64)  // A variance has to be positive and finite.
   | unknown_variable(Text)
-  | out_of_range  // A precision or an answer is too large for an F64.
+  | out_of_range      // A precision or an answer is too large for an F64.
+  | lost_to_rounding  // Rounding errors have grown until the answer can't be trusted.
 
 Problem is Shown {
   fn text(self) -> Text {
@@ -13,6 +14,7 @@ Problem is Shown {
       :bad_variance(variance) => "a variance has to be positive and finite, and {variance} isn't"
       :unknown_variable(name) => "the belief has no variable called {name}"
       :out_of_range => "a precision or an answer is too large for a float"
+      :lost_to_rounding => "rounding errors have grown too large to give an answer"
     }
   }
 }

@@ -6,10 +6,21 @@
 import ../arithmetic/number { Number, zero }
 import ../problem { Problem }
 
+// Arithmetic is good to about 1e-32. A precision is taken for rounding error if it's less than this
+// share of the largest that its variable has had, so one that counts has about six digits left.
+pub const resolution = 1e-26
+
+// Below this, a wide float starts to lose digits to underflow.
+const least_precision = 1e-290
+
 pub type Quadratic { rows: List<Row> }
 
-// The matrix is symmetric, so each row stops at the diagonal.
-type Row { precision: List<Number>, information: Number }
+// The matrix is symmetric, so each row stops at the diagonal. `peak` is the largest that the
+// diagonal has been, and the rounding errors in the row are in proportion to it.
+type Row { precision: List<Number>, information: Number, peak: F64 = 0.0 }
+
+// A variable, and what it's multiplied by.
+pub data Term { at: Size, weight: Number }
 
 pub type Pooling = multiply | divide
 
@@ -30,6 +41,7 @@ pub fn Quadratic.relation(weights: [Number], value: Number, variance: Number) ->
     rows.push(Row {
       precision: weights[..i + 1].map(other => scaled.times(other)),
       information: scaled.times(value),
+      peak: scaled.times(weight).rounded(),
     })
   }
 
@@ -45,6 +57,37 @@ pub fn Quadratic.precision(self, i: Size, j: Size) -> Number {
 }
 
 pub fn Quadratic.information(self, i: Size) -> Number { @rows[i].information }
+
+// The most precision that rounding could have given to a variable, or taken from it.
+pub fn Quadratic.noise(self, i: Size) -> F64 { max(@rows[i].peak * resolution, least_precision) }
+
+// Returns the entries of a variable's row that aren't zero, in order, apart from the diagonal.
+pub fn Quadratic.links(self, at: Size) -> List<Term> {
+  var links = List<Term>()
+  for other in 0..@rows.size {
+    weight = @precision(at, other)
+    if other != at and not weight.is_zero() { links.push(Term { at: other, weight }) }
+  }
+
+  links
+}
+
+// Sets a variable's links to zero.
+pub fn Quadratic.unlink(edit self, at: Size) {
+  @rows[at].precision[..at].fill(zero)
+  for later in at + 1..@rows.size { @rows[later].precision[at] = zero }
+}
+
+// Subtracts shares[i] * links[j] from each pair's precision, and shares[i] * information from each
+// variable's information. The two lists have the same variables, in rising order.
+pub fn Quadratic.subtract_product(edit self, shares: [Term], links: [Term], information: Number) {
+  for i, share in shares {
+    edit row = @rows[share.at]
+    factor = share.weight.negated()
+    add_multiple(edit row.precision, factor, links[..i + 1])
+    row.information = row.information.plus(factor.times(information)).cleaned()
+  }
+}
 
 // Adds variables about which nothing is known, until there are `size` of them.
 pub fn Quadratic.grow_to(edit self, size: Size) {
@@ -64,6 +107,7 @@ pub fn Quadratic.pool(edit self, other: Quadratic, places: [Size], pooling: Pool
 
     edit target = @rows[places[i]]
     target.information = pooled(target.information, row.information, pooling)
+    target.peak = peak_after(target.precision[places[i]], max(target.peak, row.peak))
   }
 }
 
@@ -82,4 +126,16 @@ fn pooled(entry: Number, amount: Number, pooling: Pooling) -> Number {
 
   if not total.is_finite() { fail Problem.out_of_range }
   total.cleaned()
+}
+
+// A precision that's exactly zero has no rounding error left in it, so its peak starts again.
+fn peak_after(diagonal: Number, peak: F64) -> F64 {
+  if diagonal.is_zero() { 0.0 } else { max(peak, diagonal.rounded().abs()) }
+}
+
+// Solving a large belief spends nearly all of its time here.
+fn add_multiple(edit entries: [Number], factor: Number, terms: [Term]) {
+  for term in terms {
+    entries[term.at] = entries[term.at].plus(factor.times(term.weight)).cleaned()
+  }
 }

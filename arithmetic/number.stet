@@ -35,6 +35,9 @@ pub fn Number.cleaned(self) -> Number {
   if @is_zero() { zero } else { self }
 }
 
+// Returns a number that has no effect on values, and the same effect as this one on residues.
+pub fn Number.without_value(self) -> Number { Number { value: zero.value, exact: @exact } }
+
 pub fn Number.negated(self) -> Number {
   Number { value: @value.negated(), exact: residue.negated(@exact) }
 }

@@ -1,0 +1,95 @@
+// Integrates variables out of a curve, one at a time. This is an LDL' factorization that takes the
+// best-known variable first, so that the directions with no precision are left until last.
+
+import ../arithmetic/number { Number, zero }
+import ../problem { Problem }
+import ./quadratic { Quadratic, Term }
+
+// Where an exact zero comes out as more than this share of what cancelled, the other values can't
+// be trusted either.
+pub const max_drift = 1e-6
+
+// How well a variable is known, once the variables that remain are fixed. A faint precision isn't
+// zero, but it's no larger than rounding error.
+pub type Strength = firm | faint | flat
+
+// What was known of the variable `at` when it was eliminated: x[at] plus the sum of `shares` has
+// this variance, and a mean of information * variance. Only a firm step's variance has a value.
+pub data Step {
+  at: Size,
+  strength: Strength,
+  shares: List<Term>,
+  variance: Number,
+  information: Number,
+  noise: F64,
+}
+
+// Leaves in `curve` what it said about the variables that weren't chosen.
+pub fn eliminate(edit curve: Quadratic, take chosen: List<Size>) -> List<Step> {
+  var waiting = chosen, steps = List<Step>()
+  while waiting.find_max_by(at => clarity(curve, at)) is some(best) {
+    steps.push(eliminate_one(edit curve, waiting.remove(best)))
+  }
+
+  curve.check_range()
+  steps
+}
+
+// How far a variable's precision stands above rounding error. This doesn't depend on its units.
+fn clarity(curve: Quadratic, at: Size) -> F64 {
+  curve.precision(at, at).rounded() / curve.noise(at)
+}
+
+fn eliminate_one(edit curve: Quadratic, at: Size) -> Step {
+  pivot = curve.precision(at, at)
+  links = curve.links(at)
+  strength: Strength = if pivot.is_zero() {
+    :flat
+  } else if clarity(curve, at) > 1.0 {
+    :firm
+  } else {
+    :faint
+  }
+
+  if strength != :firm and is_negative(curve, at, links) { fail Problem.lost_to_rounding }
+
+  // Dividing by a faint pivot would only magnify rounding error, so it changes no values. The
+  // residues still follow it, so that they stay those of the exact answer.
+  variance = match strength {
+    :firm => pivot.inverse()
+    :faint => pivot.inverse().without_value()
+    :flat => zero
+  }
+
+  shares = links.map(link => Term { at: link.at, weight: link.weight.times(variance) })
+  if strength == :firm { check_drift(curve, shares, links) }
+
+  information = curve.information(at)
+  curve.unlink(at)
+  curve.subtract_product(shares, links, information)
+  Step { at, strength, shares, variance, information, noise: curve.noise(at) }
+}
+
+// Whether a variable that isn't firm shows some direction to have negative precision. Either its
+// own is negative, or it's linked to another variable more strongly than their precisions allow.
+fn is_negative(curve: Quadratic, at: Size, links: [Term]) -> Bool {
+  if curve.precision(at, at).is_zero() { return not links.is_empty() }
+
+  clarity(curve, at) < -1.0
+    or links.any(link => link.weight.rounded().abs() > reach(curve, at) * reach(curve, link.at))
+}
+
+// The square root of the most precision that a variable could have, allowing for rounding.
+fn reach(curve: Quadratic, at: Size) -> F64 {
+  (curve.precision(at, at).rounded().abs() + curve.noise(at)).sqrt()
+}
+
+// Fails if a step is about to cancel a precision exactly, and the rounded values disagree.
+fn check_drift(curve: Quadratic, shares: [Term], links: [Term]) {
+  for i, link in links {
+    before = curve.precision(link.at, link.at)
+    after = before.minus(shares[i].weight.times(link.weight))
+    allowed = max_drift * before.rounded().abs() + curve.noise(link.at)
+    if after.is_zero() and after.rounded().abs() > allowed { fail Problem.lost_to_rounding }
+  }
+}

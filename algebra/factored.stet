@@ -1,0 +1,76 @@
+// A curve whose variables have all been eliminated, from which means and covariances are read.
+
+import ../arithmetic/number { Number, zero }
+import ../problem { Problem }
+import ./elimination { Step, eliminate, max_drift }
+import ./quadratic { Quadratic, resolution }
+
+pub type Factored { steps: List<Step> }
+
+// A weighted sum of variables, rewritten in terms of the steps, whose errors are independent.
+// loads[i] is the weight of step i.
+pub type Estimate { loads: List<Number> }
+
+pub fn Factored.new(take curve: Quadratic) -> Factored {
+  var rest = curve
+  Factored { steps: eliminate(edit rest, List.filled_by(rest.size(), at => Size(at))) }
+}
+
+// Returns none if the sum of weights[i] * x[i] is undetermined, which is when it changes along a
+// direction that has no precision.
+pub fn Factored.estimate(self, take weights: List<Number>) -> Estimate? {
+  var rest = weights, loads = List.filled(@steps.size, zero), deviation = 0.0
+  for i, step in @steps {
+    load = rest[step.at]
+    if not load.is_finite() { fail Problem.out_of_range }
+
+    if step.strength == :firm {
+      loads[i] = load.cleaned()
+      deviation = deviation.hypot(loads[i].rounded() * step.variance.rounded().sqrt())
+    } else if is_unsettled(step, load, deviation) {
+      return none
+    }
+
+    if load.is_zero() { continue }
+    for share in step.shares {
+      rest[share.at] = rest[share.at].minus(share.weight.times(load))
+    }
+  }
+
+  Estimate { loads }
+}
+
+pub fn Factored.mean(self, estimate: Estimate) -> Number {
+  var mean = zero
+  for i, step in @steps {
+    mean = mean.plus(step.information.times(step.variance).times(estimate.loads[i]))
+  }
+
+  mean.cleaned()
+}
+
+pub fn Factored.covariance(self, a: Estimate, b: Estimate) -> Number {
+  var covariance = zero
+  for i, step in @steps {
+    if a.loads[i].is_zero() or b.loads[i].is_zero() { continue }
+    covariance = covariance.plus(a.loads[i].times(step.variance).times(b.loads[i]))
+  }
+
+  covariance.cleaned()
+}
+
+// Whether a step that isn't firm leaves a sum undetermined. The firm steps all come before it, and
+// give the sum a standard deviation of `deviation`.
+fn is_unsettled(step: Step, load: Number, deviation: F64) -> Bool {
+  // Below this load, the direction would add less variance than the sum already has, if its
+  // precision were as large as rounding could hide.
+  negligible = deviation * step.noise.sqrt()
+
+  if load.is_zero() {
+    allowed = max_drift * negligible / resolution.sqrt()
+    if load.rounded().abs() > allowed { fail Problem.lost_to_rounding }
+    return false
+  }
+
+  step.strength == :flat or load.rounded().abs() >= negligible
+}
