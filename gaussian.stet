@@ -5,6 +5,7 @@ pub module
 
 part summary
 
+import ./algebra/elimination { NegativePrecision }
 import ./algebra/factored { Estimate, Factored }
 import ./algebra/quadratic { Pooling, Quadratic }
 import ./arithmetic/number { Number, zero }
@@ -13,7 +14,7 @@ import ./problem
 pub type Problem = problem.Problem
 
 // A joint bell curve. A variable's position in `names` is its number in `curve`.
-pub type Belief { names: Set<Text>, curve: Quadratic }
+pub type Belief { names: Set<Text>, curve: Quadratic, has_divided: Bool = false }
 
 // Returns a belief that says nothing about these variables. A name that's repeated counts once.
 pub fn Belief.flat(names: [Str]) -> Belief {
@@ -58,13 +59,30 @@ pub fn Belief.with_relation(take self, terms: [(Str, F64)], value: F64, variance
   @multiply(Belief.relation(terms, value, variance))
 }
 
+// Takes the evidence of `other` back out. If that's more than was put in, the result is improper.
+// It can still be multiplied, as message passing needs, but it has no means or covariances.
+pub fn Belief.divide(take self, other: Belief) -> Belief fails Problem { @pooled(other, :divide) }
+
+// Whether some direction has negative precision. After a division, this is as slow as `summary`.
+pub fn Belief.is_improper(self) -> Bool fails Problem {
+  if not @has_divided { return false }
+  _ = @summary() catch :improper { return true }
+  false
+}
+
 fn Belief.pooled(take self, other: Belief, pooling: Pooling) -> Belief {
-  Belief { names: own_names, curve: own_curve } = take self
-  var names = own_names, curve = own_curve
-  names.add_all(other.names)
-  curve.grow_to(names.size)
-  curve.pool(other.curve, other.names.map(name => position_of(name, names)), pooling)
-  Belief { names, curve }
+  var belief = self
+  belief.names.add_all(other.names)
+  belief.curve.grow_to(belief.names.size)
+  places = other.names.map(name => position_of(name, belief.names))
+  belief.curve.pool(other.curve, places, pooling)
+  belief.has_divided = belief.has_divided or other.has_divided or pooling == :divide
+  belief
+}
+
+// Only a division can really leave negative precision. Without one, it's rounding error.
+fn negative_precision(has_divided: Bool) -> Problem {
+  if has_divided { :improper } else { :lost_to_rounding }
 }
 
 fn position_of(name: Str, names: Set<Text>) -> Size {

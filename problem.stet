@@ -4,6 +4,7 @@ pub type Problem =
   | not_finite         // A mean, a value or a coefficient is NaN or infinite.
   | bad_variance(F64)  // A variance has to be positive and finite.
   | unknown_variable(Text)
+  | improper          // A division has left negative precision.
   | out_of_range      // A precision or an answer is too large for an F64.
   | lost_to_rounding  // Rounding errors have grown until the answer can't be trusted.
 
@@ -13,6 +14,7 @@ Problem is Shown {
       :not_finite => "a number isn't finite"
       :bad_variance(variance) => "a variance has to be positive and finite, and {variance} isn't"
       :unknown_variable(name) => "the belief has no variable called {name}"
+      :improper => "the belief is improper, since a division has left negative precision"
       :out_of_range => "a precision or an answer is too large for a float"
       :lost_to_rounding => "rounding errors have grown too large to give an answer"
     }

@@ -7,7 +7,11 @@ pub type Summary { names: Set<Text>, factored: Factored }
 
 // Solves the belief. That's the slow part of reading it, so keep the summary for many questions.
 pub fn Belief.summary(self) -> Summary fails Problem {
-  Summary { names: @names, factored: Factored.new(@curve) }
+  factored = Factored.new(@curve) catch NegativePrecision(_) {
+    fail negative_precision(@has_divided)
+  }
+
+  Summary { names: @names, factored }
 }
 
 pub fn Summary.mean(self, name: Str) -> F64? fails Problem { @mean_of([(name, 1.0)]) }

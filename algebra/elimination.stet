@@ -24,6 +24,9 @@ pub data Step {
   noise: F64,
 }
 
+// The curve rises without limit in some direction, so it has no integral.
+pub data NegativePrecision {}
+
 // Leaves in `curve` what it said about the variables that weren't chosen.
 pub fn eliminate(edit curve: Quadratic, take chosen: List<Size>) -> List<Step> {
   var waiting = chosen, steps = List<Step>()
@@ -33,6 +36,14 @@ pub fn eliminate(edit curve: Quadratic, take chosen: List<Size>) -> List<Step> {
 
   curve.check_range()
   steps
+}
+
+// Returns the variables that have a slope: no precision, but still a pull to one side. Dividing two
+// curves of the same width leaves one.
+pub fn slopes(steps: [Step]) -> List<Size> {
+  steps.filter_map(step => {
+    if step.strength == :flat and not step.information.is_zero() { step.at } else { none }
+  })
 }
 
 // How far a variable's precision stands above rounding error. This doesn't depend on its units.
@@ -51,7 +62,7 @@ fn eliminate_one(edit curve: Quadratic, at: Size) -> Step {
     :faint
   }
 
-  if strength != :firm and is_negative(curve, at, links) { fail Problem.lost_to_rounding }
+  if strength != :firm and is_negative(curve, at, links) { fail NegativePrecision {} }
 
   // Dividing by a faint pivot would only magnify rounding error, so it changes no values. The
   // residues still follow it, so that they stay those of the exact answer.

@@ -2,23 +2,27 @@
 
 import ../arithmetic/number { Number, zero }
 import ../problem { Problem }
-import ./elimination { Step, eliminate, max_drift }
+import ./elimination { Step, eliminate, max_drift, slopes }
 import ./quadratic { Quadratic, resolution }
 
-pub type Factored { steps: List<Step> }
+// A slope has no peak, so the variables that are connected to one have no means. They're `adrift`.
+pub type Factored { steps: List<Step>, adrift: Set<Size> }
 
 // A weighted sum of variables, rewritten in terms of the steps, whose errors are independent.
 // loads[i] is the weight of step i.
 pub type Estimate { loads: List<Number> }
 
-pub fn Factored.new(take curve: Quadratic) -> Factored {
-  var rest = curve
-  Factored { steps: eliminate(edit rest, List.filled_by(rest.size(), at => Size(at))) }
+pub fn Factored.new(curve: Quadratic) -> Factored {
+  var rest = copy curve
+  steps = eliminate(edit rest, List.filled_by(curve.size(), at => Size(at)))
+  Factored { adrift: curve.connected_to(slopes(steps)), steps }
 }
 
 // Returns none if the sum of weights[i] * x[i] is undetermined, which is when it changes along a
 // direction that has no precision.
 pub fn Factored.estimate(self, take weights: List<Number>) -> Estimate? {
+  if @adrift.any(at => not weights[at].is_zero()) { return none }
+
   var rest = weights, loads = List.filled(@steps.size, zero), deviation = 0.0
   for i, step in @steps {
     load = rest[step.at]

@@ -72,6 +72,17 @@ pub fn Quadratic.links(self, at: Size) -> List<Term> {
   links
 }
 
+// Returns these variables, and all that a chain of links leads to from them.
+pub fn Quadratic.connected_to(self, starts: [Size]) -> Set<Size> {
+  var found = Set.of(starts), next = 0
+  while next < found.size {
+    for link in @links(found.key_at(next)) { found.add(link.at) }
+    next += 1
+  }
+
+  found
+}
+
 // Sets a variable's links to zero.
 pub fn Quadratic.unlink(edit self, at: Size) {
   @rows[at].precision[..at].fill(zero)

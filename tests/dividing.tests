@@ -1,0 +1,72 @@
+import gaussian { Belief }
+import ./helpers { gap, is_near }
+
+test "dividing takes a measurement back out" {
+  outlier = Belief.normal("x", 900.0, 0.7)
+  summary = Belief.normal("x", 10.0, 3.0).multiply(outlier).divide(outlier).summary()
+  expect summary.mean("x") == 10.0 and summary.variance("x") == 3.0
+}
+
+test "weak evidence is still there after strong evidence is taken out" {
+  strong = Belief.relation(gap("x", "y"), 1.0, 3e-9)
+  rest = Belief.normal("x", 10.0, 7e6).multiply(strong).divide(strong)
+  expect rest.variables() == ["x", "y"]
+  expect rest.summary().undetermined() == ["y"]
+  expect is_near(rest.summary().variance("x"), 7e6)
+}
+
+test "taking everything out leaves nothing, however the sizes differ" {
+  weak = Belief.relation([("x", 0.3), ("y", 1.7)], 1.0, 3e40)
+  strong = Belief.relation([("x", 1.1), ("y", -0.9)], 2.0, 7e-40)
+  rest = weak.multiply(strong).divide(strong).divide(weak)
+  expect not rest.is_improper() and rest.summary().undetermined() == ["x", "y"]
+  expect rest.multiply(Belief.normal("x", 1.0, 1e60)).summary().variance("x") == 1e60
+}
+
+test "decimal variances cancel exactly" {
+  both = Belief.normal("x", 0.0, 0.2).multiply(Belief.normal("x", 0.0, 0.3))
+  rest = both.divide(Belief.normal("x", 0.0, 0.12))
+  expect not rest.is_improper() and rest.precision("x", "x") == 0.0
+}
+
+test "taking out too much is improper, until it's put back" {
+  sharp = Belief.normal("x", 2.0, 1.0)
+  rest = Belief.normal("x", 0.0, 4.0).divide(sharp)
+  expect rest.is_improper() and rest.precision("x", "x") == -0.75
+  expect rest.summary() fails :improper
+  expect Belief.flat(["y"]).multiply(rest).is_improper()
+  expect sharp.multiply(rest).summary().variance("x") == 4.0
+}
+
+expect Belief.normal("x", 0.0, 1.0).divide(Belief.normal("x", 0.0, 0.999999999999999)).is_improper()
+expect Belief.normal("x", 0.0, 1.0).divide(Belief.normal("y", 0.0, 1e100)).is_improper()
+
+test "negative precision is found in a direction that isn't any one variable's" {
+  prior = Belief.normal("x", 0.0, 1.0).multiply(Belief.normal("y", 0.0, 1.0))
+  expect prior.divide(Belief.relation(gap("x", "y"), 0.0, each(1.0, 1.5))).is_improper()
+  expect not prior.divide(Belief.relation(gap("x", "y"), 0.0, each(2.0, 2.5))).is_improper()
+}
+
+test "a slope leaves its variables undetermined, and can be multiplied back" {
+  centered = Belief.normal("x", 0.0, 1.0)
+  slope = Belief.normal("x", 1.0, 1.0).divide(centered).multiply(Belief.normal("z", 5.0, 1.0))
+  expect not slope.is_improper()
+  expect slope.summary().undetermined() == ["x"]
+  expect slope.multiply(centered).summary().mean("x") == 1.0
+
+  linked = slope.with_relation([("x", 1.0), ("y", 1.0), ("z", 1.0)], 0.0, 1.0)
+  expect linked.summary().undetermined() == ["x", "y", "z"]
+}
+
+test "swapping one message for another many times leaves no trace" {
+  var belief = Belief.relation(gap("a", "b"), 1.0, 3.0), message = Belief.flat([])
+  for round in 1..=2000 {
+    next = Belief.relation([("a", F64(round).sin()), ("b", 1.0)], F64(round), 1e-3 / F64(round))
+    belief = belief.divide(message).multiply(next)
+    message = next
+  }
+
+  summary = belief.divide(message).summary()
+  expect summary.undetermined() == ["a", "b"]
+  expect summary.mean_of(gap("a", "b")) == 1.0 and summary.variance_of(gap("a", "b")) == 3.0
+}
