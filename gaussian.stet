@@ -70,6 +70,30 @@ pub fn Belief.is_improper(self) -> Bool fails Problem {
   false
 }
 
+// Fixes variables at the values that they were seen to have, and returns the belief about the rest.
+pub fn Belief.observe(take self, values: [(Str, F64)]) -> Belief fails Problem {
+  var belief = self, fixed = Map<Size, F64>()
+  for (name, value) in values {
+    at = position_of(name, belief.names)
+    number = read_number(value)
+    if fixed.put(at, value) is some(earlier) {
+      if earlier != value { fail Problem.conflicting_values(name) }
+    } else {
+      belief.curve.fix(at, number)
+    }
+  }
+
+  belief.without(values.map(((name, _)) => name))
+}
+
+// Removes variables that are no longer linked to any other.
+fn Belief.without(self, names: [Str]) -> Belief {
+  var kept = copy @names
+  kept.retain(name => not names.has(name))
+  curve = @curve.select(kept.map(name => position_of(name, @names)))
+  Belief { names: kept, curve, has_divided: @has_divided }
+}
+
 fn Belief.pooled(take self, other: Belief, pooling: Pooling) -> Belief {
   var belief = self
   belief.names.add_all(other.names)

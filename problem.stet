@@ -4,9 +4,10 @@ pub type Problem =
   | not_finite         // A mean, a value or a coefficient is NaN or infinite.
   | bad_variance(F64)  // A variance has to be positive and finite.
   | unknown_variable(Text)
-  | improper          // A division has left negative precision.
-  | out_of_range      // A precision or an answer is too large for an F64.
-  | lost_to_rounding  // Rounding errors have grown until the answer can't be trusted.
+  | conflicting_values(Text)  // One call observed two different values of this variable.
+  | improper                  // A division has left negative precision.
+  | out_of_range              // A precision or an answer is too large for an F64.
+  | lost_to_rounding          // Rounding errors have grown until the answer can't be trusted.
 
 Problem is Shown {
   fn text(self) -> Text {
@@ -14,6 +15,7 @@ Problem is Shown {
       :not_finite => "a number isn't finite"
       :bad_variance(variance) => "a variance has to be positive and finite, and {variance} isn't"
       :unknown_variable(name) => "the belief has no variable called {name}"
+      :conflicting_values(name) => "{name} was given two different values"
       :improper => "the belief is improper, since a division has left negative precision"
       :out_of_range => "a precision or an answer is too large for a float"
       :lost_to_rounding => "rounding errors have grown too large to give an answer"

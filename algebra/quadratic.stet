@@ -122,6 +122,30 @@ pub fn Quadratic.pool(edit self, other: Quadratic, places: [Size], pooling: Pool
   }
 }
 
+// Puts a value in place of a variable, which leaves that variable with no links.
+pub fn Quadratic.fix(edit self, at: Size, value: Number) {
+  for link in @links(at) {
+    edit row = @rows[link.at]
+    row.information = pooled(row.information, link.weight.times(value), :divide)
+  }
+
+  @unlink(at)
+}
+
+// Returns just these variables' entries, numbered in the order given.
+pub fn Quadratic.select(self, kept: [Size]) -> Quadratic {
+  var rows = List<Row>()
+  for i, at in kept {
+    rows.push(Row {
+      precision: kept[..i + 1].map(other => @precision(at, other)),
+      information: @rows[at].information,
+      peak: peak_after(@precision(at, at), @rows[at].peak),
+    })
+  }
+
+  Quadratic { rows }
+}
+
 pub fn Quadratic.check_range(self) {
   for row in @rows {
     is_in_range = row.information.is_finite() and row.precision.all(entry => entry.is_finite())
