@@ -5,7 +5,7 @@ pub module
 
 part summary
 
-import ./algebra/elimination { NegativePrecision }
+import ./algebra/elimination { NegativePrecision, eliminate, slopes }
 import ./algebra/factored { Estimate, Factored }
 import ./algebra/quadratic { Pooling, Quadratic }
 import ./arithmetic/number { Number, zero }
@@ -84,6 +84,30 @@ pub fn Belief.observe(take self, values: [(Str, F64)]) -> Belief fails Problem {
   }
 
   belief.without(values.map(((name, _)) => name))
+}
+
+// Drops variables, and keeps all that they implied about the rest. It fails with `:improper` if
+// they have negative precision among themselves. Any other improper belief stays improper.
+pub fn Belief.forget(self, names: [Str]) -> Belief fails Problem {
+  dropped = Set.of(names.map(name => position_of(name, @names)))
+  var rest = copy self
+  steps = eliminate(edit rest.curve, dropped.keys()) catch NegativePrecision(_) {
+    fail negative_precision(@has_divided)
+  }
+
+  // The integral along a slope is infinite. That's a harmless constant, unless it's connected to a
+  // variable that's kept, whose mean would then depend on the order of elimination.
+  for at in @curve.connected_to(slopes(steps)) {
+    if not dropped.has(at) { fail Problem.sloped(@names.key_at(at)) }
+  }
+
+  rest.without(names)
+}
+
+// Forgets every variable but these.
+pub fn Belief.marginal(self, names: [Str]) -> Belief fails Problem {
+  for name in names { _ = position_of(name, @names) }
+  @forget(@names.keys().filter(name => not names.has(name)))
 }
 
 // Removes variables that are no longer linked to any other.

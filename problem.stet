@@ -6,6 +6,7 @@ pub type Problem =
   | unknown_variable(Text)
   | conflicting_values(Text)  // One call observed two different values of this variable.
   | improper                  // A division has left negative precision.
+  | sloped(Text)              // This variable is tied to a slope that was to be forgotten.
   | out_of_range              // A precision or an answer is too large for an F64.
   | lost_to_rounding          // Rounding errors have grown until the answer can't be trusted.
 
@@ -17,6 +18,7 @@ Problem is Shown {
       :unknown_variable(name) => "the belief has no variable called {name}"
       :conflicting_values(name) => "{name} was given two different values"
       :improper => "the belief is improper, since a division has left negative precision"
+      :sloped(name) => "{name} is tied to a direction that a division left with no peak"
       :out_of_range => "a precision or an answer is too large for a float"
       :lost_to_rounding => "rounding errors have grown too large to give an answer"
     }
