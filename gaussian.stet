@@ -3,10 +3,10 @@
 
 pub module
 
-part summary
+part joint, summary
 
 import ./algebra/elimination { NegativePrecision, eliminate, slopes }
-import ./algebra/factored { Estimate, Factored }
+import ./algebra/factored { Estimate, Factored, inverted }
 import ./algebra/quadratic { Pooling, Quadratic }
 import ./arithmetic/number { Number, zero }
 import ./problem

@@ -3,6 +3,9 @@
 pub type Problem =
   | not_finite         // A mean, a value or a coefficient is NaN or infinite.
   | bad_variance(F64)  // A variance has to be positive and finite.
+  | bad_covariance     // A covariance matrix has to be symmetric and positive definite.
+  | wrong_size         // The means or the covariances don't match the number of names.
+  | repeated_variable(Text)
   | unknown_variable(Text)
   | conflicting_values(Text)  // One call observed two different values of this variable.
   | improper                  // A division has left negative precision.
@@ -15,6 +18,9 @@ Problem is Shown {
     match self {
       :not_finite => "a number isn't finite"
       :bad_variance(variance) => "a variance has to be positive and finite, and {variance} isn't"
+      :bad_covariance => "a covariance matrix has to be symmetric and positive definite"
+      :wrong_size => "each name needs one mean, and one row and one column of covariances"
+      :repeated_variable(name) => "{name} is named twice"
       :unknown_variable(name) => "the belief has no variable called {name}"
       :conflicting_values(name) => "{name} was given two different values"
       :improper => "the belief is improper, since a division has left negative precision"

@@ -1,6 +1,6 @@
 // A curve whose variables have all been eliminated, from which means and covariances are read.
 
-import ../arithmetic/number { Number, zero }
+import ../arithmetic/number { Number, one, zero }
 import ../problem { Problem }
 import ./elimination { Step, eliminate, max_drift, slopes }
 import ./quadratic { Quadratic, resolution }
@@ -61,6 +61,20 @@ pub fn Factored.covariance(self, a: Estimate, b: Estimate) -> Number {
   }
 
   covariance.cleaned()
+}
+
+// Returns the curve that has this one's covariances as its precisions, and this one's means as its
+// information, or none if any is undetermined. The same swap turns moments into a curve.
+pub fn inverted(curve: Quadratic) -> Quadratic? {
+  factored = Factored.new(curve)
+  var estimates = List<Estimate>(), triangle = List<List<Number>>()
+  for at in 0..curve.size() {
+    weights = List.filled_by(curve.size(), other => if other == at { one } else { zero })
+    estimates.push(try factored.estimate(weights))
+    triangle.push(estimates.map(other => factored.covariance(estimates[at], other)))
+  }
+
+  Quadratic.of(triangle, estimates.map(estimate => factored.mean(estimate)))
 }
 
 // Whether a step that isn't firm leaves a sum undetermined. The firm steps all come before it, and

@@ -30,24 +30,28 @@ pub fn Quadratic.flat(size: Size) -> Quadratic {
   flat
 }
 
+// `triangle` has the rows of the precision matrix, each as far as the diagonal.
+pub fn Quadratic.of(take triangle: List<List<Number>>, information: [Number]) -> Quadratic {
+  var rows = List<Row>()
+  for i, precision in take triangle {
+    peak = peak_after(precision[i], 0.0)
+    rows.push(Row { precision, information: information[i], peak })
+  }
+
+  curve = Quadratic { rows }
+  curve.check_range()
+  curve
+}
+
 // Returns the evidence that the sum of weights[i] * x[i] is `value`, give or take some noise.
 pub fn Quadratic.relation(weights: [Number], value: Number, variance: Number) -> Quadratic {
   require not variance.is_zero()
 
   precision = variance.inverse()
-  var rows = List<Row>()
-  for i, weight in weights {
-    scaled = weight.times(precision)
-    rows.push(Row {
-      precision: weights[..i + 1].map(other => scaled.times(other)),
-      information: scaled.times(value),
-      peak: scaled.times(weight).rounded(),
-    })
-  }
-
-  relation = Quadratic { rows }
-  relation.check_range()
-  relation
+  scaled = weights.map(weight => weight.times(precision))
+  triangle =
+    List.filled_by(weights.size, i => weights[..i + 1].map(other => scaled[i].times(other)))
+  Quadratic.of(triangle, scaled.map(weight => weight.times(value)))
 }
 
 pub fn Quadratic.size(self) -> Size { @rows.size }

@@ -1,0 +1,34 @@
+import gaussian { Belief }
+import ./helpers { gap, is_near }
+
+fn pair(covariances: [List<F64>]) -> Belief { Belief.joint(["x", "y"], [1.0, 2.0], covariances) }
+
+test "means and covariances read back as they were given" {
+  covariances: List<List<F64>> = [[4.0, 0.0, -1.3], [0.0, 0.01, 0.07], [-1.3, 0.07, 900.0]]
+  summary = Belief.joint(["z", "x", "y"], [0.0, -2.5, 1e9], covariances).summary()
+  expect summary.covariances(["z", "x", "y"]) == covariances
+  expect summary.mean("z") == 0.0 and summary.mean("x") == -2.5 and summary.mean("y") == 1e9
+}
+
+test "a joint belief is the same as the relations that imply it" {
+  related = Belief.normal("x", 1.0, 3.0).with_relation(gap("y", "x"), 1.0, 0.7)
+  rest = pair([[3.0, 3.0], [3.0, 3.7]]).divide(related)
+  expect not rest.is_improper() and rest.summary().undetermined() == ["x", "y"]
+}
+
+test "a matrix may be lopsided by rounding, but no more" {
+  expect is_near(pair([[1.0, 0.1 + 0.2], [0.3, 1.0]]).summary().covariance("x", "y"), 0.3)
+  expect pair([[1.0, 0.0], [0.3, 1.0]]) fails :bad_covariance
+}
+
+test "a correlation of 1 or more is refused" {
+  covariance = each(2.0, -2.0, 2.5)
+  expect pair([[1.0, covariance], [covariance, 4.0]]) fails :bad_covariance
+}
+
+expect pair([[1.0, 0.0], [0.0, -1.0]]) fails :bad_variance(_)
+expect pair([[1.0, F64.nan()], [0.0, 1.0]]) fails :not_finite
+expect pair([[1.0, 0.0], [0.0]]) fails :wrong_size
+expect pair([[1.0]]) fails :wrong_size
+expect Belief.joint(["x"], [], [[1.0]]) fails :wrong_size
+expect Belief.joint(["x", "x"], [0.0, 0.0], [[1.0, 0.0], [0.0, 1.0]]) fails :repeated_variable("x")
