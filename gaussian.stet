@@ -5,7 +5,7 @@ pub module
 
 part joint, summary
 
-import ./algebra/elimination { NegativePrecision, eliminate, slopes }
+import ./algebra/elimination { NegativePrecision, eliminate, repair, slopes }
 import ./algebra/factored { Estimate, Factored, inverted }
 import ./algebra/quadratic { Pooling, Quadratic }
 import ./arithmetic/number { Number, zero }
@@ -14,7 +14,12 @@ import ./problem
 pub type Problem = problem.Problem
 
 // A joint bell curve. A variable's position in `names` is its number in `curve`.
-pub type Belief { names: Set<Text>, curve: Quadratic, has_divided: Bool = false }
+pub type Belief {
+  names: Set<Text>,
+  curve: Quadratic,
+  has_divided: Bool = false,
+  forgotten_since_repair: Size = 0,
+}
 
 // Returns a belief that says nothing about these variables. A name that's repeated counts once.
 pub fn Belief.flat(names: [Str]) -> Belief {
@@ -101,7 +106,7 @@ pub fn Belief.forget(self, names: [Str]) -> Belief fails Problem {
     if not dropped.has(at) { fail Problem.sloped(@names.key_at(at)) }
   }
 
-  rest.without(names)
+  rest.without(names).repaired_if_due(dropped.size)
 }
 
 // Forgets every variable but these.
@@ -115,7 +120,25 @@ fn Belief.without(self, names: [Str]) -> Belief {
   var kept = copy @names
   kept.retain(name => not names.has(name))
   curve = @curve.select(kept.map(name => position_of(name, @names)))
-  Belief { names: kept, curve, has_divided: @has_divided }
+  Belief { ..self, names: kept, curve }
+}
+
+// A repair costs as much as forgetting every variable, so it waits until that many have gone.
+fn Belief.repaired_if_due(take self, newly_forgotten: Size) -> Belief {
+  var belief = self
+  forgotten = belief.forgotten_since_repair + newly_forgotten
+  if forgotten < belief.names.size {
+    belief.forgotten_since_repair = forgotten
+    return belief
+  }
+
+  // An improper belief can't be factored, so it's left as it is.
+  repair(edit belief.curve) catch NegativePrecision(_) {
+    if not belief.has_divided { fail Problem.lost_to_rounding }
+  }
+
+  belief.forgotten_since_repair = 0
+  belief
 }
 
 fn Belief.pooled(take self, other: Belief, pooling: Pooling) -> Belief {
@@ -125,6 +148,7 @@ fn Belief.pooled(take self, other: Belief, pooling: Pooling) -> Belief {
   places = other.names.map(name => position_of(name, belief.names))
   belief.curve.pool(other.curve, places, pooling)
   belief.has_divided = belief.has_divided or other.has_divided or pooling == :divide
+  belief.forgotten_since_repair = max(belief.forgotten_since_repair, other.forgotten_since_repair)
   belief
 }
 

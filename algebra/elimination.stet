@@ -7,18 +7,20 @@ import ./quadratic { Quadratic, Term }
 
 // Where an exact zero comes out as more than this share of what cancelled, the other values can't
 // be trusted either.
-pub const max_drift = 1e-6
+const max_drift = 1e-6
 
 // How well a variable is known, once the variables that remain are fixed. A faint precision isn't
 // zero, but it's no larger than rounding error.
 pub type Strength = firm | faint | flat
 
 // What was known of the variable `at` when it was eliminated: x[at] plus the sum of `shares` has
-// this variance, and a mean of information * variance. Only a firm step's variance has a value.
+// this precision and variance, and a mean of information * variance. Only a firm step's variance
+// has a value.
 pub data Step {
   at: Size,
   strength: Strength,
   shares: List<Term>,
+  precision: Number,
   variance: Number,
   information: Number,
   noise: F64,
@@ -36,6 +38,31 @@ pub fn eliminate(edit curve: Quadratic, take chosen: List<Size>) -> List<Step> {
 
   curve.check_range()
   steps
+}
+
+pub fn eliminate_all(curve: Quadratic) -> List<Step> {
+  var rest = copy curve
+  eliminate(edit rest, List.filled_by(curve.size(), at => Size(at)))
+}
+
+// Removes the rounding error from the directions that have no precision. Each step of a tracker can
+// multiply that error, so over a long run it would grow as large as real evidence.
+//
+// The entries among the flat variables are just what the other steps took away from them, so this
+// works them out again from those steps.
+pub fn repair(edit curve: Quadratic) {
+  steps = eliminate_all(curve)
+  flat_steps = steps.filter(step => step.strength == :flat)
+  flat = Set.of(flat_steps.map(step => step.at))
+  for step in flat_steps { curve.reset_among(step.at, flat, step.information) }
+
+  for step in steps {
+    shares = step.shares.filter(share => flat.has(share.at))
+    links = scaled(shares, step.precision.negated())
+    curve.subtract_product(shares, links, step.information.negated())
+  }
+
+  curve.check_range()
 }
 
 // Returns the variables that have a slope: no precision, but still a pull to one side. Dividing two
@@ -72,13 +99,17 @@ fn eliminate_one(edit curve: Quadratic, at: Size) -> Step {
     :flat => zero
   }
 
-  shares = links.map(link => Term { at: link.at, weight: link.weight.times(variance) })
+  shares = scaled(links, variance)
   if strength == :firm { check_drift(curve, shares, links) }
 
   information = curve.information(at)
   curve.unlink(at)
   curve.subtract_product(shares, links, information)
-  Step { at, strength, shares, variance, information, noise: curve.noise(at) }
+  Step { at, strength, shares, precision: pivot, variance, information, noise: curve.noise(at) }
+}
+
+fn scaled(terms: [Term], factor: Number) -> List<Term> {
+  terms.map(term => Term { at: term.at, weight: term.weight.times(factor) })
 }
 
 // Whether a variable that isn't firm shows some direction to have negative precision. Either its

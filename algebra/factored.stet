@@ -2,8 +2,13 @@
 
 import ../arithmetic/number { Number, one, zero }
 import ../problem { Problem }
-import ./elimination { Step, eliminate, max_drift, slopes }
-import ./quadratic { Quadratic, resolution }
+import ./elimination { Step, eliminate_all, slopes }
+import ./quadratic { Quadratic }
+
+// A load that's exactly zero may come out this many times larger than rounding should make it,
+// which is an error of about 1e-9. Beyond that, the flat direction has drifted from where it
+// belongs.
+const max_stray = 1e4
 
 // A slope has no peak, so the variables that are connected to one have no means. They're `adrift`.
 pub type Factored { steps: List<Step>, adrift: Set<Size> }
@@ -13,8 +18,7 @@ pub type Factored { steps: List<Step>, adrift: Set<Size> }
 pub type Estimate { loads: List<Number> }
 
 pub fn Factored.new(curve: Quadratic) -> Factored {
-  var rest = copy curve
-  steps = eliminate(edit rest, List.filled_by(curve.size(), at => Size(at)))
+  steps = eliminate_all(curve)
   Factored { adrift: curve.connected_to(slopes(steps)), steps }
 }
 
@@ -85,8 +89,7 @@ fn is_unsettled(step: Step, load: Number, deviation: F64) -> Bool {
   negligible = deviation * step.noise.sqrt()
 
   if load.is_zero() {
-    allowed = max_drift * negligible / resolution.sqrt()
-    if load.rounded().abs() > allowed { fail Problem.lost_to_rounding }
+    if load.rounded().abs() > max_stray * negligible { fail Problem.lost_to_rounding }
     return false
   }
 

@@ -8,7 +8,7 @@ import ../problem { Problem }
 
 // Arithmetic is good to about 1e-32. A precision is taken for rounding error if it's less than this
 // share of the largest that its variable has had, so one that counts has about six digits left.
-pub const resolution = 1e-26
+const resolution = 1e-26
 
 // Below this, a wide float starts to lose digits to underflow.
 const least_precision = 1e-290
@@ -91,6 +91,12 @@ pub fn Quadratic.connected_to(self, starts: [Size]) -> Set<Size> {
 pub fn Quadratic.unlink(edit self, at: Size) {
   @rows[at].precision[..at].fill(zero)
   for later in at + 1..@rows.size { @rows[later].precision[at] = zero }
+}
+
+// Sets a variable's information, and zeroes its entries for the variables in `group`.
+pub fn Quadratic.reset_among(edit self, at: Size, group: Set<Size>, information: Number) {
+  for other in group { @rows[max(at, other)].precision[min(at, other)] = zero }
+  @rows[at].information = information
 }
 
 // Subtracts shares[i] * links[j] from each pair's precision, and shares[i] * information from each

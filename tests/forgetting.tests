@@ -65,3 +65,41 @@ test "a long track agrees with the scalar Kalman filter" {
 
 expect chain().forget(["d"]) fails :unknown_variable("d")
 expect chain().marginal(["d"]) fails :unknown_variable("d")
+
+// Moves a and b on by one step, in which their sum and their gap each shrink by a factor.
+fn advance(belief: Belief, t: Int, sum_factor: F64, gap_factor: F64) -> Belief {
+  (a, b, last_a, last_b) = ("a{t}", "b{t}", "a{t - 1}", "b{t - 1}")
+  sums = [(a[..], 1.0), (b[..], 3.0), (last_a[..], -sum_factor), (last_b[..], -3.0 * sum_factor)]
+  gaps = gap(a, b) + [(last_a[..], -gap_factor), (last_b[..], gap_factor)]
+  belief.with_relation(sums, 0.0, 0.3).with_relation(gaps, 0.0, 0.7).forget([last_a, last_b])
+}
+
+test "a direction that's never measured stays undetermined on a long track" {
+  var belief = Belief.flat(["a0", "b0"])
+  for t in 1..=1000 {
+    belief = advance(belief, t, 0.75, 0.75).with_relation(gap("a{t}", "b{t}"), 1.0, 2.0)
+  }
+
+  // The steady variance v solves 1 / v = 1 / (0.75^2 v + 0.7) + 1 / 2.
+  steady = ((1.575 * 1.575 + 4.0 * 0.5625 * 1.4).sqrt() - 1.575) / (2.0 * 0.5625)
+  expect belief.summary().undetermined() == ["a1000", "b1000"]
+  expect is_near(belief.summary().variance_of(gap("a1000", "b1000")), steady)
+}
+
+// Here each step doubles any error in which direction is the unknown one.
+test "a track that magnifies rounding is right until it fails" {
+  var belief = Belief.relation(gap("a0", "b0"), 1.0, 2.0)
+  for t in 1..=200 {
+    variance = {
+      belief = advance(belief, t, 0.5, 1.0)
+      belief.summary().variance_of(gap("a{t}", "b{t}"))
+    } catch problem {
+      expect problem is :lost_to_rounding and t > 60
+      return
+    }
+
+    expect variance is some(v) and v.is_near(2.0 + 0.7 * F64(t), 1e-6 * v)
+  }
+
+  expect false
+}
