@@ -35,7 +35,7 @@ pub fn Belief.normal(name: Str, mean: F64, variance: F64) -> Belief fails Proble
 
 // Returns the evidence that a weighted sum of variables is `value`, give or take noise of this
 // variance. Each term is a name and its coefficient, and terms with the same name add up.
-pub fn Belief.relation(terms: [(Str, F64)], value: F64, variance: F64) -> Belief fails Problem {
+pub fn Belief.relation(terms: [(Text, F64)], value: F64, variance: F64) -> Belief fails Problem {
   var names = Set<Text>()
   for (name, _) in terms { names.add(name) }
 
@@ -59,7 +59,7 @@ pub fn Belief.multiply(take self, other: Belief) -> Belief fails Problem {
 }
 
 // Multiplies this belief by `Belief.relation(terms, value, variance)`.
-pub fn Belief.with_relation(take self, terms: [(Str, F64)], value: F64, variance: F64) -> Belief
+pub fn Belief.with_relation(take self, terms: [(Text, F64)], value: F64, variance: F64) -> Belief
     fails Problem {
   @multiply(Belief.relation(terms, value, variance))
 }
@@ -76,7 +76,7 @@ pub fn Belief.is_improper(self) -> Bool fails Problem {
 }
 
 // Fixes variables at the values that they were seen to have, and returns the belief about the rest.
-pub fn Belief.observe(take self, values: [(Str, F64)]) -> Belief fails Problem {
+pub fn Belief.observe(take self, values: [(Text, F64)]) -> Belief fails Problem {
   var belief = self, fixed = Map<Size, F64>()
   for (name, value) in values {
     at = position_of(name, belief.names)
@@ -162,7 +162,7 @@ fn position_of(name: Str, names: Set<Text>) -> Size {
 }
 
 // Returns the coefficient that a weighted sum gives to each of `names`.
-fn weights_of(terms: [(Str, F64)], names: Set<Text>) -> List<Number> {
+fn weights_of(terms: [(Text, F64)], names: Set<Text>) -> List<Number> {
   var weights = List.filled(names.size, zero)
   for (name, coefficient) in terms {
     at = position_of(name, names)

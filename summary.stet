@@ -38,16 +38,16 @@ pub fn Summary.covariances(self, names: [Str]) -> List<List<F64>>? fails Problem
 }
 
 // Returns the mean of a weighted sum, which can be determined even if its variables aren't.
-pub fn Summary.mean_of(self, terms: [(Str, F64)]) -> F64? fails Problem {
+pub fn Summary.mean_of(self, terms: [(Text, F64)]) -> F64? fails Problem {
   answer(@factored.mean(try @estimate(terms)))
 }
 
-pub fn Summary.variance_of(self, terms: [(Str, F64)]) -> F64? fails Problem {
+pub fn Summary.variance_of(self, terms: [(Text, F64)]) -> F64? fails Problem {
   estimate = try @estimate(terms)
   answer(@factored.covariance(estimate, estimate))
 }
 
-pub fn Summary.covariance_of(self, a: [(Str, F64)], b: [(Str, F64)]) -> F64? fails Problem {
+pub fn Summary.covariance_of(self, a: [(Text, F64)], b: [(Text, F64)]) -> F64? fails Problem {
   // Both come first, so that a misspelled name is never reported as undetermined.
   first = @estimate(a)
   second = @estimate(b)
@@ -59,7 +59,7 @@ pub fn Summary.undetermined(self) -> List<Text> fails Problem {
   @names.keys().sorted().filter(name => @estimate([(name, 1.0)]) is none)
 }
 
-fn Summary.estimate(self, terms: [(Str, F64)]) -> Estimate? {
+fn Summary.estimate(self, terms: [(Text, F64)]) -> Estimate? {
   @factored.estimate(weights_of(terms, @names))
 }
 

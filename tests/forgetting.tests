@@ -69,8 +69,8 @@ expect chain().marginal(["d"]) fails :unknown_variable("d")
 // Moves a and b on by one step, in which their sum and their gap each shrink by a factor.
 fn advance(belief: Belief, t: Int, sum_factor: F64, gap_factor: F64) -> Belief {
   (a, b, last_a, last_b) = ("a{t}", "b{t}", "a{t - 1}", "b{t - 1}")
-  sums = [(a[..], 1.0), (b[..], 3.0), (last_a[..], -sum_factor), (last_b[..], -3.0 * sum_factor)]
-  gaps = gap(a, b) + [(last_a[..], -gap_factor), (last_b[..], gap_factor)]
+  sums = [(a, 1.0), (b, 3.0), (last_a, -sum_factor), (last_b, -3.0 * sum_factor)]
+  gaps = gap(a, b) + [(last_a, -gap_factor), (last_b, gap_factor)]
   belief.with_relation(sums, 0.0, 0.3).with_relation(gaps, 0.0, 0.7).forget([last_a, last_b])
 }
 

@@ -4,4 +4,4 @@ pub fn is_near(answer: F64?, expected: F64) -> Bool {
 }
 
 // The terms of a - b.
-pub fn gap(a: Str, b: Str) -> List<(Str, F64)> { [(a, 1.0), (b, -1.0)] }
+pub fn gap(a: Str, b: Str) -> List<(Text, F64)> { [(a, 1.0), (b, -1.0)] }

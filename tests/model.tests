@@ -106,8 +106,8 @@ fn Model.block(self, group: [Int]) -> List<List<Fraction>> {
 
 fn pick(row: [Fraction], group: [Int]) -> List<Fraction> { group.map(i => row[i]) }
 
-fn terms_of(terms: [(Int, Int)]) -> List<(Str, F64)> {
-  terms.map(((i, tenths)) => (names[i][..], F64(tenths) / 10.0))
+fn terms_of(terms: [(Int, Int)]) -> List<(Text, F64)> {
+  terms.map(((i, tenths)) => (names[i], F64(tenths) / 10.0))
 }
 
 fn weights_of(terms: [(Int, Int)]) -> List<Fraction> {

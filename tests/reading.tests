@@ -66,7 +66,12 @@ test "columns that differ only by rounding can't be told apart" {
   for i in 0..30 {
     celsius = F64(i) / 7.0
     wind = F64(i).sin()
-    terms = [("c", celsius), ("f", celsius * 1.8 + 32.0), ("offset", 1.0), ("wind", wind)]
+    terms: [(Text, F64)] = [
+      ("c", celsius),
+      ("f", celsius * 1.8 + 32.0),
+      ("offset", 1.0),
+      ("wind", wind),
+    ]
     fit = fit.with_relation(terms, 2.0 * celsius + 3.0 * wind, 0.1)
   }
 
