@@ -28,7 +28,8 @@ pub fn negated(a: Residue) -> Residue {
 pub fn plus(a: Residue, b: Residue) -> Residue {
   claim result == (a + b) % prime
 
-  if a + b >= prime { a + b - prime } else { a + b }
+  // A branch here would be mispredicted half of the time.
+  a + b - prime * Int(a + b >= prime)
 }
 
 pub fn times(a: Residue, b: Residue) -> Residue {
