@@ -23,6 +23,8 @@ pub type Belief {
 
 // Returns a belief that says nothing about these variables. A name that's repeated counts once.
 pub fn Belief.flat(names: [Str]) -> Belief {
+  claim every name: Text { result.has(name) == names.has(name) }
+
   var distinct = Set<Text>()
   for name in names { distinct.add(name) }
   Belief { curve: Quadratic.flat(distinct.size), names: distinct }
@@ -36,6 +38,10 @@ pub fn Belief.normal(name: Str, mean: F64, variance: F64) -> Belief fails Proble
 // Returns the evidence that a weighted sum of variables is `value`, give or take noise of this
 // variance. Each term is a name and its coefficient, and terms with the same name add up.
 pub fn Belief.relation(terms: [(Text, F64)], value: F64, variance: F64) -> Belief fails Problem {
+  claim if succeeds {
+    every name: Text { result.has(name) == terms.any(term => term.0 == name) }
+  }
+
   var names = Set<Text>()
   for (name, _) in terms { names.add(name) }
 
@@ -44,7 +50,11 @@ pub fn Belief.relation(terms: [(Text, F64)], value: F64, variance: F64) -> Belie
 }
 
 // Returns the variables' names, in sorted order.
-pub fn Belief.variables(self) -> List<Text> { @names.keys().sorted() }
+pub fn Belief.variables(self) -> List<Text> {
+  claim every name: Text { result.has(name) == @has(name) }
+
+  @names.keys().sorted()
+}
 
 pub fn Belief.has(self, name: Str) -> Bool { @names.has(name) }
 
@@ -55,6 +65,12 @@ pub fn Belief.precision(self, a: Str, b: Str) -> F64 fails Problem {
 
 // Pools the evidence of two beliefs, which should be independent of each other.
 pub fn Belief.multiply(take self, other: Belief) -> Belief fails Problem {
+  claim if succeeds {
+    every name: Text {
+      result.has(name) == ((old self).has(name) or other.has(name))
+    }
+  }
+
   @pooled(other, :multiply)
 }
 
@@ -66,7 +82,15 @@ pub fn Belief.with_relation(take self, terms: [(Text, F64)], value: F64, varianc
 
 // Takes the evidence of `other` back out. If that's more than was put in, the result is improper.
 // It can still be multiplied, as message passing needs, but it has no means or covariances.
-pub fn Belief.divide(take self, other: Belief) -> Belief fails Problem { @pooled(other, :divide) }
+pub fn Belief.divide(take self, other: Belief) -> Belief fails Problem {
+  claim if succeeds {
+    every name: Text {
+      result.has(name) == ((old self).has(name) or other.has(name))
+    }
+  }
+
+  @pooled(other, :divide)
+}
 
 // Whether some direction has negative precision. After a division, this is as slow as `summary`.
 pub fn Belief.is_improper(self) -> Bool fails Problem {
@@ -77,6 +101,12 @@ pub fn Belief.is_improper(self) -> Bool fails Problem {
 
 // Fixes variables at the values that they were seen to have, and returns the belief about the rest.
 pub fn Belief.observe(take self, values: [(Text, F64)]) -> Belief fails Problem {
+  claim if succeeds {
+    every name: Text {
+      result.has(name) == ((old self).has(name) and not values.any(pair => pair.0 == name))
+    }
+  }
+
   var belief = self, fixed = Map<Size, F64>()
   for (name, value) in values {
     at = position_of(name, belief.names)
@@ -94,6 +124,10 @@ pub fn Belief.observe(take self, values: [(Text, F64)]) -> Belief fails Problem 
 // Drops variables, and keeps all that they implied about the rest. It fails with `:improper` if
 // they have negative precision among themselves. Any other improper belief stays improper.
 pub fn Belief.forget(self, names: [Str]) -> Belief fails Problem {
+  claim if succeeds {
+    every name: Text { result.has(name) == (@has(name) and not names.has(name)) }
+  }
+
   dropped = Set.of(names.map(name => position_of(name, @names)))
   var rest = copy self
   steps = eliminate(edit rest.curve, dropped.keys()) catch NegativePrecision(_) {
@@ -111,6 +145,10 @@ pub fn Belief.forget(self, names: [Str]) -> Belief fails Problem {
 
 // Forgets every variable but these.
 pub fn Belief.marginal(self, names: [Str]) -> Belief fails Problem {
+  claim if succeeds {
+    every name: Text { result.has(name) == names.has(name) }
+  }
+
   for name in names { _ = position_of(name, @names) }
   @forget(@names.keys().filter(name => not names.has(name)))
 }
