@@ -129,8 +129,7 @@ pub fn Belief.forget(self, names: [Str]) -> Belief fails Problem {
   }
 
   dropped = Set.of(names.map(name => position_of(name, @names)))
-  var rest = copy self
-  steps = eliminate(edit rest.curve, dropped.keys()) catch NegativePrecision(_) {
+  (steps, curve) = eliminate(@curve, dropped.keys()) catch NegativePrecision(_) {
     fail negative_precision(@has_divided)
   }
 
@@ -140,7 +139,7 @@ pub fn Belief.forget(self, names: [Str]) -> Belief fails Problem {
     if not dropped.has(at) { fail Problem.sloped(@names.key_at(at)) }
   }
 
-  rest.without(names).repaired_if_due(dropped.size)
+  Belief { ..self, curve }.without(names).repaired_if_due(dropped.size)
 }
 
 // Forgets every variable but these.
@@ -161,11 +160,12 @@ fn Belief.without(self, names: [Str]) -> Belief {
   Belief { ..self, names: kept, curve }
 }
 
-// A repair costs as much as forgetting every variable, so it waits until that many have gone.
+// A repair costs as much as forgetting every variable, so it usually waits until that many have
+// gone.
 fn Belief.repaired_if_due(take self, newly_forgotten: Size) -> Belief {
   var belief = self
   forgotten = belief.forgotten_since_repair + newly_forgotten
-  if forgotten < belief.names.size {
+  if forgotten < belief.names.size and not belief.curve.has_inherited_much() {
     belief.forgotten_since_repair = forgotten
     return belief
   }

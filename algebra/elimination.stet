@@ -9,6 +9,9 @@ import ./quadratic { Quadratic, Term }
 // be trusted either.
 const max_drift = 1e-6
 
+// A caller's own rounding can leave this much of a sum that was meant to cancel.
+pub const max_leftover = 1e-13
+
 // How well a variable is known, once the variables that remain are fixed. A faint precision isn't
 // zero, but it's no larger than rounding error.
 pub type Strength = firm | faint | flat
@@ -24,25 +27,37 @@ pub data Step {
   variance: Number,
   information: Number,
   noise: F64,
+  couplings: List<F64> = [],  // Only a faint step has these.
 }
 
 // The curve rises without limit in some direction, so it has no integral.
 pub data NegativePrecision {}
 
-// Leaves in `curve` what it said about the variables that weren't chosen.
-pub fn eliminate(edit curve: Quadratic, take chosen: List<Size>) -> List<Step> {
-  var waiting = chosen, steps = List<Step>()
-  while waiting.find_max_by(at => clarity(curve, at)) is some(best) {
-    steps.push(eliminate_one(edit curve, waiting.remove(best)))
+// Returns the steps, and what the curve says about the variables that weren't chosen.
+pub fn eliminate(curve: Quadratic, take chosen: List<Size>) -> (List<Step>, Quadratic) {
+  var rest = copy curve, waiting = chosen, steps = List<Step>()
+  while waiting.find_max_by(at => clarity(rest, at)) is some(best) {
+    at = waiting.remove(best)
+    links = rest.links(at)
+    var step = eliminate_one(edit rest, at, links)
+    if step.strength == :faint {
+      step.couplings = couplings(curve, steps, at)
+
+      // A variable that really leans on this one would be left far too sure of itself.
+      if links.any(link => leans(rest, link, step.couplings[link.at])) {
+        fail Problem.lost_to_rounding
+      }
+    }
+
+    steps.push(step)
   }
 
-  curve.check_range()
-  steps
+  rest.check_range()
+  (steps, rest)
 }
 
 pub fn eliminate_all(curve: Quadratic) -> List<Step> {
-  var rest = copy curve
-  eliminate(edit rest, List.filled_by(curve.size(), at => Size(at)))
+  eliminate(curve, List.filled_by(curve.size(), at => Size(at))).0
 }
 
 // Removes the rounding error from the directions that have no precision. Each step of a tracker can
@@ -52,7 +67,10 @@ pub fn eliminate_all(curve: Quadratic) -> List<Step> {
 // works them out again from those steps.
 pub fn repair(edit curve: Quadratic) {
   steps = eliminate_all(curve)
-  flat_steps = steps.filter(step => step.strength == :flat)
+
+  // A faint step has no values to work from, so all that's connected to one is left as it is.
+  doubtful = curve.connected_to(steps.filter(step => step.strength == :faint).map(step => step.at))
+  flat_steps = steps.filter(step => step.strength == :flat and not doubtful.has(step.at))
   flat = Set.of(flat_steps.map(step => step.at))
   for step in flat_steps { curve.reset_among(step.at, flat, step.information) }
 
@@ -60,6 +78,12 @@ pub fn repair(edit curve: Quadratic) {
     shares = step.shares.filter(share => flat.has(share.at))
     links = scaled(shares, step.precision.negated())
     curve.subtract_product(shares, links, step.information.negated())
+  }
+
+  // Inherited error is a worst case, which a long track would compound until nothing seemed firm.
+  // Away from faint directions, this elimination has just shown it to be harmless.
+  for at in 0..curve.size() {
+    if not doubtful.has(at) { curve.clear_inheritance(at) }
   }
 
   curve.check_range()
@@ -78,9 +102,29 @@ fn clarity(curve: Quadratic, at: Size) -> F64 {
   curve.precision(at, at).rounded() / curve.noise(at)
 }
 
-fn eliminate_one(edit curve: Quadratic, at: Size) -> Step {
+// Returns about how far each variable would move with `at`, if nothing in these steps had
+// cancelled.
+fn couplings(curve: Quadratic, steps: [Step], at: Size) -> List<F64> {
+  var bulks = List.filled_by(curve.size(), other => curve.precision(at, other).bulk)
+  for step in steps {
+    passed_on = step.precision.rounded().abs() / curve.scale(step.at) * bulks[step.at]
+    for share in step.shares {
+      bulks[share.at] = max(bulks[share.at], share.weight.rounded().abs() * passed_on)
+    }
+  }
+
+  List.filled_by(curve.size(), other => bulks[other] / curve.scale(other))
+}
+
+// Whether a link moves a firm variable by more than what's left of a cancellation.
+fn leans(curve: Quadratic, link: Term, coupling: F64) -> Bool {
+  precision = curve.precision(link.at, link.at).rounded()
+  clarity(curve, link.at) > 1.0
+    and link.weight.rounded().abs() / precision > max_leftover * coupling
+}
+
+fn eliminate_one(edit curve: Quadratic, at: Size, links: [Term]) -> Step {
   pivot = curve.precision(at, at)
-  links = curve.links(at)
   strength: Strength = if pivot.is_zero() {
     :flat
   } else if clarity(curve, at) > 1.0 {
@@ -100,6 +144,7 @@ fn eliminate_one(edit curve: Quadratic, at: Size) -> Step {
   }
 
   shares = scaled(links, variance)
+  curve.pass_on_noise(at, shares)
   if strength == :firm { check_drift(curve, shares, links) }
 
   information = curve.information(at)

@@ -2,7 +2,7 @@
 
 import ../arithmetic/number { Number, one, zero }
 import ../problem { Problem }
-import ./elimination { Step, eliminate_all, slopes }
+import ./elimination { Step, eliminate_all, max_leftover, slopes }
 import ./quadratic { Quadratic }
 
 // A load that's exactly zero may come out this many times larger than rounding should make it,
@@ -35,7 +35,7 @@ pub fn Factored.estimate(self, take weights: List<Number>) -> Estimate? {
     if step.strength == :firm {
       loads[i] = load.cleaned()
       deviation = deviation.hypot(loads[i].rounded() * step.variance.rounded().sqrt())
-    } else if is_unsettled(step, load, deviation) {
+    } else if @is_unsettled(step, load, loads, deviation) {
       return none
     }
 
@@ -82,8 +82,8 @@ pub fn inverted(curve: Quadratic) -> Quadratic? {
 }
 
 // Whether a step that isn't firm leaves a sum undetermined. The firm steps all come before it, and
-// give the sum a standard deviation of `deviation`.
-fn is_unsettled(step: Step, load: Number, deviation: F64) -> Bool {
+// have these loads, which give the sum a standard deviation of `deviation`.
+fn Factored.is_unsettled(self, step: Step, load: Number, loads: [Number], deviation: F64) -> Bool {
   // Below this load, the direction would add less variance than the sum already has, if its
   // precision were as large as rounding could hide.
   negligible = deviation * step.noise.sqrt()
@@ -93,5 +93,13 @@ fn is_unsettled(step: Step, load: Number, deviation: F64) -> Bool {
     return false
   }
 
-  step.strength == :flat or load.rounded().abs() >= negligible
+  if step.strength == :flat or load.rounded().abs() >= negligible { return true }
+
+  // A faint precision may be far less than that, so even a small load counts unless it cancelled.
+  var bulk = load.bulk
+  for i, earlier in @steps {
+    bulk = max(bulk, loads[i].rounded().abs() * step.couplings[earlier.at])
+  }
+
+  load.rounded().abs() > max_leftover * bulk
 }

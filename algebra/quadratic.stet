@@ -7,17 +7,21 @@ import ../arithmetic/number { Number, zero }
 import ../problem { Problem }
 
 // Arithmetic is good to about 1e-32. A precision is taken for rounding error if it's less than this
-// share of the largest that its variable has had, so one that counts has about six digits left.
-const resolution = 1e-26
+// share of the largest that its variable has had, so one that counts has about five digits left.
+const resolution = 1e-25
 
 // Below this, a wide float starts to lose digits to underflow.
 const least_precision = 1e-290
 
+// How far a variable's inherited error may exceed its own before it's worth a repair.
+const max_inheritance = 1e4
+
 pub type Quadratic { rows: List<Row> }
 
 // The matrix is symmetric, so each row stops at the diagonal. `peak` is the largest that the
-// diagonal has been, and the rounding errors in the row are in proportion to it.
-type Row { precision: List<Number>, information: Number, peak: F64 = 0.0 }
+// diagonal has been, and the rounding errors in the row are in proportion to it. `inherited`
+// is the same for the errors that came from variables that were eliminated.
+type Row { precision: List<Number>, information: Number, peak: F64 = 0.0, inherited: F64 = 0.0 }
 
 // A variable, and what it's multiplied by.
 pub data Term { at: Size, weight: Number }
@@ -34,8 +38,9 @@ pub fn Quadratic.flat(size: Size) -> Quadratic {
 pub fn Quadratic.of(take triangle: List<List<Number>>, information: [Number]) -> Quadratic {
   var rows = List<Row>()
   for i, precision in take triangle {
-    peak = peak_after(precision[i], 0.0)
-    rows.push(Row { precision, information: information[i], peak })
+    var row = Row { precision, information: information[i] }
+    row.settle()
+    rows.push(row)
   }
 
   curve = Quadratic { rows }
@@ -63,7 +68,27 @@ pub fn Quadratic.precision(self, i: Size, j: Size) -> Number {
 pub fn Quadratic.information(self, i: Size) -> Number { @rows[i].information }
 
 // The most precision that rounding could have given to a variable, or taken from it.
-pub fn Quadratic.noise(self, i: Size) -> F64 { max(@rows[i].peak * resolution, least_precision) }
+pub fn Quadratic.noise(self, i: Size) -> F64 { @scale(i) * resolution }
+
+// The size that a variable's rounding errors are in proportion to.
+pub fn Quadratic.scale(self, i: Size) -> F64 {
+  max(max(@rows[i].peak, @rows[i].inherited), least_precision / resolution)
+}
+
+// Records that the rounding errors of `at` are being passed on to other variables, in these shares.
+pub fn Quadratic.pass_on_noise(edit self, at: Size, shares: [Term]) {
+  scale = @scale(at)
+  for share in shares {
+    weight = share.weight.rounded()
+    @rows[share.at].inherited = max(@rows[share.at].inherited, weight * scale * weight)
+  }
+}
+
+pub fn Quadratic.has_inherited_much(self) -> Bool {
+  @rows.any(row => row.inherited > max_inheritance * row.peak)
+}
+
+pub fn Quadratic.clear_inheritance(edit self, at: Size) { @rows[at].inherited = 0.0 }
 
 // Returns the entries of a variable's row that aren't zero, in order, apart from the diagonal.
 pub fn Quadratic.links(self, at: Size) -> List<Term> {
@@ -128,7 +153,9 @@ pub fn Quadratic.pool(edit self, other: Quadratic, places: [Size], pooling: Pool
 
     edit target = @rows[places[i]]
     target.information = pooled(target.information, row.information, pooling)
-    target.peak = peak_after(target.precision[places[i]], max(target.peak, row.peak))
+    target.peak = max(target.peak, row.peak)
+    target.inherited = max(target.inherited, row.inherited)
+    target.settle()
   }
 }
 
@@ -146,11 +173,9 @@ pub fn Quadratic.fix(edit self, at: Size, value: Number) {
 pub fn Quadratic.select(self, kept: [Size]) -> Quadratic {
   var rows = List<Row>()
   for i, at in kept {
-    rows.push(Row {
-      precision: kept[..i + 1].map(other => @precision(at, other)),
-      information: @rows[at].information,
-      peak: peak_after(@precision(at, at), @rows[at].peak),
-    })
+    var row = Row { ..@rows[at], precision: kept[..i + 1].map(other => @precision(at, other)) }
+    row.settle()
+    rows.push(row)
   }
 
   Quadratic { rows }
@@ -173,9 +198,14 @@ fn pooled(entry: Number, amount: Number, pooling: Pooling) -> Number {
   total.cleaned()
 }
 
-// A precision that's exactly zero has no rounding error left in it, so its peak starts again.
-fn peak_after(diagonal: Number, peak: F64) -> F64 {
-  if diagonal.is_zero() { 0.0 } else { max(peak, diagonal.rounded().abs()) }
+// Brings the peak up to date. A precision that's exactly zero has no rounding error left in it.
+fn Row.settle(edit self) {
+  diagonal = @precision[@precision.size - 1]
+  if diagonal.is_zero() {
+    (@peak, @inherited) = (0.0, 0.0)
+  } else {
+    @peak = max(@peak, diagonal.rounded().abs())
+  }
 }
 
 // Solving a large belief spends nearly all of its time here.

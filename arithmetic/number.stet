@@ -7,19 +7,18 @@
 import ./residue { Residue }
 import ./wide { Wide }
 
-pub type Number { value: Wide, exact: Residue }
+// `bulk` is the size of the largest term that was added up to make the number. One that's far below
+// its bulk is what's left of a cancellation, and any other is just small.
+pub type Number { value: Wide, exact: Residue, pub readonly bulk: F64 }
 
-pub const zero = Number { value: Wide.from_float(0.0), exact: 0 }
-pub const one = Number { value: Wide.from_float(1.0), exact: 1 }
+pub const zero = term(Wide.from_float(0.0), 0)
+pub const one = term(Wide.from_float(1.0), 1)
 
 // Reads a float as the decimal that it prints as, so that 0.1 + 0.2 - 0.3 is exactly zero. Returns
 // none for NaN and the infinities.
 pub fn Number.from_float(x: F64) -> Number? {
   (digits, exponent) = try x.decimal_digits()
-  Number {
-    value: Wide.from_decimal(digits, exponent),
-    exact: residue.from_decimal(digits, exponent),
-  }
+  term(Wide.from_decimal(digits, exponent), residue.from_decimal(digits, exponent))
 }
 
 // The value as it was calculated, which for a zero is whatever rounding left. See `cleaned`.
@@ -36,24 +35,30 @@ pub fn Number.cleaned(self) -> Number {
 }
 
 // Returns a number that has no effect on values, and the same effect as this one on residues.
-pub fn Number.without_value(self) -> Number { Number { value: zero.value, exact: @exact } }
+pub fn Number.without_value(self) -> Number { term(zero.value, @exact) }
 
 pub fn Number.negated(self) -> Number {
-  Number { value: @value.negated(), exact: residue.negated(@exact) }
+  Number { value: @value.negated(), exact: residue.negated(@exact), bulk: @bulk }
 }
 
 pub fn Number.plus(self, other: Number) -> Number {
-  Number { value: @value.plus(other.value), exact: residue.plus(@exact, other.exact) }
+  Number {
+    value: @value.plus(other.value),
+    exact: residue.plus(@exact, other.exact),
+    bulk: if other.bulk > @bulk { other.bulk } else { @bulk },
+  }
 }
 
 pub fn Number.minus(self, other: Number) -> Number { @plus(other.negated()) }
 
 pub fn Number.times(self, other: Number) -> Number {
-  Number { value: @value.times(other.value), exact: residue.times(@exact, other.exact) }
+  term(@value.times(other.value), residue.times(@exact, other.exact))
 }
 
 pub fn Number.inverse(self) -> Number {
   require not @is_zero()
 
-  Number { value: one.value.over(@value), exact: residue.inverse(@exact) }
+  term(one.value.over(@value), residue.inverse(@exact))
 }
+
+fn term(value: Wide, exact: Residue) -> Number { Number { value, exact, bulk: value.high.abs() } }

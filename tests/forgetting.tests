@@ -103,3 +103,32 @@ test "a track that magnifies rounding is right until it fails" {
 
   expect false
 }
+
+test "the rounding error of a forgotten variable isn't taken for evidence about the next" {
+  copied = Belief.normal("x", 100.0, 3e12).with_relation(gap("y", "x"), 0.0, 7e-20)
+  rest = copied.forget(["x"]).with_relation(gap("z", "y"), 0.0, 1.0).forget(["y"])
+  expect rest.summary().undetermined() == ["z"]
+}
+
+// The weights here are above 1, so a worst-case bound on the error grows with every step.
+test "a smoother keeps its answers over a long run, with a window of any size" {
+  window = each(2, 60)
+  var belief = Belief.normal("x0", 0.0, each(1.0, 1e40)).multiply(Belief.flat(["x1"]))
+  for t in 2..=400 {
+    bend = [("x{t}", 1.0), ("x{t - 1}", -2.0), ("x{t - 2}", 1.0)]
+    belief = belief.with_relation(bend, 0.0, if t == 100 { 1e-15 } else { 1e-6 })
+    belief = belief.multiply(Belief.normal("x{t}", 3.0 * F64(t), 1.0))
+    if t >= window { belief = belief.forget(["x{t - window}"]) }
+  }
+
+  expect is_near(belief.summary().mean("x400"), 1200.0)
+}
+
+test "a track can start from a prior that's too vague to count" {
+  prior = Belief.normal("x0", 0.0, 1e40).multiply(Belief.normal("v0", 0.0, 1e40))
+  moved = prior.with_relation([("x1", 1.0), ("x0", -1.0), ("v0", -0.1)], 0.0, 0.003)
+  belief = moved.with_relation(gap("v1", "v0"), 0.0, 0.07).forget(["x0", "v0"])
+  summary = belief.multiply(Belief.normal("x1", 5.0, 2.0)).summary()
+  expect summary.undetermined() == ["v1"]
+  expect is_near(summary.mean("x1"), 5.0) and is_near(summary.variance("x1"), 2.0)
+}

@@ -8,6 +8,11 @@ pub fn ratio(top: Int, bottom: Int = 1) -> Fraction {
   reduced(Integer.from_int(top), Integer.from_int(bottom))
 }
 
+pub fn power_of_ten(exponent: Int) -> Fraction {
+  (one, power) = (Integer.from_int(1), Integer.from_int(10).pow(exponent.abs()))
+  if exponent < 0 { reduced(one, power) } else { reduced(power, one) }
+}
+
 fn reduced(top: Integer, bottom: Integer) -> Fraction {
   common = top.magnitude.gcd(bottom.magnitude).to_integer().mul_int(bottom.sign())
   Fraction {

@@ -2,7 +2,7 @@
 
 import gaussian { Belief, Problem }
 import random
-import ./fraction { Fraction, determinant, dot, ratio, solve }
+import ./fraction { Fraction, determinant, dot, power_of_ten, ratio, solve }
 
 const names: List<Text> = ["a", "b", "c", "d"]
 const everything: List<Int> = [0, 1, 2, 3]
@@ -14,11 +14,11 @@ data Model {
   information: List<Fraction> = List.filled(4, ratio(0)),
 }
 
-// Coefficients and values are in tenths, and the variance is in thousandths.
-data Relation { terms: List<(Int, Int)>, value: Int, variance: Int }
+// Coefficients and values are in tenths, and the variance is in thousandths, times 10^exponent.
+data Relation { terms: List<(Int, Int)>, value: Int, variance: Int, exponent: Int = 0 }
 
 fn Model.pool(edit self, relation: Relation, sign: Int) {
-  weight = ratio(1000 * sign, relation.variance)
+  weight = ratio(1000 * sign, relation.variance).over(power_of_ten(relation.exponent))
   for (i, a) in relation.terms {
     @present.add(i)
     @information[i] = @information[i].plus(weight.times(ratio(a * relation.value, 100)))
@@ -115,7 +115,7 @@ fn weights_of(terms: [(Int, Int)]) -> List<Fraction> {
 }
 
 fn Relation.belief(self) -> Belief {
-  Belief.relation(terms_of(@terms), F64(@value) / 10.0, F64(@variance) / 1000.0)
+  Belief.relation(terms_of(@terms), F64(@value) / 10.0, F64.from_decimal(@variance, @exponent - 3))
 }
 
 fn is_right(answer: F64?, exact: Fraction) -> Bool {
@@ -231,3 +231,52 @@ test "the order and grouping of pooling don't matter" (seed: u64) {
 
   expect_agreement(pieces[0], model)
 }
+
+// Here the evidence differs by far more than the arithmetic can hold, so a call may fail and a
+// variable may be undetermined. But a number that's given has to be right.
+fn is_sound(seed: u64) -> Bool {
+  var rng = random.new(seed), belief = Belief.flat([]), model = Model {}, used = List<Relation>()
+  for _ in 0..12 {
+    match rng.below(8) {
+      0..=4 => {
+        relation = Relation { ..any_relation(edit rng), exponent: 10 * (rng.below(7) - 4) }
+        belief = belief.multiply(relation.belief())
+        model.pool(relation, 1)
+        used.push(relation)
+      }
+      5 => {
+        relation = used.pop() else continue
+        belief = belief.divide(relation.belief())
+        model.pool(relation, -1)
+      }
+      else => {
+        chosen = model.present.keys().filter(_ => rng.chance(0.4))
+        belief = belief.forget(chosen.map(i => names[i])) catch :lost_to_rounding { return true }
+        model.forget(chosen)
+        used.clear()
+      }
+    }
+
+    summary = belief.summary() catch :lost_to_rounding { continue }
+    for i in model.present {
+      mean = (summary.mean(names[i]) catch :lost_to_rounding { none }) else continue
+      exact = model.covariances_of(weights_of([(i, 10)])) else return false
+      (exact_mean, exact_variance) = (dot(exact, model.information).float(), exact[i].float())
+      variance = summary.variance(names[i]) else return false
+
+      // A mean is good to about five digits of the values that went into it, which are near 1.
+      allowed = 1e-4 * (1.0 + exact_mean.abs() + exact_variance.sqrt())
+      if not variance.is_near(exact_variance, 1e-4 * variance) { return false }
+      if not mean.is_near(exact_mean, allowed) { return false }
+    }
+  }
+
+  true
+}
+
+test "evidence of wildly different strengths never gives a wrong number" {
+  expect is_sound(u64(each(0..1000)))
+}
+
+// These once gave wrong numbers.
+expect is_sound(each(5218, 17_567, 33_564))

@@ -61,6 +61,13 @@ test "evidence that rounding has swamped pins nothing down" {
   expect summary.variance_of(gap("y", "x")) == 3.0
 }
 
+test "a variable that leans on swamped evidence gets no number" {
+  copied = Belief.normal("x", 100.0, 1.0).with_relation(gap("y", "x"), 0.0, each(1e-30, 1e-80))
+  belief = copied.with_relation(gap("z", "y"), 0.0, 1.0)
+  expect belief.summary().undetermined() == ["x", "y", "z"]
+  expect belief.forget(["x", "y"]) fails :lost_to_rounding
+}
+
 test "columns that differ only by rounding can't be told apart" {
   var fit = Belief.flat([])
   for i in 0..30 {
@@ -78,6 +85,8 @@ test "columns that differ only by rounding can't be told apart" {
   summary = fit.summary()
   expect summary.undetermined() == ["c", "f", "offset"]
   expect is_near(summary.mean("wind"), 3.0)
+  expect is_near(fit.marginal(["wind"]).summary().mean("wind"), 3.0)
+  expect is_near(fit.forget(["c", "f"]).summary().mean("wind"), 3.0)
 }
 
 test "a misspelled name fails, and isn't just undetermined" {
