@@ -1,2 +1,65 @@
 # gaussian
-Bell-shaped beliefs over named variables that multiply, divide, condition and forget variables.
+Bell-shaped beliefs over named variables, for trackers, rating systems and calibration. Multiply beliefs to pool their evidence, divide to take some back out, fix or forget variables, and read off means and covariances. A belief is stored by its precision, so it needs no prior, and can say nothing at all about some directions.
+
+Add it to a project with `stet add DIR scope/gaussian`, where DIR is this folder.
+
+```stet
+import scope/gaussian { Belief }
+
+fn main() {
+  // Ann beat Bob by 4 points, with a variance of 9. That says nothing of either rating alone.
+  lead: [(Text, F64)] = [("ann", 1.0), ("bob", -1.0)]
+  game = Belief.relation(lead, 4.0, 9.0)
+  Console.print("{game.summary().undetermined().join(", ")}")  // ann, bob
+
+  // Bob is known to be near 100.
+  belief = game.multiply(Belief.normal("bob", 100.0, 16.0))
+  summary = belief.summary()
+  if summary.mean("ann") is some(mean) and summary.variance("ann") is some(variance) {
+    Console.print("{mean} ± {variance.sqrt()}")  // 104 ± 5
+  }
+
+  // Taking the game out once is fine, but twice is more than was put in.
+  Console.print("{belief.divide(game).is_improper()}")  // false
+  Console.print("{belief.divide(game).divide(game).is_improper()}")  // true
+}
+```
+demo/main.stet rates some teams and tracks a cart. Build it with `stet build demo/main.stet -o tmp/demo`.
+
+## The calls
+Noise is always given as a variance. `terms` is a weighted sum, as a list of names and coefficients. A call returns a new belief, or fails with a `Problem` (problem.stet lists them).
+
+| Call | What it gives |
+|-|-|
+| `Belief.flat(names)` | A belief that says nothing about these variables |
+| `Belief.normal(name, mean, variance)` | A bell curve over one variable |
+| `Belief.joint(names, means, covariances)` | One over several |
+| `Belief.relation(terms, value, variance)` | The evidence that a weighted sum is near `value` |
+| `a.multiply(b)`, `a.with_relation(terms, value, variance)` | The pooled evidence |
+| `a.divide(b)` | `a` with the evidence of `b` taken out |
+| `a.observe([(name, value), …])` | The belief about the rest, given those exact values |
+| `a.forget(names)`, `a.marginal(names)` | The belief without those variables, or with only those |
+| `a.variables()`, `a.has(name)`, `a.precision(x, y)` | What it holds |
+| `a.is_improper()` | Whether a division has left negative precision |
+| `a.summary()` | A `Summary`, or the failure `:improper` |
+
+A `Summary` has `mean(name)`, `variance(name)`, `covariance(x, y)` and `covariances(names)`. Each is none if the evidence doesn't pin the variable down, and `undetermined()` lists those variables. `mean_of`, `variance_of` and `covariance_of` take weighted sums, so you can read the gap between two ratings even if neither is determined.
+
+An improper belief can still be multiplied, divided and observed, as message passing needs.
+
+## Rounding
+- Each number is read as the decimal that it prints as, and the arithmetic has about 32 digits. Each calculation is also done exactly, modulo a 62-bit prime, to tell a true zero from a small number. So evidence that you divide out leaves no precision behind.
+- Divide by the belief that you multiplied in. One that's rebuilt from rounded means and variances is slightly different, and may leave the result improper.
+- Evidence that's over 1e25 times weaker than the strongest on the same variable is too faint to count, and near that limit answers have about five digits. Whatever rests on it is undetermined, or the call fails with `:lost_to_rounding`. So use `flat` in place of a huge variance, and `observe` in place of a tiny one.
+
+## Speed
+A belief is a dense matrix. Pooling a small piece of evidence takes microseconds, as long as you don't keep the old belief too. `summary` is cubic in the number of variables, and each answer from it is quadratic. On one core, 50,000 games among 1,000 players pool in 0.1 s and solve in 1.5 s, and reading every mean takes 2 s more. A tracker with two variables takes about 10 µs a step. bench/main.stet measures these.
+
+## What's proved
+- Whenever the call succeeds, a product or a quotient has exactly the variables of its two factors. `observe` and `forget` remove just the variables that they're given, and `marginal` keeps just those. `flat` and `relation` have just the variables that they name.
+- Adding, negating and multiplying modulo the prime are exact.
+
+## What's only tested
+All of the numbers, and when a call fails. Random series of calls on four variables are compared with a model in exact fractions, for their means and covariances, what's undetermined, what's improper and the order of pooling. Other tests cover evidence up to 1e60 apart in strength, extreme floats, long tracks and a league of 1,000 players.
+
+The test for zero isn't certain: any other number has about one chance in 4.6e18 of passing it, and input could be built to pass it on purpose. Indexes and overflow are checked at run time.
