@@ -42,9 +42,7 @@ pub fn Belief.relation(terms: [(Text, F64)], value: F64, variance: F64) -> Belie
     every name: Text { result.has(name) == terms.any(term => term.0 == name) }
   }
 
-  var names = Set<Text>()
-  for (name, _) in terms { names.add(name) }
-
+  names = Set.of(terms.map(term => term.0))
   curve = Quadratic.relation(weights_of(terms, names), read_number(value), read_variance(variance))
   Belief { names, curve }
 }
@@ -118,7 +116,7 @@ pub fn Belief.observe(take self, values: [(Text, F64)]) -> Belief fails Problem 
     }
   }
 
-  belief.without(values.map(((name, _)) => name))
+  belief.without(values.map(((name, _)) => name), belief.curve)
 }
 
 // Drops variables, and keeps all that they implied about the rest. It fails with `:improper` if
@@ -139,7 +137,7 @@ pub fn Belief.forget(self, names: [Str]) -> Belief fails Problem {
     if not dropped.has(at) { fail Problem.sloped(@names.key_at(at)) }
   }
 
-  Belief { ..self, curve }.without(names).repaired_if_due(dropped.size)
+  @without(names, curve).repaired_if_due(dropped.size)
 }
 
 // Forgets every variable but these.
@@ -152,11 +150,11 @@ pub fn Belief.marginal(self, names: [Str]) -> Belief fails Problem {
   @forget(@names.keys().filter(name => not names.has(name)))
 }
 
-// Removes variables that are no longer linked to any other.
-fn Belief.without(self, names: [Str]) -> Belief {
+// Removes variables, given a curve in which they're no longer linked to any other.
+fn Belief.without(self, names: [Str], unlinked: Quadratic) -> Belief {
   var kept = copy @names
   kept.retain(name => not names.has(name))
-  curve = @curve.select(kept.map(name => position_of(name, @names)))
+  curve = unlinked.select(kept.map(name => position_of(name, @names)))
   Belief { ..self, names: kept, curve }
 }
 
