@@ -1,6 +1,7 @@
 // Exact fractions, and textbook linear algebra on them.
 
 import big { Integer }
+import random
 
 pub data Fraction { top: Integer, bottom: Integer }
 
@@ -26,6 +27,8 @@ pub fn Fraction.float(self) -> F64 { @top.divide_to_float(@bottom) else panic("t
 pub fn Fraction.minus(self, b: Fraction) -> Fraction { @plus(b.times(ratio(-1))) }
 
 pub fn Fraction.times(self, b: Fraction) -> Fraction {
+  if @sign() == 0 { return self }
+  if b.sign() == 0 { return b }
   reduced(@top.mul(b.top), @bottom.mul(b.bottom))
 }
 
@@ -34,6 +37,8 @@ pub fn Fraction.over(self, b: Fraction) -> Fraction {
 }
 
 pub fn Fraction.plus(self, b: Fraction) -> Fraction {
+  if @sign() == 0 { return b }
+  if b.sign() == 0 { return self }
   reduced(@top.mul(b.bottom).add(b.top.mul(@bottom)), @bottom.mul(b.bottom))
 }
 
@@ -44,7 +49,7 @@ pub fn dot(a: [Fraction], b: [Fraction]) -> Fraction {
 }
 
 // Expands along the first row.
-pub fn determinant(matrix: [List<Fraction>]) -> Fraction {
+fn determinant(matrix: [List<Fraction>]) -> Fraction {
   top = matrix.first() else return ratio(1)
   var total = ratio(0)
   for j, entry in top {
@@ -53,6 +58,51 @@ pub fn determinant(matrix: [List<Fraction>]) -> Fraction {
   }
 
   total
+}
+
+// How many of a symmetric matrix's eigenvalues have each sign.
+pub data Signs { positive: Int, negative: Int }
+
+// By Sylvester's law of inertia, the signs stay the same if we add a multiple of one row to
+// another, and do the same to the columns. So this makes the matrix diagonal that way.
+pub fn count_signs(take matrix: List<List<Fraction>>) -> Signs {
+  var rows = matrix
+  size = rows.size
+  for i in 0..size {
+    // A zero on the diagonal can't clear its row, so it borrows from a row that it's linked to. If
+    // that cancels the first time, it doesn't the second.
+    if rows[i].find_where(entry => entry.sign() != 0) is some(j) {
+      while rows[i][i].sign() == 0 { add_row_and_column(edit rows, j, i, ratio(1)) }
+    }
+
+    for j in i + 1..size {
+      if rows[i][j].sign() == 0 { continue }
+      add_row_and_column(edit rows, i, j, rows[i][j].over(rows[i][i]).times(ratio(-1)))
+    }
+  }
+
+  signs = List.filled_by(size, i => rows[i][i].sign())
+  Signs { positive: signs.count(sign => sign > 0), negative: signs.count(sign => sign < 0) }
+}
+
+fn add_row_and_column(edit rows: List<List<Fraction>>, from: Int, to: Int, factor: Fraction) {
+  for k in 0..rows.size { rows[to][k] = rows[to][k].plus(factor.times(rows[from][k])) }
+  for k in 0..rows.size { rows[k][to] = rows[k][to].plus(factor.times(rows[k][from])) }
+}
+
+// Counting signs is an elimination, as the package's own test is, so this checks it another way.
+test "some eigenvalue is negative just when some principal minor is" {
+  var rng = random.new(each(0..200))
+  entries = List.filled_by(16, _ => rng.between(-1, 2) * rng.below(2))
+  matrix = List.filled_by(4, i => List.filled_by(4, j => ratio(entries[4 * max(i, j) + min(i, j)])))
+  minors = List.filled_by(1 << 4, mask => {
+    group = [0, 1, 2, 3].filter(i => ((mask >> i) & 1) == 1)
+    determinant(group.map(i => group.map(j => matrix[i][j])))
+  })
+
+  signs = count_signs(matrix)
+  expect (signs.negative > 0) == minors.any(minor => minor.sign() < 0)
+  expect (signs.positive + signs.negative == 4) == (determinant(matrix).sign() != 0)
 }
 
 // Returns any x for which matrix * x = target, by Gauss-Jordan elimination.
@@ -65,6 +115,7 @@ pub fn solve(matrix: [List<Fraction>], target: [Fraction]) -> List<Fraction>? {
     rows.swap(done, done + found)
     lead = rows[done].map(entry => entry.over(rows[done][column]))
     for edit row in rows {
+      if row[column].sign() == 0 { continue }
       row = List.filled_by(size + 1, j => row[j].minus(lead[j].times(row[column])))
     }
 

@@ -1,117 +1,28 @@
-// Compares the package with a slow model in exact fractions, which shares no code with it.
+// Compares the package with the model in exact fractions.
 
-import gaussian { Belief, Problem }
+import gaussian { Belief }
 import random
-import ./fraction { Fraction, determinant, dot, power_of_ten, ratio, solve }
+import ./exact { Model }
+import ./fraction { Fraction, dot, power_of_ten, ratio }
 
-const names: List<Text> = ["a", "b", "c", "d"]
-const everything: List<Int> = [0, 1, 2, 3]
-
-// A variable that isn't present has a row and a column of zeros.
-data Model {
-  present: Set<Int> = Set(),
-  precision: List<List<Fraction>> = List.filled(4, List.filled(4, ratio(0))),
-  information: List<Fraction> = List.filled(4, ratio(0)),
-}
+const names: List<Text> = ["a", "b", "c", "d", "e", "f", "g", "h", "i", "j"]
 
 // Coefficients and values are in tenths, and the variance is in thousandths, times 10^exponent.
 data Relation { terms: List<(Int, Int)>, value: Int, variance: Int, exponent: Int = 0 }
 
-fn Model.pool(edit self, relation: Relation, sign: Int) {
-  weight = ratio(1000 * sign, relation.variance).over(power_of_ten(relation.exponent))
-  for (i, a) in relation.terms {
-    @present.add(i)
-    @information[i] = @information[i].plus(weight.times(ratio(a * relation.value, 100)))
-    for (j, b) in relation.terms {
-      @precision[i][j] = @precision[i][j].plus(weight.times(ratio(a * b, 100)))
-    }
-  }
+fn Relation.model(self, size: Int) -> Model {
+  var model = Model(size)
+  weight = ratio(1000, @variance).over(power_of_ten(@exponent))
+  model.add_relation(@terms.map(((i, tenths)) => (i, ratio(tenths, 10))), ratio(@value, 10), weight)
+  model
 }
-
-fn Model.observe(edit self, at: Int, value: Fraction) {
-  for i in 0..4 {
-    @information[i] = @information[i].minus(@precision[i][at].times(value))
-  }
-
-  @remove(at)
-}
-
-// Takes the Schur complement, or says why there's none.
-fn Model.forget(edit self, dropped: [Int]) {
-  before = copy self
-  kept = everything.filter(i => not dropped.has(i))
-  if before.is_negative_among(dropped) { fail Problem.improper }
-
-  for i in kept {
-    gains =
-      solve(before.block(dropped), pick(before.precision[i], dropped)) else fail Problem.improper
-
-    @information[i] = @information[i].minus(dot(gains, pick(before.information, dropped)))
-    for j in kept {
-      @precision[i][j] = @precision[i][j].minus(dot(gains, pick(before.precision[j], dropped)))
-    }
-  }
-
-  for i in kept {
-    tied = before.connected_to(i).filter(j => dropped.has(j))
-    if before.is_sloped_among(tied) { fail Problem.sloped("") }
-  }
-
-  for at in dropped { @remove(at) }
-}
-
-fn Model.remove(edit self, at: Int) {
-  @present.swap_remove(at)
-  @information[at] = ratio(0)
-  for i in 0..4 {
-    (@precision[i][at], @precision[at][i]) = (ratio(0), ratio(0))
-  }
-}
-
-// Sylvester's criterion: some direction is negative if some principal minor is.
-fn Model.is_negative_among(self, group: [Int]) -> Bool {
-  for mask in 1..1 << 4 {
-    if determinant(@block(group.filter(i => ((mask >> i) & 1) == 1))).sign() < 0 { return true }
-  }
-
-  false
-}
-
-fn Model.is_sloped_among(self, group: [Int]) -> Bool {
-  solve(@block(group), pick(@information, group)) is none
-}
-
-fn Model.connected_to(self, start: Int) -> List<Int> {
-  var group: List<Int> = [start]
-  for _ in 0..3 {
-    group = everything.filter(i => i == start or group.any(j => @precision[i][j].sign() != 0))
-  }
-
-  group
-}
-
-// A weighted sum is determined if its weights are in the range of the precision matrix. This
-// returns its covariance with each variable.
-fn Model.covariances_of(self, weights: [Fraction]) -> List<Fraction>? {
-  if everything.any(i => weights[i].sign() != 0 and @is_sloped_among(@connected_to(i))) {
-    return none
-  }
-
-  solve(@precision, weights)
-}
-
-fn Model.block(self, group: [Int]) -> List<List<Fraction>> {
-  group.map(i => pick(@precision[i], group))
-}
-
-fn pick(row: [Fraction], group: [Int]) -> List<Fraction> { group.map(i => row[i]) }
 
 fn terms_of(terms: [(Int, Int)]) -> List<(Text, F64)> {
   terms.map(((i, tenths)) => (names[i], F64(tenths) / 10.0))
 }
 
-fn weights_of(terms: [(Int, Int)]) -> List<Fraction> {
-  everything.map(i => ratio(terms.sum(((j, tenths)) => if i == j { tenths } else { 0 }), 10))
+fn weights_of(terms: [(Int, Int)], size: Int) -> List<Fraction> {
+  List.filled_by(size, i => ratio(terms.sum(((j, tenths)) => if i == j { tenths } else { 0 }), 10))
 }
 
 fn Relation.belief(self) -> Belief {
@@ -126,7 +37,7 @@ fn is_right(answer: F64?, exact: Fraction) -> Bool {
 fn expect_agreement(belief: Belief, model: Model) {
   present = model.present.keys().sorted()
   expect belief.variables() == present.map(i => names[i])
-  expect belief.is_improper() == model.is_negative_among(present)
+  expect belief.is_improper() == model.is_improper()
   if belief.is_improper() { return }
 
   var sums = List<List<(Int, Int)>>()
@@ -136,9 +47,10 @@ fn expect_agreement(belief: Belief, model: Model) {
   }
 
   summary = belief.summary()
+  adrift = model.adrift()
   var determined = List<List<(Int, Int)>>()
   for sum in sums {
-    covariances = model.covariances_of(weights_of(sum)) else {
+    covariances = model.covariances_of(weights_of(sum, model.size()), adrift) else {
       expect summary.mean_of(terms_of(sum)) is none
       continue
     }
@@ -147,42 +59,46 @@ fn expect_agreement(belief: Belief, model: Model) {
     expect is_right(summary.mean_of(terms_of(sum)), dot(covariances, model.information))
     for other in determined {
       answer = summary.covariance_of(terms_of(sum), terms_of(other))
-      expect is_right(answer, dot(covariances, weights_of(other)))
+      expect is_right(answer, dot(covariances, weights_of(other, model.size())))
     }
   }
 }
 
 // There are few choices, so that relations are often parallel and often cancel.
-fn any_relation(edit rng: random.Rng) -> Relation {
+fn any_relation(edit rng: random.Rng, size: Int) -> Relation {
   coefficients = [10, -10, 10, -10, 1, 3, -30, 0]
   variances = [1, 300, 1000, 1000, 1000, 700_000]
   Relation {
-    terms: List.filled_by(1 + rng.below(3), _ => (rng.below(4), coefficients[rng.below(8)])),
+    terms: List.filled_by(1 + rng.below(3), _ => (rng.below(size), coefficients[rng.below(8)])),
     value: rng.below(41) - 20,
     variance: variances[rng.below(6)],
   }
 }
 
-test "any series of calls agrees with exact arithmetic" (seed: u64) { compare_calls(seed) }
+test "any series of calls agrees with exact arithmetic" (seed: u64) { compare_calls(seed, 4) }
 
 // A forgotten slope is rare, so this has enough runs to always meet one.
-test "a fixed set of such series does too" { compare_calls(u64(each(0..600))) }
+test "a fixed set of such series does too" { compare_calls(u64(each(0..600)), 4) }
 
-fn compare_calls(seed: u64) {
-  var rng = random.new(seed), belief = Belief.flat([]), model = Model {}, used = List<Relation>()
-  for _ in 0..12 {
+test "and so do longer series, with up to ten variables" {
+  compare_calls(u64(each(0..20)), each(7, 10))
+}
+
+fn compare_calls(seed: u64, size: Int) {
+  var rng = random.new(seed), belief = Belief.flat([]), model = Model(size), used = List<Relation>()
+  for _ in 0..3 * size {
     chosen = model.present.keys().filter(_ => rng.chance(0.5))
     match rng.below(12) {
       0..=4 => {
-        relation = any_relation(edit rng)
+        relation = any_relation(edit rng, size)
         belief = belief.multiply(relation.belief())
-        model.pool(relation, 1)
+        model.pool(relation.model(size), 1)
         used.push(relation)
       }
       5..=6 => {
-        relation = used.pop() else any_relation(edit rng)
+        relation = used.pop() else any_relation(edit rng, size)
         belief = belief.divide(relation.belief())
-        model.pool(relation, -1)
+        model.pool(relation.model(size), -1)
       }
       7 => {
         values = chosen.map(i => (i, rng.below(41) - 20))
@@ -191,11 +107,11 @@ fn compare_calls(seed: u64) {
       }
       8 => {
         // Dividing by the same relation with another value leaves a slope.
-        relation = any_relation(edit rng)
+        relation = any_relation(edit rng, size)
         shifted = Relation { ..relation, value: relation.value + 1 }
         belief = belief.multiply(relation.belief().divide(shifted.belief()))
-        model.pool(relation, 1)
-        model.pool(shifted, -1)
+        model.pool(relation.model(size), 1)
+        model.pool(shifted.model(size), -1)
       }
       else => {
         dropped = chosen.map(i => names[i])
@@ -218,9 +134,9 @@ fn compare_calls(seed: u64) {
 }
 
 test "the order and grouping of pooling don't matter" (seed: u64) {
-  var rng = random.new(seed), model = Model {}
-  relations = List.filled_by(1 + rng.below(7), _ => any_relation(edit rng))
-  for relation in relations { model.pool(relation, 1) }
+  var rng = random.new(seed), model = Model(4)
+  relations = List.filled_by(1 + rng.below(7), _ => any_relation(edit rng, 4))
+  for relation in relations { model.pool(relation.model(4), 1) }
 
   var pieces = relations.map(relation => relation.belief())
   while pieces.size > 1 {
@@ -235,19 +151,19 @@ test "the order and grouping of pooling don't matter" (seed: u64) {
 // Here the evidence differs by far more than the arithmetic can hold, so a call may fail and a
 // variable may be undetermined. But a number that's given has to be right.
 fn is_sound(seed: u64) -> Bool {
-  var rng = random.new(seed), belief = Belief.flat([]), model = Model {}, used = List<Relation>()
+  var rng = random.new(seed), belief = Belief.flat([]), model = Model(4), used = List<Relation>()
   for _ in 0..12 {
     match rng.below(8) {
       0..=4 => {
-        relation = Relation { ..any_relation(edit rng), exponent: 10 * (rng.below(7) - 4) }
+        relation = Relation { ..any_relation(edit rng, 4), exponent: 10 * (rng.below(7) - 4) }
         belief = belief.multiply(relation.belief())
-        model.pool(relation, 1)
+        model.pool(relation.model(4), 1)
         used.push(relation)
       }
       5 => {
         relation = used.pop() else continue
         belief = belief.divide(relation.belief())
-        model.pool(relation, -1)
+        model.pool(relation.model(4), -1)
       }
       else => {
         chosen = model.present.keys().filter(_ => rng.chance(0.4))
@@ -260,7 +176,7 @@ fn is_sound(seed: u64) -> Bool {
     summary = belief.summary() catch :lost_to_rounding { continue }
     for i in model.present {
       mean = (summary.mean(names[i]) catch :lost_to_rounding { none }) else continue
-      exact = model.covariances_of(weights_of([(i, 10)])) else return false
+      exact = model.covariances_of(weights_of([(i, 10)], 4), []) else return false
       (exact_mean, exact_variance) = (dot(exact, model.information).float(), exact[i].float())
       variance = summary.variance(names[i]) else return false
 
