@@ -9,9 +9,10 @@ pub fn ratio(top: Int, bottom: Int = 1) -> Fraction {
   reduced(Integer.from_int(top), Integer.from_int(bottom))
 }
 
-pub fn power_of_ten(exponent: Int) -> Fraction {
-  (one, power) = (Integer.from_int(1), Integer.from_int(10).pow(exponent.abs()))
-  if exponent < 0 { reduced(one, power) } else { reduced(power, one) }
+// Returns digits * 10^exponent.
+pub fn decimal(digits: Int, exponent: Int) -> Fraction {
+  (whole, power) = (Integer.from_int(digits), Integer.from_int(10).pow(exponent.abs()))
+  if exponent < 0 { reduced(whole, power) } else { reduced(whole.mul(power), Integer.from_int(1)) }
 }
 
 fn reduced(top: Integer, bottom: Integer) -> Fraction {
