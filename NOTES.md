@@ -18,7 +18,7 @@
 - Terms with the same name add up. A variable whose coefficient is zero is still one of the belief's.
 - `flat`, `forget` and `marginal` accept a name twice. `observe` does if the two values are equal, and `joint` doesn't.
 - A variance has to be positive and finite. A covariance matrix has to be positive definite, and symmetric to within 1e-6 in its correlations.
-- Forgetting never makes an improper belief proper. It fails if the negative precision involves the forgotten variables so that there's no integral, and otherwise the result is still improper.
+- Forgetting never makes an improper belief proper. It fails if the negative precision involves the forgotten variables so that there's no integral, or if it's linked to one whose evidence is too faint to count, and otherwise the result is still improper.
 - A slope can be forgotten, unless it's linked to a variable that's kept. Then the call fails with `:sloped`.
 - Relations that are parallel apart from the rounding of their coefficients count as parallel. But where a variable is only pinned down if two such sums cancel, their decimals have to cancel exactly.
 - A precision below 1e-290 is too faint to count, and one that overflows a float fails with `:out_of_range`.

@@ -158,11 +158,13 @@ fn scaled(terms: [Term], factor: Number) -> List<Term> {
 }
 
 // Whether a variable that isn't firm shows some direction to have negative precision. Either its
-// own is negative, or it's linked to another variable more strongly than their precisions allow.
+// own or a linked variable's is negative, or a link is stronger than their precisions allow. A
+// linked variable can't wait for its own turn, since this step could cancel its precision.
 fn is_negative(curve: Quadratic, at: Size, links: [Term]) -> Bool {
   if curve.precision(at, at).is_zero() { return not links.is_empty() }
 
   clarity(curve, at) < -1.0
+    or links.any(link => clarity(curve, link.at) < -1.0)
     or links.any(link => link.weight.rounded().abs() > reach(curve, at) * reach(curve, link.at))
 }
 

@@ -47,6 +47,14 @@ test "negative precision is found in a direction that isn't any one variable's" 
   expect not prior.divide(Belief.relation(gap("x", "y"), 0.0, each(2.0, 2.5))).is_improper()
 }
 
+test "negative precision is flagged, though it's linked to a variable with far stronger evidence" {
+  strong = Belief.relation(gap("x", "y"), 0.0, 1e-30)
+  rest = strong.divide(Belief.relation(gap("y", "z"), 0.0, 1.0))
+  expect rest.precision("z", "z") == -1.0
+  expect rest.is_improper()
+  expect rest.forget(["x", "y"]) fails :improper
+}
+
 test "a slope leaves its variables undetermined, and can be multiplied back" {
   centered = Belief.normal("x", 0.0, 1.0)
   slope = Belief.normal("x", 1.0, 1.0).divide(centered).multiply(Belief.normal("z", 5.0, 1.0))
