@@ -150,6 +150,14 @@ fn eliminate_one(edit curve: Quadratic, at: Size, links: [Term]) -> Step {
   information = curve.information(at)
   curve.unlink(at)
   curve.subtract_product(shares, links, information)
+
+  // What a faint step should have taken away could be all that another faint variable has.
+  if strength == :faint {
+    for link in links {
+      if clarity(curve, link.at).abs() <= 1.0 { curve.distrust(link.at) }
+    }
+  }
+
   Step { at, strength, shares, precision: pivot, variance, information, noise: curve.noise(at) }
 }
 

@@ -132,3 +132,14 @@ test "a track can start from a prior that's too vague to count" {
   expect summary.undetermined() == ["v1"]
   expect is_near(summary.mean("x1"), 5.0) and is_near(summary.variance("x1"), 2.0)
 }
+
+test "faint evidence that was forgotten isn't added to the next that comes" {
+  // Since b is unknown, this says nothing about z.
+  tight = Belief.relation([("a", 1.0), ("b", -3.0), ("z", -1.0)], 0.0, 1e-10)
+  priors = Belief.normal("a", 0.0, 2e15).multiply(Belief.normal("z", 0.0, 1e20))
+  rest = tight.multiply(priors).forget(["a", "b"])
+  expect rest.multiply(Belief.normal("z", 0.0, 3e14)).summary().variance("z") is none
+
+  variance = rest.multiply(Belief.normal("z", 0.0, 3e9)).summary().variance("z")
+  expect variance is some(v) and v.is_near(3e9, 1e-5 * v)
+}
