@@ -37,13 +37,9 @@ pub fn Quadratic.flat(size: Size) -> Quadratic {
 // `triangle` has the rows of the precision matrix, each as far as the diagonal.
 pub fn Quadratic.of(take triangle: List<List<Number>>, information: [Number]) -> Quadratic {
   var rows = List<Row>()
-  for i, precision in take triangle {
-    var row = Row { precision, information: information[i] }
-    row.settle()
-    rows.push(row)
-  }
+  for i, precision in take triangle { rows.push(Row { precision, information: information[i] }) }
 
-  curve = Quadratic { rows }
+  curve = settled(rows)
   curve.check_range()
   curve
 }
@@ -162,8 +158,9 @@ pub fn Quadratic.pool(edit self, other: Quadratic, places: [Size], pooling: Pool
     target.information = pooled(target.information, row.information, pooling)
     target.peak = max(target.peak, row.peak)
     target.inherited = max(target.inherited, row.inherited)
-    target.settle()
   }
+
+  for at in places { @settle(at) }
 }
 
 // Puts a value in place of a variable, which leaves that variable with no links.
@@ -180,12 +177,10 @@ pub fn Quadratic.fix(edit self, at: Size, value: Number) {
 pub fn Quadratic.select(self, kept: [Size]) -> Quadratic {
   var rows = List<Row>()
   for i, at in kept {
-    var row = Row { ..@rows[at], precision: kept[..i + 1].map(other => @precision(at, other)) }
-    row.settle()
-    rows.push(row)
+    rows.push(Row { ..@rows[at], precision: kept[..i + 1].map(other => @precision(at, other)) })
   }
 
-  Quadratic { rows }
+  settled(rows)
 }
 
 pub fn Quadratic.check_range(self) {
@@ -205,13 +200,20 @@ fn pooled(entry: Number, amount: Number, pooling: Pooling) -> Number {
   total.cleaned()
 }
 
-// Brings the peak up to date. A precision that's exactly zero has no rounding error left in it.
-fn Row.settle(edit self) {
-  diagonal = @precision[@precision.size - 1]
-  if diagonal.is_zero() {
-    (@peak, @inherited) = (0.0, 0.0)
+fn settled(take rows: List<Row>) -> Quadratic {
+  var curve = Quadratic { rows }
+  for at in 0..curve.size() { curve.settle(at) }
+  curve
+}
+
+// Brings a variable's peak up to date. If its precision and its links are all exactly zero, they
+// have no rounding error left in them.
+fn Quadratic.settle(edit self, at: Size) {
+  diagonal = @precision(at, at)
+  if diagonal.is_zero() and @links(at).is_empty() {
+    (@rows[at].peak, @rows[at].inherited) = (0.0, 0.0)
   } else {
-    @peak = max(@peak, diagonal.rounded().abs())
+    @rows[at].peak = max(@rows[at].peak, diagonal.rounded().abs())
   }
 }
 

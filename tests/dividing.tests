@@ -78,3 +78,11 @@ test "swapping one message for another many times leaves no trace" {
   expect summary.undetermined() == ["a", "b"]
   expect summary.mean_of(gap("a", "b")) == 1.0 and summary.variance_of(gap("a", "b")) == 3.0
 }
+
+test "a precision that cancels for a while keeps the rounding error of its links" {
+  // This leaves x with no precision, and with a link to y that's far below the rounding error.
+  strong = Belief.relation([("x", 0.1), ("y", 1.3)], 0.7, 7e-32)
+  lopsided = Belief.normal("x", 1.0, 1.0).divide(Belief.relation(gap("x", "y"), 2.0, 1.0))
+  rest = lopsided.multiply(strong).divide(strong).with_relation(gap("x", "y"), 1.7, 0.1)
+  expect rest.summary().undetermined() == ["x", "y"]
+}
