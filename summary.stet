@@ -39,7 +39,11 @@ pub fn Summary.covariances(self, names: [Str]) -> List<List<F64>>? fails Problem
 
 // Returns the mean of a weighted sum, which can be determined even if its variables aren't.
 pub fn Summary.mean_of(self, terms: [(Text, F64)]) -> F64? fails Problem {
-  answer(@factored.mean(try @estimate(terms)))
+  estimate = try @estimate(terms)
+  mean = @factored.mean(estimate)
+  rounded = answer(mean)
+  if mean.is_swamped(estimate.deviation) { fail Problem.lost_to_rounding }
+  rounded
 }
 
 pub fn Summary.variance_of(self, terms: [(Text, F64)]) -> F64? fails Problem {

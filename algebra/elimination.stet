@@ -81,9 +81,12 @@ pub fn repair(edit curve: Quadratic) {
   }
 
   // Inherited error is a worst case, which a long track would compound until nothing seemed firm.
-  // Away from faint directions, this elimination has just shown it to be harmless.
+  // Away from faint directions and swamped means, this elimination has just shown it to be
+  // harmless.
+  swamped = steps.filter(step => step.information.is_swamped(step.precision.rounded().abs().sqrt()))
+  spoiled = curve.connected_to(swamped.map(step => step.at))
   for at in 0..curve.size() {
-    if not doubtful.has(at) { curve.clear_inheritance(at) }
+    if not (doubtful.has(at) or spoiled.has(at)) { curve.clear_inheritance(at) }
   }
 
   curve.check_range()
@@ -147,7 +150,11 @@ fn eliminate_one(edit curve: Quadratic, at: Size, links: [Term]) -> Step {
   curve.pass_on_noise(at, shares)
   if strength == :firm { check_drift(curve, shares, links) }
 
-  information = curve.information(at)
+  // An error in the precision moves the mean, as if it were this much error in the information.
+  pull = curve.information(at)
+  mean = pull.rounded() * variance.rounded()
+  information = pull.with_bulk(max(pull.bulk, curve.scale(at) * mean.abs()))
+
   curve.unlink(at)
   curve.subtract_product(shares, links, information)
 

@@ -14,8 +14,8 @@ const max_stray = 1e4
 pub type Factored { steps: List<Step>, adrift: Set<Size> }
 
 // A weighted sum of variables, rewritten in terms of the steps, whose errors are independent.
-// loads[i] is the weight of step i.
-pub type Estimate { loads: List<Number> }
+// loads[i] is the weight of step i, and `deviation` is about the sum's standard deviation.
+pub type Estimate { loads: List<Number>, pub readonly deviation: F64 }
 
 pub fn Factored.new(curve: Quadratic) -> Factored {
   steps = eliminate_all(curve)
@@ -45,13 +45,13 @@ pub fn Factored.estimate(self, take weights: List<Number>) -> Estimate? {
     }
   }
 
-  Estimate { loads }
+  Estimate { loads, deviation }
 }
 
 pub fn Factored.mean(self, estimate: Estimate) -> Number {
   var mean = zero
   for i, step in @steps {
-    mean = mean.plus(step.information.times(step.variance).times(estimate.loads[i]))
+    mean = mean.plus(step.information.scaled(step.variance).scaled(estimate.loads[i]))
   }
 
   mean.cleaned()

@@ -91,7 +91,16 @@ pub fn Quadratic.has_inherited_much(self) -> Bool {
   @rows.any(row => row.inherited > max_inheritance * row.peak)
 }
 
-pub fn Quadratic.clear_inheritance(edit self, at: Size) { @rows[at].inherited = 0.0 }
+// An error in the information is passed on by the same shares, but they aren't squared.
+pub fn Quadratic.clear_inheritance(edit self, at: Size) {
+  edit row = @rows[at]
+  if row.inherited > row.peak {
+    share = (row.peak / row.inherited).sqrt()
+    row.information = row.information.with_bulk(row.information.bulk * share)
+  }
+
+  row.inherited = 0.0
+}
 
 // Returns the entries of a variable's row that aren't zero, in order, apart from the diagonal.
 pub fn Quadratic.links(self, at: Size) -> List<Term> {
@@ -134,7 +143,7 @@ pub fn Quadratic.subtract_product(edit self, shares: [Term], links: [Term], info
     edit row = @rows[share.at]
     factor = share.weight.negated()
     add_multiple(edit row.precision, factor, links[..i + 1])
-    row.information = row.information.plus(factor.times(information)).cleaned()
+    row.information = row.information.plus(information.scaled(factor)).cleaned()
   }
 }
 
@@ -167,7 +176,7 @@ pub fn Quadratic.pool(edit self, other: Quadratic, places: [Size], pooling: Pool
 pub fn Quadratic.fix(edit self, at: Size, value: Number) {
   for link in @links(at) {
     edit row = @rows[link.at]
-    row.information = pooled(row.information, link.weight.times(value), :divide)
+    row.information = pooled(row.information, link.weight.scaled(value), :divide)
   }
 
   @unlink(at)

@@ -11,6 +11,9 @@ import ./wide { Wide }
 // its bulk is what's left of a cancellation, and any other is just small.
 pub type Number { value: Wide, exact: Residue, pub readonly bulk: F64 }
 
+// A sum is good to about 1e-32 of its bulk, so one that's this share of it has about five digits.
+const least_share = 1e-27
+
 pub const zero = term(Wide.from_float(0.0), 0)
 pub const one = term(Wide.from_float(1.0), 1)
 
@@ -53,6 +56,20 @@ pub fn Number.minus(self, other: Number) -> Number { @plus(other.negated()) }
 
 pub fn Number.times(self, other: Number) -> Number {
   term(@value.times(other.value), residue.times(@exact, other.exact))
+}
+
+// Multiplies as `times` does, but scales the bulk too, so that an earlier cancellation still shows.
+pub fn Number.scaled(self, factor: Number) -> Number {
+  product = @times(factor)
+  product.with_bulk(max(product.bulk, @bulk * factor.rounded().abs()))
+}
+
+pub fn Number.with_bulk(self, bulk: F64) -> Number { Number { ..self, bulk } }
+
+// Whether cancellation may have left it with fewer than five digits, and with an error that also
+// matters next to `spread`.
+pub fn Number.is_swamped(self, spread: F64) -> Bool {
+  not @is_zero() and @bulk * least_share > max(@rounded().abs(), spread)
 }
 
 pub fn Number.inverse(self) -> Number {

@@ -1,0 +1,73 @@
+// A huge value can swamp a mean, just as strong evidence can swamp a precision.
+
+import gaussian { Belief }
+import ./helpers { gap, is_near }
+
+// A sensor that has failed may report the largest F32.
+const glitch = 3.4028234663852886e38
+
+fn with_outlier_removed(value: F64) -> Belief {
+  outlier = Belief.normal("x", value, 0.7)
+  Belief.normal("x", 5.3, 1.0).multiply(outlier).divide(outlier)
+}
+
+test "an outlier that's divided out leaves the mean as it was, or else there's none" {
+  expect is_near(with_outlier_removed(1.234e15).summary().mean("x"), 5.3)
+  mean = with_outlier_removed(1.234e27).summary().mean("x")
+  expect mean is some(x) and x.is_near(5.3, 1e-4)
+
+  summary = with_outlier_removed(each(1.234e28, glitch)).summary()
+  expect summary.mean("x") fails :lost_to_rounding
+  expect summary.variance("x") == 1.0
+}
+
+test "a swamped mean spoils those that rest on it, and no others" {
+  linked = with_outlier_removed(glitch).with_relation(gap("y", "x"), 1.0, 1.0)
+  belief = linked.multiply(Belief.normal("z", 2.0, 1.0))
+  expect belief.summary().mean("y") fails :lost_to_rounding
+  expect belief.summary().mean("z") == 2.0
+  expect belief.marginal(["y"]).summary().mean("y") fails :lost_to_rounding
+  expect belief.observe([("x", 4.0)]).summary().mean("y") == 5.0
+}
+
+test "a track recovers once a swamped mean no longer matters" {
+  var belief = with_outlier_removed(glitch), last = "x"
+  for t in 1..=100 {
+    belief = belief.with_relation(gap("x{t}", last), 0.0, 1.0).forget([last])
+    belief = belief.multiply(Belief.normal("x{t}", 7.0, 1.0))
+    last = "x{t}"
+    if t == 5 { expect belief.summary().mean(last) fails :lost_to_rounding }
+  }
+
+  expect is_near(belief.summary().mean(last), 7.0)
+}
+
+test "a sharp relation with a large value can swamp a small mean" {
+  belief = Belief.normal("x", 5.3, 1.0).with_relation(gap("y", "x"), 1.7123456789e12, 3e-20)
+  expect belief.summary().mean("x") fails :lost_to_rounding
+  expect belief.summary().mean("y") is some(y) and y.is_near(1.7123456789e12 + 5.3, 1e-10 * y)
+
+  // The error is passed on, even to a variable whose own evidence is nowhere near as sharp.
+  rest = belief.with_relation(gap("z", "x"), 0.0, 1.0).marginal(["z"])
+  expect rest.summary().mean("z") fails :lost_to_rounding
+}
+
+test "a large mean that's passed through a sharp relation can swamp a small one" {
+  terms: List<(Text, F64)> = [("x", 1.0), ("y", 3.0), ("z", -0.1)]
+  far = Belief.normal("x", 5.6e18, 1100.0).with_relation(terms, 1.7, 7e-18)
+  summary = far.with_relation(gap("z", "y"), 1.8, 7e8).summary()
+  expect summary.mean_of(gap("z", "y")) fails :lost_to_rounding
+  expect summary.mean("x") is some(x) and x.is_near(5.6e18, 1e-9 * x)
+}
+
+test "a mean that's near zero only has to be right next to its spread" {
+  both = Belief.normal("x", 1.0, 3.0).multiply(Belief.normal("x", -1.0, 3.0))
+  mean = both.multiply(Belief.normal("x", 1e-40, 1.0)).summary().mean("x")
+  expect mean is some(x) and x.abs() < 1e-30
+}
+
+test "observing gives no mean that rests on a swamped link" {
+  lever = Belief.relation([("x", 1.1), ("y", 1.2345678e33)], 0.0, 0.7)
+  rest = Belief.relation(gap("x", "y"), 1.0, 0.3).multiply(lever).divide(lever)
+  expect rest.observe([("y", 2.0)]).summary().mean("x") fails :lost_to_rounding
+}
