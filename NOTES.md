@@ -1,7 +1,7 @@
 # Notes
 
 ## Open questions
-- **Is a slope improper?** Dividing two beliefs with the same precision and different means leaves no precision, but still a pull to one side. SPEC.md only calls negative precision improper, so a slope isn't flagged. Its variables, and all that are linked to them, are undetermined.
+- **Is a slope improper?** Dividing two beliefs with the same precision and different means leaves no precision, but still a pull to one side. SPEC.md only calls negative precision improper, so a slope isn't flagged. Its variables, and all that are linked to them, are undetermined. Evidence that's too faint to count doesn't give it a peak.
 - **Does a division fail when it leaves negative precision?** Here it doesn't, since message passing multiplies such beliefs back in. The belief says that it's improper, and refuses to give means or covariances.
 
 ## Rules that must always hold

@@ -158,14 +158,35 @@ fn eliminate_one(edit curve: Quadratic, at: Size, links: [Term]) -> Step {
   curve.unlink(at)
   curve.subtract_product(shares, links, information)
 
-  // What a faint step should have taken away could be all that another faint variable has.
-  if strength == :faint {
-    for link in links {
-      if clarity(curve, link.at).abs() <= 1.0 { curve.distrust(link.at) }
-    }
+  step = Step {
+    at,
+    strength,
+    shares,
+    precision: pivot,
+    variance,
+    information,
+    noise: curve.noise(at),
   }
 
-  Step { at, strength, shares, precision: pivot, variance, information, noise: curve.noise(at) }
+  if strength == :faint { distrust_linked(edit curve, step, links) }
+  step
+}
+
+// What a faint step should have taken away could be all the precision that another faint variable
+// has. If the step is pulled, it could be any amount of information too.
+fn distrust_linked(edit curve: Quadratic, step: Step, links: [Term]) {
+  for link in links {
+    if clarity(curve, link.at).abs() <= 1.0 { curve.distrust_precision(link.at) }
+    if step.is_pulled() { curve.distrust_information(link.at) }
+  }
+}
+
+// Whether a faint step may have more information than faint evidence explains. Like a slope, it
+// then has a mean so far off that even the slightest link to it matters.
+pub fn Step.is_pulled(self) -> Bool {
+  limit = @noise.sqrt()
+  @information.rounded().abs() > limit + max_leftover * @information.bulk
+    or @information.noise() > limit
 }
 
 fn scaled(terms: [Term], factor: Number) -> List<Term> {

@@ -93,7 +93,9 @@ fn Factored.is_unsettled(self, step: Step, load: Number, loads: [Number], deviat
     return false
   }
 
-  if step.strength == :flat or load.rounded().abs() >= negligible { return true }
+  if step.strength == :flat or step.is_pulled() or load.rounded().abs() >= negligible {
+    return true
+  }
 
   // A faint precision may be far less than that, so even a small load counts unless it cancelled.
   var bulk = load.bulk

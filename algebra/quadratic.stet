@@ -82,9 +82,13 @@ pub fn Quadratic.pass_on_noise(edit self, at: Size, shares: [Term]) {
 
 // Records that all of a variable's precision may be error, so that it takes five digits more to
 // count.
-pub fn Quadratic.distrust(edit self, at: Size) {
+pub fn Quadratic.distrust_precision(edit self, at: Size) {
   error = @precision(at, at).rounded().abs()
   @rows[at].inherited = max(@rows[at].inherited, 1e5 * error / resolution)
+}
+
+pub fn Quadratic.distrust_information(edit self, at: Size) {
+  @rows[at].information = @rows[at].information.with_bulk(F64.infinity())
 }
 
 pub fn Quadratic.has_inherited_much(self) -> Bool {

@@ -66,11 +66,14 @@ pub fn Number.scaled(self, factor: Number) -> Number {
 
 pub fn Number.with_bulk(self, bulk: F64) -> Number { Number { ..self, bulk } }
 
+// The size below which a number with this bulk has fewer than five digits.
+pub fn Number.noise(self) -> F64 {
+  if @is_zero() { 0.0 } else { @bulk * least_share }
+}
+
 // Whether cancellation may have left it with fewer than five digits, and with an error that also
 // matters next to `spread`.
-pub fn Number.is_swamped(self, spread: F64) -> Bool {
-  not @is_zero() and @bulk * least_share > max(@rounded().abs(), spread)
-}
+pub fn Number.is_swamped(self, spread: F64) -> Bool { @noise() > max(@rounded().abs(), spread) }
 
 pub fn Number.inverse(self) -> Number {
   require not @is_zero()

@@ -71,3 +71,24 @@ test "observing gives no mean that rests on a swamped link" {
   rest = Belief.relation(gap("x", "y"), 1.0, 0.3).multiply(lever).divide(lever)
   expect rest.observe([("y", 2.0)]).summary().mean("x") fails :lost_to_rounding
 }
+
+test "faint evidence that's far off gives no mean to what it's linked to" {
+  // This is too faint to count, but it's so far off that it would move the gap by 0.002.
+  far = Belief.normal("x", 4e37, 1e40)
+  belief =
+    Belief.relation(gap("y", "x"), 0.3, 1.0).with_relation([("x", 1.0), ("y", 1.0)], 0.0, 1e40)
+  expect belief.multiply(far).summary().mean_of(gap("y", "x")) is none
+  expect belief.summary().mean_of(gap("y", "x")) == 0.3
+}
+
+test "a slope stays a slope when evidence that's too faint to count is added" {
+  slope = Belief.normal("x", 1.0, 1.0).divide(Belief.normal("x", 0.0, 1.0))
+  linked = slope.with_relation(gap("x", "y") + [("z", 0.5)], 2.0, 1.0)
+  belief = linked.with_relation([("y", 1.0), ("z", 1.0)], 0.0, 1e40)
+  rest = belief.multiply(Belief.normal("z", 5.0, 1.0))
+  expect rest.summary().undetermined() == ["x", "y", "z"]
+
+  summary = rest.marginal(["z"]).summary()
+  expect summary.mean("z") fails :lost_to_rounding
+  expect summary.variance("z") == 1.0
+}
