@@ -51,7 +51,7 @@ An improper belief can still be multiplied, divided and observed, as message pas
 - Each number is read as the decimal that it prints as, and the arithmetic has about 32 digits. Each calculation is also done exactly, modulo a 62-bit prime, to tell a true zero from a small number. So evidence that you divide out leaves no precision behind.
 - Divide by the belief that you multiplied in. One that's rebuilt from rounded means and variances is slightly different, and may leave the result improper.
 - Evidence that's over 1e25 times weaker than the strongest on the same variable is too faint to count, and near that limit answers have about five digits. Whatever rests on it is undetermined, or the call fails with `:lost_to_rounding`. So use `flat` in place of a huge variance, and `observe` in place of a tiny one.
-- A huge value can swamp a mean in the same way, even after it's divided out. If that may have left an error of over 1e-5 of both the mean and its standard deviation, reading the mean fails with `:lost_to_rounding`. Its variance is still given.
+- A huge value can swamp a mean in the same way, even after it's divided out. Reading that mean then fails with `:lost_to_rounding`, though its variance is still given. A mean that's given is good to about five digits of itself or of its standard deviation, or at worst to seven digits of the largest value that it's still linked to.
 
 ## Speed
 A belief is a dense matrix. Pooling a small piece of evidence takes microseconds, as long as you don't keep the old belief too. `summary` is cubic in the number of variables, and each answer from it is quadratic. On one core, 50,000 games among 1,000 players pool in 0.1 s and solve in 1.5 s, and reading every mean takes 2 s more. A tracker with two variables takes about 10 µs a step. bench/main.stet measures these.

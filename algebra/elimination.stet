@@ -190,7 +190,7 @@ pub fn Step.is_pulled(self) -> Bool {
 }
 
 fn scaled(terms: [Term], factor: Number) -> List<Term> {
-  terms.map(term => Term { at: term.at, weight: term.weight.times(factor) })
+  terms.map(term => Term { at: term.at, weight: term.weight.scaled(factor) })
 }
 
 // Whether a variable that isn't firm shows some direction to have negative precision. Either its

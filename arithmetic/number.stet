@@ -58,10 +58,12 @@ pub fn Number.times(self, other: Number) -> Number {
   term(@value.times(other.value), residue.times(@exact, other.exact))
 }
 
-// Multiplies as `times` does, but scales the bulk too, so that an earlier cancellation still shows.
+// Multiplies as `times` does, but scales the bulks too, so that an earlier cancellation still
+// shows.
 pub fn Number.scaled(self, factor: Number) -> Number {
   product = @times(factor)
-  product.with_bulk(max(product.bulk, @bulk * factor.rounded().abs()))
+  carried = max(@bulk * factor.rounded().abs(), @rounded().abs() * factor.bulk)
+  product.with_bulk(max(product.bulk, carried))
 }
 
 pub fn Number.with_bulk(self, bulk: F64) -> Number { Number { ..self, bulk } }

@@ -72,6 +72,20 @@ test "observing gives no mean that rests on a swamped link" {
   expect rest.observe([("y", 2.0)]).summary().mean("x") fails :lost_to_rounding
 }
 
+test "a huge mean can swamp a gap that it cancels out of" {
+  priors = Belief.normal("x", -1.8e37, 1e-28).multiply(Belief.normal("w", 1.6, 7e-26))
+  far = priors.with_relation([("x", 0.3), ("y", 0.3), ("w", -1.0)], 0.5, 1e-20)
+  summary = far.with_relation(gap("z", "y") + [("w", 1.0)], 0.8, 1e10).summary()
+  expect summary.mean_of(gap("z", "y")) fails :lost_to_rounding
+}
+
+test "a huge mean can swamp another through a link that was mostly divided out" {
+  priors = Belief.normal("x", 1e35, 1e-20).multiply(Belief.normal("y", 0.0, 1e10))
+  link = Belief.relation([("x", 3.0), ("y", 1.1)], 0.0, 0.7)
+  rest = priors.multiply(link.with_relation(gap("x", "y"), 0.0, 1e40).divide(link))
+  expect rest.summary().mean("y") fails :lost_to_rounding
+}
+
 test "faint evidence that's far off gives no mean to what it's linked to" {
   // This is too faint to count, but it's so far off that it would move the gap by 0.002.
   far = Belief.normal("x", 4e37, 1e40)
