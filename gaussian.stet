@@ -14,12 +14,7 @@ import ./problem
 pub type Problem = problem.Problem
 
 // A joint bell curve. A variable's position in `names` is its number in `curve`.
-pub type Belief {
-  names: Set<Text>,
-  curve: Quadratic,
-  has_divided: Bool = false,
-  forgotten_since_repair: Size = 0,
-}
+pub type Belief { names: Set<Text>, curve: Quadratic, forgotten_since_repair: Size = 0 }
 
 // Returns a belief that says nothing about these variables. A name that's repeated counts once.
 pub fn Belief.flat(names: [Str]) -> Belief {
@@ -92,7 +87,7 @@ pub fn Belief.divide(take self, other: Belief) -> Belief fails Problem {
 
 // Whether some direction has negative precision. After a division, this is as slow as `summary`.
 pub fn Belief.is_improper(self) -> Bool fails Problem {
-  if not @has_divided { return false }
+  if not @curve.has_divided { return false }
   _ = @summary() catch :improper { return true }
   false
 }
@@ -128,7 +123,7 @@ pub fn Belief.forget(self, names: [Str]) -> Belief fails Problem {
 
   dropped = Set.of(names.map(name => position_of(name, @names)))
   (steps, curve) = eliminate(@curve, dropped.keys()) catch NegativePrecision(_) {
-    fail negative_precision(@has_divided)
+    fail negative_precision(@curve.has_divided)
   }
 
   // The integral along a slope is infinite. That's a harmless constant, unless it's connected to a
@@ -170,7 +165,7 @@ fn Belief.repaired_if_due(take self, newly_forgotten: Size) -> Belief {
 
   // An improper belief can't be factored, so it's left as it is.
   repair(edit belief.curve) catch NegativePrecision(_) {
-    if not belief.has_divided { fail Problem.lost_to_rounding }
+    if not belief.curve.has_divided { fail Problem.lost_to_rounding }
   }
 
   belief.forgotten_since_repair = 0
@@ -183,7 +178,6 @@ fn Belief.pooled(take self, other: Belief, pooling: Pooling) -> Belief {
   belief.curve.grow_to(belief.names.size)
   places = other.names.map(name => position_of(name, belief.names))
   belief.curve.pool(other.curve, places, pooling)
-  belief.has_divided = belief.has_divided or other.has_divided or pooling == :divide
   belief.forgotten_since_repair = max(belief.forgotten_since_repair, other.forgotten_since_repair)
   belief
 }

@@ -16,12 +16,20 @@ const least_precision = 1e-290
 // How far a variable's inherited error may exceed its own before it's worth a repair.
 const max_inheritance = 1e4
 
-pub type Quadratic { rows: List<Row> }
+// `has_divided` says whether a division went into it, here or in any curve that it was pooled with.
+pub type Quadratic { rows: List<Row>, pub readonly has_divided: Bool = false }
 
 // The matrix is symmetric, so each row stops at the diagonal. `peak` is the largest that the
 // diagonal has been, and the rounding errors in the row are in proportion to it. `inherited`
-// is the same for the errors that came from variables that were eliminated.
-type Row { precision: List<Number>, information: Number, peak: F64 = 0.0, inherited: F64 = 0.0 }
+// is the same for the errors that came from variables that were eliminated. A repair moves that to
+// `written_off` once it's shown to be harmless, which it is until a division takes evidence away.
+type Row {
+  precision: List<Number>,
+  information: Number,
+  peak: F64 = 0.0,
+  inherited: F64 = 0.0,
+  written_off: F64 = 0.0,
+}
 
 // A variable, and what it's multiplied by.
 pub data Term { at: Size, weight: Number }
@@ -39,7 +47,7 @@ pub fn Quadratic.of(take triangle: List<List<Number>>, information: [Number]) ->
   var rows = List<Row>()
   for i, precision in take triangle { rows.push(Row { precision, information: information[i] }) }
 
-  curve = settled(rows)
+  curve = Quadratic { rows }.settled()
   curve.check_range()
   curve
 }
@@ -64,7 +72,9 @@ pub fn Quadratic.precision(self, i: Size, j: Size) -> Number {
 pub fn Quadratic.information(self, i: Size) -> Number { @rows[i].information }
 
 // The most precision that rounding could have given to a variable, or taken from it.
-pub fn Quadratic.noise(self, i: Size) -> F64 { @scale(i) * resolution }
+pub fn Quadratic.noise(self, i: Size) -> F64 {
+  max(@scale(i), if @has_divided { @rows[i].written_off } else { 0.0 }) * resolution
+}
 
 // The size that a variable's rounding errors are in proportion to.
 pub fn Quadratic.scale(self, i: Size) -> F64 {
@@ -74,9 +84,15 @@ pub fn Quadratic.scale(self, i: Size) -> F64 {
 // Records that the rounding errors of `at` are being passed on to other variables, in these shares.
 pub fn Quadratic.pass_on_noise(edit self, at: Size, shares: [Term]) {
   scale = @scale(at)
+  written_off = @rows[at].written_off
   for share in shares {
     weight = share.weight.rounded()
-    @rows[share.at].inherited = max(@rows[share.at].inherited, weight * scale * weight)
+    edit row = @rows[share.at]
+    row.inherited = max(row.inherited, weight * scale * weight)
+
+    // This never grows next to the peak, or it would compound along a track.
+    passed_on = min(weight * written_off * weight, written_off / scale * row.peak)
+    row.written_off = max(row.written_off, passed_on)
   }
 }
 
@@ -103,7 +119,7 @@ pub fn Quadratic.clear_inheritance(edit self, at: Size) {
     row.information = row.information.with_bulk(row.information.bulk * share)
   }
 
-  row.inherited = 0.0
+  (row.inherited, row.written_off) = (0.0, max(row.written_off, row.inherited))
 }
 
 // Returns the entries of a variable's row that aren't zero, in order, apart from the diagonal.
@@ -171,9 +187,11 @@ pub fn Quadratic.pool(edit self, other: Quadratic, places: [Size], pooling: Pool
     target.information = pooled(target.information, row.information, pooling)
     target.peak = max(target.peak, row.peak)
     target.inherited = max(target.inherited, row.inherited)
+    target.written_off = max(target.written_off, row.written_off)
   }
 
   for at in places { @settle(at) }
+  @has_divided = @has_divided or other.has_divided or pooling == :divide
 }
 
 // Puts a value in place of a variable, which leaves that variable with no links.
@@ -193,7 +211,7 @@ pub fn Quadratic.select(self, kept: [Size]) -> Quadratic {
     rows.push(Row { ..@rows[at], precision: kept[..i + 1].map(other => @precision(at, other)) })
   }
 
-  settled(rows)
+  Quadratic { rows, has_divided: @has_divided }.settled()
 }
 
 pub fn Quadratic.check_range(self) {
@@ -213,8 +231,8 @@ fn pooled(entry: Number, amount: Number, pooling: Pooling) -> Number {
   total.cleaned()
 }
 
-fn settled(take rows: List<Row>) -> Quadratic {
-  var curve = Quadratic { rows }
+fn Quadratic.settled(take self) -> Quadratic {
+  var curve = self
   for at in 0..curve.size() { curve.settle(at) }
   curve
 }
@@ -224,7 +242,7 @@ fn settled(take rows: List<Row>) -> Quadratic {
 fn Quadratic.settle(edit self, at: Size) {
   diagonal = @precision(at, at)
   if diagonal.is_zero() and @links(at).is_empty() {
-    (@rows[at].peak, @rows[at].inherited) = (0.0, 0.0)
+    (@rows[at].peak, @rows[at].inherited, @rows[at].written_off) = (0.0, 0.0, 0.0)
   } else {
     @rows[at].peak = max(@rows[at].peak, diagonal.rounded().abs())
   }

@@ -86,3 +86,29 @@ test "a precision that cancels for a while keeps the rounding error of its links
   rest = lopsided.multiply(strong).divide(strong).with_relation(gap("x", "y"), 1.7, 0.1)
   expect rest.summary().undetermined() == ["x", "y"]
 }
+
+test "a division doesn't turn rounding error that was forgotten into evidence" {
+  prior = Belief.normal("x", 1.0, 3e13)
+  sharp = prior.with_relation([("x", 1.1), ("y", -0.7)], 0.0, each(7e-21, 3e-21, 1.3e-22))
+  message = Belief.normal("z", 0.0, 1.0)
+  var belief = sharp.with_relation(gap("w", "y"), 0.0, 0.3).with_relation(gap("z", "w"), 0.0, 0.1)
+  belief = belief.multiply(message)
+  if each(false, true) { belief = belief.forget(["x", "y"]) }
+
+  belief = Belief.flat([]).multiply(belief.marginal(["z"]))
+  expect belief.summary().variance("z") is some(v) and v.is_near(1.0, 1e-9)
+  expect belief.divide(message).summary().undetermined() == ["z"]
+}
+
+test "a smoother keeps its answers while it swaps a message at every step" {
+  var belief = Belief.flat(["x0", "x1"])
+  for t in 2..=400 {
+    bend = [("x{t}", 1.0), ("x{t - 1}", -2.0), ("x{t - 2}", 1.0)]
+    belief = belief.with_relation(bend, 0.0, if t == 100 { 1e-15 } else { 1e-6 })
+    guess = Belief.normal("x{t}", 0.0, 2.0)
+    belief = belief.multiply(guess).forget(["x{t - 2}"]).divide(guess)
+    belief = belief.multiply(Belief.normal("x{t}", 3.0 * F64(t), 1.0))
+  }
+
+  expect is_near(belief.summary().mean("x400"), 1200.0)
+}
