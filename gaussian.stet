@@ -51,9 +51,11 @@ pub fn Belief.variables(self) -> List<Text> {
 
 pub fn Belief.has(self, name: Str) -> Bool { @names.has(name) }
 
-// Returns an entry of the precision matrix.
+// Returns an entry of the precision matrix, or fails if it can't be told from rounding error.
 pub fn Belief.precision(self, a: Str, b: Str) -> F64 fails Problem {
-  @curve.precision(position_of(a, @names), position_of(b, @names)).rounded()
+  (i, j) = (position_of(a, @names), position_of(b, @names))
+  if @curve.is_lost(i, j) { fail Problem.lost_to_rounding }
+  answer(@curve.precision(i, j))
 }
 
 // Pools the evidence of two beliefs, which should be independent of each other.

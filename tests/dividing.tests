@@ -15,6 +15,16 @@ test "weak evidence is still there after strong evidence is taken out" {
   expect is_near(rest.summary().variance("x"), 7e6)
 }
 
+test "a precision that rounding has swamped can't be read, but its neighbors can" {
+  strong = Belief.normal("x", 1.0, 7e-40)
+  weak = Belief.relation(gap("x", "y"), 1.0, 4.0).multiply(Belief.flat(["z"]))
+  expect weak.multiply(strong).precision("x", "y") == -0.25
+
+  rest = weak.multiply(strong).divide(strong)
+  expect rest.precision("x", "x") fails :lost_to_rounding
+  expect rest.precision("y", "y") == 0.25 and rest.precision("x", "z") == 0.0
+}
+
 test "taking everything out leaves nothing, however the sizes differ" {
   weak = Belief.relation([("x", 0.3), ("y", 1.7)], 1.0, 3e40)
   strong = Belief.relation([("x", 1.1), ("y", -0.9)], 2.0, 7e-40)
