@@ -15,7 +15,7 @@
 
 ## Other rules
 - A name that the belief doesn't have is a failure, and is never just undetermined.
-- Terms with the same name add up. A variable whose coefficient is zero is still one of the belief's.
+- Terms with the same name add up, and the call fails with `:lost_to_rounding` if they cancel to less than 1e-27 of the largest without reaching zero. A variable whose coefficient is zero is still one of the belief's.
 - `flat`, `forget` and `marginal` accept a name twice. `observe` does if the two values are equal, and `joint` doesn't.
 - A variance has to be positive and finite. A covariance matrix has to be positive definite, and symmetric to within 1e-6 in its correlations.
 - Forgetting never makes an improper belief proper. It fails if the negative precision involves the forgotten variables so that there's no integral, or if it's linked to one whose evidence is too faint to count, and otherwise the result is still improper.

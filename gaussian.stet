@@ -201,6 +201,7 @@ fn weights_of(terms: [(Text, F64)], names: Set<Text>) -> List<Number> {
     weights[at] = weights[at].plus(read_number(coefficient)).cleaned()
   }
 
+  if weights.any(weight => weight.is_swamped(0.0)) { fail Problem.lost_to_rounding }
   weights
 }
 

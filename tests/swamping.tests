@@ -106,3 +106,12 @@ test "a slope stays a slope when evidence that's too faint to count is added" {
   expect summary.mean("z") fails :lost_to_rounding
   expect summary.variance("z") == 1.0
 }
+
+test "terms with the same name can't swamp a coefficient unnoticed" {
+  summary = Belief.normal("x", 5.0, 1.0).summary()
+  expect summary.mean_of([("x", 1.234e12), ("x", 0.3), ("x", -1.234e12)]) == 1.5
+
+  terms: List<(Text, F64)> = [("x", 1.234e40), ("x", 0.3), ("x", -1.234e40)]
+  expect summary.mean_of(terms) fails :lost_to_rounding
+  expect Belief.relation(terms, 1.0, 1.0) fails :lost_to_rounding
+}
