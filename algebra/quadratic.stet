@@ -76,11 +76,12 @@ pub fn Quadratic.noise(self, i: Size) -> F64 {
   max(@scale(i), if @has_divided { @rows[i].written_off } else { 0.0 }) * resolution
 }
 
-// Whether rounding error may outweigh both an entry and the precisions of its two variables.
+// Whether rounding error may outweigh both an entry and the precision of one of its variables.
 pub fn Quadratic.is_lost(self, i: Size, j: Size) -> Bool {
   entry = @precision(i, j)
-  size = @precision(i, i).rounded().abs().sqrt() * @precision(j, j).rounded().abs().sqrt()
-  not entry.is_zero() and max(entry.rounded().abs(), size) < @noise(i).sqrt() * @noise(j).sqrt()
+  not entry.is_zero()
+    and entry.rounded().abs() < @noise(i).sqrt() * @noise(j).sqrt()
+    and [i, j].any(at => @precision(at, at).rounded().abs() < @noise(at))
 }
 
 // The size that a variable's rounding errors are in proportion to.
