@@ -194,14 +194,13 @@ fn scaled(terms: [Term], factor: Number) -> List<Term> {
 }
 
 // Whether a variable that isn't firm shows some direction to have negative precision. Either its
-// own or a linked variable's is negative, or a link is stronger than their precisions allow. A
-// linked variable can't wait for its own turn, since this step could cancel its precision.
+// own is negative, or it has a link that the two precisions don't allow. A linked variable can't
+// wait for its own turn, since this step could change its precision.
 fn is_negative(curve: Quadratic, at: Size, links: [Term]) -> Bool {
-  if curve.precision(at, at).is_zero() { return not links.is_empty() }
-
-  clarity(curve, at) < -1.0
-    or links.any(link => clarity(curve, link.at) < -1.0)
-    or links.any(link => link.weight.rounded().abs() > reach(curve, at) * reach(curve, link.at))
+  clarity(curve, at) < -1.0 or links.any(link => {
+    [at, link.at].any(end => curve.precision(end, end).is_zero() or clarity(curve, end) < -1.0)
+      or link.weight.rounded().abs() > reach(curve, at) * reach(curve, link.at)
+  })
 }
 
 // The square root of the most precision that a variable could have, allowing for rounding.

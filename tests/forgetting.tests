@@ -37,6 +37,14 @@ test "forgetting can't hide that a belief is improper" {
   expect improper.marginal([]) fails :improper
 }
 
+test "nor can forgetting a variable whose evidence is too faint to count" {
+  strong = Belief.relation(gap("x", "w"), 0.0, 1e-60)
+  shared = Belief.relation([("x", 0.3), ("y", 1.0), ("z", 1.0)], 0.0, 1.0)
+  improper = shared.multiply(strong).divide(strong).divide(Belief.normal("z", 0.0, 1.0))
+  expect improper.is_improper()
+  expect improper.forget(["x"]) fails :improper
+}
+
 test "a slope can be forgotten, unless a variable that's kept is tied to it" {
   slope = Belief.normal("x", 1.0, 1.0).divide(Belief.normal("x", 0.0, 1.0))
   belief = slope.multiply(Belief.normal("z", 5.0, 1.0))
