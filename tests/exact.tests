@@ -1,15 +1,23 @@
 // A slow model of a belief in exact fractions, which shares no code with the package.
 
 import gaussian { Problem }
-import ./fraction { Fraction, count_signs, dot, ratio, solve }
+import ./fraction { Fraction, count_signs, decimal, dot, ratio, solve }
 
 // Variables are numbered. One that isn't present has a row and a column of zeros.
-pub data Model { present: Set<Int>, precision: List<List<Fraction>>, information: List<Fraction> }
+pub data Model {
+  present: Set<Int>,
+  precision: List<List<Fraction>>,
+  information: List<Fraction>,
+  strongest: List<Fraction>,  // The strongest evidence that there has been on each variable.
+  blurred: Set<Int>,  // These were connected to faint evidence when something was forgotten.
+  furthest: F64 = 0.0,  // The most standard deviations that any value has been from zero.
+}
 
 // Returns a model with no variables, and room for `size` of them.
 pub fn Model.new(size: Int) -> Model {
   zeros = List.filled(size, ratio(0))
-  Model { present: Set(), precision: List.filled(size, zeros), information: zeros }
+  precision = List.filled(size, zeros)
+  Model { present: Set(), precision, information: zeros, strongest: zeros, blurred: Set() }
 }
 
 pub fn Model.size(self) -> Int { @information.size }
@@ -22,6 +30,8 @@ pub fn Model.add_relation(edit self, terms: [(Int, Fraction)], value: Fraction, 
       @precision[i][j] = @precision[i][j].plus(weight.times(a).times(b))
     }
   }
+
+  for (i, _) in terms { @note_strength(i, ratio(0)) }
 }
 
 // Multiplies by `other` if the sign is 1, and divides by it if it's -1.
@@ -32,6 +42,26 @@ pub fn Model.pool(edit self, other: Model, sign: Int) {
     for j in other.present {
       @precision[i][j] = @precision[i][j].plus(other.precision[i][j].times(ratio(sign)))
     }
+
+    @note_strength(i, other.strongest[i])
+    @note_strength(i, other.precision[i][i])
+  }
+
+  @blurred.add_all(other.blurred)
+  @furthest = max(@furthest, other.furthest)
+}
+
+// Evidence that has all been taken out again leaves no trace.
+fn Model.note_strength(edit self, at: Int, strength: Fraction) {
+  diagonal = @precision[at][at]
+  @strongest[at] = @strongest[at].larger_size(strength).larger_size(diagonal)
+  is_blank = @information[at].sign() == 0 and @precision[at].all(entry => entry.sign() == 0)
+  if is_blank { @strongest[at] = ratio(0) }
+
+  // Values near 1 can be observed at any time, so one of those always counts.
+  root = @strongest[at].float().sqrt()
+  if root > 0.0 {
+    @furthest = max(@furthest, root + @information[at].float().abs() / root)
   }
 }
 
@@ -57,6 +87,12 @@ pub fn Model.forget(edit self, dropped: [Int]) {
     for j in kept {
       @precision[i][j] = @precision[i][j].minus(dot(gains, pick(before.precision[j], dropped)))
     }
+
+    for k, gain in gains {
+      @note_strength(i, gain.times(gain).times(before.strongest[dropped[k]]))
+    }
+
+    if not before.is_clear_to_forget(before.connected_to(i), dropped) { @blurred.add(i) }
   }
 
   for i in kept {
@@ -69,7 +105,8 @@ pub fn Model.forget(edit self, dropped: [Int]) {
 
 fn Model.remove(edit self, at: Int) {
   @present.swap_remove(at)
-  @information[at] = ratio(0)
+  @blurred.swap_remove(at)
+  (@information[at], @strongest[at]) = (ratio(0), ratio(0))
   for i in 0..@size() {
     (@precision[i][at], @precision[at][i]) = (ratio(0), ratio(0))
   }
@@ -79,11 +116,44 @@ pub fn Model.is_improper(self) -> Bool { @is_negative_among(@present.keys()) }
 
 fn Model.is_negative_among(self, group: [Int]) -> Bool { count_signs(@block(group)).negative > 0 }
 
+// Whether every direction among these variables has either no precision, or far more than what's
+// too faint to count. Then an error of 1e-22 of the strongest evidence would change no sign.
+pub fn Model.is_clear(self, group: [Int]) -> Bool {
+  group.all(i => not @blurred.has(i) and @has_firm_signs([i])) and @has_firm_signs(group)
+}
+
+fn Model.has_firm_signs(self, group: [Int]) -> Bool {
+  signs = count_signs(@block(group))
+  count_signs(@nudged(group, -1)).positive == signs.positive
+    and count_signs(@nudged(group, 1)).negative == signs.negative
+}
+
+// Forgetting works among the dropped variables alone, so they have to be clear by themselves too.
+pub fn Model.is_clear_to_forget(self, group: [Int], dropped: [Int]) -> Bool {
+  tied = group.filter(i => dropped.has(i))
+  tied.is_empty() or (@is_clear(group) and @is_clear(tied))
+}
+
+// Whether some direction has negative precision that's far from faint, whatever the others have.
+pub fn Model.is_clearly_improper(self) -> Bool {
+  count_signs(@nudged(@present.keys().filter(i => not @blurred.has(i)), 1)).negative > 0
+}
+
+fn Model.nudged(self, group: [Int], sign: Int) -> List<List<Fraction>> {
+  var block = @block(group)
+  for i, at in group {
+    strongest = @strongest[at].larger_size(@precision[at][at])
+    block[i][i] = block[i][i].plus(strongest.times(decimal(sign, -22)))
+  }
+
+  block
+}
+
 fn Model.is_sloped_among(self, group: [Int]) -> Bool {
   solve(@block(group), pick(@information, group)) is none
 }
 
-fn Model.connected_to(self, start: Int) -> List<Int> {
+pub fn Model.connected_to(self, start: Int) -> List<Int> {
   var group: List<Int> = [start]
   for _ in 1..@present.size {
     group = @present.keys().filter(i => i == start or group.any(j => @precision[i][j].sign() != 0))

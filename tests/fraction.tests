@@ -27,6 +27,12 @@ pub fn Fraction.sign(self) -> Int { @top.sign() }
 pub fn Fraction.float(self) -> F64 { @top.divide_to_float(@bottom) else panic("too large") }
 pub fn Fraction.minus(self, b: Fraction) -> Fraction { @plus(b.times(ratio(-1))) }
 
+// Returns the larger of two absolute values.
+pub fn Fraction.larger_size(self, b: Fraction) -> Fraction {
+  larger = if @top.abs().mul(b.bottom).compare(b.top.abs().mul(@bottom)) >= 0 { self } else { b }
+  Fraction { top: larger.top.abs(), bottom: larger.bottom }
+}
+
 pub fn Fraction.times(self, b: Fraction) -> Fraction {
   if @sign() == 0 { return self }
   if b.sign() == 0 { return b }

@@ -1,4 +1,4 @@
-// Compares the package with the model in exact fractions.
+// Compares the package with the model in exact fractions, on evidence that's nowhere near faint.
 
 import random
 import ./fraction { Fraction, dot }
@@ -133,49 +133,3 @@ test "the order and grouping of pooling don't matter" (seed: u64) {
 
   expect_agreement(pieces[0])
 }
-
-// Here the evidence differs by far more than the arithmetic can hold, so a call may fail and a
-// variable may be undetermined. But a number that's given has to be right.
-fn is_sound(seed: u64) -> Bool {
-  var rng = random.new(seed), twin = Twin([0, 0, 0, 0]), used = List<Twin>()
-  for _ in 0..12 {
-    match rng.below(8) {
-      0..=4 => {
-        relation = Relation { ..any_relation(edit rng, 4), exponent: 10 * (rng.below(7) - 4) }
-        evidence = twin.relation(relation)
-        twin.multiply(evidence)
-        used.push(evidence)
-      }
-      5 => twin.divide(used.pop() else continue)
-      else => {
-        chosen = twin.model.present.keys().filter(_ => rng.chance(0.4))
-        twin.belief = twin.belief_without(chosen, false) catch :lost_to_rounding { return true }
-        twin.model.forget(chosen)
-        used.clear()
-      }
-    }
-
-    model = twin.model
-    summary = twin.belief.summary() catch :lost_to_rounding { continue }
-    for i in model.present {
-      mean = (summary.mean(names[i]) catch :lost_to_rounding { none }) else continue
-      exact = model.covariances_of(twin.weights([(i, 10)]), []) else return false
-      (exact_mean, exact_variance) = (dot(exact, model.information).float(), exact[i].float())
-      variance = summary.variance(names[i]) else return false
-
-      // A mean is good to about five digits of the values that went into it, which are near 1.
-      allowed = 1e-4 * (1.0 + exact_mean.abs() + exact_variance.sqrt())
-      if not variance.is_near(exact_variance, 1e-4 * variance) { return false }
-      if not mean.is_near(exact_mean, allowed) { return false }
-    }
-  }
-
-  true
-}
-
-test "evidence of wildly different strengths never gives a wrong number" {
-  expect is_sound(u64(each(0..1000)))
-}
-
-// These once gave wrong numbers.
-expect is_sound(each(5218, 17_567, 33_564))

@@ -13,8 +13,14 @@ pub data Twin { belief: Belief, model: Model, units: List<Int> }
 // Variables, and their coefficients or values in tenths.
 pub type Tenths = List<(Int, Int)>
 
-// The value is in tenths, and the variance is in thousandths, times 10^exponent.
-pub data Relation { terms: Tenths, value: Int, variance: Int, exponent: Int = 0 }
+// The value is in tenths, times 10^magnitude. The variance is in thousandths, times 10^exponent.
+pub data Relation {
+  terms: Tenths,
+  value: Int,
+  variance: Int,
+  exponent: Int = 0,
+  magnitude: Int = 0,
+}
 
 pub fn Twin.new(take units: List<Int>) -> Twin {
   Twin { belief: Belief.flat([]), model: Model(units.size), units }
@@ -41,10 +47,18 @@ pub fn Twin.relation(self, relation: Relation) -> Twin {
   var model = Model(@size())
   terms = relation.terms.map(((i, tenths)) => (i, ratio(tenths, 10)))
   variance = decimal(relation.variance, relation.exponent - 3)
-  model.add_relation(terms, ratio(relation.value, 10), ratio(1).over(variance))
+  model.add_relation(
+    terms,
+    decimal(relation.value, relation.magnitude - 1),
+    ratio(1).over(variance),
+  )
 
   rounded_variance = F64.from_decimal(relation.variance, relation.exponent - 3)
-  belief = Belief.relation(@terms(relation.terms), F64(relation.value) / 10.0, rounded_variance)
+  belief = Belief.relation(
+    @terms(relation.terms),
+    F64.from_decimal(relation.value, relation.magnitude - 1),
+    rounded_variance,
+  )
   Twin { belief, model, units: @units }
 }
 
