@@ -55,7 +55,7 @@ fn expect_sound(twin: Twin, largest: F64 = 1.0) {
     expect variance.is_near(dot(covariances, twin.weights(sum)).float(), 1e-4 * variance)
 
     mean = summary.mean_of(twin.terms(sum)) catch :lost_to_rounding {
-      expect not is_clear or model.furthest > 1e14
+      expect not is_clear or model.furthest * largest > 1e14
       continue
     }
 
