@@ -112,6 +112,15 @@ test "a track that magnifies rounding is right until it fails" {
   expect false
 }
 
+test "a track that has drifted unread fails when new evidence shows it" {
+  var belief = Belief.relation(gap("a0", "b0"), 1.0, 2.0)
+  for t in 1..=104 { belief = advance(belief, t, 0.5, 1.0) }
+
+  measured = belief.with_relation(gap("a104", "b104"), 1.0, 70.0)
+  expect measured.summary() fails :lost_to_rounding
+  expect measured.forget(["a104"]) fails :lost_to_rounding
+}
+
 test "the rounding error of a forgotten variable isn't taken for evidence about the next" {
   copied = Belief.normal("x", 100.0, 3e12).with_relation(gap("y", "x"), 0.0, 7e-20)
   rest = copied.forget(["x"]).with_relation(gap("z", "y"), 0.0, 1.0).forget(["y"])
@@ -146,7 +155,7 @@ test "faint evidence that was forgotten isn't added to the next that comes" {
   tight = Belief.relation([("a", 1.0), ("b", -3.0), ("z", -1.0)], 0.0, 1e-10)
   priors = Belief.normal("a", 0.0, 2e15).multiply(Belief.normal("z", 0.0, 1e20))
   rest = tight.multiply(priors).forget(["a", "b"])
-  expect rest.multiply(Belief.normal("z", 0.0, 3e14)).summary().variance("z") is none
+  expect rest.multiply(Belief.normal("z", 0.0, each(3e14, 3e11))).summary().variance("z") is none
 
   variance = rest.multiply(Belief.normal("z", 0.0, 3e9)).summary().variance("z")
   expect variance is some(v) and v.is_near(3e9, 1e-5 * v)

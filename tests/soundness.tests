@@ -160,6 +160,11 @@ pub fn run_series(seed: u64, size: Int) {
 
     expect_sound(twin, largest_of(used, largest))
   }
+
+  // What's known about its rounding error has to go with a belief when it's the second factor.
+  var product = Twin(twin.units)
+  product.multiply(twin)
+  expect_sound(product, largest_of(used, largest))
 }
 
 fn largest_of(used: [Used], other: F64) -> F64 {
