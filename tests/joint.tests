@@ -28,6 +28,7 @@ test "a correlation of 1 or more is refused" {
 
 expect pair([[1.0, 0.0], [0.0, -1.0]]) fails :bad_variance(_)
 expect pair([[1.0, F64.nan()], [0.0, 1.0]]) fails :not_finite
+expect pair([[1.0, 0.0], [F64.nan(), 1.0]]) fails :not_finite
 expect pair([[1.0, 0.0], [0.0]]) fails :wrong_size
 expect pair([[1.0]]) fails :wrong_size
 expect Belief.joint(["x"], [], [[1.0]]) fails :wrong_size

@@ -70,6 +70,7 @@ test "a variable that leans on swamped evidence gets no number" {
 
 test "columns that differ only by rounding can't be told apart" {
   var fit = Belief.flat([])
+  variance = each(0.1, 1e-12)
   for i in 0..30 {
     celsius = F64(i) / 7.0
     wind = F64(i).sin()
@@ -79,7 +80,7 @@ test "columns that differ only by rounding can't be told apart" {
       ("offset", 1.0),
       ("wind", wind),
     ]
-    fit = fit.with_relation(terms, 2.0 * celsius + 3.0 * wind, 0.1)
+    fit = fit.with_relation(terms, 2.0 * celsius + 3.0 * wind, variance)
   }
 
   summary = fit.summary()
@@ -97,6 +98,8 @@ test "a misspelled name fails, and isn't just undetermined" {
 }
 
 test "an answer that overflows is refused" {
+  lever = Belief.relation([("x", 1.0), ("y", 1e20)], 0.0, 1.0).summary()
+  expect lever.mean_of([("x", 1e300)]) fails :out_of_range
   expect Belief.relation([("x", 1e-10)], 1e300, 1.0).summary().mean("x") fails :out_of_range
 }
 

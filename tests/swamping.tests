@@ -60,6 +60,12 @@ test "a large mean that's passed through a sharp relation can swamp a small one"
   expect summary.mean("x") is some(x) and x.is_near(5.6e18, 1e-9 * x)
 }
 
+test "and so it can when the sharp relation's own value is zero" {
+  copied = Belief.normal("x", 1.7e15, 3.0).with_relation([("y", 1.1), ("x", -1.1)], 0.0, 7e-21)
+  rest = copied.forget(["x"]).with_relation(gap("z", "y"), 0.3 - 1.7e15, 1.0)
+  expect rest.summary().mean("z") fails :lost_to_rounding
+}
+
 test "a mean that's near zero only has to be right next to its spread" {
   both = Belief.normal("x", 1.0, 3.0).multiply(Belief.normal("x", -1.0, 3.0))
   mean = both.multiply(Belief.normal("x", 1e-40, 1.0)).summary().mean("x")
@@ -93,6 +99,19 @@ test "faint evidence that's far off gives no mean to what it's linked to" {
     Belief.relation(gap("y", "x"), 0.3, 1.0).with_relation([("x", 1.0), ("y", 1.0)], 0.0, 1e40)
   expect belief.multiply(far).summary().mean_of(gap("y", "x")) is none
   expect belief.summary().mean_of(gap("y", "x")) == 0.3
+}
+
+test "nor does faint evidence whose pull is hidden under a huge value" {
+  sharp = Belief.relation([("x", 0.3), ("z", 0.3), ("y", 1.0)], -1.2e35, 1e-20)
+  weak = Belief.normal("y", 1.9e31, 7e16).multiply(Belief.normal("z", -0.4, 6e7))
+  belief = sharp.multiply(weak).multiply(Belief.normal("x", -1.5, 7e-18))
+  expect belief.summary().mean("x") is none
+}
+
+test "but faint evidence with an ordinary value is harmless" {
+  pair = Belief.normal("x", 5.0, 1e60).with_relation(gap("x", "y"), 0.0, 1.0)
+  summary = pair.with_relation([("x", 1.0), ("y", -1.0 - 2e-14), ("w", 1.0)], 0.0, 1e12).summary()
+  expect summary.mean("w") is some(w) and w.abs() < 1e-12
 }
 
 test "a slope stays a slope when evidence that's too faint to count is added" {
