@@ -27,6 +27,10 @@ pub fn Belief.flat(names: [Str]) -> Belief {
 
 // Returns a bell curve over one variable.
 pub fn Belief.normal(name: Str, mean: F64, variance: F64) -> Belief fails Problem {
+  claim if succeeds {
+    every other: Text { result.has(other) == (other == name) }
+  }
+
   Belief.relation([(name, 1.0)], mean, variance)
 }
 
@@ -72,6 +76,12 @@ pub fn Belief.multiply(take self, other: Belief) -> Belief fails Problem {
 // Multiplies this belief by `Belief.relation(terms, value, variance)`.
 pub fn Belief.with_relation(take self, terms: [(Text, F64)], value: F64, variance: F64) -> Belief
     fails Problem {
+  claim if succeeds {
+    every name: Text {
+      result.has(name) == ((old self).has(name) or terms.any(term => term.0 == name))
+    }
+  }
+
   @multiply(Belief.relation(terms, value, variance))
 }
 

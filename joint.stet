@@ -9,6 +9,10 @@ const max_asymmetry = 1e-6
 
 // Returns the belief that has these means and this covariance matrix, in the order of `names`.
 pub fn Belief.joint(names: [Str], means: [F64], covariances: [List<F64>]) -> Belief fails Problem {
+  claim if succeeds {
+    every name: Text { result.has(name) == names.has(name) }
+  }
+
   var distinct = Set<Text>()
   for name in names {
     if not distinct.add(name) { fail Problem.repeated_variable(name) }
