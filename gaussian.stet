@@ -16,9 +16,14 @@ pub type Problem = problem.Problem
 // A joint bell curve. A variable's position in `names` is its number in `curve`.
 pub type Belief { names: Set<Text>, curve: Quadratic, forgotten_since_repair: Size = 0 }
 
+// Whether a division went into the belief. The claims below follow this through every call, to show
+// that nothing else is ever reported as improper.
+pub spec fn Belief.has_divided(self) -> Bool { @curve.has_divided }
+
 // Returns a belief that says nothing about these variables. A name that's repeated counts once.
 pub fn Belief.flat(names: [Str]) -> Belief {
   claim every name: Text { result.has(name) == names.has(name) }
+  claim not result.has_divided()
 
   var distinct = Set<Text>()
   for name in names { distinct.add(name) }
@@ -31,6 +36,8 @@ pub fn Belief.normal(name: Str, mean: F64, variance: F64) -> Belief fails Proble
     every other: Text { result.has(other) == (other == name) }
   }
 
+  claim if succeeds { not result.has_divided() } else { never fails :improper }
+
   Belief.relation([(name, 1.0)], mean, variance)
 }
 
@@ -40,6 +47,8 @@ pub fn Belief.relation(terms: [(Text, F64)], value: F64, variance: F64) -> Belie
   claim if succeeds {
     every name: Text { result.has(name) == terms.any(term => term.0 == name) }
   }
+
+  claim if succeeds { not result.has_divided() } else { never fails :improper }
 
   names = Set.of(terms.map(term => term.0))
   curve = Quadratic.relation(weights_of(terms, names), read_number(value), read_variance(variance))
@@ -70,6 +79,12 @@ pub fn Belief.multiply(take self, other: Belief) -> Belief fails Problem {
     }
   }
 
+  claim if succeeds {
+    result.has_divided() == ((old self).has_divided() or other.has_divided())
+  }
+
+  claim if fails { fails :out_of_range }
+
   @pooled(other, :multiply)
 }
 
@@ -81,6 +96,9 @@ pub fn Belief.with_relation(take self, terms: [(Text, F64)], value: F64, varianc
       result.has(name) == ((old self).has(name) or terms.any(term => term.0 == name))
     }
   }
+
+  claim if succeeds { result.has_divided() == (old self).has_divided() }
+  claim never fails :improper
 
   @multiply(Belief.relation(terms, value, variance))
 }
@@ -94,11 +112,16 @@ pub fn Belief.divide(take self, other: Belief) -> Belief fails Problem {
     }
   }
 
+  claim if succeeds { result.has_divided() } else { fails :out_of_range }
+
   @pooled(other, :divide)
 }
 
 // Whether some direction has negative precision. After a division, this is as slow as `summary`.
 pub fn Belief.is_improper(self) -> Bool fails Problem {
+  claim if not @has_divided() { succeeds and not result }
+  claim if @has_divided() { (succeeds and result) == (@summary() fails :improper) }
+
   if not @curve.has_divided { return false }
   _ = @summary() catch :improper { return true }
   false
@@ -111,6 +134,9 @@ pub fn Belief.observe(take self, values: [(Text, F64)]) -> Belief fails Problem 
       result.has(name) == ((old self).has(name) and not values.any(pair => pair.0 == name))
     }
   }
+
+  claim if succeeds { result.has_divided() == (old self).has_divided() }
+  claim never fails :improper
 
   var belief = self, fixed = Map<Size, F64>()
   for (name, value) in values {
@@ -133,6 +159,9 @@ pub fn Belief.forget(self, names: [Str]) -> Belief fails Problem {
     every name: Text { result.has(name) == (@has(name) and not names.has(name)) }
   }
 
+  claim if succeeds { result.has_divided() == @has_divided() }
+  claim if fails :improper { @has_divided() }
+
   dropped = Set.of(names.map(name => position_of(name, @names)))
   (steps, curve) = eliminate(@curve, dropped.keys()) catch NegativePrecision(_) {
     fail negative_precision(@curve.has_divided)
@@ -152,6 +181,9 @@ pub fn Belief.marginal(self, names: [Str]) -> Belief fails Problem {
   claim if succeeds {
     every name: Text { result.has(name) == names.has(name) }
   }
+
+  claim if succeeds { result.has_divided() == @has_divided() }
+  claim if fails :improper { @has_divided() }
 
   for name in names { _ = position_of(name, @names) }
   @forget(@names.keys().filter(name => not names.has(name)))

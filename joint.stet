@@ -13,8 +13,12 @@ pub fn Belief.joint(names: [Str], means: [F64], covariances: [List<F64>]) -> Bel
     every name: Text { result.has(name) == names.has(name) }
   }
 
+  claim if succeeds { not result.has_divided() } else { never fails :improper }
+
   var distinct = Set<Text>()
-  for name in names {
+  for at, name in names {
+    invariant every other: Text { distinct.has(other) == names[..at].has(other) }
+
     if not distinct.add(name) { fail Problem.repeated_variable(name) }
   }
 

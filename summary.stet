@@ -7,6 +7,8 @@ pub type Summary { names: Set<Text>, factored: Factored }
 
 // Solves the belief. That's the slow part of reading it, so keep the summary for many questions.
 pub fn Belief.summary(self) -> Summary fails Problem {
+  claim if fails :improper { @has_divided() }
+
   factored = Factored.new(@curve) catch NegativePrecision(_) {
     fail negative_precision(@curve.has_divided)
   }

@@ -44,6 +44,8 @@ pub fn Quadratic.flat(size: Size) -> Quadratic {
 
 // `triangle` has the rows of the precision matrix, each as far as the diagonal.
 pub fn Quadratic.of(take triangle: List<List<Number>>, information: [Number]) -> Quadratic {
+  claim if succeeds { not result.has_divided }
+
   var rows = List<Row>()
   for i, precision in take triangle { rows.push(Row { precision, information: information[i] }) }
 
@@ -214,6 +216,8 @@ pub fn Quadratic.fix(edit self, at: Size, value: Number) {
 
 // Returns just these variables' entries, numbered in the order given.
 pub fn Quadratic.select(self, kept: [Size]) -> Quadratic {
+  claim result.has_divided == @has_divided
+
   var rows = List<Row>()
   for i, at in kept {
     rows.push(Row { ..@rows[at], precision: kept[..i + 1].map(other => @precision(at, other)) })
@@ -240,6 +244,8 @@ fn pooled(entry: Number, amount: Number, pooling: Pooling) -> Number {
 }
 
 fn Quadratic.settled(take self) -> Quadratic {
+  claim result.has_divided == (old self).has_divided
+
   var curve = self
   for at in 0..curve.size() { curve.settle(at) }
   curve
