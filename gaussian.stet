@@ -66,6 +66,9 @@ pub fn Belief.has(self, name: Str) -> Bool { @names.has(name) }
 
 // Returns an entry of the precision matrix, or fails if it can't be told from rounding error.
 pub fn Belief.precision(self, a: Str, b: Str) -> F64 fails Problem {
+  claim (fails :unknown_variable(_)) == not (@has(a) and @has(b))
+  claim if succeeds { result.is_finite() }
+
   (i, j) = (position_of(a, @names), position_of(b, @names))
   if @curve.is_lost(i, j) { fail Problem.lost_to_rounding }
   answer(@curve.precision(i, j))
@@ -137,6 +140,7 @@ pub fn Belief.observe(take self, values: [(Text, F64)]) -> Belief fails Problem 
 
   claim if succeeds { result.has_divided() == (old self).has_divided() }
   claim never fails :improper
+  claim if succeeds { values.all(pair => (old self).has(pair.0)) }
 
   var belief = self, fixed = Map<Size, F64>()
   for (name, value) in values {
@@ -161,6 +165,7 @@ pub fn Belief.forget(self, names: [Str]) -> Belief fails Problem {
 
   claim if succeeds { result.has_divided() == @has_divided() }
   claim if fails :improper { @has_divided() }
+  claim (fails :unknown_variable(_)) == names.any(name => not @has(name))
 
   dropped = Set.of(names.map(name => position_of(name, @names)))
   (steps, curve) = eliminate(@curve, dropped.keys()) catch NegativePrecision(_) {
@@ -184,6 +189,7 @@ pub fn Belief.marginal(self, names: [Str]) -> Belief fails Problem {
 
   claim if succeeds { result.has_divided() == @has_divided() }
   claim if fails :improper { @has_divided() }
+  claim (fails :unknown_variable(_)) == names.any(name => not @has(name))
 
   for name in names { _ = position_of(name, @names) }
   @forget(@names.keys().filter(name => not names.has(name)))
