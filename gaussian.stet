@@ -5,6 +5,8 @@ pub module
 
 part joint, summary
 
+must only panic explicitly
+
 import ./algebra/elimination { NegativePrecision, eliminate, repair, slopes }
 import ./algebra/factored { Estimate, Factored, inverted }
 import ./algebra/quadratic { Pooling, Quadratic }
@@ -15,6 +17,7 @@ pub type Problem = problem.Problem
 
 // A joint bell curve. A variable's position in `names` is its number in `curve`.
 pub type Belief { names: Set<Text>, curve: Quadratic, forgotten_since_repair: Size = 0 }
+  claim @names.size == @curve.size()
 
 // Whether a division went into the belief. The claims below follow this through every call, to show
 // that nothing else is ever reported as improper.
@@ -197,6 +200,8 @@ pub fn Belief.marginal(self, names: [Str]) -> Belief fails Problem {
 
 // Removes variables, given a curve in which they're no longer linked to any other.
 fn Belief.without(self, names: [Str], unlinked: Quadratic) -> Belief {
+  proved require unlinked.size() == @names.size
+
   var kept = copy @names
   kept.retain(name => not names.has(name))
   curve = unlinked.select(kept.map(name => position_of(name, @names)))
@@ -243,6 +248,8 @@ fn position_of(name: Str, names: Set<Text>) -> Size {
 
 // Returns the coefficient that a weighted sum gives to each of `names`.
 fn weights_of(terms: [(Text, F64)], names: Set<Text>) -> List<Number> {
+  claim if succeeds { result.size == names.size }
+
   var weights = List.filled(names.size, zero)
   for (name, coefficient) in terms {
     at = position_of(name, names)
@@ -256,6 +263,13 @@ fn weights_of(terms: [(Text, F64)], names: Set<Text>) -> List<Number> {
 fn read_number(x: F64) -> Number { Number.from_float(x) else fail Problem.not_finite }
 
 fn read_variance(variance: F64) -> Number {
+  claim if succeeds { not result.is_zero() }
+
   if not (variance > 0.0 and variance.is_finite()) { fail Problem.bad_variance(variance) }
-  read_number(variance)
+  number = read_number(variance)
+  if number.is_zero() {
+    panic("a float has too few digits to be a multiple of the prime")
+  }
+
+  number
 }

@@ -33,6 +33,12 @@ pub fn Belief.joint(names: [Str], means: [F64], covariances: [List<F64>]) -> Bel
 }
 
 fn lower_triangle(covariances: [List<F64>]) -> List<List<Number>> {
+  proved require every row in covariances { row.size == covariances.size }
+
+  claim if succeeds {
+    result.size == covariances.size and every i, row in result { row.size == i + 1 }
+  }
+
   var rows = List<List<Number>>()
   for i, row in covariances {
     variance = read_variance(row[i])
@@ -43,6 +49,9 @@ fn lower_triangle(covariances: [List<F64>]) -> List<List<Number>> {
 }
 
 fn symmetric_entry(covariances: [List<F64>], i: Int, j: Int) -> Number {
+  proved require 0 <= j < i < covariances.size
+  proved require every row in covariances { row.size == covariances.size }
+
   (below, above) = (covariances[i][j], covariances[j][i])
   if not (below.is_finite() and above.is_finite()) { fail Problem.not_finite }
 

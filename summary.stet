@@ -4,6 +4,7 @@ part of gaussian
 
 // A belief that has been solved. Each answer is none if the evidence leaves it undetermined.
 pub type Summary { names: Set<Text>, factored: Factored }
+  claim @names.size == @factored.size()
 
 pub spec fn Summary.has(self, name: Str) -> Bool { @names.has(name) }
 

@@ -3,7 +3,7 @@
 
 import ../arithmetic/number { Number, zero }
 import ../problem { Problem }
-import ./quadratic { Quadratic, Term }
+import ./quadratic { Quadratic, Term, are_rising, are_within, have_same_variables }
 
 // Where an exact zero comes out as more than this share of what cancelled, the other values can't
 // be trusted either.
@@ -30,11 +30,31 @@ pub data Step {
   couplings: List<F64> = [],  // Only a faint step has these.
 }
 
+// Whether a step could have come from a curve with this many variables.
+pub spec fn Step.fits(self, size: Int) -> Bool {
+  @at < size
+    and are_within(@shares, size)
+    and are_rising(@shares)
+    and (@strength != :faint or @couplings.size == size)
+}
+
 // The curve rises without limit in some direction, so it has no integral.
 pub data NegativePrecision {}
 
 // Returns the steps, and what the curve says about the variables that weren't chosen.
 pub fn eliminate(curve: Quadratic, take chosen: List<Size>) -> (List<Step>, Quadratic) {
+  proved require every at in chosen { at < curve.size() }
+
+  claim if succeeds {
+    result.0.size == (old chosen).size and result.1.is_like(curve)
+  }
+
+  claim if succeeds {
+    every step in result.0 { step.fits(curve.size()) }
+  }
+
+  claim if fails Problem(problem) { problem is :lost_to_rounding | :out_of_range }
+
   var rest = copy curve, waiting = chosen, steps = List<Step>()
   while waiting.find_max_by(at => clarity(rest, at)) is some(best) {
     at = waiting.remove(best)
@@ -66,6 +86,8 @@ pub fn eliminate_all(curve: Quadratic) -> List<Step> {
 // The entries among the flat variables are just what the other steps took away from them, so this
 // works them out again from those steps.
 pub fn repair(edit curve: Quadratic) {
+  claim curve.is_like(old curve)
+
   steps = eliminate_all(curve)
 
   // A faint step has no values to work from, so all that's connected to one is left as it is.
@@ -102,12 +124,18 @@ pub fn slopes(steps: [Step]) -> List<Size> {
 
 // How far a variable's precision stands above rounding error. This doesn't depend on its units.
 fn clarity(curve: Quadratic, at: Size) -> F64 {
+  proved require at < curve.size()
+
   curve.precision(at, at).rounded() / curve.noise(at)
 }
 
 // Returns about how far each variable would move with `at`, if nothing in these steps had
 // cancelled.
 fn couplings(curve: Quadratic, steps: [Step], at: Size) -> List<F64> {
+  proved require at < curve.size(), every step in steps { step.fits(curve.size()) }
+
+  claim result.size == curve.size()
+
   var bulks = List.filled_by(curve.size(), other => curve.precision(at, other).bulk)
   for step in steps {
     passed_on = step.precision.rounded().abs() / curve.scale(step.at) * bulks[step.at]
@@ -121,12 +149,21 @@ fn couplings(curve: Quadratic, steps: [Step], at: Size) -> List<F64> {
 
 // Whether a link moves a firm variable by more than what's left of a cancellation.
 fn leans(curve: Quadratic, link: Term, coupling: F64) -> Bool {
+  proved require link.at < curve.size()
+
   precision = curve.precision(link.at, link.at).rounded()
   clarity(curve, link.at) > 1.0
     and link.weight.rounded().abs() / precision > max_leftover * coupling
 }
 
 fn eliminate_one(edit curve: Quadratic, at: Size, links: [Term]) -> Step {
+  proved require at < curve.size(), are_within(links, curve.size()), are_rising(links)
+
+  claim curve.is_like(old curve)
+  claim if succeeds {
+    result.at == at and have_same_variables(result.shares, links)
+  }
+
   pivot = curve.precision(at, at)
   strength: Strength = if pivot.is_zero() {
     :flat
@@ -175,6 +212,10 @@ fn eliminate_one(edit curve: Quadratic, at: Size, links: [Term]) -> Step {
 // What a faint step should have taken away could be all the precision that another faint variable
 // has. If the step is pulled, it could be any amount of information too.
 fn distrust_linked(edit curve: Quadratic, step: Step, links: [Term]) {
+  proved require are_within(links, curve.size())
+
+  claim curve.is_like(old curve)
+
   for link in links {
     if clarity(curve, link.at).abs() <= 1.0 { curve.distrust_precision(link.at) }
     if step.is_pulled() { curve.distrust_information(link.at) }
@@ -190,6 +231,8 @@ pub fn Step.is_pulled(self) -> Bool {
 }
 
 fn scaled(terms: [Term], factor: Number) -> List<Term> {
+  claim have_same_variables(result, terms)
+
   terms.map(term => Term { at: term.at, weight: term.weight.scaled(factor) })
 }
 
@@ -197,6 +240,8 @@ fn scaled(terms: [Term], factor: Number) -> List<Term> {
 // own is negative, or it has a link that the two precisions don't allow. A linked variable can't
 // wait for its own turn, since this step could change its precision.
 fn is_negative(curve: Quadratic, at: Size, links: [Term]) -> Bool {
+  proved require at < curve.size(), are_within(links, curve.size())
+
   clarity(curve, at) < -1.0 or links.any(link => {
     [at, link.at].any(end => curve.precision(end, end).is_zero() or clarity(curve, end) < -1.0)
       or link.weight.rounded().abs() > reach(curve, at) * reach(curve, link.at)
@@ -205,11 +250,15 @@ fn is_negative(curve: Quadratic, at: Size, links: [Term]) -> Bool {
 
 // The square root of the most precision that a variable could have, allowing for rounding.
 fn reach(curve: Quadratic, at: Size) -> F64 {
+  proved require at < curve.size()
+
   (curve.precision(at, at).rounded().abs() + curve.noise(at)).sqrt()
 }
 
 // Fails if a step is about to cancel a precision exactly, and the rounded values disagree.
 fn check_drift(curve: Quadratic, shares: [Term], links: [Term]) {
+  proved require shares.size == links.size, are_within(links, curve.size())
+
   for i, link in links {
     before = curve.precision(link.at, link.at)
     after = before.minus(shares[i].weight.times(link.weight))

@@ -12,12 +12,20 @@ const max_stray = 1e4
 
 // A slope has no peak, so the variables that are connected to one have no means. They're `adrift`.
 pub type Factored { steps: List<Step>, adrift: Set<Size> }
+  claim every step in @steps { step.fits(@steps.size) }
+  claim every at in @adrift { at < @steps.size }
 
 // A weighted sum of variables, rewritten in terms of the steps, whose errors are independent.
 // loads[i] is the weight of step i, and `deviation` is about the sum's standard deviation.
 pub type Estimate { loads: List<Number>, pub readonly deviation: F64 }
 
+pub spec fn Factored.size(self) -> Int { @steps.size }
+pub spec fn Estimate.size(self) -> Int { @loads.size }
+
 pub fn Factored.new(curve: Quadratic) -> Factored {
+  claim if succeeds { result.size() == curve.size() }
+  claim if fails Problem(problem) { problem is :lost_to_rounding | :out_of_range }
+
   steps = eliminate_all(curve)
   Factored { adrift: curve.connected_to(slopes(steps)), steps }
 }
@@ -25,6 +33,11 @@ pub fn Factored.new(curve: Quadratic) -> Factored {
 // Returns none if the sum of weights[i] * x[i] is undetermined, which is when it changes along a
 // direction that has no precision.
 pub fn Factored.estimate(self, take weights: List<Number>) -> Estimate? {
+  proved require weights.size == @size()
+
+  claim if succeeds and result is some(estimate) { estimate.size() == @size() }
+  claim if fails { fails :lost_to_rounding | :out_of_range }
+
   if @adrift.any(at => not weights[at].is_zero()) { return none }
 
   var rest = weights, loads = List.filled(@steps.size, zero), deviation = 0.0
@@ -49,6 +62,8 @@ pub fn Factored.estimate(self, take weights: List<Number>) -> Estimate? {
 }
 
 pub fn Factored.mean(self, estimate: Estimate) -> Number {
+  proved require estimate.size() == @size()
+
   var mean = zero
   for i, step in @steps {
     mean = mean.plus(step.information.scaled(step.variance).scaled(estimate.loads[i]))
@@ -58,6 +73,8 @@ pub fn Factored.mean(self, estimate: Estimate) -> Number {
 }
 
 pub fn Factored.covariance(self, a: Estimate, b: Estimate) -> Number {
+  proved require a.size() == @size(), b.size() == @size()
+
   var covariance = zero
   for i, step in @steps {
     if a.loads[i].is_zero() or b.loads[i].is_zero() { continue }
@@ -70,6 +87,12 @@ pub fn Factored.covariance(self, a: Estimate, b: Estimate) -> Number {
 // Returns the curve that has this one's covariances as its precisions, and this one's means as its
 // information, or none if any is undetermined. The same swap turns moments into a curve.
 pub fn inverted(curve: Quadratic) -> Quadratic? {
+  claim if succeeds and result is some(inverse) {
+    inverse.size() == curve.size() and not inverse.has_divided
+  }
+
+  claim if fails Problem(problem) { problem is :lost_to_rounding | :out_of_range }
+
   factored = Factored.new(curve)
   var estimates = List<Estimate>(), triangle = List<List<Number>>()
   for at in 0..curve.size() {
@@ -84,6 +107,8 @@ pub fn inverted(curve: Quadratic) -> Quadratic? {
 // Whether a step that isn't firm leaves a sum undetermined. The firm steps all come before it, and
 // have these loads, which give the sum a standard deviation of `deviation`.
 fn Factored.is_unsettled(self, step: Step, load: Number, loads: [Number], deviation: F64) -> Bool {
+  proved require step.strength != :firm, step.fits(@size()), loads.size == @size()
+
   // Below this load, the direction would add less variance than the sum already has, if its
   // precision were as large as rounding could hide.
   negligible = deviation * step.noise.sqrt()

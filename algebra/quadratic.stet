@@ -18,6 +18,7 @@ const max_inheritance = 1e4
 
 // `has_divided` says whether a division went into it, here or in any curve that it was pooled with.
 pub type Quadratic { rows: List<Row>, pub readonly has_divided: Bool = false }
+  claim every i, row in @rows { row.precision.size == i + 1 }
 
 // The matrix is symmetric, so each row stops at the diagonal. `peak` is the largest that the
 // diagonal has been, and the rounding errors in the row are in proportion to it. `inherited`
@@ -34,9 +35,31 @@ type Row {
 // A variable, and what it's multiplied by.
 pub data Term { at: Size, weight: Number }
 
+// Whether these are all among the first `size` variables.
+pub spec fn are_within(terms: [Term], size: Int) -> Bool {
+  every term in terms { term.at < size }
+}
+
+pub spec fn are_rising(terms: [Term]) -> Bool {
+  every i in 0..terms.size {
+    every j in 0..i { terms[j].at < terms[i].at }
+  }
+}
+
+pub spec fn have_same_variables(a: [Term], b: [Term]) -> Bool {
+  a.size == b.size and every i, term in a { term.at == b[i].at }
+}
+
 pub type Pooling = multiply | divide
 
+// Whether two curves have the same variables, and either both or neither have divided.
+pub spec fn Quadratic.is_like(self, other: Quadratic) -> Bool {
+  @size() == other.size() and @has_divided == other.has_divided
+}
+
 pub fn Quadratic.flat(size: Size) -> Quadratic {
+  claim result.size() == size
+
   var flat = Quadratic { rows: [] }
   flat.grow_to(size)
   flat
@@ -44,7 +67,11 @@ pub fn Quadratic.flat(size: Size) -> Quadratic {
 
 // `triangle` has the rows of the precision matrix, each as far as the diagonal.
 pub fn Quadratic.of(take triangle: List<List<Number>>, information: [Number]) -> Quadratic {
-  claim if succeeds { not result.has_divided }
+  proved require information.size == triangle.size
+  proved require every i, row in triangle { row.size == i + 1 }
+
+  claim if succeeds { result.size() == information.size and not result.has_divided }
+  claim if fails { fails :out_of_range }
 
   var rows = List<Row>()
   for i, precision in take triangle { rows.push(Row { precision, information: information[i] }) }
@@ -58,6 +85,9 @@ pub fn Quadratic.of(take triangle: List<List<Number>>, information: [Number]) ->
 pub fn Quadratic.relation(weights: [Number], value: Number, variance: Number) -> Quadratic {
   require not variance.is_zero()
 
+  claim if succeeds { result.size() == weights.size and not result.has_divided }
+  claim if fails { fails :out_of_range }
+
   precision = variance.inverse()
   scaled = weights.map(weight => weight.times(precision))
   triangle =
@@ -68,18 +98,28 @@ pub fn Quadratic.relation(weights: [Number], value: Number, variance: Number) ->
 pub fn Quadratic.size(self) -> Size { @rows.size }
 
 pub fn Quadratic.precision(self, i: Size, j: Size) -> Number {
+  proved require i < @size(), j < @size()
+
   @rows[max(i, j)].precision[min(i, j)]
 }
 
-pub fn Quadratic.information(self, i: Size) -> Number { @rows[i].information }
+pub fn Quadratic.information(self, i: Size) -> Number {
+  proved require i < @size()
+
+  @rows[i].information
+}
 
 // The most precision that rounding could have given to a variable, or taken from it.
 pub fn Quadratic.noise(self, i: Size) -> F64 {
+  proved require i < @size()
+
   max(@scale(i), if @has_divided { @rows[i].written_off } else { 0.0 }) * resolution
 }
 
 // Whether rounding error may outweigh both an entry and the precision of one of its variables.
 pub fn Quadratic.is_lost(self, i: Size, j: Size) -> Bool {
+  proved require i < @size(), j < @size()
+
   entry = @precision(i, j)
   not entry.is_zero()
     and entry.rounded().abs() < @noise(i).sqrt() * @noise(j).sqrt()
@@ -88,11 +128,17 @@ pub fn Quadratic.is_lost(self, i: Size, j: Size) -> Bool {
 
 // The size that a variable's rounding errors are in proportion to.
 pub fn Quadratic.scale(self, i: Size) -> F64 {
+  proved require i < @size()
+
   max(max(@rows[i].peak, @rows[i].inherited), least_precision / resolution)
 }
 
 // Records that the rounding errors of `at` are being passed on to other variables, in these shares.
 pub fn Quadratic.pass_on_noise(edit self, at: Size, shares: [Term]) {
+  proved require at < @size(), are_within(shares, @size())
+
+  claim @is_like(old self)
+
   scale = @scale(at)
   written_off = @rows[at].written_off
   for share in shares {
@@ -109,11 +155,19 @@ pub fn Quadratic.pass_on_noise(edit self, at: Size, shares: [Term]) {
 // Records that all of a variable's precision may be error, so that it takes five digits more to
 // count.
 pub fn Quadratic.distrust_precision(edit self, at: Size) {
+  proved require at < @size()
+
+  claim @is_like(old self)
+
   error = @precision(at, at).rounded().abs()
   @rows[at].inherited = max(@rows[at].inherited, 1e5 * error / resolution)
 }
 
 pub fn Quadratic.distrust_information(edit self, at: Size) {
+  proved require at < @size()
+
+  claim @is_like(old self)
+
   @rows[at].information = @rows[at].information.with_bulk(F64.infinity())
 }
 
@@ -123,6 +177,10 @@ pub fn Quadratic.has_inherited_much(self) -> Bool {
 
 // An error in the information is passed on by the same shares, but they aren't squared.
 pub fn Quadratic.clear_inheritance(edit self, at: Size) {
+  proved require at < @size()
+
+  claim @is_like(old self)
+
   edit row = @rows[at]
   if row.inherited > row.peak {
     share = (row.peak / row.inherited).sqrt()
@@ -134,6 +192,10 @@ pub fn Quadratic.clear_inheritance(edit self, at: Size) {
 
 // Returns the entries of a variable's row that aren't zero, in order, apart from the diagonal.
 pub fn Quadratic.links(self, at: Size) -> List<Term> {
+  proved require at < @size()
+
+  claim are_within(result, @size()) and are_rising(result)
+
   var links = List<Term>()
   for other in 0..@rows.size {
     weight = @precision(at, other)
@@ -145,6 +207,10 @@ pub fn Quadratic.links(self, at: Size) -> List<Term> {
 
 // Returns these variables, and all that a chain of links leads to from them.
 pub fn Quadratic.connected_to(self, starts: [Size]) -> Set<Size> {
+  proved require every at in starts { at < @size() }
+
+  claim every at in result { at < @size() }
+
   var found = Set.of(starts), next = 0
   while next < found.size {
     for link in @links(found.key_at(next)) { found.add(link.at) }
@@ -156,12 +222,20 @@ pub fn Quadratic.connected_to(self, starts: [Size]) -> Set<Size> {
 
 // Sets a variable's links to zero.
 pub fn Quadratic.unlink(edit self, at: Size) {
+  proved require at < @size()
+
+  claim @is_like(old self)
+
   @rows[at].precision[..at].fill(zero)
   for later in at + 1..@rows.size { @rows[later].precision[at] = zero }
 }
 
 // Sets a variable's information, and zeroes its entries for the variables in `group`.
 pub fn Quadratic.reset_among(edit self, at: Size, group: Set<Size>, information: Number) {
+  proved require at < @size(), every other in group { other < @size() }
+
+  claim @is_like(old self)
+
   for other in group { @rows[max(at, other)].precision[min(at, other)] = zero }
   @rows[at].information = information
 }
@@ -169,6 +243,10 @@ pub fn Quadratic.reset_among(edit self, at: Size, group: Set<Size>, information:
 // Subtracts shares[i] * links[j] from each pair's precision, and shares[i] * information from each
 // variable's information. The two lists have the same variables, in rising order.
 pub fn Quadratic.subtract_product(edit self, shares: [Term], links: [Term], information: Number) {
+  proved require have_same_variables(shares, links), are_within(shares, @size()), are_rising(shares)
+
+  claim @is_like(old self)
+
   for i, share in shares {
     edit row = @rows[share.at]
     factor = share.weight.negated()
@@ -179,6 +257,8 @@ pub fn Quadratic.subtract_product(edit self, shares: [Term], links: [Term], info
 
 // Adds variables about which nothing is known, until there are `size` of them.
 pub fn Quadratic.grow_to(edit self, size: Size) {
+  claim @size() == max((old self).size(), size)
+
   for i in @rows.size..size {
     @rows.push(Row { precision: List.filled(i + 1, zero), information: zero })
   }
@@ -187,6 +267,10 @@ pub fn Quadratic.grow_to(edit self, size: Size) {
 // Adds or subtracts `other`, whose variable i is the variable places[i] here. It only touches
 // those variables' entries, so a small piece of evidence is quick to pool into a large belief.
 pub fn Quadratic.pool(edit self, other: Quadratic, places: [Size], pooling: Pooling) {
+  proved require places.size == other.size(), every at in places { at < @size() }
+
+  claim @size() == (old self).size()
+
   for i, row in other.rows {
     for j, amount in row.precision {
       edit entry = @rows[max(places[i], places[j])].precision[min(places[i], places[j])]
@@ -206,6 +290,10 @@ pub fn Quadratic.pool(edit self, other: Quadratic, places: [Size], pooling: Pool
 
 // Puts a value in place of a variable, which leaves that variable with no links.
 pub fn Quadratic.fix(edit self, at: Size, value: Number) {
+  proved require at < @size()
+
+  claim @is_like(old self)
+
   for link in @links(at) {
     edit row = @rows[link.at]
     row.information = pooled(row.information, link.weight.scaled(value), :divide)
@@ -216,7 +304,9 @@ pub fn Quadratic.fix(edit self, at: Size, value: Number) {
 
 // Returns just these variables' entries, numbered in the order given.
 pub fn Quadratic.select(self, kept: [Size]) -> Quadratic {
-  claim result.has_divided == @has_divided
+  proved require every at in kept { at < @size() }
+
+  claim result.size() == kept.size and result.has_divided == @has_divided
 
   var rows = List<Row>()
   for i, at in kept {
@@ -244,7 +334,7 @@ fn pooled(entry: Number, amount: Number, pooling: Pooling) -> Number {
 }
 
 fn Quadratic.settled(take self) -> Quadratic {
-  claim result.has_divided == (old self).has_divided
+  claim result.is_like(old self)
 
   var curve = self
   for at in 0..curve.size() { curve.settle(at) }
@@ -254,6 +344,10 @@ fn Quadratic.settled(take self) -> Quadratic {
 // Brings a variable's peak up to date. If its precision and its links are all exactly zero, they
 // have no rounding error left in them.
 fn Quadratic.settle(edit self, at: Size) {
+  proved require at < @size()
+
+  claim @is_like(old self)
+
   diagonal = @precision(at, at)
   if diagonal.is_zero() and @links(at).is_empty() {
     (@rows[at].peak, @rows[at].inherited, @rows[at].written_off) = (0.0, 0.0, 0.0)
@@ -264,6 +358,8 @@ fn Quadratic.settle(edit self, at: Size) {
 
 // Solving a large belief spends nearly all of its time here.
 fn add_multiple(edit entries: [Number], factor: Number, terms: [Term]) {
+  proved require are_within(terms, entries.size)
+
   for term in terms {
     entries[term.at] = entries[term.at].plus(factor.times(term.weight)).cleaned()
   }
