@@ -104,8 +104,8 @@ pub fn repair(edit curve: Quadratic) {
 
   // Inherited error is a worst case, which a long track would compound until nothing seemed firm.
   // Away from faint directions and swamped means, this elimination has just shown it to be
-  // harmless.
-  swamped = steps.filter(step => step.information.is_swamped(step.precision.rounded().abs().sqrt()))
+  // harmless. An error that's small next to a large mean isn't, as it can swamp a difference later.
+  swamped = steps.filter(step => step.information.noise() > step.precision.rounded().abs().sqrt())
   spoiled = curve.connected_to(swamped.map(step => step.at))
   for at in 0..curve.size() {
     if not (doubtful.has(at) or spoiled.has(at)) { curve.clear_inheritance(at) }

@@ -134,3 +134,33 @@ test "terms with the same name can't swamp a coefficient unnoticed" {
   expect summary.mean_of(terms) fails :lost_to_rounding
   expect Belief.relation(terms, 1.0, 1.0) fails :lost_to_rounding
 }
+
+// Follows a target that stands still at `place`. One step is far shorter, and so far sharper, than
+// the others. Returns each estimate of its speed, in standard deviations, or none if it's refused.
+fn speeds(place: F64) -> List<F64?> {
+  var belief = Belief.flat(["x0", "v0"]), found = List<F64?>()
+  for t in 1..=200 {
+    (x, v, last_x, last_v) = ("x{t}", "v{t}", "x{t - 1}", "v{t - 1}")
+    time = if t == 20 { 1e-3 } else { 0.7 }
+    belief = belief.with_relation(gap(x, last_x) + [(last_v, -time)], 0.0, 1e-10 * time.powi(3))
+    belief = belief.with_relation(gap(v, last_v), 0.0, 1e-10 * time).forget([last_x, last_v])
+    belief = belief.multiply(Belief.normal(x, place + F64(t % 3), 100.0))
+
+    summary = belief.summary()
+    expect summary.mean(x) is some(mean) and mean.is_near(place, 3.0 + 1e-9 * place)
+    variance = summary.variance(v) else continue
+    speed = summary.mean(v) catch :lost_to_rounding { none }
+    found.push(speed.map(mean => mean / variance.sqrt()))
+  }
+
+  found
+}
+
+test "a track that's far from zero gives the same speeds, or none after a sharp step" {
+  place = each(6.4e3, 1.7e15)
+  (near, far) = (speeds(0.0), speeds(place))
+  for i, speed in far {
+    expected = near[i] else panic("nothing is swamped near zero")
+    expect if speed is some(x) { x.is_near(expected, 1e-4) } else { i >= 18 and place > 1e4 }
+  }
+}
