@@ -50,17 +50,27 @@ An improper belief can still be multiplied, divided and observed, as message pas
 ## Rounding
 - Each number is read as the decimal that it prints as, and the arithmetic has about 32 digits. Each calculation is also done exactly, modulo a 62-bit prime, to tell a true zero from a small number. So evidence that you divide out leaves no precision behind.
 - Divide by the belief that you multiplied in. One that's rebuilt from rounded means and variances is slightly different, and may leave the result improper.
-- Evidence that's over 1e25 times weaker than the strongest on the same variable is too faint to count, and near that limit answers have about five digits. Whatever rests on it is undetermined, or the call fails with `:lost_to_rounding`. So use `flat` in place of a huge variance, and `observe` in place of a tiny one.
+- Evidence that's over 1e25 times weaker than the strongest on the same variable is too faint to count, and near that limit answers have about five digits. The strongest includes evidence that was divided out, and what came through a link from a variable that was forgotten. Whatever rests on it is undetermined, or the call fails with `:lost_to_rounding`. So use `flat` in place of a huge variance, and `observe` in place of a tiny one.
 - A huge value can swamp a mean in the same way, even after it's divided out. Reading that mean then fails with `:lost_to_rounding`, though its variance is still given. A mean that's given is good to about five digits of itself or of its standard deviation, or at worst to seven digits of the largest value that it's still linked to.
 
 ## Speed
 A belief is a dense matrix. Pooling a small piece of evidence takes microseconds, as long as you don't keep the old belief too. `summary` is cubic in the number of variables, and each answer from it is quadratic. On one core, 50,000 games among 1,000 players pool in 0.1 s and solve in 1.5 s, and reading every mean takes 2 s more. A tracker with two variables takes about 10 µs a step. bench/main.stet measures these.
 
 ## What's proved
-- Whenever the call succeeds, a product or a quotient has exactly the variables of its two factors. `observe` and `forget` remove just the variables that they're given, and `marginal` keeps just those. `flat` and `relation` have just the variables that they name.
+- **Variables.** Whenever the call succeeds, a product or a quotient has exactly the variables of its two factors, and `with_relation` adds just those in its terms. `observe` and `forget` remove just the variables that they're given, and `marginal` keeps just those. `flat`, `normal`, `relation` and `joint` have just the variables that they name.
+- **Nothing is reported as improper unless a division went into it,** by `is_improper` or by any call's failure. `is_improper` is true just when `summary` fails with `:improper`. Whether the precision really is negative is only tested.
+- **Every mean, variance, covariance and precision that you're given is finite.** That it's right is only tested.
+- **A name that the belief doesn't have makes the call fail,** when you read, observe or forget it, so it's never reported as undetermined.
+- **`multiply` and `divide` fail with nothing but `:out_of_range`.**
+- **No index or integer sum can panic,** whatever the input. The one panic that's left is checked on every call: that a positive variance isn't taken for zero.
 - Adding, negating and multiplying modulo the prime are exact.
 
-## What's only tested
-All of the numbers, and when a call fails. Random series of calls on four variables are compared with a model in exact fractions, for their means and covariances, what's undetermined, what's improper and the order of pooling. Other tests cover evidence up to 1e60 apart in strength, extreme floats, long tracks and a league of 1,000 players.
+None of these says that a valid call succeeds, or that it ends.
 
-The test for zero isn't certain: any other number has about one chance in 4.6e18 of passing it, and input could be built to pass it on purpose. Indexes and overflow are checked at run time.
+## What's only tested
+All of the numbers, what's undetermined, which divisions are improper, and that valid calls succeed.
+- **Ordinary evidence.** Random series of calls on up to ten variables, in any units, are compared with a model in exact fractions, to 12 digits. They make every kind of belief, pool in any order, divide, observe and forget, and read precisions, means and covariances (tests/model.tests).
+- **Evidence up to 1e80 apart in strength, with values up to 1e40.** In a fixed set of series on up to seven variables, each number that's given is right to four digits, or for a mean as Rounding says. Each has to be given too, unless it's connected to evidence that's over 1e22 times weaker than the strongest. A mean may also be refused once some value is about 1e14 standard deviations from zero (tests/soundness.tests). A much longer run found rare exceptions, which are in NOTES.md.
+- **The limits** on faint evidence, parallel relations, asymmetry and drift are tried from both sides. Other tests cover extreme floats, long tracks and a league of 1,000 players.
+
+The test for zero isn't certain: any other number has about one chance in 4.6e18 of passing it, and input could be built to pass it on purpose.

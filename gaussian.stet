@@ -160,7 +160,8 @@ pub fn Belief.observe(take self, values: [(Text, F64)]) -> Belief fails Problem 
 }
 
 // Drops variables, and keeps all that they implied about the rest. It fails with `:improper` if
-// they have negative precision among themselves. Any other improper belief stays improper.
+// they have negative precision among themselves, or if one whose evidence is too faint to count is
+// linked to some. Any other improper belief stays improper.
 pub fn Belief.forget(self, names: [Str]) -> Belief fails Problem {
   claim if succeeds {
     every name: Text { result.has(name) == (@has(name) and not names.has(name)) }

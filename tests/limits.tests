@@ -46,6 +46,7 @@ test "and so does a link that's stronger than its precisions allow" {
 test "a precision counts down to 1e-290" {
   expect is_near(Belief.normal("x", 1.0, 3e289).summary().variance("x"), 3e289)
   expect Belief.normal("x", 1.0, 3e290).summary().variance("x") is none
+  expect Belief.joint(["x"], [1.0], [[3e-291]]) fails :bad_covariance
 }
 
 test "rounding error goes with a belief into any product, in either order" {
