@@ -58,7 +58,7 @@ A belief is a dense matrix. Pooling a small piece of evidence takes microseconds
 
 ## What's proved
 - **Variables.** Whenever the call succeeds, a product or a quotient has exactly the variables of its two factors, and `with_relation` adds just those in its terms. `observe` and `forget` remove just the variables that they're given, and `marginal` keeps just those. `flat`, `normal`, `relation` and `joint` have just the variables that they name.
-- **Nothing is reported as improper unless a division went into it,** by `is_improper` or by any call's failure. `is_improper` is true just when `summary` fails with `:improper`. Whether the precision really is negative is only tested.
+- **Nothing is reported as improper unless a division went into it,** by `is_improper`, `summary` or any call that returns a belief. `is_improper` is true just when `summary` fails with `:improper`. Whether the precision really is negative is only tested.
 - **Every mean, variance, covariance and precision that you're given is finite.** That it's right is only tested.
 - **A name that the belief doesn't have makes the call fail,** when you read, observe or forget it, so it's never reported as undetermined.
 - **`multiply` and `divide` fail with nothing but `:out_of_range`.**
@@ -70,7 +70,7 @@ None of these says that a valid call succeeds, or that it ends.
 ## What's only tested
 All of the numbers, what's undetermined, which divisions are improper, and that valid calls succeed.
 - **Ordinary evidence.** Random series of calls on up to ten variables, in any units, are compared with a model in exact fractions, to 12 digits. They make every kind of belief, pool in any order, divide, observe and forget, and read precisions, means and covariances (tests/model.tests).
-- **Evidence up to 1e80 apart in strength, with values up to 1e40.** In a fixed set of series on up to seven variables, each number that's given is right to four digits, or for a mean as Rounding says. Each has to be given too, unless it's connected to evidence that's over 1e22 times weaker than the strongest. A mean may also be refused once some value is about 1e14 standard deviations from zero (tests/soundness.tests). A much longer run found rare exceptions, which are in NOTES.md.
+- **Evidence up to 1e80 apart in strength, with values up to 1e40.** In a fixed set of series on up to seven variables, each number that's given is right to four digits, or for a mean as Rounding says. Each has to be given too, unless it's connected to evidence that's over 1e22 times weaker than the strongest, and `summary` and `forget` may only fail to rounding if there's some such evidence. A mean may also be refused once some value is about 1e14 standard deviations from zero (tests/soundness.tests). A much longer run found rare exceptions, which are in NOTES.md.
 - **The limits** on faint evidence, parallel relations, asymmetry and drift are tried from both sides. Other tests cover extreme floats, long tracks and a league of 1,000 players.
 
 The test for zero isn't certain: any other number has about one chance in 4.6e18 of passing it, and input could be built to pass it on purpose.
