@@ -54,6 +54,16 @@ test "a slope can be forgotten, unless a variable that's kept is tied to it" {
   expect linked.forget(["x", "y"]) fails :sloped("z")
 }
 
+// The mean of z would be 4 if x went first, and 5 if y did.
+test "nor can the tie to a slope be forgotten, one variable at a time" {
+  slope = Belief.normal("y", 1.0, 1.0).divide(Belief.normal("y", 0.0, 1.0))
+  belief = slope.multiply(Belief.normal("z", 5.0, 1.0))
+  linked = belief.with_relation([("x", 1.0), ("y", 1.0), ("z", 1.0)], 0.0, 1.0)
+  expect linked.summary().mean("z") is none
+  expect linked.forget(["x"]) fails :sloped("z")
+  expect linked.forget(["y"]).summary().mean("z") is none
+}
+
 test "a long track agrees with the scalar Kalman filter" {
   var belief = Belief.normal("x0", 0.0, 9.0), mean = 0.0, variance = 9.0
   for t in 1..=2000 {
