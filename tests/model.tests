@@ -1,7 +1,9 @@
 // Compares the package with the model in exact fractions, on evidence that's nowhere near faint.
 
+import gaussian { Belief }
 import random
 import ./fraction { Fraction, dot }
+import ./helpers { is_near }
 import ./twin { Relation, Tenths, Twin, any_relation, names }
 
 fn is_right(answer: F64?, exact: Fraction) -> Bool {
@@ -73,13 +75,7 @@ fn compare_calls(seed: u64, size: Int) {
       }
       7..=8 => twin.divide(used.pop() else any_evidence(edit rng, twin))
       9 => twin.observe(chosen.map(i => (i, rng.between(-20, 20))))
-      10 => {
-        // Dividing by the same relation with another value leaves a slope.
-        relation = any_relation(edit rng, size)
-        var slope = twin.relation(relation)
-        slope.divide(twin.relation(Relation { ..relation, value: relation.value + 1 }))
-        twin.multiply(slope)
-      }
+      10 => twin.multiply(any_slope(edit rng, twin))
       else => forget_or_refuse(edit twin, chosen, rng.chance(0.5))
     }
 
@@ -105,6 +101,14 @@ fn any_evidence(edit rng: random.Rng, like: Twin) -> Twin {
   evidence
 }
 
+// Dividing by the same relation with another value leaves a slope.
+fn any_slope(edit rng: random.Rng, like: Twin) -> Twin {
+  relation = any_relation(edit rng, like.size())
+  var slope = like.relation(relation)
+  slope.divide(like.relation(Relation { ..relation, value: relation.value + 1 }))
+  slope
+}
+
 // If the model can't forget these variables, the belief has to fail for the same reason.
 fn forget_or_refuse(edit twin: Twin, dropped: [Int], is_by_marginal: Bool) {
   var model = twin.model
@@ -118,8 +122,36 @@ fn forget_or_refuse(edit twin: Twin, dropped: [Int], is_by_marginal: Bool) {
     return
   }
 
-  twin.belief = twin.belief_without(dropped, is_by_marginal)
-  twin.model = model
+  rest = twin.belief_without(dropped, is_by_marginal)
+  expect_same_about_the_rest(twin.belief, rest)
+  (twin.belief, twin.model) = (rest, model)
+}
+
+// Forgetting changes nothing about the others. This doesn't ask the model, which could share a
+// mistake with the package.
+fn expect_same_about_the_rest(whole: Belief, rest: Belief) {
+  expect rest.is_improper() == whole.is_improper()
+  if whole.is_improper() { return }
+
+  (before, after) = (whole.summary(), rest.summary())
+  for name in rest.variables() {
+    expect is_same(before.mean(name), after.mean(name))
+    expect is_same(before.variance(name), after.variance(name))
+  }
+}
+
+fn is_same(before: F64?, after: F64?) -> Bool {
+  if before is some(x) { is_near(after, x) } else { after is none }
+}
+
+test "forgetting one variable at a time changes nothing about the others, even beside a slope" {
+  var rng = random.new(each(0..400)), twin = Twin(List.filled(5, 0))
+  twin.multiply(any_slope(edit rng, twin))
+  for _ in 0..3 { twin.multiply(twin.relation(any_relation(edit rng, 5))) }
+
+  var order = twin.model.present.keys()
+  rng.shuffle(edit order)
+  for at in order { forget_or_refuse(edit twin, [at], false) }
 }
 
 test "the order and grouping of pooling don't matter" (seed: u64) {
