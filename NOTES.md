@@ -21,7 +21,7 @@
 - `flat`, `forget` and `marginal` accept a name twice. `observe` does if the two values are equal, and `joint` doesn't.
 - A variance has to be positive and finite. A covariance matrix has to be positive definite, and symmetric to within 1e-6 in its correlations. `joint` takes one with a variance below 1e-290 for singular.
 - Forgetting never makes an improper belief proper, apart from the open question above. It fails if the negative precision involves the forgotten variables so that there's no integral, or if it's linked to one whose evidence is too faint to count, and otherwise the result is still improper.
-- A slope can be forgotten, unless it's linked to a variable that's kept. Then the call fails with `:sloped`.
+- Forgetting fails with `:sloped` if it would cut the tie between a slope and a variable that's kept, whether it drops the slope or what's between them. Any other slope can be forgotten.
 - Relations that are parallel apart from the rounding of their coefficients count as parallel. But where a variable is only pinned down if two such sums cancel, their decimals have to cancel exactly.
 - A precision below 1e-290 is too faint to count, and one that overflows a float fails with `:out_of_range`.
 - `precision` fails with `:lost_to_rounding` if the entry is too faint to count. A link that's only weak next to its two variables' own precisions is still given.

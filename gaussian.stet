@@ -7,7 +7,7 @@ part joint, summary
 
 must only panic explicitly
 
-import ./algebra/elimination { NegativePrecision, eliminate, repair, slopes }
+import ./algebra/elimination { NegativePrecision, cut_off_from_slope, eliminate, repair, slopes }
 import ./algebra/factored { Estimate, Factored, inverted }
 import ./algebra/quadratic { Pooling, Quadratic }
 import ./arithmetic/number { Number, zero }
@@ -181,6 +181,10 @@ pub fn Belief.forget(self, names: [Str]) -> Belief fails Problem {
   for at in @curve.connected_to(slopes(steps)) {
     if not dropped.has(at) { fail Problem.sloped(@names.key_at(at)) }
   }
+
+  // So would the mean of one that's only tied to a slope through variables that are forgotten.
+  kept = List.filled_by(@names.size, at => Size(at)).filter(at => not dropped.has(at))
+  if cut_off_from_slope(@curve, curve, kept) is some(at) { fail Problem.sloped(@names.key_at(at)) }
 
   @without(names, curve).repaired_if_due(dropped.size)
 }

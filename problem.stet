@@ -9,7 +9,7 @@ pub type Problem =
   | unknown_variable(Text)
   | conflicting_values(Text)  // One call observed two different values of this variable.
   | improper                  // A division has left negative precision.
-  | sloped(Text)              // This variable is tied to a slope that was to be forgotten.
+  | sloped(Text)              // This variable would lose its tie to a slope, by forgetting.
   | out_of_range              // A precision or an answer is too large for an F64.
   | lost_to_rounding          // Rounding errors have grown until the answer can't be trusted.
 

@@ -122,6 +122,24 @@ pub fn slopes(steps: [Step]) -> List<Size> {
   })
 }
 
+// Returns a variable that was connected to a slope among those that are kept, and no longer is in
+// `rest`, which is what's left of `whole` once the others have been eliminated.
+pub fn cut_off_from_slope(whole: Quadratic, rest: Quadratic, kept: [Size]) -> Size? {
+  proved require rest.size() == whole.size(), every at in kept { at < whole.size() }
+
+  claim if succeeds and result is some(at) { at < whole.size() }
+  claim if fails { fails :lost_to_rounding | :out_of_range }
+
+  // Finding the slopes is slow, so it's only done if a division went in and some tie has been cut.
+  if not whole.has_divided or rest.count_groups(kept) == whole.count_groups(kept) { return none }
+
+  // An improper belief has no means either way.
+  (steps, _) = eliminate(rest, kept) catch NegativePrecision(_) { return none }
+  sloped = slopes(steps)
+  (before, after) = (whole.connected_to(sloped), rest.connected_to(sloped))
+  kept.first_where(at => before.has(at) and not after.has(at))
+}
+
 // How far a variable's precision stands above rounding error. This doesn't depend on its units.
 fn clarity(curve: Quadratic, at: Size) -> F64 {
   proved require at < curve.size()

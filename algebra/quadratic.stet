@@ -220,6 +220,20 @@ pub fn Quadratic.connected_to(self, starts: [Size]) -> Set<Size> {
   found
 }
 
+// Returns how many separate groups these variables are in, if connected ones are grouped together.
+pub fn Quadratic.count_groups(self, variables: [Size]) -> Size {
+  proved require every at in variables { at < @size() }
+
+  var seen = Set<Size>(), firsts = List<Size>()
+  for at in variables {
+    if seen.has(at) { continue }
+    seen.add_all(@connected_to([at]))
+    firsts.push(at)
+  }
+
+  firsts.size
+}
+
 // Sets a variable's links to zero.
 pub fn Quadratic.unlink(edit self, at: Size) {
   proved require at < @size()

@@ -101,6 +101,10 @@ pub fn Model.forget(edit self, dropped: [Int]) {
   }
 
   for at in dropped { @remove(at) }
+
+  adrift = @adrift()
+  is_cut_off = before.adrift().any(i => kept.has(i) and not adrift.has(i))
+  if is_cut_off and not @is_improper() { fail Problem.sloped("") }
 }
 
 fn Model.remove(edit self, at: Int) {

@@ -60,8 +60,7 @@ test "nor can the tie to a slope be forgotten, one variable at a time" {
   belief = slope.multiply(Belief.normal("z", 5.0, 1.0))
   linked = belief.with_relation([("x", 1.0), ("y", 1.0), ("z", 1.0)], 0.0, 1.0)
   expect linked.summary().mean("z") is none
-  expect linked.forget(["x"]) fails :sloped("z")
-  expect linked.forget(["y"]).summary().mean("z") is none
+  expect linked.forget([each("x", "y")]) fails :sloped("z")
 }
 
 test "a long track agrees with the scalar Kalman filter" {
