@@ -104,3 +104,8 @@ test "an answer that overflows is refused" {
 }
 
 expect Belief.flat([]).summary().undetermined().is_empty()
+
+test "a mean that overflows doesn't take an unrelated one with it" {
+  far = Belief.relation([("x", 1e-10)], 1e300, 1.0)
+  expect far.multiply(Belief.normal("y", 2.0, 1.0)).summary().mean("y") == 2.0
+}
