@@ -45,6 +45,15 @@ test "every answer is finite, and only a division makes a belief improper" (call
   }
 }
 
+test "whatever is believed of other variables, an unrelated one reads back" {
+  sizes = [1e-300, 1e-140, 1e-10, 1.0, 1e140, 1e300]
+  terms: List<(Text, F64)> = [("x", each(sizes)), ("y", each(0.0, 1e-10, 1.0))]
+  others = Belief.relation(terms, each(sizes), each(sizes)) catch :out_of_range { return }
+
+  summary = others.multiply(Belief.normal("z", 2.0, 3.0)).summary()
+  expect summary.mean("z") == 2.0 and summary.variance("z") == 3.0
+}
+
 test "one bell curve reads back in any units" (mean: i32, variance: u32, exponent: i8) {
   scaled_mean = F64.from_decimal(mean, exponent)
   scaled_variance = F64.from_decimal(Int(variance) + 1, 2 * Int(exponent))
