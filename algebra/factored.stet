@@ -66,6 +66,8 @@ pub fn Factored.mean(self, estimate: Estimate) -> Number {
 
   var mean = zero
   for i, step in @steps {
+    // A step that the sum doesn't rest on may have overflowed, and zero times that is NaN.
+    if estimate.loads[i].is_zero() { continue }
     mean = mean.plus(step.information.scaled(step.variance).scaled(estimate.loads[i]))
   }
 
