@@ -90,6 +90,18 @@ test "columns that differ only by rounding can't be told apart" {
   expect is_near(fit.forget(["c", "f"]).summary().mean("wind"), 3.0)
 }
 
+test "a small coefficient isn't taken for rounding because a large one cancels beside it" {
+  // Since the drift is unknown, the reading says nothing about the level. Nor does the last
+  // relation, whose total is unknown too.
+  reading = Belief.relation([("level", 1.0), ("drift", 1e-12)], 0.5, 0.001)
+  belief = reading.multiply(Belief.normal("level", 13.0, 70.0))
+  expect is_near(belief.summary().variance("level"), 70.0)
+
+  wider = belief.with_relation([("total", -1.0), ("level", 1.0), ("drift", 3e5)], 0.4, 0.7)
+  expect wider.summary().variance("level") is none
+  expect wider.marginal(["level"]) fails :lost_to_rounding
+}
+
 test "a misspelled name fails, and isn't just undetermined" {
   summary = Belief.flat(["x"]).summary()
   expect summary.mean("y") fails :unknown_variable("y")

@@ -203,3 +203,5 @@ fn run_simple_series(seed: u64) {
 test "and so it does in simpler series" { run_simple_series(u64(each(0..1000))) }
 
 test "series that once gave wrong numbers" { run_simple_series(each(5218, 17_567, 33_564)) }
+
+test "and some that did after a division" { run_series(each(2_024_897, 2_010_236), 4) }

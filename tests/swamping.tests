@@ -108,6 +108,13 @@ test "nor does faint evidence whose pull is hidden under a huge value" {
   expect belief.summary().mean("x") is none
 }
 
+test "nor does faint evidence whose pull is only small next to a sharp relation's" {
+  // Since a and b are otherwise unknown, the two relations say nothing about c.
+  sharp = Belief.relation([("c", 0.3), ("a", 0.1), ("b", 1.1)], 0.6, 3e-18)
+  far = Belief.relation([("a", 1.1), ("b", 1.0)], 8e17, 1.3e14)
+  expect Belief.normal("c", 1.1, 0.1).multiply(sharp).multiply(far).summary().mean("c") is none
+}
+
 test "but faint evidence with an ordinary value is harmless" {
   pair = Belief.normal("x", 5.0, 1e60).with_relation(gap("x", "y"), 0.0, 1.0)
   summary = pair.with_relation([("x", 1.0), ("y", -1.0 - 2e-14), ("w", 1.0)], 0.0, 1e12).summary()
