@@ -1,0 +1,69 @@
+// What's left of a cancellation may be real evidence, or just the rounding of the caller's own
+// numbers. Only the second may be ignored.
+
+import gaussian { Belief }
+import random
+import ./helpers { gap }
+
+fn any_coefficient(edit rng: random.Rng, exponent: Int = 0) -> F64 {
+  F64.from_decimal(rng.between(11, 99) * (2 * rng.below(2) - 1), exponent - 1)
+}
+
+fn any_variance(edit rng: random.Rng, exponent: Int = 0) -> F64 {
+  any_coefficient(edit rng, exponent).abs()
+}
+
+// The belief that x is 5, with a variance of 2, has to read back or else be withheld, whether or
+// not the other variables are forgotten first. `allowed` is how far off its mean may be.
+fn expect_nothing_learned(evidence: Belief, allowed: F64) {
+  whole = evidence.multiply(Belief.normal("x", 5.0, 2.0))
+  summary = (if each(false, true) { whole.marginal(["x"]) } else { whole }).summary()
+  if summary.variance("x") is some(variance) { expect variance.is_near(2.0, 1e-4) }
+  if summary.mean("x") is some(mean) { expect mean.is_near(5.0, allowed) }
+}
+
+// Each relation brings in a variable of its own that's unknown, so neither says anything about x.
+test "a relation to an unknown variable says nothing, however lopsided its coefficients are" {
+  var rng = random.new(each(0..500))
+  (small, large) = (-rng.between(0, 10), rng.between(0, 10))
+  first: List<(Text, F64)> = [("x", 1.0), ("y", any_coefficient(edit rng, small))]
+  second = gap("z", "x") + [("y", any_coefficient(edit rng, large))]
+  wide = Belief.relation(second, 1.0, any_variance(edit rng))
+
+  var evidence = Belief.relation(first, -3.0, any_variance(edit rng)).multiply(wide)
+  if rng.chance(0.3) { evidence = evidence.divide(wide) }
+  expect_nothing_learned(evidence, 1e-4) catch :lost_to_rounding {}
+}
+
+test "nor do two relations to two unknown variables, however far off the fainter one is" {
+  var rng = random.new(each(0..500))
+  names = ["x", "y", "z"]
+  terms = names.map(name => ("{name}", any_coefficient(edit rng)))
+  sharp = Belief.relation(terms, 0.6, any_variance(edit rng, -rng.between(8, 17)))
+
+  // These coefficients can't be parallel to the first ones.
+  others: List<(Text, F64)> = [("y", 1.0), ("z", 17.0)]
+  value = any_coefficient(edit rng, rng.between(5, 25))
+  evidence = sharp.with_relation(others, value, any_variance(edit rng, rng.between(10, 20)))
+  expect_nothing_learned(evidence, 1e-3) catch :lost_to_rounding {}
+}
+
+test "a fit always gives the coefficients that its nearly parallel columns don't involve" {
+  var rng = random.new(each(0..200)), fit = Belief.flat([])
+  variance = any_variance(edit rng, rng.between(-12, 4))
+  (scale, shift) = (1.0 / any_coefficient(edit rng), any_coefficient(edit rng, 1))
+  for _ in 0..12 {
+    (x, wind) = (30.0 * rng.float(), rng.float())
+    terms: List<(Text, F64)> = [("a", x), ("b", x * scale + shift), ("c", 1.0), ("wind", wind)]
+    fit = fit.with_relation(terms, 2.0 * x + 3.0 * wind, variance)
+  }
+
+  if rng.chance(0.5) {
+    outlier = Belief.relation([("a", 5.3), ("b", 77.0), ("wind", 2.2)], 1e3, variance)
+    fit = fit.multiply(outlier).divide(outlier)
+  }
+
+  for belief in [fit, fit.marginal(["wind"])] {
+    expect belief.summary().mean("wind") is some(mean) and mean.is_near(3.0, 1e-9)
+  }
+}
