@@ -9,9 +9,6 @@ import ./quadratic { Quadratic, Term, are_rising, are_within, have_same_variable
 // be trusted either.
 const max_drift = 1e-6
 
-// A caller's own rounding can leave this much of a sum that was meant to cancel.
-pub const max_leftover = 1e-13
-
 // How well a variable is known, once the variables that remain are fixed. A faint precision isn't
 // zero, but it's no larger than rounding error.
 pub type Strength = firm | faint | flat
@@ -64,7 +61,7 @@ pub fn eliminate(curve: Quadratic, take chosen: List<Size>) -> (List<Step>, Quad
       step.couplings = couplings(curve, steps, at)
 
       // A variable that really leans on this one would be left far too sure of itself.
-      if links.any(link => leans(rest, link, step.couplings[link.at])) {
+      if links.any(link => leans(rest, link, step.couplings[link.at], step.noise)) {
         fail Problem.lost_to_rounding
       }
     }
@@ -165,13 +162,14 @@ fn couplings(curve: Quadratic, steps: [Step], at: Size) -> List<F64> {
   List.filled_by(curve.size(), other => bulks[other] / curve.scale(other))
 }
 
-// Whether a link moves a firm variable by more than what's left of a cancellation.
-fn leans(curve: Quadratic, link: Term, coupling: F64) -> Bool {
+// Whether a link moves a firm variable by more than what's left of a cancellation. `noise` is that
+// of the link's faint end.
+fn leans(curve: Quadratic, link: Term, coupling: F64, noise: F64) -> Bool {
   proved require link.at < curve.size()
 
-  precision = curve.precision(link.at, link.at).rounded()
+  bulk = coupling * curve.precision(link.at, link.at).rounded()
   clarity(curve, link.at) > 1.0
-    and link.weight.rounded().abs() / precision > max_leftover * coupling
+    and not link.weight.is_leftover(bulk, noise.sqrt() * curve.noise(link.at).sqrt())
 }
 
 fn eliminate_one(edit curve: Quadratic, at: Size, links: [Term]) -> Step {
@@ -228,7 +226,7 @@ fn eliminate_one(edit curve: Quadratic, at: Size, links: [Term]) -> Step {
 }
 
 // What a faint step should have taken away could be all the precision that another faint variable
-// has. If the step is pulled, it could be any amount of information too.
+// has. It should have taken its pull away too, and if it's pulled, that could be any amount.
 fn distrust_linked(edit curve: Quadratic, step: Step, links: [Term]) {
   proved require are_within(links, curve.size())
 
@@ -236,7 +234,8 @@ fn distrust_linked(edit curve: Quadratic, step: Step, links: [Term]) {
 
   for link in links {
     if clarity(curve, link.at).abs() <= 1.0 { curve.distrust_precision(link.at) }
-    if step.is_pulled() { curve.distrust_information(link.at) }
+    pull = step.lost_pull() * (curve.noise(link.at).sqrt() / step.noise.sqrt())
+    curve.distrust_information(link.at, if step.is_pulled() { F64.infinity() } else { pull })
   }
 }
 
@@ -244,8 +243,13 @@ fn distrust_linked(edit curve: Quadratic, step: Step, links: [Term]) {
 // then has a mean so far off that even the slightest link to it matters.
 pub fn Step.is_pulled(self) -> Bool {
   limit = @noise.sqrt()
-  @information.rounded().abs() > limit + max_leftover * @information.bulk
-    or @information.noise() > limit
+  @lost_pull() > limit or @information.noise() > limit
+}
+
+// The information that's dropped with a faint step, unless it's only what rounding has left.
+pub fn Step.lost_pull(self) -> F64 {
+  is_leftover = @information.is_leftover(@information.bulk, @information.noise())
+  if is_leftover { 0.0 } else { @information.rounded().abs() }
 }
 
 fn scaled(terms: [Term], factor: Number) -> List<Term> {

@@ -2,7 +2,7 @@
 
 import ../arithmetic/number { Number, one, zero }
 import ../problem { Problem }
-import ./elimination { Step, eliminate_all, max_leftover, slopes }
+import ./elimination { Step, eliminate_all, slopes }
 import ./quadratic { Quadratic }
 
 // A load that's exactly zero may come out this many times larger than rounding should make it,
@@ -125,10 +125,16 @@ fn Factored.is_unsettled(self, step: Step, load: Number, loads: [Number], deviat
   }
 
   // A faint precision may be far less than that, so even a small load counts unless it cancelled.
-  var bulk = load.bulk
+  // `blur` is the load that links which are too faint to count could give.
+  var bulk = load.bulk, blur = 0.0
   for i, earlier in @steps {
-    bulk = max(bulk, loads[i].rounded().abs() * step.couplings[earlier.at])
+    size = loads[i].rounded().abs()
+    link_noise = earlier.noise.sqrt() * step.noise.sqrt()
+    bulk = max(bulk, size * step.couplings[earlier.at])
+    blur = max(blur, size * (earlier.variance.rounded() * link_noise))
   }
 
-  load.rounded().abs() > max_leftover * bulk
+  // Through those links, the step's own pull could move the mean this far.
+  shift = step.lost_pull() * (blur / step.noise)
+  shift > 1e-5 * deviation or not load.is_leftover(bulk, blur)
 }

@@ -163,12 +163,12 @@ pub fn Quadratic.distrust_precision(edit self, at: Size) {
   @rows[at].inherited = max(@rows[at].inherited, 1e5 * error / resolution)
 }
 
-pub fn Quadratic.distrust_information(edit self, at: Size) {
+pub fn Quadratic.distrust_information(edit self, at: Size, error: F64) {
   proved require at < @size()
 
   claim @is_like(old self)
 
-  @rows[at].information = @rows[at].information.with_bulk(F64.infinity())
+  @rows[at].information = @rows[at].information.with_error(error)
 }
 
 pub fn Quadratic.has_inherited_much(self) -> Bool {

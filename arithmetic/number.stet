@@ -9,10 +9,24 @@ import ./wide { Wide }
 
 // `bulk` is the size of the largest term that was added up to make the number. One that's far below
 // its bulk is what's left of a cancellation, and any other is just small.
-pub type Number { value: Wide, exact: Residue, pub readonly bulk: F64 }
+//
+// `sway` is the rate at which it would change, if each of the caller's numbers changed in
+// proportion to itself, at an arbitrary rate between -1 and 1. Terms that only cancel because of
+// the digits that they happen to have leave a large sway. Terms that would cancel anyway leave
+// none.
+pub type Number { value: Wide, exact: Residue, pub readonly bulk: F64, sway: F64 }
 
 // A sum is good to about 1e-32 of its bulk, so one that's this share of it has about five digits.
 const least_share = 1e-27
+
+// A caller's own rounding can leave this much of a sum that was meant to cancel.
+const max_leftover = 1e-13
+
+// It can leave this much of the sum's sway. That's more, since a sway may be small by chance.
+const max_leftover_of_sway = 1e-9
+
+// A sway is only an F64, so up to this share of a sum's bulk may be its own rounding error.
+const sway_resolution = 1e-12
 
 pub const zero = term(Wide.from_float(0.0), 0)
 pub const one = term(Wide.from_float(1.0), 1)
@@ -21,7 +35,14 @@ pub const one = term(Wide.from_float(1.0), 1)
 // none for NaN and the infinities.
 pub fn Number.from_float(x: F64) -> Number? {
   (digits, exponent) = try x.decimal_digits()
-  term(Wide.from_decimal(digits, exponent), residue.from_decimal(digits, exponent))
+  sway = x * arbitrary_rate(x.abs())
+  term(Wide.from_decimal(digits, exponent), residue.from_decimal(digits, exponent), sway)
+}
+
+// Hashes a float to a number between -1 and 1. Equal floats were rounded alike, so they sway alike,
+// and evidence that's divided out takes its sway with it.
+fn arbitrary_rate(x: F64) -> F64 {
+  F64((x.bits() *% 0x9e37_79b9_7f4a_7c15) >> 11).ldexp(-52) - 1.0
 }
 
 // The value as it was calculated, which for a zero is whatever rounding left. See `cleaned`.
@@ -41,7 +62,7 @@ pub fn Number.cleaned(self) -> Number {
 pub fn Number.without_value(self) -> Number { term(zero.value, @exact) }
 
 pub fn Number.negated(self) -> Number {
-  Number { value: @value.negated(), exact: residue.negated(@exact), bulk: @bulk }
+  Number { value: @value.negated(), exact: residue.negated(@exact), bulk: @bulk, sway: -@sway }
 }
 
 pub fn Number.plus(self, other: Number) -> Number {
@@ -49,13 +70,15 @@ pub fn Number.plus(self, other: Number) -> Number {
     value: @value.plus(other.value),
     exact: residue.plus(@exact, other.exact),
     bulk: if other.bulk > @bulk { other.bulk } else { @bulk },
+    sway: @sway + other.sway,
   }
 }
 
 pub fn Number.minus(self, other: Number) -> Number { @plus(other.negated()) }
 
 pub fn Number.times(self, other: Number) -> Number {
-  term(@value.times(other.value), residue.times(@exact, other.exact))
+  sway = @sway * other.rounded() + @rounded() * other.sway
+  term(@value.times(other.value), residue.times(@exact, other.exact), sway)
 }
 
 // Multiplies as `times` does, but scales the bulks too, so that an earlier cancellation still
@@ -68,6 +91,11 @@ pub fn Number.scaled(self, factor: Number) -> Number {
 
 pub fn Number.with_bulk(self, bulk: F64) -> Number { Number { ..self, bulk } }
 
+// Records that it may be off by `error`, as a sum with a large enough bulk would be.
+pub fn Number.with_error(self, error: F64) -> Number {
+  @with_bulk(max(@bulk, 1e5 * error / least_share))
+}
+
 // The size below which a number with this bulk has fewer than five digits.
 pub fn Number.noise(self) -> F64 {
   if @is_zero() { 0.0 } else { @bulk * least_share }
@@ -77,10 +105,21 @@ pub fn Number.noise(self) -> F64 {
 // matters next to `spread`.
 pub fn Number.is_swamped(self, spread: F64) -> Bool { @noise() > max(@rounded().abs(), spread) }
 
+// Whether it can be ignored, as what's left when terms of size `bulk` were meant to cancel. For
+// that it has to be explained by the caller's own rounding, or else be no larger than `noise`.
+pub fn Number.is_leftover(self, bulk: F64, noise: F64 = 0.0) -> Bool {
+  size = @rounded().abs()
+  explained = max_leftover_of_sway * (@sway.abs() - sway_resolution * bulk)
+  size <= max_leftover * bulk and (size <= explained or size <= noise)
+}
+
 pub fn Number.inverse(self) -> Number {
   require not @is_zero()
 
-  term(one.value.over(@value), residue.inverse(@exact))
+  value = one.value.over(@value)
+  term(value, residue.inverse(@exact), -(@sway * value.high) * value.high)
 }
 
-fn term(value: Wide, exact: Residue) -> Number { Number { value, exact, bulk: value.high.abs() } }
+fn term(value: Wide, exact: Residue, sway: F64 = 0.0) -> Number {
+  Number { value, exact, bulk: value.high.abs(), sway }
+}

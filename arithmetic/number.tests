@@ -21,3 +21,18 @@ test "a number that rounding has lost isn't taken for zero" {
 test "only a float's own value cancels it" (a: F64, b: F64) {
   if a.is_finite() and b.is_finite() { expect number(a).minus(number(b)).is_zero() == (a == b) }
 }
+
+test "a sum is a leftover if the caller's rounding explains it, and not if it's just small" {
+  third = number(1.0 / 3.0)
+  expect third.plus(third).plus(third).minus(one).is_leftover(1.0)
+
+  small = third.plus(number(1e-16)).minus(third)
+  expect not small.is_leftover(1.0)
+  expect small.is_leftover(1.0, noise: 2e-16)
+}
+
+test "the sway follows products and inverses" {
+  (a, b) = (number(0.7), number(each(-3e-40, 1.9, 5e60)))
+  expect a.times(b).times(b.inverse()).sway.is_near(a.sway, 1e-14)
+  expect a.times(a).sway.is_near(1.4 * a.sway, 1e-14) and a.sway != 0.0
+}

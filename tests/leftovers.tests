@@ -14,12 +14,12 @@ fn any_variance(edit rng: random.Rng, exponent: Int = 0) -> F64 {
 }
 
 // The belief that x is 5, with a variance of 2, has to read back or else be withheld, whether or
-// not the other variables are forgotten first. `allowed` is how far off its mean may be.
-fn expect_nothing_learned(evidence: Belief, allowed: F64) {
+// not the other variables are forgotten first.
+fn expect_nothing_learned(evidence: Belief) {
   whole = evidence.multiply(Belief.normal("x", 5.0, 2.0))
   summary = (if each(false, true) { whole.marginal(["x"]) } else { whole }).summary()
   if summary.variance("x") is some(variance) { expect variance.is_near(2.0, 1e-4) }
-  if summary.mean("x") is some(mean) { expect mean.is_near(5.0, allowed) }
+  if summary.mean("x") is some(mean) { expect mean.is_near(5.0, 1e-4) }
 }
 
 // Each relation brings in a variable of its own that's unknown, so neither says anything about x.
@@ -32,7 +32,7 @@ test "a relation to an unknown variable says nothing, however lopsided its coeff
 
   var evidence = Belief.relation(first, -3.0, any_variance(edit rng)).multiply(wide)
   if rng.chance(0.3) { evidence = evidence.divide(wide) }
-  expect_nothing_learned(evidence, 1e-4) catch :lost_to_rounding {}
+  expect_nothing_learned(evidence) catch :lost_to_rounding {}
 }
 
 test "nor do two relations to two unknown variables, however far off the fainter one is" {
@@ -45,7 +45,7 @@ test "nor do two relations to two unknown variables, however far off the fainter
   others: List<(Text, F64)> = [("y", 1.0), ("z", 17.0)]
   value = any_coefficient(edit rng, rng.between(5, 25))
   evidence = sharp.with_relation(others, value, any_variance(edit rng, rng.between(10, 20)))
-  expect_nothing_learned(evidence, 1e-3) catch :lost_to_rounding {}
+  expect_nothing_learned(evidence) catch :lost_to_rounding {}
 }
 
 test "a fit always gives the coefficients that its nearly parallel columns don't involve" {
