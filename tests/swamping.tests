@@ -92,6 +92,16 @@ test "a huge mean can swamp another through a link that was mostly divided out" 
   expect rest.summary().mean("y") fails :lost_to_rounding
 }
 
+test "and through a link that cancelled, though the huge mean is the last to be solved for" {
+  sharp = Belief.relation([("c", -1.0), ("d", 0.1), ("a", 1.1)], 1.9, 3e-15)
+  far = Belief.relation([("b", 0.1), ("d", 1.0)], 0.3, 1.3e7)
+    .with_relation([("d", -1.0), ("b", 1.1)], 1e25, 3e4)
+  vague = Belief.relation([("a", -1.0), ("d", -3.0)], -1.6, 7e20)
+  summary = vague.multiply(Belief.normal("c", 1.5, 1e-3)).multiply(far).multiply(sharp).summary()
+  expect summary.mean("c") fails :lost_to_rounding
+  expect summary.variance("c") is some(v) and v.is_near(1e-3, 1e-12)
+}
+
 test "faint evidence that's far off gives no mean to what it's linked to" {
   // This is too faint to count, but it's so far off that it would move the gap by 0.002.
   far = Belief.normal("x", 4e37, 1e40)
