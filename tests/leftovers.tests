@@ -48,6 +48,18 @@ test "nor do two relations to two unknown variables, however far off the fainter
   expect_nothing_learned(evidence) catch :lost_to_rounding {}
 }
 
+// The prior on y is too vague to matter, but it leaves x a link to z that's nothing but rounding.
+test "nor does a relation to an unknown variable and one whose mean is huge" {
+  var rng = random.new(each(0..500))
+  terms = ["x", "y", "z"].map(name => ("{name}", any_coefficient(edit rng)))
+  sharp = Belief.relation(terms, 0.6, any_variance(edit rng, -rng.between(8, 17)))
+
+  mean = any_coefficient(edit rng, rng.between(10, 30))
+  far = Belief.normal("z", mean, any_variance(edit rng, rng.between(-3, 6)))
+  evidence = sharp.multiply(far).multiply(Belief.normal("y", 0.0, 1e60))
+  expect_nothing_learned(evidence) catch :lost_to_rounding {}
+}
+
 test "a fit always gives the coefficients that its nearly parallel columns don't involve" {
   var rng = random.new(each(0..200)), fit = Belief.flat([])
   variance = any_variance(edit rng, rng.between(-12, 4))
