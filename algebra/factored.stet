@@ -26,8 +26,33 @@ pub fn Factored.new(curve: Quadratic) -> Factored {
   claim if succeeds { result.size() == curve.size() }
   claim if fails Problem(problem) { problem is :lost_to_rounding | :out_of_range }
 
-  steps = eliminate_all(curve)
+  var steps = eliminate_all(curve)
+  count_share_errors(edit steps)
   Factored { adrift: curve.connected_to(slopes(steps)), steps }
+}
+
+// The error in a share is multiplied by its variable's mean, which only the later steps give. So
+// this works back through the means, and counts that as error in each step's information.
+fn count_share_errors(edit steps: List<Step>) {
+  proved require every step in steps { step.fits(steps.size) }
+
+  claim steps.size == (old steps).size and every step in steps { step.fits(steps.size) }
+
+  var means = List.filled(steps.size, 0.0)
+  for i in reverse 0..steps.size {
+    edit step = steps[i]
+    var mean = step.information.rounded() * step.variance.rounded(), bulk = step.information.bulk
+    for share in step.shares {
+      mean -= share.weight.rounded() * means[share.at]
+
+      // A mean that overflows can give NaN here, which mustn't wipe out the bulk.
+      pull = share.weight.bulk * step.precision.rounded() * means[share.at].abs()
+      bulk = bulk.max_ignoring_nan(pull)
+    }
+
+    means[step.at] = mean
+    step.information = step.information.with_bulk(bulk)
+  }
 }
 
 // Returns none if the sum of weights[i] * x[i] is undetermined, which is when it changes along a

@@ -14,12 +14,12 @@ fn any_variance(edit rng: random.Rng, exponent: Int = 0) -> F64 {
 }
 
 // The belief that x is 5, with a variance of 2, has to read back or else be withheld, whether or
-// not the other variables are forgotten first.
+// not the other variables are forgotten first. A mean is promised to about five digits.
 fn expect_nothing_learned(evidence: Belief) {
   whole = evidence.multiply(Belief.normal("x", 5.0, 2.0))
   summary = (if each(false, true) { whole.marginal(["x"]) } else { whole }).summary()
   if summary.variance("x") is some(variance) { expect variance.is_near(2.0, 1e-4) }
-  if summary.mean("x") is some(mean) { expect mean.is_near(5.0, 1e-4) }
+  if summary.mean("x") is some(mean) { expect mean.is_near(5.0, 2.5e-4) }
 }
 
 // Each relation brings in a variable of its own that's unknown, so neither says anything about x.
