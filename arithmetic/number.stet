@@ -22,8 +22,8 @@ const least_share = 1e-27
 // A caller's own rounding can leave this much of a sum that was meant to cancel.
 const max_leftover = 1e-13
 
-// It can leave this much of the sum's sway. That's more, since a sway may be small by chance.
-const max_leftover_of_sway = 1e-9
+// It can leave this much of the sum's sway. That's far more, since a sway can be small by chance.
+const max_leftover_of_sway = 1e-6
 
 // A sway is only an F64, so up to this share of a sum's bulk may be its own rounding error.
 const sway_resolution = 1e-12

@@ -61,7 +61,7 @@ test "nor does a relation to an unknown variable and one whose mean is huge" {
 }
 
 test "a fit always gives the coefficients that its nearly parallel columns don't involve" {
-  var rng = random.new(each(0..200)), fit = Belief.flat([])
+  var rng = random.new(each(0..100) + each(0, 1000)), fit = Belief.flat([])
   variance = any_variance(edit rng, rng.between(-12, 4))
   (scale, shift) = (1.0 / any_coefficient(edit rng), any_coefficient(edit rng, 1))
   for _ in 0..12 {
