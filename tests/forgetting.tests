@@ -159,6 +159,16 @@ test "a track can start from a prior that's too vague to count" {
   expect is_near(summary.mean("x1"), 5.0) and is_near(summary.variance("x1"), 2.0)
 }
 
+test "a relation to a faint variable doesn't stay behind as evidence once that's forgotten" {
+  pair = Belief.normal("x", 5.0, 1e4).with_relation(gap("x", "y"), 0.0, 1e-20)
+  strong = Belief.relation([("x", 1.0), ("z", 100.0)], 0.0, 1e-20)
+
+  // Since z is unknown, this says nothing about x.
+  belief = pair.with_relation(gap("x", "z"), 0.0, 1e4).multiply(strong).divide(strong)
+  expect belief.summary().variance("x") is none
+  expect belief.forget(["z"]).summary().variance("x") is none
+}
+
 test "faint evidence that was forgotten isn't added to the next that comes" {
   // Since b is unknown, this says nothing about z.
   tight = Belief.relation([("a", 1.0), ("b", -3.0), ("z", -1.0)], 0.0, 1e-10)
