@@ -17,7 +17,12 @@ fn any_variance(edit rng: random.Rng, exponent: Int = 0) -> F64 {
 // not the other variables are forgotten first. A mean is promised to about five digits.
 fn expect_nothing_learned(evidence: Belief) {
   whole = evidence.multiply(Belief.normal("x", 5.0, 2.0))
-  summary = (if each(false, true) { whole.marginal(["x"]) } else { whole }).summary()
+  summary = match each(0..3) {
+    0 => whole.summary()
+    1 => whole.forget(["y"]).summary()
+    else => whole.marginal(["x"]).summary()
+  }
+
   if summary.variance("x") is some(variance) { expect variance.is_near(2.0, 1e-4) }
   if summary.mean("x") is some(mean) { expect mean.is_near(5.0, 2.5e-4) }
 }
@@ -57,6 +62,18 @@ test "nor does a relation to an unknown variable and one whose mean is huge" {
   mean = any_coefficient(edit rng, rng.between(10, 30))
   far = Belief.normal("z", mean, any_variance(edit rng, rng.between(-3, 6)))
   evidence = sharp.multiply(far).multiply(Belief.normal("y", 0.0, 1e60))
+  expect_nothing_learned(evidence) catch :lost_to_rounding {}
+}
+
+// Both x and the relation are close to faint, on one side or the other.
+test "nor does a relation to an unknown variable that stronger evidence has worn down" {
+  var rng = random.new(each(0..500))
+  pair = Belief.relation(gap("x", "w"), 0.0, any_variance(edit rng, -rng.between(20, 24)))
+  terms: List<(Text, F64)> = [("x", 1.0), ("y", any_coefficient(edit rng, rng.between(0, 4)))]
+  strong = Belief.relation(terms, 0.0, any_variance(edit rng, -rng.between(20, 24)))
+
+  weak = pair.with_relation(gap("x", "y"), 1.0, any_variance(edit rng, rng.between(-1, 4)))
+  evidence = weak.multiply(strong).divide(strong)
   expect_nothing_learned(evidence) catch :lost_to_rounding {}
 }
 
