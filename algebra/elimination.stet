@@ -64,6 +64,8 @@ pub fn eliminate(curve: Quadratic, take chosen: List<Size>) -> (List<Step>, Quad
       if links.any(link => leans(rest, link, step.couplings[link.at], step.noise)) {
         fail Problem.lost_to_rounding
       }
+
+      distrust_linked(edit rest, step, links)
     }
 
     steps.push(step)
@@ -211,32 +213,34 @@ fn eliminate_one(edit curve: Quadratic, at: Size, links: [Term]) -> Step {
   curve.unlink(at)
   curve.subtract_product(shares, links, information)
 
-  step = Step {
-    at,
-    strength,
-    shares,
-    precision: pivot,
-    variance,
-    information,
-    noise: curve.noise(at),
-  }
-
-  if strength == :faint { distrust_linked(edit curve, step, links) }
-  step
+  Step { at, strength, shares, precision: pivot, variance, information, noise: curve.noise(at) }
 }
 
-// What a faint step should have taken away could be all the precision that another faint variable
-// has. It should have taken its pull away too, and if it's pulled, that could be any amount.
+// A faint step takes nothing away from the variables that it's linked to, so what it should have
+// taken is left there as error.
 fn distrust_linked(edit curve: Quadratic, step: Step, links: [Term]) {
   proved require are_within(links, curve.size())
 
   claim curve.is_like(old curve)
 
   for link in links {
-    if clarity(curve, link.at).abs() <= 1.0 { curve.distrust_precision(link.at) }
+    // If the step is pulled, it could be any amount of information.
     pull = step.lost_pull() * (curve.noise(link.at).sqrt() / step.noise.sqrt())
     curve.distrust_information(link.at, if step.is_pulled() { F64.infinity() } else { pull })
+
+    // For another faint variable, it could be all the precision that it has.
+    is_faint = clarity(curve, link.at).abs() <= 1.0
+    own = curve.precision(link.at, link.at).rounded().abs()
+    curve.distrust_precision(link.at, if is_faint { own } else { step.lost_precision(link) })
   }
+}
+
+// About how much precision a faint step should have taken from the other end of a link. Its own
+// precision still has a digit or so down to 1e-6 of its noise.
+fn Step.lost_precision(self, link: Term) -> F64 {
+  if link.weight.is_leftover(link.weight.bulk) { return 0.0 }
+  weight = link.weight.rounded()
+  weight / max(@precision.rounded().abs(), 1e-6 * @noise) * weight
 }
 
 // Whether a faint step may have more information than faint evidence explains. Like a slope, it

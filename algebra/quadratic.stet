@@ -152,14 +152,12 @@ pub fn Quadratic.pass_on_noise(edit self, at: Size, shares: [Term]) {
   }
 }
 
-// Records that all of a variable's precision may be error, so that it takes five digits more to
-// count.
-pub fn Quadratic.distrust_precision(edit self, at: Size) {
+// Records that a variable's precision may be off by `error`, so it takes five digits more to count.
+pub fn Quadratic.distrust_precision(edit self, at: Size, error: F64) {
   proved require at < @size()
 
   claim @is_like(old self)
 
-  error = @precision(at, at).rounded().abs()
   @rows[at].inherited = max(@rows[at].inherited, 1e5 * error / resolution)
 }
 

@@ -65,15 +65,17 @@ test "nor does a relation to an unknown variable and one whose mean is huge" {
   expect_nothing_learned(evidence) catch :lost_to_rounding {}
 }
 
-// Both x and the relation are close to faint, on one side or the other.
+// The relation is up to 1e30 times weaker than what y has had. Any weaker, and it leaves no digits
+// to go by, which is an open question in NOTES.md.
 test "nor does a relation to an unknown variable that stronger evidence has worn down" {
   var rng = random.new(each(0..500))
   pair = Belief.relation(gap("x", "w"), 0.0, any_variance(edit rng, -rng.between(20, 24)))
-  terms: List<(Text, F64)> = [("x", 1.0), ("y", any_coefficient(edit rng, rng.between(0, 4)))]
-  strong = Belief.relation(terms, 0.0, any_variance(edit rng, -rng.between(20, 24)))
+  (lever, strength) = (rng.between(0, 4), rng.between(20, 24))
+  terms: List<(Text, F64)> = [("x", 1.0), ("y", any_coefficient(edit rng, lever))]
+  strong = Belief.relation(terms, 0.0, any_variance(edit rng, -strength))
 
-  weak = pair.with_relation(gap("x", "y"), 1.0, any_variance(edit rng, rng.between(-1, 4)))
-  evidence = weak.multiply(strong).divide(strong)
+  variance = any_variance(edit rng, rng.between(21, 27) - strength - 2 * lever)
+  evidence = pair.with_relation(gap("x", "y"), 1.0, variance).multiply(strong).divide(strong)
   expect_nothing_learned(evidence) catch :lost_to_rounding {}
 }
 
