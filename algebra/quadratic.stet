@@ -10,6 +10,9 @@ import ../problem { Problem }
 // share of the largest that its variable has had, so one that counts has about five digits left.
 const resolution = 1e-25
 
+// Evidence that's just too faint to count can leave a link with this share of its bulk.
+const faint_link = 10.0 * resolution
+
 // Below this, a wide float starts to lose digits to underflow.
 const least_precision = 1e-290
 
@@ -264,6 +267,24 @@ pub fn Quadratic.subtract_product(edit self, shares: [Term], links: [Term], info
     factor = share.weight.negated()
     add_multiple(edit row.precision, factor, links[..i + 1])
     row.information = row.information.plus(information.scaled(factor)).cleaned()
+  }
+
+  for link in links {
+    if link.weight.rounded().abs() < faint_link * link.weight.bulk { @pass_on_bulk(link, shares) }
+  }
+}
+
+// A product's bulk is just its size, so the products of a link that has all but cancelled would
+// pass for real links. Carrying every bulk along would be slow, and would compound on a track.
+fn Quadratic.pass_on_bulk(edit self, link: Term, shares: [Term]) {
+  proved require link.at < @size(), are_within(shares, @size())
+
+  claim @is_like(old self)
+
+  for share in shares {
+    edit entry = @rows[max(link.at, share.at)].precision[min(link.at, share.at)]
+    bulk = link.weight.bulk * share.weight.rounded().abs()
+    entry = entry.with_bulk(max(entry.bulk, bulk)).cleaned()
   }
 }
 
