@@ -54,3 +54,52 @@ test "a prior that's too vague to count gives the same answers as none" {
   expect vague.size == flat.size and flat.size >= 60
   for i, answer in vague { expect answer.is_near(flat[i], 1e-9 * flat[i].abs()) }
 }
+
+// The variables of step t.
+fn ratings(size: Int, t: Int) -> List<Text> { List.filled_by(size, i => "{i}@{t}") }
+
+// Each new rating is a mix of the old ones, by `weights` in rotation, plus noise with a variance of
+// 0.3. Only the gaps between neighbors are measured, which says nothing about the total.
+fn next_round(belief: Belief, weights: [F64], t: Int) -> Belief {
+  size = weights.size
+  (now, last) = (ratings(size, t), ratings(size, t - 1))
+  var next = belief
+  for i, name in now {
+    mix = List.filled_by(size, j => (last[(i + j) % size], -weights[j]))
+    next = next.with_relation(mix + [(name, 1.0)], 0.0, 0.3)
+    next = next.with_relation(gap(name, now[(i + 1) % size]), F64(t + i).sin(), 2.0)
+  }
+
+  next.forget(last.map(name => name[..]))
+}
+
+// The total shrinks by the sum of the weights at each step, so its variance has a simple
+// recurrence. Returns how many steps gave that variance. None may give any other.
+fn count_right_totals(weights: [F64], prior: F64) -> Int {
+  (size, shrinkage) = (weights.size, weights.sum())
+  var belief = Belief.flat([]), expected = F64(size) * prior, count = 0
+  for name in ratings(size, 0) { belief = belief.multiply(Belief.normal(name, 0.0, prior)) }
+
+  // Negative rounding error would now be taken for negative precision.
+  belief = belief.divide(Belief.flat([]))
+  for t in 1..=100 {
+    expected = shrinkage * shrinkage * expected + 0.3 * F64(size)
+    answer = {
+      belief = next_round(belief, weights, t)
+      belief.summary().variance_of(ratings(size, t).map(name => (name, 1.0)))
+    } catch :lost_to_rounding {
+      break
+    }
+
+    if answer is some(variance) {
+      expect variance.is_near(expected, 1e-4 * expected)
+      count += 1
+    }
+  }
+
+  count
+}
+
+test "rounding error doesn't grow into evidence as ratings decay" {
+  _ = count_right_totals([each(0.2, 0.3), 0.4], 1e40)
+}
