@@ -103,3 +103,15 @@ fn count_right_totals(weights: [F64], prior: F64) -> Int {
 test "rounding error doesn't grow into evidence as ratings decay" {
   _ = count_right_totals([each(0.2, 0.3), 0.4], 1e40)
 }
+
+test "whatever the prior and the decay, a total that's given is right" {
+  var rng = random.new(each(0..40))
+  weights = List.filled_by(rng.between(2, 4), _ => F64(rng.between(5, 25)) / 100.0)
+  _ = count_right_totals(weights, F64.from_decimal(1, rng.between(24, 45)))
+}
+
+test "and it's always given if the prior is strong enough to count" {
+  var rng = random.new(each(0..20))
+  weights = List.filled_by(rng.between(2, 4), _ => F64(rng.between(5, 25)) / 100.0)
+  expect count_right_totals(weights, F64.from_decimal(1, rng.between(0, 22))) == 100
+}
