@@ -5,6 +5,7 @@
 
 import ../arithmetic/number { Number, zero }
 import ../problem { Problem }
+import ./probe { Probe, no_error }
 
 // Arithmetic is good to about 1e-32. A precision is taken for rounding error if it's less than this
 // share of the largest that its variable has had, so one that counts has about five digits left.
@@ -19,6 +20,10 @@ const least_precision = 1e-290
 // How far a variable's inherited error may exceed its own before it's worth a repair.
 const max_inheritance = 1e4
 
+// A probe adds up the errors of every step, where a peak is just the largest. So it takes only this
+// share of each, which is the margin that `resolution` has beyond five digits.
+const probe_share = 1e-2
+
 // `has_divided` says whether a division went into it, here or in any curve that it was pooled with.
 pub type Quadratic { rows: List<Row>, pub readonly has_divided: Bool = false }
   claim every i, row in @rows { row.precision.size == i + 1 }
@@ -27,13 +32,18 @@ pub type Quadratic { rows: List<Row>, pub readonly has_divided: Bool = false }
 // diagonal has been, and the rounding errors in the row are in proportion to it. `inherited`
 // is the same for the errors that came from variables that were eliminated. A repair moves that to
 // `written_off` once it's shown to be harmless, which it is until a division takes evidence away.
+// `probe` measures the inherited error another way, for the tracks on which `inherited` falls
+// short.
 type Row {
   precision: List<Number>,
   information: Number,
   peak: F64 = 0.0,
   inherited: F64 = 0.0,
   written_off: F64 = 0.0,
+  probe: Probe = no_error,
 }
+
+fn Row.inheritance(self) -> F64 { max(@inherited, @probe.scale()) }
 
 // A variable, and what it's multiplied by.
 pub data Term { at: Size, weight: Number }
@@ -133,7 +143,7 @@ pub fn Quadratic.is_lost(self, i: Size, j: Size) -> Bool {
 pub fn Quadratic.scale(self, i: Size) -> F64 {
   proved require i < @size()
 
-  max(max(@rows[i].peak, @rows[i].inherited), least_precision / resolution)
+  max(max(@rows[i].peak, @rows[i].inheritance()), least_precision / resolution)
 }
 
 // Records that the rounding errors of `at` are being passed on to other variables, in these shares.
@@ -144,9 +154,11 @@ pub fn Quadratic.pass_on_noise(edit self, at: Size, shares: [Term]) {
 
   scale = @scale(at)
   written_off = @rows[at].written_off
+  probe = @rows[at].probe.plus(Probe(probe_share * @rows[at].peak, @precision(at, at).coins()))
   for share in shares {
     weight = share.weight.rounded()
     edit row = @rows[share.at]
+    row.probe = row.probe.plus(probe, -weight)
     row.inherited = max(row.inherited, weight * scale * weight)
 
     // This never grows next to the peak, or it would compound along a track.
@@ -161,7 +173,10 @@ pub fn Quadratic.distrust_precision(edit self, at: Size, error: F64) {
 
   claim @is_like(old self)
 
-  @rows[at].inherited = max(@rows[at].inherited, 1e5 * error / resolution)
+  (scale, coins) = (1e5 * error / resolution, @precision(at, at).coins())
+  edit row = @rows[at]
+  row.inherited = max(row.inherited, scale)
+  row.probe = row.probe.plus(Probe(scale, coins))
 }
 
 pub fn Quadratic.distrust_information(edit self, at: Size, error: F64) {
@@ -188,7 +203,8 @@ pub fn Quadratic.clear_inheritance(edit self, at: Size) {
     row.information = row.information.with_bulk(row.information.bulk * share)
   }
 
-  (row.inherited, row.written_off) = (0.0, max(row.written_off, row.inherited))
+  row.written_off = max(row.written_off, row.inheritance())
+  (row.inherited, row.probe) = (0.0, no_error)
 }
 
 // Returns the entries of a variable's row that aren't zero, in order, apart from the diagonal.
@@ -315,6 +331,7 @@ pub fn Quadratic.pool(edit self, other: Quadratic, places: [Size], pooling: Pool
     target.peak = max(target.peak, row.peak)
     target.inherited = max(target.inherited, row.inherited)
     target.written_off = max(target.written_off, row.written_off)
+    target.probe = target.probe.plus(row.probe)
   }
 
   for at in places { @settle(at) }
@@ -383,7 +400,8 @@ fn Quadratic.settle(edit self, at: Size) {
 
   diagonal = @precision(at, at)
   if diagonal.is_zero() and @links(at).is_empty() {
-    (@rows[at].peak, @rows[at].inherited, @rows[at].written_off) = (0.0, 0.0, 0.0)
+    edit row = @rows[at]
+    (row.peak, row.inherited, row.written_off, row.probe) = (0.0, 0.0, 0.0, no_error)
   } else {
     @rows[at].peak = max(@rows[at].peak, diagonal.rounded().abs())
   }

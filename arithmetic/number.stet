@@ -53,6 +53,9 @@ pub fn Number.is_finite(self) -> Bool { @value.high.is_finite() }
 // Whether the number would be zero if nothing had been rounded.
 pub fn Number.is_zero(self) -> Bool { @exact == 0 }
 
+// Bits that look random once a calculation has gone on for a while, but are the same on every run.
+pub fn Number.coins(self) -> Int { @exact }
+
 // Drops the rounding error from a zero.
 pub fn Number.cleaned(self) -> Number {
   if @is_zero() { zero } else { self }

@@ -1,0 +1,29 @@
+// Made-up errors that go through elimination as the real rounding errors do.
+//
+// When a variable is eliminated, its error is shared among the others. Those shares may add up
+// later, or cancel, and no bound on each variable alone can tell which: the largest share misses a
+// track that magnifies its error, and their sum grows even on one that doesn't. Errors with signs
+// grow just when the real ones do.
+
+import arrays
+
+// Each sample is the square root of a precision. There are several, since one may be small by
+// chance.
+pub type Probe { samples: [F64; 4] }
+
+pub const no_error = Probe { samples: [0.0; 4] }
+
+// Returns a probe of this scale, whose signs are the low bits of `coins`.
+pub fn Probe.new(scale: F64, coins: Int) -> Probe {
+  root = scale.sqrt()
+  Probe { samples: arrays.map([1, 2, 4, 8], bit => if (coins & bit) == 0 { root } else { -root }) }
+}
+
+pub fn Probe.plus(self, other: Probe, weight: F64 = 1.0) -> Probe {
+  var samples = @samples
+  for i, edit sample in samples { sample += weight * other.samples[i] }
+  Probe { samples }
+}
+
+// The precision that the errors are in proportion to, which is the samples' mean square.
+pub fn Probe.scale(self) -> F64 { @samples.sum(sample => 0.25 * sample * sample) }
