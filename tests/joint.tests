@@ -26,6 +26,19 @@ test "a correlation of 1 or more is refused" {
   expect pair([[1.0, covariance], [covariance, 4.0]]) fails :bad_covariance
 }
 
+// Given c, the other two are independent, so their link is exactly zero.
+test "a matrix that's all but singular doesn't read back as another" {
+  covariances: List<List<F64>> = [
+    [0.6400000000000001, -0.72, 0.4],
+    [-0.72, 0.81, -0.45],
+    [0.4, -0.45, 0.2500000000000001],
+  ]
+
+  summary = Belief.joint(["d", "c", "b"], [0.0, 0.0, 0.0], covariances).summary()
+  expect summary.variance("c") is none
+  expect summary.variance_of([("d", 0.9), ("c", 0.8)]) is some(v) and v.is_near(8.1e-17, 1e-22)
+}
+
 expect pair([[1.0, 0.0], [0.0, -1.0]]) fails :bad_variance(_)
 expect pair([[1.0, F64.nan()], [0.0, 1.0]]) fails :not_finite
 expect pair([[1.0, 0.0], [F64.nan(), 1.0]]) fails :not_finite
