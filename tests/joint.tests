@@ -1,4 +1,5 @@
 import gaussian { Belief }
+import random
 import ./helpers { gap, is_near }
 
 fn pair(covariances: [List<F64>]) -> Belief { Belief.joint(["x", "y"], [1.0, 2.0], covariances) }
@@ -37,6 +38,30 @@ test "a matrix that's all but singular doesn't read back as another" {
   summary = Belief.joint(["d", "c", "b"], [0.0, 0.0, 0.0], covariances).summary()
   expect summary.variance("c") is none
   expect summary.variance_of([("d", 0.9), ("c", 0.8)]) is some(v) and v.is_near(8.1e-17, 1e-22)
+}
+
+// Each variable is a multiple of the first, plus a little noise of its own.
+test "however close to singular a matrix is, it reads back or is withheld" {
+  var rng = random.new(each(0..40))
+  digits = each(0..=14)
+  names = ["a", "b", "c", "d"]
+  factors = List.filled_by(4, _ => rng.between(1, 3))
+  covariances = List.filled_by(4, i => List.filled_by(4, j => {
+    F64.from_decimal(factors[i] * factors[j] * 10.pow(digits) + Int(i == j and i > 0), -digits)
+  }))
+
+  summary = Belief.joint(names, [1.0, 2.0, 3.0, 4.0], covariances).summary()
+  for i, name in names {
+    variance = summary.variance(name) else {
+      expect digits > 11
+      continue
+    }
+
+    expect variance.is_near(covariances[i][i], 1e-5 * variance)
+    if digits <= 11 {
+      expect summary.mean(name) is some(mean) and mean.is_near(F64(i + 1), 1e-5)
+    }
+  }
 }
 
 expect pair([[1.0, 0.0], [0.0, -1.0]]) fails :bad_variance(_)
