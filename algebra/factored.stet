@@ -128,7 +128,9 @@ pub fn inverted(curve: Quadratic) -> Quadratic? {
     triangle.push(estimates.map(other => factored.covariance(estimates[at], other)))
   }
 
-  Quadratic.of(triangle, estimates.map(estimate => factored.mean(estimate)))
+  var inverse = Quadratic.of(triangle, estimates.map(estimate => factored.mean(estimate)))
+  inverse.inherit_from_inverse(curve)
+  inverse
 }
 
 // Whether a step that isn't firm leaves a sum undetermined. The firm steps all come before it, and

@@ -7,8 +7,11 @@ import ../arithmetic/number { Number, zero }
 import ../problem { Problem }
 import ./probe { Probe, no_error }
 
-// Arithmetic is good to about 1e-32. A precision is taken for rounding error if it's less than this
-// share of the largest that its variable has had, so one that counts has about five digits left.
+// Arithmetic is good to about this share of its operands.
+const roundoff = 1e-32
+
+// A precision is taken for rounding error if it's less than this share of the largest that its
+// variable has had, so one that counts has about five digits left.
 const resolution = 1e-25
 
 // Evidence that's just too faint to count can leave a link with this share of its bulk.
@@ -185,6 +188,24 @@ pub fn Quadratic.distrust_information(edit self, at: Size, error: F64) {
   claim @is_like(old self)
 
   @rows[at].information = @rows[at].information.with_error(error)
+}
+
+// Records the error that came from inverting `source`. An error in that matrix is multiplied by
+// this one on both sides, so it can be far larger than this one's own.
+pub fn Quadratic.inherit_from_inverse(edit self, source: Quadratic) {
+  proved require source.size() == @size()
+
+  claim @is_like(old self)
+
+  for at in 0..@size() {
+    var error = 0.0
+    for other in 0..@size() {
+      weight = @precision(at, other).rounded()
+      error = max(error, weight * source.precision(other, other).rounded() * roundoff * weight)
+    }
+
+    @distrust_precision(at, error)
+  }
 }
 
 pub fn Quadratic.has_inherited_much(self) -> Bool {

@@ -64,6 +64,12 @@ test "however close to singular a matrix is, it reads back or is withheld" {
   }
 }
 
+test "a matrix reads back in the smallest and the largest units" {
+  unit = each(1e-289, 1e289)
+  summary = pair([[unit, 0.5 * unit], [0.5 * unit, unit]]).summary()
+  expect is_near(summary.variance("x"), unit) and is_near(summary.covariance("x", "y"), 0.5 * unit)
+}
+
 expect pair([[1.0, 0.0], [0.0, -1.0]]) fails :bad_variance(_)
 expect pair([[1.0, F64.nan()], [0.0, 1.0]]) fails :not_finite
 expect pair([[1.0, 0.0], [F64.nan(), 1.0]]) fails :not_finite
