@@ -35,8 +35,7 @@ pub type Quadratic { rows: List<Row>, pub readonly has_divided: Bool = false }
 // diagonal has been, and the rounding errors in the row are in proportion to it. `inherited`
 // is the same for the errors that came from variables that were eliminated. A repair moves that to
 // `written_off` once it's shown to be harmless, which it is until a division takes evidence away.
-// `probe` measures the inherited error another way, for the tracks on which `inherited` falls
-// short.
+// `probe` also measures inherited error, and catches tracks on which `inherited` falls short.
 type Row {
   precision: List<Number>,
   information: Number,
@@ -321,6 +320,8 @@ fn Quadratic.pass_on_bulk(edit self, link: Term, shares: [Term]) {
   for share in shares {
     edit entry = @rows[max(link.at, share.at)].precision[min(link.at, share.at)]
     bulk = link.weight.bulk * share.weight.rounded().abs()
+
+    // An exact zero has no error, and so keeps no bulk.
     entry = entry.with_bulk(max(entry.bulk, bulk)).cleaned()
   }
 }

@@ -169,6 +169,14 @@ test "a relation to a faint variable doesn't stay behind as evidence once that's
   expect belief.forget(["z"]).summary().variance("x") is none
 }
 
+test "a link that forgetting leaves at exactly zero doesn't excuse a real one later" {
+  sharp = Belief.relation([("d", 0.1), ("b", 0.1), ("e", 1.1)], 0.3, 7e-13)
+  weak = Belief.relation([("b", -1.0), ("e", 0.1), ("c", 1.1)], 0.2, 1.3e14)
+  both = Belief.flat(["d"]).multiply(Belief.normal("c", 0.7, 3e6)).multiply(sharp).multiply(weak)
+  belief = both.multiply(both.forget(["b", "d"])).multiply(Belief.normal("e", -1.3, 3e19))
+  expect belief.summary().variance_of(gap("b", "c")) is none
+}
+
 test "faint evidence that was forgotten isn't added to the next that comes" {
   // Since b is unknown, this says nothing about z.
   tight = Belief.relation([("a", 1.0), ("b", -3.0), ("z", -1.0)], 0.0, 1e-10)

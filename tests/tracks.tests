@@ -63,7 +63,9 @@ fn ratings(size: Int, t: Int) -> List<Text> { List.filled_by(size, i => "{i}@{t}
 fn next_round(belief: Belief, weights: [F64], t: Int) -> Belief {
   size = weights.size
   (now, last) = (ratings(size, t), ratings(size, t - 1))
-  var next = belief
+
+  // What's known about its rounding error has to go with a belief when it's the second factor.
+  var next = Belief.flat([]).multiply(belief)
   for i, name in now {
     mix = List.filled_by(size, j => (last[(i + j) % size], -weights[j]))
     next = next.with_relation(mix + [(name, 1.0)], 0.0, 0.3)
