@@ -50,7 +50,7 @@ An improper belief can still be multiplied, divided and observed, as message pas
 ## Rounding
 - Each number is read as the decimal that it prints as, and the arithmetic has about 32 digits. Each calculation is also done exactly, modulo a 62-bit prime, to tell a true zero from a small number. So evidence that you divide out leaves no precision behind.
 - Divide by the belief that you multiplied in. One that's rebuilt from rounded means and variances is slightly different, and may leave the result improper.
-- Evidence that's over 1e25 times weaker than the strongest on the same variable is too faint to count, and near that limit answers have about five digits. The strongest includes evidence that was divided out, and what came through a link from a variable that was forgotten. Whatever rests on it is undetermined, or the call fails with `:lost_to_rounding`. So use `flat` in place of a huge variance, and `observe` in place of a tiny one.
+- Evidence that's over 1e25 times weaker than the strongest on the same variable is too faint to count, and near that limit answers have about five digits. The strongest includes evidence that was divided out, and what came through a link from a variable that was forgotten. Whatever rests on it is undetermined, or the call fails with `:lost_to_rounding`, with the exceptions in NOTES.md. So use `flat` in place of a huge variance, and `observe` in place of a tiny one.
 - A huge value can swamp a mean in the same way, even after it's divided out. Reading that mean then fails with `:lost_to_rounding`, though its variance is still given. A mean that's given is good to about five digits of itself or of its standard deviation, or at worst to seven digits of the largest value that it's still linked to.
 
 ## Speed
@@ -58,7 +58,7 @@ A belief is a dense matrix. Pooling a small piece of evidence takes microseconds
 
 ## What's proved
 - **Variables.** Whenever the call succeeds, a product or a quotient has exactly the variables of its two factors, and `with_relation` adds just those in its terms. `observe` and `forget` remove just the variables that they're given, and `marginal` keeps just those. `flat`, `normal`, `relation` and `joint` have just the variables that they name.
-- **Nothing is reported as improper unless a division went into it,** by `is_improper`, `summary` or any call that returns a belief. `is_improper` is true just when `summary` fails with `:improper`. Whether the precision really is negative is only tested.
+- **Nothing is reported as improper unless a division went into it,** by `is_improper`, `summary` or any call that returns a belief. `is_improper` is true just when `summary` fails with `:improper`. That holds because the code checks for a division, and otherwise fails with `:lost_to_rounding`. Whether the precision really is negative is only tested.
 - **Every mean, variance, covariance and precision that you're given is finite.** That it's right is only tested.
 - **A name that the belief doesn't have makes the call fail,** when you read, observe or forget it, so it's never reported as undetermined.
 - **`multiply` and `divide` fail with nothing but `:out_of_range`.**
@@ -69,8 +69,10 @@ None of these says that a valid call succeeds, or that it ends.
 
 ## What's only tested
 All of the numbers, what's undetermined, which divisions are improper, and that valid calls succeed.
-- **Ordinary evidence.** Random series of calls on up to ten variables, in any units, are compared with a model in exact fractions, to 12 digits. They make every kind of belief, pool in any order, divide, observe and forget, and read precisions, means and covariances (tests/model.tests).
-- **Evidence up to 1e80 apart in strength, with values up to 1e40.** In a fixed set of series on up to seven variables, each number that's given is right to four digits, or for a mean as Rounding says. Each has to be given too, unless it's connected to evidence that's over 1e22 times weaker than the strongest, and `summary` and `forget` may only fail to rounding if there's some such evidence. A mean may also be refused once some value is about 1e14 standard deviations from zero (tests/soundness.tests). A much longer run found rare exceptions, which are in NOTES.md.
+- **Ordinary evidence.** Random series of calls on up to ten variables, in any units, are compared with a model in exact fractions, to 12 digits. They make every kind of belief, pool in any order, divide, observe and forget, and read precisions, means and covariances. Each belief is also compared with itself before and after forgetting (tests/model.tests).
+- **Evidence up to 1e80 apart in strength, with values up to 1e40.** In a fixed set of series on up to seven variables, each number that's given is right to four digits, or for a mean as Rounding says. Each has to be given too, unless it's connected to evidence that's over 1e22 times weaker than the strongest, and `summary` and `forget` may only fail to rounding if there's some such evidence. A mean may also be refused once some value is about 1e14 standard deviations from zero (tests/soundness.tests). Other series, with more lopsided coefficients or divisions by a marginal, find rare exceptions, which are in NOTES.md.
+- **Evidence that says nothing about a variable** leaves it as it was, or withholds it, with coefficients up to 1e20 apart and values up to 1e30 (tests/leftovers.tests).
+- **Tracks with a vague prior.** One whose position is never measured is compared with the same track with no prior, and one whose ratings decay with its exact recurrence (tests/tracks.tests).
 - **The limits** on faint evidence, parallel relations, asymmetry and drift are tried from both sides. Other tests cover extreme floats, long tracks and a league of 1,000 players.
 
 The test for zero isn't certain: any other number has about one chance in 4.6e18 of passing it, and input could be built to pass it on purpose.
