@@ -216,6 +216,8 @@ fn Belief.without(self, names: [Str], unlinked: Quadratic) -> Belief {
 // A repair costs as much as forgetting every variable, so it usually waits until that many have
 // gone.
 fn Belief.repaired_if_due(take self, newly_forgotten: Size) -> Belief {
+  claim if fails { fails :lost_to_rounding | :out_of_range }
+
   var belief = self
   forgotten = belief.forgotten_since_repair + newly_forgotten
   if forgotten < belief.names.size and not belief.curve.has_inherited_much() {

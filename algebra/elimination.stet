@@ -86,6 +86,7 @@ pub fn eliminate_all(curve: Quadratic) -> List<Step> {
 // works them out again from those steps.
 pub fn repair(edit curve: Quadratic) {
   claim curve.is_like(old curve)
+  claim if fails Problem(problem) { problem is :lost_to_rounding | :out_of_range }
 
   steps = eliminate_all(curve)
 
