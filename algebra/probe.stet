@@ -5,8 +5,6 @@
 // track that magnifies its error, and their sum grows even on one that doesn't. Errors with signs
 // grow just when the real ones do.
 
-import arrays
-
 // Each sample is the square root of a precision. There are several, since one may be small by
 // chance.
 pub type Probe { samples: [F64; 4] }
@@ -15,8 +13,12 @@ pub const no_error = Probe { samples: [0.0; 4] }
 
 // Returns a probe of this scale, whose signs are the low bits of `coins`.
 pub fn Probe.new(scale: F64, coins: Int) -> Probe {
-  root = scale.sqrt()
-  Probe { samples: arrays.map([1, 2, 4, 8], bit => if (coins & bit) == 0 { root } else { -root }) }
+  var samples = [scale.sqrt(); 4]
+  for i, edit sample in samples {
+    if ((coins >> i) & 1) == 1 { sample = -sample }
+  }
+
+  Probe { samples }
 }
 
 pub fn Probe.plus(self, other: Probe, weight: F64 = 1.0) -> Probe {
