@@ -27,6 +27,37 @@ test "a correlation of 1 or more is refused" {
   expect pair([[1.0, covariance], [covariance, 4.0]]) fails :bad_covariance
 }
 
+// A tracker's process noise, which would be singular but for its last digit.
+fn process_noise(x: Str, y: Str) -> Belief {
+  Belief.joint([x, y], [0.0, 0.0], [[0.25, 0.5], [0.5, 1.000000000000001]])
+}
+
+test "a pair that's all but singular reads back, and takes evidence" {
+  summary = process_noise("x", "y").summary()
+  expect summary.mean("x") == 0.0 and summary.mean("y") == 0.0
+  expect is_near(summary.variance("x"), 0.25) and is_near(summary.variance("y"), 1.0)
+  expect is_near(summary.covariance("x", "y"), 0.5)
+
+  after = process_noise("x", "y").multiply(Belief.normal("x", 3.0, 1.0)).summary()
+  expect is_near(after.mean("x"), 0.6) and is_near(after.variance("x"), 0.2)
+  expect is_near(after.mean("y"), 1.2) and is_near(after.variance("y"), 0.8)
+}
+
+// Returns where a track is after one step of this length, with wx and wv as its process noise.
+fn after_step(noise: Belief, time: F64) -> Belief {
+  start = Belief.normal("x0", 0.0, 100.0).multiply(Belief.normal("v0", 0.0, 100.0))
+  moved = noise.multiply(start)
+    .with_relation(gap("x1", "x0") + [("v0", -time), ("wx", -1.0)], 0.0, 1e-6)
+    .with_relation(gap("v1", "v0") + [("wv", -1.0)], 0.0, 1e-6)
+  moved.marginal(["x1", "v1"]).multiply(Belief.normal("x1", 3.0, 1.0))
+}
+
+test "a tracker can step with process noise of rank one" {
+  summary = after_step(process_noise("wx", "wv"), 1.0).summary()
+  expect summary.mean("x1") is some(mean) and mean.is_near(2.98509, 1e-5)
+  expect summary.variance("x1") is some(variance) and variance.is_near(0.995031, 1e-6)
+}
+
 // Given c, the other two are independent, so their link is exactly zero.
 test "a matrix that's all but singular doesn't read back as another" {
   covariances: List<List<F64>> = [
