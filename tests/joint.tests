@@ -1,5 +1,6 @@
 import gaussian { Belief }
 import random
+import ./fraction { Fraction, decimal }
 import ./helpers { gap, is_near }
 
 fn pair(covariances: [List<F64>]) -> Belief { Belief.joint(["x", "y"], [1.0, 2.0], covariances) }
@@ -56,6 +57,74 @@ test "a tracker can step with process noise of rank one" {
   summary = after_step(process_noise("wx", "wv"), 1.0).summary()
   expect summary.mean("x1") is some(mean) and mean.is_near(2.98509, 1e-5)
   expect summary.variance("x1") is some(variance) and variance.is_near(0.995031, 1e-6)
+}
+
+// Returns the covariances of two multiples of the same noise, as a caller's floats would have them.
+fn rank_one(variance: F64, x: F64, y: F64) -> List<List<F64>> {
+  [[variance * x * x, variance * x * y], [variance * x * y, variance * y * y]]
+}
+
+// Rounding leaves about half of these positive definite, which this decides in exact fractions.
+fn any_accepted(edit rng: random.Rng, x: F64, y: F64) -> List<List<F64>> {
+  loop {
+    rows = rank_one(0.01 + 10.0 * rng.float(), x, y)
+    (a, b, c) = (as_printed(rows[0][0]), as_printed(rows[1][1]), as_printed(rows[0][1]))
+    if a.times(b).minus(c.times(c)).sign() > 0 { return rows }
+  }
+}
+
+fn as_printed(x: F64) -> Fraction {
+  (digits, exponent) = x.decimal_digits() else panic("it's finite")
+  decimal(digits, exponent)
+}
+
+test "any pairs of rank one read back, in any units and in any order" {
+  var rng = random.new(each(0..300))
+  count = rng.between(1, 3)
+  units = List.filled_by(2 * count, _ => {
+    (rng.float() - 0.5) * F64.from_decimal(1, rng.between(-100, 100))
+  })
+
+  pairs = List.filled_by(count, i => any_accepted(edit rng, units[2 * i], units[2 * i + 1]))
+  var order = List.filled_by(2 * count, i => i)
+  rng.shuffle(edit order)
+  names = order.map(i => "{i}")
+  means = order.map(i => units[i] * F64(rng.between(-20, 20)))
+  covariances = order.map(i => order.map(j => {
+    if i / 2 == j / 2 { pairs[i / 2][i % 2][j % 2] } else { 0.0 }
+  }))
+
+  summary = Belief.joint(names.map(name => name[..]), means, covariances).summary()
+  for i, name in names {
+    expect summary.mean(name) is some(mean) and mean.is_near(means[i], 1e-8 * units[order[i]].abs())
+    for j, other in names {
+      expected = covariances[i][j]
+      expect summary.covariance(name, other) is some(c)
+        and c.is_near(expected, 1e-9 * expected.abs())
+    }
+  }
+}
+
+test "a step with any such noise agrees with the Kalman filter" {
+  var rng = random.new(each(0..300))
+  time = 0.05 + 2.0 * rng.float()
+  covariances = any_accepted(edit rng, time * time / 2.0, time)
+  summary = after_step(Belief.joint(["wx", "wv"], [0.0, 0.0], covariances), time).summary()
+
+  spread = 100.0 + 100.0 * time * time + covariances[0][0] + 1e-6
+  gain = spread / (spread + 1.0)
+  expect summary.mean("x1") is some(mean) and mean.is_near(3.0 * gain, 1e-5)
+  expect summary.variance("x1") is some(variance) and variance.is_near(gain, 1e-5)
+}
+
+// It isn't enough for a pair's rounding errors to cancel when it's read back.
+test "a pair has all of its digits, so its sharp relation can be divided out" {
+  digits = each(0..=15)
+  variance = F64.from_decimal(49 * 10.pow(digits) + 100, -digits - 2)
+  sharp = Belief.relation([("y", 1.0), ("x", -0.7)], 1.3, F64.from_decimal(1, -digits))
+  summary = pair([[1.0, 0.7], [0.7, variance]]).divide(sharp).summary()
+  expect summary.undetermined() == ["y"]
+  expect is_near(summary.mean("x"), 1.0) and is_near(summary.variance("x"), 1.0)
 }
 
 // Given c, the other two are independent, so their link is exactly zero.
