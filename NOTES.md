@@ -23,7 +23,7 @@
 - A name that the belief doesn't have is a failure, and is never just undetermined.
 - Terms with the same name add up, and the call fails with `:lost_to_rounding` if they cancel to less than 1e-27 of the largest without reaching zero. A variable whose coefficient is zero is still one of the belief's.
 - `flat`, `forget` and `marginal` accept a name twice. `observe` does if the two values are equal, and `joint` doesn't.
-- A variance has to be positive and finite. A covariance matrix has to be positive definite, and symmetric to within 1e-6 in its correlations. `joint` takes one with a variance below 1e-290 for singular. If its correlations are within about 1e-13 of singular, the variables are undetermined, and only their sharp combinations can be read.
+- A variance has to be positive and finite. A covariance matrix has to be positive definite, and symmetric to within 1e-6 in its correlations. `joint` takes one with a variance below 1e-290 for singular. So it does one whose correlations are within about 1e-25 of singular.
 - Forgetting never makes an improper belief proper, apart from the last open question. It fails if the negative precision involves the forgotten variables so that there's no integral, or if it's linked to one whose evidence is too faint to count, and otherwise the result is still improper.
 - Forgetting fails with `:sloped` if it would cut the tie between a slope and a variable that's kept, whether it drops the slope or, in a proper belief, what's between them. Any other slope can be forgotten.
 - Relations that are parallel apart from the rounding of their coefficients count as parallel. But where a variable is only pinned down if two such sums cancel, their decimals have to cancel exactly.

@@ -10,7 +10,7 @@ must only panic explicitly
 import ./algebra/elimination { NegativePrecision, cut_off_from_slope, eliminate, repair, slopes }
 import ./algebra/factored { Estimate, Factored, inverted }
 import ./algebra/quadratic { Pooling, Quadratic }
-import ./arithmetic/number { Number, zero }
+import ./arithmetic/number { Number, one, zero }
 import ./problem
 
 pub type Problem = problem.Problem

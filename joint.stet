@@ -7,6 +7,9 @@ part of gaussian
 // that this isn't a covariance matrix at all.
 const max_asymmetry = 1e-6
 
+// Inverting a matrix starts to cost digits once a correlation is stronger than this.
+const tight_correlation = 0.99
+
 // Returns the belief that has these means and this covariance matrix, in the order of `names`.
 pub fn Belief.joint(names: [Str], means: [F64], covariances: [List<F64>]) -> Belief fails Problem {
   claim if succeeds {
@@ -28,8 +31,42 @@ pub fn Belief.joint(names: [Str], means: [F64], covariances: [List<F64>]) -> Bel
   }
 
   moments = Quadratic.of(lower_triangle(covariances), means.map(read_number))
-  curve = inverted(moments) catch NegativePrecision(_) { fail Problem.bad_covariance }
-  Belief { names: distinct, curve: curve else fail Problem.bad_covariance }
+  inverse = inverted(moments) catch NegativePrecision(_) { fail Problem.bad_covariance }
+  var curve = inverse else fail Problem.bad_covariance
+
+  // Two variables that are only correlated with each other can be inverted without that cost.
+  for y in 0..moments.size() {
+    if moments.links(y) is [link] and link.at < y and moments.links(link.at).size == 1 {
+      x = link.at
+      covariance = symmetric_entry(covariances, y, x)
+      pair = tight_pair([means[x], means[y]], [covariances[x][x], covariances[y][y]], covariance)
+      curve.replace(pair else continue, [x, y])
+    }
+  }
+
+  Belief { names: distinct, curve }
+}
+
+// Returns the curve over two variables, as a belief about the first and a sharp relation that gives
+// the second. It's none if their correlation isn't tight.
+fn tight_pair(means: [F64; 2], variances: [F64; 2], covariance: F64) -> Quadratic? {
+  claim if succeeds and result is some(pair) { pair.size() == 2 and not pair.has_divided }
+  claim never fails :improper
+
+  if covariance.abs() < tight_correlation * variances[0].sqrt() * variances[1].sqrt() {
+    return none
+  }
+
+  unexplained = try Number.relative_determinant(variances[0], variances[1], covariance)
+  noise = read_variance(variances[1]).times(unexplained)
+  if noise.is_zero() { return none }
+
+  (mean, variance) = (read_number(means[0]), read_variance(variances[0]))
+  slope = read_number(covariance).times(variance.inverse())
+  offset = read_number(means[1]).minus(slope.times(mean))
+  var pair = Quadratic.relation([slope.negated(), one], offset, noise)
+  pair.pool(Quadratic.relation([one], mean, variance), [0], :multiply)
+  pair
 }
 
 fn lower_triangle(covariances: [List<F64>]) -> List<List<Number>> {
@@ -42,13 +79,13 @@ fn lower_triangle(covariances: [List<F64>]) -> List<List<Number>> {
   var rows = List<List<Number>>()
   for i, row in covariances {
     variance = read_variance(row[i])
-    rows.push(List.filled_by(i, j => symmetric_entry(covariances, i, j)) + [variance])
+    rows.push(List.filled_by(i, j => read_number(symmetric_entry(covariances, i, j))) + [variance])
   }
 
   rows
 }
 
-fn symmetric_entry(covariances: [List<F64>], i: Int, j: Int) -> Number {
+fn symmetric_entry(covariances: [List<F64>], i: Int, j: Int) -> F64 {
   proved require 0 <= j < i < covariances.size
   proved require every row in covariances { row.size == covariances.size }
 
@@ -57,5 +94,5 @@ fn symmetric_entry(covariances: [List<F64>], i: Int, j: Int) -> Number {
 
   allowed = max_asymmetry * covariances[i][i].sqrt() * covariances[j][j].sqrt()
   if not below.is_near(above, allowed) { fail Problem.bad_covariance }
-  read_number(below + (above - below) / 2.0)
+  below + (above - below) / 2.0
 }

@@ -360,6 +360,20 @@ pub fn Quadratic.pool(edit self, other: Quadratic, places: [Size], pooling: Pool
   @has_divided = @has_divided or other.has_divided or pooling == :divide
 }
 
+// Puts `other` in place of all that's known of its variables, which are at `places` here.
+pub fn Quadratic.replace(edit self, other: Quadratic, places: [Size]) {
+  proved require places.size == other.size(), every at in places { at < @size() }
+
+  claim @size() == (old self).size()
+
+  for at in places {
+    @unlink(at)
+    @rows[at] = Row { precision: List.filled(at + 1, zero), information: zero }
+  }
+
+  @pool(other, places, :multiply)
+}
+
 // Puts a value in place of a variable, which leaves that variable with no links.
 pub fn Quadratic.fix(edit self, at: Size, value: Number) {
   proved require at < @size()

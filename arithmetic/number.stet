@@ -35,7 +35,46 @@ pub const one = term(Wide.from_float(1.0), 1)
 // none for NaN and the infinities.
 pub fn Number.from_float(x: F64) -> Number? {
   (digits, exponent) = try x.decimal_digits()
-  sway = x * arbitrary_rate(x.abs())
+  from_decimal(digits, exponent, x * arbitrary_rate(x.abs()))
+}
+
+// Returns (a * b - c * c) / (a * b), with all of its digits however much cancels, since it
+// subtracts whole numbers. It may be none if one product is over ten times the other.
+pub fn Number.relative_determinant(a: F64, b: F64, c: F64) -> Number? {
+  (a_digits, a_exponent) = try a.decimal_digits()
+  (b_digits, b_exponent) = try b.decimal_digits()
+  (c_digits, c_exponent) = try c.decimal_digits()
+  places = a_exponent + b_exponent - 2 * c_exponent
+  diagonal = try with_zeros(i128(a_digits) * b_digits, places)
+  square = try with_zeros(i128(c_digits) * c_digits, -places)
+
+  divisor = from_whole(diagonal)
+  if divisor.is_zero() { return none }
+  from_whole(diagonal - square).times(divisor.inverse())
+}
+
+// Two floats' digits multiply to 34 digits at most, so this leaves one to spare.
+type Whole = i128 where -whole_limit < it < whole_limit
+
+const whole_limit = i128(quintillion) * (quintillion / 10)
+const quintillion = 1_000_000_000_000_000_000
+
+// Puts `count` zeros after the digits, if that's positive.
+fn with_zeros(digits: i128, count: Int) -> Whole? {
+  var whole = try Whole.of(digits)
+  for _ in 0..count { whole = try Whole.of(10 * whole) }
+  whole
+}
+
+fn from_whole(whole: i128) -> Number {
+  require -2 * whole_limit < whole < 2 * whole_limit
+
+  from_decimal(Int(whole / quintillion), 18).plus(from_decimal(Int(whole % quintillion), 0))
+}
+
+fn from_decimal(digits: Int, exponent: Int, sway: F64 = 0.0) -> Number {
+  require -400 <= exponent <= 400
+
   term(Wide.from_decimal(digits, exponent), residue.from_decimal(digits, exponent), sway)
 }
 
