@@ -45,6 +45,12 @@ test "nor can forgetting a variable whose evidence is too faint to count" {
   expect improper.forget(["x"]) fails :improper
 }
 
+test "nor can forgetting pass on enough rounding error to hide it" {
+  improper = Belief.relation(gap("x", "y"), 0.0, 1e-22).divide(Belief.normal("x", 0.0, 1000.0))
+  expect improper.is_improper()
+  expect (improper.forget(["y"]).is_improper() catch :improper { true })
+}
+
 test "a slope can be forgotten, unless a variable that's kept is tied to it" {
   slope = Belief.normal("x", 1.0, 1.0).divide(Belief.normal("x", 0.0, 1.0))
   belief = slope.multiply(Belief.normal("z", 5.0, 1.0))
