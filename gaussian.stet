@@ -170,6 +170,7 @@ pub fn Belief.forget(self, names: [Str]) -> Belief fails Problem {
   claim if succeeds { result.has_divided() == @has_divided() }
   claim if fails :improper { @has_divided() }
   claim (fails :unknown_variable(_)) == names.any(name => not @has(name))
+  claim if succeeds and (@summary() fails :improper) { result.summary() fails :improper }
 
   dropped = Set.of(names.map(name => position_of(name, @names)))
   (steps, curve) = eliminate(@curve, dropped.keys()) catch NegativePrecision(_) {
@@ -198,6 +199,7 @@ pub fn Belief.marginal(self, names: [Str]) -> Belief fails Problem {
   claim if succeeds { result.has_divided() == @has_divided() }
   claim if fails :improper { @has_divided() }
   claim (fails :unknown_variable(_)) == names.any(name => not @has(name))
+  claim if succeeds and (@summary() fails :improper) { result.summary() fails :improper }
 
   for name in names { _ = position_of(name, @names) }
   @forget(@names.keys().filter(name => not names.has(name)))

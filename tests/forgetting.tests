@@ -1,4 +1,5 @@
 import gaussian { Belief }
+import random
 import ./helpers { gap, is_near }
 
 fn chain() -> Belief {
@@ -49,6 +50,31 @@ test "nor can forgetting pass on enough rounding error to hide it" {
   improper = Belief.relation(gap("x", "y"), 0.0, 1e-22).divide(Belief.normal("x", 0.0, 1000.0))
   expect improper.is_improper()
   expect (improper.forget(["y"]).is_improper() catch :improper { true })
+}
+
+// The negative precision is on either side of too faint to count, and more than one step away.
+test "whatever is forgotten, a belief that's flagged stays flagged" {
+  var rng = random.new(each(0..300)), belief = Belief.flat([])
+  names = ["a", "b", "c", "d"]
+  for i in 1..names.size {
+    terms: List<(Text, F64)> = [(names[i], 1.0), (names[rng.below(i)], 0.2 + 3.0 * rng.float())]
+    belief = belief.with_relation(terms, 0.0, 1e-22)
+  }
+
+  belief = belief.divide(Belief.normal("a", 0.0, 10.0.pow(1.0 + 3.0 * rng.float())))
+  if not belief.is_improper() { return }
+
+  chosen = names.filter(_ => rng.chance(0.5))
+  rest = (if each(false, true) {
+    belief.marginal(chosen)
+  } else {
+    belief.forget(chosen)
+  }) catch problem {
+    expect problem is :improper | :lost_to_rounding
+    return
+  }
+
+  expect rest.is_improper()
 }
 
 test "a slope can be forgotten, unless a variable that's kept is tied to it" {

@@ -103,6 +103,8 @@ fn forget_soundly(edit twin: Twin, dropped: [Int], is_by_marginal: Bool) -> Bool
     expect (belief.is_improper() catch :lost_to_rounding { true })
   }
 
+  if (twin.belief.is_improper() catch :lost_to_rounding { false }) { expect belief.is_improper() }
+
   if refusal is not none {
     expect not is_clear
     return false
@@ -205,3 +207,5 @@ test "and so it does in simpler series" { run_simple_series(u64(each(0..1000))) 
 test "series that once gave wrong numbers" { run_simple_series(each(5218, 17_567, 33_564)) }
 
 test "and some that did after a division" { run_series(each(2_024_897, 2_010_236), 4) }
+
+test "and one in which forgetting lost the improper flag" { run_series(3_020_780, 4) }
