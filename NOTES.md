@@ -8,7 +8,6 @@
   - One that's itself too faint to count, and is left where something far larger cancelled. So a track can start from a variance of 1e40. But a real relation can look the same, and then **a wrong number is given**. With `level` at 13 and a variance of 70, add `level + 1e-14 drift` with a variance of 0.001, and `level + 1e14 drift - total` with one of 0.7. The variance of `level` is still 70, but it reads as 0.001. Dividing a belief by its own marginal can do the same, if its evidence is about 1e30 apart in strength.
 - **Should a track treat faint evidence as none at all?** If its steps shrink a direction that's never measured, as when ratings decay toward zero, they magnify the rounding error there. With no prior and weights that cancel exactly, that's repaired. With a prior that's too vague to count, or weights such as 1/3, the track loses its answers in the end, after about 200 steps at a decay of 0.9. Dropping that evidence would keep the track going, but the true precision grows too, so later answers could be wrong.
 - **Should the test for zero resist input that's built to pass it?** It doesn't. A variance of 0.510566733812134 divided by one of 1.197e9 leaves no precision at all, where it should change almost nothing. A prime that's chosen at random would stop that, but every call would then need a source of randomness.
-- **Should forgetting be refused when it makes negative precision too faint to count?** It passes on rounding error, which can hide negative precision that was near the limit. The result is then undetermined, and no longer flagged. In tests/soundness.tests, `run_series(3_020_780, 4)` does that. Refusing would mean solving the whole belief at every `forget` that follows a division.
 
 ## Rules that must always hold
 1. A product or a quotient has exactly the variables of its two factors. Fixing or forgetting variables removes those, and no others.
@@ -18,13 +17,14 @@
 5. Dividing by evidence that I multiplied in takes me back to where I was.
 6. Forgetting a variable doesn't change what I believe about the others.
 7. Every number that I read is finite and right to within rounding, whatever my units, or else the call fails.
+8. Forgetting never makes an improper belief proper. The result is still flagged, or the call fails.
 
 ## Other rules
 - A name that the belief doesn't have is a failure, and is never just undetermined.
 - Terms with the same name add up, and the call fails with `:lost_to_rounding` if they cancel to less than 1e-27 of the largest without reaching zero. A variable whose coefficient is zero is still one of the belief's.
 - `flat`, `forget` and `marginal` accept a name twice. `observe` does if the two values are equal, and `joint` doesn't.
 - A variance has to be positive and finite. A covariance matrix has to be positive definite, and symmetric to within 1e-6 in its correlations. `joint` takes one with a variance below 1e-290 for singular. So it does one whose correlations are within about 1e-25 of singular.
-- Forgetting never makes an improper belief proper, apart from the last open question. It fails if the negative precision involves the forgotten variables so that there's no integral, or if it's linked to one whose evidence is too faint to count, and otherwise the result is still improper.
+- Forgetting fails with `:improper` if the negative precision involves the forgotten variables so that there's no integral, if it's linked to one whose evidence is too faint to count, or if it would be left too faint to count itself. After a division, it also fails whenever `is_improper` does.
 - Forgetting fails with `:sloped` if it would cut the tie between a slope and a variable that's kept, whether it drops the slope or, in a proper belief, what's between them. Any other slope can be forgotten.
 - Relations that are parallel apart from the rounding of their coefficients count as parallel. But where a variable is only pinned down if two such sums cancel, their decimals have to cancel exactly.
 - A precision below 1e-290 is too faint to count, and one that overflows a float fails with `:out_of_range`.

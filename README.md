@@ -55,11 +55,12 @@ An improper belief can still be multiplied, divided and observed, as message pas
 - A huge value can swamp a mean in the same way, even after it's divided out. Reading that mean then fails with `:lost_to_rounding`, though its variance is still given. A mean that's given is good to about five digits of itself or of its standard deviation, or at worst to seven digits of the largest value that it's still linked to.
 
 ## Speed
-A belief is a dense matrix. Pooling a small piece of evidence takes microseconds, as long as you don't keep the old belief too. `summary` is cubic in the number of variables, and each answer from it is quadratic. On one core, 50,000 games among 1,000 players pool in 0.1 s and solve in 1.5 s, and reading every mean takes 2 s more. A tracker with two variables takes about 10 µs a step. bench/main.stet measures these.
+A belief is a dense matrix. Pooling a small piece of evidence takes microseconds, as long as you don't keep the old belief too. `summary` is cubic in the number of variables, and each answer from it is quadratic. On one core, 50,000 games among 1,000 players pool in 0.1 s and solve in 1.5 s, and reading every mean takes 2 s more. Once a division has gone into a belief, each `forget` or `marginal` costs a `summary` too. A tracker with two variables takes about 10 µs a step. bench/main.stet measures these.
 
 ## What's proved
 - **Variables.** Whenever the call succeeds, a product or a quotient has exactly the variables of its two factors, and `with_relation` adds just those in its terms. `observe` and `forget` remove just the variables that they're given, and `marginal` keeps just those. `flat`, `normal`, `relation` and `joint` have just the variables that they name.
 - **Nothing is reported as improper unless a division went into it,** by `is_improper`, `summary` or any call that returns a belief. `is_improper` is true just when `summary` fails with `:improper`. That holds because the code checks for a division, and otherwise fails with `:lost_to_rounding`. Whether the precision really is negative is only tested.
+- **Forgetting never makes an improper belief proper.** If `forget` or `marginal` succeeds on a belief that's flagged, so is the result. That's checked on every call that follows a division.
 - **Every mean, variance, covariance and precision that you're given is finite.** That it's right is only tested.
 - **A name that the belief doesn't have makes the call fail,** when you read, observe or forget it, so it's never reported as undetermined.
 - **`multiply` and `divide` fail with nothing but `:out_of_range`.**

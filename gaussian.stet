@@ -159,9 +159,8 @@ pub fn Belief.observe(take self, values: [(Text, F64)]) -> Belief fails Problem 
   belief.without(values.map(((name, _)) => name), belief.curve)
 }
 
-// Drops variables, and keeps all that they implied about the rest. It fails with `:improper` if
-// they have negative precision among themselves, or if one whose evidence is too faint to count is
-// linked to some. Any other improper belief stays improper.
+// Drops variables, and keeps all that they implied about the rest. An improper belief stays
+// improper, or else this fails. After a division, it's as slow as `summary`.
 pub fn Belief.forget(self, names: [Str]) -> Belief fails Problem {
   claim if succeeds {
     every name: Text { result.has(name) == (@has(name) and not names.has(name)) }
@@ -187,7 +186,10 @@ pub fn Belief.forget(self, names: [Str]) -> Belief fails Problem {
   kept = List.filled_by(@names.size, at => Size(at)).filter(at => not dropped.has(at))
   if cut_off_from_slope(@curve, curve, kept) is some(at) { fail Problem.sloped(@names.key_at(at)) }
 
-  @without(names, curve).repaired_if_due(dropped.size)
+  // The rounding error that's passed on can hide negative precision that only just counted.
+  rest = @without(names, curve).repaired_if_due(dropped.size)
+  if @is_improper() and not rest.is_improper() { fail Problem.improper }
+  rest
 }
 
 // Forgets every variable but these.

@@ -28,7 +28,7 @@ pub fn Belief.summary(self) -> Summary fails Problem {
     fail negative_precision(@curve.has_divided)
   }
 
-  Summary { names: @names, factored }
+  Summary { names: copy @names, factored }
 }
 
 pub fn Summary.mean(self, name: Str) -> F64? fails Problem {
