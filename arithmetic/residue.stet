@@ -39,11 +39,19 @@ pub fn times(a: Residue, b: Residue) -> Residue {
   if folded >= prime { folded - prime } else { folded }
 }
 
-// Returns the number that gives 1 when it's multiplied by `a`, by Fermat's little theorem.
+// Returns the number that gives 1 when it's multiplied by `a`, by Euclid's algorithm.
 pub fn inverse(a: Residue) -> Residue {
   require a != 0
 
-  power(a, prime - 2)
+  // Each remainder is its factor times `a`.
+  var earlier: Int = prime, earlier_factor: Residue = 0, remainder: Residue = a, factor: Residue = 1
+  while remainder > 1 {
+    next_factor = plus(earlier_factor, negated(times(earlier / remainder, factor)))
+    (earlier, remainder) = (remainder, earlier % remainder)
+    (earlier_factor, factor) = (factor, next_factor)
+  }
+
+  factor
 }
 
 // Makes a number about 33 bits shorter and keeps its residue, since 2^62 has the residue `gap`.
