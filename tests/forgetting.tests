@@ -182,6 +182,12 @@ test "a smoother keeps its answers over a long run, with a window of any size" {
   expect is_near(belief.summary().mean("x400"), 1200.0)
 }
 
+test "a track can start from a vague prior that still counts" {
+  moved = Belief.normal("x0", 0.0, 1e20).with_relation(gap("x1", "x0"), 1.0, 1.0).forget(["x0"])
+  summary = moved.multiply(Belief.normal("x1", 5.0, 2.0)).summary()
+  expect is_near(summary.mean("x1"), 5.0) and is_near(summary.variance("x1"), 2.0)
+}
+
 test "a track can start from a prior that's too vague to count" {
   prior = Belief.normal("x0", 0.0, 1e40).multiply(Belief.normal("v0", 0.0, 1e40))
   moved = prior.with_relation([("x1", 1.0), ("x0", -1.0), ("v0", -0.1)], 0.0, 0.003)

@@ -27,6 +27,43 @@ fn expect_nothing_learned(evidence: Belief) {
   if summary.mean("x") is some(mean) { expect mean.is_near(5.0, 2.5e-4) }
 }
 
+fn is_right_or_none(answer: F64?, expected: F64) -> Bool {
+  (answer else expected).is_near(expected, 1e-5 * expected.abs())
+}
+
+// Reads a variable from the belief and from its marginal, either of which may withhold it.
+fn expect_right_or_withheld(belief: Belief, name: Str, mean: F64, variance: F64) {
+  {
+    summary = (if each(false, true) { belief.marginal([name]) } else { belief }).summary()
+    expect is_right_or_none(summary.variance(name), variance)
+    expect is_right_or_none(summary.mean(name), mean)
+  } catch :lost_to_rounding {}
+}
+
+test "a link that's too faint to count isn't taken for no link" {
+  (small, large) = each((1e-14, 1e14), (1.0, 1e30))
+  belief = Belief.normal("level", 13.0, 70.0)
+    .with_relation([("level", 1.0), ("drift", small)], 0.0, 0.001)
+    .with_relation([("level", 1.0), ("drift", large), ("total", -1.0)], 0.0, 0.7)
+  expect_right_or_withheld(belief, "level", 13.0, 70.0)
+}
+
+// The quotient only says how b follows c, which is unknown.
+test "nor is one that's left by dividing a belief by its own marginal" {
+  whole = Belief.normal("b", 2.8, 1e-20).with_relation(gap("b", "c"), 6.9, 7e40)
+  belief = whole.divide(whole.marginal(["c"])).multiply(Belief.normal("b", -9.7, 7e-20))
+  wider = belief.with_relation([("b", 0.1), ("c", 0.3), ("total", 1.0)], -2.8, 1e7)
+  expect_right_or_withheld(wider, "b", -9.7, 7e-20)
+}
+
+test "nor is one beside coefficients that happen to cancel, when none of them was rounded" {
+  belief = Belief.relation([("a", -2.0), ("b", -1.0), ("c", 0.5)], -8.0, 1.0)
+    .with_relation([("c", 5e-20), ("a", 1.0)], -8.0, 2.0)
+    .with_relation([("b", 1.0), ("c", 0.5), ("d", -1.0)], 2.8, 3.0)
+    .with_relation([("a", 1e16), ("d", 2.0)], 5.5, 1.0)
+  expect is_right_or_none(belief.summary().variance_of(gap("c", "d")), 12.0040)
+}
+
 // Each relation brings in a variable of its own that's unknown, so neither says anything about x.
 test "a relation to an unknown variable says nothing, however lopsided its coefficients are" {
   var rng = random.new(each(0..500))
