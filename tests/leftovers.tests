@@ -36,7 +36,8 @@ fn expect_right_or_withheld(belief: Belief, name: Str, mean: F64, variance: F64)
   {
     summary = (if each(false, true) { belief.marginal([name]) } else { belief }).summary()
     expect is_right_or_none(summary.variance(name), variance)
-    expect is_right_or_none(summary.mean(name), mean)
+    answer = summary.mean(name) else mean
+    expect answer.is_near(mean, 1e-5 * max(mean.abs(), variance.sqrt()))
   } catch :lost_to_rounding {}
 }
 
@@ -67,7 +68,8 @@ test "nor is one beside coefficients that happen to cancel, when none of them wa
 // Each relation brings in a variable of its own that's unknown, so neither says anything about x.
 test "a relation to an unknown variable says nothing, however lopsided its coefficients are" {
   var rng = random.new(each(0..500))
-  (small, large) = (-rng.between(0, 10), rng.between(0, 10))
+  digits = each(10, 40)
+  (small, large) = (-rng.between(0, digits), rng.between(0, digits))
   first: List<(Text, F64)> = [("x", 1.0), ("y", any_coefficient(edit rng, small))]
   second = gap("z", "x") + [("y", any_coefficient(edit rng, large))]
   wide = Belief.relation(second, 1.0, any_variance(edit rng))
@@ -102,18 +104,44 @@ test "nor does a relation to an unknown variable and one whose mean is huge" {
   expect_nothing_learned(evidence) catch :lost_to_rounding {}
 }
 
-// The relation is up to 1e30 times weaker than what y has had. Any weaker, and it leaves no digits
-// to go by, which is an open question in NOTES.md.
+// The relation is either near the limit, or up to 1e100 times weaker than what y has had.
 test "nor does a relation to an unknown variable that stronger evidence has worn down" {
   var rng = random.new(each(0..500))
   pair = Belief.relation(gap("x", "w"), 0.0, any_variance(edit rng, -rng.between(20, 24)))
   (lever, strength) = (rng.between(0, 4), rng.between(20, 24))
-  terms: List<(Text, F64)> = [("x", 1.0), ("y", any_coefficient(edit rng, lever))]
+  further = if each(false, true) { rng.between(1, 35) } else { 0 }
+  terms: List<(Text, F64)> = [("x", 1.0), ("y", any_coefficient(edit rng, lever + further))]
   strong = Belief.relation(terms, 0.0, any_variance(edit rng, -strength))
 
   variance = any_variance(edit rng, rng.between(21, 27) - strength - 2 * lever)
   evidence = pair.with_relation(gap("x", "y"), 1.0, variance).multiply(strong).divide(strong)
   expect_nothing_learned(evidence) catch :lost_to_rounding {}
+}
+
+// The prior may be all that y has, or nothing next to what the relation gives it.
+test "a vague prior on that variable counts for just what it says, or the answer is withheld" {
+  var rng = random.new(each(0..1000))
+  (lever, noise) = (any_coefficient(edit rng, -rng.between(0, 30)), any_variance(edit rng))
+  (mean, variance) = (any_coefficient(edit rng, rng.between(0, 30)), 10.0.powi(rng.between(0, 70)))
+  var evidence = Belief.relation([("x", 1.0), ("y", lever)], 0.0, noise)
+  evidence = evidence.multiply(Belief.normal("y", mean, variance))
+
+  // The same evidence may come many times over, and a prior may be cancelled by a different one.
+  doublings = rng.below(2) * rng.below(40)
+  for _ in 0..doublings { evidence = evidence.multiply(evidence) }
+  if rng.chance(0.3) {
+    (digits, exponent) = (rng.between(10.pow(13), 10.pow(14)), rng.between(-14, 36))
+    half = Belief.normal("y", 0.0, F64.from_decimal(2 * digits, exponent))
+    whole = Belief.normal("y", 0.0, F64.from_decimal(digits, exponent))
+    evidence = evidence.multiply(half).multiply(half).divide(whole)
+  }
+
+  wide = gap("z", "x") + [("y", any_coefficient(edit rng, rng.between(0, 15)))]
+  belief = evidence.with_relation(wide, 1.0, 1.0).multiply(Belief.normal("x", 5.0, 2.0))
+
+  spread = (noise + lever * lever * variance).ldexp(-doublings)
+  precision = 0.5 + 1.0 / spread
+  expect_right_or_withheld(belief, "x", (2.5 - lever * mean / spread) / precision, 1.0 / precision)
 }
 
 test "a fit always gives the coefficients that its nearly parallel columns don't involve" {
@@ -134,4 +162,38 @@ test "a fit always gives the coefficients that its nearly parallel columns don't
   for belief in [fit, fit.marginal(["wind"])] {
     expect belief.summary().mean("wind") is some(mean) and mean.is_near(3.0, 1e-9)
   }
+}
+
+// Returns a game between two teams of these sizes, each of which plays as the mean of its players.
+fn any_game(edit rng: random.Rng, players: [Text], sizes: (Int, Int)) -> Belief {
+  var chosen = rng.sample(players, sizes.0 + sizes.1)
+  rng.shuffle(edit chosen)
+  terms = List.filled_by(chosen.size, i => {
+    (chosen[i], if i < sizes.0 { 1.0 / F64(sizes.0) } else { -1.0 / F64(sizes.1) })
+  })
+
+  Belief.relation(terms, any_coefficient(edit rng), 1.0)
+}
+
+// What the rounding of 1/3 leaves is fainter at each rung, until it has no digits at all.
+test "a league with weights of 1/3 always gives its gaps, however far they are from those games" {
+  var rng = random.new(each(0..20)), league = Belief.flat([])
+  players = List.filled_by(50, i => "p{i}")
+  for i in 2..players.size {
+    league = league.multiply(any_game(edit rng, players[i - 1..=i], (1, 1)))
+    league = league.with_relation(gap(players[i], players[i - 2]), 0.0, 1.0)
+  }
+
+  league = league.multiply(any_game(edit rng, players[..6], (3, 1)))
+  if each(false, true) {
+    outlier = any_game(edit rng, players[..6], (3, 2)).multiply(Belief.normal("p0", 0.0, 1.0))
+    league = league.multiply(outlier).divide(outlier)
+  }
+
+  summary = league.summary()
+  for i in 1..players.size {
+    expect summary.mean_of(gap(players[i], players[i - 1])) is not none
+  }
+
+  expect league.marginal(["p48", "p49"]).summary().mean_of(gap("p48", "p49")) is not none
 }

@@ -204,6 +204,37 @@ fn run_simple_series(seed: u64) {
 
 test "and so it does in simpler series" { run_simple_series(u64(each(0..1000))) }
 
+// These series have coefficients up to 1e18 apart, and divide a belief by its own marginals.
+fn run_lopsided_series(seed: u64) {
+  var rng = random.new(seed), twin = Twin([0, 0, 0, 0])
+  for _ in 0..8 {
+    chosen = twin.model.present.keys().filter(_ => rng.chance(0.4))
+    match rng.below(8) {
+      0..=5 => {
+        var relation = any_relation(edit rng, 4)
+        relation.terms = relation.terms.filter(((i, _)) => relation.terms.count(t => t.0 == i) == 1)
+        if rng.chance(0.4) and not relation.terms.is_empty() {
+          relation.terms[0].1 *= 10.pow(rng.between(10, 17))
+        }
+
+        relation.exponent = [0, 0, 0, -20, 20, 40][rng.below(6)]
+        twin.multiply(twin.relation(relation))
+      }
+      6 => {
+        var marginal = copy twin
+        if forget_soundly(edit marginal, chosen, true) { twin.divide(marginal) }
+      }
+      else => _ = forget_soundly(edit twin, chosen, false)
+    }
+
+    expect_sound(twin)
+  }
+}
+
+test "and with lopsided coefficients, and divisions by a marginal" {
+  run_lopsided_series(u64(each(0..1000)))
+}
+
 test "series that once gave wrong numbers" { run_simple_series(each(5218, 17_567, 33_564)) }
 
 test "and some that did after a division" { run_series(each(2_024_897, 2_010_236), 4) }
