@@ -277,7 +277,7 @@ fn read_variance(variance: F64) -> Number {
   claim if succeeds { not result.is_zero() }
 
   if not (variance > 0.0 and variance.is_finite()) { fail Problem.bad_variance(variance) }
-  number = read_number(variance)
+  number = read_number(variance).without_sway()
   if number.is_zero() {
     panic("a float has too few digits to be a multiple of the prime")
   }

@@ -62,7 +62,7 @@ fn tight_pair(means: [F64; 2], variances: [F64; 2], covariance: F64) -> Quadrati
   if noise.is_zero() { return none }
 
   (mean, variance) = (read_number(means[0]), read_variance(variances[0]))
-  slope = read_number(covariance).times(variance.inverse())
+  slope = read_number(covariance).without_sway().times(variance.inverse())
   offset = read_number(means[1]).minus(slope.times(mean))
   var pair = Quadratic.relation([slope.negated(), one], offset, noise)
   pair.pool(Quadratic.relation([one], mean, variance), [0], :multiply)
@@ -79,7 +79,8 @@ fn lower_triangle(covariances: [List<F64>]) -> List<List<Number>> {
   var rows = List<List<Number>>()
   for i, row in covariances {
     variance = read_variance(row[i])
-    rows.push(List.filled_by(i, j => read_number(symmetric_entry(covariances, i, j))) + [variance])
+    below = List.filled_by(i, j => read_number(symmetric_entry(covariances, i, j)).without_sway())
+    rows.push(below + [variance])
   }
 
   rows

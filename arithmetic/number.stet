@@ -10,11 +10,14 @@ import ./wide { Wide }
 // `bulk` is the size of the largest term that was added up to make the number. One that's far below
 // its bulk is what's left of a cancellation, and any other is just small.
 //
-// `sway` is the rate at which it would change, if each of the caller's numbers changed in
-// proportion to itself, at an arbitrary rate between -1 and 1. Terms that only cancel because of
-// the digits that they happen to have leave a large sway. Terms that would cancel anyway leave
-// none.
+// `sway` is the rate at which it would change, if each number that the caller may have rounded
+// changed in proportion to itself, at an arbitrary rate between -1 and 1. Terms that only cancel
+// because of the digits that they happen to have leave a large sway. Terms that would cancel anyway
+// leave none.
 pub type Number { value: Wide, exact: Residue, pub readonly bulk: F64, sway: F64 }
+
+// A decimal with fewer than 13 digits is taken to be just what the caller meant, so it has no sway.
+const least_rounded_digits = 1_000_000_000_000
 
 // A sum is good to about 1e-32 of its bulk, so one that's this share of it has about five digits.
 const least_share = 1e-27
@@ -35,7 +38,8 @@ pub const one = term(Wide.from_float(1.0), 1)
 // none for NaN and the infinities.
 pub fn Number.from_float(x: F64) -> Number? {
   (digits, exponent) = try x.decimal_digits()
-  from_decimal(digits, exponent, x * arbitrary_rate(x.abs()))
+  is_rounded = digits.abs() >= least_rounded_digits
+  from_decimal(digits, exponent, if is_rounded { x * arbitrary_rate(x.abs()) } else { 0.0 })
 }
 
 // Returns (a * b - c * c) / (a * b), with all of its digits however much cancels, since it
@@ -103,6 +107,9 @@ pub fn Number.cleaned(self) -> Number {
 // Returns a number that has no effect on values, and the same effect as this one on residues.
 pub fn Number.without_value(self) -> Number { term(zero.value, @exact) }
 
+// For a variance or a covariance, whose rounding doesn't move relations out of parallel.
+pub fn Number.without_sway(self) -> Number { Number { ..self, sway: 0.0 } }
+
 pub fn Number.negated(self) -> Number {
   Number { value: @value.negated(), exact: residue.negated(@exact), bulk: @bulk, sway: -@sway }
 }
@@ -147,8 +154,8 @@ pub fn Number.noise(self) -> F64 {
 // matters next to `spread`.
 pub fn Number.is_swamped(self, spread: F64) -> Bool { @noise() > max(@rounded().abs(), spread) }
 
-// Whether it can be ignored, as what's left when terms of size `bulk` were meant to cancel. For
-// that it has to be explained by the caller's own rounding, or else be no larger than `noise`.
+// Whether it may be what's left when terms of size `bulk` were meant to cancel. For that it has to
+// be small next to its sway, or else be no larger than `noise`. It may still hide a real number.
 pub fn Number.is_leftover(self, bulk: F64, noise: F64 = 0.0) -> Bool {
   size = @rounded().abs()
   explained = max_leftover_of_sway * (@sway.abs() - sway_resolution * bulk)

@@ -32,7 +32,9 @@ test "a sum is a leftover if the caller's rounding explains it, and not if it's 
 }
 
 test "the sway follows products and inverses" {
-  (a, b) = (number(0.7), number(each(-3e-40, 1.9, 5e60)))
+  (a, b) = (number(5.0 / 7.0), number(each(-3e-40, 1.9, 5e60) / 7.0))
   expect a.times(b).times(b.inverse()).sway.is_near(a.sway, 1e-14)
-  expect a.times(a).sway.is_near(1.4 * a.sway, 1e-14) and a.sway != 0.0
+  expect a.times(a).sway.is_near(10.0 / 7.0 * a.sway, 1e-14) and a.sway != 0.0
 }
+
+expect number(0.333333333333).sway == 0.0 and number(0.3333333333333).sway != 0.0
