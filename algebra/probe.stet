@@ -7,7 +7,7 @@
 
 // Each sample is the square root of a precision. There are several, since one may be small by
 // chance.
-pub type Probe { samples: [F64; 4] }
+pub data Probe { samples: [F64; 4] }
 
 pub const no_error = Probe { samples: [0.0; 4] }
 

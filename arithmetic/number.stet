@@ -14,7 +14,12 @@ import ./wide { Wide }
 // changed in proportion to itself, at an arbitrary rate between -1 and 1. Terms that only cancel
 // because of the digits that they happen to have leave a large sway. Terms that would cancel anyway
 // leave none.
-pub type Number { value: Wide, exact: Residue, pub readonly bulk: F64, sway: F64 }
+pub type Number {
+  pub readonly value: Wide,
+  exact: Residue,
+  pub readonly bulk: F64,
+  pub readonly sway: F64,
+}
 
 // A decimal with fewer than 13 digits is taken to be just what the caller meant, so it has no sway.
 const least_rounded_digits = 1_000_000_000_000
@@ -27,6 +32,13 @@ const max_leftover = 1e-13
 
 // It can leave this much of the sum's sway. That's far more, since a sway can be small by chance.
 const max_leftover_of_sway = 1e-6
+
+// It seldom leaves less than this. Such a sum has cancelled exactly, and what's left is real.
+const least_leftover_of_sway = 1e-20
+
+// A sway has 16 digits fewer than a value, so it means nothing unless it's this many times the
+// value's error.
+const least_sway_of_error = 1e17
 
 // A sway is only an F64, so up to this share of a sum's bulk may be its own rounding error.
 const sway_resolution = 1e-12
@@ -160,6 +172,18 @@ pub fn Number.is_leftover(self, bulk: F64, noise: F64 = 0.0) -> Bool {
   size = @rounded().abs()
   explained = max_leftover_of_sway * (@sway.abs() - sway_resolution * bulk)
   size <= max_leftover * bulk and (size <= explained or size <= noise)
+}
+
+// Whether it's a leftover that the rounding of the caller's own numbers accounts for, given that
+// ours may have moved it by `error`.
+pub fn Number.is_explained(self, bulk: F64, error: F64) -> Bool {
+  @is_leftover(bulk) and is_rounding(@rounded().abs(), @sway.abs(), error)
+}
+
+// Whether the caller's rounding would leave a number of this size, with this sway and this error.
+pub fn is_rounding(size: F64, sway: F64, error: F64) -> Bool {
+  sway > least_sway_of_error * error
+    and least_leftover_of_sway * sway <= size <= max_leftover_of_sway * sway
 }
 
 pub fn Number.inverse(self) -> Number {
