@@ -45,12 +45,18 @@ Noise is always given as a variance. `terms` is a weighted sum, as a list of nam
 
 A `Summary` has `mean(name)`, `variance(name)`, `covariance(x, y)` and `covariances(names)`. Each is none if the evidence doesn't pin the variable down, and `undetermined()` lists those variables. `mean_of`, `variance_of` and `covariance_of` take weighted sums, so you can read the gap between two ratings even if neither is determined.
 
-An improper belief can still be multiplied, divided and observed, as message passing needs.
+A division that leaves negative precision succeeds, and the belief is flagged as improper. It can still be multiplied, divided and observed, as message passing needs. One that leaves no precision but a pull to one side leaves a *slope*. That isn't improper, but every variable that's connected to it is undetermined.
 
 ## Rounding
 - Each number is read as the decimal that it prints as, and the arithmetic has about 32 digits. Each calculation is also done exactly, modulo a 62-bit prime, to tell a true zero from a small number. So evidence that you divide out leaves no precision behind.
 - Divide by the belief that you multiplied in. One that's rebuilt from rounded means and variances is slightly different, and may leave the result improper.
-- Evidence that's over 1e25 times weaker than the strongest on the same variable is too faint to count, and near that limit answers have about five digits. The strongest includes evidence that was divided out, and what came through a link from a variable that was forgotten. Whatever rests on it is undetermined, or the call fails with `:lost_to_rounding`, with the exceptions in NOTES.md. So use `flat` in place of a huge variance, and `observe` in place of a tiny one.
+- Evidence that's over 1e25 times weaker than the strongest on the same variable is too faint to count, and near that limit answers have about five digits. The strongest includes evidence that was divided out, and what came through a link from a variable that was forgotten. Whatever may rest on it is *withheld*: it's undetermined, or the call fails with `:lost_to_rounding`. So use `flat` in place of a huge variance, and `observe` in place of a tiny one.
+- A prior that's too vague to count leaves links that are too faint to count, and so can a real relation to an unknown variable. Answers that don't rest on the prior are still given while the two can be told apart. Past these limits they're withheld, and `flat` gives them back:
+  - The prior can be up to about 1e50 times weaker than the strongest evidence on its variable. That falls if the answer's own evidence is weaker than the strongest too, and on a long track. With readings that have a variance of 1 and steps that have one of q, a prior's variance can be about 1e48 q² for 100 steps.
+  - It's about 1e29 once stronger evidence in the same direction has been divided out.
+  - Connected variables can have up to eight directions that only such priors pin down.
+- Relations count as parallel if they're within about 1e-13 of it, and that's explained by the rounding of coefficients that have 13 digits or more, such as 1/3. The answer is the one for parallel relations, which can be far from the one for the decimals as they're written. It may be withheld if the evidence on those variables is over about 1e12 apart in strength.
+- If a track's steps shrink a direction that's never measured, as when ratings decay toward zero, they magnify the rounding error there. With a prior that's too vague to count, or weights such as 1/3, its answers are withheld in the end, after about 200 steps at a decay of 0.9, or sooner if the prior is close to the limits above. A prior that's strong enough to count avoids that.
 - `joint` keeps every digit for two variables that are only correlated with each other, however nearly singular they are, so a tracker's process noise can have rank one. A matrix can hold many such pairs. Inverting a group of three or more loses digits. If its correlations are within about 1e-13 of singular, its variables are undetermined, and only their sharp combinations can be read. Give such a group as relations to the noise that they share.
 - A huge value can swamp a mean in the same way, even after it's divided out. Reading that mean then fails with `:lost_to_rounding`, though its variance is still given. A mean that's given is good to about five digits of itself or of its standard deviation, or at worst to seven digits of the largest value that it's still linked to.
 
@@ -72,9 +78,10 @@ None of these says that a valid call succeeds, or that it ends.
 ## What's only tested
 All of the numbers, what's undetermined, which divisions are improper, and that valid calls succeed.
 - **Ordinary evidence.** Random series of calls on up to ten variables, in any units, are compared with a model in exact fractions, to 12 digits. They make every kind of belief, pool in any order, divide, observe and forget, and read precisions, means and covariances. Each belief is also compared with itself before and after forgetting (tests/model.tests).
-- **Evidence up to 1e80 apart in strength, with values up to 1e40.** In a fixed set of series on up to seven variables, each number that's given is right to four digits, or for a mean as Rounding says. Each has to be given too, unless it's connected to evidence that's over 1e22 times weaker than the strongest, and `summary` and `forget` may only fail to rounding if there's some such evidence. A mean may also be refused once some value is about 1e14 standard deviations from zero (tests/soundness.tests). Other series, with more lopsided coefficients or divisions by a marginal, find rare exceptions, which are in NOTES.md.
-- **Evidence that says nothing about a variable** leaves it as it was, or withholds it, with coefficients up to 1e20 apart and values up to 1e30 (tests/leftovers.tests).
+- **Evidence up to 1e80 apart in strength, with values up to 1e40.** In a fixed set of series on up to seven variables, each number that's given is right to four digits, or for a mean as Rounding says. Each has to be given too, unless it's connected to evidence that's over 1e22 times weaker than the strongest, and `summary` and `forget` may only fail to rounding if there's some such evidence. A mean may also be refused once some value is about 1e14 standard deviations from zero (tests/soundness.tests). So it is in series with coefficients up to 1e18 apart and divisions by a marginal.
+- **Evidence that says nothing about a variable** leaves it as it was, or withholds it, with coefficients up to 1e80 apart, evidence that's worn down by up to 1e100, and values up to 1e30. Fits with parallel columns and leagues with weights of 1/3 keep their answers (tests/leftovers.tests).
+- **Pairs of rank one** read back in any units, and a step with one as its noise is compared with the Kalman filter (tests/joint.tests).
 - **Tracks with a vague prior.** One whose position is never measured is compared with the same track with no prior, and one whose ratings decay with its exact recurrence (tests/tracks.tests).
-- **The limits** on faint evidence, parallel relations, asymmetry and drift are tried from both sides. Other tests cover extreme floats, long tracks and a league of 1,000 players.
+- **The limits** on faint evidence, vague priors, parallel relations, asymmetry and drift are tried from both sides. Other tests cover extreme floats, long tracks and a league of 1,000 players.
 
-The test for zero isn't certain: any other number has about one chance in 4.6e18 of passing it, and input could be built to pass it on purpose.
+The test for zero isn't certain: any other number has about one chance in 4.6e18 of passing it, and input could be built to pass it on purpose. A variance of 0.510566733812134 divided by one of 1.197e9 leaves no precision at all. Nothing is chosen at random, so the same calls always give the same answers.

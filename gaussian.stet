@@ -10,6 +10,7 @@ must only panic explicitly
 import ./algebra/elimination { NegativePrecision, cut_off_from_slope, eliminate, repair, slopes }
 import ./algebra/factored { Estimate, Factored, inverted }
 import ./algebra/quadratic { Pooling, Quadratic }
+import ./algebra/roots { stirred }
 import ./arithmetic/number { Number, one, zero }
 import ./problem
 
@@ -54,7 +55,8 @@ pub fn Belief.relation(terms: [(Text, F64)], value: F64, variance: F64) -> Belie
   claim if succeeds { not result.has_divided() } else { never fails :improper }
 
   names = Set.of(terms.map(term => term.0))
-  curve = Quadratic.relation(weights_of(terms, names), read_number(value), read_variance(variance))
+  weights = weights_of(terms, names)
+  curve = Quadratic.relation(weights, read_number(value), read_variance(variance), seed_of(names))
   Belief { names, curve }
 }
 
@@ -255,6 +257,16 @@ fn negative_precision(has_divided: Bool) -> Problem {
 
 fn position_of(name: Str, names: Set<Text>) -> Size {
   names.position(name) else fail Problem.unknown_variable(name)
+}
+
+// The same numbers may be given for many variables, so it's their names that tell them apart.
+fn seed_of(names: Set<Text>) -> u64 {
+  var seed: u64 = 0
+  for name in names {
+    for byte in name.bytes { seed = stirred(seed, byte) }
+  }
+
+  seed
 }
 
 // Returns the coefficient that a weighted sum gives to each of `names`.

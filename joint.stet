@@ -31,25 +31,41 @@ pub fn Belief.joint(names: [Str], means: [F64], covariances: [List<F64>]) -> Bel
   }
 
   moments = Quadratic.of(lower_triangle(covariances), means.map(read_number))
-  inverse = inverted(moments) catch NegativePrecision(_) { fail Problem.bad_covariance }
+  seed = seed_of(distinct)
+  inverse = inverted(moments, seed) catch NegativePrecision(_) { fail Problem.bad_covariance }
   var curve = inverse else fail Problem.bad_covariance
+  mend_tight_pairs(edit curve, moments, means, covariances, seed)
+  Belief { names: distinct, curve }
+}
 
-  // Two variables that are only correlated with each other can be inverted without that cost.
+// Two variables that are only correlated with each other can be inverted without losing digits.
+fn mend_tight_pairs(
+  edit curve: Quadratic,
+  moments: Quadratic,
+  means: [F64],
+  covariances: [List<F64>],
+  seed: u64,
+) {
+  proved require curve.size() == moments.size() == means.size == covariances.size
+  proved require every row in covariances { row.size == covariances.size }
+
+  claim curve.size() == (old curve).size()
+  claim if succeeds { curve.has_divided == (old curve).has_divided } else { never fails :improper }
+
   for y in 0..moments.size() {
     if moments.links(y) is [link] and link.at < y and moments.links(link.at).size == 1 {
       x = link.at
       covariance = symmetric_entry(covariances, y, x)
-      pair = tight_pair([means[x], means[y]], [covariances[x][x], covariances[y][y]], covariance)
+      variances = [covariances[x][x], covariances[y][y]]
+      pair = tight_pair([means[x], means[y]], variances, covariance, stirred(seed, u64.wrap(y)))
       curve.replace(pair else continue, [x, y])
     }
   }
-
-  Belief { names: distinct, curve }
 }
 
 // Returns the curve over two variables, as a belief about the first and a sharp relation that gives
 // the second. It's none if their correlation isn't tight.
-fn tight_pair(means: [F64; 2], variances: [F64; 2], covariance: F64) -> Quadratic? {
+fn tight_pair(means: [F64; 2], variances: [F64; 2], covariance: F64, seed: u64) -> Quadratic? {
   claim if succeeds and result is some(pair) { pair.size() == 2 and not pair.has_divided }
   claim never fails :improper
 
@@ -64,8 +80,8 @@ fn tight_pair(means: [F64; 2], variances: [F64; 2], covariance: F64) -> Quadrati
   (mean, variance) = (read_number(means[0]), read_variance(variances[0]))
   slope = read_number(covariance).without_sway().times(variance.inverse())
   offset = read_number(means[1]).minus(slope.times(mean))
-  var pair = Quadratic.relation([slope.negated(), one], offset, noise)
-  pair.pool(Quadratic.relation([one], mean, variance), [0], :multiply)
+  var pair = Quadratic.relation([slope.negated(), one], offset, noise, seed)
+  pair.pool(Quadratic.relation([one], mean, variance, seed), [0], :multiply)
   pair
 }
 

@@ -3,7 +3,8 @@
 
 import ../arithmetic/number { Number, zero }
 import ../problem { Problem }
-import ./quadratic { Quadratic, Term, are_rising, are_within, have_same_variables }
+import ./quadratic { Quadratic, Term, are_rising, are_within, error_share, have_same_variables }
+import ./roots { max_directions }
 
 // Where an exact zero comes out as more than this share of what cancelled, the other values can't
 // be trusted either.
@@ -24,8 +25,18 @@ pub data Step {
   variance: Number,
   information: Number,
   noise: F64,
-  couplings: List<F64> = [],  // Only a faint step has these.
+
+  // Only a faint step has these. Its variable has a standard deviation of at most `spread`, and a
+  // mean that's at most `distance` times that from zero.
+  couplings: List<F64> = [],
+  is_parallel: Bool = false,
+  loose_links: List<LooseLink> = [],
+  spread: F64 = F64.infinity(),
+  distance: F64 = F64.infinity(),
 }
+
+// A link to a faint step that may be real, and the most that it can be.
+pub data LooseLink { at: Size, size: F64 }
 
 // Whether a step could have come from a curve with this many variables.
 pub spec fn Step.fits(self, size: Int) -> Bool {
@@ -33,6 +44,7 @@ pub spec fn Step.fits(self, size: Int) -> Bool {
     and are_within(@shares, size)
     and are_rising(@shares)
     and (@strength != :faint or @couplings.size == size)
+    and @loose_links.all(link => link.at < size)
 }
 
 // The curve rises without limit in some direction, so it has no integral.
@@ -59,18 +71,22 @@ pub fn eliminate(curve: Quadratic, take chosen: List<Size>) -> (List<Step>, Quad
     var step = eliminate_one(edit rest, at, links)
     if step.strength == :faint {
       step.couplings = couplings(curve, steps, at)
+      step.is_parallel = rest.floor(at).is_parallel
 
       // A variable that really leans on this one would be left far too sure of itself.
       if links.any(link => leans(rest, link, step.couplings[link.at], step.noise)) {
         fail Problem.lost_to_rounding
       }
 
+      step.loose_links = loose_links(rest, step, links)
       distrust_linked(edit rest, step, links)
     }
 
     steps.push(step)
   }
 
+  bound_faint_steps(edit steps, curve, rest)
+  for step in steps { distrust_loose_links(edit rest, step) }
   rest.check_range()
   (steps, rest)
 }
@@ -180,8 +196,10 @@ fn eliminate_one(edit curve: Quadratic, at: Size, links: [Term]) -> Step {
 
   claim curve.is_like(old curve)
   claim if succeeds {
-    result.at == at and have_same_variables(result.shares, links)
+    result.at == at and have_same_variables(result.shares, links) and result.loose_links.is_empty()
   }
+
+  claim if fails Problem(problem) { problem is :lost_to_rounding }
 
   pivot = curve.precision(at, at)
   strength: Strength = if pivot.is_zero() {
@@ -204,7 +222,10 @@ fn eliminate_one(edit curve: Quadratic, at: Size, links: [Term]) -> Step {
 
   shares = scaled(links, variance)
   curve.pass_on_noise(at, shares)
-  if strength == :firm { check_drift(curve, shares, links) }
+  if strength == :firm {
+    check_drift(curve, shares, links)
+    curve.pass_on_roots(at, shares)
+  }
 
   // An error in the precision moves the mean, as if it were this much error in the information.
   pull = curve.information(at)
@@ -218,7 +239,7 @@ fn eliminate_one(edit curve: Quadratic, at: Size, links: [Term]) -> Step {
 }
 
 // A faint step takes nothing away from the variables that it's linked to, so what it should have
-// taken is left there as error.
+// taken is left there as error. The rest of that has to wait until its spread is known.
 fn distrust_linked(edit curve: Quadratic, step: Step, links: [Term]) {
   proved require are_within(links, curve.size())
 
@@ -230,18 +251,94 @@ fn distrust_linked(edit curve: Quadratic, step: Step, links: [Term]) {
     curve.distrust_information(link.at, if step.is_pulled() { F64.infinity() } else { pull })
 
     // For another faint variable, it could be all the precision that it has.
-    is_faint = clarity(curve, link.at).abs() <= 1.0
-    own = curve.precision(link.at, link.at).rounded().abs()
-    curve.distrust_precision(link.at, if is_faint { own } else { step.lost_precision(link) })
+    if clarity(curve, link.at).abs() <= 1.0 {
+      curve.distrust_precision(link.at, curve.precision(link.at, link.at).rounded().abs())
+    }
   }
 }
 
-// About how much precision a faint step should have taken from the other end of a link. Its own
-// precision still has a digit or so down to 1e-6 of its noise.
-fn Step.lost_precision(self, link: Term) -> F64 {
-  if link.weight.is_leftover(link.weight.bulk) { return 0.0 }
-  weight = link.weight.rounded()
-  weight / max(@precision.rounded().abs(), 1e-6 * @noise) * weight
+fn loose_links(curve: Quadratic, step: Step, links: [Term]) -> List<LooseLink> {
+  proved require step.at < curve.size(), step.couplings.size == curve.size()
+  proved require are_within(links, curve.size())
+
+  claim result.all(link => link.at < curve.size())
+
+  var loose = List<LooseLink>()
+  for link in links {
+    coupled = step.couplings[link.at] * curve.precision(link.at, link.at).rounded().abs()
+    (bulk, error) = (max(coupled, link.weight.bulk), curve.link_error(step.at, link.at))
+    size = step.most_real(link.weight, bulk, error) else continue
+    loose.push(LooseLink { at: link.at, size })
+  }
+
+  loose
+}
+
+// Returns the most that a link to a faint step can be, or a load on it. It's none if the caller's
+// rounding explains it, since relations that are parallel apart from that count as parallel.
+pub fn Step.most_real(self, link: Number, bulk: F64, error: F64) -> F64? {
+  // If the step's own roots show that it's parallel, its links' sways aren't just error.
+  if link.is_explained(bulk, if @is_parallel { 0.0 } else { error }) { return none }
+  link.rounded().abs() + error
+}
+
+// Works out the spread and the distance of each faint step, where they can be known. `rest` is what
+// the steps left of `whole`.
+fn bound_faint_steps(edit steps: List<Step>, whole: Quadratic, rest: Quadratic) {
+  proved require rest.size() == whole.size(), every step in steps { step.fits(whole.size()) }
+
+  claim steps.size == (old steps).size and every step in steps { step.fits(whole.size()) }
+
+  var done = Set<Size>()
+  for first in 0..steps.size {
+    if steps[first].strength != :faint or done.has(steps[first].at) { continue }
+    connected = whole.connected_to([steps[first].at])
+    done.add_all(connected)
+
+    group = steps.filter(step => step.strength == :faint and connected.has(step.at))
+    if group.size > max_directions { continue }
+
+    // Unless a pull is exactly zero, it may be hidden by its error, or have no value at all.
+    distance = group.filter(step => not step.information.is_zero()).sum(step => {
+      pull = step.information.rounded().abs() + 10.0 * error_share * step.information.noise()
+      max(pull, F64.smallest_normal()) * step.most_spread(group, rest)
+    })
+
+    for edit step in steps {
+      if step.strength == :faint and connected.has(step.at) {
+        (step.spread, step.distance) = (step.most_spread(group, rest), distance)
+      }
+    }
+  }
+}
+
+// Returns the largest standard deviation that a faint step's variable can have, if it's one of this
+// group of connected faint steps.
+fn Step.most_spread(self, group: [Step], rest: Quadratic) -> F64 {
+  proved require @at < rest.size(), every step in group { step.at < rest.size() }
+
+  // Just below the limit, the precision itself still has a digit.
+  precision = @precision.rounded()
+  if group.size == 1 and precision > 10.0 * error_share * @noise { return 1.0 / precision.sqrt() }
+
+  others = group.filter(step => step.at != @at).map(step => rest.floor(step.at))
+  1.0 / rest.floor(@at).least_root(others)
+}
+
+// Counts the most that a faint step could have taken through each link as error at its other end.
+fn distrust_loose_links(edit curve: Quadratic, step: Step) {
+  proved require step.fits(curve.size())
+
+  claim curve.is_like(old curve)
+
+  for link in step.loose_links {
+    // It can't have taken more precision than there is.
+    own = curve.precision(link.at, link.at).rounded().abs()
+    root = min(link.size * step.spread, (own + curve.link_error(link.at, link.at)).sqrt())
+    curve.distrust_roots(link.at, root)
+    curve.distrust_precision(link.at, min(root * root, own))
+    curve.distrust_information(link.at, root * step.distance)
+  }
 }
 
 // Whether a faint step may have more information than faint evidence explains. Like a slope, it

@@ -3,12 +3,17 @@
 import ../arithmetic/number { Number, one, zero }
 import ../problem { Problem }
 import ./elimination { Step, eliminate_all, slopes }
-import ./quadratic { Quadratic }
+import ./quadratic { Quadratic, error_share }
 
 // A load that's exactly zero may come out this many times larger than rounding should make it,
 // which is an error of about 1e-9. Beyond that, the flat direction has drifted from where it
 // belongs.
 const max_stray = 1e4
+
+// What a faint step could add to a sum is ignored up to these shares of its standard deviation,
+// which leave five digits in its variance and in its mean.
+const max_added_spread = 3e-3
+const max_shift = 1e-5
 
 // A slope has no peak, so the variables that are connected to one have no means. They're `adrift`.
 pub type Factored { steps: List<Step>, adrift: Set<Size> }
@@ -112,8 +117,9 @@ pub fn Factored.covariance(self, a: Estimate, b: Estimate) -> Number {
 }
 
 // Returns the curve that has this one's covariances as its precisions, and this one's means as its
-// information, or none if any is undetermined. The same swap turns moments into a curve.
-pub fn inverted(curve: Quadratic) -> Quadratic? {
+// information, or none if any is undetermined. The same swap turns moments into a curve. `seed`
+// is as for a relation.
+pub fn inverted(curve: Quadratic, seed: u64) -> Quadratic? {
   claim if succeeds and result is some(inverse) {
     inverse.size() == curve.size() and not inverse.has_divided
   }
@@ -130,6 +136,10 @@ pub fn inverted(curve: Quadratic) -> Quadratic? {
 
   var inverse = Quadratic.of(triangle, estimates.map(estimate => factored.mean(estimate)))
   inverse.inherit_from_inverse(curve)
+  for i, step in factored.steps {
+    inverse.add_to_roots(estimates.map(estimate => estimate.loads[i]), step.precision, seed)
+  }
+
   inverse
 }
 
@@ -163,5 +173,10 @@ fn Factored.is_unsettled(self, step: Step, load: Number, loads: [Number], deviat
 
   // Through those links, the step's own pull could move the mean this far.
   shift = step.lost_pull() * (blur / step.noise)
-  shift > 1e-5 * deviation or not load.is_leftover(bulk, blur)
+  if shift > max_shift * deviation or not load.is_leftover(bulk, blur) { return true }
+
+  // A leftover can hide a real load. If the step's spread isn't known, this is infinite or NaN.
+  most_load = step.most_real(load, bulk, error_share * blur) else return false
+  added = most_load * step.spread
+  not (added <= max_added_spread * deviation and added * step.distance <= max_shift * deviation)
 }

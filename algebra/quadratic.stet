@@ -6,6 +6,7 @@
 import ../arithmetic/number { Number, zero }
 import ../problem { Problem }
 import ./probe { Probe, no_error }
+import ./roots { Floor, Roots, no_roots, stirred }
 
 // Arithmetic is good to about this share of its operands.
 const roundoff = 1e-32
@@ -13,6 +14,9 @@ const roundoff = 1e-32
 // A precision is taken for rounding error if it's less than this share of the largest that its
 // variable has had, so one that counts has about five digits left.
 const resolution = 1e-25
+
+// So the real rounding error is at most about this share of what's too faint to count.
+pub const error_share = 1e-5
 
 // Evidence that's just too faint to count can leave a link with this share of its bulk.
 const faint_link = 10.0 * resolution
@@ -28,7 +32,8 @@ const max_inheritance = 1e4
 const probe_share = 1e-2
 
 // `has_divided` says whether a division went into it, here or in any curve that it was pooled with.
-pub type Quadratic { rows: List<Row>, pub readonly has_divided: Bool = false }
+// `relations` counts those that are in its roots.
+pub type Quadratic { rows: List<Row>, pub readonly has_divided: Bool = false, relations: F64 = 0.0 }
   claim every i, row in @rows { row.precision.size == i + 1 }
 
 // The matrix is symmetric, so each row stops at the diagonal. `peak` is the largest that the
@@ -36,6 +41,7 @@ pub type Quadratic { rows: List<Row>, pub readonly has_divided: Bool = false }
 // is the same for the errors that came from variables that were eliminated. A repair moves that to
 // `written_off` once it's shown to be harmless, which it is until a division takes evidence away.
 // `probe` also measures inherited error, and catches tracks on which `inherited` falls short.
+// `roots` go on measuring the precision once it's too faint to count.
 type Row {
   precision: List<Number>,
   information: Number,
@@ -43,6 +49,7 @@ type Row {
   inherited: F64 = 0.0,
   written_off: F64 = 0.0,
   probe: Probe = no_error,
+  roots: Roots = no_roots,
 }
 
 fn Row.inheritance(self) -> F64 { max(@inherited, @probe.scale()) }
@@ -97,7 +104,13 @@ pub fn Quadratic.of(take triangle: List<List<Number>>, information: [Number]) ->
 }
 
 // Returns the evidence that the sum of weights[i] * x[i] is `value`, give or take some noise.
-pub fn Quadratic.relation(weights: [Number], value: Number, variance: Number) -> Quadratic {
+// `seed` tells it from the same relation among other variables.
+pub fn Quadratic.relation(
+  weights: [Number],
+  value: Number,
+  variance: Number,
+  seed: u64,
+) -> Quadratic {
   require not variance.is_zero()
 
   claim if succeeds { result.size() == weights.size and not result.has_divided }
@@ -107,7 +120,24 @@ pub fn Quadratic.relation(weights: [Number], value: Number, variance: Number) ->
   scaled = weights.map(weight => weight.times(precision))
   triangle =
     List.filled_by(weights.size, i => weights[..i + 1].map(other => scaled[i].times(other)))
-  Quadratic.of(triangle, scaled.map(weight => weight.times(value)))
+  var curve = Quadratic.of(triangle, scaled.map(weight => weight.times(value)))
+  curve.add_to_roots(weights, variance, seed)
+  curve
+}
+
+// Records one of the relations that the precision is made of.
+pub fn Quadratic.add_to_roots(edit self, weights: [Number], variance: Number, seed: u64) {
+  proved require weights.size == @size()
+
+  claim @is_like(old self)
+
+  var own_seed = stirred(seed, u64.wrap(variance.coins()))
+  for weight in weights { own_seed = stirred(own_seed, u64.wrap(weight.coins())) }
+  for at, weight in weights {
+    @rows[at].roots.add_relation(weight, variance.rounded(), own_seed)
+  }
+
+  @relations += 1.0
 }
 
 pub fn Quadratic.size(self) -> Size { @rows.size }
@@ -167,6 +197,47 @@ pub fn Quadratic.pass_on_noise(edit self, at: Size, shares: [Term]) {
     passed_on = min(weight * written_off * weight, written_off / scale * row.peak)
     row.written_off = max(row.written_off, passed_on)
   }
+}
+
+// Eliminates a firm variable from the roots of the others. The error in a share leaves a little of
+// its own root behind in each. That's usually under a tenth of the most that it could be.
+pub fn Quadratic.pass_on_roots(edit self, at: Size, shares: [Term]) {
+  proved require at < @size(), are_within(shares, @size())
+
+  claim @is_like(old self)
+
+  (roots, pivot) = (copy @rows[at].roots, @precision(at, at).rounded())
+  root = max(roots.size(), pivot.sqrt())
+  for share in shares {
+    @rows[share.at].roots.add_multiple(share.weight.negated(), roots)
+    @distrust_roots(share.at, 0.1 * @link_error(at, share.at) / pivot * root)
+  }
+}
+
+pub fn Quadratic.distrust_roots(edit self, at: Size, error: F64) {
+  proved require at < @size()
+
+  claim @is_like(old self)
+
+  seed = stirred(error.bits(), u64.wrap(at))
+  @rows[at].roots.distrust(error, seed)
+}
+
+// The least precision that a faint variable can have.
+pub fn Quadratic.floor(self, at: Size) -> Floor {
+  proved require at < @size()
+
+  // Adding up the roots has left some error too.
+  var roots = copy @rows[at].roots
+  roots.distrust(roundoff * @scale(at).sqrt() * @relations.sqrt(), 0)
+  roots.floor(@relations)
+}
+
+// About the most that rounding can really have moved an entry.
+pub fn Quadratic.link_error(self, i: Size, j: Size) -> F64 {
+  proved require i < @size(), j < @size()
+
+  error_share * @noise(i).sqrt() * @noise(j).sqrt()
 }
 
 // Records that a variable's precision may be off by `error`, so it takes five digits more to count.
@@ -354,8 +425,10 @@ pub fn Quadratic.pool(edit self, other: Quadratic, places: [Size], pooling: Pool
     target.inherited = max(target.inherited, row.inherited)
     target.written_off = max(target.written_off, row.written_off)
     target.probe = target.probe.plus(row.probe)
+    target.roots.add(if pooling == :divide { row.roots.reciprocal() } else { row.roots })
   }
 
+  @relations += other.relations
   for at in places { @settle(at) }
   @has_divided = @has_divided or other.has_divided or pooling == :divide
 }
@@ -399,7 +472,7 @@ pub fn Quadratic.select(self, kept: [Size]) -> Quadratic {
     rows.push(Row { ..@rows[at], precision: kept[..i + 1].map(other => @precision(at, other)) })
   }
 
-  Quadratic { rows, has_divided: @has_divided }.settled()
+  Quadratic { rows, has_divided: @has_divided, relations: @relations }.settled()
 }
 
 pub fn Quadratic.check_range(self) {
@@ -438,6 +511,7 @@ fn Quadratic.settle(edit self, at: Size) {
   if diagonal.is_zero() and @links(at).is_empty() {
     edit row = @rows[at]
     (row.peak, row.inherited, row.written_off, row.probe) = (0.0, 0.0, 0.0, no_error)
+    row.roots = no_roots
   } else {
     @rows[at].peak = max(@rows[at].peak, diagonal.rounded().abs())
   }

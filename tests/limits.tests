@@ -43,6 +43,32 @@ test "and so does a link that's stronger than its precisions allow" {
   expect linked_by(3e4).summary().undetermined() == ["x", "y"]
 }
 
+// Whether the gap between x and y is given, beside this many unknown variables with vague priors.
+fn gives_gap(prior: F64, unknowns: Int, is_worn: Bool = false) -> Bool {
+  names = List.filled_by(unknowns, i => "z{i}")
+  var belief = Belief.relation(gap("x", "y"), 1.0, 3.0)
+    .with_relation(gap("x", "w") + names.map(name => (name, 0.7)), 0.0, 1.0)
+  for name in names + ["x", "y"] { belief = belief.multiply(Belief.normal(name, 2.0, prior)) }
+  if is_worn {
+    outlier = Belief.normal("x", 0.0, 1.0)
+    belief = belief.multiply(outlier).divide(outlier)
+  }
+
+  is_near(belief.summary().variance_of(gap("x", "y")), 3.0)
+}
+
+test "a vague prior can be told from a faint link until it's about 1e50 times weaker" {
+  expect gives_gap(1e50, 0) and not gives_gap(1e56, 0)
+}
+
+test "or about 1e29 times, once stronger evidence in its direction has been divided out" {
+  expect gives_gap(1e28, 0, is_worn: true) and not gives_gap(1e30, 0, is_worn: true)
+}
+
+test "and in up to eight directions that are connected" {
+  expect gives_gap(1e40, 7) and not gives_gap(1e40, 8)
+}
+
 test "a precision counts down to 1e-290" {
   expect is_near(Belief.normal("x", 1.0, 3e289).summary().variance("x"), 3e289)
   expect Belief.normal("x", 1.0, 3e290).summary().variance("x") is none

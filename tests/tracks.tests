@@ -16,10 +16,13 @@ test "a speed that's measured is given, though the position only has a vague pri
   }
 }
 
+// `sharpest` is the least variance that any step had.
+data Reckoning { answers: List<F64?> = [], sharpest: F64 = 1.0 }
+
 // Each variable is the rate of change of the one before it, and the first is never measured. This
-// returns the mean and the variance of each of the others at each step, where they're determined.
-fn reckon(seed: u64, prior: F64?) -> List<F64> {
-  var rng = random.new(seed), belief = Belief.flat([]), answers = List<F64>()
+// returns the mean and the variance of each of the others at each step.
+fn reckon(seed: u64, prior: F64?) -> Reckoning {
+  var rng = random.new(seed), belief = Belief.flat([]), found = Reckoning {}
   (size, period, noise) = (rng.between(2, 3), 0.1.powi(rng.below(3)), 0.1.powi(rng.below(4)))
   if prior is some(variance) {
     for i in 0..size {
@@ -32,7 +35,9 @@ fn reckon(seed: u64, prior: F64?) -> List<F64> {
     for i in 0..size {
       var terms = gap("{i}@{t}", "{i}@{t - 1}")
       if i + 1 < size { terms.push(("{i + 1}@{t - 1}", -time)) }
-      belief = belief.with_relation(terms, 0.0, noise * time.powi(2 * (size - i) - 1))
+      variance = noise * time.powi(2 * (size - i) - 1)
+      belief = belief.with_relation(terms, 0.0, variance)
+      found.sharpest = min(found.sharpest, variance)
     }
 
     now = List.filled_by(size, i => "{i}@{t}")
@@ -41,18 +46,25 @@ fn reckon(seed: u64, prior: F64?) -> List<F64> {
 
     summary = belief.summary()
     for name in now[1..] {
-      answers.extend([summary.mean(name), summary.variance(name)].filter_map(answer => answer))
+      found.answers.extend([summary.mean(name), summary.variance(name)])
     }
   }
 
-  answers
+  found
 }
 
-test "a prior that's too vague to count gives the same answers as none" {
-  seed = each(0..40)
-  (flat, vague) = (reckon(u64(seed), none), reckon(u64(seed), each(1e30, 1e40, 1e100)))
-  expect vague.size == flat.size and flat.size >= 60
-  for i, answer in vague { expect answer.is_near(flat[i], 1e-9 * flat[i].abs()) }
+// README.md gives the limit, for readings with a variance of 1.
+test "a prior that's too vague to count gives the same answers as none, or fewer past a limit" {
+  (seed, prior) = (u64(each(0..40)), each(1e30, 1e40, 1e100))
+  (flat, vague) = (reckon(seed, none), reckon(seed, prior))
+  expect flat.answers.count(answer => answer is not none) >= 60
+  for i, expected in flat.answers {
+    if vague.answers[i] is some(answer) {
+      expect expected is some(x) and answer.is_near(x, 1e-9 * x.abs())
+    } else {
+      expect expected is none or prior > 1e48 * vague.sharpest * vague.sharpest
+    }
+  }
 }
 
 // The variables of step t.
