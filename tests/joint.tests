@@ -164,6 +164,32 @@ test "however close to singular a matrix is, it reads back or is withheld" {
   }
 }
 
+// Each share is below 1, so only a probe can tell that together they keep the error alive.
+test "the error of inverting a matrix isn't lost as its variables are mixed and forgotten" {
+  covariances: List<List<F64>> = [
+    [9.0, 6.0, 6.0],
+    [6.0, 4.00000000000001, 4.0],
+    [6.0, 4.0, 4.00000000000001],
+  ]
+
+  var last: List<Text> = ["a", "b", "c"]
+  var belief = Belief.joint(last.map(name => name[..]), [0.0, 0.0, 0.0], covariances)
+  for t in 1..=3 {
+    now = List.filled_by(3, i => "{i}@{t}")
+    for name in now {
+      belief = belief.with_relation(last.map(earlier => (earlier, -0.3)) + [(name, 1.0)], 0.0, 1e-6)
+    }
+
+    belief = belief.forget(last.map(name => name[..])) catch :lost_to_rounding { return }
+    last = now
+  }
+
+  summary = belief.summary()
+  for name in last {
+    expect (summary.variance(name) else 2.89340).is_near(2.89340, 1e-5)
+  }
+}
+
 test "a matrix reads back in the smallest and the largest units" {
   unit = each(1e-289, 1e289)
   summary = pair([[unit, 0.5 * unit], [0.5 * unit, unit]]).summary()
