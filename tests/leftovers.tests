@@ -65,6 +65,17 @@ test "nor is one beside coefficients that happen to cancel, when none of them wa
   expect is_right_or_none(belief.summary().variance_of(gap("c", "d")), 12.0040)
 }
 
+// The sharp relation leaves our own rounding error in the sways, where it looks like the caller's.
+test "nor is one beside a sharp relation whose coefficients were rounded" {
+  var rng = random.new(each(0..200))
+  lever = any_coefficient(edit rng, rng.between(18, 25))
+  terms: List<(Text, F64)> = [("c", lever), ("b", 0.5), ("a", 1.0 + rng.float())]
+  belief = Belief.relation(terms, 1.8, 1e-6)
+    .with_relation([("c", 3.0), ("a", -1.0)], 4.0, 1.0)
+    .multiply(Belief.normal("c", -17.2, 8.0))
+  expect_right_or_withheld(belief, "a", -55.6, 73.0)
+}
+
 // Each relation brings in a variable of its own that's unknown, so neither says anything about x.
 test "a relation to an unknown variable says nothing, however lopsided its coefficients are" {
   var rng = random.new(each(0..500))
@@ -124,7 +135,13 @@ test "a vague prior on that variable counts for just what it says, or the answer
   (lever, noise) = (any_coefficient(edit rng, -rng.between(0, 30)), any_variance(edit rng))
   (mean, variance) = (any_coefficient(edit rng, rng.between(0, 30)), 10.0.powi(rng.between(0, 70)))
   var evidence = Belief.relation([("x", 1.0), ("y", lever)], 0.0, noise)
-  evidence = evidence.multiply(Belief.normal("y", mean, variance))
+  evidence = evidence.multiply(
+    if each(false, true) {
+      Belief.joint(["y", "w"], [mean, 0.0], [[variance, variance], [variance, 3.0 * variance]])
+    } else {
+      Belief.normal("y", mean, variance)
+    }
+  )
 
   // The same evidence may come many times over, and a prior may be cancelled by a different one.
   doublings = rng.below(2) * rng.below(40)
@@ -196,4 +213,19 @@ test "a league with weights of 1/3 always gives its gaps, however far they are f
   }
 
   expect league.marginal(["p48", "p49"]).summary().mean_of(gap("p48", "p49")) is not none
+}
+
+test "and so does a track of their ratings, if its steps are up to 1e10 times sharper" {
+  var rng = random.new(each(0..5)), belief = Belief.flat([])
+  for t in 1..=100 {
+    players = List.filled_by(5, i => "{i}@{t}")
+    for i, name in players {
+      belief = belief.with_relation(gap(name, "{i}@{t - 1}"), 0.0, 1e-10)
+    }
+
+    belief = belief.marginal(players.map(name => name[..]))
+    belief = belief.with_relation(gap(players[0], players[1]), 1.0, 1.0)
+    belief = belief.multiply(any_game(edit rng, players, (3, 1)))
+    expect belief.summary().mean_of(gap(players[0], players[1])) is not none
+  }
 }
