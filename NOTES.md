@@ -24,10 +24,10 @@ None.
 - A name that the belief doesn't have is a failure, and is never just undetermined.
 - Terms with the same name add up, and the call fails with `:lost_to_rounding` if they cancel to less than 1e-27 of the largest without reaching zero. A variable whose coefficient is zero is still one of the belief's.
 - `flat`, `forget` and `marginal` accept a name twice. `observe` does if the two values are equal, and `joint` doesn't.
-- A variance has to be positive and finite. A covariance matrix has to be positive definite, and symmetric to within 1e-6 in its correlations. `joint` takes one with a variance below 1e-290 for singular. So it does one whose correlations are within about 1e-25 of singular.
+- A variance has to be positive and finite. A covariance matrix has to be positive definite, and symmetric to within 1e-6 in its correlations. `joint` takes it for singular if it has a variance below 1e-290, or if its correlations are within about 1e-25 of singular.
 - Forgetting fails with `:improper` if the negative precision involves the forgotten variables so that there's no integral, if it's linked to one whose evidence is too faint to count, or if it would be left too faint to count itself. After a division, it also fails whenever `is_improper` does.
 - Forgetting fails with `:sloped` if it would cut the tie between a slope and a variable that's kept, whether it drops the slope or, in a proper belief, what's between them. Any other slope can be forgotten.
-- Relations that are parallel apart from the caller's own rounding count as parallel, and rules 3, 7 and 9 are about those. So Celsius and Fahrenheit fits, and weights of 1/3, keep their answers. But where a variable is only pinned down if two such sums cancel, their decimals have to cancel exactly.
+- Relations that are parallel apart from the caller's own rounding count as parallel, and the right answer is the one for parallel relations. So Celsius and Fahrenheit fits, and weights of 1/3, keep their answers. But where a variable is only pinned down if two such sums cancel, their decimals have to cancel exactly.
 - A precision below 1e-290 is too faint to count, and one that overflows a float fails with `:out_of_range`.
 - `precision` fails with `:lost_to_rounding` if the entry is too faint to count. A link that's only weak next to its two variables' own precisions is still given.
 - Once a step has swamped a mean, a track can go on refusing it for longer than the error lasts.

@@ -78,7 +78,7 @@ None of these says that a valid call succeeds, or that it ends.
 ## What's only tested
 All of the numbers, what's undetermined, which divisions are improper, and that valid calls succeed.
 - **Ordinary evidence.** Random series of calls on up to ten variables, in any units, are compared with a model in exact fractions, to 12 digits. They make every kind of belief, pool in any order, divide, observe and forget, and read precisions, means and covariances. Each belief is also compared with itself before and after forgetting (tests/model.tests).
-- **Evidence up to 1e80 apart in strength, with values up to 1e40.** In a fixed set of series on up to seven variables, each number that's given is right to four digits, or for a mean as Rounding says. Each has to be given too, unless it's connected to evidence that's over 1e22 times weaker than the strongest, and `summary` and `forget` may only fail to rounding if there's some such evidence. A mean may also be refused once some value is about 1e14 standard deviations from zero (tests/soundness.tests). So it is in series with coefficients up to 1e18 apart and divisions by a marginal.
+- **Evidence up to 1e80 apart in strength, with values up to 1e40.** In a fixed set of series on up to seven variables, each number that's given is right to four digits, or for a mean as Rounding says. Each has to be given too, unless it's connected to evidence that's over 1e22 times weaker than the strongest, and `summary` and `forget` may only fail to rounding if there's some such evidence. A mean may also be refused once some value is about 1e14 standard deviations from zero (tests/soundness.tests). Other series check the same with coefficients up to 1e18 apart, and with divisions by a marginal.
 - **Evidence that says nothing about a variable** leaves it as it was, or withholds it, with coefficients up to 1e80 apart, evidence that's worn down by up to 1e100, and values up to 1e30. Fits with parallel columns and leagues with weights of 1/3 keep their answers (tests/leftovers.tests).
 - **Pairs of rank one** read back in any units, and a step with one as its noise is compared with the Kalman filter (tests/joint.tests).
 - **Tracks with a vague prior.** One whose position is never measured is compared with the same track with no prior, and one whose ratings decay with its exact recurrence (tests/tracks.tests).
