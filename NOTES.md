@@ -1,7 +1,7 @@
 # Notes
 
 ## Open questions
-None.
+- A step can link more variables to a slope. If x is 1 (1), v has a slope and x becomes `x + v`, then `x - v` was determined, and now it's linked to the slope. Rule 11 would keep it, but relations and forgetting leave it undetermined, and a slope is to be treated as forgetting treats it. So the step succeeds, and `x - v` is undetermined until the slope gets a peak. Should the step fail with `:sloped` instead?
 
 ## Rules that must always hold
 1. A product or a quotient has exactly the variables of its two factors. Fixing or forgetting variables removes those, and no others.
@@ -14,6 +14,9 @@ None.
 8. Forgetting never makes an improper belief proper. The result is still flagged, or the call fails.
 9. I'm never given a wrong number because some evidence was too faint to count. An answer that may rest on a link that's too faint to count is right or withheld.
 10. The same calls always give the same answers.
+11. After a step, every weighted sum has the mean and variance that the matching sum of old values, noise and constants had before it, and is undetermined if that was. Only evidence that's too faint to count may withhold it (but see the open question).
+12. A step's result has exactly the belief's variables and the updated names.
+13. A step never makes an improper belief proper. If the belief or the noise is improper, the result is flagged, or the call fails.
 
 ## Other rules
 - A slope, which is what's left by dividing two beliefs with the same precision and different means, isn't improper. Its variables, and all that are linked to them, are undetermined. Evidence that's too faint to count doesn't give it a peak.
@@ -27,9 +30,14 @@ None.
 - A variance has to be positive and finite. A covariance matrix has to be positive definite, and symmetric to within 1e-6 in its correlations. `joint` takes it for singular if it has a variance below 1e-290, or if its correlations are within about 1e-25 of singular.
 - Forgetting fails with `:improper` if the negative precision involves the forgotten variables so that there's no integral, if it's linked to one whose evidence is too faint to count, or if it would be left too faint to count itself. After a division, it also fails whenever `is_improper` does.
 - Forgetting fails with `:sloped` if it would cut the tie between a slope and a variable that's kept, whether it drops the slope or, in a proper belief, what's between them. Any other slope can be forgotten.
-- Relations that are parallel apart from the caller's own rounding count as parallel, and the right answer is the one for parallel relations. So Celsius and Fahrenheit fits, and weights of 1/3, keep their answers. But where a variable is only pinned down if two such sums cancel, their decimals have to cancel exactly.
+- Relations that are parallel apart from the caller's own rounding count as parallel, and the right answer is the one for parallel relations. So Celsius and Fahrenheit fits, and weights of 1/3, keep their answers, and a league keeps them with a drift as small as 1e-18, whether that's given as relations or as a step. But where a variable is only pinned down if two such sums cancel, their decimals have to cancel exactly.
 - A precision below 1e-290 is too faint to count, and one that overflows a float fails with `:out_of_range`.
 - `precision` fails with `:lost_to_rounding` if the entry is too faint to count. A link that's only weak next to its two variables' own precisions is still given.
 - Once a step has swamped a mean, a track can go on refusing it for longer than the error lasts.
 - Forgetting a faint variable whose link can't be shown to be harmless withholds the variable at its other end. Far stronger evidence brings back that one's variance, but may never bring back its mean.
 - A track's answers become undetermined, or it fails with `:lost_to_rounding`, if its steps keep magnifying the rounding error in a direction that's never measured. A prior on that direction avoids it, if it's strong enough to count.
+- A step fails with `:constant_sum` if its updates would make a weighted sum of the result's variables a constant, exactly or apart from the caller's own rounding. That depends on the updates, and a variable that's flat doesn't excuse it.
+- A step fails with `:repeated_variable` if a name is updated twice, or if the noise shares a name with the belief or with an update. A name that the step adds has no old value, so it's unknown in that step's sums.
+- A step fails with `:sloped` where forgetting the old values and the noise would. An update ties its variable to each one in its sum.
+- Tiny noise, or a tiny coefficient, withholds nothing from a step by itself, as long as the result's own evidence is strong enough to count.
+- A step is no slower than the relations and forgetting that it replaces, and a long track keeps its answers at least as long.
