@@ -55,7 +55,9 @@ A division that leaves negative precision succeeds, and the belief is flagged as
   - The prior can be up to about 1e50 times weaker than the strongest evidence on its variable. That falls if the answer's own evidence is weaker than the strongest too, and on a long track. With readings that have a variance of 1 and steps that have one of q, a prior's variance can be about 1e48 q² for 100 steps.
   - It's about 1e29 once stronger evidence in the same direction has been divided out.
   - Connected variables can have up to eight directions that only such priors pin down.
-- Relations count as parallel if they're within about 1e-13 of it, and that's explained by the rounding of coefficients that have 13 digits or more, such as 1/3. The answer is the one for parallel relations, which can be far from the one for the decimals as they're written. It may be withheld if the evidence on those variables is over about 1e10 apart in strength.
+- Relations count as parallel if they're within about 1e-13 of it, and that's explained by the rounding of coefficients that have 13 digits or more, such as 1/3. The answer is the one for parallel relations, which can be far from the one for the decimals as they're written.
+  - That holds beside a relation that's up to about 1e18 times sharper, such as the drift of a league's ratings, or 1e10 times if its own coefficients were rounded. Past that, answers are withheld. A league of 30 or more can lose a few from 1e16, in rounds when few games link its players.
+  - Beside such a relation, this package's own rounding widens the 1e-13 to about 1e-11.
 - If a track's steps shrink a direction that's never measured, as when ratings decay toward zero, they magnify the rounding error there. With a prior that's too vague to count, or weights such as 1/3, its answers are withheld in the end, after about 200 steps at a decay of 0.9, or sooner if the prior is close to the limits above. A prior that's strong enough to count avoids that.
 - `joint` keeps every digit for two variables that are only correlated with each other, however nearly singular they are, so a tracker's process noise can have rank one. A matrix can hold many such pairs. Inverting a group of three or more loses digits. If its correlations are within about 1e-13 of singular, its variables are undetermined, and only their sharp combinations can be read. Give such a group as relations to the noise that they share.
 - A huge value can swamp a mean in the same way, even after it's divided out. Reading that mean then fails with `:lost_to_rounding`, though its variance is still given. A mean that's given is good to about five digits of itself or of its standard deviation, or at worst to seven digits of the largest value that it's still linked to.

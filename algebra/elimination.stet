@@ -74,9 +74,7 @@ pub fn eliminate(curve: Quadratic, take chosen: List<Size>) -> (List<Step>, Quad
       step.is_parallel = rest.floor(at).is_parallel
 
       // A variable that really leans on this one would be left far too sure of itself.
-      if links.any(link => leans(rest, link, step.couplings[link.at], step.noise)) {
-        fail Problem.lost_to_rounding
-      }
+      if links.any(link => leans(rest, link, step)) { fail Problem.lost_to_rounding }
 
       step.loose_links = loose_links(rest, step, links)
       distrust_linked(edit rest, step, links)
@@ -181,14 +179,15 @@ fn couplings(curve: Quadratic, steps: [Step], at: Size) -> List<F64> {
   List.filled_by(curve.size(), other => bulks[other] / curve.scale(other))
 }
 
-// Whether a link moves a firm variable by more than what's left of a cancellation. `noise` is that
-// of the link's faint end.
-fn leans(curve: Quadratic, link: Term, coupling: F64, noise: F64) -> Bool {
-  proved require link.at < curve.size()
+// Whether a faint step's link moves a firm variable by more than what's left of a cancellation.
+fn leans(curve: Quadratic, link: Term, step: Step) -> Bool {
+  proved require link.at < curve.size() == step.couplings.size
 
-  bulk = coupling * curve.precision(link.at, link.at).rounded()
+  bulk = step.couplings[link.at] * curve.precision(link.at, link.at).rounded()
+  noise = step.noise.sqrt() * curve.noise(link.at).sqrt()
   clarity(curve, link.at) > 1.0
-    and not link.weight.is_leftover(bulk, noise.sqrt() * curve.noise(link.at).sqrt())
+    and not link.weight.is_leftover(bulk, noise)
+    and not step.buries(link.weight, bulk, error_share * noise)
 }
 
 fn eliminate_one(edit curve: Quadratic, at: Size, links: [Term]) -> Step {
@@ -279,7 +278,14 @@ fn loose_links(curve: Quadratic, step: Step, links: [Term]) -> List<LooseLink> {
 pub fn Step.most_real(self, link: Number, bulk: F64, error: F64) -> F64? {
   // If the step's own roots show that it's parallel, its links' sways aren't just error.
   if link.is_explained(bulk, if @is_parallel { 0.0 } else { error }) { return none }
+  if @buries(link, bulk, error) { return none }
   link.rounded().abs() + error
+}
+
+// Whether a link, or a load, is what the caller's rounding left of parallel relations, buried under
+// an error of our own. Sharp evidence does that.
+pub fn Step.buries(self, link: Number, bulk: F64, error: F64) -> Bool {
+  @is_parallel and link.is_buried(bulk, error)
 }
 
 // Works out the spread and the distance of each faint step, where they can be known. `rest` is what

@@ -173,7 +173,8 @@ fn Factored.is_unsettled(self, step: Step, load: Number, loads: [Number], deviat
 
   // Through those links, the step's own pull could move the mean this far.
   shift = step.lost_pull() * (blur / step.noise)
-  if shift > max_shift * deviation or not load.is_leftover(bulk, blur) { return true }
+  is_leftover = load.is_leftover(bulk, blur) or step.buries(load, bulk, error_share * blur)
+  if shift > max_shift * deviation or not is_leftover { return true }
 
   // A leftover can hide a real load. If the step's spread isn't known, this is infinite or NaN.
   most_load = step.most_real(load, bulk, error_share * blur) else return false

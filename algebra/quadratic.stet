@@ -41,7 +41,9 @@ pub type Quadratic { rows: List<Row>, pub readonly has_divided: Bool = false, re
 // is the same for the errors that came from variables that were eliminated. A repair moves that to
 // `written_off` once it's shown to be harmless, which it is until a division takes evidence away.
 // `probe` also measures inherited error, and catches tracks on which `inherited` falls short.
-// `roots` go on measuring the precision once it's too faint to count.
+// `roots` go on measuring the precision once it's too faint to count. `swayed` is the largest that
+// the diagonal's sway has been, or has inherited, so sharp evidence only raises it if it was
+// rounded.
 type Row {
   precision: List<Number>,
   information: Number,
@@ -50,6 +52,7 @@ type Row {
   written_off: F64 = 0.0,
   probe: Probe = no_error,
   roots: Roots = no_roots,
+  swayed: F64 = 0.0,
 }
 
 fn Row.inheritance(self) -> F64 { max(@inherited, @probe.scale()) }
@@ -185,13 +188,14 @@ pub fn Quadratic.pass_on_noise(edit self, at: Size, shares: [Term]) {
   claim @is_like(old self)
 
   scale = @scale(at)
-  written_off = @rows[at].written_off
+  (written_off, swayed) = (@rows[at].written_off, min(@rows[at].swayed, scale))
   probe = @rows[at].probe.plus(Probe(probe_share * @rows[at].peak, @precision(at, at).coins()))
   for share in shares {
     weight = share.weight.rounded()
     edit row = @rows[share.at]
     row.probe = row.probe.plus(probe, -weight)
     row.inherited = max(row.inherited, weight * scale * weight)
+    row.swayed = max(row.swayed, weight * swayed * weight)
 
     // This never grows next to the peak, or it would compound along a track.
     passed_on = min(weight * written_off * weight, written_off / scale * row.peak)
@@ -210,17 +214,25 @@ pub fn Quadratic.pass_on_roots(edit self, at: Size, shares: [Term]) {
   root = max(roots.size(), pivot.sqrt())
   for share in shares {
     @rows[share.at].roots.add_multiple(share.weight.negated(), roots)
-    @distrust_roots(share.at, 0.1 * @link_error(at, share.at) / pivot * root)
+    error = 0.1 * @link_error(at, share.at) / pivot * root
+    @distrust_roots(share.at, error, max(@rounded_share(at), @rounded_share(share.at)))
   }
 }
 
-pub fn Quadratic.distrust_roots(edit self, at: Size, error: F64) {
+// The share of a variable's rounding error that's also in its sways.
+fn Quadratic.rounded_share(self, at: Size) -> F64 {
+  proved require at < @size()
+
+  min(@rows[at].swayed / @scale(at), 1.0).sqrt()
+}
+
+pub fn Quadratic.distrust_roots(edit self, at: Size, error: F64, share_in_sways: F64 = 1.0) {
   proved require at < @size()
 
   claim @is_like(old self)
 
   seed = stirred(error.bits(), u64.wrap(at))
-  @rows[at].roots.distrust(error, seed)
+  @rows[at].roots.distrust(error, seed, share_in_sways)
 }
 
 // The least precision that a faint variable can have.
@@ -229,7 +241,7 @@ pub fn Quadratic.floor(self, at: Size) -> Floor {
 
   // Adding up the roots has left some error too.
   var roots = copy @rows[at].roots
-  roots.distrust(roundoff * @scale(at).sqrt() * @relations.sqrt(), 0)
+  roots.distrust(roundoff * @scale(at).sqrt() * @relations.sqrt(), 0, @rounded_share(at))
   roots.floor(@relations)
 }
 
@@ -424,6 +436,7 @@ pub fn Quadratic.pool(edit self, other: Quadratic, places: [Size], pooling: Pool
     target.peak = max(target.peak, row.peak)
     target.inherited = max(target.inherited, row.inherited)
     target.written_off = max(target.written_off, row.written_off)
+    target.swayed = max(target.swayed, row.swayed)
     target.probe = target.probe.plus(row.probe)
     target.roots.add(if pooling == :divide { row.roots.reciprocal() } else { row.roots })
   }
@@ -511,9 +524,10 @@ fn Quadratic.settle(edit self, at: Size) {
   if diagonal.is_zero() and @links(at).is_empty() {
     edit row = @rows[at]
     (row.peak, row.inherited, row.written_off, row.probe) = (0.0, 0.0, 0.0, no_error)
-    row.roots = no_roots
+    (row.roots, row.swayed) = (no_roots, 0.0)
   } else {
     @rows[at].peak = max(@rows[at].peak, diagonal.rounded().abs())
+    @rows[at].swayed = max(@rows[at].swayed, diagonal.sway.abs())
   }
 }
 

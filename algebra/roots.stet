@@ -23,16 +23,25 @@ const margin = 10.0
 // The caller's rounding can leave relations this far from parallel.
 const max_skew = 1e-12
 
+// Beside sharp evidence, our own error adds to that. They still count as parallel up to this much.
+const max_buried_skew = 1e-10
+
 // One variable's coefficient in one of the sums. Its sway is the same as a Number's.
 type Sample { value: Wide, sway: F64 }
 type Samples = [Sample; max_directions]
 
 // One variable's coefficients, in the sums of what was multiplied in and of what was divided out.
-pub type Roots { added: Samples, taken: Samples, error: Probe }
+// `sway_error` is the part of the error that their sways have too.
+pub type Roots { added: Samples, taken: Samples, error: Probe, sway_error: Probe }
 
 const no_samples = [Sample { value: Wide.from_float(0.0), sway: 0.0 }; max_directions]
 
-pub const no_roots = Roots { added: no_samples, taken: no_samples, error: no_error }
+pub const no_roots = Roots {
+  added: no_samples,
+  taken: no_samples,
+  error: no_error,
+  sway_error: no_error,
+}
 
 // Adds a relation in which the variable has this weight. All of its variables need the same seed.
 pub fn Roots.add_relation(edit self, weight: Number, variance: F64, seed: u64) {
@@ -47,22 +56,25 @@ pub fn Roots.add(edit self, other: Roots) {
   for i, edit sample in @added { sample.add(other.added[i]) }
   for i, edit sample in @taken { sample.add(other.taken[i]) }
   @error = @error.plus(other.error)
+  @sway_error = @sway_error.plus(other.sway_error)
 }
 
 pub fn Roots.add_multiple(edit self, factor: Number, other: Roots) {
   for i, edit sample in @added { sample.add_product(factor, other.added[i]) }
   for i, edit sample in @taken { sample.add_product(factor, other.taken[i]) }
   @error = @error.plus(other.error, factor.rounded())
+  @sway_error = @sway_error.plus(other.sway_error, factor.rounded())
 }
 
 // Returns the roots of one divided by the curve.
 pub fn Roots.reciprocal(self) -> Roots { Roots { ..self, added: @taken, taken: @added } }
 
 // Records that they may be off by `error`.
-pub fn Roots.distrust(edit self, error: F64, seed: u64) {
+pub fn Roots.distrust(edit self, error: F64, seed: u64, share_in_sways: F64 = 1.0) {
   var samples = no_error.samples
   for i, edit sample in samples { sample = 2.0 * error * arbitrary(seed, i) }
   @error = @error.plus(Probe { samples })
+  @sway_error = @sway_error.plus(Probe { samples }, share_in_sways)
 }
 
 type Sum = Int where 0 <= it < max_directions
@@ -76,7 +88,8 @@ pub type Floor { roots: Vector, error: F64, pub readonly is_parallel: Bool }
 pub fn Roots.floor(self, relations: F64) -> Floor {
   (net, error) = (@net(), @error.scale().sqrt())
   (size, sway) = (length(net), length(vector(i => @added[i].sway - @taken[i].sway)))
-  is_parallel = size <= max_skew * sway and is_rounding(size, sway, margin * error)
+  allowed = max(max_skew * sway, min(margin * error, max_buried_skew * sway))
+  is_parallel = size <= allowed and is_rounding(size, sway, margin * @sway_error.scale().sqrt())
 
   // If the relations' weights all happened to add up, a root would be this many times too large.
   excess = (relations * F64(max_directions)).sqrt()

@@ -30,7 +30,11 @@ const least_share = 1e-27
 // A caller's own rounding can leave this much of a sum that was meant to cancel.
 const max_leftover = 1e-13
 
-// It can leave this much of the sum's sway. That's far more, since a sway can be small by chance.
+// Beside sharp evidence, ours can leave this much.
+const max_buried = 1e-11
+
+// The caller's can leave this much of the sum's sway. That's far more, since a sway can be small by
+// chance.
 const max_leftover_of_sway = 1e-6
 
 // It seldom leaves less than this. Such a sum has cancelled exactly, and what's left is real.
@@ -178,6 +182,12 @@ pub fn Number.is_leftover(self, bulk: F64, noise: F64 = 0.0) -> Bool {
 // ours may have moved it by `error`.
 pub fn Number.is_explained(self, bulk: F64, error: F64) -> Bool {
   @is_leftover(bulk) and is_rounding(@rounded().abs(), @sway.abs(), error)
+}
+
+// Whether it's what's left when terms of size `bulk` cancelled, and our own `error` is so large
+// that it would hide whatever the caller's rounding had left.
+pub fn Number.is_buried(self, bulk: F64, error: F64) -> Bool {
+  @rounded().abs() <= min(error, max_buried * bulk) and error >= least_leftover_of_sway * bulk
 }
 
 // Whether the caller's rounding would leave a number of this size, with this sway and this error.

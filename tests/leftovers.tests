@@ -215,12 +215,13 @@ test "a league with weights of 1/3 always gives its gaps, however far they are f
   expect league.marginal(["p48", "p49"]).summary().mean_of(gap("p48", "p49")) is not none
 }
 
-test "and so does a track of their ratings, if its steps are up to 1e10 times sharper" {
+test "and so does a track of their ratings, if its steps are up to 1e18 times sharper" {
   var rng = random.new(each(0..5)), belief = Belief.flat([])
+  drift = each(1e-10, 1e-14, 1e-18)
   for t in 1..=100 {
     players = List.filled_by(5, i => "{i}@{t}")
     for i, name in players {
-      belief = belief.with_relation(gap(name, "{i}@{t - 1}"), 0.0, 1e-10)
+      belief = belief.with_relation(gap(name, "{i}@{t - 1}"), 0.0, drift)
     }
 
     belief = belief.marginal(players.map(name => name[..]))
