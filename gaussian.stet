@@ -3,13 +3,14 @@
 
 pub module
 
-part joint, summary
+part joint, step, summary
 
 must only panic explicitly
 
 import ./algebra/elimination { NegativePrecision, cut_off_from_slope, eliminate, repair, slopes }
 import ./algebra/factored { Estimate, Factored, inverted }
-import ./algebra/quadratic { Pooling, Quadratic }
+import ./algebra/motion { ConstantSum, Move, moved }
+import ./algebra/quadratic { Pooling, Quadratic, Term }
 import ./algebra/roots { stirred }
 import ./arithmetic/number { Number, one, zero }
 import ./problem

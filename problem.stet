@@ -8,6 +8,7 @@ pub type Problem =
   | repeated_variable(Text)
   | unknown_variable(Text)
   | conflicting_values(Text)  // One call observed two different values of this variable.
+  | constant_sum(Text)        // A step would make a weighted sum with this variable a constant.
   | improper                  // A division has left negative precision.
   | sloped(Text)              // This variable would lose its tie to a slope, by forgetting.
   | out_of_range              // A precision or an answer is too large for an F64.
@@ -23,6 +24,7 @@ Problem is Shown {
       :repeated_variable(name) => "{name} is named twice"
       :unknown_variable(name) => "the belief has no variable called {name}"
       :conflicting_values(name) => "{name} was given two different values"
+      :constant_sum(name) => "the updates would make {name}, or a sum with it, a constant"
       :improper => "the belief is improper, since a division has left negative precision"
       :sloped(name) => "{name} is tied to a direction that a division left with no peak"
       :out_of_range => "a precision or an answer is too large for a float"

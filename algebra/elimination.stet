@@ -379,7 +379,7 @@ fn is_negative(curve: Quadratic, at: Size, links: [Term]) -> Bool {
 }
 
 // The square root of the most precision that a variable could have, allowing for rounding.
-fn reach(curve: Quadratic, at: Size) -> F64 {
+pub fn reach(curve: Quadratic, at: Size) -> F64 {
   proved require at < curve.size()
 
   (curve.precision(at, at).rounded().abs() + curve.noise(at)).sqrt()

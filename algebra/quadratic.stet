@@ -57,6 +57,18 @@ type Row {
 
 fn Row.inheritance(self) -> F64 { max(@inherited, @probe.scale()) }
 
+// The size of the errors that a variable leaves to others when it goes.
+type Legacy { scale: F64, written_off: F64, swayed: F64 }
+
+fn Row.inherit(edit self, legacy: Legacy, weight: F64) {
+  @inherited = max(@inherited, weight * legacy.scale * weight)
+  @swayed = max(@swayed, weight * legacy.swayed * weight)
+
+  // This never grows next to the peak, or it would compound along a track.
+  passed_on = min(weight * legacy.written_off * weight, legacy.written_off / legacy.scale * @peak)
+  @written_off = max(@written_off, passed_on)
+}
+
 // A variable, and what it's multiplied by.
 pub data Term { at: Size, weight: Number }
 
@@ -187,20 +199,27 @@ pub fn Quadratic.pass_on_noise(edit self, at: Size, shares: [Term]) {
 
   claim @is_like(old self)
 
-  scale = @scale(at)
-  (written_off, swayed) = (@rows[at].written_off, min(@rows[at].swayed, scale))
-  probe = @rows[at].probe.plus(Probe(probe_share * @rows[at].peak, @precision(at, at).coins()))
+  (legacy, probe) = (@legacy(at), @whole_probe(at))
   for share in shares {
     weight = share.weight.rounded()
     edit row = @rows[share.at]
     row.probe = row.probe.plus(probe, -weight)
-    row.inherited = max(row.inherited, weight * scale * weight)
-    row.swayed = max(row.swayed, weight * swayed * weight)
-
-    // This never grows next to the peak, or it would compound along a track.
-    passed_on = min(weight * written_off * weight, written_off / scale * row.peak)
-    row.written_off = max(row.written_off, passed_on)
+    row.inherit(legacy, weight)
   }
+}
+
+fn Quadratic.legacy(self, at: Size) -> Legacy {
+  proved require at < @size()
+
+  scale = @scale(at)
+  Legacy { scale, written_off: @rows[at].written_off, swayed: min(@rows[at].swayed, scale) }
+}
+
+// A variable's probe, with its own rounding error as well as what it has inherited.
+fn Quadratic.whole_probe(self, at: Size) -> Probe {
+  proved require at < @size()
+
+  @rows[at].probe.plus(Probe(probe_share * @rows[at].peak, @precision(at, at).coins()))
 }
 
 // Eliminates a firm variable from the roots of the others. The error in a share leaves a little of
@@ -388,6 +407,14 @@ pub fn Quadratic.subtract_product(edit self, shares: [Term], links: [Term], info
     row.information = row.information.plus(information.scaled(factor)).cleaned()
   }
 
+  @pass_on_bulks(links, shares)
+}
+
+fn Quadratic.pass_on_bulks(edit self, links: [Term], shares: [Term]) {
+  proved require are_within(links, @size()), are_within(shares, @size())
+
+  claim @is_like(old self)
+
   for link in links {
     if link.weight.rounded().abs() < faint_link * link.weight.bulk { @pass_on_bulk(link, shares) }
   }
@@ -452,12 +479,18 @@ pub fn Quadratic.replace(edit self, other: Quadratic, places: [Size]) {
 
   claim @size() == (old self).size()
 
-  for at in places {
-    @unlink(at)
-    @rows[at] = Row { precision: List.filled(at + 1, zero), information: zero }
-  }
-
+  for at in places { @clear(at) }
   @pool(other, places, :multiply)
+}
+
+// Drops all that's known of a variable.
+fn Quadratic.clear(edit self, at: Size) {
+  proved require at < @size()
+
+  claim @is_like(old self)
+
+  @unlink(at)
+  @rows[at] = Row { precision: List.filled(at + 1, zero), information: zero }
 }
 
 // Puts a value in place of a variable, which leaves that variable with no links.
@@ -472,6 +505,84 @@ pub fn Quadratic.fix(edit self, at: Size, value: Number) {
   }
 
   @unlink(at)
+}
+
+// Puts a weighted sum in place of a variable. The sum's term for `at` is a new variable, which
+// takes over that number.
+pub fn Quadratic.substitute(edit self, at: Size, terms: [Term]) {
+  proved require at < @size(), are_within(terms, @size())
+
+  claim @is_like(old self)
+
+  (links, diagonal) = (@links(at), @precision(at, at))
+  (legacy, probe) = (@legacy(at), @whole_probe(at))
+  (information, roots) = (@information(at), copy @rows[at].roots)
+  @clear(at)
+
+  for i, term in terms {
+    for link in links {
+      amount = term.weight.times(link.weight)
+      @add_to_entry(term.at, link.at, if link.at == term.at { amount.plus(amount) } else { amount })
+    }
+
+    weighted = term.weight.times(diagonal)
+    for other in terms[..i + 1] {
+      @add_to_entry(term.at, other.at, weighted.times(other.weight))
+    }
+
+    edit row = @rows[term.at]
+    row.information = row.information.plus(information.scaled(term.weight)).cleaned()
+    row.probe = row.probe.plus(probe, term.weight.rounded())
+    row.roots.add_multiple(term.weight, roots)
+  }
+
+  @pass_on_bulks(links, terms)
+  for term in terms {
+    @distrust_weight(term, diagonal.rounded().abs())
+    @settle(term.at)
+    if not diagonal.is_zero() { @rows[term.at].inherit(legacy, term.weight.rounded()) }
+  }
+}
+
+// Records the error from a term that was put in place of a variable with this precision. It's more
+// than the peak allows for if the term's weight is what's left of a cancellation.
+fn Quadratic.distrust_weight(edit self, term: Term, precision: F64) {
+  proved require term.at < @size()
+
+  claim @is_like(old self)
+
+  size = max(term.weight.rounded().abs(), term.weight.noise())
+  @rows[term.at].peak = max(@rows[term.at].peak, size * precision * size)
+  if term.weight.bulk > 10.0 * size {
+    @distrust_precision(term.at, roundoff * term.weight.bulk * precision * size)
+    @distrust_roots(term.at, roundoff * term.weight.bulk * precision.sqrt())
+  }
+}
+
+fn Quadratic.add_to_entry(edit self, i: Size, j: Size, amount: Number) {
+  proved require i < @size(), j < @size()
+
+  claim @is_like(old self)
+
+  edit entry = @rows[max(i, j)].precision[min(i, j)]
+  entry = entry.plus(amount).cleaned()
+}
+
+// Adds a constant to a variable.
+pub fn Quadratic.shift(edit self, at: Size, amount: Number) {
+  proved require at < @size()
+
+  claim @is_like(old self)
+  claim if fails { fails :out_of_range }
+
+  if amount.is_zero() { return }
+
+  // An error in the precision is multiplied by the old mean, which the new one may no longer show.
+  own = Term { at, weight: @precision(at, at).with_bulk(@scale(at)).cleaned() }
+  for link in @links(at) + [own] {
+    edit row = @rows[link.at]
+    row.information = pooled(row.information, link.weight.scaled(amount), :multiply)
+  }
 }
 
 // Returns just these variables' entries, numbered in the order given.

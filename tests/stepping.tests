@@ -1,0 +1,138 @@
+// The ticket's cases for a step, and the ways in which one is refused.
+
+import gaussian { Belief, Update }
+import ./helpers { gains, gap, has_moments, is_about, no_noise }
+
+fn pushed(belief: Belief) -> Belief {
+  position = Update { name: "x", terms: [("x", 1.0), ("v", 1.0), ("a", 0.5)] }
+  belief.step([position, gains("v", "a")], Belief.normal("a", 0.0, 4.0))
+}
+
+fn cart() -> Belief {
+  Belief.normal("x", 0.0, 4.0).multiply(Belief.normal("v", 1.0, 1.0))
+}
+
+test "case 1: one push moves both the position and the speed" {
+  next = pushed(cart())
+  expect next.variables() == ["v", "x"]
+  expect has_moments(next, "x", 1.0, 6.0) and has_moments(next, "v", 1.0, 5.0)
+  expect is_about(next.summary().covariance("x", "v"), 3.0)
+
+  seen = next.multiply(Belief.normal("x", 3.0, 2.0))
+  expect has_moments(seen, "x", 2.5, 1.5) and has_moments(seen, "v", 1.75, 3.875)
+}
+
+test "case 1: and it does so 100,000 times" {
+  set_time_limit(120s)
+  var belief = cart()
+  reading = Belief.normal("x", 3.0, 2.0)
+  for _ in 0..100_000 { belief = pushed(belief).multiply(reading) }
+  expect has_moments(belief, "x", 3.0, 1.61041)
+  expect is_about(belief.summary().variance("v"), 3.16018)
+}
+
+test "case 2: all updates read the old values" {
+  var updates: List<Update> = [
+    Update { name: "c", terms: [("k", 1.0)] },
+    Update { name: "k", terms: [("c", 1.8)], constant: 32.0 },
+  ]
+  if each(false, true) { updates.reverse() }
+
+  belief = Belief.normal("c", 20.0, 4.0).multiply(Belief.normal("k", 1.0, 9.0))
+  next = belief.step(updates, no_noise())
+  expect has_moments(next, "c", 1.0, 9.0) and has_moments(next, "k", 68.0, 12.96)
+}
+
+test "case 3: a sum that was determined carries forward" {
+  belief = Belief.normal("x", 1.0, 1.0).multiply(Belief.flat(["v"]))
+  next = belief.step([Update { name: "x", terms: [("x", 1.0), ("v", 2.0)] }], no_noise())
+  summary = next.summary()
+  expect summary.undetermined() == ["v", "x"]
+  expect is_about(summary.mean_of([("x", 1.0), ("v", -2.0)]), 1.0)
+  expect is_about(summary.variance_of([("x", 1.0), ("v", -2.0)]), 1.0)
+  expect has_moments(next.multiply(Belief.normal("x", 7.0, 1.0)), "v", 3.0, 0.5)
+}
+
+test "case 4: a gap drifts, and a variable that's replaced by noise becomes determined" {
+  noise = Belief.normal("u", 0.0, 1.0).multiply(Belief.normal("w", 0.0, 1.0))
+  game = Belief.relation(gap("ann", "bob"), 4.0, 9.0)
+  next = game.step([gains("ann", "u"), gains("bob", "w")], noise)
+  summary = next.summary()
+  expect summary.undetermined() == ["ann", "bob"]
+  expect is_about(summary.mean_of(gap("ann", "bob")), 4.0)
+  expect is_about(summary.variance_of(gap("ann", "bob")), 11.0)
+
+  reset = Update { name: "bob", terms: [("w", 1.0)], constant: 100.0 }
+  replaced = next.step([reset], Belief.normal("w", 0.0, 16.0))
+  expect has_moments(replaced, "bob", 100.0, 16.0)
+  expect replaced.summary().undetermined() == ["ann"]
+}
+
+test "case 4: flat noise is a jump of unknown size" {
+  belief = Belief.relation(gap("ann", "bob"), 4.0, 9.0).multiply(Belief.normal("bob", 100.0, 16.0))
+  next = belief.step([gains("bob", "jump")], Belief.flat(["jump"]))
+  expect next.summary().undetermined() == ["bob"]
+  expect has_moments(next, "ann", 104.0, 25.0)
+}
+
+test "case 5: a new variable can keep an old value, but can't be a copy or a constant" {
+  (belief, noise) = (Belief.normal("x", 0.0, 1.0), Belief.normal("w", 0.0, 1.0))
+  last = Update { name: "last", terms: [("x", 1.0)] }
+  seen = belief.step([last, gains("x", "w")], noise).multiply(Belief.normal("x", 3.0, 1.0))
+  expect has_moments(seen, "last", 1.0, 0.666667) and has_moments(seen, "x", 2.0, 0.666667)
+
+  same = Update { name: "x", terms: [("x", 1.0)] }
+  expect belief.step([last, same], noise) fails :constant_sum("last" | "x")
+  expect belief.step([last], noise) fails :constant_sum("last")
+  five = Update { name: "x", terms: [], constant: 5.0 }
+  expect belief.step([five], noise) fails :constant_sum("x")
+}
+
+test "case 6: tiny noise and a tiny coefficient withhold nothing" {
+  next = Belief.normal("x", 2.0, 9.0).step([gains("x", "w")], Belief.normal("w", 0.0, 1e-40))
+  expect has_moments(next, "x", 2.0, 9.0)
+  seen = next.multiply(Belief.normal("x", 4.0, 9.0))
+  expect has_moments(seen, "x", 3.0, 4.5)
+
+  faded = Update { name: "x", terms: [("x", 1e-30), ("w", 1.0)] }
+  expect has_moments(seen.step([faded], Belief.normal("w", 5.0, 2.0)), "x", 5.0, 2.0)
+}
+
+fn improper(name: Str) -> Belief {
+  Belief.normal(name, 0.0, 2.0).divide(Belief.normal(name, 0.0, 1.0))
+}
+
+test "case 7: a step never makes an improper belief proper" {
+  expect improper("x").step([gains("x", "w")], Belief.normal("w", 0.0, 4.0)) fails :improper
+  expect improper("x").step([gains("x", "w")], Belief.normal("w", 0.0, 1.0)).is_improper()
+
+  replaced = Update { name: "x", terms: [("w", 1.0)] }
+  expect improper("x").step([replaced], Belief.normal("w", 0.0, 1.0)) fails :improper
+}
+
+test "nor does it hide improper noise, even if that feeds no update" {
+  expect Belief.normal("x", 0.0, 4.0).step([gains("x", "w")], improper("w")) fails :improper
+  expect Belief.normal("x", 0.0, 4.0).step([], improper("w")) fails :improper
+}
+
+test "terms with the same name add up, and noise may feed nothing" {
+  doubled = Update { name: "x", terms: [("x", 1.5), ("v", 0.1), ("x", 0.5), ("v", -0.1)] }
+  next = cart().step([doubled], Belief.flat(["unused"]))
+  expect next.variables() == ["v", "x"] and next.summary().variance("x") == 16.0
+  expect next.precision("x", "v") == 0.0
+}
+
+test "a step refuses bad names and numbers" {
+  noise = Belief.normal("w", 0.0, 1.0)
+  unknown = Update { name: "x", terms: [("x", 1.0), ("y", each(0.0, 1.0))] }
+  expect cart().step([unknown], noise) fails :unknown_variable("y")
+  expect cart().step([gains("y", "w")], noise) fails :unknown_variable("y")
+  expect cart().step([gains("x", "w"), gains("x", "w")], noise) fails :repeated_variable("x")
+  expect cart().step([], Belief.flat(["v"])) fails :repeated_variable("v")
+  expect cart().step([gains("w", "x")], noise) fails :repeated_variable("w")
+
+  bad = each(F64.infinity(), 0.0 / 0.0)
+  expect cart().step([Update { name: "x", terms: [("x", bad)] }], noise) fails :not_finite
+  expect cart().step([Update { ..gains("x", "w"), constant: bad }], noise) fails :not_finite
+  expect cart().step([Update { name: "x", terms: [("x", 1e-200)] }], noise) fails :out_of_range
+}
