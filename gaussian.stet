@@ -7,9 +7,9 @@ part joint, step, summary
 
 must only panic explicitly
 
-import ./algebra/elimination { NegativePrecision, cut_off_from_slope, eliminate, repair, slopes }
+import ./algebra/elimination { NegativePrecision, eliminate, loses_slope, repair }
 import ./algebra/factored { Estimate, Factored, inverted }
-import ./algebra/motion { ConstantSum, Move, moved }
+import ./algebra/motion { ConstantSum, Move, Sloped, moved }
 import ./algebra/quadratic { Pooling, Quadratic, Term }
 import ./algebra/roots { stirred }
 import ./arithmetic/number { Number, one, zero }
@@ -179,15 +179,8 @@ pub fn Belief.forget(self, names: [Str]) -> Belief fails Problem {
     fail negative_precision(@curve.has_divided)
   }
 
-  // The integral along a slope is infinite. That's a harmless constant, unless it's connected to a
-  // variable that's kept, whose mean would then depend on the order of elimination.
-  for at in @curve.connected_to(slopes(steps)) {
-    if not dropped.has(at) { fail Problem.sloped(@names.key_at(at)) }
-  }
-
-  // So would the mean of one that's only tied to a slope through variables that are forgotten.
   kept = List.filled_by(@names.size, at => Size(at)).filter(at => not dropped.has(at))
-  if cut_off_from_slope(@curve, curve, kept) is some(at) { fail Problem.sloped(@names.key_at(at)) }
+  if loses_slope(@curve, steps, curve, kept) is some(at) { fail Problem.sloped(@names.key_at(at)) }
 
   // The rounding error that's passed on can hide negative precision that only just counted.
   rest = @without(names, curve).repaired_if_due(dropped.size)

@@ -10,7 +10,7 @@ pub type Problem =
   | conflicting_values(Text)  // One call observed two different values of this variable.
   | constant_sum(Text)        // A step would make a weighted sum with this variable a constant.
   | improper                  // A division has left negative precision.
-  | sloped(Text)              // This variable would lose its tie to a slope, by forgetting.
+  | sloped(Text)              // This variable would lose its tie to a slope.
   | out_of_range              // A precision or an answer is too large for an F64.
   | lost_to_rounding          // Rounding errors have grown until the answer can't be trusted.
 

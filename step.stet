@@ -37,6 +37,7 @@ pub fn Belief.step(take self, updates: [Update], noise: Belief) -> Belief fails 
     fail match problem {
       NegativePrecision(_) => negative_precision(has_divided)
       ConstantSum(sum) => Problem.constant_sum(names.key_at(sum.at))
+      Sloped(slope) => Problem.sloped(names.key_at(slope.at))
       Problem(other) => other
     }
   }

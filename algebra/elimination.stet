@@ -136,20 +136,28 @@ pub fn slopes(steps: [Step]) -> List<Size> {
   })
 }
 
-// Returns a variable that was connected to a slope among those that are kept, and no longer is in
-// `rest`, which is what's left of `whole` once the others have been eliminated.
-pub fn cut_off_from_slope(whole: Quadratic, rest: Quadratic, kept: [Size]) -> Size? {
+// Returns a variable that's kept, and would lose its tie to a slope. `rest` is what's left of
+// `whole` once these steps have eliminated the others.
+pub fn loses_slope(whole: Quadratic, steps: [Step], rest: Quadratic, kept: [Size]) -> Size? {
   proved require rest.size() == whole.size(), every at in kept { at < whole.size() }
+  proved require every step in steps { step.fits(whole.size()) }
 
   claim if succeeds and result is some(at) { at < whole.size() }
   claim if fails { fails :lost_to_rounding | :out_of_range }
 
+  // The integral along a slope is infinite. That's a harmless constant, unless it's connected to a
+  // variable that's kept, whose mean would then depend on the order of elimination.
+  for at in whole.connected_to(slopes(steps)) {
+    if kept.has(at) { return at }
+  }
+
+  // So would the mean of one that's only tied to a slope through variables that are eliminated.
   // Finding the slopes is slow, so it's only done if a division went in and some tie has been cut.
   if not whole.has_divided or rest.count_groups(kept) == whole.count_groups(kept) { return none }
 
   // An improper belief has no means either way.
-  (steps, _) = eliminate(rest, kept) catch NegativePrecision(_) { return none }
-  sloped = slopes(steps)
+  (later, _) = eliminate(rest, kept) catch NegativePrecision(_) { return none }
+  sloped = slopes(later)
   (before, after) = (whole.connected_to(sloped), rest.connected_to(sloped))
   kept.first_where(at => before.has(at) and not after.has(at))
 }

@@ -6,7 +6,7 @@
 
 import ../arithmetic/number { Number, zero }
 import ../problem { Problem }
-import ./elimination { eliminate, reach }
+import ./elimination { eliminate, loses_slope, reach }
 import ./quadratic { Quadratic, Term, are_within }
 
 // The result's variable `at` is this sum of the curve's variables, which are in rising order.
@@ -15,15 +15,37 @@ pub data Move { at: Size, terms: List<Term>, constant: Number }
 // The moves would make some weighted sum a constant, and the result's variable `at` is in it.
 pub data ConstantSum { at: Size }
 
+// The result's variable `at` would lose its tie to a slope.
+pub data Sloped { at: Size }
+
 // The curve's variables from `own` on are noise. The result has `size` variables, and each one
 // that isn't moved is the curve's variable with the same number.
 pub fn moved(take curve: Quadratic, own: Size, moves: [Move], size: Size) -> Quadratic {
+  // Only a division can leave a slope.
+  ties = if curve.has_divided { tied(curve, moves) } else { none }
+
   var motion = Motion(curve, own, moves, size)
   while motion.pending.pop() is some(move) { motion.make(move) }
 
-  var next = eliminate(motion.curve, motion.leaving.keys()).1.select(motion.places)
+  (steps, rest) = eliminate(motion.curve, motion.leaving.keys())
+  if ties is some(whole) and loses_slope(whole, steps, rest, motion.places) is some(place) {
+    fail Sloped { at: motion.places.find(place) else panic("it's one of those that are kept") }
+  }
+
+  var next = rest.select(motion.places)
   for move in moves { next.shift(move.at, move.constant) }
   next
+}
+
+// Returns a curve that only shows what's connected, if each move links all of its terms, as a
+// relation would.
+fn tied(curve: Quadratic, moves: [Move]) -> Quadratic {
+  var ties = copy curve
+  for move in moves {
+    for i in 1..move.terms.size { ties.link(move.terms[i - 1].at, move.terms[i].at) }
+  }
+
+  ties
 }
 
 // `leaving` has the curve's variables that still hold an old value which isn't kept. `places` says

@@ -3,7 +3,7 @@
 // With a precision matrix P and an information vector h, the curve is exp(h'x - x'Px / 2). So
 // multiplying two curves adds their exponents, and dividing subtracts them.
 
-import ../arithmetic/number { Number, zero }
+import ../arithmetic/number { Number, one, zero }
 import ../problem { Problem }
 import ./probe { Probe, no_error }
 import ./roots { Floor, Roots, no_roots, stirred }
@@ -371,6 +371,15 @@ pub fn Quadratic.count_groups(self, variables: [Size]) -> Size {
   }
 
   firsts.size
+}
+
+// Makes two variables count as connected. The curve's numbers mean nothing after that.
+pub fn Quadratic.link(edit self, i: Size, j: Size) {
+  proved require i < @size(), j < @size()
+
+  claim @is_like(old self)
+
+  @rows[max(i, j)].precision[min(i, j)] = one
 }
 
 // Sets a variable's links to zero.

@@ -1,6 +1,7 @@
 // The ticket's cases for a step, and the ways in which one is refused.
 
 import gaussian { Belief, Update }
+import random
 import ./helpers { gains, gap, has_moments, is_about, no_noise }
 
 fn pushed(belief: Belief) -> Belief {
@@ -135,4 +136,61 @@ test "a step refuses bad names and numbers" {
   expect cart().step([Update { name: "x", terms: [("x", bad)] }], noise) fails :not_finite
   expect cart().step([Update { ..gains("x", "w"), constant: bad }], noise) fails :not_finite
   expect cart().step([Update { name: "x", terms: [("x", 1e-200)] }], noise) fails :out_of_range
+}
+
+// It has a pull of 1 and no precision.
+fn slope(terms: [(Text, F64)]) -> Belief {
+  Belief.relation(terms, 1.0, 1.0).divide(Belief.relation(terms, 0.0, 1.0))
+}
+
+test "a slope can gain noise or be replaced, but can't lose its tie to a variable" {
+  (sloped, noise) = (slope([("x", 1.0)]), Belief.normal("w", 0.0, each(1e-40, 1.0)))
+  next = sloped.step([gains("x", "w")], noise)
+  expect next.summary().undetermined() == ["x"]
+  expect has_moments(next.multiply(Belief.normal("x", 3.0, 2.0)), "x", 5.0, 2.0)
+
+  replaced = sloped.step([Update { name: "x", terms: [("w", 1.0)] }], noise)
+  expect replaced.summary().mean("x") == 0.0
+
+  expect sloped.step([gains("x", "w")], Belief.flat(["w"])) fails :sloped("x")
+  moving = sloped.multiply(Belief.normal("v", 1.0, 1.0))
+  expect moving.step([gains("x", "v")], no_noise()) fails :sloped("v")
+}
+
+fn any_sum(edit rng: random.Rng, names: [Text]) -> List<(Text, F64)> {
+  rng.sample(names, rng.between(1, 2)).map(name => (name, [1.0, -1.0, 2.0][rng.below(3)]))
+}
+
+test "a slope is treated as relations and forgetting treat it" {
+  var rng = random.new(each(0..1000))
+  names: List<Text> = ["a", "b", "c", "d"]
+  var belief = Belief.flat(names).multiply(slope(any_sum(edit rng, names)))
+  for _ in 0..rng.below(4) {
+    belief = belief.with_relation(any_sum(edit rng, names), 2.0, 3.0)
+  }
+
+  moving = rng.sample(names, rng.between(1, 3))
+  var related = copy belief, noise = no_noise(), updates = List<Update>()
+  for name in moving {
+    sum = any_sum(edit rng, names)
+    related = related.with_relation(sum + [("new {name}", -1.0)], -5.0, 0.5)
+    noise = noise.multiply(Belief.normal("noise {name}", 0.0, 0.5))
+    updates.push(Update { name, terms: sum + [("noise {name}", 1.0)], constant: 5.0 })
+  }
+
+  var expected = related.forget(moving) catch :sloped(_) {
+    expect belief.step(updates, noise) fails :sloped(_)
+    return
+  }
+
+  // Each reading gives more of the slope a peak.
+  var next = belief.step(updates, noise)
+  renamed = names.map(name => if moving.has(name) { "new {name}" } else { name })
+  for i, seen in names {
+    next = next.multiply(Belief.normal(seen, 1.0, 1.0))
+    expected = expected.multiply(Belief.normal(renamed[i], 1.0, 1.0))
+    for j, name in names {
+      expect next.summary().mean(name) == expected.summary().mean(renamed[j])
+    }
+  }
 }
