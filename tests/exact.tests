@@ -107,6 +107,44 @@ pub fn Model.forget(edit self, dropped: [Int]) {
   if is_cut_off and not @is_improper() { fail Problem.sloped("") }
 }
 
+// The variable `at` becomes this weighted sum of all the variables, plus the constant.
+pub data Assignment { at: Int, weights: List<Fraction>, constant: Fraction }
+
+// Makes the assignments, and drops the noise, which has been multiplied in. The model has to be
+// proper, with no slope. Returns false if some weighted sum would be a constant.
+//
+// The new curve's height at y is the old one's highest among the values that lead to y. So this
+// finds that point by Lagrange's method, whose multipliers are the new curve's gradient.
+pub fn Model.step(edit self, assignments: [Assignment], noise: [Int]) -> Bool {
+  (before, size) = (copy self, @size())
+  kept = @present.keys().filter(i => not noise.has(i) and not assignments.any(a => a.at == i))
+  rows =
+    assignments + kept.map(at => Assignment { at, weights: unit(at, size), constant: ratio(0) })
+  system = List.filled_by(size, i => before.precision[i] + rows.map(row => row.weights[i]))
+    + rows.map(row => row.weights + List.filled(rows.size, ratio(0)))
+
+  for at in before.present { @remove(at) }
+  for i, row in rows {
+    target = unit(size + i, system.size).map(entry => entry.times(ratio(-1)))
+    solution = solve(system, target) else return false
+    for j, other in rows { @precision[row.at][other.at] = solution[size + j] }
+  }
+
+  target = before.information + rows.map(row => row.constant.times(ratio(-1)))
+  solution = solve(system, target) else panic("there's no slope")
+  is_clear = before.is_clear(before.present.keys())
+  for i, row in rows {
+    @present.add(row.at)
+    @information[row.at] = solution[size + i]
+    @note_strength(row.at, if kept.has(row.at) { before.strongest[row.at] } else { ratio(0) })
+    if not is_clear { @blurred.add(row.at) }
+  }
+
+  true
+}
+
+fn unit(at: Int, size: Int) -> List<Fraction> { List.filled_by(size, i => ratio(Int(i == at))) }
+
 fn Model.remove(edit self, at: Int) {
   @present.swap_remove(at)
   @blurred.swap_remove(at)

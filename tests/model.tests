@@ -11,7 +11,7 @@ fn is_right(answer: F64?, exact: Fraction) -> Bool {
 }
 
 // Reads each precision, each variable, each difference and each covariance between those.
-fn expect_agreement(twin: Twin) {
+pub fn expect_agreement(twin: Twin) {
   (belief, model) = (twin.belief, twin.model)
   present = model.present.keys().sorted()
   expect belief.variables() == present.map(i => names[i])

@@ -8,7 +8,7 @@ import ./fraction { Fraction, dot }
 import ./twin { Relation, Tenths, Twin, any_relation, names }
 
 // `largest` is the size of the largest value that can still affect an exact answer.
-fn expect_sound(twin: Twin, largest: F64 = 1.0) {
+pub fn expect_sound(twin: Twin, largest: F64 = 1.0) {
   model = twin.model
   present = model.present.keys()
   clear = present.filter(i => model.is_clear(model.connected_to(i)))
