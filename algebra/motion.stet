@@ -59,7 +59,7 @@ fn Motion.new(take curve: Quadratic, own: Size, moves: [Move], size: Size) -> Mo
 }
 
 fn Motion.make(edit self, move: Move) {
-  choices = move.terms.filter(term => @leaving.has(term.at))
+  choices = move.terms.filter(term => @leaving.has(term.at) and not is_rounded_zero(term.weight))
   pivot = choices.max_by(term => influence(@curve, term)) else fail ConstantSum { at: move.at }
   if pivot.weight.is_swamped(0.0) { fail Problem.lost_to_rounding }
 
@@ -76,6 +76,12 @@ fn Motion.substitute(edit self, at: Size, terms: [Term]) {
     weight = move.terms.remove(found).weight
     move.terms = plus_multiple(move.terms, weight, terms)
   }
+}
+
+// Whether a weight would have cancelled but for the caller's rounding. If it cancelled in several
+// stages, its sway shows that better than its bulk does.
+fn is_rounded_zero(weight: Number) -> Bool {
+  weight.is_leftover(max(weight.bulk, weight.sway.abs()))
 }
 
 // Ranks a term by its standard deviation, if the other variables were fixed.

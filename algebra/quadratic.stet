@@ -553,18 +553,21 @@ pub fn Quadratic.substitute(edit self, at: Size, terms: [Term]) {
   }
 }
 
-// Records the error from a term that was put in place of a variable with this precision. It's more
-// than the peak allows for if the term's weight is what's left of a cancellation.
+// Records the error from a term that was put in place of a variable with this precision.
 fn Quadratic.distrust_weight(edit self, term: Term, precision: F64) {
   proved require term.at < @size()
 
   claim @is_like(old self)
 
-  size = max(term.weight.rounded().abs(), term.weight.noise())
+  size = term.weight.rounded().abs()
   @rows[term.at].peak = max(@rows[term.at].peak, size * precision * size)
+
+  // A weight that's left of a cancellation is off in every entry alike, which tilts the evidence.
+  // That's harmless while the root of a precision is five digits above the tilt.
   if term.weight.bulk > 10.0 * size {
-    @distrust_precision(term.at, roundoff * term.weight.bulk * precision * size)
-    @distrust_roots(term.at, roundoff * term.weight.bulk * precision.sqrt())
+    tilt = roundoff * term.weight.bulk * precision.sqrt()
+    @distrust_precision(term.at, 1e5 * tilt * tilt)
+    @distrust_roots(term.at, tilt)
   }
 }
 

@@ -138,6 +138,55 @@ test "a step refuses bad names and numbers" {
   expect cart().step([Update { name: "x", terms: [("x", 1e-200)] }], noise) fails :out_of_range
 }
 
+test "updates that would make a sum a constant but for the caller's rounding are refused" {
+  belief = each(cart(), Belief.flat(["x", "v"]))
+  third = Update { name: "x", terms: [("x", 1.0), ("v", 1.0 / 3.0)] }
+  whole = Update { name: "v", terms: [("x", 3.0), ("v", 1.0)] }
+  expect belief.step([third, whole], no_noise()) fails :constant_sum("x" | "v")
+
+  nothing = Update { name: "x", terms: [("x", 0.1 * 3.0), ("x", -0.3)] }
+  expect belief.step([nothing], no_noise()) fails :constant_sum("x")
+
+  // Noise keeps them apart, unless the result holds that too.
+  noisy = Update { name: "v", terms: whole.terms + [("w", 1.0)] }
+  (noise, kept) = (Belief.normal("w", 0.0, 1.0), Update { name: "z", terms: [("w", 1.0)] })
+  expect belief.step([third, noisy], noise).variables() == ["v", "x"]
+  expect belief.step([third, noisy, kept], noise) fails :constant_sum(_)
+}
+
+test "so is an update that's been calculated as a mix of the others, in any units" {
+  var rng = random.new(each(0..300))
+  names = List.filled_by(rng.between(2, 6), i => "x{i}")
+  units = names.map(_ => 10.0.powi(rng.between(-20, 20)))
+  var belief = no_noise(), rows = List<List<F64>>(), mix = names.map(_ => 0.0)
+  for name in names {
+    prior = Belief.normal(name, 0.0, 10.0.powi(rng.between(-20, 20)))
+    belief = belief.multiply(if rng.chance(0.3) { Belief.flat([name]) } else { prior })
+  }
+
+  for _ in 1..names.size {
+    (row, share) = (units.map(unit => unit * (rng.float() - 0.5)), rng.float() + 0.1)
+    for i, edit weight in mix { weight += share * row[i] }
+    rows.push(row)
+  }
+
+  rows.insert(rng.below(names.size), mix)
+  updates = List.filled_by(names.size, i => {
+    Update { name: names[i], terms: List.filled_by(names.size, j => (names[j], rows[i][j])) }
+  })
+
+  expect belief.step(updates, no_noise()) fails :constant_sum(_)
+}
+
+test "updates that are only close to that are made" {
+  sum = Update { name: "x", terms: [("x", 1.0), ("v", 1.0)] }
+  near = Update { name: "v", terms: [("x", 1.0), ("v", 1.0 + 1e-9 / 3.0)] }
+  expect is_about(
+    cart().step([sum, near], no_noise()).summary().variance_of(gap("v", "x")),
+    1e-18 / 9.0,
+  )
+}
+
 // It has a pull of 1 and no precision.
 fn slope(terms: [(Text, F64)]) -> Belief {
   Belief.relation(terms, 1.0, 1.0).divide(Belief.relation(terms, 0.0, 1.0))
