@@ -214,13 +214,13 @@ fn Belief.without(self, names: [Str], unlinked: Quadratic) -> Belief {
 }
 
 // A repair costs as much as forgetting every variable, so it usually waits until that many have
-// gone.
-fn Belief.repaired_if_due(take self, newly_forgotten: Size) -> Belief {
+// gone, `rounds` times over.
+fn Belief.repaired_if_due(take self, newly_forgotten: Size, rounds: u8 = 1) -> Belief {
   claim if fails { fails :lost_to_rounding | :out_of_range }
 
   var belief = self
   forgotten = belief.forgotten_since_repair + newly_forgotten
-  if forgotten < belief.names.size and not belief.curve.has_inherited_much() {
+  if forgotten < Int(rounds) * belief.names.size and not belief.curve.has_inherited_much() {
     belief.forgotten_since_repair = forgotten
     return belief
   }

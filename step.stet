@@ -2,6 +2,10 @@
 
 part of gaussian
 
+// A track can move every variable this many times between repairs. One comes sooner if the steps
+// magnify rounding error.
+const steps_per_repair = 4
+
 // The variable `name` becomes exactly the weighted sum plus the constant.
 pub data Update { name: Text, terms: List<(Text, F64)>, constant: F64 = 0.0 }
 
@@ -42,7 +46,9 @@ pub fn Belief.step(take self, updates: [Update], noise: Belief) -> Belief fails 
     }
   }
 
-  next = Belief { names, curve, forgotten_since_repair: forgotten }.repaired_if_due(updates.size)
+  next = Belief { names, curve, forgotten_since_repair: forgotten }.repaired_if_due(
+    updates.size, steps_per_repair,
+  )
   if was_improper and not next.is_improper() { fail Problem.improper }
   next
 }

@@ -163,7 +163,7 @@ pub fn loses_slope(whole: Quadratic, steps: [Step], rest: Quadratic, kept: [Size
 }
 
 // How far a variable's precision stands above rounding error. This doesn't depend on its units.
-fn clarity(curve: Quadratic, at: Size) -> F64 {
+pub fn clarity(curve: Quadratic, at: Size) -> F64 {
   proved require at < curve.size()
 
   curve.precision(at, at).rounded() / curve.noise(at)
@@ -198,7 +198,7 @@ fn leans(curve: Quadratic, link: Term, step: Step) -> Bool {
     and not step.buries(link.weight, bulk, error_share * noise)
 }
 
-fn eliminate_one(edit curve: Quadratic, at: Size, links: [Term]) -> Step {
+pub fn eliminate_one(edit curve: Quadratic, at: Size, links: [Term]) -> Step {
   proved require at < curve.size(), are_within(links, curve.size()), are_rising(links)
 
   claim curve.is_like(old curve)

@@ -6,8 +6,16 @@
 
 import ../arithmetic/number { Number, zero }
 import ../problem { Problem }
-import ./elimination { eliminate, loses_slope, reach }
+import ./elimination { Step, clarity, eliminate, eliminate_one, loses_slope, reach }
 import ./quadratic { Quadratic, Term, are_within }
+
+// An old value can go out of turn while it has this share of the precision that it started with.
+const least_sturdy_share = 1e-8
+
+// A move with more terms than this is slow to put into the others. So it takes a pivot that they
+// don't read, as a relation would, unless another term varies this many times more.
+const long_move = 32
+const max_private_handicap = 1e6
 
 // The result's variable `at` is this sum of the curve's variables, which are in rising order.
 pub data Move { at: Size, terms: List<Term>, constant: Number }
@@ -27,12 +35,19 @@ pub fn moved(take curve: Quadratic, own: Size, moves: [Move], size: Size) -> Qua
   var motion = Motion(curve, own, moves, size)
   while motion.pending.pop() is some(move) { motion.make(move) }
 
-  (steps, rest) = eliminate(motion.curve, motion.leaving.keys())
+  motion.eliminate_sturdy(motion.leaving.keys())
+  (steps, rest) = if motion.leaving.is_empty() {
+    (List<Step>(), take motion.curve)
+  } else {
+    eliminate(motion.curve, motion.leaving.keys())
+  }
+
   if ties is some(whole) and loses_slope(whole, steps, rest, motion.places) is some(place) {
     fail Sloped { at: motion.places.find(place) else panic("it's one of those that are kept") }
   }
 
   var next = rest.select(motion.places)
+  next.check_range()
   for move in moves { next.shift(move.at, move.constant) }
   next
 }
@@ -49,23 +64,85 @@ fn tied(curve: Quadratic, moves: [Move]) -> Quadratic {
 }
 
 // `leaving` has the curve's variables that still hold an old value which isn't kept. `places` says
-// where each of the result's variables is in the curve, once its move has been made.
-type Motion { curve: Quadratic, pending: List<Move>, leaving: Set<Size>, places: List<Size> }
+// where each of the result's variables is in the curve, once its move has been made. The last move
+// that's pending is the next. `crowds` has about how many variables each one has been linked to.
+type Motion {
+  curve: Quadratic,
+  first_precisions: List<F64>,
+  crowds: List<Size>,
+  pending: List<Move>,
+  leaving: Set<Size>,
+  places: List<Size>,
+}
 
 fn Motion.new(take curve: Quadratic, own: Size, moves: [Move], size: Size) -> Motion {
   var leaving = Set.of(moves.map(move => move.at).filter(at => at < own))
   for at in own..curve.size() { leaving.add(at) }
-  Motion { curve, pending: moves.reversed(), leaving, places: List.filled_by(size, at => Size(at)) }
+  Motion {
+    first_precisions: List.filled_by(curve.size(), at => curve.precision(at, at).rounded()),
+    crowds: List.filled(max(curve.size(), size), 0),
+    curve,
+    pending: moves.reversed(),
+    leaving,
+    places: List.filled_by(size, at => Size(at)),
+  }
 }
 
 fn Motion.make(edit self, move: Move) {
   choices = move.terms.filter(term => @leaving.has(term.at) and not is_rounded_zero(term.weight))
-  pivot = choices.max_by(term => influence(@curve, term)) else fail ConstantSum { at: move.at }
+  pivot = choices.max_by(term => @rank(term, move)) else fail ConstantSum { at: move.at }
   if pivot.weight.is_swamped(0.0) { fail Problem.lost_to_rounding }
 
   @substitute(pivot.at, solved(move.terms, pivot))
   @leaving.swap_remove(pivot.at)
   @places[move.at] = pivot.at
+
+  // Each old value that has been linked in slows the rest down, so it goes once no move reads it.
+  linked = move.terms.map(term => term.at).filter(at => @leaving.has(at))
+  @eliminate_sturdy(linked.filter(at => @find_reader(at) is none))
+  @choose_next(linked)
+}
+
+// Picks a move that reads one of these old values, so that it can go. Apart from that, taking the
+// least linked variables first keeps the curve sparse for longer.
+fn Motion.choose_next(edit self, linked: [Size]) {
+  best = @pending.find_min_by(move => @crowds[move.at]) else return
+  last = @pending.size - 1
+  @pending.swap(best, last)
+  for at in linked {
+    if @leaving.has(at) and @find_reader(at) is some(reader) {
+      @pending.swap(reader, last)
+      return
+    }
+  }
+}
+
+fn Motion.find_reader(self, at: Size) -> Size? {
+  @pending.find_last_where(move => find_term(move.terms, at) is not none)
+}
+
+// Ranks a term by its standard deviation, if the other variables were fixed. Flat ones come first.
+fn Motion.rank(self, term: Term, move: Move) -> (Bool, F64) {
+  var deviation = max(term.weight.rounded().abs(), term.weight.noise()) / reach(@curve, term.at)
+  if move.terms.size > long_move and @find_reader(term.at) is none {
+    deviation *= max_private_handicap
+  }
+
+  (@curve.precision(term.at, term.at).is_zero(), deviation)
+}
+
+// Integrates out as many of these old values as are well clear of rounding error.
+fn Motion.eliminate_sturdy(edit self, take unread: List<Size>) {
+  var waiting = unread
+  while waiting.find_max_by(at => clarity(@curve, at)) is some(best) {
+    at = waiting.remove(best)
+    is_sturdy = @curve.precision(at, at).rounded() > least_sturdy_share * @first_precisions[at]
+    if not (is_sturdy and clarity(@curve, at) > 1.0) { continue }
+
+    shares = eliminate_one(edit @curve, at, @curve.links(at)).shares
+    for share in shares { @crowds[share.at] = shares.size }
+    @leaving.swap_remove(at)
+  }
 }
 
 // Puts a sum in place of the variable `at`, in the curve and in the moves that are pending.
@@ -82,12 +159,6 @@ fn Motion.substitute(edit self, at: Size, terms: [Term]) {
 // stages, its sway shows that better than its bulk does.
 fn is_rounded_zero(weight: Number) -> Bool {
   weight.is_leftover(max(weight.bulk, weight.sway.abs()))
-}
-
-// Ranks a term by its standard deviation, if the other variables were fixed.
-fn influence(curve: Quadratic, term: Term) -> (Bool, F64) {
-  size = max(term.weight.rounded().abs(), term.weight.noise())
-  (curve.precision(term.at, term.at).is_zero(), size / reach(curve, term.at))
 }
 
 // Returns the pivot's variable as a sum of the others, and of the new value that takes its place.

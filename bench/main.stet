@@ -1,7 +1,7 @@
 // Runs the package at a realistic size, prints how long each job takes, and fails if an answer is
 // wrong. The argument is the number of players in the league.
 
-import gaussian { Belief }
+import gaussian { Belief, Update }
 import random
 
 data WrongAnswer { job: Text }
@@ -31,6 +31,32 @@ fn league(players: Int) {
   }
 
   _ = report("read every mean", start)
+  drift(belief, 1)
+  drift(belief, players)
+}
+
+// Lets some of a league's ratings drift, by relations and then by a step, which have to agree.
+fn drift(league: Belief, count: Int) {
+  names = List.filled_by(count, player => "p{player}")
+  var related = copy league, stepped = copy league, start = Clock.monotonic()
+  for name in names {
+    related = related.with_relation([("new {name}", 1.0), (name, -1.0)], 0.0, 1e-4)
+  }
+
+  related = related.forget(names)
+  start = report("move {count} of them by relations", start)
+
+  var noise = Belief.flat([]), updates = List<Update>()
+  for name in names {
+    noise = noise.multiply(Belief.normal("{name} drift", 0.0, 1e-4))
+    updates.push(Update { name, terms: [(name, 1.0), ("{name} drift", 1.0)] })
+  }
+
+  stepped = stepped.step(updates, noise)
+  _ = report("move {count} of them by a step", start)
+  if stepped.precision("p0", "p0") != related.precision("new p0", "new p0") {
+    fail WrongAnswer { job: "drift" }
+  }
 }
 
 // Follows a target that moves at a steady speed, from readings of its position alone.
@@ -45,7 +71,24 @@ fn track(steps: Int) {
   }
 
   if belief.summary().mean("v{steps}") != 2.5 { fail WrongAnswer { job: "track" } }
-  _ = report("track for {steps} steps", start)
+  _ = report("track for {steps} ticks by relations", start)
+}
+
+fn track_by_steps(steps: Int) {
+  start = Clock.monotonic()
+  updates: List<Update> = [
+    Update { name: "x", terms: [("x", 1.0), ("v", 1.0), ("slip", 1.0)] },
+    Update { name: "v", terms: [("v", 1.0), ("push", 1.0)] },
+  ]
+
+  noise = Belief.normal("slip", 0.0, 1e-6).multiply(Belief.normal("push", 0.0, 1e-3))
+  var belief = Belief.flat(["x", "v"])
+  for t in 1..=steps {
+    belief = belief.step(updates, noise).multiply(Belief.normal("x", 2.5 * F64(t), 4.0))
+  }
+
+  if belief.summary().mean("v") != 2.5 { fail WrongAnswer { job: "track by steps" } }
+  _ = report("track for {steps} ticks by steps", start)
 }
 
 fn report(job: Str, start: MonotonicTime) -> MonotonicTime {
@@ -63,5 +106,6 @@ fn main() -> u8 {
 
   league(players)
   track(100_000)
+  track_by_steps(100_000)
   0
 }

@@ -243,3 +243,23 @@ test "a slope is treated as relations and forgetting treat it" {
     }
   }
 }
+
+test "ratings that each move toward the mean of a large league keep their gaps" {
+  (size, drift) = (40, each(1e-40, 1e-6, 1.0))
+  names = List.filled_by(size, i => "p{i}")
+  var league = no_noise(), noise = no_noise(), updates = List<Update>()
+  for i, name in names {
+    if i > 0 {
+      league = league.with_relation(gap(name, names[i - 1]), 2.0, 3.0)
+    }
+
+    noise = noise.multiply(Belief.normal("w{i}", 0.0, drift))
+    terms = names.map(other => (other, 0.0025)) + [(name, 0.9), ("w{i}", 1.0)]
+    updates.push(Update { name, terms })
+  }
+
+  summary = league.step(updates, noise).summary()
+  expect summary.undetermined().size == size
+  expect is_about(summary.mean_of(gap("p39", "p0")), 0.9 * 78.0)
+  expect is_about(summary.variance_of(gap("p39", "p0")), 0.81 * 117.0 + 2.0 * drift)
+}
