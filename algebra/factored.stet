@@ -173,11 +173,15 @@ fn Factored.is_unsettled(self, step: Step, load: Number, loads: [Number], deviat
 
   // Through those links, the step's own pull could move the mean this far.
   shift = step.lost_pull() * (blur / step.noise)
-  is_leftover = load.is_leftover(bulk, blur) or step.buries(load, bulk, error_share * blur)
-  if shift > max_shift * deviation or not is_leftover { return true }
+  if shift > max_shift * deviation { return true }
+
+  // Our own error can be passed on from a cancellation that the bulk doesn't show.
+  error = error_share * blur
+  is_leftover = load.is_leftover(bulk, blur) or step.buries(load, bulk, error)
+  if not is_leftover and not (load.rounded().abs() <= error) { return true }
 
   // A leftover can hide a real load. If the step's spread isn't known, this is infinite or NaN.
-  most_load = step.most_real(load, bulk, error_share * blur) else return false
+  most_load = step.most_real(load, bulk, error) else return false
   added = most_load * step.spread
   not (added <= max_added_spread * deviation and added * step.distance <= max_shift * deviation)
 }

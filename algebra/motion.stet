@@ -8,6 +8,7 @@ import ../arithmetic/number { Number, zero }
 import ../problem { Problem }
 import ./elimination { Step, clarity, eliminate, eliminate_one, loses_slope, reach }
 import ./quadratic { Quadratic, Term, are_within }
+import ./trails { Trails }
 
 // An old value can go out of turn while it has this share of the precision that it started with.
 const least_sturdy_share = 1e-8
@@ -36,6 +37,7 @@ pub fn moved(take curve: Quadratic, own: Size, moves: [Move], size: Size) -> Qua
   while motion.pending.pop() is some(move) { motion.make(move) }
 
   motion.eliminate_sturdy(motion.leaving.keys())
+  motion.trails.close(edit motion.curve, left_open: 0)
   (steps, rest) = if motion.leaving.is_empty() {
     (List<Step>(), take motion.curve)
   } else {
@@ -70,6 +72,7 @@ type Motion {
   curve: Quadratic,
   first_precisions: List<F64>,
   crowds: List<Size>,
+  trails: Trails,
   pending: List<Move>,
   leaving: Set<Size>,
   places: List<Size>,
@@ -81,6 +84,7 @@ fn Motion.new(take curve: Quadratic, own: Size, moves: [Move], size: Size) -> Mo
   Motion {
     first_precisions: List.filled_by(curve.size(), at => curve.precision(at, at).rounded()),
     crowds: List.filled(max(curve.size(), size), 0),
+    trails: Trails(curve.size()),
     curve,
     pending: moves.reversed(),
     leaving,
@@ -99,7 +103,12 @@ fn Motion.make(edit self, move: Move) {
 
   // Each old value that has been linked in slows the rest down, so it goes once no move reads it.
   linked = move.terms.map(term => term.at).filter(at => @leaving.has(at))
-  @eliminate_sturdy(linked.filter(at => @find_reader(at) is none))
+  unread = linked.filter(at => @find_reader(at) is none)
+  if not unread.is_empty() {
+    @eliminate_sturdy(unread)
+    @trails.close(edit @curve)
+  }
+
   @choose_next(linked)
 }
 
@@ -136,10 +145,11 @@ fn Motion.eliminate_sturdy(edit self, take unread: List<Size>) {
   var waiting = unread
   while waiting.find_max_by(at => clarity(@curve, at)) is some(best) {
     at = waiting.remove(best)
-    is_sturdy = @curve.precision(at, at).rounded() > least_sturdy_share * @first_precisions[at]
-    if not (is_sturdy and clarity(@curve, at) > 1.0) { continue }
+    least = max(least_sturdy_share * @first_precisions[at], @trails.noise(at))
+    if not (@curve.precision(at, at).rounded() > least and clarity(@curve, at) > 1.0) { continue }
 
     shares = eliminate_one(edit @curve, at, @curve.links(at)).shares
+    @trails.follow(at, shares, -1.0)
     for share in shares { @crowds[share.at] = shares.size }
     @leaving.swap_remove(at)
   }
@@ -147,7 +157,8 @@ fn Motion.eliminate_sturdy(edit self, take unread: List<Size>) {
 
 // Puts a sum in place of the variable `at`, in the curve and in the moves that are pending.
 fn Motion.substitute(edit self, at: Size, terms: [Term]) {
-  @curve.substitute(at, terms)
+  if @curve.substitute(at, terms) is some(legacy) { @trails.start(at, legacy) }
+  @trails.follow(at, terms, 1.0)
   for edit move in @pending {
     found = find_term(move.terms, at) else continue
     weight = move.terms.remove(found).weight

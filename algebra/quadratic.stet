@@ -57,8 +57,11 @@ type Row {
 
 fn Row.inheritance(self) -> F64 { max(@inherited, @probe.scale()) }
 
-// The size of the errors that a variable leaves to others when it goes.
-type Legacy { scale: F64, written_off: F64, swayed: F64 }
+// The size of the errors that a variable leaves to others when it goes. `bulk` is that of its
+// information.
+pub type Legacy { scale: F64, written_off: F64, swayed: F64, bulk: F64 }
+
+pub fn Legacy.noise(self, weight: F64) -> F64 { weight * (@scale * resolution) * weight }
 
 fn Row.inherit(edit self, legacy: Legacy, weight: F64) {
   @inherited = max(@inherited, weight * legacy.scale * weight)
@@ -211,8 +214,27 @@ pub fn Quadratic.pass_on_noise(edit self, at: Size, shares: [Term]) {
 fn Quadratic.legacy(self, at: Size) -> Legacy {
   proved require at < @size()
 
+  row = @rows[at]
   scale = @scale(at)
-  Legacy { scale, written_off: @rows[at].written_off, swayed: min(@rows[at].swayed, scale) }
+  Legacy {
+    scale,
+    written_off: row.written_off,
+    swayed: min(row.swayed, scale),
+    bulk: row.information.bulk,
+  }
+}
+
+// Gives a variable this share of the errors that `substitute` returned.
+pub fn Quadratic.inherit(edit self, at: Size, legacy: Legacy, share: F64) {
+  proved require at < @size()
+
+  claim @is_like(old self)
+
+  edit row = @rows[at]
+  row.inherit(legacy, share)
+  bulk = max(row.information.bulk, share.abs() * legacy.bulk)
+  row.information = row.information.with_bulk(bulk).cleaned()
+  @settle(at)
 }
 
 // A variable's probe, with its own rounding error as well as what it has inherited.
@@ -517,15 +539,18 @@ pub fn Quadratic.fix(edit self, at: Size, value: Number) {
 }
 
 // Puts a weighted sum in place of a variable. The sum's term for `at` is a new variable, which
-// takes over that number.
-pub fn Quadratic.substitute(edit self, at: Size, terms: [Term]) {
+// takes over that number. Returns the old one's errors for the caller to pass on, unless it was
+// flat.
+pub fn Quadratic.substitute(edit self, at: Size, terms: [Term]) -> Legacy? {
   proved require at < @size(), are_within(terms, @size())
 
   claim @is_like(old self)
 
   (links, diagonal) = (@links(at), @precision(at, at))
   (legacy, probe) = (@legacy(at), @whole_probe(at))
-  (information, roots) = (@information(at), copy @rows[at].roots)
+  (pull, roots) = (@information(at), copy @rows[at].roots)
+  is_flat = diagonal.is_zero() and links.is_empty()
+  information = if is_flat { pull } else { pull.with_bulk(pull.rounded().abs()) }
   @clear(at)
 
   for i, term in terms {
@@ -549,8 +574,9 @@ pub fn Quadratic.substitute(edit self, at: Size, terms: [Term]) {
   for term in terms {
     @distrust_weight(term, diagonal.rounded().abs())
     @settle(term.at)
-    if not diagonal.is_zero() { @rows[term.at].inherit(legacy, term.weight.rounded()) }
   }
+
+  if is_flat { none } else { legacy }
 }
 
 // Records the error from a term that was put in place of a variable with this precision.

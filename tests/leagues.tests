@@ -3,14 +3,14 @@
 
 import gaussian { Belief }
 import random
-import ./helpers { gap, is_about }
+import ./helpers { gains, gap, is_about, no_noise }
 
-// Each player's rating gains noise of its own.
-type League { belief: Belief, size: Int, drift: F64, round: Int = 0 }
+// Each player's rating gains noise of its own, by a step or else by relations to new names.
+type League { belief: Belief, size: Int, drift: F64, is_by_steps: Bool, round: Int = 0 }
 
-fn League.new(size: Int, drift: F64) -> League {
+fn League.new(size: Int, drift: F64, is_by_steps: Bool = false) -> League {
   names = List.filled_by(size, i => "{i}@0")
-  League { belief: Belief.flat(names), size, drift }
+  League { belief: Belief.flat(names), size, drift, is_by_steps }
 }
 
 fn League.name(self, player: Int) -> Text { "{player}@{@round}" }
@@ -18,6 +18,16 @@ fn League.gap(self, a: Int, b: Int) -> List<(Text, F64)> { gap(@name(a), @name(b
 
 fn League.next_round(edit self) {
   last = List.filled_by(@size, i => @name(i))
+  if @is_by_steps {
+    var noise = no_noise()
+    for name in last {
+      noise = noise.multiply(Belief.normal("{name} drift", 0.0, @drift))
+    }
+
+    @belief = @belief.step(last.map(name => gains(name, "{name} drift")), noise)
+    return
+  }
+
   @round += 1
   for i, name in last {
     @belief = @belief.with_relation(gap(@name(i), name), 0.0, @drift)
@@ -38,7 +48,7 @@ fn League.play_pair(edit self, a: Int, b: Int, margin: F64) {
 }
 
 test "case 8: five rounds among four players" {
-  var league = League(4, each(1e-14, 1e-18))
+  var league = League(4, each(1e-14, 1e-18), each(false, true))
   for round in 0..5 {
     league.next_round()
     league.play_pair(0, 1, 1.0)
@@ -54,7 +64,8 @@ test "case 8: five rounds among four players" {
 test "every gap is the one that whole weights give" {
   var rng = random.new(each(0..3))
   (size, drift) = (each(6, 12), each(1e-12, 1e-14, 1e-16, 1e-18))
-  var thirds = League(size, drift), whole = League(size, drift)
+  is_by_steps = each(false, true)
+  var thirds = League(size, drift, is_by_steps), whole = League(size, drift, is_by_steps)
   for _ in 0..15 {
     thirds.next_round()
     whole.next_round()
@@ -80,7 +91,7 @@ test "every gap is the one that whole weights give" {
 
 // Each relation brings in an unknown variable of its own, so neither says anything about the gap.
 test "a faint link in such a league is still told from the rounding of its weights" {
-  var league = League(4, each(1.0, 1e-14, 1e-18))
+  var league = League(4, each(1.0, 1e-14, 1e-18), each(false, true))
   (small, large) = (each(1e-8, 1e-14, 1e-20 / 3.0), each(1.0, 1e14, 1e20 / 7.0))
   for round in 0..3 {
     league.next_round()
@@ -112,5 +123,17 @@ test "past the limit on drift, a gap is right or withheld" {
     if answer is some(variance) {
       expect is_about(whole.belief.summary().variance_of(sum), variance)
     }
+  }
+}
+
+test "by steps, the drift can be any size, and the league can go on" {
+  var rng = random.new(1), league = League(5, each(1e-60, 1e-18, 1e-3, 100.0), is_by_steps: true)
+  for _ in 0..500 {
+    league.next_round()
+    league.play_pair(0, 1, 1.0)
+    var players = rng.sample([0, 1, 2, 3, 4], 4)
+    rng.shuffle(edit players)
+    league.play(players, 2.0)
+    expect league.belief.summary().mean_of(league.gap(0, 1)) is not none
   }
 }

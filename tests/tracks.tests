@@ -1,8 +1,8 @@
-// Long tracks that start from a prior which is too vague to count.
+// Long tracks, most of which start from a prior that's too vague to count.
 
-import gaussian { Belief }
+import gaussian { Belief, Update }
 import random
-import ./helpers { gap, is_near }
+import ./helpers { gains, gap, has_moments, is_about, is_near, no_noise }
 
 test "a speed that's measured is given, though the position only has a vague prior" {
   var belief = Belief.normal("x0", 0.0, 1e40).multiply(Belief.normal("v0", 0.0, 1e40))
@@ -128,4 +128,78 @@ test "and it's always given if the prior is strong enough to count" {
   var rng = random.new(each(0..20))
   weights = List.filled_by(rng.between(2, 4), _ => F64(rng.between(5, 25)) / 100.0)
   expect count_right_totals(weights, F64.from_decimal(1, rng.between(0, 22))) == 100
+}
+
+// The same round as `next_round`, by a step, so the ratings keep the names that they started with.
+fn step_round(belief: Belief, weights: [F64], drift: F64, t: Int) -> Belief {
+  (size, names) = (weights.size, ratings(weights.size, 0))
+  var noise = no_noise(), updates = List<Update>()
+  for i, name in names {
+    mix = List.filled_by(size, j => (names[(i + j) % size], weights[j]))
+    updates.push(Update { name, terms: mix + [("noise {i}", 1.0)] })
+    noise = noise.multiply(Belief.normal("noise {i}", 0.0, drift))
+  }
+
+  var next = belief.step(updates, noise)
+  for i, name in names {
+    next = next.with_relation(gap(name, names[(i + 1) % size]), F64(t + i).sin(), 2.0)
+  }
+
+  next
+}
+
+fn with_priors(size: Int, prior: F64) -> Belief {
+  var belief = no_noise()
+  for name in ratings(size, 0) { belief = belief.multiply(Belief.normal(name, 0.0, prior)) }
+  belief
+}
+
+test "by steps too, a total that's given is right, and it's given at least as often" {
+  var rng = random.new(each(0..40))
+  weights = List.filled_by(rng.between(2, 4), _ => F64(rng.between(5, 25)) / 100.0)
+  prior = F64.from_decimal(1, rng.between(0, 45))
+  var belief = with_priors(weights.size, prior).divide(no_noise())
+  var expected = F64(weights.size) * prior, count = 0
+  for t in 1..=100 {
+    expected = weights.sum().powi(2) * expected + 0.3 * F64(weights.size)
+    answer = {
+      belief = step_round(belief, weights, 0.3, t)
+      belief.summary().variance_of(ratings(weights.size, 0).map(name => (name, 1.0)))
+    } catch :lost_to_rounding {
+      break
+    }
+
+    if answer is some(variance) {
+      expect variance.is_near(expected, 1e-4 * expected)
+      count += 1
+    }
+  }
+
+  expect count >= count_right_totals(weights, prior)
+}
+
+// Nothing shrinks here, so rounding error doesn't grow, though its shares within a step exceed one.
+test "ratings that mix keep their gaps for good, as they would with no prior" {
+  (weights, drift) = ([0.8, 0.1, 0.1], each(1e-8, 0.01, 10.0))
+  var vague = with_priors(3, 1e30), flat = Belief.flat(ratings(3, 0))
+  sum = gap("0@0", "1@0")
+  for t in 1..=500 {
+    (vague, flat) = (step_round(vague, weights, drift, t), step_round(flat, weights, drift, t))
+    expect flat.summary().mean_of(sum) is some(mean)
+      and is_about(vague.summary().mean_of(sum), mean)
+  }
+}
+
+test "a tick of a nanosecond costs a track none of its answers" {
+  var belief = Belief.flat(["x", "v"]), now = 0.0
+  for t in 0..400 {
+    tick = if t == 20 { each(1e-9, 1e-30) } else { 1.0 }
+    now += tick
+    moved = Update { name: "x", terms: [("x", 1.0), ("v", tick), ("push", 0.5 * tick)] }
+    belief = belief.step([moved, gains("v", "push")], Belief.normal("push", 0.0, 4.0 * tick))
+    belief = belief.multiply(Belief.normal("x", 7.0 + 3.0 * now, 2.0))
+    if t > 0 { expect is_about(belief.summary().mean("v"), 3.0) }
+  }
+
+  expect has_moments(belief, "v", 3.0, 3.16018)
 }
