@@ -4,13 +4,13 @@
 // curve. The old values that are left over are then integrated out. The pivot is the term that
 // varies the most, so tiny noise never has its huge precision added to a variable that's kept.
 
-import ../arithmetic/number { Number, zero }
+import ../arithmetic/number { Number, one }
 import ../problem { Problem }
 import ./elimination { Step, clarity, eliminate, eliminate_one, loses_slope, reach }
 import ./quadratic { Quadratic, Term, are_within }
 import ./trails { Trails }
 
-// An old value can go out of turn while it has this share of the precision that it started with.
+// A variable is worn once the moves have cancelled its precision down to this share.
 const least_sturdy_share = 1e-8
 
 // A move with more terms than this is slow to put into the others. So it takes a pivot that they
@@ -33,11 +33,18 @@ pub fn moved(take curve: Quadratic, own: Size, moves: [Move], size: Size) -> Qua
   // Only a division can leave a slope.
   ties = if curve.has_divided { tied(curve, moves) } else { none }
 
+  // Untangling is slow, and is seldom needed.
   var motion = Motion(curve, own, moves, size)
-  while motion.pending.pop() is some(move) { motion.make(move) }
+  spare: Motion? = if motion.is_tangled() { copy motion } else { none }
+  motion.make_all()
+  if motion.has_worn
+      and take spare is some(fresh)
+      and fresh.made_untangled() is some(second)
+      and second.least_clarity() >= motion.least_clarity() {
+    motion = second
+  }
 
-  motion.eliminate_sturdy(motion.leaving.keys())
-  motion.trails.close(edit motion.curve, left_open: 0)
+  if motion.is_lost { fail Problem.lost_to_rounding }
   (steps, rest) = if motion.leaving.is_empty() {
     (List<Step>(), take motion.curve)
   } else {
@@ -50,6 +57,7 @@ pub fn moved(take curve: Quadratic, own: Size, moves: [Move], size: Size) -> Qua
 
   var next = rest.select(motion.places)
   next.check_range()
+  next.own_swamping_errors()
   for move in moves { next.shift(move.at, move.constant) }
   next
 }
@@ -68,21 +76,24 @@ fn tied(curve: Quadratic, moves: [Move]) -> Quadratic {
 // `leaving` has the curve's variables that still hold an old value which isn't kept. `places` says
 // where each of the result's variables is in the curve, once its move has been made. The last move
 // that's pending is the next. `crowds` has about how many variables each one has been linked to.
+// `is_lost` says that some pivot had no digits.
 type Motion {
   curve: Quadratic,
-  first_precisions: List<F64>,
+  first_freshness: List<F64>,
   crowds: List<Size>,
   trails: Trails,
   pending: List<Move>,
   leaving: Set<Size>,
   places: List<Size>,
+  has_worn: Bool = false,
+  is_lost: Bool = false,
 }
 
 fn Motion.new(take curve: Quadratic, own: Size, moves: [Move], size: Size) -> Motion {
   var leaving = Set.of(moves.map(move => move.at).filter(at => at < own))
   for at in own..curve.size() { leaving.add(at) }
   Motion {
-    first_precisions: List.filled_by(curve.size(), at => curve.precision(at, at).rounded()),
+    first_freshness: List.filled(curve.size(), 0.0),
     crowds: List.filled(max(curve.size(), size), 0),
     trails: Trails(curve.size()),
     curve,
@@ -92,11 +103,61 @@ fn Motion.new(take curve: Quadratic, own: Size, moves: [Move], size: Size) -> Mo
   }
 }
 
-fn Motion.make(edit self, move: Move) {
-  choices = move.terms.filter(term => @leaving.has(term.at) and not is_rounded_zero(term.weight))
-  pivot = choices.max_by(term => @rank(term, move)) else fail ConstantSum { at: move.at }
-  if pivot.weight.is_swamped(0.0) { fail Problem.lost_to_rounding }
+fn Motion.is_tangled(self) -> Bool {
+  @leaving.any(a => @leaving.any(b => b < a and not @curve.precision(a, b).is_zero()))
+}
 
+// Replaces the old values with sums of them that aren't linked to each other. A direction that's
+// far less well known than its variables are, or is flat, then has a variable of its own to pivot
+// on.
+fn Motion.untangle(edit self) {
+  var waiting = copy @leaving
+  while waiting.keys().max_by(at => clarity(@curve, at)) is some(at) and clarity(@curve, at) > 1.0 {
+    waiting.swap_remove(at)
+    precision = @curve.precision(at, at)
+    variance = inverse_with_bulk(precision.with_bulk(@curve.scale(at)))
+    links = @curve.links(at).filter(link => waiting.has(link.at))
+    @substitute(at, plus_multiple([Term { at, weight: one }], variance.negated(), links))
+    @trails.close(edit @curve, left_open: 0)
+  }
+}
+
+// Makes the moves after untangling. That has its own rounding errors, and is none if they ruin it.
+fn Motion.made_untangled(take self) -> Motion? {
+  var motion = self
+  motion.untangle()
+  motion.make_all() catch _ { return none }
+  motion
+}
+
+// How far the faintest precision that's left stands above rounding error.
+fn Motion.least_clarity(self) -> F64 {
+  if @is_lost { return -F64.infinity() }
+  left = (@places + @leaving.keys()).filter(at => not @curve.precision(at, at).is_zero())
+  left.map(at => clarity(@curve, at)).min() else F64.infinity()
+}
+
+fn Motion.make_all(edit self) {
+  @first_freshness = List.filled_by(@curve.size(), at => @curve.freshness(at))
+  while @pending.pop() is some(move) { @make(move) }
+  @eliminate_sturdy(@leaving.keys())
+  @trails.close(edit @curve, left_open: 0)
+  if @leaving.any(at => @is_worn(at)) or @places.any(at => @is_worn(at)) { @has_worn = true }
+}
+
+fn Motion.make(edit self, take next: Move) {
+  // A flat variable is the pivot however small its weight is, so it's taken where that's largest.
+  var move = next, pivot = @pivot_of(move)
+  if @curve.precision(pivot.at, pivot.at).is_zero()
+      and @pending.find_max_by(other => @dominance(pivot.at, other)) is some(best)
+      and @dominance(pivot.at, @pending[best]) > @dominance(pivot.at, move) {
+    swap(edit move, edit @pending[best])
+    pivot = @pivot_of(move)
+  }
+
+  // The moves go on after a pivot that has no digits, since a constant sum is the better problem.
+  if pivot.weight.is_swamped(0.0) { (@is_lost, @has_worn) = (true, true) }
+  if @is_worn(pivot.at) { @has_worn = true }
   @substitute(pivot.at, solved(move.terms, pivot))
   @leaving.swap_remove(pivot.at)
   @places[move.at] = pivot.at
@@ -110,6 +171,18 @@ fn Motion.make(edit self, move: Move) {
   }
 
   @choose_next(linked)
+}
+
+fn Motion.pivot_of(self, move: Move) -> Term {
+  choices = move.terms.filter(term => @leaving.has(term.at) and not is_rounded_zero(term.weight))
+  choices.max_by(term => @rank(term, move)) else fail ConstantSum { at: move.at }
+}
+
+// A variable's weight in a move, next to the deviation of the move's other old values.
+fn Motion.dominance(self, at: Size, move: Move) -> F64 {
+  found = find_term(move.terms, at) else return 0.0
+  others = move.terms.filter(term => term.at != at and @leaving.has(term.at))
+  move.terms[found].weight.rounded().abs() / others.sum(term => deviation(@curve, term))
 }
 
 // Picks a move that reads one of these old values, so that it can go. Apart from that, taking the
@@ -130,14 +203,21 @@ fn Motion.find_reader(self, at: Size) -> Size? {
   @pending.find_last_where(move => find_term(move.terms, at) is not none)
 }
 
-// Ranks a term by its standard deviation, if the other variables were fixed. Flat ones come first.
+// Flat terms make the best pivots, and then those that vary the most.
 fn Motion.rank(self, term: Term, move: Move) -> (Bool, F64) {
-  var deviation = max(term.weight.rounded().abs(), term.weight.noise()) / reach(@curve, term.at)
-  if move.terms.size > long_move and @find_reader(term.at) is none {
-    deviation *= max_private_handicap
-  }
+  is_favored = move.terms.size > long_move and @find_reader(term.at) is none
+  handicap = if is_favored { max_private_handicap } else { 1.0 }
+  (@curve.precision(term.at, term.at).is_zero(), handicap * deviation(@curve, term))
+}
 
-  (@curve.precision(term.at, term.at).is_zero(), deviation)
+// A term's standard deviation, if the other variables were fixed. It's huge for a flat one.
+fn deviation(curve: Quadratic, term: Term) -> F64 {
+  max(term.weight.rounded().abs(), term.weight.noise()) / reach(curve, term.at)
+}
+
+// Whether the moves have cancelled most of the digits of a variable's precision.
+fn Motion.is_worn(self, at: Size) -> Bool {
+  @curve.freshness(at) <= least_sturdy_share * @first_freshness[at]
 }
 
 // Integrates out as many of these old values as are well clear of rounding error.
@@ -145,8 +225,8 @@ fn Motion.eliminate_sturdy(edit self, take unread: List<Size>) {
   var waiting = unread
   while waiting.find_max_by(at => clarity(@curve, at)) is some(best) {
     at = waiting.remove(best)
-    least = max(least_sturdy_share * @first_precisions[at], @trails.noise(at))
-    if not (@curve.precision(at, at).rounded() > least and clarity(@curve, at) > 1.0) { continue }
+    is_firm = clarity(@curve, at) > 1.0 and @curve.precision(at, at).rounded() > @trails.noise(at)
+    if @is_worn(at) or not is_firm { continue }
 
     shares = eliminate_one(edit @curve, at, @curve.links(at)).shares
     @trails.follow(at, shares, -1.0)
@@ -157,8 +237,14 @@ fn Motion.eliminate_sturdy(edit self, take unread: List<Size>) {
 
 // Puts a sum in place of the variable `at`, in the curve and in the moves that are pending.
 fn Motion.substitute(edit self, at: Size, terms: [Term]) {
-  if @curve.substitute(at, terms) is some(legacy) { @trails.start(at, legacy) }
-  @trails.follow(at, terms, 1.0)
+  if @curve.substitute(at, terms) is some(legacy) {
+    @trails.start(at, legacy)
+    @trails.follow(at, terms, 1.0)
+  } else {
+    // An exact zero has no error left in it.
+    @trails.follow(at, [], 1.0)
+  }
+
   for edit move in @pending {
     found = find_term(move.terms, at) else continue
     weight = move.terms.remove(found).weight
@@ -169,17 +255,24 @@ fn Motion.substitute(edit self, at: Size, terms: [Term]) {
 // Whether a weight would have cancelled but for the caller's rounding. If it cancelled in several
 // stages, its sway shows that better than its bulk does.
 fn is_rounded_zero(weight: Number) -> Bool {
-  weight.is_leftover(max(weight.bulk, weight.sway.abs()))
+  weight.sway != 0.0 and weight.is_leftover(max(weight.bulk, weight.sway.abs()))
 }
 
 // Returns the pivot's variable as a sum of the others, and of the new value that takes its place.
 fn solved(terms: [Term], pivot: Term) -> List<Term> {
-  inverse = pivot.weight.inverse()
-  factor = inverse.with_bulk(inverse.bulk * (inverse.bulk * pivot.weight.bulk))
+  factor = inverse_with_bulk(pivot.weight)
   terms.map(term => {
     weight = if term.at == pivot.at { factor } else { term.weight.scaled(factor).negated() }
     Term { at: term.at, weight }
   })
+}
+
+// The inverse has lost as many digits as the number has.
+fn inverse_with_bulk(number: Number) -> Number {
+  require not number.is_zero()
+
+  inverse = number.inverse()
+  inverse.with_bulk(inverse.bulk * (inverse.bulk * number.bulk))
 }
 
 fn find_term(terms: [Term], at: Size) -> Size? {

@@ -196,6 +196,15 @@ pub fn Quadratic.scale(self, i: Size) -> F64 {
   max(max(@rows[i].peak, @rows[i].inheritance()), least_precision / resolution)
 }
 
+// The share of its peak that a variable's precision still has. An exact zero has lost no digits.
+pub fn Quadratic.freshness(self, at: Size) -> F64 {
+  proved require at < @size()
+
+  diagonal = @precision(at, at)
+  if diagonal.is_zero() { return 1.0 }
+  diagonal.rounded().abs() / max(@rows[at].peak, least_precision)
+}
+
 // Records that the rounding errors of `at` are being passed on to other variables, in these shares.
 pub fn Quadratic.pass_on_noise(edit self, at: Size, shares: [Term]) {
   proved require at < @size(), are_within(shares, @size())
@@ -333,6 +342,16 @@ pub fn Quadratic.inherit_from_inverse(edit self, source: Quadratic) {
 
 pub fn Quadratic.has_inherited_much(self) -> Bool {
   @rows.any(row => row.inherited > max_inheritance * row.peak)
+}
+
+// A repair writes off what a flat variable has inherited, and trusts its links. So where that
+// outweighs all of a variable's precision, this makes it the variable's own.
+pub fn Quadratic.own_swamping_errors(edit self) {
+  claim @is_like(old self)
+
+  for at in 0..@size() {
+    if @is_lost(at, at) { @rows[at].peak = @scale(at) }
+  }
 }
 
 // An error in the information is passed on by the same shares, but they aren't squared.
@@ -546,6 +565,7 @@ pub fn Quadratic.substitute(edit self, at: Size, terms: [Term]) -> Legacy? {
 
   claim @is_like(old self)
 
+  for term in terms { @settle(term.at) }
   (links, diagonal) = (@links(at), @precision(at, at))
   (legacy, probe) = (@legacy(at), @whole_probe(at))
   (pull, roots) = (@information(at), copy @rows[at].roots)
@@ -589,11 +609,13 @@ fn Quadratic.distrust_weight(edit self, term: Term, precision: F64) {
   @rows[term.at].peak = max(@rows[term.at].peak, size * precision * size)
 
   // A weight that's left of a cancellation is off in every entry alike, which tilts the evidence.
-  // That's harmless while the root of a precision is five digits above the tilt.
+  // That's harmless if it's five digits below the root of the faintest precision that counts.
   if term.weight.bulk > 10.0 * size {
-    tilt = roundoff * term.weight.bulk * precision.sqrt()
-    @distrust_precision(term.at, 1e5 * tilt * tilt)
-    @distrust_roots(term.at, tilt)
+    root = term.weight.bulk * precision.sqrt()
+    @distrust_roots(term.at, roundoff * root)
+    if 1e5 * roundoff * root > @noise(term.at).sqrt() {
+      @distrust_precision(term.at, roundoff * root * root)
+    }
   }
 }
 
@@ -615,12 +637,19 @@ pub fn Quadratic.shift(edit self, at: Size, amount: Number) {
 
   if amount.is_zero() { return }
 
-  // An error in the precision is multiplied by the old mean, which the new one may no longer show.
-  own = Term { at, weight: @precision(at, at).with_bulk(@scale(at)).cleaned() }
-  for link in @links(at) + [own] {
+  // The whole of each entry's error is multiplied by the amount, however small the entry is, and
+  // even if it's been written off.
+  for link in @links(at) + [Term { at, weight: @precision(at, at) }] {
+    weight = link.weight.with_bulk(@whole_root(at) * @whole_root(link.at)).cleaned()
     edit row = @rows[link.at]
-    row.information = pooled(row.information, link.weight.scaled(amount), :multiply)
+    row.information = pooled(row.information, weight.scaled(amount), :multiply)
   }
+}
+
+fn Quadratic.whole_root(self, at: Size) -> F64 {
+  proved require at < @size()
+
+  max(@scale(at), @rows[at].written_off).sqrt()
 }
 
 // Returns just these variables' entries, numbered in the order given.

@@ -5,6 +5,7 @@ import random
 import ./exact { Assignment, Model }
 import ./fraction { Fraction, decimal, dot, ratio }
 import ./model { expect_agreement }
+import ./soundness { expect_sound }
 import ./twin { Relation, Twin, any_relation, names }
 
 // The belief's variables are numbered first, and then the noise's.
@@ -17,8 +18,9 @@ data Change { at: Int, parts: List<Part>, constant: Int }
 
 data Motion { changes: List<Change>, noise: Twin }
 
-// Noise and coefficients are scaled by powers of ten that are drawn from these.
-data Scales { noise: List<Int> = [0], coefficients: List<Int> = [0] }
+// Noise and coefficients are scaled by powers of ten that are drawn from these. A near copy is an
+// update that's within 1e-11 to 0.1 of another.
+data Scales { noise: List<Int> = [0], coefficients: List<Int> = [0], has_near_copies: Bool = false }
 
 fn pick(edit rng: random.Rng, choices: [Int]) -> Int { choices[rng.below(choices.size)] }
 
@@ -60,6 +62,22 @@ fn any_motion(edit rng: random.Rng, twin: Twin, scales: Scales) -> Motion {
 
     if readable.has(at) and not parts.any(part => part.at == at) and rng.chance(0.6) {
       parts.push(Part { at, digits: 1, exponent: 0 })
+    }
+
+    if scales.has_near_copies
+        and changes.last() is some(last)
+        and not last.parts.is_empty()
+        and rng.chance(0.4) {
+      parts = copy last.parts
+      places = rng.between(1, 10)
+      (digits, exponent) = (parts[0].digits, parts[0].exponent)
+      if digits.abs() < 100 {
+        parts[0] = Part {
+          at: parts[0].at,
+          digits: digits * 10.pow(places) + 1,
+          exponent: exponent - places,
+        }
+      }
     }
 
     changes.push(Change { at, parts, constant: rng.between(-20, 20) * rng.below(2) })
@@ -166,4 +184,78 @@ test "the order of the updates changes nothing" (seed: u64) {
   for a in first.variables() {
     for b in first.variables() { expect first.precision(a, b) == second.precision(a, b) }
   }
+}
+
+fn tiny_scales(edit rng: random.Rng, has_wide_noise: Bool) -> Scales {
+  Scales {
+    noise: [0, 0, -40, -rng.between(0, 30), if has_wide_noise { rng.between(0, 30) } else { 0 }],
+    coefficients: [0, 0, 0, 0, -30, -rng.between(0, 30)],
+  }
+}
+
+// `expect_sound` only lets an answer be withheld if the model finds that the belief, the noise or
+// the result has evidence that's close to faint.
+test "tiny noise and tiny coefficients withhold nothing" {
+  var rng = random.new(each(0..1000)), twin = any_twin(edit rng)
+  scales = tiny_scales(edit rng, false)
+  for _ in 0..rng.below(7) {
+    twin.multiply(twin.relation(any_relation(edit rng, belief_size)))
+  }
+
+  var motion = any_motion(edit rng, twin, scales)
+  model = motion.model_after(twin) else {
+    expect motion.belief_after(twin) fails :constant_sum(_)
+    return
+  }
+
+  // README.md gives this limit, on updates that only a tiny term keeps from making a constant.
+  twin.belief = motion.belief_after(twin) catch :lost_to_rounding {
+    for edit change in motion.changes { change.parts.retain(part => part.exponent > -25) }
+    expect not model.is_clear(model.present.keys()) or motion.model_after(twin) is none
+    return
+  }
+
+  twin.model = model
+  expect_sound(twin)
+}
+
+// These series pile up extremes, whose rounding errors multiply. So any answer may be withheld, but
+// each one that's given has to be right.
+fn run_wild_steps(seed: u64, has_near_copies: Bool) {
+  var rng = random.new(seed), twin = any_twin(edit rng)
+  var scales = Scales { ..tiny_scales(edit rng, true), has_near_copies }
+  if has_near_copies and seed % 2 == 1 { scales.coefficients = [0] }
+  for _ in 0..3 {
+    for _ in 0..rng.below(5) {
+      exponent = pick(edit rng, [0, 0, 0, 0, 0, -10, 10, 40])
+      twin.multiply(twin.relation(Relation { ..any_relation(edit rng, belief_size), exponent }))
+    }
+
+    if has_near_copies and rng.chance(0.3) {
+      strong = Relation { ..any_relation(edit rng, belief_size), exponent: -rng.between(10, 30) }
+      twin.multiply(twin.relation(strong))
+      twin.divide(twin.relation(strong))
+    }
+
+    expect_sound(twin)
+    motion = any_motion(edit rng, twin, scales)
+    model = motion.model_after(twin) else {
+      expect motion.belief_after(twin) fails :constant_sum(_)
+      continue
+    }
+
+    twin.belief = motion.belief_after(twin) catch :lost_to_rounding { return }
+    twin.model = model
+    twin.model.blurred = twin.model.present
+    expect_sound(twin)
+  }
+}
+
+test "series of steps among wildly different strengths never give a wrong number" {
+  run_wild_steps(u64(each(0..150)), each(false, true))
+}
+
+test "nor do some that once did" {
+  run_wild_steps(1357, false)
+  run_wild_steps(each(370, 11_386), true)
 }

@@ -263,3 +263,41 @@ test "ratings that each move toward the mean of a large league keep their gaps" 
   expect is_about(summary.mean_of(gap("p39", "p0")), 0.9 * 78.0)
   expect is_about(summary.variance_of(gap("p39", "p0")), 0.81 * 117.0 + 2.0 * drift)
 }
+
+test "ratings that all but vanish leave the gap that their noise gives" {
+  shrinkage = 0.1.powi(each(0..40))
+  noise = Belief.normal("u", 5.0, 1.0).multiply(Belief.normal("w", 0.0, 1.0))
+  updates: List<Update> = [
+    Update { name: "ann", terms: [("ann", shrinkage), ("u", 1.0)] },
+    Update { name: "bob", terms: [("bob", shrinkage), ("w", 1.0)] },
+  ]
+
+  next = Belief.relation(gap("ann", "bob"), 4.0, 9.0).step(updates, noise)
+  expect next.summary().undetermined() == ["ann", "bob"]
+  seen = next.multiply(Belief.normal("bob", 100.0, 16.0))
+  expect has_moments(seen, "ann", 105.0 + 4.0 * shrinkage, 18.0 + 9.0 * shrinkage * shrinkage)
+}
+
+test "a coefficient can be tiny, on a flat variable or by itself" {
+  tiny = each(1e-30, 1e-140)
+  shrunk = cart().step([Update { name: "v", terms: [("v", tiny)] }], no_noise())
+  expect has_moments(shrunk, "v", tiny, tiny * tiny)
+
+  nudged = Update { name: "x", terms: [("x", 1.0), ("v", 1.0), ("jump", tiny * tiny)] }
+  next = cart().step([nudged], Belief.flat(["jump"]))
+  expect next.summary().undetermined() == ["x"] and has_moments(next, "v", 1.0, 1.0)
+}
+
+// The strong evidence leaves the link between x and y with no digits, though x still has its own.
+test "a step doesn't make a worn variable seem fresh" {
+  strong = Belief.relation([("x", 1.3e-10), ("y", 1.0), ("z", 1.0)], 0.0, 1.000000007e-42)
+  var belief = Belief.relation([("x", 1.0), ("y", -0.7)], 0.0, 1.0).multiply(strong).forget(["z"])
+  for _ in 0..10 {
+    belief = belief.step([Update { name: "y", terms: [("y", 1.0)] }], no_noise())
+  }
+
+  expect belief.precision("y", "y") fails :lost_to_rounding
+  seen = belief.multiply(Belief.normal("y", 3.0, 1.0))
+  mean = seen.summary().mean("x") catch :lost_to_rounding { none }
+  expect mean is none or is_about(mean, 2.1)
+}
