@@ -175,10 +175,11 @@ fn Factored.is_unsettled(self, step: Step, load: Number, loads: [Number], deviat
   shift = step.lost_pull() * (blur / step.noise)
   if shift > max_shift * deviation { return true }
 
-  // Our own error can be passed on from a cancellation that the bulk doesn't show.
+  // A step can carry a vague prior's link forward with no cancellation to show for it. So a load
+  // that's too faint to count gets the same chance as a leftover.
   error = error_share * blur
   is_leftover = load.is_leftover(bulk, blur) or step.buries(load, bulk, error)
-  if not is_leftover and not (load.rounded().abs() <= error) { return true }
+  if not is_leftover and not (load.rounded().abs() <= blur) { return true }
 
   // A leftover can hide a real load. If the step's spread isn't known, this is infinite or NaN.
   most_load = step.most_real(load, bulk, error) else return false

@@ -203,3 +203,16 @@ test "a tick of a nanosecond costs a track none of its answers" {
 
   expect has_moments(belief, "v", 3.0, 3.16018)
 }
+
+test "a vague prior that a step has mixed doesn't withhold the first reading" {
+  updates: List<Update> = [
+    Update { name: "0@0", terms: [("0@0", 0.5), ("1@0", -0.6)] },
+    Update { name: "1@0", terms: [("0@0", 0.2), ("1@0", 0.3), ("2@0", 0.4)] },
+  ]
+
+  seen = with_priors(3, 1e28)
+    .step(updates, no_noise())
+    .multiply(Belief.normal("0@0", 5.0, 1.0))
+    .with_relation(gap("1@0", "2@0"), 0.0, 1.0)
+  expect has_moments(seen, "0@0", 5.0, 1.0)
+}
