@@ -4,7 +4,7 @@ part of gaussian
 
 // A track can move every variable this many times between repairs. One comes sooner if the steps
 // magnify rounding error.
-const steps_per_repair = 4
+const steps_per_repair = 8
 
 // The variable `name` becomes exactly the weighted sum plus the constant.
 pub data Update { name: Text, terms: List<(Text, F64)>, constant: F64 = 0.0 }

@@ -35,11 +35,11 @@ pub fn moved(take curve: Quadratic, own: Size, moves: [Move], size: Size) -> Qua
 
   // Untangling is slow, and is seldom needed.
   var motion = Motion(curve, own, moves, size)
-  spare: Motion? = if motion.is_tangled() { copy motion } else { none }
+  spare: Quadratic? = if motion.is_tangled() { copy motion.curve } else { none }
   motion.make_all()
   if motion.has_worn
       and take spare is some(fresh)
-      and fresh.made_untangled() is some(second)
+      and Motion(fresh, own, moves, size).made_untangled() is some(second)
       and second.least_clarity() >= motion.least_clarity() {
     motion = second
   }

@@ -61,7 +61,12 @@ pub fn Roots.add(edit self, other: Roots) {
 
 pub fn Roots.add_multiple(edit self, factor: Number, other: Roots) {
   for i, edit sample in @added { sample.add_product(factor, other.added[i]) }
-  for i, edit sample in @taken { sample.add_product(factor, other.taken[i]) }
+
+  // Usually nothing has been divided out.
+  if other.taken != no_samples {
+    for i, edit sample in @taken { sample.add_product(factor, other.taken[i]) }
+  }
+
   @error = @error.plus(other.error, factor.rounded())
   @sway_error = @sway_error.plus(other.sway_error, factor.rounded())
 }

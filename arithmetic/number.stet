@@ -53,6 +53,10 @@ pub const one = term(Wide.from_float(1.0), 1)
 // Reads a float as the decimal that it prints as, so that 0.1 + 0.2 - 0.3 is exactly zero. Returns
 // none for NaN and the infinities.
 pub fn Number.from_float(x: F64) -> Number? {
+  // Most coefficients and constants are one of these, and reading any other number is slow.
+  if x == 0.0 { return zero }
+  if x == 1.0 { return one }
+
   (digits, exponent) = try x.decimal_digits()
   is_rounded = digits.abs() >= least_rounded_digits
   from_decimal(digits, exponent, if is_rounded { x * arbitrary_rate(x.abs()) } else { 0.0 })
