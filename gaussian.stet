@@ -10,7 +10,7 @@ must only panic explicitly
 import ./algebra/elimination { NegativePrecision, eliminate, loses_slope, repair }
 import ./algebra/factored { Estimate, Factored, inverted }
 import ./algebra/motion { ConstantSum, Move, Sloped, moved }
-import ./algebra/quadratic { Pooling, Quadratic, Term }
+import ./algebra/quadratic { Pooling, Quadratic, Term, are_within }
 import ./algebra/roots { stirred }
 import ./arithmetic/number { Number, one, zero }
 import ./problem

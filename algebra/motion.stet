@@ -7,7 +7,7 @@
 import ../arithmetic/number { Number, one }
 import ../problem { Problem }
 import ./elimination { Step, clarity, eliminate, eliminate_one, loses_slope, reach }
-import ./quadratic { Quadratic, Term, are_within }
+import ./quadratic { Quadratic, Term, are_within, have_same_variables }
 import ./trails { Trails }
 
 // A variable is worn once the moves have cancelled its precision down to this share.
@@ -21,6 +21,11 @@ const max_private_handicap = 1e6
 // The result's variable `at` is this sum of the curve's variables, which are in rising order.
 pub data Move { at: Size, terms: List<Term>, constant: Number }
 
+// Whether a move is from a curve with `before` variables to one with `after`.
+pub spec fn Move.fits(self, before: Int, after: Int) -> Bool {
+  @at < after and are_within(@terms, before)
+}
+
 // The moves would make some weighted sum a constant, and the result's variable `at` is in it.
 pub data ConstantSum { at: Size }
 
@@ -30,6 +35,17 @@ pub data Sloped { at: Size }
 // The curve's variables from `own` on are noise. The result has `size` variables, and each one
 // that isn't moved is the curve's variable with the same number.
 pub fn moved(take curve: Quadratic, own: Size, moves: [Move], size: Size) -> Quadratic {
+  proved require size <= curve.size()
+  proved require every move in moves { move.fits(curve.size(), size) }
+
+  claim if succeeds {
+    result.size() == size and result.has_divided == (old curve).has_divided
+  }
+
+  claim if fails ConstantSum(sum) { sum.at < size }
+  claim if fails Sloped(slope) { slope.at < size }
+  claim if fails Problem(problem) { problem is :lost_to_rounding | :out_of_range }
+
   // Only a division can leave a slope.
   ties = if curve.has_divided { tied(curve, moves) } else { none }
 
@@ -65,6 +81,10 @@ pub fn moved(take curve: Quadratic, own: Size, moves: [Move], size: Size) -> Qua
 // Returns a curve that only shows what's connected, if each move links all of its terms, as a
 // relation would.
 fn tied(curve: Quadratic, moves: [Move]) -> Quadratic {
+  proved require every move in moves { are_within(move.terms, curve.size()) }
+
+  claim result.size() == curve.size()
+
   var ties = copy curve
   for move in moves {
     for i in 1..move.terms.size { ties.link(move.terms[i - 1].at, move.terms[i].at) }
@@ -88,8 +108,22 @@ type Motion {
   has_worn: Bool = false,
   is_lost: Bool = false,
 }
+  claim @first_freshness.size == @trails.size == @curve.size()
+  claim @crowds.size >= @curve.size() and @crowds.size >= @places.size
+  claim every move in @pending { move.fits(@curve.size(), @places.size) }
+  claim every at in @leaving { at < @curve.size() }
+  claim every at in @places { at < @curve.size() }
+
+spec fn Motion.is_like(self, other: Motion) -> Bool {
+  @curve.is_like(other.curve) and @places.size == other.places.size
+}
 
 fn Motion.new(take curve: Quadratic, own: Size, moves: [Move], size: Size) -> Motion {
+  proved require size <= curve.size()
+  proved require every move in moves { move.fits(curve.size(), size) }
+
+  claim result.curve.is_like(old curve) and result.places.size == size
+
   var leaving = Set.of(moves.map(move => move.at).filter(at => at < own))
   for at in own..curve.size() { leaving.add(at) }
   Motion {
@@ -111,11 +145,14 @@ fn Motion.is_tangled(self) -> Bool {
 // far less well known than its variables are, or is flat, then has a variable of its own to pivot
 // on.
 fn Motion.untangle(edit self) {
+  claim @is_like(old self)
+
   var waiting = copy @leaving
   while waiting.keys().max_by(at => clarity(@curve, at)) is some(at) and clarity(@curve, at) > 1.0 {
     waiting.swap_remove(at)
-    precision = @curve.precision(at, at)
-    variance = inverse_with_bulk(precision.with_bulk(@curve.scale(at)))
+    precision = @curve.precision(at, at).with_bulk(@curve.scale(at))
+    if precision.is_zero() { continue }
+    variance = inverse_with_bulk(precision)
     links = @curve.links(at).filter(link => waiting.has(link.at))
     @substitute(at, plus_multiple([Term { at, weight: one }], variance.negated(), links))
     @trails.close(edit @curve, left_open: 0)
@@ -124,6 +161,8 @@ fn Motion.untangle(edit self) {
 
 // Makes the moves after untangling. That has its own rounding errors, and is none if they ruin it.
 fn Motion.made_untangled(take self) -> Motion? {
+  claim if result is some(motion) { motion.is_like(old self) }
+
   var motion = self
   motion.untangle()
   motion.make_all() catch _ { return none }
@@ -138,6 +177,10 @@ fn Motion.least_clarity(self) -> F64 {
 }
 
 fn Motion.make_all(edit self) {
+  claim @is_like(old self)
+  claim if fails ConstantSum(sum) { sum.at < @places.size }
+  claim if fails Problem(problem) { problem is :lost_to_rounding }
+
   @first_freshness = List.filled_by(@curve.size(), at => @curve.freshness(at))
   while @pending.pop() is some(move) { @make(move) }
   @eliminate_sturdy(@leaving.keys())
@@ -146,6 +189,12 @@ fn Motion.make_all(edit self) {
 }
 
 fn Motion.make(edit self, take next: Move) {
+  proved require next.fits(@curve.size(), @places.size)
+
+  claim @is_like(old self)
+  claim if fails ConstantSum(sum) { sum.at < @places.size }
+  claim if fails Problem(problem) { problem is :lost_to_rounding }
+
   // A flat variable is the pivot however small its weight is, so it's taken where that's largest.
   var move = next, pivot = @pivot_of(move)
   if @curve.precision(pivot.at, pivot.at).is_zero()
@@ -174,7 +223,12 @@ fn Motion.make(edit self, take next: Move) {
 }
 
 fn Motion.pivot_of(self, move: Move) -> Term {
-  choices = move.terms.filter(term => @leaving.has(term.at) and not is_rounded_zero(term.weight))
+  proved require are_within(move.terms, @curve.size())
+
+  claim if succeeds { result.at < @curve.size() and not result.weight.is_zero() }
+  claim if fails { fails ConstantSum { at: move.at } }
+
+  choices = move.terms.filter(term => @leaving.has(term.at) and not is_as_good_as_zero(term.weight))
   choices.max_by(term => @rank(term, move)) else fail ConstantSum { at: move.at }
 }
 
@@ -188,6 +242,8 @@ fn Motion.dominance(self, at: Size, move: Move) -> F64 {
 // Picks a move that reads one of these old values, so that it can go. Apart from that, taking the
 // least linked variables first keeps the curve sparse for longer.
 fn Motion.choose_next(edit self, linked: [Size]) {
+  claim @is_like(old self)
+
   best = @pending.find_min_by(move => @crowds[move.at]) else return
   last = @pending.size - 1
   @pending.swap(best, last)
@@ -205,6 +261,8 @@ fn Motion.find_reader(self, at: Size) -> Size? {
 
 // Flat terms make the best pivots, and then those that vary the most.
 fn Motion.rank(self, term: Term, move: Move) -> (Bool, F64) {
+  proved require term.at < @curve.size()
+
   is_favored = move.terms.size > long_move and @find_reader(term.at) is none
   handicap = if is_favored { max_private_handicap } else { 1.0 }
   (@curve.precision(term.at, term.at).is_zero(), handicap * deviation(@curve, term))
@@ -212,16 +270,25 @@ fn Motion.rank(self, term: Term, move: Move) -> (Bool, F64) {
 
 // A term's standard deviation, if the other variables were fixed. It's huge for a flat one.
 fn deviation(curve: Quadratic, term: Term) -> F64 {
+  proved require term.at < curve.size()
+
   max(term.weight.rounded().abs(), term.weight.noise()) / reach(curve, term.at)
 }
 
 // Whether the moves have cancelled most of the digits of a variable's precision.
 fn Motion.is_worn(self, at: Size) -> Bool {
+  proved require at < @curve.size()
+
   @curve.freshness(at) <= least_sturdy_share * @first_freshness[at]
 }
 
 // Integrates out as many of these old values as are well clear of rounding error.
 fn Motion.eliminate_sturdy(edit self, take unread: List<Size>) {
+  proved require every at in unread { at < @curve.size() }
+
+  claim @is_like(old self)
+  claim if fails Problem(problem) { problem is :lost_to_rounding }
+
   var waiting = unread
   while waiting.find_max_by(at => clarity(@curve, at)) is some(best) {
     at = waiting.remove(best)
@@ -237,6 +304,10 @@ fn Motion.eliminate_sturdy(edit self, take unread: List<Size>) {
 
 // Puts a sum in place of the variable `at`, in the curve and in the moves that are pending.
 fn Motion.substitute(edit self, at: Size, terms: [Term]) {
+  proved require at < @curve.size(), are_within(terms, @curve.size())
+
+  claim @is_like(old self)
+
   if @curve.substitute(at, terms) is some(legacy) {
     @trails.start(at, legacy)
     @trails.follow(at, terms, 1.0)
@@ -252,14 +323,19 @@ fn Motion.substitute(edit self, at: Size, terms: [Term]) {
   }
 }
 
-// Whether a weight would have cancelled but for the caller's rounding. If it cancelled in several
+// Whether a weight is zero, or would be but for the caller's rounding. If it cancelled in several
 // stages, its sway shows that better than its bulk does.
-fn is_rounded_zero(weight: Number) -> Bool {
-  weight.sway != 0.0 and weight.is_leftover(max(weight.bulk, weight.sway.abs()))
+fn is_as_good_as_zero(weight: Number) -> Bool {
+  weight.is_zero()
+    or (weight.sway != 0.0 and weight.is_leftover(max(weight.bulk, weight.sway.abs())))
 }
 
 // Returns the pivot's variable as a sum of the others, and of the new value that takes its place.
 fn solved(terms: [Term], pivot: Term) -> List<Term> {
+  require not pivot.weight.is_zero()
+
+  claim have_same_variables(result, terms)
+
   factor = inverse_with_bulk(pivot.weight)
   terms.map(term => {
     weight = if term.at == pivot.at { factor } else { term.weight.scaled(factor).negated() }
@@ -276,12 +352,18 @@ fn inverse_with_bulk(number: Number) -> Number {
 }
 
 fn find_term(terms: [Term], at: Size) -> Size? {
+  claim if result is some(found) { found < terms.size }
+
   found = terms.partition_point(term => term.at < at)
   if found < terms.size and terms[found].at == at { found } else { none }
 }
 
 // Returns terms + factor * others, without the terms that cancel.
 fn plus_multiple(terms: [Term], factor: Number, others: [Term]) -> List<Term> {
+  claim every term in result {
+    terms.any(own => own.at == term.at) or others.any(other => other.at == term.at)
+  }
+
   var sum = List<Term>(), next = 0
   for other in others {
     var weight = other.weight.scaled(factor)
