@@ -1,6 +1,6 @@
 // Rates three teams from the margins of their games, and then tracks a cart along a rail.
 
-import gaussian { Belief, Summary }
+import gaussian { Belief, Summary, Update }
 
 // Says what's known of a weighted sum, as a mean and a standard deviation.
 fn describe(summary: Summary, terms: [(Text, F64)]) -> Text {
@@ -39,20 +39,21 @@ fn rate_teams() {
 
 // The cart starts with no prior at all, so its speed is unknown until the second reading.
 fn track_cart() {
-  var belief = Belief.flat(["x0", "v0"])
-  for last, reading in [0.9, 3.1, 5.0, 7.2] {
-    (x, v) = ("x{last + 1}", "v{last + 1}")
-    belief = belief
-      .with_relation([(x, 1.0), ("x{last}", -1.0), ("v{last}", -1.0)], 0.0, 0.001)
-      .with_relation([(v, 1.0), ("v{last}", -1.0)], 0.0, 0.01)
-      .marginal([x, v])
-      .multiply(Belief.normal(x, reading, 0.04))
+  tick: List<Update> = [
+    Update { name: "x", terms: [("x", 1.0), ("v", 1.0), ("slip", 1.0)] },
+    Update { name: "v", terms: [("v", 1.0), ("push", 1.0)] },
+  ]
 
-    Console.print("After reading {reading}, the speed is {describe(belief.summary(), [(v, 1.0)])}")
+  noise = Belief.normal("slip", 0.0, 0.001).multiply(Belief.normal("push", 0.0, 0.01))
+  speed: List<(Text, F64)> = [("v", 1.0)]
+  var belief = Belief.flat(["x", "v"])
+  for reading in [0.9, 3.1, 5.0, 7.2] {
+    belief = belief.step(tick, noise).multiply(Belief.normal("x", reading, 0.04))
+    Console.print("After reading {reading}, the speed is {describe(belief.summary(), speed)}")
   }
 
-  at_the_gate = belief.observe([("x4", 7.0)]).summary()
-  Console.print("If it's at exactly 7, the speed is {describe(at_the_gate, [("v4", 1.0)])}")
+  at_the_gate = belief.observe([("x", 7.0)]).summary()
+  Console.print("If it's at exactly 7, the speed is {describe(at_the_gate, speed)}")
 }
 
 fn main() {
