@@ -39,5 +39,5 @@
 - A step fails with `:constant_sum` if its updates would make a weighted sum of the result's variables a constant, exactly or apart from the caller's own rounding. That depends on the updates, and a variable that's flat doesn't excuse it.
 - A step fails with `:repeated_variable` if a name is updated twice, or if the noise shares a name with the belief or with an update. A name that the step adds has no old value, so it's unknown in that step's sums.
 - A step fails with `:sloped` where forgetting the old values and the noise would. An update ties its variable to each one in its sum.
-- Tiny noise, or a tiny coefficient, withholds nothing from a step by itself, as long as the result's own evidence is strong enough to count.
-- A step is no slower than the relations and forgetting that it replaces, and a long track keeps its answers at least as long.
+- Tiny noise, or a tiny coefficient, withholds nothing from a step by itself, as long as the result's own evidence is strong enough to count. README.md gives the limits, under Steps.
+- A step is no slower than the relations and forgetting that it replaces, and a long track keeps its answers at least as long. README.md gives the exceptions.

@@ -1,5 +1,5 @@
 # gaussian
-Bell-shaped beliefs over named variables, for trackers, rating systems and calibration. Multiply beliefs to pool their evidence, divide to take some back out, fix or forget variables, and read off means and covariances. A belief is stored by its precision, so it needs no prior, and can say nothing at all about some directions.
+Bell-shaped beliefs over named variables, for trackers, rating systems and calibration. Multiply beliefs to pool their evidence, divide to take some back out, fix or forget variables, move them forward in time, and read off means and covariances. A belief is stored by its precision, so it needs no prior, and can say nothing at all about some directions.
 
 Add it to a project with `stet add DIR scope/gaussian`, where DIR is this folder.
 
@@ -39,6 +39,7 @@ Noise is always given as a variance. `terms` is a weighted sum, as a list of nam
 | `a.divide(b)` | `a` with the evidence of `b` taken out |
 | `a.observe([(name, value), …])` | The belief about the rest, given those exact values |
 | `a.forget(names)`, `a.marginal(names)` | The belief without those variables, or with only those |
+| `a.step(updates, noise)` | The belief once each update's variable has become its weighted sum plus its constant |
 | `a.variables()`, `a.has(name)`, `a.precision(x, y)` | What it holds |
 | `a.is_improper()` | Whether a division has left negative precision |
 | `a.summary()` | A `Summary`, or the failure `:improper` |
@@ -46,6 +47,37 @@ Noise is always given as a variance. `terms` is a weighted sum, as a list of nam
 A `Summary` has `mean(name)`, `variance(name)`, `covariance(x, y)` and `covariances(names)`. Each is none if the evidence doesn't pin the variable down, and `undetermined()` lists those variables. `mean_of`, `variance_of` and `covariance_of` take weighted sums, so you can read the gap between two ratings even if neither is determined.
 
 A division that leaves negative precision succeeds, and the belief is flagged as improper. It can still be multiplied, divided and observed, as message passing needs. One that leaves no precision but a pull to one side leaves a *slope*. That isn't improper, but every variable that's connected to it is undetermined.
+
+## Steps
+```stet
+import scope/gaussian { Belief, Update }
+
+fn main() {
+  // One push moves both the position and the speed.
+  tick: List<Update> = [
+    Update { name: "x", terms: [("x", 1.0), ("v", 1.0), ("push", 0.5)] },
+    Update { name: "v", terms: [("v", 1.0), ("push", 1.0)] },
+  ]
+
+  noise = Belief.normal("push", 0.0, 4.0)
+  var belief = Belief.flat(["x", "v"])
+  for reading in [3.0, 5.0, 7.0] {
+    belief = belief.step(tick, noise).multiply(Belief.normal("x", reading, 2.0))
+  }
+
+  if belief.summary().mean("v") is some(speed) { Console.print("{speed}") }  // 2
+}
+```
+An `Update` also has a `constant`, which is 0 unless you give it. All updates read the old values, so their order doesn't matter. A variable with no update keeps its value, and updating a new name adds it. The noise is any belief that's independent of yours, and its variables aren't in the result. Use `Belief.flat([])` for no noise, and a flat variable for a jump of unknown size.
+
+A belief can't hold an exact fact. So a step fails with `:constant_sum` if it would make some weighted sum a constant, as two copies of one variable would, even if that's only so apart from your own rounding. It fails with `:repeated_variable` if a name is updated twice, or if the noise shares a name with the belief or an update. If the belief or the noise is improper, the result is too, or the call fails. It fails with `:sloped` where forgetting would, and a sum that it links to a slope becomes undetermined.
+
+Noise can be as tiny as a precision can hold, and so can a coefficient. The limits are these:
+- The belief, the noise and the result each have to be strong enough to count (see Rounding). Noise that's 1e25 times wider than the evidence that it's added to can make that too faint. So can keeping a copy of a variable that only gains tiny noise, since the result then ties the two sharply.
+- The step's own cancellations can use up eight of those 25 digits, and updates with over 32 terms can use twelve.
+- If all that keeps the updates from making a constant is a term that's over about 1e14 times smaller than the others, answers may be withheld. That's rare otherwise, and takes several tiny coefficients among variables that aren't determined.
+- A constant counts as a value. One that's over about 1e25 standard deviations can swamp the means that are linked to it, and less does if rounding error has built up.
+- A track that magnifies its rounding error (see Rounding) loses its answers by steps too. It lasts longer than by relations if its noise is small. Otherwise it lasts about as long, and chance can put it a fifth either way.
 
 ## Rounding
 - Each number is read as the decimal that it prints as, and the arithmetic has about 32 digits. Each calculation is also done exactly, modulo a 62-bit prime, to tell a true zero from a small number. So evidence that you divide out leaves no precision behind.
@@ -63,16 +95,18 @@ A division that leaves negative precision succeeds, and the belief is flagged as
 - A huge value can swamp a mean in the same way, even after it's divided out. Reading that mean then fails with `:lost_to_rounding`, though its variance is still given. A mean that's given is good to about five digits of itself or of its standard deviation, or at worst to seven digits of the largest value that it's still linked to.
 
 ## Speed
-A belief is a dense matrix. Pooling a small piece of evidence takes microseconds, as long as you don't keep the old belief too. `summary` is cubic in the number of variables, and each answer from it is quadratic. On one core, 50,000 games among 1,000 players pool in 0.1 s and solve in 1.5 s, and reading every mean takes 2 s more. Once a division has gone into a belief, each `forget` or `marginal` costs a `summary` too. A tracker with two variables takes about 10 µs a step. bench/main.stet measures these.
+A belief is a dense matrix. Pooling a small piece of evidence takes microseconds, as long as you don't keep the old belief too. `summary` is cubic in the number of variables, and each answer from it is quadratic. On one core, 50,000 games among 1,000 players pool in 0.1 s and solve in 1.5 s, and reading every mean takes 2 s more. Once a division has gone into a belief, each `forget`, `marginal` or `step` costs a `summary` too.
+
+A step is as fast as the relations and forgetting that it replaces, or faster. With two variables, a step and a reading take about 4 µs either way. In that league, moving one player takes 2 ms, and moving all of them 2.6 s, where relations take 4.7 s. bench/main.stet measures all of these. Two kinds of step can take a few times longer than relations: one whose noise is over about 1e8 times wider than the evidence, and one in which every update reads every variable, with noise that's over 1e12 times narrower.
 
 ## What's proved
-- **Variables.** Whenever the call succeeds, a product or a quotient has exactly the variables of its two factors, and `with_relation` adds just those in its terms. `observe` and `forget` remove just the variables that they're given, and `marginal` keeps just those. `flat`, `normal`, `relation` and `joint` have just the variables that they name.
+- **Variables.** Whenever the call succeeds, a product or a quotient has exactly the variables of its two factors, and `with_relation` adds just those in its terms. `observe` and `forget` remove just the variables that they're given, and `marginal` keeps just those. A step's result has exactly the belief's variables and the updated names. `flat`, `normal`, `relation` and `joint` have just the variables that they name.
 - **Nothing is reported as improper unless a division went into it,** by `is_improper`, `summary` or any call that returns a belief. `is_improper` is true just when `summary` fails with `:improper`. That holds because the code checks for a division, and otherwise fails with `:lost_to_rounding`. Whether the precision really is negative is only tested.
-- **Forgetting never makes an improper belief proper.** If `forget` or `marginal` succeeds on a belief that's flagged, so is the result. That's checked on every call that follows a division.
+- **Forgetting or a step never makes an improper belief proper.** If `forget`, `marginal` or `step` succeeds on a belief that's flagged, so is the result, and likewise if a step's noise is flagged. That's checked on every call that follows a division.
 - **Every mean, variance, covariance and precision that you're given is finite.** That it's right is only tested.
 - **A name that the belief doesn't have makes the call fail,** when you read, observe or forget it, so it's never reported as undetermined.
 - **`multiply` and `divide` fail with nothing but `:out_of_range`.**
-- **No index or integer sum can panic,** whatever the input. The one panic that's left is checked on every call: that a positive variance isn't taken for zero.
+- **No index or integer sum can panic,** whatever the input. Two panics are left, which are checked on every call: that a positive variance isn't taken for zero, and that a variable which a step cuts off from a slope is one of the result's.
 - Adding, negating and multiplying modulo the prime are exact.
 
 None of these says that a valid call succeeds, or that it ends.
@@ -82,8 +116,10 @@ All of the numbers, what's undetermined, which divisions are improper, and that 
 - **Ordinary evidence.** Random series of calls on up to ten variables, in any units, are compared with a model in exact fractions, to 12 digits. They make every kind of belief, pool in any order, divide, observe and forget, and read precisions, means and covariances. Each belief is also compared with itself before and after forgetting (tests/model.tests).
 - **Evidence up to 1e80 apart in strength, with values up to 1e40.** In a fixed set of series on up to seven variables, each number that's given is right to four digits, or for a mean as Rounding says. Each has to be given too, unless it's connected to evidence that's over 1e22 times weaker than the strongest, and `summary` and `forget` may only fail to rounding if there's some such evidence. A mean may also be refused once some value is about 1e14 standard deviations from zero (tests/soundness.tests). Other series check the same with coefficients up to 1e18 apart, and with divisions by a marginal.
 - **Evidence that says nothing about a variable** leaves it as it was, or withholds it, with coefficients up to 1e80 apart, evidence that's worn down by up to 1e100, and values up to 1e30. Fits with parallel columns and leagues with weights of 1/3 keep their answers (tests/leftovers.tests).
+- **Steps.** Series of them on four variables, with up to three of noise, are compared with the exact model and with the sums that they carry forward, to 12 digits. In a fixed set of single steps with noise down to 1e-43 and coefficients down to 1e-30, answers have to be given too, within the limits above. In series that pile up such extremes, each number that's given is right to four digits (tests/moving.tests). Slopes are compared with relations and forgetting, and each way to fail is tried (tests/stepping.tests).
+- **Leagues with weights of 1/3 and a tiny drift** give the gaps that whole weights do, by relations and by steps (tests/leagues.tests).
 - **Pairs of rank one** read back in any units, and a step with one as its noise is compared with the Kalman filter (tests/joint.tests).
-- **Tracks with a vague prior.** One whose position is never measured is compared with the same track with no prior, and one whose ratings decay with its exact recurrence (tests/tracks.tests).
+- **Tracks with a vague prior.** One whose position is never measured is compared with the same track with no prior, and one whose ratings decay with its exact recurrence, by relations and by steps (tests/tracks.tests).
 - **The limits** on faint evidence, vague priors, parallel relations, asymmetry and drift are tried from both sides. Other tests cover extreme floats, long tracks and a league of 1,000 players.
 
 The test for zero isn't certain: any other number has about one chance in 4.6e18 of passing it, and input could be built to pass it on purpose. A variance of 0.510566733812134 divided by one of 1.197e9 leaves no precision at all. Nothing is chosen at random, so the same calls always give the same answers.

@@ -301,3 +301,13 @@ test "a step doesn't make a worn variable seem fresh" {
   mean = seen.summary().mean("x") catch :lost_to_rounding { none }
   expect mean is none or is_about(mean, 2.1)
 }
+
+test "the push can be given as two noises that are all but the same" {
+  noise = Belief.joint(["dx", "dv"], [1.0, 2.0], [[1.0, 2.0], [2.0, 4.000000000000001]])
+  next = cart().step(
+    [gains("v", "dv"), Update { name: "x", terms: [("x", 1.0), ("v", 1.0), ("dx", 1.0)] }],
+    noise,
+  )
+  expect has_moments(next, "x", 2.0, 6.0) and has_moments(next, "v", 3.0, 5.0)
+  expect is_about(next.summary().covariance("x", "v"), 3.0)
+}
