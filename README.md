@@ -75,7 +75,7 @@ A belief can't hold an exact fact. So a step fails with `:constant_sum` if it wo
 Noise can be as tiny as a precision can hold, and so can a coefficient. The limits are these:
 - The belief, the noise and the result each have to be strong enough to count (see Rounding). Noise that's 1e25 times wider than the evidence that it's added to can make that too faint. So can keeping a copy of a variable that only gains tiny noise, since the result then ties the two sharply.
 - The step's own cancellations can use up eight of those 25 digits, and updates with over 32 terms can use twelve.
-- If all that keeps the updates from making a constant is a term that's over about 1e14 times smaller than the others, answers may be withheld. That's rare otherwise, and takes several tiny coefficients among variables that aren't determined.
+- Updates that come within about 1e-8 of making a constant may have their answers withheld. So, rarely, may a step with several tiny coefficients on variables that aren't determined.
 - A constant counts as a value. One that's over about 1e25 standard deviations can swamp the means that are linked to it, and less does if rounding error has built up.
 - A track that magnifies its rounding error (see Rounding) loses its answers by steps too. It lasts longer than by relations if its noise is small. Otherwise it lasts about as long, and chance can put it a fifth either way.
 

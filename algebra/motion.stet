@@ -52,6 +52,12 @@ pub fn moved(take curve: Quadratic, own: Size, moves: [Move], size: Size) -> Qua
   // Untangling is slow, and is seldom needed.
   var motion = Motion(curve, own, moves, size)
   spare: Quadratic? = if motion.is_tangled() { copy motion.curve } else { none }
+
+  // A pair of noises is quick to untangle, and often needs it, as it may have rank one.
+  if spare is not none {
+    motion.untangle(motion.leaving.filter(at => at >= own and motion.curve.links(at).size == 1))
+  }
+
   motion.make_all()
   if motion.has_worn
       and take spare is some(fresh)
@@ -141,19 +147,22 @@ fn Motion.is_tangled(self) -> Bool {
   @leaving.any(a => @leaving.any(b => b < a and not @curve.precision(a, b).is_zero()))
 }
 
-// Replaces the old values with sums of them that aren't linked to each other. A direction that's
+// Replaces these old values with sums of them that aren't linked to each other. A direction that's
 // far less well known than its variables are, or is flat, then has a variable of its own to pivot
 // on.
-fn Motion.untangle(edit self) {
+fn Motion.untangle(edit self, take chosen: Set<Size>) {
+  proved require every at in chosen { at < @curve.size() }
+
   claim @is_like(old self)
 
-  var waiting = copy @leaving
+  var waiting = chosen
   while waiting.keys().max_by(at => clarity(@curve, at)) is some(at) and clarity(@curve, at) > 1.0 {
     waiting.swap_remove(at)
     precision = @curve.precision(at, at).with_bulk(@curve.scale(at))
-    if precision.is_zero() { continue }
-    variance = inverse_with_bulk(precision)
     links = @curve.links(at).filter(link => waiting.has(link.at))
+    if links.is_empty() or precision.is_zero() { continue }
+
+    variance = inverse_with_bulk(precision)
     @substitute(at, plus_multiple([Term { at, weight: one }], variance.negated(), links))
     @trails.close(edit @curve, left_open: 0)
   }
@@ -164,7 +173,7 @@ fn Motion.made_untangled(take self) -> Motion? {
   claim if result is some(motion) { motion.is_like(old self) }
 
   var motion = self
-  motion.untangle()
+  motion.untangle(copy motion.leaving)
   motion.make_all() catch _ { return none }
   motion
 }

@@ -608,14 +608,14 @@ fn Quadratic.distrust_weight(edit self, term: Term, precision: F64) {
   size = term.weight.rounded().abs()
   @rows[term.at].peak = max(@rows[term.at].peak, size * precision * size)
 
-  // A weight that's left of a cancellation is off in every entry alike, which tilts the evidence.
-  // That's harmless if it's five digits below the root of the faintest precision that counts.
-  if term.weight.bulk > 10.0 * size {
-    root = term.weight.bulk * precision.sqrt()
-    @distrust_roots(term.at, roundoff * root)
-    if 1e5 * roundoff * root > @noise(term.at).sqrt() {
-      @distrust_precision(term.at, roundoff * root * root)
-    }
+  // A weight that's left of a cancellation has lost digits, and so have its products. Once that's
+  // about half of them, a repair can't write the error off, so it counts as if nothing had
+  // cancelled.
+  bulk = term.weight.bulk
+  if bulk > 10.0 * size {
+    partner = if bulk > 1e14 * size { bulk } else { size }
+    @distrust_precision(term.at, roundoff * bulk * precision * partner)
+    @distrust_roots(term.at, roundoff * bulk * precision.sqrt())
   }
 }
 

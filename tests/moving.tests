@@ -257,5 +257,5 @@ test "series of steps among wildly different strengths never give a wrong number
 
 test "nor do some that once did" {
   run_wild_steps(1357, false)
-  run_wild_steps(each(370, 11_386), true)
+  run_wild_steps(each(370, 11_386, 20_908, 32_573, 44_689, 63_577), true)
 }

@@ -178,13 +178,14 @@ test "so is an update that's been calculated as a mix of the others, in any unit
   expect belief.step(updates, no_noise()) fails :constant_sum(_)
 }
 
-test "updates that are only close to that are made" {
+// The result's own evidence is 1e15 apart in strength, and the cancellation costs eight digits
+// more.
+test "updates that are only close to that are made, and any closer are right or withheld" {
+  excess = each(1e-7, 1e-9, 1e-11) / 3.0
   sum = Update { name: "x", terms: [("x", 1.0), ("v", 1.0)] }
-  near = Update { name: "v", terms: [("x", 1.0), ("v", 1.0 + 1e-9 / 3.0)] }
-  expect is_about(
-    cart().step([sum, near], no_noise()).summary().variance_of(gap("v", "x")),
-    1e-18 / 9.0,
-  )
+  near = Update { name: "v", terms: [("x", 1.0), ("v", 1.0 + excess)] }
+  variance = cart().step([sum, near], no_noise()).summary().variance("x")
+  expect is_about(variance, 5.0) or (variance is none and excess < 1e-8)
 }
 
 // It has a pull of 1 and no precision.
