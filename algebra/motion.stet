@@ -132,7 +132,7 @@ fn Motion.new(take curve: Quadratic, own: Size, moves: [Move], size: Size) -> Mo
 
   var leaving = Set.of(moves.map(move => move.at).filter(at => at < own))
   for at in own..curve.size() { leaving.add(at) }
-  Motion {
+  var motion = Motion {
     first_freshness: List.filled(curve.size(), 0.0),
     crowds: List.filled(max(curve.size(), size), 0),
     trails: Trails(curve.size()),
@@ -141,6 +141,9 @@ fn Motion.new(take curve: Quadratic, own: Size, moves: [Move], size: Size) -> Mo
     leaving,
     places: List.filled_by(size, at => Size(at)),
   }
+
+  motion.curve.reweigh_roots(own)
+  motion
 }
 
 fn Motion.is_tangled(self) -> Bool {

@@ -158,6 +158,16 @@ pub fn Quadratic.add_to_roots(edit self, weights: [Number], variance: Number, se
   @relations += 1.0
 }
 
+// Gives other weights in the roots to the relations among the variables from `first` on, which
+// share none with the rest. The same noise would otherwise have the same weights at each step of a
+// track, and its roots could cancel.
+pub fn Quadratic.reweigh_roots(edit self, first: Size) {
+  claim @is_like(old self)
+
+  coins = stirred(@relations.bits(), 0)
+  for at in first..@size() { @rows[at].roots.flip(coins) }
+}
+
 pub fn Quadratic.size(self) -> Size { @rows.size }
 
 pub fn Quadratic.precision(self, i: Size, j: Size) -> Number {

@@ -71,6 +71,15 @@ pub fn Roots.add_multiple(edit self, factor: Number, other: Roots) {
   @sway_error = @sway_error.plus(other.sway_error, factor.rounded())
 }
 
+// Negates the sums whose bits are set in `coins`.
+pub fn Roots.flip(edit self, coins: u64) {
+  for i in 0..max_directions {
+    if ((coins >> i) & 1) == 1 {
+      (@added[i], @taken[i]) = (@added[i].negated(), @taken[i].negated())
+    }
+  }
+}
+
 // Returns the roots of one divided by the curve.
 pub fn Roots.reciprocal(self) -> Roots { Roots { ..self, added: @taken, taken: @added } }
 
@@ -149,6 +158,8 @@ fn dot(a: Vector, b: Vector) -> F64 {
 }
 
 fn length(roots: Vector) -> F64 { dot(roots, roots).sqrt() }
+
+fn Sample.negated(self) -> Sample { Sample { value: @value.negated(), sway: -@sway } }
 
 fn Sample.add(edit self, other: Sample) {
   @value = @value.plus(other.value)

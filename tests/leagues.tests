@@ -127,8 +127,8 @@ test "past the limit on drift, a gap is right or withheld" {
 }
 
 test "by steps, the drift can be any size, and the league can go on" {
-  var rng = random.new(1), league = League(5, each(1e-60, 1e-18, 1e-3, 100.0), is_by_steps: true)
-  for _ in 0..500 {
+  var rng = random.new(1), league = League(5, each(1e-60, 1e-18, 1e-3, 1e6), is_by_steps: true)
+  for _ in 0..2000 {
     league.next_round()
     league.play_pair(0, 1, 1.0)
     var players = rng.sample([0, 1, 2, 3, 4], 4)
