@@ -1,7 +1,7 @@
 # Notes
 
 ## Open questions
-- A step can link more variables to a slope. If x is 1 (1), v has a slope and x becomes `x + v`, then `x - v` was determined, and now it's linked to the slope. Rule 11 would keep it, but relations and forgetting leave it undetermined, and a slope is to be treated as forgetting treats it. So the step succeeds, and `x - v` is undetermined until the slope gets a peak. Should the step fail with `:sloped` instead?
+- Should a negative power count as a division? It would turn a belief's precision negative, and rule 4 says that nothing is improper unless I divided. So it fails with `:negative_power` on a belief that says something and has had no division. On any other belief it works. `Belief.flat([]).divide(a.power(2.0))` gives what `a.power(-2.0)` would.
 
 ## Rules that must always hold
 1. A product or a quotient has exactly the variables of its two factors. Fixing or forgetting variables removes those, and no others.
@@ -14,9 +14,11 @@
 8. Forgetting never makes an improper belief proper. The result is still flagged, or the call fails.
 9. I'm never given a wrong number because some evidence was too faint to count. An answer that may rest on a link that's too faint to count is right or withheld.
 10. The same calls always give the same answers.
-11. After a step, every weighted sum has the mean and variance that the matching sum of old values, noise and constants had before it, and is undetermined if that was. Only evidence that's too faint to count may withhold it (but see the open question).
+11. After a step, every weighted sum has the mean and variance that the matching sum of old values, noise and constants had before it, and is undetermined if that was. Only evidence that's too faint to count may withhold it, or a slope: a step that links a determined sum to a slope succeeds, and that sum is undetermined until the slope gets a peak.
 12. A step's result has exactly the belief's variables and the updated names.
 13. A step never makes an improper belief proper. If the belief or the noise is improper, the result is flagged, or the call fails.
+14. A power of a belief has exactly that belief's variables.
+15. Fading a belief keeps its means where they were, and divides its variances and covariances by the power, unless that leaves its evidence too faint to count.
 
 ## Other rules
 - A slope, which is what's left by dividing two beliefs with the same precision and different means, isn't improper. Its variables, and all that are linked to them, are undetermined. Evidence that's too faint to count doesn't give it a peak.
@@ -41,3 +43,5 @@
 - A step fails with `:sloped` where forgetting the old values and the noise would. An update ties its variable to each one in its sum.
 - Tiny noise, or a tiny coefficient, withholds nothing from a step by itself, as long as the result's own evidence is strong enough to count. README.md gives the limits, under Steps.
 - A step is no slower than the relations and forgetting that it replaces, and a long track keeps its answers at least as long. README.md gives the exceptions.
+- A power multiplies every precision, and a slope's pull too. A power of 0 says nothing about the same variables, even if the belief was improper or sloped, and it counts as never having been divided.
+- A power is no slower than multiplying the belief by itself.
