@@ -126,6 +126,36 @@ pub fn Belief.divide(take self, other: Belief) -> Belief fails Problem {
   @pooled(other, :divide)
 }
 
+// Makes the evidence count `exponent` times, which multiplies every precision by that. Only a
+// division may leave negative precision, so a negative power needs one to have gone in already.
+pub fn Belief.power(take self, exponent: F64) -> Belief fails Problem {
+  claim if succeeds {
+    every name: Text { result.has(name) == (old self).has(name) }
+  }
+
+  claim if succeeds {
+    result.has_divided() == ((old self).has_divided() and exponent != 0.0)
+  }
+
+  claim (fails :not_finite) == not exponent.is_finite()
+  claim if fails { fails :not_finite | :negative_power | :out_of_range }
+  claim if fails :negative_power { exponent < 0.0 and not (old self).has_divided() }
+
+  if not exponent.is_finite() { fail Problem.not_finite }
+  if exponent == 1.0 { return self }
+  if exponent == 0.0 {
+    return Belief { curve: Quadratic.flat(@names.size), names: take @names }
+  }
+
+  if exponent < 0.0 and not @curve.has_divided and @curve.has_precision() {
+    fail Problem.negative_power
+  }
+
+  var belief = self
+  belief.curve.raise(read_number(exponent).without_sway())
+  belief
+}
+
 // Whether some direction has negative precision. After a division, this is as slow as `summary`.
 pub fn Belief.is_improper(self) -> Bool fails Problem {
   claim if not @has_divided() { succeeds and not result }

@@ -27,5 +27,7 @@ pub fn Probe.plus(self, other: Probe, weight: F64 = 1.0) -> Probe {
   Probe { samples }
 }
 
+pub fn Probe.times(self, factor: F64) -> Probe { no_error.plus(self, factor) }
+
 // The precision that the errors are in proportion to, which is the samples' mean square.
 pub fn Probe.scale(self) -> F64 { @samples.sum(sample => 0.25 * sample * sample) }

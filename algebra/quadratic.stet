@@ -182,6 +182,15 @@ pub fn Quadratic.information(self, i: Size) -> Number {
   @rows[i].information
 }
 
+// Whether any variable has a precision of its own, however faint.
+pub fn Quadratic.has_precision(self) -> Bool {
+  for at in 0..@size() {
+    if not @precision(at, at).is_zero() { return true }
+  }
+
+  false
+}
+
 // The most precision that rounding could have given to a variable, or taken from it.
 pub fn Quadratic.noise(self, i: Size) -> F64 {
   proved require i < @size()
@@ -533,6 +542,27 @@ pub fn Quadratic.pool(edit self, other: Quadratic, places: [Size], pooling: Pool
   @has_divided = @has_divided or other.has_divided or pooling == :divide
 }
 
+// Raises the curve to a power, which multiplies its exponent. The rounding errors are multiplied
+// too, so evidence counts just as clearly as it did.
+pub fn Quadratic.raise(edit self, power: Number) {
+  claim @is_like(old self)
+  claim if fails { fails :out_of_range }
+
+  size = power.rounded().abs()
+  root = power.value.root()
+  for edit row in @rows {
+    for edit entry in row.precision { entry = raised(entry, power) }
+    row.information = raised(row.information, power)
+    row.peak *= size
+    row.inherited *= size
+    row.written_off *= size
+    row.swayed *= size
+    row.probe = row.probe.times(root.high)
+    row.roots.scale(root)
+    if power.rounded() < 0.0 { row.roots = row.roots.reciprocal() }
+  }
+}
+
 // Puts `other` in place of all that's known of its variables, which are at `places` here.
 pub fn Quadratic.replace(edit self, other: Quadratic, places: [Size]) {
   proved require places.size == other.size(), every at in places { at < @size() }
@@ -691,6 +721,13 @@ fn pooled(entry: Number, amount: Number, pooling: Pooling) -> Number {
 
   if not total.is_finite() { fail Problem.out_of_range }
   total.cleaned()
+}
+
+fn raised(entry: Number, power: Number) -> Number {
+  if entry.is_zero() { return zero }
+  product = entry.scaled(power)
+  if not product.is_finite() { fail Problem.out_of_range }
+  product
 }
 
 fn Quadratic.settled(take self) -> Quadratic {

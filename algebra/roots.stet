@@ -71,6 +71,17 @@ pub fn Roots.add_multiple(edit self, factor: Number, other: Roots) {
   @sway_error = @sway_error.plus(other.sway_error, factor.rounded())
 }
 
+// Multiplies each relation by `factor`, and so the precision by its square.
+pub fn Roots.scale(edit self, factor: Wide) {
+  for edit sample in @added { sample = sample.times(factor) }
+  if @taken != no_samples {
+    for edit sample in @taken { sample = sample.times(factor) }
+  }
+
+  @error = @error.times(factor.high)
+  @sway_error = @sway_error.times(factor.high)
+}
+
 // Negates the sums whose bits are set in `coins`.
 pub fn Roots.flip(edit self, coins: u64) {
   for i in 0..max_directions {
@@ -160,6 +171,10 @@ fn dot(a: Vector, b: Vector) -> F64 {
 fn length(roots: Vector) -> F64 { dot(roots, roots).sqrt() }
 
 fn Sample.negated(self) -> Sample { Sample { value: @value.negated(), sway: -@sway } }
+
+fn Sample.times(self, factor: Wide) -> Sample {
+  Sample { value: @value.times(factor), sway: @sway * factor.high }
+}
 
 fn Sample.add(edit self, other: Sample) {
   @value = @value.plus(other.value)

@@ -127,7 +127,7 @@ pub fn Number.cleaned(self) -> Number {
 // Returns a number that has no effect on values, and the same effect as this one on residues.
 pub fn Number.without_value(self) -> Number { term(zero.value, @exact) }
 
-// For a variance or a covariance, whose rounding doesn't move relations out of parallel.
+// For a variance, a covariance or a power, whose rounding doesn't move relations out of parallel.
 pub fn Number.without_sway(self) -> Number { Number { ..self, sway: 0.0 } }
 
 pub fn Number.negated(self) -> Number {

@@ -41,6 +41,14 @@ pub fn Wide.over(self, divisor: Wide) -> Wide {
   exact_sum(guess, remainder.high / divisor.high)
 }
 
+// The square root of its absolute value, which mustn't be zero.
+pub fn Wide.root(self) -> Wide {
+  size = if @high < 0.0 { @negated() } else { self }
+  guess = Wide.from_float(size.high.sqrt())
+  remainder = size.plus(guess.times(guess).negated())
+  exact_sum(guess.high, remainder.high / (2.0 * guess.high))
+}
+
 // Adds two floats and keeps the rounding error. This is Knuth's two-sum, and regrouping it would
 // make that error zero.
 fn exact_sum(a: F64, b: F64) -> Wide {

@@ -33,3 +33,9 @@ test "division undoes multiplication" (a: Int, b: Int, exponent: i8) {
   y = Wide.from_decimal(b, -7)
   expect distance(x.times(y).over(y), x) <= 1e-30 * x.high.abs()
 }
+
+test "a root has 30 digits, whatever the sign" (digits: u32, exponent: i8) {
+  x = Wide.from_decimal(Int(digits) + 1, exponent)
+  root = each(x, x.negated()).root()
+  expect root.high > 0.0 and distance(root.times(root), x) <= 1e-30 * x.high
+}

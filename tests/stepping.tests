@@ -207,6 +207,17 @@ test "a slope can gain noise or be replaced, but can't lose its tie to a variabl
   expect moving.step([gains("x", "v")], no_noise()) fails :sloped("v")
 }
 
+test "a sum that a step links to a slope is undetermined until the slope gets a peak" {
+  belief = slope([("v", 1.0)]).multiply(Belief.normal("x", 1.0, 1.0))
+  next = belief.step([gains("x", "v")], no_noise())
+  expect next.summary().mean_of(gap("x", "v")) is none
+
+  peaked = next.multiply(Belief.normal("v", 0.0, 1.0))
+  expect has_moments(peaked, "x", 2.0, 2.0)
+  expect is_about(peaked.summary().mean_of(gap("x", "v")), 1.0)
+  expect is_about(peaked.summary().variance_of(gap("x", "v")), 1.0)
+}
+
 fn any_sum(edit rng: random.Rng, names: [Text]) -> List<(Text, F64)> {
   rng.sample(names, rng.between(1, 2)).map(name => (name, [1.0, -1.0, 2.0][rng.below(3)]))
 }

@@ -1,0 +1,108 @@
+// The ticket's cases for a power, and the ways in which one is refused. Case 8 is about a step, and
+// is in stepping.tests.
+
+import gaussian { Belief }
+import ./helpers { gap, has_moments, is_about }
+
+test "case 1: a power divides the variance" {
+  belief = Belief.normal("x", 3.0, 2.0)
+  expect has_moments(belief.power(0.5), "x", 3.0, 4.0)
+  expect has_moments(belief.power(4.0), "x", 3.0, 0.5)
+  expect has_moments(belief.power(1.0), "x", 3.0, 2.0)
+}
+
+test "case 1: a power has to be finite" {
+  belief = each(Belief.normal("x", 3.0, 2.0), Belief.flat([]))
+  expect belief.power(each(F64.infinity(), -F64.infinity(), 0.0 / 0.0)) fails :not_finite
+}
+
+fn pair() -> Belief {
+  Belief.joint(["x", "y"], [1.0, 2.0], [[4.0, 1.0], [1.0, 2.0]])
+}
+
+test "case 2: it divides the covariances too" {
+  faded = pair().power(0.25)
+  expect has_moments(faded, "x", 1.0, 16.0) and has_moments(faded, "y", 2.0, 8.0)
+  expect is_about(faded.summary().covariance("x", "y"), 4.0)
+  expect has_moments(faded.observe([("y", 4.0)]), "x", 2.0, 14.0)
+}
+
+fn sloped() -> Belief {
+  Belief.normal("x", 1.0, 1.0).divide(Belief.normal("x", 0.0, 1.0))
+}
+
+fn improper() -> Belief {
+  Belief.normal("x", 0.0, 2.0).divide(Belief.normal("x", 0.0, 1.0))
+}
+
+test "case 3: a power of 0 says nothing, whatever the belief was" {
+  y = Belief.normal("y", 1.0, 1e-200)
+  blank = each(pair(), sloped().multiply(y), improper().multiply(y)).power(each(0.0, -0.0))
+  expect blank.variables() == ["x", "y"] and blank.summary().undetermined() == ["x", "y"]
+  expect not blank.is_improper()
+
+  seen = blank.multiply(Belief.normal("x", 5.0, 1.0))
+  expect has_moments(seen, "x", 5.0, 1.0) and seen.summary().undetermined() == ["y"]
+  expect has_moments(blank.multiply(Belief.normal("y", 5.0, 1e200)), "y", 5.0, 1e200)
+}
+
+test "case 4: a league needs no prior" {
+  lead = gap("ann", "bob")
+  faded = Belief.relation(lead, 4.0, 9.0).power(0.9)
+  summary = faded.summary()
+  expect summary.undetermined() == ["ann", "bob"]
+  expect is_about(summary.mean_of(lead), 4.0) and is_about(summary.variance_of(lead), 10.0)
+
+  later = faded.with_relation(lead, 1.0, 10.0).summary()
+  expect is_about(later.mean_of(lead), 2.5) and is_about(later.variance_of(lead), 5.0)
+}
+
+test "case 5: a message is damped" {
+  (earlier, later) = (Belief.normal("x", 0.0, 1.0), Belief.normal("x", 6.0, 0.5))
+  expect has_moments(earlier.power(0.75).multiply(later.power(0.25)), "x", 2.4, 0.8)
+}
+
+test "case 6: a belief fades at every round of a long run" {
+  var belief = Belief.flat(["x"])
+  for reading in [10.0, 20.0, 30.0] {
+    belief = belief.power(0.5).multiply(Belief.normal("x", reading, 1.0))
+  }
+
+  expect has_moments(belief, "x", 24.2857, 0.571429)
+  reading = Belief.normal("x", 7.0, 1.0)
+  for _ in 0..100_000 { belief = belief.power(0.5).multiply(reading) }
+  expect has_moments(belief, "x", 7.0, 0.5)
+}
+
+test "case 7: an improper belief stays improper" {
+  faded = improper().power(0.5)
+  expect faded.is_improper()
+  expect has_moments(faded.multiply(Belief.normal("x", 3.0, 1.0)), "x", 4.0, 1.33333)
+}
+
+test "a slope stays a slope, and its pull is multiplied" {
+  faded = sloped().power(0.25)
+  expect not faded.is_improper() and faded.summary().undetermined() == ["x"]
+  expect has_moments(faded.multiply(Belief.normal("x", 3.0, 2.0)), "x", 3.5, 2.0)
+}
+
+test "powers that add up divide out exactly" {
+  belief = each(pair(), sloped(), improper()).with_relation(gap("x", "y"), 1.0 / 3.0, 0.7)
+  rest = belief.power(0.1).multiply(belief.power(0.2)).divide(belief.power(0.3))
+  expect rest.precision("x", "x") == 0.0 and rest.precision("x", "y") == 0.0
+  expect has_moments(rest.multiply(Belief.normal("x", 3.0, 1e60)), "x", 3.0, 1e60)
+}
+
+test "a negative power can't make a belief improper unless it has had a division" {
+  belief = each(pair(), Belief.relation(gap("x", "y"), 0.0, 1e300))
+  expect belief.power(each(-1.0, -1e-300)) fails :negative_power
+  expect Belief.flat(["x"]).power(-2.0).summary().undetermined() == ["x"]
+
+  expect pair().divide(Belief.flat([])).power(-2.0).is_improper()
+  expect has_moments(improper().power(-2.0), "x", 0.0, 1.0)
+}
+
+test "a power that overflows is refused" {
+  expect Belief.normal("x", 0.0, 1e-300).power(1e10) fails :out_of_range
+  expect Belief.normal("x", 1e300, 1.0).power(1e10) fails :out_of_range
+}
