@@ -51,6 +51,18 @@ pub fn Model.pool(edit self, other: Model, sign: Int) {
   @furthest = max(@furthest, other.furthest)
 }
 
+// The evidence counts this many times.
+pub fn Model.power(edit self, times: Fraction) {
+  for i in @present {
+    @information[i] = @information[i].times(times)
+    @precision[i] = @precision[i].map(entry => entry.times(times))
+    @strongest[i] = @strongest[i].times(times).larger_size(ratio(0))
+  }
+
+  @furthest *= max(1.0, times.float().abs().sqrt())
+  if times.sign() == 0 { @blurred = Set() }
+}
+
 // Evidence that has all been taken out again leaves no trace.
 fn Model.note_strength(edit self, at: Int, strength: Fraction) {
   diagonal = @precision[at][at]

@@ -62,7 +62,11 @@ test "and so do longer series, with up to ten variables" {
   compare_calls(u64(each(0..60)), each(7, 10))
 }
 
-fn compare_calls(seed: u64, size: Int) {
+test "and series with powers among the calls" {
+  compare_calls(u64(each(0..300)), 4, has_powers: true)
+}
+
+fn compare_calls(seed: u64, size: Int, has_powers: Bool = false) {
   var rng = random.new(seed), used = List<Twin>()
   var twin = Twin(List.filled_by(size, _ => rng.between(-60, 60) * rng.below(2)))
   for _ in 0..3 * size {
@@ -79,7 +83,38 @@ fn compare_calls(seed: u64, size: Int) {
       else => forget_or_refuse(edit twin, chosen, rng.chance(0.5))
     }
 
+    if has_powers and rng.chance(0.4) { raise_all(edit rng, edit twin, edit used) }
     expect_agreement(twin)
+  }
+}
+
+// The evidence that was used is raised too, so that it can still be divided out.
+fn raise_all(edit rng: random.Rng, edit twin: Twin, edit used: List<Twin>) {
+  tenths = [1, 5, 9, 9, 10, 20, 37, 0, -10, -3][rng.below(10)]
+  for edit evidence in used { raise(edit evidence, tenths) }
+  before = copy twin.belief
+  raise(edit twin, tenths)
+  if tenths > 0 {
+    expect_same_but_wider(before, twin.belief, F64(tenths) / 10.0)
+  }
+}
+
+fn raise(edit twin: Twin, tenths: Int) {
+  if tenths < 0 { twin.divide(Twin(twin.units)) }
+  twin.power(tenths, -1)
+}
+
+// A power keeps the means, and divides the covariances. This doesn't ask the model.
+fn expect_same_but_wider(belief: Belief, raised: Belief, power: F64) {
+  expect raised.variables() == belief.variables() and raised.is_improper() == belief.is_improper()
+  if belief.is_improper() { return }
+
+  (before, after) = (belief.summary(), raised.summary())
+  for a in belief.variables() {
+    expect is_same(before.mean(a), after.mean(a))
+    for b in belief.variables() {
+      expect is_same(before.covariance(a, b).map(x => x / power), after.covariance(a, b))
+    }
   }
 }
 

@@ -118,7 +118,7 @@ fn forget_soundly(edit twin: Twin, dropped: [Int], is_by_marginal: Bool) -> Bool
 data Used { evidence: Twin, size: F64 }
 
 // Every other series has some huge values.
-pub fn run_series(seed: u64, size: Int) {
+pub fn run_series(seed: u64, size: Int, has_powers: Bool = false) {
   var rng = random.new(seed), used = List<Used>(), largest = 1.0
   var twin = Twin(List.filled_by(size, _ => rng.between(-60, 60) * rng.below(2)))
 
@@ -160,6 +160,12 @@ pub fn run_series(seed: u64, size: Int) {
       }
     }
 
+    if has_powers and rng.chance(0.3) {
+      (digits, places) = (rng.between(1, 9), [-1, -1, 0, rng.between(-30, 20)][rng.below(4)])
+      twin.power(digits, places)
+      for edit item in used { item.evidence.power(digits, places) }
+    }
+
     expect_sound(twin, largest_of(used, largest))
   }
 
@@ -178,6 +184,10 @@ test "evidence of wildly different strengths gives the right answers, unless it'
 }
 
 test "and so it does with more variables" { run_series(u64(each(0..20)), 7) }
+
+test "and so it does with powers from 1e-30 to 1e20 among the calls" {
+  run_series(u64(each(0..400)), 4, has_powers: true)
+}
 
 // These series only pool, divide back and forget, and their strengths are 1e10 apart.
 fn run_simple_series(seed: u64) {

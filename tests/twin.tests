@@ -119,6 +119,12 @@ pub fn Twin.divide(edit self, other: Twin) {
   @belief = @belief.divide(other.belief)
 }
 
+// The power is digits * 10^exponent.
+pub fn Twin.power(edit self, digits: Int, exponent: Int) {
+  @model.power(decimal(digits, exponent))
+  @belief = @belief.power(F64.from_decimal(digits, exponent))
+}
+
 pub fn Twin.observe(edit self, values: Tenths) {
   for (i, tenths) in values { @model.observe(i, ratio(tenths, 10)) }
   @belief = @belief.observe(
