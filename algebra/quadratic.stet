@@ -550,16 +550,21 @@ pub fn Quadratic.raise(edit self, power: Number) {
 
   size = power.rounded().abs()
   root = power.value.root()
-  for edit row in @rows {
-    for edit entry in row.precision { entry = raised(entry, power) }
-    row.information = raised(row.information, power)
-    row.peak *= size
+  factor = with_underflow(power)
+  for at in 0..@size() {
+    edit row = @rows[at]
+    for edit entry in row.precision { entry = raised(entry, factor) }
+    row.information = raised(row.information, factor)
+    row.peak = max(row.peak, least_precision) * factor.bulk
+    if not row.peak.is_finite() { fail Problem.out_of_range }
+
     row.inherited *= size
     row.written_off *= size
     row.swayed *= size
     row.probe = row.probe.times(root.high)
     row.roots.scale(root)
     if power.rounded() < 0.0 { row.roots = row.roots.reciprocal() }
+    @settle(at)
   }
 }
 
@@ -725,10 +730,14 @@ fn pooled(entry: Number, amount: Number, pooling: Pooling) -> Number {
 
 fn raised(entry: Number, power: Number) -> Number {
   if entry.is_zero() { return zero }
-  product = entry.scaled(power)
+  product = with_underflow(entry).scaled(power)
   if not product.is_finite() { fail Problem.out_of_range }
   product
 }
+
+// Counts the digits that a tiny number has lost to underflow, since a power can make it large
+// again.
+fn with_underflow(number: Number) -> Number { number.with_bulk(max(number.bulk, least_precision)) }
 
 fn Quadratic.settled(take self) -> Quadratic {
   claim result.is_like(old self)

@@ -10,7 +10,7 @@ table Name {
 
 data Evidence { terms: List<(Name, F64)>, value: F64, variance: F64 }
 
-type Call = multiply(Evidence) | divide(Evidence) | observe(Name, F64) | forget(Name)
+type Call = multiply(Evidence) | divide(Evidence) | observe(Name, F64) | forget(Name) | power(F64)
 
 fn Evidence.belief(self) -> Belief {
   terms = @terms.map(((name, coefficient)) => ("{name.name}", coefficient))
@@ -23,6 +23,7 @@ fn apply(belief: Belief, call: Call) -> Belief {
     :divide(evidence) => belief.divide(evidence.belief())
     :observe(name, value) => belief.observe([(name.name, value)])
     :forget(name) => belief.forget([name.name])
+    :power(exponent) => belief.power(exponent)
   }
 }
 
