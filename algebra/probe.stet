@@ -27,6 +27,13 @@ pub fn Probe.plus(self, other: Probe, weight: F64 = 1.0) -> Probe {
   Probe { samples }
 }
 
+// Adds the probe of another faded curve. If they're parts of the same one, their plain sum would
+// grow at every round of damping, though the real error doesn't.
+pub fn Probe.blended(self, other: Probe) -> Probe {
+  (sum, most) = (@plus(other), @scale() + other.scale())
+  if sum.scale() > most { sum.times((most / sum.scale()).sqrt()) } else { sum }
+}
+
 pub fn Probe.times(self, factor: F64) -> Probe { no_error.plus(self, factor) }
 
 // The precision that the errors are in proportion to, which is the samples' mean square.

@@ -32,8 +32,14 @@ const max_inheritance = 1e4
 const probe_share = 1e-2
 
 // `has_divided` says whether a division went into it, here or in any curve that it was pooled with.
-// `relations` counts those that are in its roots.
-pub type Quadratic { rows: List<Row>, pub readonly has_divided: Bool = false, relations: F64 = 0.0 }
+// `relations` counts those that are in its roots. `portion` is below 1 if it's only made of curves
+// that were faded, and is then the sum of their powers.
+pub type Quadratic {
+  rows: List<Row>,
+  pub readonly has_divided: Bool = false,
+  relations: F64 = 0.0,
+  portion: F64 = 1.0,
+}
   claim every i, row in @rows { row.precision.size == i + 1 }
 
 // The matrix is symmetric, so each row stops at the diagonal. `peak` is the largest that the
@@ -100,7 +106,7 @@ pub spec fn Quadratic.is_like(self, other: Quadratic) -> Bool {
 pub fn Quadratic.flat(size: Size) -> Quadratic {
   claim result.size() == size
 
-  var flat = Quadratic { rows: [] }
+  var flat = Quadratic { rows: [], portion: 0.0 }
   flat.grow_to(size)
   flat
 }
@@ -521,6 +527,9 @@ pub fn Quadratic.pool(edit self, other: Quadratic, places: [Size], pooling: Pool
 
   claim @size() == (old self).size()
 
+  is_blend = @portion < 1.0 and other.portion < 1.0
+  if is_blend { @add_errors(other, places) }
+
   for i, row in other.rows {
     for j, amount in row.precision {
       edit entry = @rows[max(places[i], places[j])].precision[min(places[i], places[j])]
@@ -533,14 +542,47 @@ pub fn Quadratic.pool(edit self, other: Quadratic, places: [Size], pooling: Pool
     target.inherited = max(target.inherited, row.inherited)
     target.written_off = max(target.written_off, row.written_off)
     target.swayed = max(target.swayed, row.swayed)
-    target.probe = target.probe.plus(row.probe)
+    target.probe = if is_blend {
+      target.probe.blended(row.probe)
+    } else {
+      target.probe.plus(row.probe)
+    }
+
     target.roots.add(if pooling == :divide { row.roots.reciprocal() } else { row.roots })
   }
 
   @relations += other.relations
+  @portion = min(@portion + other.portion, 1.0)
   for at in places { @settle(at) }
   @has_divided = @has_divided or other.has_divided or pooling == :divide
 }
+
+// Pooling keeps the larger of two errors. But two faded curves may be parts of the same one, as
+// when a message is damped, and then its error would seem to shrink at every round. So theirs are
+// added, up to what they were before they faded.
+fn Quadratic.add_errors(edit self, other: Quadratic, places: [Size]) {
+  proved require places.size == other.size(), every at in places { at < @size() }
+
+  claim @is_like(old self)
+
+  total = max(@portion + other.portion, 1.0)
+  for i, row in other.rows {
+    for j, amount in row.precision {
+      edit entry = @rows[max(places[i], places[j])].precision[min(places[i], places[j])]
+      entry = entry.with_bulk(added_error(entry.bulk, amount.bulk, total))
+    }
+
+    edit target = @rows[places[i]]
+    bulk = added_error(target.information.bulk, row.information.bulk, total)
+    target.information = target.information.with_bulk(bulk)
+    target.peak = added_error(target.peak, row.peak, total)
+    target.inherited = added_error(target.inherited, row.inherited, total)
+    target.written_off = added_error(target.written_off, row.written_off, total)
+    target.swayed = added_error(target.swayed, row.swayed, total)
+  }
+}
+
+fn added_error(own: F64, other: F64, total: F64) -> F64 { max(own, own / total + other / total) }
 
 // Raises the curve to a power, which multiplies its exponent. The rounding errors are multiplied
 // too, so evidence counts just as clearly as it did.
@@ -551,6 +593,7 @@ pub fn Quadratic.raise(edit self, power: Number) {
   size = power.rounded().abs()
   root = power.value.root()
   factor = with_underflow(power)
+  @portion = min(@portion * size, 1.0)
   for at in 0..@size() {
     edit row = @rows[at]
     for edit entry in row.precision { entry = raised(entry, factor) }
@@ -708,7 +751,7 @@ pub fn Quadratic.select(self, kept: [Size]) -> Quadratic {
     rows.push(Row { ..@rows[at], precision: kept[..i + 1].map(other => @precision(at, other)) })
   }
 
-  Quadratic { rows, has_divided: @has_divided, relations: @relations }.settled()
+  Quadratic { rows, has_divided: @has_divided, relations: @relations, portion: @portion }.settled()
 }
 
 pub fn Quadratic.check_range(self) {
