@@ -592,8 +592,11 @@ pub fn Quadratic.raise(edit self, power: Number) {
 
   size = power.rounded().abs()
   root = power.value.root()
-  factor = with_underflow(power)
   @portion = min(@portion * size, 1.0)
+
+  // A tiny number has lost digits to underflow, which has to show if a power makes it large again.
+  // So no bulk or peak is taken to be less than `least_precision`.
+  factor = power.with_bulk(max(size, least_precision))
   for at in 0..@size() {
     edit row = @rows[at]
     for edit entry in row.precision { entry = raised(entry, factor) }
@@ -605,7 +608,7 @@ pub fn Quadratic.raise(edit self, power: Number) {
     row.written_off *= size
     row.swayed *= size
     row.probe = row.probe.times(root.high)
-    row.roots.scale(root)
+    row.roots.scale(root, @has_divided)
     if power.rounded() < 0.0 { row.roots = row.roots.reciprocal() }
     @settle(at)
   }
@@ -773,14 +776,10 @@ fn pooled(entry: Number, amount: Number, pooling: Pooling) -> Number {
 
 fn raised(entry: Number, power: Number) -> Number {
   if entry.is_zero() { return zero }
-  product = with_underflow(entry).scaled(power)
+  product = entry.weighed(power, least_precision)
   if not product.is_finite() { fail Problem.out_of_range }
   product
 }
-
-// Counts the digits that a tiny number has lost to underflow, since a power can make it large
-// again.
-fn with_underflow(number: Number) -> Number { number.with_bulk(max(number.bulk, least_precision)) }
 
 fn Quadratic.settled(take self) -> Quadratic {
   claim result.is_like(old self)

@@ -71,10 +71,11 @@ pub fn Roots.add_multiple(edit self, factor: Number, other: Roots) {
   @sway_error = @sway_error.plus(other.sway_error, factor.rounded())
 }
 
-// Multiplies each relation by `factor`, and so the precision by its square.
-pub fn Roots.scale(edit self, factor: Wide) {
+// Multiplies each relation by `factor`, and so the precision by its square. Only a division
+// leaves anything in `taken`.
+pub fn Roots.scale(edit self, factor: Wide, has_divided: Bool) {
   for edit sample in @added { sample = sample.times(factor) }
-  if @taken != no_samples {
+  if has_divided {
     for edit sample in @taken { sample = sample.times(factor) }
   }
 

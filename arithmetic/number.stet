@@ -158,6 +158,17 @@ pub fn Number.scaled(self, factor: Number) -> Number {
   product.with_bulk(max(product.bulk, carried))
 }
 
+// A quicker `scaled`, for a factor that has no sway. The bulk is first raised to `least_bulk`.
+pub fn Number.weighed(self, factor: Number, least_bulk: F64) -> Number {
+  size = if @rounded().abs() > least_bulk { @rounded().abs() } else { least_bulk }
+  Number {
+    value: @value.times(factor.value),
+    exact: residue.times(@exact, factor.exact),
+    bulk: (if @bulk > size { @bulk } else { size }) * factor.bulk,
+    sway: @sway * factor.rounded(),
+  }
+}
+
 pub fn Number.with_bulk(self, bulk: F64) -> Number { Number { ..self, bulk } }
 
 // Records that it may be off by `error`, as a sum with a large enough bulk would be.

@@ -10,13 +10,17 @@ const gap = 314_159_777
 const prime = (1 << 62) - gap
 const tenth = inverse(10)
 
+// From 10^-400 to 10^400.
+const powers_of_ten: List<Residue> =
+  List.filled_by(801, i => power(if i < 400 { tenth } else { 10 }, (i - 400).abs()))
+
 pub type Residue = Int where 0 <= it < prime
 
 // Returns the residue of digits * 10^exponent.
 pub fn from_decimal(digits: Int, exponent: Int) -> Residue {
   require -400 <= exponent <= 400
 
-  times(digits.floor_mod(prime), power(if exponent < 0 { tenth } else { 10 }, exponent.abs()))
+  times(digits.floor_mod(prime), powers_of_ten[exponent + 400])
 }
 
 pub fn negated(a: Residue) -> Residue {

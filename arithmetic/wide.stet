@@ -6,6 +6,8 @@
 // `high` is the F64 nearest to the number, and `low` is what that leaves over.
 pub type Wide { pub readonly high: F64, low: F64 }
 
+const powers_of_five: List<Wide> = List.filled_by(401, exponent => power_of_five(exponent))
+
 pub fn Wide.from_float(x: F64) -> Wide { Wide { high: x, low: 0.0 } }
 
 // Returns digits * 10^exponent.
@@ -16,7 +18,7 @@ pub fn Wide.from_decimal(digits: Int, exponent: Int) -> Wide {
   whole = exact_sum(F64(digits >> 32).ldexp(32), F64(digits & 0xffff_ffff))
 
   // 10^400 would overflow, but 5^400 doesn't, and scaling by a power of two is exact.
-  fives = power_of_five(exponent.abs())
+  fives = powers_of_five[exponent.abs()]
   scaled = if exponent < 0 { whole.over(fives) } else { whole.times(fives) }
   Wide { high: scaled.high.ldexp(exponent), low: scaled.low.ldexp(exponent) }
 }
@@ -44,9 +46,9 @@ pub fn Wide.over(self, divisor: Wide) -> Wide {
 // The square root of its absolute value, which mustn't be zero.
 pub fn Wide.root(self) -> Wide {
   size = if @high < 0.0 { @negated() } else { self }
-  guess = Wide.from_float(size.high.sqrt())
-  remainder = size.plus(guess.times(guess).negated())
-  exact_sum(guess.high, remainder.high / (2.0 * guess.high))
+  guess = size.high.sqrt()
+  remainder = guess.mul_add(-guess, size.high) + size.low
+  exact_sum(guess, remainder * (0.5 / guess))
 }
 
 // Adds two floats and keeps the rounding error. This is Knuth's two-sum, and regrouping it would

@@ -33,6 +33,19 @@ fn league(players: Int) {
   _ = report("read every mean", start)
   drift(belief, 1)
   drift(belief, players)
+  weigh(belief)
+}
+
+// Counts a league's evidence twice, by multiplying and then by a power, which have to agree.
+fn weigh(league: Belief) {
+  var start = Clock.monotonic()
+  product = league.multiply(league)
+  start = report("multiply the league by itself", start)
+  square = league.power(2.0)
+  _ = report("raise it to a power", start)
+  if square.precision("p0", "p0") != product.precision("p0", "p0") {
+    fail WrongAnswer { job: "power" }
+  }
 }
 
 // Lets some of a league's ratings drift, by relations and then by a step, which have to agree.

@@ -137,3 +137,22 @@ test "by steps, the drift can be any size, and the league can go on" {
     expect league.belief.summary().mean_of(league.gap(0, 1)) is not none
   }
 }
+
+test "a league that fades keeps its gaps, even once a sharp anchor has been divided out" {
+  (drift, is_by_steps) = (each(1.0, 1e-14), each(false, true))
+  var thirds = League(4, drift, is_by_steps), whole = League(4, drift, is_by_steps)
+  for round in 0..200 {
+    thirds.next_round()
+    whole.next_round()
+    (thirds.belief, whole.belief) = (thirds.belief.power(0.9), whole.belief.power(0.9))
+    players = List.filled_by(4, i => (round + i) % 4)
+    thirds.play(players, F64(round % 7))
+    whole.play(players, F64(round % 7), 3.0)
+  }
+
+  anchor = Belief.normal(thirds.name(0), 100.0, each(1.0, 1e-12))
+  rest = thirds.belief.multiply(anchor).power(0.7).power(0.3).divide(anchor.power(0.21))
+  (given, exact, sum) = (rest.summary(), whole.belief.power(0.21).summary(), whole.gap(0, 1))
+  expect exact.mean_of(sum) is some(mean) and is_about(given.mean_of(sum), mean)
+  expect exact.variance_of(sum) is some(variance) and is_about(given.variance_of(sum), variance)
+}
