@@ -178,6 +178,24 @@ test "by steps too, a total that's given is right, and it's given at least as of
   expect count >= count_right_totals(weights, prior)
 }
 
+test "fading at each step doesn't hide the error that a decaying track magnifies" {
+  var rng = random.new(each(0..40))
+  weights = List.filled_by(rng.between(2, 4), _ => F64(rng.between(5, 25)) / 100.0)
+  prior = F64.from_decimal(1, rng.between(20, 45))
+  var belief = with_priors(weights.size, prior), expected = F64(weights.size) * prior
+  for t in 1..=100 {
+    expected = weights.sum().powi(2) * expected / 0.7 + 0.3 * F64(weights.size)
+    answer = {
+      belief = step_round(belief.power(0.7), weights, 0.3, t)
+      belief.summary().variance_of(ratings(weights.size, 0).map(name => (name, 1.0)))
+    } catch :lost_to_rounding {
+      break
+    }
+
+    if answer is some(variance) { expect variance.is_near(expected, 1e-4 * expected) }
+  }
+}
+
 // Nothing shrinks here, so rounding error doesn't grow, though its shares within a step exceed one.
 test "ratings that mix keep their gaps for good, as they would with no prior" {
   (weights, drift) = ([0.8, 0.1, 0.1], each(1e-8, 0.01, 10.0))
