@@ -137,7 +137,7 @@ pub fn Belief.power(take self, exponent: F64) -> Belief fails Problem {
     result.has_divided() == ((old self).has_divided() and exponent != 0.0)
   }
 
-  claim (fails :not_finite) == not exponent.is_finite()
+  claim if not exponent.is_finite() { fails :not_finite }
   claim if fails { fails :not_finite | :negative_power | :out_of_range }
   claim if fails :negative_power { exponent < 0.0 and not (old self).has_divided() }
 
