@@ -2,6 +2,7 @@
 
 ## Open questions
 - Should a negative power count as a division? It would turn a belief's precision negative, and rule 4 says that nothing is improper unless I divided. So it fails with `:negative_power` on a belief that says something and has had no division. On any other belief it works. `Belief.flat([]).divide(a.power(2.0))` gives what `a.power(-2.0)` would.
+- Should fading drop evidence that has faded to nothing? A prior, or the games of a player who has stopped, in the end leaves a link that can't be shown to be harmless. I kept rule 9, and the rule that a track doesn't drop faint evidence. So the league's gaps are then withheld, after about 1,000 rounds at 0.9 for a prior and 6,000 for a player. README.md, under Powers, says how to avoid it.
 
 ## Rules that must always hold
 1. A product or a quotient has exactly the variables of its two factors. Fixing or forgetting variables removes those, and no others.
@@ -44,4 +45,7 @@
 - Tiny noise, or a tiny coefficient, withholds nothing from a step by itself, as long as the result's own evidence is strong enough to count. README.md gives the limits, under Steps.
 - A step is no slower than the relations and forgetting that it replaces, and a long track keeps its answers at least as long. README.md gives the exceptions.
 - A power multiplies every precision, and a slope's pull too. A power of 0 says nothing about the same variables, even if the belief was improper or sloped, and it counts as never having been divided.
-- A power is no slower than multiplying the belief by itself.
+- A power is no slower than multiplying the belief by itself. README.md gives the exception, under Speed.
+- Rounding error fades with the evidence, so an answer that was withheld comes back as new evidence outweighs it.
+- A large power brings back a precision that's below 1e-290 only as far as its digits have survived, which is down to about 1e-315. A power that's below that itself leaves all of the evidence too faint to count.
+- A power fails with `:out_of_range` if any evidence would overflow, even some that was divided out.

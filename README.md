@@ -1,5 +1,5 @@
 # gaussian
-Bell-shaped beliefs over named variables, for trackers, rating systems and calibration. Multiply beliefs to pool their evidence, divide to take some back out, fix or forget variables, move them forward in time, and read off means and covariances. A belief is stored by its precision, so it needs no prior, and can say nothing at all about some directions.
+Bell-shaped beliefs over named variables, for trackers, rating systems and calibration. Multiply beliefs to pool their evidence, divide to take some back out, weigh it by a power, fix or forget variables, move them forward in time, and read off means and covariances. A belief is stored by its precision, so it needs no prior, and can say nothing at all about some directions.
 
 Add it to a project with `stet add DIR scope/gaussian`, where DIR is this folder.
 
@@ -37,6 +37,7 @@ Noise is always given as a variance. `terms` is a weighted sum, as a list of nam
 | `Belief.relation(terms, value, variance)` | The evidence that a weighted sum is near `value` |
 | `a.multiply(b)`, `a.with_relation(terms, value, variance)` | The pooled evidence |
 | `a.divide(b)` | `a` with the evidence of `b` taken out |
+| `a.power(exponent)` | `a` with its evidence counted that many times |
 | `a.observe([(name, value), …])` | The belief about the rest, given those exact values |
 | `a.forget(names)`, `a.marginal(names)` | The belief without those variables, or with only those |
 | `a.step(updates, noise)` | The belief once each update's variable has become its weighted sum plus its constant |
@@ -47,6 +48,20 @@ Noise is always given as a variance. `terms` is a weighted sum, as a list of nam
 A `Summary` has `mean(name)`, `variance(name)`, `covariance(x, y)` and `covariances(names)`. Each is none if the evidence doesn't pin the variable down, and `undetermined()` lists those variables. `mean_of`, `variance_of` and `covariance_of` take weighted sums, so you can read the gap between two ratings even if neither is determined.
 
 A division that leaves negative precision succeeds, and the belief is flagged as improper. It can still be multiplied, divided and observed, as message passing needs. One that leaves no precision but a pull to one side leaves a *slope*. That isn't improper, but every variable that's connected to it is undetermined.
+
+## Powers
+A power multiplies every precision, so it keeps the means and divides the variances and covariances. A power of 0 says nothing about the same variables. It works with or without a prior, and on a belief that's improper or sloped.
+- **To fade** old evidence, write `league = league.power(0.9)` at each round.
+- **To damp** a message by `d`, write `message = message.power(1.0 - d).multiply(fresh.power(d))`.
+
+A power has to be finite. Only a division may make a belief improper, so a negative power fails with `:negative_power` if the belief says something and has had no division. Divide by the positive power instead.
+
+You can fade for as many rounds as you like. But evidence that's never renewed becomes too faint to count (see Rounding), and in the end that withholds the answers that are linked to it:
+- A league's prior fades too. At 0.9, its ratings are undetermined after about 500 rounds, when the gaps can also go for a few rounds. After about 1,000 the gaps are withheld as well, until you add a prior again.
+- A player who has stopped playing reaches a precision of 1e-290 after about 6,000 rounds at 0.9. Soon after, the others' gaps are withheld until that player is measured again. So `forget` such a player before then.
+- To avoid both, keep a prior on every variable at full strength, by `league.power(p).multiply(prior.power(1.0 - p))`.
+
+When you damp, take the powers before you pool, as above. Pooling an unfaded belief with itself adds up its rounding error unseen, so after many rounds a number that was withheld can come back wrong. And damping a belief toward one that's built from it can cost a prior that's too vague to count its answers within 100 rounds.
 
 ## Steps
 ```stet
@@ -99,13 +114,16 @@ A belief is a dense matrix. Pooling a small piece of evidence takes microseconds
 
 A step is as fast as the relations and forgetting that it replaces, or faster. With two variables, a step and a reading take about 4 µs either way. In that league, moving one player takes 2 ms, and moving all of them 2.6 s, where relations take 4.7 s. bench/main.stet measures all of these. Two kinds of step can take a few times longer than relations: one whose noise is over about 1e8 times wider than the evidence, and one in which every update reads every variable, with noise that's over 1e12 times narrower.
 
+A power is quicker than multiplying the belief by itself: 7 ms against 13 ms for that league. With one variable, both take under 0.2 µs, and a power can be about 20 ns behind if you keep the old belief too.
+
 ## What's proved
-- **Variables.** Whenever the call succeeds, a product or a quotient has exactly the variables of its two factors, and `with_relation` adds just those in its terms. `observe` and `forget` remove just the variables that they're given, and `marginal` keeps just those. A step's result has exactly the belief's variables and the updated names. `flat`, `normal`, `relation` and `joint` have just the variables that they name.
+- **Variables.** Whenever the call succeeds, a product or a quotient has exactly the variables of its two factors, and `with_relation` adds just those in its terms. `observe` and `forget` remove just the variables that they're given, and `marginal` keeps just those. A step's result has exactly the belief's variables and the updated names, and a power has exactly the belief's. `flat`, `normal`, `relation` and `joint` have just the variables that they name.
 - **Nothing is reported as improper unless a division went into it,** by `is_improper`, `summary` or any call that returns a belief. `is_improper` is true just when `summary` fails with `:improper`. That holds because the code checks for a division, and otherwise fails with `:lost_to_rounding`. Whether the precision really is negative is only tested.
 - **Forgetting or a step never makes an improper belief proper.** If `forget`, `marginal` or `step` succeeds on a belief that's flagged, so is the result, and likewise if a step's noise is flagged. That's checked on every call that follows a division.
 - **Every mean, variance, covariance and precision that you're given is finite.** That it's right is only tested.
 - **A name that the belief doesn't have makes the call fail,** when you read, observe or forget it, so it's never reported as undetermined.
 - **`multiply` and `divide` fail with nothing but `:out_of_range`.**
+- **A power that isn't finite fails with `:not_finite`.** A power's only other problems are `:out_of_range`, and `:negative_power` if it's negative and no division went in.
 - **No index or integer sum can panic,** whatever the input. Two panics are left, which are checked on every call: that a positive variance isn't taken for zero, and that a variable which a step cuts off from a slope is one of the result's.
 - Adding, negating and multiplying modulo the prime are exact.
 
@@ -117,6 +135,7 @@ All of the numbers, what's undetermined, which divisions are improper, and that 
 - **Evidence up to 1e80 apart in strength, with values up to 1e40.** In a fixed set of series on up to seven variables, each number that's given is right to four digits, or for a mean as Rounding says. Each has to be given too, unless it's connected to evidence that's over 1e22 times weaker than the strongest, and `summary` and `forget` may only fail to rounding if there's some such evidence. A mean may also be refused once some value is about 1e14 standard deviations from zero (tests/soundness.tests). Other series check the same with coefficients up to 1e18 apart, and with divisions by a marginal.
 - **Evidence that says nothing about a variable** leaves it as it was, or withholds it, with coefficients up to 1e80 apart, evidence that's worn down by up to 1e100, and values up to 1e30. Fits with parallel columns and leagues with weights of 1/3 keep their answers (tests/leftovers.tests).
 - **Steps.** Series of them on four variables, with up to three of noise, are compared with the exact model and with the sums that they carry forward, to 12 digits. In a fixed set of single steps with noise down to 1e-43 and coefficients down to 1e-30, answers have to be given too, within the limits above. In series that pile up such extremes, each number that's given is right to four digits (tests/moving.tests). Slopes are compared with relations and forgetting, and each way to fail is tried (tests/stepping.tests).
+- **Powers** are mixed into both kinds of series, from 1e-30 to 1e20, and in ordinary ones each belief is compared with itself before and after. Other tests cover underflow and negative powers (tests/powers.tests), long runs of fading and their limits (tests/fading.tests), and damped message passing (tests/damping.tests).
 - **Leagues with weights of 1/3 and a tiny drift** give the gaps that whole weights do, by relations and by steps (tests/leagues.tests).
 - **Pairs of rank one** read back in any units, and a step with one as its noise is compared with the Kalman filter (tests/joint.tests).
 - **Tracks with a vague prior.** One whose position is never measured is compared with the same track with no prior, and one whose ratings decay with its exact recurrence, by relations and by steps (tests/tracks.tests).
