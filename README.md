@@ -118,14 +118,14 @@ A power is quicker than multiplying the belief by itself: 7 ms against 13 ms for
 
 ## What's proved
 - **Variables.** Whenever the call succeeds, a product or a quotient has exactly the variables of its two factors, and `with_relation` adds just those in its terms. `observe` and `forget` remove just the variables that they're given, and `marginal` keeps just those. A step's result has exactly the belief's variables and the updated names, and a power has exactly the belief's. `flat`, `normal`, `relation` and `joint` have just the variables that they name.
-- **Nothing is reported as improper unless a division went into it,** by `is_improper`, `summary` or any call that returns a belief. `is_improper` is true just when `summary` fails with `:improper`. That holds because the code checks for a division, and otherwise fails with `:lost_to_rounding`. Whether the precision really is negative is only tested.
+- **Nothing is reported as improper unless a division went into it,** by `is_improper`, `summary` or any call that returns a belief. `is_improper` is true just when `summary` fails with `:improper`. That's checked on every call: one that finds negative precision with no division fails with `:lost_to_rounding`. Whether the precision really is negative is only tested.
 - **Forgetting or a step never makes an improper belief proper.** If `forget`, `marginal` or `step` succeeds on a belief that's flagged, so is the result, and likewise if a step's noise is flagged. That's checked on every call that follows a division.
-- **Every mean, variance, covariance and precision that you're given is finite.** That it's right is only tested.
+- **Every mean, variance, covariance and precision that you're given is finite.** That it's right is only tested, and REVIEWS.md has long runs in which it isn't.
 - **A name that the belief doesn't have makes the call fail,** when you read, observe or forget it, so it's never reported as undetermined.
 - **`multiply` and `divide` fail with nothing but `:out_of_range`.**
-- **A power that isn't finite fails with `:not_finite`.** A power's only other problems are `:out_of_range`, and `:negative_power` if it's negative and no division went in.
-- **No index or integer sum can panic,** whatever the input. Two panics are left, which are checked on every call: that a positive variance isn't taken for zero, and that a variable which a step cuts off from a slope is one of the result's.
-- Adding, negating and multiplying modulo the prime are exact.
+- **A power that isn't finite fails with `:not_finite`.** Its only other problems are `:out_of_range` and `:negative_power`. Only a negative power of a belief that has had no division can fail with `:negative_power`. That such a power is refused when it should be is only tested.
+- **No index or integer sum can panic,** whatever the input. Two of the package's own checks aren't proved, and would panic if they failed: that a positive variance isn't taken for zero, and that a step which fails with `:sloped` has a variable to name.
+- **The test for zero adds, negates and multiplies exactly,** modulo its prime (see Rounding). Its division, and how it reads your numbers, are only tested.
 
 None of these says that a valid call succeeds, or that it ends.
 
