@@ -1,17 +1,16 @@
 # Notes
 
 ## Open questions
-- Should a negative power count as a division? It would turn a belief's precision negative, and rule 4 says that nothing is improper unless I divided. So it fails with `:negative_power` on a belief that says something and has had no division. On any other belief it works. `Belief.flat([]).divide(a.power(2.0))` gives what `a.power(-2.0)` would.
-- Should fading drop evidence that has faded to nothing? A prior, or the games of a player who has stopped, in the end leaves a link that can't be shown to be harmless. I kept rule 9, and the rule that a track doesn't drop faint evidence. So the league's gaps are then withheld, after about 1,000 rounds at 0.9 for a prior and 6,000 for a player. README.md, under Powers, says how to avoid it.
+None.
 
 ## Rules that must always hold
 1. A product or a quotient has exactly the variables of its two factors. Fixing or forgetting variables removes those, and no others.
 2. The order in which I pool my evidence changes my answers only through rounding.
 3. I never get a number for a variable that my evidence doesn't pin down, and I still get one for those that it does, unless that evidence is too faint to count (README.md, Rounding).
 4. A division that leaves negative precision, beyond what's too faint to count, is flagged, and gives me no means or covariances. Nothing is improper unless I divided.
-5. Dividing by evidence that I multiplied in takes me back to where I was.
-6. Forgetting a variable doesn't change what I believe about the others.
-7. Every number that I read is finite and right to within rounding, whatever my units, or else the call fails.
+5. Dividing by evidence that I multiplied in takes me back to where I was, however often I do it.
+6. Forgetting a variable doesn't change what I believe about the others, now or after more evidence.
+7. Every number that I read is finite and right to within rounding, whatever my units and however long the run, or else it's withheld.
 8. Forgetting never makes an improper belief proper. The result is still flagged, or the call fails.
 9. I'm never given a wrong number because some evidence was too faint to count. An answer that may rest on a link that's too faint to count is right or withheld.
 10. The same calls always give the same answers.
@@ -45,6 +44,8 @@
 - Tiny noise, or a tiny coefficient, withholds nothing from a step by itself, as long as the result's own evidence is strong enough to count. README.md gives the limits, under Steps.
 - A step is no slower than the relations and forgetting that it replaces, and a long track keeps its answers at least as long. README.md gives the exceptions.
 - A power multiplies every precision, and a slope's pull too. A power of 0 says nothing about the same variables, even if the belief was improper or sloped, and it counts as never having been divided.
+- A negative power fails with `:negative_power` on a belief that says something and has had no division, and works on any other. `Belief.flat([]).divide(a.power(2.0))` gives what `a.power(-2.0)` would.
+- Fading doesn't drop evidence that has faded to nothing, so in the end that withholds the answers that are linked to it. README.md, under Powers, says when, and how to avoid it.
 - A power is no slower than multiplying the belief by itself. README.md gives the exception, under Speed.
 - Rounding error fades with the evidence, so an answer that was withheld comes back as new evidence outweighs it.
 - A large power brings back a precision that's below 1e-290 only as far as its digits have survived, which is down to about 1e-315. A power that's below that itself leaves all of the evidence too faint to count.
