@@ -25,3 +25,18 @@ pub fn has_moments(belief: Belief, name: Str, mean: F64, variance: F64) -> Bool 
   summary = belief.summary()
   is_about(summary.mean(name), mean) and is_about(summary.variance(name), variance)
 }
+
+// Whether a weighted sum has this mean and this variance, as far as they aren't withheld. A mean
+// that's near zero only has to be right next to its spread.
+pub fn is_right_if_given(belief: Belief, terms: [(Text, F64)], mean: F64, variance: F64) -> Bool {
+  summary = belief.summary() catch :lost_to_rounding | :out_of_range { return true }
+  given_mean = summary.mean_of(terms) catch :lost_to_rounding | :out_of_range { none }
+  given_variance = summary.variance_of(terms) catch :lost_to_rounding | :out_of_range { none }
+  (given_mean else mean).is_near(mean, 1e-5 * max(mean.abs(), variance.sqrt()))
+    and is_about(given_variance else variance, variance)
+}
+
+// Whether a weighted sum has this mean and this variance, and both are given.
+pub fn gives(belief: Belief, terms: [(Text, F64)], mean: F64, variance: F64) -> Bool {
+  belief.summary().mean_of(terms) is not none and is_right_if_given(belief, terms, mean, variance)
+}
