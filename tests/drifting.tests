@@ -1,7 +1,9 @@
 // Long tracks with no prior, in which rounding error could build up until the answers are wrong.
 
 import gaussian { Belief, Update }
+import random
 import ./helpers { gives, is_right_if_given }
+import ./kalman { Filter, Reading, Track, Tracker }
 
 test "case 1: a track that never measures one direction is withheld before it goes wrong" {
   updates: List<Update> = [
@@ -22,4 +24,66 @@ test "case 1: a track that never measures one direction is withheld before it go
 
   expect is_right_if_given(belief, [("a", 1.0)], 5.58710, 0.00852627)
   expect is_right_if_given(belief, sum, 9.98952, 0.755981)
+}
+
+// Compares each sum that's measured with the Kalman filter, at every round until the track fails.
+// Returns how many rounds gave them all.
+fn count_right_rounds(track: Track, rounds: Int, is_by_steps: Bool) -> Int {
+  var tracker = Tracker(track.moves.size, is_by_steps), filter = Filter(track.moves.size), count = 0
+  for _ in 0..rounds {
+    filter.next_round(track)
+    tracker.next_round(track) catch :lost_to_rounding { break }
+    count += Int(
+      track.readings.all(reading => is_right_and_given(tracker, filter, reading.weights))
+    )
+  }
+
+  count
+}
+
+// A number that's wrong fails the test, and one that's withheld just returns false.
+fn is_right_and_given(tracker: Tracker, filter: Filter, weights: [F64]) -> Bool {
+  (belief, terms) = (tracker.belief, tracker.terms(weights))
+  expect is_right_if_given(belief, terms, filter.mean(weights), filter.variance(weights))
+  (belief.summary().mean_of(terms) catch :lost_to_rounding { none }) is not none
+}
+
+test "case 1: at every round, by steps or by relations, and with a faster decay" {
+  (decay, least_rounds) = each((0.5, 80), (0.1, 20))
+  track = Track {
+    moves: [[1.0, 0.0, 0.0], [1.0, decay, 0.0], [0.0, 0.0, decay]],
+    noise: [0.0, 0.01, 1.0],
+    readings: [
+      Reading { weights: [1.0, 0.0, 0.0], value: 7.0, variance: 2.0 },
+      Reading { weights: [0.0, 1.0, 1.0], value: 9.0, variance: 2.0 },
+    ],
+  }
+
+  expect count_right_rounds(track, 300, each(true, false)) >= least_rounds
+}
+
+fn pick(edit rng: random.Rng, choices: [F64]) -> F64 { choices[rng.below(choices.size)] }
+
+// The first variable drives two or three others. Those decay alike, and only one mix of them is
+// measured, so some directions never are.
+fn any_hidden_track(edit rng: random.Rng) -> Track {
+  (size, decay) = (rng.between(3, 4), pick(edit rng, [0.1, 0.3, 0.5, -0.5]))
+  var moves = List.filled(size, List.filled(size, 0.0))
+  var noise = List.filled(size, 0.0), first = List.filled(size, 0.0), mix = List.filled(size, 0.0)
+  (moves[0][0], noise[0], first[0]) = (1.0, pick(edit rng, [0.0, 0.0, 0.3]), 1.0)
+  for i in 1..size {
+    (moves[i][0], moves[i][i]) = (pick(edit rng, [0.0, 1.0, -0.7, 2.0]), decay)
+    (noise[i], mix[i]) = (pick(edit rng, [0.01, 1.0, 3.0]), pick(edit rng, [1.0, -1.0, 0.3]))
+  }
+
+  readings = [first, mix].map(weights => {
+    Reading { weights, value: F64(rng.between(-9, 9)), variance: pick(edit rng, [0.7, 2.0]) }
+  })
+
+  Track { moves, noise, readings }
+}
+
+test "whatever a track leaves unmeasured, each number that it gives is right" {
+  var rng = random.new(each(0..40))
+  expect count_right_rounds(any_hidden_track(edit rng), 130, each(true, false)) >= 15
 }
