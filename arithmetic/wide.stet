@@ -2,9 +2,15 @@
 //
 // A precision is a sum of squares, so it needs twice the digits of the numbers that it was made
 // from. With plain F64s, a sharp relation would wipe out a vague prior that's added to it.
+//
+// No bound can say how rounding error fares over a long run. A track may magnify it or damp it,
+// pooling a belief with itself doubles it, and dividing by that belief takes it out again. So each
+// operation also works out just what it rounded away, and carries its operands' errors along with
+// their signs.
 
-// `high` is the F64 nearest to the number, and `low` is what that leaves over.
-pub type Wide { pub readonly high: F64, low: F64 }
+// `high` is the F64 nearest to the number, and `low` is what that leaves over. Adding `error` would
+// give the exact answer, to about 48 digits of the largest term that went into it.
+pub data Wide { high: F64, low: F64, error: F64 = 0.0 }
 
 const powers_of_five: List<Wide> = List.filled_by(401, exponent => power_of_five(exponent))
 
@@ -20,30 +26,43 @@ pub fn Wide.from_decimal(digits: Int, exponent: Int) -> Wide {
   // 10^400 would overflow, but 5^400 doesn't, and scaling by a power of two is exact.
   fives = powers_of_five[exponent.abs()]
   scaled = if exponent < 0 { whole.over(fives) } else { whole.times(fives) }
-  Wide { high: scaled.high.ldexp(exponent), low: scaled.low.ldexp(exponent) }
+  (high, low) = (scaled.high.ldexp(exponent), scaled.low.ldexp(exponent))
+  Wide { high, low, error: scaled.error.ldexp(exponent) }
 }
 
-pub fn Wide.negated(self) -> Wide { Wide { high: -@high, low: -@low } }
+pub fn Wide.negated(self) -> Wide { Wide { high: -@high, low: -@low, error: -@error } }
 
 // The error is about 1e-32 of the larger operand, even if the two nearly cancel.
-pub fn Wide.plus(self, other: Wide) -> Wide {
-  highs = exact_sum(@high, other.high)
-  exact_sum(highs.high, highs.low + (@low + other.low))
+pub inline fn Wide.plus(self, other: Wide) -> Wide {
+  (highs, lows) = (exact_sum(@high, other.high), exact_sum(@low, other.low))
+  rest = exact_sum(highs.low, lows.high)
+  Wide { ..exact_sum(highs.high, rest.high), error: @error + other.error + (lows.low + rest.low) }
 }
 
-pub fn Wide.times(self, other: Wide) -> Wide {
-  high = @high * other.high
-  lost = @high.mul_add(other.high, -high)
-  exact_sum(high, lost + (@high * other.low + @low * other.high))
+pub inline fn Wide.times(self, other: Wide) -> Wide {
+  highs = exact_product(@high, other.high)
+  (left, right) = (exact_product(@high, other.low), exact_product(@low, other.high))
+  crossed = exact_sum(left.high, right.high)
+  rest = exact_sum(highs.low, crossed.high)
+
+  lost = (left.low + right.low) + (crossed.low + rest.low) + @low * other.low
+  carried = (@high + @error) * other.error + @error * other.high
+  Wide { ..exact_sum(highs.high, rest.high), error: carried + lost }
 }
 
 pub fn Wide.over(self, divisor: Wide) -> Wide {
   guess = @high / divisor.high
-  remainder = @plus(divisor.times(Wide.from_float(-guess)))
-  exact_sum(guess, remainder.high / divisor.high)
+  quotient = exact_sum(guess, @remainder(divisor, Wide.from_float(guess)).high / divisor.high)
+  remainder = @remainder(divisor, quotient)
+  error = (remainder.high + remainder.error) / (divisor.high + divisor.error)
+  Wide { ..quotient, error }
 }
 
-// The square root of its absolute value, which mustn't be zero.
+inline fn Wide.remainder(self, divisor: Wide, quotient: Wide) -> Wide {
+  @plus(divisor.times(quotient.negated()))
+}
+
+// The square root of its absolute value, which mustn't be zero. Its error isn't measured.
 pub fn Wide.root(self) -> Wide {
   size = if @high < 0.0 { @negated() } else { self }
   guess = size.high.sqrt()
@@ -57,6 +76,11 @@ fn exact_sum(a: F64, b: F64) -> Wide {
   high = a + b
   share_of_b = high - a
   Wide { high, low: (a - (high - share_of_b)) + (b - share_of_b) }
+}
+
+fn exact_product(a: F64, b: F64) -> Wide {
+  high = a * b
+  Wide { high, low: a.mul_add(b, -high) }
 }
 
 fn power_of_five(exponent: Int) -> Wide {

@@ -39,3 +39,29 @@ test "a root has 30 digits, whatever the sign" (digits: u32, exponent: i8) {
   root = each(x, x.negated()).root()
   expect root.high > 0.0 and distance(root.times(root), x) <= 1e-30 * x.high
 }
+
+test "the error of a decimal is what rounding took from it" {
+  (tenth, fifth) = (Wide.from_decimal(1, each(-1, -40, 60)), Wide.from_decimal(2, -1))
+  rest = tenth.times(fifth).times(Wide.from_float(5.0)).plus(tenth.negated())
+  expect (rest.high + rest.error).abs() <= 1e-46 * tenth.high
+}
+
+test "the error is just what's left of a calculation that should cancel" (a: Int, b: Int, c: Int) {
+  if b == 0 { return }
+  (x, y, z) = (Wide.from_decimal(a, -9), Wide.from_decimal(b, -3), Wide.from_decimal(c, -20))
+  rest = x.over(y).plus(z).times(y).plus(x.negated()).plus(y.times(z).negated())
+  expect (rest.high + rest.error).abs() <= 1e-45 * (x.high.abs() + (y.high * z.high).abs())
+}
+
+// Each round should give 1/3 back, and magnifies its error 100 times.
+test "the error stays right as it grows past the number" {
+  third = Wide.from_float(1.0).over(Wide.from_float(3.0))
+  var x = third
+  for _ in 0..20 {
+    x = x.times(Wide.from_float(100.0)).plus(Wide.from_float(-33.0))
+    wrong_by = x.plus(third.negated()).high
+    expect (wrong_by + x.error).abs() <= 1e-10 * wrong_by.abs() + 1e-32
+  }
+
+  expect x.high.abs() > 1000.0
+}
