@@ -76,7 +76,7 @@ pub fn Belief.precision(self, a: Str, b: Str) -> F64 fails Problem {
   claim if succeeds { result.is_finite() }
 
   (i, j) = (position_of(a, @names), position_of(b, @names))
-  if @curve.is_lost(i, j) { fail Problem.lost_to_rounding }
+  if @curve.is_lost(i, j) or @curve.has_drifted(i, j) { fail Problem.lost_to_rounding }
   answer(@curve.precision(i, j))
 }
 

@@ -273,7 +273,8 @@ fn loose_links(curve: Quadratic, step: Step, links: [Term]) -> List<LooseLink> {
   var loose = List<LooseLink>()
   for link in links {
     coupled = step.couplings[link.at] * curve.precision(link.at, link.at).rounded().abs()
-    (bulk, error) = (max(coupled, link.weight.bulk), curve.link_error(step.at, link.at))
+    bulk = max(coupled, link.weight.bulk)
+    error = max(curve.link_error(step.at, link.at), link.weight.error())
     size = step.most_real(link.weight, bulk, error) else continue
     loose.push(LooseLink { at: link.at, size })
   }
@@ -333,7 +334,8 @@ fn Step.most_spread(self, group: [Step], rest: Quadratic) -> F64 {
 
   // Just below the limit, the precision itself still has a digit.
   precision = @precision.rounded()
-  if group.size == 1 and precision > 10.0 * error_share * @noise { return 1.0 / precision.sqrt() }
+  error = max(error_share * @noise, @precision.error())
+  if group.size == 1 and precision > 10.0 * error { return 1.0 / precision.sqrt() }
 
   others = group.filter(step => step.at != @at).map(step => rest.floor(step.at))
   1.0 / rest.floor(@at).least_root(others)
@@ -380,17 +382,37 @@ fn scaled(terms: [Term], factor: Number) -> List<Term> {
 fn is_negative(curve: Quadratic, at: Size, links: [Term]) -> Bool {
   proved require at < curve.size(), are_within(links, curve.size())
 
-  clarity(curve, at) < -1.0 or links.any(link => {
-    [at, link.at].any(end => curve.precision(end, end).is_zero() or clarity(curve, end) < -1.0)
-      or link.weight.rounded().abs() > reach(curve, at) * reach(curve, link.at)
-  })
+  is_below_zero(curve, at)
+    or links.any(link => is_below_zero(curve, link.at) or is_too_strong(curve, at, link))
+}
+
+fn is_below_zero(curve: Quadratic, at: Size) -> Bool {
+  proved require at < curve.size()
+
+  curve.precision(at, at).rounded() < -leeway(curve, at)
+}
+
+// Whether a link is more than the precisions at its ends allow.
+fn is_too_strong(curve: Quadratic, at: Size, link: Term) -> Bool {
+  proved require at < curve.size(), link.at < curve.size()
+
+  least = link.weight.rounded().abs() - link.weight.error()
+  [at, link.at].any(end => curve.precision(end, end).is_zero())
+    or least > reach(curve, at) * reach(curve, link.at)
+}
+
+// The most that rounding could have moved a precision, or well over what it really has.
+fn leeway(curve: Quadratic, at: Size) -> F64 {
+  proved require at < curve.size()
+
+  max(curve.noise(at), 10.0 * curve.precision(at, at).error())
 }
 
 // The square root of the most precision that a variable could have, allowing for rounding.
 pub fn reach(curve: Quadratic, at: Size) -> F64 {
   proved require at < curve.size()
 
-  (curve.precision(at, at).rounded().abs() + curve.noise(at)).sqrt()
+  (curve.precision(at, at).rounded().abs() + leeway(curve, at)).sqrt()
 }
 
 // Fails if a step is about to cancel a precision exactly, and the rounded values disagree.

@@ -1,6 +1,6 @@
 // A curve whose variables have all been eliminated, from which means and covariances are read.
 
-import ../arithmetic/number { Number, one, zero }
+import ../arithmetic/number { Number, max_error, one, zero }
 import ../problem { Problem }
 import ./elimination { Step, eliminate_all, slopes }
 import ./quadratic { Quadratic, error_share }
@@ -61,7 +61,7 @@ fn count_share_errors(edit steps: List<Step>) {
 }
 
 // Returns none if the sum of weights[i] * x[i] is undetermined, which is when it changes along a
-// direction that has no precision.
+// direction that has no precision. It's also none if rounding has spoiled the sum's variance.
 pub fn Factored.estimate(self, take weights: List<Number>) -> Estimate? {
   proved require weights.size == @size()
 
@@ -88,7 +88,23 @@ pub fn Factored.estimate(self, take weights: List<Number>) -> Estimate? {
     }
   }
 
+  if @has_drifted(loads, deviation) { return none }
   Estimate { loads, deviation }
+}
+
+// Whether the errors in these loads, or in their steps' variances, reach the fifth digit of a sum's
+// variance. They get no chance to cancel here, since they may not in a covariance.
+fn Factored.has_drifted(self, loads: [Number], deviation: F64) -> Bool {
+  proved require loads.size == @size()
+
+  var in_loads = 0.0, in_variances = 0.0
+  for i, step in @steps {
+    if loads[i].is_zero() { continue }
+    in_loads += (loads[i].error() * step.variance.rounded().sqrt() / deviation).powi(2)
+    in_variances += (loads[i].rounded() * step.variance.error().sqrt() / deviation).powi(2)
+  }
+
+  2.0 * in_loads.sqrt() + in_variances > max_error
 }
 
 pub fn Factored.mean(self, estimate: Estimate) -> Number {
@@ -177,7 +193,7 @@ fn Factored.is_unsettled(self, step: Step, load: Number, loads: [Number], deviat
 
   // A step can carry a vague prior's link forward with no cancellation to show for it. So a load
   // that's too faint to count gets the same chance as a leftover.
-  error = error_share * blur
+  error = max(error_share * blur, load.error())
   is_leftover = load.is_leftover(bulk, blur) or step.buries(load, bulk, error)
   if not is_leftover and not (load.rounded().abs() <= blur) { return true }
 

@@ -214,6 +214,16 @@ pub fn Quadratic.is_lost(self, i: Size, j: Size) -> Bool {
     and [i, j].any(at => @precision(at, at).rounded().abs() < @noise(at))
 }
 
+// Whether rounding has reached an entry's fifth digit, by an amount that also matters next to the
+// least that its variables' precisions can be.
+pub fn Quadratic.has_drifted(self, i: Size, j: Size) -> Bool {
+  proved require i < @size(), j < @size()
+
+  diagonals = [@precision(i, i), @precision(j, j)]
+  roots = diagonals.map(entry => max(entry.rounded().abs() - entry.error(), 0.0).sqrt())
+  @precision(i, j).cleaned().has_drifted(roots[0] * roots[1])
+}
+
 // The size that a variable's rounding errors are in proportion to.
 pub fn Quadratic.scale(self, i: Size) -> F64 {
   proved require i < @size()
@@ -289,7 +299,7 @@ pub fn Quadratic.pass_on_roots(edit self, at: Size, shares: [Term]) {
   root = max(roots.size(), pivot.sqrt())
   for share in shares {
     @rows[share.at].roots.add_multiple(share.weight.negated(), roots)
-    error = 0.1 * @link_error(at, share.at) / pivot * root
+    error = max(0.1 * @link_error(at, share.at) / pivot, share.weight.error()) * root
     @distrust_roots(share.at, error, max(@rounded_share(at), @rounded_share(share.at)))
   }
 }

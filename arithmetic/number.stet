@@ -27,6 +27,9 @@ const least_rounded_digits = 1_000_000_000_000
 // A sum is good to about 1e-32 of its bulk, so one that's this share of it has about five digits.
 const least_share = 1e-27
 
+// An answer is withheld once its measured error is this share of it.
+pub const max_error = 5e-6
+
 // A caller's own rounding can leave this much of a sum that was meant to cancel.
 const max_leftover = 1e-13
 
@@ -111,6 +114,16 @@ fn arbitrary_rate(x: F64) -> F64 {
 // The value as it was calculated, which for a zero is whatever rounding left. See `cleaned`.
 pub fn Number.rounded(self) -> F64 { @value.high }
 
+// How far rounding has really moved it. That's infinite if the error has overflowed.
+pub fn Number.error(self) -> F64 {
+  if @value.error.is_nan() { F64.infinity() } else { @value.error.abs() }
+}
+
+// Whether rounding has reached its fifth digit, by an amount that also matters next to `spread`.
+pub fn Number.has_drifted(self, spread: F64) -> Bool {
+  @error() > max_error * max(@rounded().abs(), spread)
+}
+
 pub fn Number.is_finite(self) -> Bool { @value.high.is_finite() }
 
 // Whether the number would be zero if nothing had been rounded.
@@ -181,9 +194,11 @@ pub fn Number.noise(self) -> F64 {
   if @is_zero() { 0.0 } else { @bulk * least_share }
 }
 
-// Whether cancellation may have left it with fewer than five digits, and with an error that also
-// matters next to `spread`.
-pub fn Number.is_swamped(self, spread: F64) -> Bool { @noise() > max(@rounded().abs(), spread) }
+// Whether cancellation or drift may have left it with fewer than five digits, and with an error
+// that also matters next to `spread`.
+pub fn Number.is_swamped(self, spread: F64) -> Bool {
+  @noise() > max(@rounded().abs(), spread) or @has_drifted(spread)
+}
 
 // Whether it may be what's left when terms of size `bulk` were meant to cancel. For that it has to
 // be small next to its sway, or else be no larger than `noise`. It may still hide a real number.

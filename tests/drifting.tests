@@ -2,7 +2,7 @@
 
 import gaussian { Belief, Update }
 import random
-import ./helpers { gives, is_right_if_given }
+import ./helpers { gives, is_about, is_right_if_given }
 import ./kalman { Filter, Reading, Track, Tracker }
 
 test "case 1: a track that never measures one direction is withheld before it goes wrong" {
@@ -48,9 +48,8 @@ fn is_right_and_given(tracker: Tracker, filter: Filter, weights: [F64]) -> Bool 
   (belief.summary().mean_of(terms) catch :lost_to_rounding { none }) is not none
 }
 
-test "case 1: at every round, by steps or by relations, and with a faster decay" {
-  (decay, least_rounds) = each((0.5, 80), (0.1, 20))
-  track = Track {
+fn decaying(decay: F64) -> Track {
+  Track {
     moves: [[1.0, 0.0, 0.0], [1.0, decay, 0.0], [0.0, 0.0, decay]],
     noise: [0.0, 0.01, 1.0],
     readings: [
@@ -58,8 +57,11 @@ test "case 1: at every round, by steps or by relations, and with a faster decay"
       Reading { weights: [0.0, 1.0, 1.0], value: 9.0, variance: 2.0 },
     ],
   }
+}
 
-  expect count_right_rounds(track, 300, each(true, false)) >= least_rounds
+test "case 1: at every round, by steps or by relations, and with a faster decay" {
+  (decay, least_rounds) = each((0.5, 80), (0.1, 20))
+  expect count_right_rounds(decaying(decay), 300, each(true, false)) >= least_rounds
 }
 
 fn pick(edit rng: random.Rng, choices: [F64]) -> F64 { choices[rng.below(choices.size)] }
@@ -86,4 +88,17 @@ fn any_hidden_track(edit rng: random.Rng) -> Track {
 test "whatever a track leaves unmeasured, each number that it gives is right" {
   var rng = random.new(each(0..40))
   expect count_right_rounds(any_hidden_track(edit rng), 130, each(true, false)) >= 15
+}
+
+test "a precision that has drifted is refused too" {
+  var tracker = Tracker(3, true), filter = Filter(3)
+  for _ in 0..300 {
+    filter.next_round(decaying(0.5))
+    tracker.next_round(decaying(0.5)) catch :lost_to_rounding { return }
+    precision = tracker.belief.marginal(["x0"]).precision("x0", "x0") catch :lost_to_rounding {
+      continue
+    }
+
+    expect is_about(precision, 1.0 / filter.variance([1.0, 0.0, 0.0]))
+  }
 }
