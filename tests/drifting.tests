@@ -2,7 +2,7 @@
 
 import gaussian { Belief, Update }
 import random
-import ./helpers { gives, is_about, is_right_if_given }
+import ./helpers { gives, has_moments, is_about, is_right_if_given }
 import ./kalman { Filter, Reading, Track, Tracker }
 
 test "case 1: a track that never measures one direction is withheld before it goes wrong" {
@@ -100,5 +100,21 @@ test "a precision that has drifted is refused too" {
     }
 
     expect is_about(precision, 1.0 / filter.variance([1.0, 0.0, 0.0]))
+  }
+}
+
+test "case 4: a stable track stays where it settles" {
+  updates: List<Update> = [
+    Update { name: "b", terms: [("b", -1.0), ("c", -0.5), ("u", 0.5)] },
+    Update { name: "c", terms: [("b", 0.5), ("c", 1.0)] },
+  ]
+
+  (noise, reading) = (Belief.normal("u", 0.0, 1.0), Belief.normal("c", 7.0, 2.0))
+  var belief = Belief.flat(["b", "c"])
+  for round in 1..=10_000 {
+    belief = belief.step(updates, noise).multiply(reading)
+    if round < 100 { continue }
+    expect has_moments(belief, "b", -0.732338, 1.02559)
+    expect has_moments(belief, "c", 1.46468, 0.124094)
   }
 }
