@@ -2,7 +2,7 @@
 
 import gaussian { Belief, Update }
 import random
-import ./helpers { gives, has_moments, is_about, is_right_if_given }
+import ./helpers { gap, gives, has_moments, is_about, is_right_if_given }
 import ./kalman { Filter, Reading, Track, Tracker }
 
 test "case 1: a track that never measures one direction is withheld before it goes wrong" {
@@ -116,5 +116,43 @@ test "case 4: a stable track stays where it settles" {
     if round < 100 { continue }
     expect has_moments(belief, "b", -0.732338, 1.02559)
     expect has_moments(belief, "c", 1.46468, 0.124094)
+  }
+}
+
+// The noise reaches both variables and so does the reading, so each of these tracks settles. Small
+// coefficients often cancel exactly.
+test "every stable track of two variables keeps its answers" {
+  set_time_limit(120s)
+  (signed, positive) = ([-1.0, -0.5, 0.5, 1.0], [0.5, 1.0])
+  track = Track {
+    moves: [[each(signed), each(signed)], [each(positive), each(signed)]],
+    noise: [0.25, 0.0],
+    readings: [Reading { weights: [0.0, 1.0], value: 7.0, variance: 2.0 }],
+  }
+
+  var tracker = Tracker(2, true), filter = Filter(2)
+  for _ in 0..300 {
+    tracker.next_round(track)
+    filter.next_round(track)
+  }
+
+  expect is_right_and_given(tracker, filter, [1.0, 0.0])
+  expect is_right_and_given(tracker, filter, [0.0, 1.0])
+}
+
+// Here the link cancels as an old value is integrated out, and not as a sum takes its place.
+test "and so does one of three, whatever is flat beside it" {
+  updates: List<Update> = [
+    Update { name: "a", terms: [("b", -1.0), ("u", 1.0)] },
+    Update { name: "b", terms: [("b", -1.0), ("c", -0.5), ("u", 1.0)] },
+    Update { name: "c", terms: [("b", 1.0), ("c", 0.5)] },
+  ]
+
+  (noise, reading) = (Belief.normal("u", 0.0, 1.0), Belief.relation(gap("b", "a"), 7.0, 2.0))
+  others = each(Belief.flat([]), Belief.flat(["y"]), Belief.relation(gap("y", "z"), 1.0, 3.0))
+  var belief = Belief.flat(["a", "b", "c"]).multiply(others)
+  for round in 1..=1000 {
+    belief = belief.step(updates, noise).multiply(reading)
+    if round >= 50 { expect has_moments(belief, "a", -1.34455, 3.09967) }
   }
 }
