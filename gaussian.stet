@@ -77,7 +77,7 @@ pub fn Belief.precision(self, a: Str, b: Str) -> F64 fails Problem {
 
   (i, j) = (position_of(a, @names), position_of(b, @names))
   if @curve.is_lost(i, j) or @curve.has_drifted(i, j) { fail Problem.lost_to_rounding }
-  answer(@curve.precision(i, j))
+  answer(@curve.precision(i, j).cleaned())
 }
 
 // Pools the evidence of two beliefs, which should be independent of each other.

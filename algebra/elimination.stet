@@ -64,9 +64,13 @@ pub fn eliminate(curve: Quadratic, take chosen: List<Size>) -> (List<Step>, Quad
 
   claim if fails Problem(problem) { problem is :lost_to_rounding | :out_of_range }
 
+  is_final = chosen.size == curve.size()
   var rest = copy curve, waiting = chosen, steps = List<Step>()
   while waiting.find_max_by(at => clarity(rest, at)) is some(best) {
     at = waiting.remove(best)
+
+    // The error in a zero is only worth carrying through a firm step, to variables that are kept.
+    if is_final or not (clarity(rest, at) > 1.0) { rest.clean(at) }
     links = rest.links(at)
     var step = eliminate_one(edit rest, at, links)
     if step.strength == :faint {
@@ -115,6 +119,10 @@ pub fn repair(edit curve: Quadratic) {
     links = scaled(shares, step.precision.negated())
     curve.subtract_product(shares, links, step.information.negated())
   }
+
+  // The error in a zero would tilt a direction that isn't firm, and a track may magnify that.
+  infirm = steps.filter(step => step.strength != :firm).map(step => step.at)
+  for at in curve.connected_to(infirm) { curve.clean(at) }
 
   // Inherited error is a worst case, which a long track would compound until nothing seemed firm.
   // Away from faint directions and swamped means, this elimination has just shown it to be

@@ -277,7 +277,7 @@ pub fn Quadratic.inherit(edit self, at: Size, legacy: Legacy, share: F64) {
   edit row = @rows[at]
   row.inherit(legacy, share)
   bulk = max(row.information.bulk, share.abs() * legacy.bulk)
-  row.information = row.information.with_bulk(bulk).cleaned()
+  row.information = row.information.with_bulk(bulk).tidied()
   @settle(at)
 }
 
@@ -405,7 +405,8 @@ pub fn Quadratic.clear_inheritance(edit self, at: Size) {
   (row.inherited, row.probe) = (0.0, no_error)
 }
 
-// Returns the entries of a variable's row that aren't zero, in order, apart from the diagonal.
+// Returns the entries of a variable's row that aren't blank, in order, apart from the diagonal. A
+// zero that has kept some rounding error is among them, unless the variable has been cleaned.
 pub fn Quadratic.links(self, at: Size) -> List<Term> {
   proved require at < @size()
 
@@ -414,7 +415,7 @@ pub fn Quadratic.links(self, at: Size) -> List<Term> {
   var links = List<Term>()
   for other in 0..@rows.size {
     weight = @precision(at, other)
-    if other != at and not weight.is_zero() { links.push(Term { at: other, weight }) }
+    if other != at and not weight.is_blank() { links.push(Term { at: other, weight }) }
   }
 
   links
@@ -428,7 +429,10 @@ pub fn Quadratic.connected_to(self, starts: [Size]) -> Set<Size> {
 
   var found = Set.of(starts), next = 0
   while next < found.size {
-    for link in @links(found.key_at(next)) { found.add(link.at) }
+    for link in @links(found.key_at(next)) {
+      if not link.weight.is_zero() { found.add(link.at) }
+    }
+
     next += 1
   }
 
@@ -489,7 +493,8 @@ pub fn Quadratic.subtract_product(edit self, shares: [Term], links: [Term], info
     edit row = @rows[share.at]
     factor = share.weight.negated()
     add_multiple(edit row.precision, factor, links[..i + 1])
-    row.information = row.information.plus(information.scaled(factor)).cleaned()
+    row.precision[share.at] = row.precision[share.at].cleaned()
+    row.information = row.information.plus(information.scaled(factor)).tidied()
   }
 
   @pass_on_bulks(links, shares)
@@ -517,7 +522,7 @@ fn Quadratic.pass_on_bulk(edit self, link: Term, shares: [Term]) {
     bulk = link.weight.bulk * share.weight.rounded().abs()
 
     // An exact zero has no error, and so keeps no bulk.
-    entry = entry.with_bulk(max(entry.bulk, bulk)).cleaned()
+    entry = entry.with_bulk(max(entry.bulk, bulk)).tidied()
   }
 }
 
@@ -686,7 +691,7 @@ pub fn Quadratic.substitute(edit self, at: Size, terms: [Term]) -> Legacy? {
     }
 
     edit row = @rows[term.at]
-    row.information = row.information.plus(information.scaled(term.weight)).cleaned()
+    row.information = row.information.plus(information.scaled(term.weight)).tidied()
     row.probe = row.probe.plus(probe, term.weight.rounded())
     row.roots.add_multiple(term.weight, roots)
   }
@@ -726,7 +731,7 @@ fn Quadratic.add_to_entry(edit self, i: Size, j: Size, amount: Number) {
   claim @is_like(old self)
 
   edit entry = @rows[max(i, j)].precision[min(i, j)]
-  entry = entry.plus(amount).cleaned()
+  entry = entry.plus(amount).tidied()
 }
 
 // Adds a constant to a variable.
@@ -741,7 +746,7 @@ pub fn Quadratic.shift(edit self, at: Size, amount: Number) {
   // The whole of each entry's error is multiplied by the amount, however small the entry is, and
   // even if it's been written off.
   for link in @links(at) + [Term { at, weight: @precision(at, at) }] {
-    weight = link.weight.with_bulk(@whole_root(at) * @whole_root(link.at)).cleaned()
+    weight = link.weight.with_bulk(@whole_root(at) * @whole_root(link.at)).tidied()
     edit row = @rows[link.at]
     row.information = pooled(row.information, weight.scaled(amount), :multiply)
   }
@@ -781,11 +786,11 @@ fn pooled(entry: Number, amount: Number, pooling: Pooling) -> Number {
   }
 
   if not total.is_finite() { fail Problem.out_of_range }
-  total.cleaned()
+  total.tidied()
 }
 
 fn raised(entry: Number, power: Number) -> Number {
-  if entry.is_zero() { return zero }
+  if entry.is_blank() { return zero }
   product = entry.weighed(power, least_precision)
   if not product.is_finite() { fail Problem.out_of_range }
   product
@@ -799,6 +804,20 @@ fn Quadratic.settled(take self) -> Quadratic {
   curve
 }
 
+// Drops all rounding error from a variable's exact zeros.
+pub fn Quadratic.clean(edit self, at: Size) {
+  proved require at < @size()
+
+  claim @is_like(old self)
+
+  for other in 0..@size() {
+    edit entry = @rows[max(at, other)].precision[min(at, other)]
+    if entry.is_zero() { entry = zero }
+  }
+
+  @rows[at].information = @rows[at].information.cleaned()
+}
+
 // Brings a variable's peak up to date. If its precision and its links are all exactly zero, they
 // have no rounding error left in them.
 fn Quadratic.settle(edit self, at: Size) {
@@ -806,8 +825,10 @@ fn Quadratic.settle(edit self, at: Size) {
 
   claim @is_like(old self)
 
-  diagonal = @precision(at, at)
-  if diagonal.is_zero() and @links(at).is_empty() {
+  diagonal = @precision(at, at).cleaned()
+  @rows[at].precision[at] = diagonal
+  if diagonal.is_zero() and @links(at).all(link => link.weight.is_zero()) {
+    @clean(at)
     edit row = @rows[at]
     (row.peak, row.inherited, row.written_off, row.probe) = (0.0, 0.0, 0.0, no_error)
     (row.roots, row.swayed) = (no_roots, 0.0)
@@ -822,6 +843,6 @@ fn add_multiple(edit entries: [Number], factor: Number, terms: [Term]) {
   proved require are_within(terms, entries.size)
 
   for term in terms {
-    entries[term.at] = entries[term.at].plus(factor.times(term.weight)).cleaned()
+    entries[term.at] = entries[term.at].plus(factor.times(term.weight)).tidied()
   }
 }

@@ -27,6 +27,9 @@ const least_rounded_digits = 1_000_000_000_000
 // A sum is good to about 1e-32 of its bulk, so one that's this share of it has about five digits.
 const least_share = 1e-27
 
+// A zero can drop an error of up to this share of its bulk, and leave the others as they are.
+const max_dropped = 1e-25
+
 // An answer is withheld once its measured error is this share of it.
 pub const max_error = 5e-6
 
@@ -136,6 +139,15 @@ pub fn Number.coins(self) -> Int { @exact }
 pub fn Number.cleaned(self) -> Number {
   if @is_zero() { zero } else { self }
 }
+
+// Drops the rounding error from a zero, unless it has been building up. That much is matched by
+// errors in other numbers, and a track that dropped just this one at each step could magnify them.
+pub fn Number.tidied(self) -> Number {
+  if @is_zero() and not (@rounded().abs() > max_dropped * @bulk) { zero } else { self }
+}
+
+// Whether it's a zero that has kept no rounding error.
+pub fn Number.is_blank(self) -> Bool { @is_zero() and @rounded() == 0.0 }
 
 // Returns a number that has no effect on values, and the same effect as this one on residues.
 pub fn Number.without_value(self) -> Number { term(zero.value, @exact) }
