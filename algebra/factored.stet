@@ -3,7 +3,7 @@
 import ../arithmetic/number { Number, max_error, one, zero }
 import ../problem { Problem }
 import ./elimination { Step, eliminate_all, slopes }
-import ./quadratic { Quadratic, error_share }
+import ./quadratic { Quadratic, add_multiple, error_share }
 
 // A load that's exactly zero may come out this many times larger than rounding should make it,
 // which is an error of about 1e-9. Beyond that, the flat direction has drifted from where it
@@ -83,9 +83,7 @@ pub fn Factored.estimate(self, take weights: List<Number>) -> Estimate? {
     }
 
     if load.is_zero() { continue }
-    for share in step.shares {
-      rest[share.at] = rest[share.at].minus(share.weight.times(load))
-    }
+    add_multiple(edit rest, load.negated(), step.shares)
   }
 
   if @has_drifted(loads, deviation) { return none }

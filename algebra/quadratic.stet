@@ -3,7 +3,7 @@
 // With a precision matrix P and an information vector h, the curve is exp(h'x - x'Px / 2). So
 // multiplying two curves adds their exponents, and dividing subtracts them.
 
-import ../arithmetic/number { Number, one, zero }
+import ../arithmetic/number { Batch, Number, lanes, one, zero }
 import ../problem { Problem }
 import ./probe { Probe, no_error }
 import ./roots { Floor, Roots, no_roots, stirred }
@@ -838,11 +838,31 @@ fn Quadratic.settle(edit self, at: Size) {
   }
 }
 
-// Solving a large belief spends nearly all of its time here.
-fn add_multiple(edit entries: [Number], factor: Number, terms: [Term]) {
+// Adds factor * weight to each term's entry. No two terms may have the same one. Solving or reading
+// a large belief spends nearly all of its time here.
+pub simd fn add_multiple(edit entries: [Number], factor: Number, terms: [Term]) {
   proved require are_within(terms, entries.size)
 
-  for term in terms {
+  var done: Size = 0
+  while done + lanes <= terms.size {
+    batch = terms[done..done + lanes]
+    weights = Batch(i => batch[i].weight)
+    sums = Batch(i => entries[batch[i].at]).plus_multiple(factor, weights)
+    var has_zero = false
+    for i in 0..lanes {
+      edit entry = entries[batch[i].at]
+      entry = sums.sum(i, entry, factor, batch[i].weight)
+      has_zero = has_zero | entry.is_zero()
+    }
+
+    if has_zero {
+      for term in batch { entries[term.at] = entries[term.at].tidied() }
+    }
+
+    done += lanes
+  }
+
+  for term in terms[done..] {
     entries[term.at] = entries[term.at].plus(factor.times(term.weight)).tidied()
   }
 }

@@ -4,6 +4,8 @@
 // What rounding leaves of a zero can be larger than a real but weak piece of evidence. So every
 // calculation is done twice: in wide floats for its value, and in residues to recognize a zero.
 
+part batch
+
 import ./residue { Residue }
 import ./wide { Wide }
 
@@ -159,7 +161,7 @@ pub fn Number.negated(self) -> Number {
   Number { value: @value.negated(), exact: residue.negated(@exact), bulk: @bulk, sway: -@sway }
 }
 
-pub fn Number.plus(self, other: Number) -> Number {
+pub inline fn Number.plus(self, other: Number) -> Number {
   Number {
     value: @value.plus(other.value),
     exact: residue.plus(@exact, other.exact),
@@ -170,7 +172,7 @@ pub fn Number.plus(self, other: Number) -> Number {
 
 pub fn Number.minus(self, other: Number) -> Number { @plus(other.negated()) }
 
-pub fn Number.times(self, other: Number) -> Number {
+pub inline fn Number.times(self, other: Number) -> Number {
   sway = @sway * other.rounded() + @rounded() * other.sway
   term(@value.times(other.value), residue.times(@exact, other.exact), sway)
 }

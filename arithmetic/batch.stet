@@ -1,0 +1,38 @@
+// The floats of several numbers side by side, so that vector instructions can work on them at once.
+// There's no such instruction for residues, so those are worked out one at a time.
+
+part of number
+
+pub const lanes = 4
+
+pub type Lane = Int where 0 <= it < lanes
+
+type Floats = [F64; lanes]
+
+pub type Batch { highs: Floats, lows: Floats, errors: Floats, bulks: Floats, sways: Floats }
+
+pub inline fn Batch.new(item: pure fn(Lane) -> Number) -> Batch {
+  zeros = [0.0; lanes]
+  var batch = Batch { highs: zeros, lows: zeros, errors: zeros, bulks: zeros, sways: zeros }
+  for i in 0..lanes {
+    Number { value, bulk, sway, .. } = item(i)
+    (batch.highs[i], batch.lows[i], batch.errors[i]) = (value.high, value.low, value.error)
+    (batch.bulks[i], batch.sways[i]) = (bulk, sway)
+  }
+
+  batch
+}
+
+pub inline fn Batch.plus_multiple(self, factor: Number, other: Batch) -> Batch {
+  Batch(i => @number(i, 0).plus(factor.times(other.number(i, 0))))
+}
+
+// Returns entry + factor * weight, given that this lane has its floats.
+pub inline fn Batch.sum(self, i: Lane, entry: Number, factor: Number, weight: Number) -> Number {
+  @number(i, residue.plus(entry.exact, residue.times(factor.exact, weight.exact)))
+}
+
+inline fn Batch.number(self, i: Lane, exact: Residue) -> Number {
+  value = Wide { high: @highs[i], low: @lows[i], error: @errors[i] }
+  Number { value, exact, bulk: @bulks[i], sway: @sways[i] }
+}
