@@ -1,6 +1,7 @@
 // Leagues that mix team sizes, so that their weights are rounded, from which players are dropped.
 
 import gaussian { Belief, Update }
+import random
 import ./helpers { gap, gives, no_noise }
 
 // Each letter is a player, and each side plays as the average of its players.
@@ -101,4 +102,66 @@ test "case 3: and dropping players succeeds" {
   ])
 
   expect gives(keeping(games, players("abe"), each(Dropping.all)), gap("b", "a"), 1.0, 1.0)
+}
+
+// The same games twice: with each side's weights adding up to 1, and scaled to whole numbers.
+data Twins { rounded: Belief, whole: Belief }
+
+// A player's weight in a side is in proportion to their share, such as the time that they play.
+fn any_twins(edit rng: random.Rng, names: [Text], most_share: Int) -> Twins {
+  var shares = names.map(name => (name, F64(rng.between(1, most_share))))
+  var twins = Twins { rounded: Belief.flat(names), whole: Belief.flat(names) }
+  for _ in 0..rng.between(3, 5) {
+    rng.shuffle(edit shares)
+    winners = shares.first_items(min(rng.between(1, 4), 3))
+    losers = shares.last_items(min(rng.between(1, 4), 3))
+    (scale, margin) = (total(winners) * total(losers), F64(rng.between(1, 9)))
+    twins.rounded = twins.rounded.with_relation(lead(winners, losers, 1.0), margin, 1.0)
+    twins.whole =
+      twins.whole.with_relation(lead(winners, losers, scale), scale * margin, scale * scale)
+  }
+
+  twins
+}
+
+fn total(shares: [(Text, F64)]) -> F64 { shares.sum(((_, share)) => share) }
+
+fn lead(winners: [(Text, F64)], losers: [(Text, F64)], scale: F64) -> List<(Text, F64)> {
+  winners.map(((name, share)) => (name, scale * share / total(winners)))
+    + losers.map(((name, share)) => (name, -scale * share / total(losers)))
+}
+
+// Checks that `belief` gives each gap that `before` does, and no number that `whole` doesn't.
+fn expect_same_gaps(belief: Belief, before: Belief, whole: Belief, names: [Text]) {
+  (given, earlier, exact) = (belief.summary(), before.summary(), whole.summary())
+  for i in 1..names.size {
+    sum = gap(names[i], names[i - 1])
+    if given.mean_of(sum) is none and earlier.mean_of(sum) is none { continue }
+    expect exact.mean_of(sum) is some(mean)
+      and exact.variance_of(sum) is some(variance)
+      and gives(belief, sum, mean, variance)
+  }
+}
+
+test "dropping players changes no gap, now or after more evidence" {
+  var rng = random.new(each(0..4000))
+  names = players("abcdef")
+  Twins { rounded, whole } = any_twins(edit rng, names, each(1, 9))
+  (kept, way) = (names[..rng.between(2, 3)], Dropping.all[rng.below(5)])
+  rest = keeping(rounded, kept, way)
+  expect_same_gaps(rest, rounded, whole, kept)
+  expect_same_gaps(rated(rest, kept), rated(rounded, kept), rated(whole, kept), kept)
+
+  marginal = rounded.marginal(kept)
+  expect not rounded.divide(marginal).is_improper()
+  expect_same_gaps(rounded.divide(marginal).multiply(marginal), rounded, whole, kept)
+}
+
+// In both games, f's weight is exactly twice b's, even as a float.
+test "nor does dropping two whose rounded weights are in the same ratio" {
+  first: List<(Text, F64)> = [("a", 9.0 / 21.0), ("b", 4.0 / 21.0), ("f", 8.0 / 21.0), ("c", -1.0)]
+  second: List<(Text, F64)> = [("c", 0.2), ("b", 4.0 / 15.0), ("f", 8.0 / 15.0), ("a", -1.0)]
+  games = Belief.relation(first, 1.0, 1.0).with_relation(second, 8.0, 1.0)
+  rest = keeping(games, players("ac"), each(Dropping.all)).with_relation(gap("a", "c"), 3.0, 1.0)
+  expect gives(rest, gap("a", "c"), -0.304348, 0.536232)
 }
