@@ -76,11 +76,15 @@ pub fn eliminate(curve: Quadratic, take chosen: List<Size>) -> (List<Step>, Quad
     if step.strength == :faint {
       step.couplings = couplings(curve, steps, at)
       step.is_parallel = rest.floor(at).is_parallel
+      step.loose_links = loose_links(rest, step, links)
+
+      // If a link is only the caller's rounding, the answer isn't the one for their decimals, whose
+      // zeros would wipe out real evidence. It's as if the variable had been fixed at zero.
+      if step.loose_links.size == links.size { step.follow_in_residues(edit rest, links) }
 
       // A variable that really leans on this one would be left far too sure of itself.
       if links.any(link => leans(rest, link, step)) { fail Problem.lost_to_rounding }
 
-      step.loose_links = loose_links(rest, step, links)
       distrust_linked(edit rest, step, links)
     }
 
@@ -199,7 +203,8 @@ fn couplings(curve: Quadratic, steps: [Step], at: Size) -> List<F64> {
 fn leans(curve: Quadratic, link: Term, step: Step) -> Bool {
   proved require link.at < curve.size() == step.couplings.size
 
-  bulk = step.couplings[link.at] * curve.precision(link.at, link.at).rounded()
+  coupled = step.couplings[link.at] * curve.precision(link.at, link.at).rounded()
+  bulk = step.bulk_of(link.weight, coupled)
   noise = step.noise.sqrt() * curve.noise(link.at).sqrt()
   clarity(curve, link.at) > 1.0
     and not link.weight.is_leftover(bulk, noise)
@@ -214,6 +219,7 @@ pub fn eliminate_one(edit curve: Quadratic, at: Size, links: [Term]) -> Step {
     result.at == at and have_same_variables(result.shares, links) and result.loose_links.is_empty()
   }
 
+  claim if succeeds and result.strength == :faint { not result.precision.is_zero() }
   claim if fails Problem(problem) { problem is :lost_to_rounding }
 
   pivot = curve.precision(at, at)
@@ -227,14 +233,8 @@ pub fn eliminate_one(edit curve: Quadratic, at: Size, links: [Term]) -> Step {
 
   if strength != :firm and is_negative(curve, at, links) { fail NegativePrecision {} }
 
-  // Dividing by a faint pivot would only magnify rounding error, so it changes no values. The
-  // residues still follow it, so that they stay those of the exact answer.
-  variance = match strength {
-    :firm => pivot.inverse()
-    :faint => pivot.inverse().without_value()
-    :flat => zero
-  }
-
+  // Dividing by a faint pivot would only magnify rounding error, so it changes no values.
+  variance = if strength == :firm { pivot.inverse() } else { zero }
   shares = scaled(links, variance)
   curve.pass_on_noise(at, shares)
   if strength == :firm {
@@ -251,6 +251,17 @@ pub fn eliminate_one(edit curve: Quadratic, at: Size, links: [Term]) -> Step {
   curve.subtract_product(shares, links, information)
 
   Step { at, strength, shares, precision: pivot, variance, information, noise: curve.noise(at) }
+}
+
+// Makes a faint step in the residues alone, so that they stay those of the exact answer.
+fn Step.follow_in_residues(edit self, edit curve: Quadratic, links: [Term]) {
+  proved require @fits(curve.size()), are_within(links, curve.size()), are_rising(links)
+  proved require not @precision.is_zero()
+
+  claim curve.is_like(old curve) and @fits(curve.size())
+
+  @shares = scaled(links, @precision.inverse().without_value())
+  curve.subtract_product(@shares, links, @information)
 }
 
 // A faint step takes nothing away from the variables that it's linked to, so what it should have
@@ -281,13 +292,19 @@ fn loose_links(curve: Quadratic, step: Step, links: [Term]) -> List<LooseLink> {
   var loose = List<LooseLink>()
   for link in links {
     coupled = step.couplings[link.at] * curve.precision(link.at, link.at).rounded().abs()
-    bulk = max(coupled, link.weight.bulk)
+    bulk = step.bulk_of(link.weight, max(coupled, link.weight.bulk))
     error = max(curve.link_error(step.at, link.at), link.weight.error())
     size = step.most_real(link.weight, bulk, error) else continue
     loose.push(LooseLink { at: link.at, size })
   }
 
   loose
+}
+
+// The size of the terms that cancelled to leave a link to a faint step, or a load on it. A product
+// of a leftover has lost its bulk, but if the step is parallel, its sway still shows it.
+pub fn Step.bulk_of(self, link: Number, bulk: F64) -> F64 {
+  if @is_parallel { max(bulk, link.sway.abs()) } else { bulk }
 }
 
 // Returns the most that a link to a faint step can be, or a load on it. It's none if the caller's
@@ -400,13 +417,17 @@ fn is_below_zero(curve: Quadratic, at: Size) -> Bool {
   curve.precision(at, at).rounded() < -leeway(curve, at)
 }
 
-// Whether a link is more than the precisions at its ends allow.
+// Whether a link is more than the precisions at its ends allow. Dividing parallel relations by
+// their marginal leaves the caller's rounding in links whose precisions have cancelled.
 fn is_too_strong(curve: Quadratic, at: Size, link: Term) -> Bool {
   proved require at < curve.size(), link.at < curve.size()
 
+  if link.weight.is_only_rounding() { return false }
   least = link.weight.rounded().abs() - link.weight.error()
+  if least > reach(curve, at) * reach(curve, link.at) { return true }
+
   [at, link.at].any(end => curve.precision(end, end).is_zero())
-    or least > reach(curve, at) * reach(curve, link.at)
+    and not [at, link.at].any(end => curve.floor(end).is_parallel)
 }
 
 // The most that rounding could have moved a precision, or well over what it really has.

@@ -185,6 +185,8 @@ fn Factored.is_unsettled(self, step: Step, load: Number, loads: [Number], deviat
     blur = max(blur, size * (earlier.variance.rounded() * link_noise))
   }
 
+  bulk = step.bulk_of(load, bulk)
+
   // Through those links, the step's own pull could move the mean this far.
   shift = step.lost_pull() * (blur / step.noise)
   if shift > max_shift * deviation { return true }

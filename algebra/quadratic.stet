@@ -201,7 +201,11 @@ pub fn Quadratic.has_precision(self) -> Bool {
 pub fn Quadratic.noise(self, i: Size) -> F64 {
   proved require i < @size()
 
-  max(@scale(i), if @has_divided { @rows[i].written_off } else { 0.0 }) * resolution
+  ours = max(@scale(i), if @has_divided { @rows[i].written_off } else { 0.0 }) * resolution
+
+  // What the caller's rounding leaves is usually less than that, but a division can leave more.
+  diagonal = @precision(i, i)
+  if diagonal.is_only_rounding() { max(ours, diagonal.rounded().abs() / error_share) } else { ours }
 }
 
 // Whether rounding error may outweigh both an entry and the precision of one of its variables.

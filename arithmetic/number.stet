@@ -67,7 +67,7 @@ pub fn Number.from_float(x: F64) -> Number? {
 
   (digits, exponent) = try x.decimal_digits()
   is_rounded = digits.abs() >= least_rounded_digits
-  from_decimal(digits, exponent, if is_rounded { x * arbitrary_rate(x.abs()) } else { 0.0 })
+  from_decimal(digits, exponent, if is_rounded { x * arbitrary_rate(x.abs().bits()) } else { 0.0 })
 }
 
 // Returns (a * b - c * c) / (a * b), with all of its digits however much cancels, since it
@@ -110,10 +110,13 @@ fn from_decimal(digits: Int, exponent: Int, sway: F64 = 0.0) -> Number {
   term(Wide.from_decimal(digits, exponent), residue.from_decimal(digits, exponent), sway)
 }
 
-// Hashes a float to a number between -1 and 1. Equal floats were rounded alike, so they sway alike,
-// and evidence that's divided out takes its sway with it.
-fn arbitrary_rate(x: F64) -> F64 {
-  F64((x.bits() *% 0x9e37_79b9_7f4a_7c15) >> 11).ldexp(-52) - 1.0
+// Hashes bits to a number of either sign, whose size is from 0.5 to 1. Equal floats were rounded
+// alike, so they sway alike, and evidence that's divided out takes its sway with it. With only one
+// product, doubling a float would always add the same to its rate, and sways could cancel.
+fn arbitrary_rate(bits: u64) -> F64 {
+  mixed = bits *% 0x9e37_79b9_7f4a_7c15
+  rate = F64(((mixed ^ (mixed >> 32)) *% 0x9e37_79b9_7f4a_7c15) >> 11) * F64.epsilon() - 1.0
+  0.5 * (rate + 1.0.copysign(rate))
 }
 
 // The value as it was calculated, which for a zero is whatever rounding left. See `cleaned`.
@@ -227,6 +230,9 @@ pub fn Number.is_leftover(self, bulk: F64, noise: F64 = 0.0) -> Bool {
 pub fn Number.is_explained(self, bulk: F64, error: F64) -> Bool {
   @is_leftover(bulk) and is_rounding(@rounded().abs(), @sway.abs(), error)
 }
+
+// Whether its sway alone shows it to be such a leftover.
+pub fn Number.is_only_rounding(self) -> Bool { @is_explained(@sway.abs(), @error()) }
 
 // Whether it's what's left when terms of size `bulk` cancelled, and our own `error` is so large
 // that it would hide whatever the caller's rounding had left.
