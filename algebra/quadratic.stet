@@ -32,12 +32,14 @@ const max_inheritance = 1e4
 const probe_share = 1e-2
 
 // `has_divided` says whether a division went into it, here or in any curve that it was pooled with.
-// `relations` counts those that are in its roots. `portion` is below 1 if it's only made of curves
-// that were faded, and is then the sum of their powers.
+// `relations` counts those that are in its roots, and `net_relations` takes off the ones that were
+// divided out. `portion` is below 1 if it's only made of curves that were faded, and is then the
+// sum of their powers.
 pub type Quadratic {
   rows: List<Row>,
   pub readonly has_divided: Bool = false,
   relations: F64 = 0.0,
+  net_relations: F64 = 0.0,
   portion: F64 = 1.0,
 }
   claim every i, row in @rows { row.precision.size == i + 1 }
@@ -162,6 +164,7 @@ pub fn Quadratic.add_to_roots(edit self, weights: [Number], variance: Number, se
   }
 
   @relations += 1.0
+  @net_relations += 1.0
 }
 
 // Gives other weights in the roots to the relations among the variables from `first` on, which
@@ -328,10 +331,18 @@ pub fn Quadratic.distrust_roots(edit self, at: Size, error: F64, share_in_sways:
 pub fn Quadratic.floor(self, at: Size) -> Floor {
   proved require at < @size()
 
+  // A parallel direction's floor is only about what's left once the divisions have cancelled.
+  floor = @floor_from(at, max(@net_relations.abs(), 1.0))
+  if floor.is_parallel { floor } else { @floor_from(at, @relations) }
+}
+
+fn Quadratic.floor_from(self, at: Size, relations: F64) -> Floor {
+  proved require at < @size()
+
   // Adding up the roots has left some error too.
   var roots = copy @rows[at].roots
-  roots.distrust(roundoff * @scale(at).sqrt() * @relations.sqrt(), 0, @rounded_share(at))
-  roots.floor(@relations)
+  roots.distrust(roundoff * @scale(at).sqrt() * relations.sqrt(), 0, @rounded_share(at))
+  roots.floor(relations)
 }
 
 // About the most that rounding can really have moved an entry.
@@ -571,6 +582,7 @@ pub fn Quadratic.pool(edit self, other: Quadratic, places: [Size], pooling: Pool
   }
 
   @relations += other.relations
+  @net_relations += if pooling == :divide { -other.net_relations } else { other.net_relations }
   @portion = min(@portion + other.portion, 1.0)
   for at in places { @settle(at) }
   @has_divided = @has_divided or other.has_divided or pooling == :divide
@@ -612,6 +624,7 @@ pub fn Quadratic.raise(edit self, power: Number) {
   size = power.rounded().abs()
   root = power.value.root()
   @portion = min(@portion * size, 1.0)
+  if power.rounded() < 0.0 { @net_relations = -@net_relations }
 
   // A tiny number has lost digits to underflow, which has to show if a power makes it large again.
   // So no bulk or peak is taken to be less than `least_precision`.
@@ -773,7 +786,13 @@ pub fn Quadratic.select(self, kept: [Size]) -> Quadratic {
     rows.push(Row { ..@rows[at], precision: kept[..i + 1].map(other => @precision(at, other)) })
   }
 
-  Quadratic { rows, has_divided: @has_divided, relations: @relations, portion: @portion }.settled()
+  Quadratic {
+    rows,
+    has_divided: @has_divided,
+    relations: @relations,
+    net_relations: @net_relations,
+    portion: @portion,
+  }.settled()
 }
 
 pub fn Quadratic.check_range(self) {

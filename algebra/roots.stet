@@ -10,6 +10,7 @@
 // What's left is about the square root of the precision, and has twice as far to fall before
 // rounding hides it.
 
+import arrays
 import ../arithmetic/number { Number, is_rounding }
 import ../arithmetic/wide { Wide }
 import ./probe { Probe, no_error }
@@ -30,14 +31,15 @@ const max_buried_skew = 1e-10
 type Sample { value: Wide, sway: F64 }
 type Samples = [Sample; max_directions]
 
-// One variable's coefficients, in the sums of what was multiplied in and of what was divided out.
+// One variable's coefficients. `taken` has the sums of what was divided out, and `net` those of
+// what was multiplied in, less that. Only `net` stays small if both happen over and over.
 // `sway_error` is the part of the error that their sways have too.
-pub type Roots { added: Samples, taken: Samples, error: Probe, sway_error: Probe }
+pub type Roots { net: Samples, taken: Samples, error: Probe, sway_error: Probe }
 
 const no_samples = [Sample { value: Wide.from_float(0.0), sway: 0.0 }; max_directions]
 
 pub const no_roots = Roots {
-  added: no_samples,
+  net: no_samples,
   taken: no_samples,
   error: no_error,
   sway_error: no_error,
@@ -46,21 +48,21 @@ pub const no_roots = Roots {
 // Adds a relation in which the variable has this weight. All of its variables need the same seed.
 pub fn Roots.add_relation(edit self, weight: Number, variance: F64, seed: u64) {
   root = 1.0 / variance.sqrt()
-  for i, edit sample in @added {
+  for i, edit sample in @net {
     value = Wide.from_float(root * arbitrary(seed, i))
     sample.add_product(weight, Sample { value, sway: 0.0 })
   }
 }
 
 pub fn Roots.add(edit self, other: Roots) {
-  for i, edit sample in @added { sample.add(other.added[i]) }
+  for i, edit sample in @net { sample.add(other.net[i]) }
   for i, edit sample in @taken { sample.add(other.taken[i]) }
   @error = @error.plus(other.error)
   @sway_error = @sway_error.plus(other.sway_error)
 }
 
 pub fn Roots.add_multiple(edit self, factor: Number, other: Roots) {
-  for i, edit sample in @added { sample.add_product(factor, other.added[i]) }
+  for i, edit sample in @net { sample.add_product(factor, other.net[i]) }
 
   // Usually nothing has been divided out.
   if other.taken != no_samples {
@@ -74,7 +76,7 @@ pub fn Roots.add_multiple(edit self, factor: Number, other: Roots) {
 // Multiplies each relation by `factor`, and so the precision by its square. Only a division
 // leaves anything in `taken`.
 pub fn Roots.scale(edit self, factor: Wide, has_divided: Bool) {
-  for edit sample in @added { sample = sample.times(factor) }
+  for edit sample in @net { sample = sample.times(factor) }
   if has_divided {
     for edit sample in @taken { sample = sample.times(factor) }
   }
@@ -87,13 +89,22 @@ pub fn Roots.scale(edit self, factor: Wide, has_divided: Bool) {
 pub fn Roots.flip(edit self, coins: u64) {
   for i in 0..max_directions {
     if ((coins >> i) & 1) == 1 {
-      (@added[i], @taken[i]) = (@added[i].negated(), @taken[i].negated())
+      (@net[i], @taken[i]) = (@net[i].negated(), @taken[i].negated())
     }
   }
 }
 
 // Returns the roots of one divided by the curve.
-pub fn Roots.reciprocal(self) -> Roots { Roots { ..self, added: @taken, taken: @added } }
+pub fn Roots.reciprocal(self) -> Roots {
+  var taken = @taken
+  for i, edit sample in taken { sample.add(@net[i]) }
+  Roots {
+    net: arrays.map(@net, sample => sample.negated()),
+    taken,
+    error: @error.times(-1.0),
+    sway_error: @sway_error.times(-1.0),
+  }
+}
 
 // Records that they may be off by `error`.
 pub fn Roots.distrust(edit self, error: F64, seed: u64, share_in_sways: F64 = 1.0) {
@@ -112,8 +123,8 @@ pub type Floor { roots: Vector, error: F64, pub readonly is_parallel: Bool }
 
 // `relations` is how many went into the sums.
 pub fn Roots.floor(self, relations: F64) -> Floor {
-  (net, error) = (@net(), @error.scale().sqrt())
-  (size, sway) = (length(net), length(vector(i => @added[i].sway - @taken[i].sway)))
+  (net, error) = (values(@net), @error.scale().sqrt())
+  (size, sway) = (length(net), length(vector(i => @net[i].sway)))
   allowed = max(max_skew * sway, min(margin * error, max_buried_skew * sway))
   is_parallel = size <= allowed and is_rounding(size, sway, margin * @sway_error.scale().sqrt())
 
@@ -124,16 +135,15 @@ pub fn Roots.floor(self, relations: F64) -> Floor {
   }
 
   // What was divided out may have cancelled other evidence, which has other weights in the sums.
-  taken = length(vector(i => @taken[i].value.high))
-  Floor { roots: vector(i => @added[i].value.high / excess), error: error + taken, is_parallel }
+  taken = values(@taken)
+  added = vector(i => (net[i] + taken[i]) / excess)
+  Floor { roots: added, error: error + length(taken), is_parallel }
 }
 
 // About the root of the variable's precision.
-pub fn Roots.size(self) -> F64 { length(@net()) }
+pub fn Roots.size(self) -> F64 { length(values(@net)) }
 
-fn Roots.net(self) -> Vector {
-  vector(i => @added[i].value.plus(@taken[i].value.negated()).high)
-}
+fn values(samples: Samples) -> Vector { vector(i => samples[i].value.high) }
 
 // Returns the least that the root of a variable's precision can be, if these other faint variables
 // are free to move. That's zero unless it stands out from theirs, and from its error.
