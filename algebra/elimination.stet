@@ -128,6 +128,11 @@ pub fn repair(edit curve: Quadratic) {
   infirm = steps.filter(step => step.strength != :firm).map(step => step.at)
   for at in curve.connected_to(infirm) { curve.clean(at) }
 
+  // The bounds have to keep up with the error that a track magnifies in a faint direction.
+  for step in steps {
+    if step.strength == :faint { curve.distrust_precision(step.at, step.precision.error()) }
+  }
+
   // Inherited error is a worst case, which a long track would compound until nothing seemed firm.
   // Away from faint directions and swamped means, this elimination has just shown it to be
   // harmless. An error that's small next to a large mean isn't, as it can swamp a difference later.
@@ -278,7 +283,7 @@ fn distrust_linked(edit curve: Quadratic, step: Step, links: [Term]) {
 
     // For another faint variable, it could be all the precision that it has.
     if clarity(curve, link.at).abs() <= 1.0 {
-      curve.distrust_precision(link.at, curve.precision(link.at, link.at).rounded().abs())
+      curve.distrust_untaken(link.at, curve.precision(link.at, link.at).rounded().abs())
     }
   }
 }
@@ -377,7 +382,7 @@ fn distrust_loose_links(edit curve: Quadratic, step: Step) {
     own = curve.precision(link.at, link.at).rounded().abs()
     root = min(link.size * step.spread, (own + curve.link_error(link.at, link.at)).sqrt())
     curve.distrust_roots(link.at, root)
-    curve.distrust_precision(link.at, min(root * root, own))
+    curve.distrust_untaken(link.at, min(root * root, own))
     curve.distrust_information(link.at, root * step.distance)
   }
 }

@@ -1,4 +1,4 @@
-// Made-up errors that go through elimination as the real rounding errors do.
+// Made-up errors in the roots, which go through elimination as the real ones do.
 //
 // When a variable is eliminated, its error is shared among the others. Those shares may add up
 // later, or cancel, and no bound on each variable alone can tell which: the largest share misses a
@@ -11,27 +11,10 @@ pub data Probe { samples: [F64; 4] }
 
 pub const no_error = Probe { samples: [0.0; 4] }
 
-// Returns a probe of this scale, whose signs are the low bits of `coins`.
-pub fn Probe.new(scale: F64, coins: Int) -> Probe {
-  var samples = [scale.sqrt(); 4]
-  for i, edit sample in samples {
-    if ((coins >> i) & 1) == 1 { sample = -sample }
-  }
-
-  Probe { samples }
-}
-
 pub fn Probe.plus(self, other: Probe, weight: F64 = 1.0) -> Probe {
   var samples = @samples
   for i, edit sample in samples { sample += weight * other.samples[i] }
   Probe { samples }
-}
-
-// Adds the probe of another faded curve. If they're parts of the same one, their plain sum would
-// grow at every round of damping, though the real error doesn't.
-pub fn Probe.blended(self, other: Probe) -> Probe {
-  (sum, most) = (@plus(other), @scale() + other.scale())
-  if sum.scale() > most { sum.times((most / sum.scale()).sqrt()) } else { sum }
 }
 
 pub fn Probe.times(self, factor: F64) -> Probe { no_error.plus(self, factor) }

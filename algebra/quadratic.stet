@@ -5,7 +5,6 @@
 
 import ../arithmetic/number { Batch, Number, lanes, one, zero }
 import ../problem { Problem }
-import ./probe { Probe, no_error }
 import ./roots { Floor, Roots, no_roots, stirred }
 
 // Arithmetic is good to about this share of its operands.
@@ -27,10 +26,6 @@ const least_precision = 1e-290
 // How far a variable's inherited error may exceed its own before it's worth a repair.
 const max_inheritance = 1e4
 
-// A probe adds up the errors of every step, where a peak is just the largest. So it takes only this
-// share of each, which is the margin that `resolution` has beyond five digits.
-const probe_share = 1e-2
-
 // `has_divided` says whether a division went into it, here or in any curve that it was pooled with.
 // `relations` counts those that are in its roots, and `net_relations` takes off the ones that were
 // divided out. `portion` is below 1 if it's only made of curves that were faded, and is then the
@@ -48,7 +43,7 @@ pub type Quadratic {
 // diagonal has been, and the rounding errors in the row are in proportion to it. `inherited`
 // is the same for the errors that came from variables that were eliminated. A repair moves that to
 // `written_off` once it's shown to be harmless, which it is until a division takes evidence away.
-// `probe` also measures inherited error, and catches tracks on which `inherited` falls short.
+// These bounds can fall short in a long run, which each number's measured error then shows.
 // `roots` go on measuring the precision once it's too faint to count. `swayed` is the largest that
 // the diagonal's sway has been, or has inherited, so sharp evidence only raises it if it was
 // rounded.
@@ -58,12 +53,9 @@ type Row {
   peak: F64 = 0.0,
   inherited: F64 = 0.0,
   written_off: F64 = 0.0,
-  probe: Probe = no_error,
   roots: Roots = no_roots,
   swayed: F64 = 0.0,
 }
-
-fn Row.inheritance(self) -> F64 { max(@inherited, @probe.scale()) }
 
 // The size of the errors that a variable leaves to others when it goes. `bulk` is that of its
 // information.
@@ -235,7 +227,7 @@ pub fn Quadratic.has_drifted(self, i: Size, j: Size) -> Bool {
 pub fn Quadratic.scale(self, i: Size) -> F64 {
   proved require i < @size()
 
-  max(max(@rows[i].peak, @rows[i].inheritance()), least_precision / resolution)
+  max(max(@rows[i].peak, @rows[i].inherited), least_precision / resolution)
 }
 
 // The share of its peak that a variable's precision still has. An exact zero has lost no digits.
@@ -253,13 +245,8 @@ pub fn Quadratic.pass_on_noise(edit self, at: Size, shares: [Term]) {
 
   claim @is_like(old self)
 
-  (legacy, probe) = (@legacy(at), @whole_probe(at))
-  for share in shares {
-    weight = share.weight.rounded()
-    edit row = @rows[share.at]
-    row.probe = row.probe.plus(probe, -weight)
-    row.inherit(legacy, weight)
-  }
+  legacy = @legacy(at)
+  for share in shares { @rows[share.at].inherit(legacy, share.weight.rounded()) }
 }
 
 fn Quadratic.legacy(self, at: Size) -> Legacy {
@@ -286,13 +273,6 @@ pub fn Quadratic.inherit(edit self, at: Size, legacy: Legacy, share: F64) {
   bulk = max(row.information.bulk, share.abs() * legacy.bulk)
   row.information = row.information.with_bulk(bulk).tidied()
   @settle(at)
-}
-
-// A variable's probe, with its own rounding error as well as what it has inherited.
-fn Quadratic.whole_probe(self, at: Size) -> Probe {
-  proved require at < @size()
-
-  @rows[at].probe.plus(Probe(probe_share * @rows[at].peak, @precision(at, at).coins()))
 }
 
 // Eliminates a firm variable from the roots of the others. The error in a share leaves a little of
@@ -358,10 +338,19 @@ pub fn Quadratic.distrust_precision(edit self, at: Size, error: F64) {
 
   claim @is_like(old self)
 
-  (scale, coins) = (1e5 * error / resolution, @precision(at, at).coins())
-  edit row = @rows[at]
-  row.inherited = max(row.inherited, scale)
-  row.probe = row.probe.plus(Probe(scale, coins))
+  @rows[at].inherited = max(@rows[at].inherited, 1e5 * error / resolution)
+}
+
+// Records that a faint step should have taken up to this much of a variable's precision. That isn't
+// rounding, so the measured error has to be told.
+pub fn Quadratic.distrust_untaken(edit self, at: Size, most: F64) {
+  proved require at < @size()
+
+  claim @is_like(old self)
+
+  @distrust_precision(at, most)
+  edit diagonal = @rows[at].precision[at]
+  diagonal = diagonal.off_by(-most)
 }
 
 pub fn Quadratic.distrust_information(edit self, at: Size, error: F64) {
@@ -416,8 +405,8 @@ pub fn Quadratic.clear_inheritance(edit self, at: Size) {
     row.information = row.information.with_bulk(row.information.bulk * share)
   }
 
-  row.written_off = max(row.written_off, row.inheritance())
-  (row.inherited, row.probe) = (0.0, no_error)
+  row.written_off = max(row.written_off, row.inherited)
+  row.inherited = 0.0
 }
 
 // Returns the entries of a variable's row that aren't blank, in order, apart from the diagonal. A
@@ -557,8 +546,7 @@ pub fn Quadratic.pool(edit self, other: Quadratic, places: [Size], pooling: Pool
 
   claim @size() == (old self).size()
 
-  is_blend = @portion < 1.0 and other.portion < 1.0
-  if is_blend { @add_errors(other, places) }
+  if @portion < 1.0 and other.portion < 1.0 { @add_errors(other, places) }
 
   for i, row in other.rows {
     for j, amount in row.precision {
@@ -572,12 +560,6 @@ pub fn Quadratic.pool(edit self, other: Quadratic, places: [Size], pooling: Pool
     target.inherited = max(target.inherited, row.inherited)
     target.written_off = max(target.written_off, row.written_off)
     target.swayed = max(target.swayed, row.swayed)
-    target.probe = if is_blend {
-      target.probe.blended(row.probe)
-    } else {
-      target.probe.plus(row.probe)
-    }
-
     target.roots.add(if pooling == :divide { row.roots.reciprocal() } else { row.roots })
   }
 
@@ -639,7 +621,6 @@ pub fn Quadratic.raise(edit self, power: Number) {
     row.inherited *= size
     row.written_off *= size
     row.swayed *= size
-    row.probe = row.probe.times(root.high)
     row.roots.scale(root, @has_divided)
     if power.rounded() < 0.0 { row.roots = row.roots.reciprocal() }
     @settle(at)
@@ -690,8 +671,7 @@ pub fn Quadratic.substitute(edit self, at: Size, terms: [Term]) -> Legacy? {
 
   for term in terms { @settle(term.at) }
   (links, diagonal) = (@links(at), @precision(at, at))
-  (legacy, probe) = (@legacy(at), @whole_probe(at))
-  (pull, roots) = (@information(at), copy @rows[at].roots)
+  (legacy, pull, roots) = (@legacy(at), @information(at), copy @rows[at].roots)
   is_flat = diagonal.is_zero() and links.is_empty()
   information = if is_flat { pull } else { pull.with_bulk(pull.rounded().abs()) }
   @clear(at)
@@ -709,7 +689,6 @@ pub fn Quadratic.substitute(edit self, at: Size, terms: [Term]) -> Legacy? {
 
     edit row = @rows[term.at]
     row.information = row.information.plus(information.scaled(term.weight)).tidied()
-    row.probe = row.probe.plus(probe, term.weight.rounded())
     row.roots.add_multiple(term.weight, roots)
   }
 
@@ -809,7 +788,7 @@ fn pooled(entry: Number, amount: Number, pooling: Pooling) -> Number {
   }
 
   if not total.is_finite() { fail Problem.out_of_range }
-  total.tidied()
+  if total.is_zero() { total.tidied() } else { total.blurred() }
 }
 
 fn raised(entry: Number, power: Number) -> Number {
@@ -853,7 +832,7 @@ fn Quadratic.settle(edit self, at: Size) {
   if diagonal.is_zero() and @links(at).all(link => link.weight.is_zero()) {
     @clean(at)
     edit row = @rows[at]
-    (row.peak, row.inherited, row.written_off, row.probe) = (0.0, 0.0, 0.0, no_error)
+    (row.peak, row.inherited, row.written_off) = (0.0, 0.0, 0.0)
     (row.roots, row.swayed) = (no_roots, 0.0)
   } else {
     @rows[at].peak = max(@rows[at].peak, diagonal.rounded().abs())

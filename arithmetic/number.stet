@@ -29,6 +29,11 @@ const least_rounded_digits = 1_000_000_000_000
 // A sum is good to about 1e-32 of its bulk, so one that's this share of it has about five digits.
 const least_share = 1e-27
 
+// A sum's measured error is itself only good to this share of its bulk, or to this much if it has
+// underflowed.
+const unmeasured_share = 1e-46
+const lost_to_underflow = 1e-320
+
 // A zero can drop an error of up to this share of its bulk, and leave the others as they are.
 const max_dropped = 1e-25
 
@@ -203,7 +208,22 @@ pub fn Number.with_bulk(self, bulk: F64) -> Number { Number { ..self, bulk } }
 
 // Records that it may be off by `error`, as a sum with a large enough bulk would be.
 pub fn Number.with_error(self, error: F64) -> Number {
-  @with_bulk(max(@bulk, 1e5 * error / least_share))
+  @with_bulk(max(@bulk, 1e5 * error / least_share)).off_either_way(error)
+}
+
+// Allows for what it has lost that's too small to measure, in case pooling makes that large again.
+pub fn Number.blurred(self) -> Number {
+  @off_either_way(max(unmeasured_share * @bulk, lost_to_underflow))
+}
+
+// Adds to the measured error, for something that the arithmetic couldn't see.
+pub fn Number.off_by(self, error: F64) -> Number {
+  Number { ..self, value: Wide { ..@value, error: @value.error + error } }
+}
+
+// Adds up to twice this error, by an arbitrary amount, so that those of two numbers don't cancel.
+fn Number.off_either_way(self, error: F64) -> Number {
+  @off_by(2.0 * error * arbitrary_rate(u64.wrap(@exact)))
 }
 
 // The size below which a number with this bulk has fewer than five digits.

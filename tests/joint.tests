@@ -164,7 +164,8 @@ test "however close to singular a matrix is, it reads back or is withheld" {
   }
 }
 
-// Each share is below 1, so only a probe can tell that together they keep the error alive.
+// Each share is below 1, so only the measured error can tell that together they keep the error
+// alive.
 test "the error of inverting a matrix isn't lost as its variables are mixed and forgotten" {
   covariances: List<List<F64>> = [
     [9.0, 6.0, 6.0],
