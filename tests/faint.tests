@@ -1,7 +1,11 @@
 // Answers that rest on evidence which is too faint to count, and only seems harmless.
 
 import gaussian { Belief, Update }
+import random
+import ./fraction { dot }
 import ./helpers { gap, has_moments, is_right_if_given, no_noise }
+import ./kalman { Filter, Reading, Track, Tracker }
+import ./twin { Relation, Twin, any_relation }
 
 test "case 7: a lag with no noise is right or withheld, up to where it overflows" {
   lag = Update { name: "b", terms: [("a", 0.9), ("b", 0.1)] }
@@ -12,4 +16,45 @@ test "case 7: a lag with no noise is right or withheld, up to where it overflows
   }
 
   expect is_right_if_given(belief, [("a", 1.0)], 7.00186, 0.00660981)
+}
+
+test "case 7: and so it is at every round, however quickly it follows" {
+  (share, rest) = each((0.9, 0.1), (0.5, 0.5), (0.99, 0.01), (2.0, 0.3))
+  track = Track {
+    moves: [[1.0, 0.0], [share, rest]],
+    noise: [0.0, 0.0],
+    readings: [Reading { weights: [0.0, 1.0], value: 7.0, variance: 1.0 }],
+  }
+
+  var tracker = Tracker(2, true, prior: 100.0), filter = Filter(2, prior: 100.0)
+  first = [1.0, 0.0]
+  for _ in 0..600 {
+    filter.next_round(track)
+    tracker.next_round(track) catch :out_of_range | :lost_to_rounding { return }
+    terms = tracker.terms(first)
+    expect is_right_if_given(tracker.belief, terms, filter.mean(first), filter.variance(first))
+  }
+}
+
+// One relation is up to 1e60 times sharper than the rest, and a power takes it to the top of a
+// float's range. Forgetting a variable there, and then undoing the power, changes nothing either.
+test "faint evidence is right or withheld beside a precision that's close to overflow" {
+  var rng = random.new(each(0..150)), twin = Twin([0, 0, 0])
+  places = rng.between(10, 60)
+  for at in 0..3 {
+    twin.multiply(twin.relation(Relation { ..any_relation(edit rng, 3), terms: [(at, 10)] }))
+  }
+
+  twin.multiply(twin.relation(any_relation(edit rng, 3)))
+  twin.multiply(twin.relation(Relation { ..any_relation(edit rng, 3), exponent: -places }))
+  weights = twin.weights([(0, 10)])
+  covariances = twin.model.covariances_of(weights, []) else panic("each variable has a prior")
+  (mean, variance) = (dot(covariances, twin.model.information), dot(covariances, weights))
+  for top in 285..308 {
+    (power, back) = (F64.from_decimal(1, top - places), F64.from_decimal(1, places - top))
+    raised = twin.belief.power(power) catch :out_of_range { return }
+    expect is_right_if_given(raised, [("a", 1.0)], mean.float(), variance.float() * back)
+    rest = raised.forget(["c"]).power(back) catch :lost_to_rounding | :out_of_range { continue }
+    expect is_right_if_given(rest, [("a", 1.0)], mean.float(), variance.float())
+  }
 }

@@ -14,8 +14,8 @@ pub data Track { moves: List<List<F64>>, noise: List<F64>, readings: List<Readin
 
 pub type Filter { means: List<F64>, covariances: List<List<F64>> }
 
-pub fn Filter.new(size: Int) -> Filter {
-  covariances = List.filled_by(size, i => List.filled_by(size, j => F64(Int(i == j)) * wide_prior))
+pub fn Filter.new(size: Int, prior: F64 = wide_prior) -> Filter {
+  covariances = List.filled_by(size, i => List.filled_by(size, j => F64(Int(i == j)) * prior))
   Filter { means: List.filled(size, 0.0), covariances }
 }
 
@@ -54,9 +54,14 @@ fn dot(a: [F64], b: [F64]) -> F64 {
 // The package's belief about a track. It moves by steps, or else by relations to new names.
 pub type Tracker { pub readonly belief: Belief, names: List<Text>, is_by_steps: Bool }
 
-pub fn Tracker.new(size: Int, is_by_steps: Bool) -> Tracker {
+pub fn Tracker.new(size: Int, is_by_steps: Bool, prior: F64? = none) -> Tracker {
   names = List.filled_by(size, i => "x{i}")
-  Tracker { belief: Belief.flat(names), names, is_by_steps }
+  var belief = Belief.flat(names)
+  if prior is some(variance) {
+    for name in names { belief = belief.multiply(Belief.normal(name, 0.0, variance)) }
+  }
+
+  Tracker { belief, names, is_by_steps }
 }
 
 pub fn Tracker.terms(self, weights: [F64]) -> List<(Text, F64)> {
