@@ -10,6 +10,10 @@ import ./roots { max_directions }
 // be trusted either.
 const max_drift = 1e-6
 
+// A precision is faint if its measured error is this share of it, since it may then hide one that's
+// far smaller. Any less, and the error can be left to show in the answers.
+const max_pivot_error = 0.99
+
 // How well a variable is known, once the variables that remain are fixed. A faint precision isn't
 // zero, but it's no larger than rounding error.
 pub type Strength = firm | faint | flat
@@ -183,7 +187,8 @@ pub fn loses_slope(whole: Quadratic, steps: [Step], rest: Quadratic, kept: [Size
 pub fn clarity(curve: Quadratic, at: Size) -> F64 {
   proved require at < curve.size()
 
-  curve.precision(at, at).rounded() / curve.noise(at)
+  diagonal = curve.precision(at, at)
+  diagonal.rounded() / max(curve.noise(at), diagonal.error() / max_pivot_error)
 }
 
 // Returns about how far each variable would move with `at`, if nothing in these steps had

@@ -12,6 +12,8 @@
 // give the exact answer, to about 48 digits of the largest term that went into it.
 pub data Wide { high: F64, low: F64, error: F64 = 0.0 }
 
+const least_with_all_digits = 1e-290
+
 const powers_of_five: List<Wide> = List.filled_by(401, exponent => power_of_five(exponent))
 
 pub fn Wide.from_float(x: F64) -> Wide { Wide { high: x, low: 0.0 } }
@@ -27,7 +29,7 @@ pub fn Wide.from_decimal(digits: Int, exponent: Int) -> Wide {
   fives = powers_of_five[exponent.abs()]
   scaled = if exponent < 0 { whole.over(fives) } else { whole.times(fives) }
   (high, low) = (scaled.high.ldexp(exponent), scaled.low.ldexp(exponent))
-  Wide { high, low, error: scaled.error.ldexp(exponent) }
+  Wide { high, low, error: scaled.error.ldexp(exponent) }.allowing_for_underflow()
 }
 
 pub fn Wide.negated(self) -> Wide { Wide { high: -@high, low: -@low, error: -@error } }
@@ -55,11 +57,18 @@ pub fn Wide.over(self, divisor: Wide) -> Wide {
   quotient = exact_sum(guess, @remainder(divisor, Wide.from_float(guess)).high / divisor.high)
   remainder = @remainder(divisor, quotient)
   error = (remainder.high + remainder.error) / (divisor.high + divisor.error)
-  Wide { ..quotient, error }
+  Wide { ..quotient, error }.allowing_for_underflow()
 }
 
 inline fn Wide.remainder(self, divisor: Wide, quotient: Wide) -> Wide {
   @plus(divisor.times(quotient.negated()))
+}
+
+// What underflow takes is too small to measure, but a huge precision may multiply it later. So the
+// error gets twice the smallest float, which is more than that.
+fn Wide.allowing_for_underflow(self) -> Wide {
+  if not (0.0 < @high.abs() < least_with_all_digits) { return self }
+  Wide { ..self, error: @error + 1e-323.copysign(@error) }
 }
 
 // The square root of its absolute value, which mustn't be zero. Its error isn't measured.
