@@ -58,3 +58,19 @@ test "faint evidence is right or withheld beside a precision that's close to ove
     expect is_right_if_given(rest, [("a", 1.0)], mean.float(), variance.float())
   }
 }
+
+// The player has a weight of -1, and each of the other three has 1/3.
+fn sum_of(player: Str) -> List<(Text, F64)> {
+  ["a", "b", "c", "d"].map(name => ("{name}", if name == player { -1.0 } else { 1.0 / 3.0 }))
+}
+
+test "case 8: a faint link to a league that has no level says nothing" {
+  belief = Belief.normal("z", 3.0, 1.0)
+    .with_relation(gap("a", "b"), 1.0, 1.0)
+    .with_relation(sum_of("a"), -2.0, 1.0)
+    .with_relation(sum_of("d"), 2.0, 1.0)
+    .with_relation(sum_of("b"), -2.0, 1.0)
+    .with_relation(gap("c", "d"), 0.0, 1e-14)
+    .with_relation([("z", 1.0), ("d", 1e-20)], 5.0, 1.0)
+  expect is_right_if_given(belief, [("z", 1.0)], 3.0, 1.0)
+}
