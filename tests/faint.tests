@@ -3,7 +3,7 @@
 import gaussian { Belief, Update }
 import random
 import ./fraction { dot }
-import ./helpers { gap, has_moments, is_right_if_given, no_noise }
+import ./helpers { gap, gives, has_moments, is_right_if_given, no_noise }
 import ./kalman { Filter, Reading, Track, Tracker }
 import ./twin { Relation, Twin, any_relation }
 
@@ -73,4 +73,40 @@ test "case 8: a faint link to a league that has no level says nothing" {
     .with_relation(gap("c", "d"), 0.0, 1e-14)
     .with_relation([("z", 1.0), ("d", 1e-20)], 5.0, 1.0)
   expect is_right_if_given(belief, [("z", 1.0)], 3.0, 1.0)
+}
+
+// Returns a league with no level. Its player e has only met a, who leads by 2 with a variance of 1.
+fn any_league(edit rng: random.Rng, most_sharp_digits: Int) -> Belief {
+  var league = Belief.relation(gap("a", "e"), 2.0, 1.0).with_relation(gap("a", "b"), 1.0, 1.0)
+  for _ in 0..rng.between(2, 4) {
+    player = ["a", "b", "c", "d"][rng.below(4)]
+    league = league.with_relation(sum_of(player), F64(rng.between(-2, 2)), 1.0)
+  }
+
+  league.with_relation(gap("c", "d"), 0.0, F64.from_decimal(1, -rng.between(0, most_sharp_digits)))
+}
+
+// README.md gives the limit for a link that's beside a gap which cancels.
+test "however faint that link is, and whatever is forgotten or comes later" {
+  var rng = random.new(each(0..1000))
+  is_beside_gap = rng.chance(0.3)
+  weight =
+    F64.from_decimal(rng.between(1, 9), -rng.between(14, if is_beside_gap { 23 } else { 60 }))
+  var terms: List<(Text, F64)> = [("z", 1.0), (["b", "c", "d"][rng.below(3)], weight)]
+  if is_beside_gap { terms += gap("a", "e") }
+  belief =
+    any_league(edit rng, 18).multiply(Belief.normal("z", 3.0, 1.0)).with_relation(terms, 5e6, 1.0)
+
+  dropped: List<Text> = each([], ["c", "d"], ["a", "b", "c", "d", "e"])
+  rest = belief.forget(dropped) catch :lost_to_rounding { return }
+  expect is_right_if_given(rest, [("z", 1.0)], 3.0, 1.0)
+  expect is_right_if_given(rest.multiply(Belief.normal("z", 3.0, 1e-8)), [("z", 1.0)], 3.0, 1e-8)
+}
+
+test "but a vague prior in such a league doesn't pass for that link" {
+  var rng = random.new(each(0..300)), league = any_league(edit rng, 0)
+  prior = F64.from_decimal(1, rng.between(26, 44))
+  for name in league.variables() { league = league.multiply(Belief.normal(name, 0.0, prior)) }
+  dropped: List<Text> = each([], ["c", "d"])
+  expect gives(league.forget(dropped), gap("a", "e"), 2.0, 1.0)
 }
