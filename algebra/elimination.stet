@@ -80,6 +80,7 @@ pub fn eliminate(curve: Quadratic, take chosen: List<Size>) -> (List<Step>, Quad
     if step.strength == :faint {
       step.couplings = couplings(curve, steps, at)
       step.is_parallel = rest.floor(at).is_parallel
+      if step.is_parallel { step.raise_couplings(steps) }
       step.loose_links = loose_links(rest, step, links)
 
       // If a link is only the caller's rounding, the answer isn't the one for their decimals, whose
@@ -209,6 +210,20 @@ fn couplings(curve: Quadratic, steps: [Step], at: Size) -> List<F64> {
   List.filled_by(curve.size(), other => bulks[other] / curve.scale(other))
 }
 
+// Raises each coupling to how far its variable really moves with this one, through any links.
+fn Step.raise_couplings(edit self, earlier: [Step]) {
+  proved require @at < @couplings.size, every step in earlier { step.fits(@couplings.size) }
+
+  claim @couplings.size == (old self).couplings.size
+
+  var moves = List.filled(@couplings.size, 0.0)
+  moves[@at] = 1.0
+  for step in reverse earlier {
+    moves[step.at] = -step.shares.sum(share => share.weight.rounded() * moves[share.at])
+    @couplings[step.at] = max(@couplings[step.at], moves[step.at].abs())
+  }
+}
+
 // Whether a faint step's link moves a firm variable by more than what's left of a cancellation.
 fn leans(curve: Quadratic, link: Term, step: Step) -> Bool {
   proved require link.at < curve.size() == step.couplings.size
@@ -322,6 +337,9 @@ pub fn Step.bulk_of(self, link: Number, bulk: F64) -> F64 {
 pub fn Step.most_real(self, link: Number, bulk: F64, error: F64) -> F64? {
   // If the step's own roots show that it's parallel, its links' sways aren't just error.
   if link.is_explained(bulk, if @is_parallel { 0.0 } else { error }) { return none }
+
+  // Parallel relations have no precision at all in this direction, so no real link is harmless.
+  if @is_parallel and link.is_real(bulk, error) { return F64.infinity() }
   if @buries(link, bulk, error) { return none }
   link.rounded().abs() + error
 }
@@ -388,7 +406,10 @@ fn distrust_loose_links(edit curve: Quadratic, step: Step) {
     root = min(link.size * step.spread, (own + curve.link_error(link.at, link.at)).sqrt())
     curve.distrust_roots(link.at, root)
     curve.distrust_untaken(link.at, min(root * root, own))
-    curve.distrust_information(link.at, root * step.distance)
+
+    // The distance comes from the spread, so it doesn't hold for a link that nothing bounds.
+    pull = if link.size.is_finite() { root * step.distance } else { F64.infinity() }
+    curve.distrust_information(link.at, pull)
   }
 }
 

@@ -34,6 +34,9 @@ const least_share = 1e-27
 const unmeasured_share = 1e-46
 const lost_to_underflow = 1e-320
 
+// That's up to this share of a bound on the error.
+const unmeasured_share_of_error = 1e-14
+
 // A zero can drop an error of up to this share of its bulk, and leave the others as they are.
 const max_dropped = 1e-25
 
@@ -46,8 +49,11 @@ const max_leftover = 1e-13
 // Beside sharp evidence, ours can leave this much.
 const max_buried = 1e-11
 
-// The caller's can leave this much of the sum's sway. That's far more, since a sway can be small by
-// chance.
+// A prior that's so vague that relations still count as parallel can leave this much.
+const max_left_by_prior = 1e-24
+
+// The caller's rounding can leave this much of the sum's sway. That's far more, since a sway can be
+// small by chance.
 const max_leftover_of_sway = 1e-6
 
 // It seldom leaves less than this. Such a sum has cancelled exactly, and what's left is real.
@@ -258,6 +264,15 @@ pub fn Number.is_only_rounding(self) -> Bool { @is_explained(@sway.abs(), @error
 // that it would hide whatever the caller's rounding had left.
 pub fn Number.is_buried(self, bulk: F64, error: F64) -> Bool {
   @rounded().abs() <= min(error, max_buried * bulk) and error >= least_leftover_of_sway * bulk
+}
+
+// Whether it's more than rounding or a vague prior would leave of terms of size `bulk`, once its
+// measured error has been taken out. `error` is a bound on that.
+pub fn Number.is_real(self, bulk: F64, error: F64) -> Bool {
+  value = Wide { ..@value, error: 0.0 }.plus(Wide.from_float(@value.error))
+  unmeasured = min(unmeasured_share_of_error * error, 10.0 * @error())
+  is_negligible = value.high.abs() <= max(max_left_by_prior * bulk, unmeasured)
+  not is_negligible and not Number { ..self, value }.is_explained(bulk, 0.0)
 }
 
 // Whether the caller's rounding would leave a number of this size, with this sway and this error.
