@@ -3,7 +3,7 @@
 // With a precision matrix P and an information vector h, the curve is exp(h'x - x'Px / 2). So
 // multiplying two curves adds their exponents, and dividing subtracts them.
 
-import ../arithmetic/number { Batch, Number, lanes, one, zero }
+import ../arithmetic/number { Number, empty_batch, lanes, one, zero }
 import ../problem { Problem }
 import ./roots { Floor, Roots, no_roots, stirred }
 
@@ -840,17 +840,21 @@ fn Quadratic.settle(edit self, at: Size) {
   }
 }
 
-// Adds factor * weight to each term's entry. No two terms may have the same one. Solving or reading
-// a large belief spends nearly all of its time here.
+// Adds factor * weight to each term's entry. Solving or reading a large belief spends nearly all of
+// its time here.
 pub simd fn add_multiple(edit entries: [Number], factor: Number, terms: [Term]) {
-  proved require are_within(terms, entries.size)
+  proved require are_within(terms, entries.size), are_rising(terms)
 
   var done: Size = 0
   while done + lanes <= terms.size {
     batch = terms[done..done + lanes]
-    weights = Batch(i => batch[i].weight)
-    sums = Batch(i => entries[batch[i].at]).plus_multiple(factor, weights)
-    var has_zero = false
+    var sums = empty_batch, weights = empty_batch, has_zero = false
+    for i in 0..lanes {
+      sums.put(i, entries[batch[i].at])
+      weights.put(i, batch[i].weight)
+    }
+
+    sums.add_multiple(factor, weights)
     for i in 0..lanes {
       edit entry = entries[batch[i].at]
       entry = sums.sum(i, entry, factor, batch[i].weight)

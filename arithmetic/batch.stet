@@ -11,20 +11,25 @@ type Floats = [F64; lanes]
 
 pub type Batch { highs: Floats, lows: Floats, errors: Floats, bulks: Floats, sways: Floats }
 
-pub inline fn Batch.new(item: pure fn(Lane) -> Number) -> Batch {
-  zeros = [0.0; lanes]
-  var batch = Batch { highs: zeros, lows: zeros, errors: zeros, bulks: zeros, sways: zeros }
-  for i in 0..lanes {
-    Number { value, bulk, sway, .. } = item(i)
-    (batch.highs[i], batch.lows[i], batch.errors[i]) = (value.high, value.low, value.error)
-    (batch.bulks[i], batch.sways[i]) = (bulk, sway)
-  }
+const zeros: Floats = [0.0; lanes]
 
-  batch
+pub const empty_batch = Batch {
+  highs: zeros,
+  lows: zeros,
+  errors: zeros,
+  bulks: zeros,
+  sways: zeros,
 }
 
-pub inline fn Batch.plus_multiple(self, factor: Number, other: Batch) -> Batch {
-  Batch(i => @number(i, 0).plus(factor.times(other.number(i, 0))))
+pub inline fn Batch.put(edit self, i: Lane, number: Number) {
+  (@highs[i], @lows[i], @errors[i]) = (number.value.high, number.value.low, number.value.error)
+  (@bulks[i], @sways[i]) = (number.bulk, number.sway)
+}
+
+pub inline fn Batch.add_multiple(edit self, factor: Number, other: Batch) {
+  for i in 0..lanes {
+    @put(i, @number(i, 0).plus(factor.times(other.number(i, 0))))
+  }
 }
 
 // Returns entry + factor * weight, given that this lane has its floats.
