@@ -184,15 +184,16 @@ fn length(roots: Vector) -> F64 { dot(roots, roots).sqrt() }
 fn Sample.negated(self) -> Sample { Sample { value: @value.negated(), sway: -@sway } }
 
 fn Sample.times(self, factor: Wide) -> Sample {
-  Sample { value: @value.times(factor), sway: @sway * factor.high }
+  Sample { value: @value.times(factor).unmeasured(), sway: @sway * factor.high }
 }
 
-fn Sample.add(edit self, other: Sample) {
-  @value = @value.plus(other.value)
+// The roots have probes for their errors, which also cover what a faint step leaves out.
+inline fn Sample.add(edit self, other: Sample) {
+  @value = @value.plus(other.value).unmeasured()
   @sway += other.sway
 }
 
-fn Sample.add_product(edit self, factor: Number, other: Sample) {
+inline fn Sample.add_product(edit self, factor: Number, other: Sample) {
   sway = factor.sway * other.value.high + factor.rounded() * other.sway
   @add(Sample { value: factor.value.times(other.value), sway })
 }

@@ -269,7 +269,7 @@ pub fn Number.is_buried(self, bulk: F64, error: F64) -> Bool {
 // Whether it's more than rounding or a vague prior would leave of terms of size `bulk`, once its
 // measured error has been taken out. `error` is a bound on that.
 pub fn Number.is_real(self, bulk: F64, error: F64) -> Bool {
-  value = Wide { ..@value, error: 0.0 }.plus(Wide.from_float(@value.error))
+  value = @value.unmeasured().plus(Wide.from_float(@value.error))
   unmeasured = min(unmeasured_share_of_error * error, 10.0 * @error())
   is_negligible = value.high.abs() <= max(max_left_by_prior * bulk, unmeasured)
   not is_negligible and not Number { ..self, value }.is_explained(bulk, 0.0)

@@ -32,6 +32,9 @@ pub fn Wide.from_decimal(digits: Int, exponent: Int) -> Wide {
   Wide { high, low, error: scaled.error.ldexp(exponent) }.allowing_for_underflow()
 }
 
+// Drops the measured error, which also saves the work of measuring it.
+pub inline fn Wide.unmeasured(self) -> Wide { Wide { ..self, error: 0.0 } }
+
 pub fn Wide.negated(self) -> Wide { Wide { high: -@high, low: -@low, error: -@error } }
 
 // The error is about 1e-32 of the larger operand, even if the two nearly cancel.
