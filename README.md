@@ -59,9 +59,12 @@ A power has to be finite. Only a division may make a belief improper, so a negat
 You can fade for as many rounds as you like. But evidence that's never renewed becomes too faint to count (see Rounding), and in the end that withholds the answers that are linked to it:
 - A league's prior fades too. At 0.9, its ratings are undetermined after about 500 rounds, when the gaps can also go for a few rounds. After about 1,000 the gaps are withheld as well, until you add a prior again.
 - A player who has stopped playing reaches a precision of 1e-290 after about 6,000 rounds at 0.9. Soon after, the others' gaps are withheld until that player is measured again. So `forget` such a player before then.
-- To avoid both, keep a prior on every variable at full strength, by `league.power(p).multiply(prior.power(1.0 - p))`.
+- It's not just leagues. If a line is fitted to an input that stops varying, then at 0.9 even the sum that's still measured is withheld after about 1,000 rounds.
+- To avoid all three, keep a prior on every variable at full strength, by `league.power(p).multiply(prior.power(1.0 - p))`.
 
-When you damp, take the powers before you pool, as above. Pooling an unfaded belief with itself adds up its rounding error unseen, so after many rounds a number that was withheld can come back wrong. And damping a belief toward one that's built from it can cost a prior that's too vague to count its answers within 100 rounds.
+To take out a game that has faded, fade the game by the same calls, and divide by that. As a float, 0.9³ is 0.7290000000000001, so dividing by that one power takes out too much, and can leave a league with no prior improper.
+
+You can pool a belief with copies of itself, and divide out what they shared, as often as you like. But that can cost a prior that's too vague to count its answers within 100 rounds, so use `flat`. And damping a league with weights of 1/3 toward itself can cost it a few gaps after about 1,000 rounds, which whole weights avoid.
 
 ## Steps
 ```stet
@@ -91,11 +94,16 @@ Noise can be as tiny as a precision can hold, and so can a coefficient. The limi
 - The belief, the noise and the result each have to be strong enough to count (see Rounding). Noise that's 1e25 times wider than the evidence that it's added to can make that too faint. So can keeping a copy of a variable that only gains tiny noise, since the result then ties the two sharply.
 - The step's own cancellations can use up eight of those 25 digits, and updates with over 32 terms can use twelve.
 - Updates that come within about 1e-8 of making a constant may have their answers withheld. So, rarely, may a step with several tiny coefficients on variables that aren't determined.
+- Coefficients multiply along a chain of flat variables. Take a rod whose cells each pass 0.1 to their neighbors, and which is only read at its ends. From about 20 cells, one of its first steps fails with `:lost_to_rounding`, and from 12 if they pass 0.01. Give each cell a modest prior, or use relations and `forget`.
+- A lag with no noise ties its variables ever more sharply. If `b` becomes `0.9 a + 0.1 b`, they're undetermined from the 14th round. Noise with a variance of 1e-12 avoids that.
 - A constant counts as a value. One that's over about 1e25 standard deviations can swamp the means that are linked to it, and less does if rounding error has built up.
 - A track that magnifies its rounding error (see Rounding) loses its answers by steps too. It lasts longer than by relations if its noise is small. Otherwise it lasts about as long, and chance can put it a fifth either way.
 
 ## Rounding
+**Count times from a nearby origin.** A curve that's fitted to raw Unix times is taken for a line, with no warning, since its relations count as parallel (see below). If `a + t b + t² c` is fitted to 11 readings that are 100 s apart, a peak of 250 reads as 150. Subtract the first time from each, and it's right. The same goes for any input that's far from zero next to its range.
+
 - Each number is read as the decimal that it prints as, and the arithmetic has about 32 digits. Each calculation is also done exactly, modulo a 62-bit prime, to tell a true zero from a small number. So evidence that you divide out leaves no precision behind.
+- Each number also carries a measure of how far rounding has really moved it. An answer is withheld once that reaches its fifth digit, however long the run.
 - Divide by the belief that you multiplied in. One that's rebuilt from rounded means and variances is slightly different, and may leave the result improper.
 - Evidence that's over 1e25 times weaker than the strongest on the same variable is too faint to count, and near that limit answers have about five digits. The strongest includes evidence that was divided out, and what came through a link from a variable that was forgotten. Whatever may rest on it is *withheld*: it's undetermined, or the call fails with `:lost_to_rounding`. So use `flat` in place of a huge variance, and `observe` in place of a tiny one.
 - A prior that's too vague to count leaves links that are too faint to count, and so can a real relation to an unknown variable. Answers that don't rest on the prior are still given while the two can be told apart. Past these limits they're withheld, and `flat` gives them back:
@@ -105,22 +113,25 @@ Noise can be as tiny as a precision can hold, and so can a coefficient. The limi
 - Relations count as parallel if they're within about 1e-13 of it, and that's explained by the rounding of coefficients that have 13 digits or more, such as 1/3. The answer is the one for parallel relations, which can be far from the one for the decimals as they're written.
   - That holds beside a relation that's up to about 1e18 times sharper, such as the drift of a league's ratings, or 1e10 times if its own coefficients were rounded. Past that, answers are withheld. A league of 30 or more can lose a few from 1e16, in rounds when few games link its players.
   - Beside such a relation, this package's own rounding widens the 1e-13 to about 1e-11.
-- If a track's steps shrink a direction that's never measured, as when ratings decay toward zero, they magnify the rounding error there. With a prior that's too vague to count, or weights such as 1/3, its answers are withheld in the end, after about 200 steps at a decay of 0.9, or sooner if the prior is close to the limits above. A prior that's strong enough to count avoids that.
-- `joint` keeps every digit for two variables that are only correlated with each other, however nearly singular they are, so a tracker's process noise can have rank one. A matrix can hold many such pairs. Inverting a group of three or more loses digits. If its correlations are within about 1e-13 of singular, its variables are undetermined, and only their sharp combinations can be read. Give such a group as relations to the noise that they share.
+  - A league that mixes team sizes by weights such as 1/3 leaves about one gap in seven undetermined that true thirds would give, since three of them don't add up to 1. Rarely, it withholds even the gaps that were played, or loses one once players are dropped. Whole weights avoid all of that: multiply a game's weights and its value by 3, and its variance by 9.
+  - If such a league has no level, a real link to one of its players withholds what rests on it. But one that's below about 1e-24 of a gap in the same relation, as in `z + a - b + 1e-26 c`, can't be told from a vague prior. It's ignored, **so `z` can be wrong.** Whole weights avoid that, and so does a prior that's strong enough to count.
+- If a track's steps shrink a direction that's never measured, as when ratings decay toward zero, they magnify the rounding error there. Its answers may then be withheld in the end. With no prior, that can take about 85 steps at a decay of 0.5, or 25 at 0.1. With a prior that's too vague to count, or weights such as 1/3, it takes about 200 at 0.9, or fewer if the prior is close to the limits above. A prior that's strong enough to count avoids that.
+- `joint` keeps every digit for two variables that are only correlated with each other, however nearly singular they are. A matrix can hold many such pairs. Inverting a group of three or more loses digits. If its correlations are within about 1e-13 of singular, its variables are undetermined, and only their sharp combinations can be read. Give such a group as relations to the noise that they share.
+- `joint` only takes a process noise of rank one if rounding has left it positive definite, and more often than not it fails with `:bad_covariance`. Give a step one variable of noise that its updates share, as `push` is under Steps.
 - A huge value can swamp a mean in the same way, even after it's divided out. Reading that mean then fails with `:lost_to_rounding`, though its variance is still given. A mean that's given is good to about five digits of itself or of its standard deviation, or at worst to seven digits of the largest value that it's still linked to.
 
 ## Speed
-A belief is a dense matrix. Pooling a small piece of evidence takes microseconds, as long as you don't keep the old belief too. `summary` is cubic in the number of variables, and each answer from it is quadratic. On one core, 50,000 games among 1,000 players pool in 0.1 s and solve in 1.5 s, and reading every mean takes 2 s more. Once a division has gone into a belief, each `forget`, `marginal` or `step` costs a `summary` too.
+A belief is a dense matrix. Pooling a small piece of evidence takes microseconds, as long as you don't keep the old belief too. `summary` is cubic in the number of variables, and each answer from it is quadratic. On one core, 50,000 games among 1,000 players pool in 0.1 s and solve in 1.8 s, and reading every mean takes 2.3 s more. Once a division has gone into a belief, each `forget`, `marginal` or `step` costs a `summary` too.
 
-A step is as fast as the relations and forgetting that it replaces, or faster. With two variables, a step and a reading take about 4 µs either way. In that league, moving one player takes 2 ms, and moving all of them 2.6 s, where relations take 4.7 s. bench/main.stet measures all of these. Two kinds of step can take a few times longer than relations: one whose noise is over about 1e8 times wider than the evidence, and one in which every update reads every variable, with noise that's over 1e12 times narrower.
+A step is usually as fast as the relations and forgetting that it replaces, or faster. With two variables, a step and a reading take about 5 µs either way. In that league, moving one player takes 2 ms, and moving all of them 3 s, where relations take 5.5 s. bench/main.stet measures all of these. Two kinds of step can take a few times longer than relations: one whose noise is over about 1e8 times wider than the evidence, and one in which every update reads every variable, with noise that's over 1e12 times narrower. A third kind is far slower: a step along a chain of flat variables takes seconds for 500 of them, and many minutes for 2,000, where relations take 3 s. A modest prior on each avoids that.
 
-A power is quicker than multiplying the belief by itself: 7 ms against 13 ms for that league. With one variable, both take under 0.2 µs, and a power can be about 20 ns behind if you keep the old belief too.
+A power is quicker than multiplying the belief by itself: 9 ms against 15 ms for that league. With one variable, both take under 0.2 µs, and a power can be about 20 ns behind if you keep the old belief too.
 
 ## What's proved
 - **Variables.** Whenever the call succeeds, a product or a quotient has exactly the variables of its two factors, and `with_relation` adds just those in its terms. `observe` and `forget` remove just the variables that they're given, and `marginal` keeps just those. A step's result has exactly the belief's variables and the updated names, and a power has exactly the belief's. `flat`, `normal`, `relation` and `joint` have just the variables that they name.
 - **Nothing is reported as improper unless a division went into it,** by `is_improper`, `summary` or any call that returns a belief. `is_improper` is true just when `summary` fails with `:improper`. That's checked on every call: one that finds negative precision with no division fails with `:lost_to_rounding`. Whether the precision really is negative is only tested.
 - **Forgetting or a step never makes an improper belief proper.** If `forget`, `marginal` or `step` succeeds on a belief that's flagged, so is the result, and likewise if a step's noise is flagged. That's checked on every call that follows a division.
-- **Every mean, variance, covariance and precision that you're given is finite.** That it's right is only tested, and REVIEWS.md has long runs in which it isn't.
+- **Every mean, variance, covariance and precision that you're given is finite.** That it's right is only tested, and Rounding marks two cases in which it isn't.
 - **A name that the belief doesn't have makes the call fail,** when you read, observe or forget it, so it's never reported as undetermined.
 - **`multiply` and `divide` fail with nothing but `:out_of_range`.**
 - **A power that isn't finite fails with `:not_finite`.** Its only other problems are `:out_of_range` and `:negative_power`. Only a negative power of a belief that has had no division can fail with `:negative_power`. That such a power is refused when it should be is only tested.
@@ -137,7 +148,11 @@ All of the numbers, what's undetermined, which divisions are improper, and that 
 - **Steps.** Series of them on four variables, with up to three of noise, are compared with the exact model and with the sums that they carry forward, to 12 digits. In a fixed set of single steps with noise down to 1e-43 and coefficients down to 1e-30, answers have to be given too, within the limits above. In series that pile up such extremes, each number that's given is right to four digits (tests/moving.tests). Slopes are compared with relations and forgetting, and each way to fail is tried (tests/stepping.tests).
 - **Powers** are mixed into both kinds of series, from 1e-30 to 1e20, and in ordinary ones each belief is compared with itself before and after. Other tests cover underflow and negative powers (tests/powers.tests), long runs of fading and their limits (tests/fading.tests), and damped message passing (tests/damping.tests).
 - **Leagues with weights of 1/3 and a tiny drift** give the gaps that whole weights do, by relations and by steps (tests/leagues.tests).
-- **Pairs of rank one** read back in any units, and a step with one as its noise is compared with the Kalman filter (tests/joint.tests).
+- **Leagues that mix team sizes.** In 8,000 small ones, the gaps are compared with whole weights after players are dropped, and again after more evidence (tests/teams.tests).
+- **Long tracks with no prior** are compared with a Kalman filter. Those that leave a direction unmeasured are right or withheld at every round, and 128 stable ones still give their answers after 300 (tests/drifting.tests).
+- **Six ways to merge a belief with copies of itself** run for up to 300 rounds. Good beliefs keep their answers, and ones that have lost digits are right or withheld (tests/merging.tests).
+- **Faint evidence** is right or withheld beside a precision that's close to overflow, and where links of 1e-14 to 1e-60 join it to a league with no level (tests/faint.tests).
+- **Pairs of rank one** that `joint` accepts read back in any units, and a step with one as its noise is compared with the Kalman filter (tests/joint.tests).
 - **Tracks with a vague prior.** One whose position is never measured is compared with the same track with no prior, and one whose ratings decay with its exact recurrence, by relations and by steps (tests/tracks.tests).
 - **The limits** on faint evidence, vague priors, parallel relations, asymmetry and drift are tried from both sides. Other tests cover extreme floats, long tracks and a league of 1,000 players.
 

@@ -1,4 +1,5 @@
 # Reviews
+Each review describes the package as it was then. Since the last one, the first review's five bugs and its first gap have been fixed, and so has the second review's bug 1. The other findings stand, and README.md gives the limit for each.
 
 ## 2027-01-08, at f326d9a
 I called the package from a program of my own, and compared it with a model in exact fractions, or in hundreds of digits for long runs.
