@@ -1,7 +1,7 @@
 // Long runs of damping, in which the new message is built from the old one and has its errors.
 
 import gaussian { Belief }
-import ./helpers { gap, has_moments, is_about }
+import ./helpers { after_removing, gap, has_moments, is_about }
 
 fn damped(earlier: Belief, later: Belief, share: F64) -> Belief {
   earlier.power(1.0 - share).multiply(later.power(share))
@@ -21,10 +21,6 @@ fn stirred(belief: Belief) -> Belief {
   }
 
   next
-}
-
-fn after_removing(belief: Belief, evidence: Belief) -> Belief {
-  belief.multiply(evidence).divide(evidence)
 }
 
 test "damping doesn't make a swamped mean seem good" {

@@ -15,6 +15,11 @@ pub fn gap(a: Str, b: Str) -> List<(Text, F64)> { [(a, 1.0), (b, -1.0)] }
 
 pub fn no_noise() -> Belief { Belief.flat([]) }
 
+// The belief with some evidence multiplied in and divided out, which may cost it digits.
+pub fn after_removing(belief: Belief, evidence: Belief) -> Belief {
+  belief.multiply(evidence).divide(evidence)
+}
+
 // The update in which a variable gains another.
 pub fn gains(name: Str, other: Str) -> Update {
   Update { name, terms: [(name, 1.0), (other, 1.0)] }

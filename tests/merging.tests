@@ -2,11 +2,7 @@
 
 import gaussian { Belief }
 import random
-import ./helpers { gains, gap, gives, has_moments, is_right_if_given }
-
-fn after_removing(belief: Belief, evidence: Belief) -> Belief {
-  belief.multiply(evidence).divide(evidence)
-}
+import ./helpers { after_removing, gains, gap, gives, has_moments, is_right_if_given }
 
 fn pair() -> Belief {
   Belief.joint(["x", "y"], [1.0, 2.0], [[4.0, 1.0], [1.0, 2.0]])
