@@ -10,7 +10,6 @@
 // What's left is about the square root of the precision, and has twice as far to fall before
 // rounding hides it.
 
-import arrays
 import ../arithmetic/number { Number, is_rounding }
 import ../arithmetic/wide { Wide }
 import ./probe { Probe, no_error }
@@ -96,14 +95,10 @@ pub fn Roots.flip(edit self, coins: u64) {
 
 // Returns the roots of one divided by the curve.
 pub fn Roots.reciprocal(self) -> Roots {
-  var taken = @taken
+  var net = @net, taken = @taken
+  for edit sample in net { sample = sample.negated() }
   for i, edit sample in taken { sample.add(@net[i]) }
-  Roots {
-    net: arrays.map(@net, sample => sample.negated()),
-    taken,
-    error: @error.times(-1.0),
-    sway_error: @sway_error.times(-1.0),
-  }
+  Roots { net, taken, error: @error.times(-1.0), sway_error: @sway_error.times(-1.0) }
 }
 
 // Records that they may be off by `error`.
