@@ -27,7 +27,7 @@ fn main() {
 demo/main.stet rates some teams and tracks a cart. Build it with `stet build demo/main.stet -o tmp/demo`.
 
 ## The calls
-Noise is always given as a variance. `terms` is a weighted sum, as a list of names and coefficients. A call returns a new belief, or fails with a `Problem` (problem.stet lists them).
+Noise is always given as a variance. `terms` is a weighted sum, as a list of names and coefficients. Keep raw Unix times out of its coefficients, or a curve is taken for a line (see Rounding). A call returns a new belief, or fails with a `Problem` (problem.stet lists them).
 
 | Call | What it gives |
 |-|-|
