@@ -96,7 +96,7 @@ Noise can be as tiny as a precision can hold, and so can a coefficient. The limi
 - Updates that come within about 1e-8 of making a constant may have their answers withheld. So, rarely, may a step with several tiny coefficients on variables that aren't determined.
 - Coefficients multiply along a chain of flat variables. Take a rod whose cells each pass 0.1 to their neighbors, and which is only read at its ends. From about 20 cells, one of its first steps fails with `:lost_to_rounding`, and from 12 if they pass 0.01. Give each cell a modest prior, or use relations and `forget`.
 - A lag with no noise ties its variables ever more sharply. If `b` becomes `0.9 a + 0.1 b`, they're undetermined from the 14th round. Noise with a variance of 1e-12 avoids that.
-- A constant counts as a value. One that's over about 1e25 standard deviations can swamp the means that are linked to it, and less does if rounding error has built up.
+- A constant counts as a value. One that's over about 1e25 standard deviations can swamp the means that are linked to it, and less does if rounding error has built up. A track can go on refusing a swamped mean for longer than the error lasts.
 - A track that magnifies its rounding error (see Rounding) loses its answers by steps too. It lasts longer than by relations if its noise is small. Otherwise it lasts about as long, and chance can put it a fifth either way.
 
 ## Rounding
@@ -114,7 +114,10 @@ Noise can be as tiny as a precision can hold, and so can a coefficient. The limi
   - That holds beside a relation that's up to about 1e18 times sharper, such as the drift of a league's ratings, or 1e10 times if its own coefficients were rounded. Past that, answers are withheld. A league of 30 or more can lose a few from 1e16, in rounds when few games link its players.
   - Beside such a relation, this package's own rounding widens the 1e-13 to about 1e-11.
   - A league that mixes team sizes by weights such as 1/3 leaves about one gap in seven undetermined that true thirds would give, since three of them don't add up to 1. Rarely, it withholds even the gaps that were played, or loses one once players are dropped. Whole weights avoid all of that: multiply a game's weights and its value by 3, and its variance by 9.
-  - If such a league has no level, a real link to one of its players withholds what rests on it. But one that's below about 1e-24 of a gap in the same relation, as in `z + a - b + 1e-26 c`, can't be told from a vague prior. It's ignored, **so `z` can be wrong.** Whole weights avoid that, and so does a prior that's strong enough to count.
+  - If such a league has no level, a real link to one of its players withholds what rests on it. But one that's about 1e-12 or less of a gap in the same relation, as in `z + a - b + 1e-14 c`, may be ignored, **so `z` can be wrong.** That rises if the games' variances range widely around the relation's: to about 1e-10 if they're up to 1,000 times larger and smaller, and links of 2e-9 have been ignored beyond that. Whole weights avoid it, and so does a prior that's strong enough to count.
+  - Such a league keeps its answers under a prior that's too vague to count.
+  - A variable that's only pinned down if two such sums cancel is undetermined, unless their decimals cancel exactly.
+- Forgetting a faint variable whose link can't be shown to be harmless withholds the variable at its other end. Far stronger evidence brings back that one's variance, but may never bring back its mean. A track doesn't drop faint evidence in order to keep going.
 - If a track's steps shrink a direction that's never measured, as when ratings decay toward zero, they magnify the rounding error there. Its answers may then be withheld in the end. With no prior, that can take about 85 steps at a decay of 0.5, or 25 at 0.1. With a prior that's too vague to count, or weights such as 1/3, it takes about 200 at 0.9, or fewer if the prior is close to the limits above. A prior that's strong enough to count avoids that.
 - `joint` keeps every digit for two variables that are only correlated with each other, however nearly singular they are. A matrix can hold many such pairs. Inverting a group of three or more loses digits. If its correlations are within about 1e-13 of singular, its variables are undetermined, and only their sharp combinations can be read. Give such a group as relations to the noise that they share.
 - `joint` only takes a process noise of rank one if rounding has left it positive definite, and more often than not it fails with `:bad_covariance`. Give a step one variable of noise that its updates share, as `push` is under Steps.
