@@ -10,9 +10,10 @@ must only panic explicitly
 import ./algebra/elimination { NegativePrecision, eliminate, loses_slope, repair }
 import ./algebra/factored { Estimate, Factored, inverted }
 import ./algebra/motion { ConstantSum, Move, Sloped, moved }
-import ./algebra/quadratic { Pooling, Quadratic, Term, are_within }
+import ./algebra/quadratic { Pooling, Quadratic }
 import ./algebra/roots { stirred }
 import ./arithmetic/number { Number, one, zero }
+import ./arithmetic/terms { Term, are_within }
 import ./problem
 
 pub type Problem = problem.Problem

@@ -2,8 +2,9 @@
 // best-known variable first, so that the directions with no precision are left until last.
 
 import ../arithmetic/number { Number, zero }
+import ../arithmetic/terms { Term, are_rising, are_within, have_same_variables }
 import ../problem { Problem }
-import ./quadratic { Quadratic, Term, are_rising, are_within, error_share, have_same_variables }
+import ./quadratic { Quadratic, error_share }
 import ./roots { max_directions }
 
 // Where an exact zero comes out as more than this share of what cancelled, the other values can't

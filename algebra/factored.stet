@@ -1,9 +1,9 @@
 // A curve whose variables have all been eliminated, from which means and covariances are read.
 
-import ../arithmetic/number { Number, max_error, one, zero }
+import ../arithmetic/number { Number, add_multiple, max_error, one, zero }
 import ../problem { Problem }
 import ./elimination { Step, eliminate_all, slopes }
-import ./quadratic { Quadratic, add_multiple, error_share }
+import ./quadratic { Quadratic, error_share }
 
 // A load that's exactly zero may come out this many times larger than rounding should make it,
 // which is an error of about 1e-9. Beyond that, the flat direction has drifted from where it

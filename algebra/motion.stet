@@ -5,9 +5,10 @@
 // varies the most, so tiny noise never has its huge precision added to a variable that's kept.
 
 import ../arithmetic/number { Number, one }
+import ../arithmetic/terms { Term, are_within, have_same_variables }
 import ../problem { Problem }
 import ./elimination { Step, clarity, eliminate, eliminate_one, loses_slope, reach }
-import ./quadratic { Quadratic, Term, are_within, have_same_variables }
+import ./quadratic { Quadratic }
 import ./trails { Trails }
 
 // A variable is worn once the moves have cancelled its precision down to this share.

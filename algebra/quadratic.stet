@@ -3,7 +3,8 @@
 // With a precision matrix P and an information vector h, the curve is exp(h'x - x'Px / 2). So
 // multiplying two curves adds their exponents, and dividing subtracts them.
 
-import ../arithmetic/number { Number, empty_batch, lanes, one, zero }
+import ../arithmetic/number { Number, add_multiple, one, zero }
+import ../arithmetic/terms { Term, are_rising, are_within, have_same_variables }
 import ../problem { Problem }
 import ./roots { Floor, Roots, no_roots, stirred }
 
@@ -70,24 +71,6 @@ fn Row.inherit(edit self, legacy: Legacy, weight: F64) {
   // This never grows next to the peak, or it would compound along a track.
   passed_on = min(weight * legacy.written_off * weight, legacy.written_off / legacy.scale * @peak)
   @written_off = max(@written_off, passed_on)
-}
-
-// A variable, and what it's multiplied by.
-pub data Term { at: Size, weight: Number }
-
-// Whether these are all among the first `size` variables.
-pub spec fn are_within(terms: [Term], size: Int) -> Bool {
-  every term in terms { term.at < size }
-}
-
-pub spec fn are_rising(terms: [Term]) -> Bool {
-  every i in 0..terms.size {
-    every j in 0..i { terms[j].at < terms[i].at }
-  }
-}
-
-pub spec fn have_same_variables(a: [Term], b: [Term]) -> Bool {
-  a.size == b.size and every i, term in a { term.at == b[i].at }
 }
 
 pub type Pooling = multiply | divide
@@ -837,38 +820,5 @@ fn Quadratic.settle(edit self, at: Size) {
   } else {
     @rows[at].peak = max(@rows[at].peak, diagonal.rounded().abs())
     @rows[at].swayed = max(@rows[at].swayed, diagonal.sway.abs())
-  }
-}
-
-// Adds factor * weight to each term's entry. Solving or reading a large belief spends nearly all of
-// its time here.
-pub simd fn add_multiple(edit entries: [Number], factor: Number, terms: [Term]) {
-  proved require are_within(terms, entries.size), are_rising(terms)
-
-  var done: Size = 0
-  while done + lanes <= terms.size {
-    batch = terms[done..done + lanes]
-    var sums = empty_batch, weights = empty_batch, has_zero = false
-    for i in 0..lanes {
-      sums.put(i, entries[batch[i].at])
-      weights.put(i, batch[i].weight)
-    }
-
-    sums.add_multiple(factor, weights)
-    for i in 0..lanes {
-      edit entry = entries[batch[i].at]
-      entry = sums.sum(i, entry, factor, batch[i].weight)
-      has_zero = has_zero | entry.is_zero()
-    }
-
-    if has_zero {
-      for term in batch { entries[term.at] = entries[term.at].tidied() }
-    }
-
-    done += lanes
-  }
-
-  for term in terms[done..] {
-    entries[term.at] = entries[term.at].plus(factor.times(term.weight)).tidied()
   }
 }

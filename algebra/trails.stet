@@ -4,7 +4,8 @@
 // largest share each time would magnify it at every step of a track, even one that really damps
 // it. So the shares are added up first, and the error is only passed on by their totals.
 
-import ./quadratic { Legacy, Quadratic, Term, are_within }
+import ../arithmetic/terms { Term, are_within }
+import ./quadratic { Legacy, Quadratic }
 
 // Following every trail to the end of a large step would be slow, and older ones have settled.
 const max_trails = 16

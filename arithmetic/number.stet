@@ -7,6 +7,7 @@
 part batch
 
 import ./residue { Residue }
+import ./terms { Term, are_rising, are_within }
 import ./wide { Wide }
 
 // `bulk` is the size of the largest term that was added up to make the number. One that's far below
