@@ -160,6 +160,14 @@ pub fn Quadratic.precision(self, i: Size, j: Size) -> Number {
   @rows[max(i, j)].precision[min(i, j)]
 }
 
+inline fn Quadratic.set_precision(edit self, i: Size, j: Size, entry: Number) {
+  proved require i < @size(), j < @size()
+
+  claim @is_like(old self)
+
+  @rows[max(i, j)].precision[min(i, j)] = entry
+}
+
 pub fn Quadratic.information(self, i: Size) -> Number {
   proved require i < @size()
 
@@ -446,7 +454,7 @@ pub fn Quadratic.link(edit self, i: Size, j: Size) {
 
   claim @is_like(old self)
 
-  @rows[max(i, j)].precision[min(i, j)] = one
+  @set_precision(i, j, one)
 }
 
 // Sets a variable's links to zero.
@@ -465,7 +473,7 @@ pub fn Quadratic.reset_among(edit self, at: Size, group: Set<Size>, information:
 
   claim @is_like(old self)
 
-  for other in group { @rows[max(at, other)].precision[min(at, other)] = zero }
+  for other in group { @set_precision(at, other, zero) }
   @rows[at].information = information
 }
 
@@ -505,11 +513,11 @@ fn Quadratic.pass_on_bulk(edit self, link: Term, shares: [Term]) {
   claim @is_like(old self)
 
   for share in shares {
-    edit entry = @rows[max(link.at, share.at)].precision[min(link.at, share.at)]
+    entry = @precision(link.at, share.at)
     bulk = link.weight.bulk * share.weight.rounded().abs()
 
     // An exact zero has no error, and so keeps no bulk.
-    entry = entry.with_bulk(max(entry.bulk, bulk)).tidied()
+    @set_precision(link.at, share.at, entry.with_bulk(max(entry.bulk, bulk)).tidied())
   }
 }
 
@@ -533,8 +541,8 @@ pub fn Quadratic.pool(edit self, other: Quadratic, places: [Size], pooling: Pool
 
   for i, row in other.rows {
     for j, amount in row.precision {
-      edit entry = @rows[max(places[i], places[j])].precision[min(places[i], places[j])]
-      entry = pooled(entry, amount, pooling)
+      entry = @precision(places[i], places[j])
+      @set_precision(places[i], places[j], pooled(entry, amount, pooling))
     }
 
     edit target = @rows[places[i]]
@@ -564,8 +572,9 @@ fn Quadratic.add_errors(edit self, other: Quadratic, places: [Size]) {
   total = max(@portion + other.portion, 1.0)
   for i, row in other.rows {
     for j, amount in row.precision {
-      edit entry = @rows[max(places[i], places[j])].precision[min(places[i], places[j])]
-      entry = entry.with_bulk(added_error(entry.bulk, amount.bulk, total))
+      entry = @precision(places[i], places[j])
+      bulk = added_error(entry.bulk, amount.bulk, total)
+      @set_precision(places[i], places[j], entry.with_bulk(bulk))
     }
 
     edit target = @rows[places[i]]
@@ -709,8 +718,7 @@ fn Quadratic.add_to_entry(edit self, i: Size, j: Size, amount: Number) {
 
   claim @is_like(old self)
 
-  edit entry = @rows[max(i, j)].precision[min(i, j)]
-  entry = entry.plus(amount).tidied()
+  @set_precision(i, j, @precision(i, j).plus(amount).tidied())
 }
 
 // Adds a constant to a variable.
@@ -796,8 +804,7 @@ pub fn Quadratic.clean(edit self, at: Size) {
   claim @is_like(old self)
 
   for other in 0..@size() {
-    edit entry = @rows[max(at, other)].precision[min(at, other)]
-    if entry.is_zero() { entry = zero }
+    if @precision(at, other).is_zero() { @set_precision(at, other, zero) }
   }
 
   @rows[at].information = @rows[at].information.cleaned()
