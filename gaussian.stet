@@ -12,6 +12,7 @@ import ./algebra/factored { Estimate, Factored, inverted }
 import ./algebra/motion { ConstantSum, Move, Sloped, moved }
 import ./algebra/quadratic { Pooling, Quadratic }
 import ./algebra/roots { stirred }
+import ./algebra/ties { Ties }
 import ./arithmetic/number { Number, one, zero }
 import ./arithmetic/terms { Term, are_within }
 import ./problem
@@ -211,7 +212,9 @@ pub fn Belief.forget(self, names: [Str]) -> Belief fails Problem {
   }
 
   kept = List.filled_by(@names.size, at => Size(at)).filter(at => not dropped.has(at))
-  if loses_slope(@curve, steps, curve, kept) is some(at) { fail Problem.sloped(@names.key_at(at)) }
+  if loses_slope(Ties(@curve), steps, curve, kept) is some(at) {
+    fail Problem.sloped(@names.key_at(at))
+  }
 
   // The rounding error that's passed on can hide negative precision that only just counted.
   rest = @without(names, curve).repaired_if_due(dropped.size)

@@ -6,6 +6,7 @@ import ../arithmetic/terms { Term, are_rising, are_within, have_same_variables }
 import ../problem { Problem }
 import ./quadratic { Quadratic, error_share }
 import ./roots { max_directions }
+import ./ties { Ties }
 
 // Where an exact zero comes out as more than this share of what cancelled, the other values can't
 // be trusted either.
@@ -119,7 +120,8 @@ pub fn repair(edit curve: Quadratic) {
   steps = eliminate_all(curve)
 
   // A faint step has no values to work from, so all that's connected to one is left as it is.
-  doubtful = curve.connected_to(steps.filter(step => step.strength == :faint).map(step => step.at))
+  doubtful =
+    Ties(curve).connected_to(steps.filter(step => step.strength == :faint).map(step => step.at))
   flat_steps = steps.filter(step => step.strength == :flat and not doubtful.has(step.at))
   flat = Set.of(flat_steps.map(step => step.at))
   for step in flat_steps { curve.reset_among(step.at, flat, step.information) }
@@ -132,7 +134,7 @@ pub fn repair(edit curve: Quadratic) {
 
   // The error in a zero would tilt a direction that isn't firm, and a track may magnify that.
   infirm = steps.filter(step => step.strength != :firm).map(step => step.at)
-  for at in curve.connected_to(infirm) { curve.clean(at) }
+  for at in Ties(curve).connected_to(infirm) { curve.clean(at) }
 
   // The bounds have to keep up with the error that a track magnifies in a faint direction.
   for step in steps {
@@ -143,7 +145,7 @@ pub fn repair(edit curve: Quadratic) {
   // Away from faint directions and swamped means, this elimination has just shown it to be
   // harmless. An error that's small next to a large mean isn't, as it can swamp a difference later.
   swamped = steps.filter(step => step.information.noise() > step.precision.rounded().abs().sqrt())
-  spoiled = curve.connected_to(swamped.map(step => step.at))
+  spoiled = Ties(curve).connected_to(swamped.map(step => step.at))
   for at in 0..curve.size() {
     if not (doubtful.has(at) or spoiled.has(at)) { curve.clear_inheritance(at) }
   }
@@ -159,9 +161,9 @@ pub fn slopes(steps: [Step]) -> List<Size> {
   })
 }
 
-// Returns a variable that's kept, and would lose its tie to a slope. `rest` is what's left of
-// `whole` once these steps have eliminated the others.
-pub fn loses_slope(whole: Quadratic, steps: [Step], rest: Quadratic, kept: [Size]) -> Size? {
+// Returns a variable that's kept, and would lose its tie to a slope. `whole` has the ties that
+// there were before these steps eliminated the others, and `rest` is what they left.
+pub fn loses_slope(whole: Ties, steps: [Step], rest: Quadratic, kept: [Size]) -> Size? {
   proved require rest.size() == whole.size(), every at in kept { at < whole.size() }
   proved require every step in steps { step.fits(whole.size()) }
 
@@ -176,12 +178,14 @@ pub fn loses_slope(whole: Quadratic, steps: [Step], rest: Quadratic, kept: [Size
 
   // So would the mean of one that's only tied to a slope through variables that are eliminated.
   // Finding the slopes is slow, so it's only done if a division went in and some tie has been cut.
-  if not whole.has_divided or rest.count_groups(kept) == whole.count_groups(kept) { return none }
+  if not rest.has_divided or Ties(rest).count_groups(kept) == whole.count_groups(kept) {
+    return none
+  }
 
   // An improper belief has no means either way.
   (later, _) = eliminate(rest, kept) catch NegativePrecision(_) { return none }
   sloped = slopes(later)
-  (before, after) = (whole.connected_to(sloped), rest.connected_to(sloped))
+  (before, after) = (whole.connected_to(sloped), Ties(rest).connected_to(sloped))
   kept.first_where(at => before.has(at) and not after.has(at))
 }
 
@@ -361,7 +365,7 @@ fn bound_faint_steps(edit steps: List<Step>, whole: Quadratic, rest: Quadratic) 
   var done = Set<Size>()
   for first in 0..steps.size {
     if steps[first].strength != :faint or done.has(steps[first].at) { continue }
-    connected = whole.connected_to([steps[first].at])
+    connected = Ties(whole).connected_to([steps[first].at])
     done.add_all(connected)
 
     group = steps.filter(step => step.strength == :faint and connected.has(step.at))

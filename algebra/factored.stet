@@ -4,6 +4,7 @@ import ../arithmetic/number { Number, add_multiple, max_error, one, zero }
 import ../problem { Problem }
 import ./elimination { Step, eliminate_all, slopes }
 import ./quadratic { Quadratic, error_share }
+import ./ties { Ties }
 
 // A load that's exactly zero may come out this many times larger than rounding should make it,
 // which is an error of about 1e-9. Beyond that, the flat direction has drifted from where it
@@ -33,7 +34,7 @@ pub fn Factored.new(curve: Quadratic) -> Factored {
 
   var steps = eliminate_all(curve)
   count_share_errors(edit steps)
-  Factored { adrift: curve.connected_to(slopes(steps)), steps }
+  Factored { adrift: Ties(curve).connected_to(slopes(steps)), steps }
 }
 
 // The error in a share is multiplied by its variable's mean, which only the later steps give. So

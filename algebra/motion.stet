@@ -9,6 +9,7 @@ import ../arithmetic/terms { Term, are_within, have_same_variables }
 import ../problem { Problem }
 import ./elimination { Step, clarity, eliminate, eliminate_one, loses_slope, reach }
 import ./quadratic { Quadratic }
+import ./ties { Ties }
 import ./trails { Trails }
 
 // A variable is worn once the moves have cancelled its precision down to this share.
@@ -48,7 +49,7 @@ pub fn moved(take curve: Quadratic, own: Size, moves: [Move], size: Size) -> Qua
   claim if fails Problem(problem) { problem is :lost_to_rounding | :out_of_range }
 
   // Only a division can leave a slope.
-  ties = if curve.has_divided { tied(curve, moves) } else { none }
+  before: Quadratic? = if curve.has_divided { copy curve } else { none }
 
   // Untangling is slow, and is seldom needed.
   var motion = Motion(curve, own, moves, size)
@@ -74,7 +75,8 @@ pub fn moved(take curve: Quadratic, own: Size, moves: [Move], size: Size) -> Qua
     eliminate(motion.curve, motion.leaving.keys())
   }
 
-  if ties is some(whole) and loses_slope(whole, steps, rest, motion.places) is some(place) {
+  if before is some(whole)
+      and loses_slope(tied(whole, moves), steps, rest, motion.places) is some(place) {
     fail Sloped { at: motion.places.find(place) else panic("it's one of those that are kept") }
   }
 
@@ -85,16 +87,15 @@ pub fn moved(take curve: Quadratic, own: Size, moves: [Move], size: Size) -> Qua
   next
 }
 
-// Returns a curve that only shows what's connected, if each move links all of its terms, as a
-// relation would.
-fn tied(curve: Quadratic, moves: [Move]) -> Quadratic {
+// Returns what's connected, if each move ties all of its terms together, as a relation would.
+fn tied(curve: Quadratic, moves: [Move]) -> Ties {
   proved require every move in moves { are_within(move.terms, curve.size()) }
 
   claim result.size() == curve.size()
 
-  var ties = copy curve
+  var ties = Ties(curve)
   for move in moves {
-    for i in 1..move.terms.size { ties.link(move.terms[i - 1].at, move.terms[i].at) }
+    for i in 1..move.terms.size { ties.add(move.terms[i - 1].at, move.terms[i].at) }
   }
 
   ties

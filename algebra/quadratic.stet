@@ -3,7 +3,7 @@
 // With a precision matrix P and an information vector h, the curve is exp(h'x - x'Px / 2). So
 // multiplying two curves adds their exponents, and dividing subtracts them.
 
-import ../arithmetic/number { Number, add_multiple, one, zero }
+import ../arithmetic/number { Number, add_multiple, zero }
 import ../arithmetic/terms { Term, are_rising, are_within, have_same_variables }
 import ../problem { Problem }
 import ./roots { Floor, Roots, no_roots, stirred }
@@ -414,47 +414,6 @@ pub fn Quadratic.links(self, at: Size) -> List<Term> {
   }
 
   links
-}
-
-// Returns these variables, and all that a chain of links leads to from them.
-pub fn Quadratic.connected_to(self, starts: [Size]) -> Set<Size> {
-  proved require every at in starts { at < @size() }
-
-  claim every at in result { at < @size() }
-
-  var found = Set.of(starts), next = 0
-  while next < found.size {
-    for link in @links(found.key_at(next)) {
-      if not link.weight.is_zero() { found.add(link.at) }
-    }
-
-    next += 1
-  }
-
-  found
-}
-
-// Returns how many separate groups these variables are in, if connected ones are grouped together.
-pub fn Quadratic.count_groups(self, variables: [Size]) -> Size {
-  proved require every at in variables { at < @size() }
-
-  var seen = Set<Size>(), firsts = List<Size>()
-  for at in variables {
-    if seen.has(at) { continue }
-    seen.add_all(@connected_to([at]))
-    firsts.push(at)
-  }
-
-  firsts.size
-}
-
-// Makes two variables count as connected. The curve's numbers mean nothing after that.
-pub fn Quadratic.link(edit self, i: Size, j: Size) {
-  proved require i < @size(), j < @size()
-
-  claim @is_like(old self)
-
-  @set_precision(i, j, one)
 }
 
 // Sets a variable's links to zero.
