@@ -6,26 +6,17 @@
 import ../arithmetic/number { Number, add_multiple, zero }
 import ../arithmetic/terms { Term, are_rising, are_within, have_same_variables }
 import ../problem { Problem }
+import ./bounds { Bounds, Legacy, least_precision, resolution, zero_bounds }
 import ./roots { Floor, Roots, no_roots, stirred }
 
 // Arithmetic is good to about this share of its operands.
 const roundoff = 1e-32
-
-// A precision is taken for rounding error if it's less than this share of the largest that its
-// variable has had, so one that counts has about five digits left.
-const resolution = 1e-25
 
 // So the real rounding error is at most about this share of what's too faint to count.
 pub const error_share = 1e-5
 
 // Evidence that's just too faint to count can leave a link with this share of its bulk.
 const faint_link = 10.0 * resolution
-
-// Below this, a wide float starts to lose digits to underflow.
-const least_precision = 1e-290
-
-// How far a variable's inherited error may exceed its own before it's worth a repair.
-const max_inheritance = 1e4
 
 // `has_divided` says whether a division went into it, here or in any curve that it was pooled with.
 // `relations` counts those that are in its roots, and `net_relations` takes off the ones that were
@@ -40,37 +31,13 @@ pub type Quadratic {
 }
   claim every i, row in @rows { row.precision.size == i + 1 }
 
-// The matrix is symmetric, so each row stops at the diagonal. `peak` is the largest that the
-// diagonal has been, and the rounding errors in the row are in proportion to it. `inherited`
-// is the same for the errors that came from variables that were eliminated. A repair moves that to
-// `written_off` once it's shown to be harmless, which it is until a division takes evidence away.
-// These bounds can fall short in a long run, which each number's measured error then shows.
-// `roots` go on measuring the precision once it's too faint to count. `swayed` is the largest that
-// the diagonal's sway has been, or has inherited, so sharp evidence only raises it if it was
-// rounded.
+// The matrix is symmetric, so each row stops at the diagonal. `roots` go on measuring the precision
+// once it's too faint to count.
 type Row {
   precision: List<Number>,
   information: Number,
-  peak: F64 = 0.0,
-  inherited: F64 = 0.0,
-  written_off: F64 = 0.0,
+  bounds: Bounds = zero_bounds,
   roots: Roots = no_roots,
-  swayed: F64 = 0.0,
-}
-
-// The size of the errors that a variable leaves to others when it goes. `bulk` is that of its
-// information.
-pub type Legacy { scale: F64, written_off: F64, swayed: F64, bulk: F64 }
-
-pub fn Legacy.noise(self, weight: F64) -> F64 { weight * (@scale * resolution) * weight }
-
-fn Row.inherit(edit self, legacy: Legacy, weight: F64) {
-  @inherited = max(@inherited, weight * legacy.scale * weight)
-  @swayed = max(@swayed, weight * legacy.swayed * weight)
-
-  // This never grows next to the peak, or it would compound along a track.
-  passed_on = min(weight * legacy.written_off * weight, legacy.written_off / legacy.scale * @peak)
-  @written_off = max(@written_off, passed_on)
 }
 
 pub type Pooling = multiply | divide
@@ -187,7 +154,8 @@ pub fn Quadratic.has_precision(self) -> Bool {
 pub fn Quadratic.noise(self, i: Size) -> F64 {
   proved require i < @size()
 
-  ours = max(@scale(i), if @has_divided { @rows[i].written_off } else { 0.0 }) * resolution
+  bounds = @rows[i].bounds
+  ours = (if @has_divided { bounds.whole_scale() } else { bounds.scale() }) * resolution
 
   // What the caller's rounding leaves is usually less than that, but a division can leave more.
   diagonal = @precision(i, i)
@@ -218,7 +186,7 @@ pub fn Quadratic.has_drifted(self, i: Size, j: Size) -> Bool {
 pub fn Quadratic.scale(self, i: Size) -> F64 {
   proved require i < @size()
 
-  max(max(@rows[i].peak, @rows[i].inherited), least_precision / resolution)
+  @rows[i].bounds.scale()
 }
 
 // The share of its peak that a variable's precision still has. An exact zero has lost no digits.
@@ -227,7 +195,7 @@ pub fn Quadratic.freshness(self, at: Size) -> F64 {
 
   diagonal = @precision(at, at)
   if diagonal.is_zero() { return 1.0 }
-  diagonal.rounded().abs() / max(@rows[at].peak, least_precision)
+  @rows[at].bounds.share_of_peak(diagonal.rounded().abs())
 }
 
 // Records that the rounding errors of `at` are being passed on to other variables, in these shares.
@@ -237,20 +205,15 @@ pub fn Quadratic.pass_on_noise(edit self, at: Size, shares: [Term]) {
   claim @is_like(old self)
 
   legacy = @legacy(at)
-  for share in shares { @rows[share.at].inherit(legacy, share.weight.rounded()) }
+  for share in shares {
+    @rows[share.at].bounds.inherit(legacy, share.weight.rounded())
+  }
 }
 
 fn Quadratic.legacy(self, at: Size) -> Legacy {
   proved require at < @size()
 
-  row = @rows[at]
-  scale = @scale(at)
-  Legacy {
-    scale,
-    written_off: row.written_off,
-    swayed: min(row.swayed, scale),
-    bulk: row.information.bulk,
-  }
+  @rows[at].bounds.legacy(@rows[at].information.bulk)
 }
 
 // Gives a variable this share of the errors that `substitute` returned.
@@ -260,7 +223,7 @@ pub fn Quadratic.inherit(edit self, at: Size, legacy: Legacy, share: F64) {
   claim @is_like(old self)
 
   edit row = @rows[at]
-  row.inherit(legacy, share)
+  row.bounds.inherit(legacy, share)
   bulk = max(row.information.bulk, share.abs() * legacy.bulk)
   row.information = row.information.with_bulk(bulk).tidied()
   @settle(at)
@@ -278,15 +241,9 @@ pub fn Quadratic.pass_on_roots(edit self, at: Size, shares: [Term]) {
   for share in shares {
     @rows[share.at].roots.add_multiple(share.weight.negated(), roots)
     error = max(0.1 * @link_error(at, share.at) / pivot, share.weight.error()) * root
-    @distrust_roots(share.at, error, max(@rounded_share(at), @rounded_share(share.at)))
+    in_sways = max(@rows[at].bounds.share_in_sways(), @rows[share.at].bounds.share_in_sways())
+    @distrust_roots(share.at, error, in_sways)
   }
-}
-
-// The share of a variable's rounding error that's also in its sways.
-fn Quadratic.rounded_share(self, at: Size) -> F64 {
-  proved require at < @size()
-
-  min(@rows[at].swayed / @scale(at), 1.0).sqrt()
 }
 
 pub fn Quadratic.distrust_roots(edit self, at: Size, error: F64, share_in_sways: F64 = 1.0) {
@@ -312,7 +269,8 @@ fn Quadratic.floor_from(self, at: Size, relations: F64) -> Floor {
 
   // Adding up the roots has left some error too.
   var roots = copy @rows[at].roots
-  roots.distrust(roundoff * @scale(at).sqrt() * relations.sqrt(), 0, @rounded_share(at))
+  error = roundoff * @scale(at).sqrt() * relations.sqrt()
+  roots.distrust(error, 0, @rows[at].bounds.share_in_sways())
   roots.floor(relations)
 }
 
@@ -323,13 +281,13 @@ pub fn Quadratic.link_error(self, i: Size, j: Size) -> F64 {
   error_share * @noise(i).sqrt() * @noise(j).sqrt()
 }
 
-// Records that a variable's precision may be off by `error`, so it takes five digits more to count.
+// Records that a variable's precision may be off by `error`.
 pub fn Quadratic.distrust_precision(edit self, at: Size, error: F64) {
   proved require at < @size()
 
   claim @is_like(old self)
 
-  @rows[at].inherited = max(@rows[at].inherited, 1e5 * error / resolution)
+  @rows[at].bounds.distrust(error)
 }
 
 // Records that a faint step should have taken up to this much of a variable's precision. That isn't
@@ -371,7 +329,7 @@ pub fn Quadratic.inherit_from_inverse(edit self, source: Quadratic) {
 }
 
 pub fn Quadratic.has_inherited_much(self) -> Bool {
-  @rows.any(row => row.inherited > max_inheritance * row.peak)
+  @rows.any(row => row.bounds.has_inherited_much())
 }
 
 // A repair writes off what a flat variable has inherited, and trusts its links. So where that
@@ -380,24 +338,19 @@ pub fn Quadratic.own_swamping_errors(edit self) {
   claim @is_like(old self)
 
   for at in 0..@size() {
-    if @is_lost(at, at) { @rows[at].peak = @scale(at) }
+    if @is_lost(at, at) { @rows[at].bounds.raise_peak(@scale(at)) }
   }
 }
 
-// An error in the information is passed on by the same shares, but they aren't squared.
+// Records that a repair has shown what a variable inherited to be harmless.
 pub fn Quadratic.clear_inheritance(edit self, at: Size) {
   proved require at < @size()
 
   claim @is_like(old self)
 
   edit row = @rows[at]
-  if row.inherited > row.peak {
-    share = (row.peak / row.inherited).sqrt()
-    row.information = row.information.with_bulk(row.information.bulk * share)
-  }
-
-  row.written_off = max(row.written_off, row.inherited)
-  row.inherited = 0.0
+  share = row.bounds.write_off()
+  row.information = row.information.with_bulk(row.information.bulk * share)
 }
 
 // Returns the entries of a variable's row that aren't blank, in order, apart from the diagonal. A
@@ -506,10 +459,7 @@ pub fn Quadratic.pool(edit self, other: Quadratic, places: [Size], pooling: Pool
 
     edit target = @rows[places[i]]
     target.information = pooled(target.information, row.information, pooling)
-    target.peak = max(target.peak, row.peak)
-    target.inherited = max(target.inherited, row.inherited)
-    target.written_off = max(target.written_off, row.written_off)
-    target.swayed = max(target.swayed, row.swayed)
+    target.bounds = target.bounds.combined(row.bounds, (a, b) => max(a, b))
     target.roots.add(if pooling == :divide { row.roots.reciprocal() } else { row.roots })
   }
 
@@ -539,10 +489,7 @@ fn Quadratic.add_errors(edit self, other: Quadratic, places: [Size]) {
     edit target = @rows[places[i]]
     bulk = added_error(target.information.bulk, row.information.bulk, total)
     target.information = target.information.with_bulk(bulk)
-    target.peak = added_error(target.peak, row.peak, total)
-    target.inherited = added_error(target.inherited, row.inherited, total)
-    target.written_off = added_error(target.written_off, row.written_off, total)
-    target.swayed = added_error(target.swayed, row.swayed, total)
+    target.bounds = target.bounds.combined(row.bounds, (a, b) => added_error(a, b, total))
   }
 }
 
@@ -560,18 +507,13 @@ pub fn Quadratic.raise(edit self, power: Number) {
   if power.rounded() < 0.0 { @net_relations = -@net_relations }
 
   // A tiny number has lost digits to underflow, which has to show if a power makes it large again.
-  // So no bulk or peak is taken to be less than `least_precision`.
+  // So no bulk is taken to be less than `least_precision`.
   factor = power.with_bulk(max(size, least_precision))
   for at in 0..@size() {
     edit row = @rows[at]
     for edit entry in row.precision { entry = raised(entry, factor) }
     row.information = raised(row.information, factor)
-    row.peak = max(row.peak, least_precision) * factor.bulk
-    if not row.peak.is_finite() { fail Problem.out_of_range }
-
-    row.inherited *= size
-    row.written_off *= size
-    row.swayed *= size
+    row.bounds = row.bounds.times(size)
     row.roots.scale(root, @has_divided)
     if power.rounded() < 0.0 { row.roots = row.roots.reciprocal() }
     @settle(at)
@@ -659,7 +601,7 @@ fn Quadratic.distrust_weight(edit self, term: Term, precision: F64) {
   claim @is_like(old self)
 
   size = term.weight.rounded().abs()
-  @rows[term.at].peak = max(@rows[term.at].peak, size * precision * size)
+  @rows[term.at].bounds.raise_peak(size * precision * size)
 
   // A weight that's left of a cancellation has lost digits, and so have its products. Once that's
   // about half of them, a repair can't write the error off, so it counts as if nothing had
@@ -691,17 +633,12 @@ pub fn Quadratic.shift(edit self, at: Size, amount: Number) {
 
   // The whole of each entry's error is multiplied by the amount, however small the entry is, and
   // even if it's been written off.
+  root = @rows[at].bounds.whole_scale().sqrt()
   for link in @links(at) + [Term { at, weight: @precision(at, at) }] {
-    weight = link.weight.with_bulk(@whole_root(at) * @whole_root(link.at)).tidied()
     edit row = @rows[link.at]
+    weight = link.weight.with_bulk(root * row.bounds.whole_scale().sqrt()).tidied()
     row.information = pooled(row.information, weight.scaled(amount), :multiply)
   }
-}
-
-fn Quadratic.whole_root(self, at: Size) -> F64 {
-  proved require at < @size()
-
-  max(@scale(at), @rows[at].written_off).sqrt()
 }
 
 // Returns just these variables' entries, numbered in the order given.
@@ -769,7 +706,7 @@ pub fn Quadratic.clean(edit self, at: Size) {
   @rows[at].information = @rows[at].information.cleaned()
 }
 
-// Brings a variable's peak up to date. If its precision and its links are all exactly zero, they
+// Brings a variable's bounds up to date. If its precision and its links are all exactly zero, they
 // have no rounding error left in them.
 fn Quadratic.settle(edit self, at: Size) {
   proved require at < @size()
@@ -781,10 +718,8 @@ fn Quadratic.settle(edit self, at: Size) {
   if diagonal.is_zero() and @links(at).all(link => link.weight.is_zero()) {
     @clean(at)
     edit row = @rows[at]
-    (row.peak, row.inherited, row.written_off) = (0.0, 0.0, 0.0)
-    (row.roots, row.swayed) = (no_roots, 0.0)
+    (row.bounds, row.roots) = (zero_bounds, no_roots)
   } else {
-    @rows[at].peak = max(@rows[at].peak, diagonal.rounded().abs())
-    @rows[at].swayed = max(@rows[at].swayed, diagonal.sway.abs())
+    @rows[at].bounds.cover(diagonal)
   }
 }

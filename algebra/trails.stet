@@ -5,7 +5,8 @@
 // it. So the shares are added up first, and the error is only passed on by their totals.
 
 import ../arithmetic/terms { Term, are_within }
-import ./quadratic { Legacy, Quadratic }
+import ./bounds { Legacy }
+import ./quadratic { Quadratic }
 
 // Following every trail to the end of a large step would be slow, and older ones have settled.
 const max_trails = 16
