@@ -79,7 +79,7 @@ pub fn Belief.precision(self, a: Str, b: Str) -> F64 fails Problem {
 
   (i, j) = (position_of(a, @names), position_of(b, @names))
   if @curve.is_lost(i, j) or @curve.has_drifted(i, j) { fail Problem.lost_to_rounding }
-  answer(@curve.precision(i, j).cleaned())
+  answer(@curve.precision(i, j).blanked_if_zero())
 }
 
 // Pools the evidence of two beliefs, which should be independent of each other.
@@ -304,7 +304,7 @@ fn weights_of(terms: [(Text, F64)], names: Set<Text>) -> List<Number> {
   var weights = List.filled(names.size, zero)
   for (name, coefficient) in terms {
     at = position_of(name, names)
-    weights[at] = weights[at].plus(read_number(coefficient)).cleaned()
+    weights[at] = weights[at].plus(read_number(coefficient)).blanked_if_zero()
   }
 
   if weights.any(weight => weight.is_swamped(0.0)) { fail Problem.lost_to_rounding }

@@ -100,7 +100,8 @@ pub fn Bounds.legacy(self, bulk: F64) -> Legacy {
   Legacy { scale, written_off: @written_off, swayed: min(@swayed, scale), bulk }
 }
 
-pub fn Legacy.noise(self, weight: F64) -> F64 { weight * (@scale * resolution) * weight }
+// The faint limit of a variable that inherits this weight of it.
+pub fn Legacy.faint_limit(self, weight: F64) -> F64 { weight * (@scale * resolution) * weight }
 
 pub fn Bounds.inherit(edit self, legacy: Legacy, weight: F64) {
   @inherited = max(@inherited, weight * legacy.scale * weight)

@@ -30,7 +30,7 @@ pub data Step {
   precision: Number,
   variance: Number,
   information: Number,
-  noise: F64,
+  faint_limit: F64,
 
   // Only a faint step has these. Its variable has a standard deviation of at most `spread`, and a
   // mean that's at most `distance` times that from zero.
@@ -76,7 +76,7 @@ pub fn eliminate(curve: Quadratic, take chosen: List<Size>) -> (List<Step>, Quad
     at = waiting.remove(best)
 
     // The error in a zero is only worth carrying through a firm step, to variables that are kept.
-    if is_final or not (clarity(rest, at) > 1.0) { rest.clean(at) }
+    if is_final or not (clarity(rest, at) > 1.0) { rest.blank_zeros(at) }
     links = rest.links(at)
     var step = eliminate_one(edit rest, at, links)
     if step.strength == :faint {
@@ -128,13 +128,13 @@ pub fn repair(edit curve: Quadratic) {
 
   for step in steps {
     shares = step.shares.filter(share => flat.has(share.at))
-    links = scaled(shares, step.precision.negated())
+    links = each_times(shares, step.precision.negated())
     curve.subtract_product(shares, links, step.information.negated())
   }
 
   // The error in a zero would tilt a direction that isn't firm, and a track may magnify that.
   infirm = steps.filter(step => step.strength != :firm).map(step => step.at)
-  for at in Ties(curve).connected_to(infirm) { curve.clean(at) }
+  for at in Ties(curve).connected_to(infirm) { curve.blank_zeros(at) }
 
   // The bounds have to keep up with the error that a track magnifies in a faint direction.
   for step in steps {
@@ -144,10 +144,11 @@ pub fn repair(edit curve: Quadratic) {
   // Inherited error is a worst case, which a long track would compound until nothing seemed firm.
   // Away from faint directions and swamped means, this elimination has just shown it to be
   // harmless. An error that's small next to a large mean isn't, as it can swamp a difference later.
-  swamped = steps.filter(step => step.information.noise() > step.precision.rounded().abs().sqrt())
+  swamped =
+    steps.filter(step => step.information.swamp_limit() > step.precision.rounded().abs().sqrt())
   spoiled = Ties(curve).connected_to(swamped.map(step => step.at))
   for at in 0..curve.size() {
-    if not (doubtful.has(at) or spoiled.has(at)) { curve.clear_inheritance(at) }
+    if not (doubtful.has(at) or spoiled.has(at)) { curve.write_off_inheritance(at) }
   }
 
   curve.check_range()
@@ -194,7 +195,7 @@ pub fn clarity(curve: Quadratic, at: Size) -> F64 {
   proved require at < curve.size()
 
   diagonal = curve.precision(at, at)
-  diagonal.rounded() / max(curve.noise(at), diagonal.error() / max_pivot_error)
+  diagonal.rounded() / max(curve.faint_limit(at), diagonal.error() / max_pivot_error)
 }
 
 // Returns about how far each variable would move with `at`, if nothing in these steps had
@@ -235,10 +236,10 @@ fn leans(curve: Quadratic, link: Term, step: Step) -> Bool {
 
   coupled = step.couplings[link.at] * curve.precision(link.at, link.at).rounded()
   bulk = step.bulk_of(link.weight, coupled)
-  noise = step.noise.sqrt() * curve.noise(link.at).sqrt()
+  limit = step.faint_limit.sqrt() * curve.faint_limit(link.at).sqrt()
   clarity(curve, link.at) > 1.0
-    and not link.weight.is_leftover(bulk, noise)
-    and not step.buries(link.weight, bulk, error_share * noise)
+    and not link.weight.is_leftover(bulk, limit)
+    and not step.buries(link.weight, bulk, error_share * limit)
 }
 
 pub fn eliminate_one(edit curve: Quadratic, at: Size, links: [Term]) -> Step {
@@ -265,8 +266,8 @@ pub fn eliminate_one(edit curve: Quadratic, at: Size, links: [Term]) -> Step {
 
   // Dividing by a faint pivot would only magnify rounding error, so it changes no values.
   variance = if strength == :firm { pivot.inverse() } else { zero }
-  shares = scaled(links, variance)
-  curve.pass_on_noise(at, shares)
+  shares = each_times(links, variance)
+  curve.pass_on_bounds(at, shares)
   if strength == :firm {
     check_drift(curve, shares, links)
     curve.pass_on_roots(at, shares)
@@ -280,7 +281,15 @@ pub fn eliminate_one(edit curve: Quadratic, at: Size, links: [Term]) -> Step {
   curve.unlink(at)
   curve.subtract_product(shares, links, information)
 
-  Step { at, strength, shares, precision: pivot, variance, information, noise: curve.noise(at) }
+  Step {
+    at,
+    strength,
+    shares,
+    precision: pivot,
+    variance,
+    information,
+    faint_limit: curve.faint_limit(at),
+  }
 }
 
 // Makes a faint step in the residues alone, so that they stay those of the exact answer.
@@ -290,7 +299,7 @@ fn Step.follow_in_residues(edit self, edit curve: Quadratic, links: [Term]) {
 
   claim curve.is_like(old curve) and @fits(curve.size())
 
-  @shares = scaled(links, @precision.inverse().without_value())
+  @shares = each_times(links, @precision.inverse().without_value())
   curve.subtract_product(@shares, links, @information)
 }
 
@@ -303,7 +312,7 @@ fn distrust_linked(edit curve: Quadratic, step: Step, links: [Term]) {
 
   for link in links {
     // If the step is pulled, it could be any amount of information.
-    pull = step.lost_pull() * (curve.noise(link.at).sqrt() / step.noise.sqrt())
+    pull = step.lost_pull() * (curve.faint_limit(link.at).sqrt() / step.faint_limit.sqrt())
     curve.distrust_information(link.at, if step.is_pulled() { F64.infinity() } else { pull })
 
     // For another faint variable, it could be all the precision that it has.
@@ -373,7 +382,7 @@ fn bound_faint_steps(edit steps: List<Step>, whole: Quadratic, rest: Quadratic) 
 
     // Unless a pull is exactly zero, it may be hidden by its error, or have no value at all.
     distance = group.filter(step => not step.information.is_zero()).sum(step => {
-      pull = step.information.rounded().abs() + 10.0 * error_share * step.information.noise()
+      pull = step.information.rounded().abs() + 10.0 * error_share * step.information.swamp_limit()
       max(pull, F64.smallest_normal()) * step.most_spread(group, rest)
     })
 
@@ -392,7 +401,7 @@ fn Step.most_spread(self, group: [Step], rest: Quadratic) -> F64 {
 
   // Just below the limit, the precision itself still has a digit.
   precision = @precision.rounded()
-  error = max(error_share * @noise, @precision.error())
+  error = max(error_share * @faint_limit, @precision.error())
   if group.size == 1 and precision > 10.0 * error { return 1.0 / precision.sqrt() }
 
   others = group.filter(step => step.at != @at).map(step => rest.floor(step.at))
@@ -421,20 +430,20 @@ fn distrust_loose_links(edit curve: Quadratic, step: Step) {
 // Whether a faint step may have more information than faint evidence explains. Like a slope, it
 // then has a mean so far off that even the slightest link to it matters.
 pub fn Step.is_pulled(self) -> Bool {
-  limit = @noise.sqrt()
-  @lost_pull() > limit or @information.noise() > limit
+  limit = @faint_limit.sqrt()
+  @lost_pull() > limit or @information.swamp_limit() > limit
 }
 
 // The information that's dropped with a faint step, unless it's only what rounding has left.
 pub fn Step.lost_pull(self) -> F64 {
-  is_leftover = @information.is_leftover(@information.bulk, @information.noise())
+  is_leftover = @information.is_leftover(@information.bulk, @information.swamp_limit())
   if is_leftover { 0.0 } else { @information.rounded().abs() }
 }
 
-fn scaled(terms: [Term], factor: Number) -> List<Term> {
+fn each_times(terms: [Term], factor: Number) -> List<Term> {
   claim have_same_variables(result, terms)
 
-  terms.map(term => Term { at: term.at, weight: term.weight.scaled(factor) })
+  terms.map(term => Term { at: term.at, weight: term.weight.times_with_bulk(factor) })
 }
 
 // Whether a variable that isn't firm shows some direction to have negative precision. Either its
@@ -470,7 +479,7 @@ fn is_too_strong(curve: Quadratic, at: Size, link: Term) -> Bool {
 fn leeway(curve: Quadratic, at: Size) -> F64 {
   proved require at < curve.size()
 
-  max(curve.noise(at), 10.0 * curve.precision(at, at).error())
+  max(curve.faint_limit(at), 10.0 * curve.precision(at, at).error())
 }
 
 // The square root of the most precision that a variable could have, allowing for rounding.
@@ -487,7 +496,7 @@ fn check_drift(curve: Quadratic, shares: [Term], links: [Term]) {
   for i, link in links {
     before = curve.precision(link.at, link.at)
     after = before.minus(shares[i].weight.times(link.weight))
-    allowed = max_drift * before.rounded().abs() + curve.noise(link.at)
+    allowed = max_drift * before.rounded().abs() + curve.faint_limit(link.at)
     if after.is_zero() and after.rounded().abs() > allowed { fail Problem.lost_to_rounding }
   }
 }

@@ -77,7 +77,7 @@ pub fn Factored.estimate(self, take weights: List<Number>) -> Estimate? {
     if not load.is_finite() { fail Problem.out_of_range }
 
     if step.strength == :firm {
-      loads[i] = load.cleaned()
+      loads[i] = load.blanked_if_zero()
       deviation = deviation.hypot(loads[i].rounded() * step.variance.rounded().sqrt())
     } else if @is_unsettled(step, load, loads, deviation) {
       return none
@@ -113,10 +113,11 @@ pub fn Factored.mean(self, estimate: Estimate) -> Number {
   for i, step in @steps {
     // A step that the sum doesn't rest on may have overflowed, and zero times that is NaN.
     if estimate.loads[i].is_zero() { continue }
-    mean = mean.plus(step.information.scaled(step.variance).scaled(estimate.loads[i]))
+    mean =
+      mean.plus(step.information.times_with_bulk(step.variance).times_with_bulk(estimate.loads[i]))
   }
 
-  mean.cleaned()
+  mean.blanked_if_zero()
 }
 
 pub fn Factored.covariance(self, a: Estimate, b: Estimate) -> Number {
@@ -128,7 +129,7 @@ pub fn Factored.covariance(self, a: Estimate, b: Estimate) -> Number {
     covariance = covariance.plus(a.loads[i].times(step.variance).times(b.loads[i]))
   }
 
-  covariance.cleaned()
+  covariance.blanked_if_zero()
 }
 
 // Returns the curve that has this one's covariances as its precisions, and this one's means as its
@@ -165,7 +166,7 @@ fn Factored.is_unsettled(self, step: Step, load: Number, loads: [Number], deviat
 
   // Below this load, the direction would add less variance than the sum already has, if its
   // precision were as large as rounding could hide.
-  negligible = deviation * step.noise.sqrt()
+  negligible = deviation * step.faint_limit.sqrt()
 
   if load.is_zero() {
     if load.rounded().abs() > max_stray * negligible { fail Problem.lost_to_rounding }
@@ -181,15 +182,15 @@ fn Factored.is_unsettled(self, step: Step, load: Number, loads: [Number], deviat
   var bulk = load.bulk, blur = 0.0
   for i, earlier in @steps {
     size = loads[i].rounded().abs()
-    link_noise = earlier.noise.sqrt() * step.noise.sqrt()
+    link_limit = earlier.faint_limit.sqrt() * step.faint_limit.sqrt()
     bulk = max(bulk, size * step.couplings[earlier.at])
-    blur = max(blur, size * (earlier.variance.rounded() * link_noise))
+    blur = max(blur, size * (earlier.variance.rounded() * link_limit))
   }
 
   bulk = step.bulk_of(load, bulk)
 
   // Through those links, the step's own pull could move the mean this far.
-  shift = step.lost_pull() * (blur / step.noise)
+  shift = step.lost_pull() * (blur / step.faint_limit)
   if shift > max_shift * deviation { return true }
 
   // A step can carry a vague prior's link forward with no cancellation to show for it. So a load

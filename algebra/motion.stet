@@ -286,7 +286,7 @@ fn Motion.rank(self, term: Term, move: Move) -> (Bool, F64) {
 fn deviation(curve: Quadratic, term: Term) -> F64 {
   proved require term.at < curve.size()
 
-  max(term.weight.rounded().abs(), term.weight.noise()) / reach(curve, term.at)
+  max(term.weight.rounded().abs(), term.weight.swamp_limit()) / reach(curve, term.at)
 }
 
 // Whether the moves have cancelled most of the digits of a variable's precision.
@@ -306,7 +306,8 @@ fn Motion.eliminate_sturdy(edit self, take unread: List<Size>) {
   var waiting = unread
   while waiting.find_max_by(at => clarity(@curve, at)) is some(best) {
     at = waiting.remove(best)
-    is_firm = clarity(@curve, at) > 1.0 and @curve.precision(at, at).rounded() > @trails.noise(at)
+    is_firm =
+      clarity(@curve, at) > 1.0 and @curve.precision(at, at).rounded() > @trails.faint_limit(at)
     if @is_worn(at) or not is_firm { continue }
 
     shares = eliminate_one(edit @curve, at, @curve.links(at)).shares
@@ -352,7 +353,12 @@ fn solved(terms: [Term], pivot: Term) -> List<Term> {
 
   factor = inverse_with_bulk(pivot.weight)
   terms.map(term => {
-    weight = if term.at == pivot.at { factor } else { term.weight.scaled(factor).negated() }
+    weight = if term.at == pivot.at {
+      factor
+    } else {
+      term.weight.times_with_bulk(factor).negated()
+    }
+
     Term { at: term.at, weight }
   })
 }
@@ -380,7 +386,7 @@ fn plus_multiple(terms: [Term], factor: Number, others: [Term]) -> List<Term> {
 
   var sum = List<Term>(), next = 0
   for other in others {
-    var weight = other.weight.scaled(factor)
+    var weight = other.weight.times_with_bulk(factor)
     while next < terms.size and terms[next].at <= other.at {
       if terms[next].at == other.at {
         weight = weight.plus(terms[next].weight)

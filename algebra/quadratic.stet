@@ -119,7 +119,7 @@ pub fn Quadratic.has_precision(self) -> Bool {
 }
 
 // Returns the entries of a variable's row that aren't blank, in order, apart from the diagonal. A
-// zero that has kept some rounding error is among them, unless the variable has been cleaned.
+// zero that has kept some rounding error is among them, unless `blank_zeros` has dropped that.
 pub fn Quadratic.links(self, at: Size) -> List<Term> {
   proved require at < @size()
 
@@ -165,8 +165,9 @@ pub fn Quadratic.subtract_product(edit self, shares: [Term], links: [Term], info
     edit row = @rows[share.at]
     factor = share.weight.negated()
     add_multiple(edit row.precision, factor, links[..i + 1])
-    row.precision[share.at] = row.precision[share.at].cleaned()
-    row.information = row.information.plus(information.scaled(factor)).tidied()
+    row.precision[share.at] = row.precision[share.at].blanked_if_zero()
+    row.information =
+      row.information.plus(information.times_with_bulk(factor)).blanked_if_fresh_zero()
   }
 
   @pass_on_bulks(links, shares)
@@ -240,12 +241,12 @@ pub fn Quadratic.replace(edit self, other: Quadratic, places: [Size]) {
 
   claim @size() == (old self).size()
 
-  for at in places { @clear(at) }
+  for at in places { @make_flat(at) }
   @pool(other, places, :multiply)
 }
 
 // Drops all that's known of a variable.
-fn Quadratic.clear(edit self, at: Size) {
+fn Quadratic.make_flat(edit self, at: Size) {
   proved require at < @size()
 
   claim @is_like(old self)
@@ -262,7 +263,7 @@ pub fn Quadratic.fix(edit self, at: Size, value: Number) {
 
   for link in @links(at) {
     edit row = @rows[link.at]
-    row.information = pooled(row.information, link.weight.scaled(value), :divide)
+    row.information = pooled(row.information, link.weight.times_with_bulk(value), :divide)
   }
 
   @unlink(at)
@@ -281,7 +282,7 @@ pub fn Quadratic.substitute(edit self, at: Size, terms: [Term]) -> Legacy? {
   (legacy, pull, roots) = (@legacy(at), @information(at), copy @rows[at].roots)
   is_flat = diagonal.is_zero() and links.is_empty()
   information = if is_flat { pull } else { pull.with_bulk(pull.rounded().abs()) }
-  @clear(at)
+  @make_flat(at)
 
   for i, term in terms {
     for link in links {
@@ -295,7 +296,8 @@ pub fn Quadratic.substitute(edit self, at: Size, terms: [Term]) -> Legacy? {
     }
 
     edit row = @rows[term.at]
-    row.information = row.information.plus(information.scaled(term.weight)).tidied()
+    row.information =
+      row.information.plus(information.times_with_bulk(term.weight)).blanked_if_fresh_zero()
     row.roots.add_multiple(term.weight, roots)
   }
 
@@ -313,7 +315,7 @@ fn Quadratic.add_to_entry(edit self, i: Size, j: Size, amount: Number) {
 
   claim @is_like(old self)
 
-  @set_precision(i, j, @precision(i, j).plus(amount).tidied())
+  @set_precision(i, j, @precision(i, j).plus(amount).blanked_if_fresh_zero())
 }
 
 // Adds a constant to a variable.
@@ -330,8 +332,8 @@ pub fn Quadratic.shift(edit self, at: Size, amount: Number) {
   root = @rows[at].bounds.whole_scale().sqrt()
   for link in @links(at) + [Term { at, weight: @precision(at, at) }] {
     edit row = @rows[link.at]
-    weight = link.weight.with_bulk(root * row.bounds.whole_scale().sqrt()).tidied()
-    row.information = pooled(row.information, weight.scaled(amount), :multiply)
+    weight = link.weight.with_bulk(root * row.bounds.whole_scale().sqrt()).blanked_if_fresh_zero()
+    row.information = pooled(row.information, weight.times_with_bulk(amount), :multiply)
   }
 }
 
@@ -369,12 +371,12 @@ fn pooled(entry: Number, amount: Number, pooling: Pooling) -> Number {
   }
 
   if not total.is_finite() { fail Problem.out_of_range }
-  if total.is_zero() { total.tidied() } else { total.blurred() }
+  if total.is_zero() { total.blanked_if_fresh_zero() } else { total.blurred() }
 }
 
 fn raised(entry: Number, power: Number) -> Number {
   if entry.is_blank() { return zero }
-  product = entry.weighed(power, least_precision)
+  product = entry.times_power(power, least_precision)
   if not product.is_finite() { fail Problem.out_of_range }
   product
 }

@@ -18,8 +18,9 @@ pub fn Quadratic.scale(self, i: Size) -> F64 {
   @rows[i].bounds.scale()
 }
 
-// The most precision that rounding could have given to a variable, or taken from it.
-pub fn Quadratic.noise(self, i: Size) -> F64 {
+// The most precision that rounding could have given to a variable, or taken from it. Up to this
+// much is too faint to count.
+pub fn Quadratic.faint_limit(self, i: Size) -> F64 {
   proved require i < @size()
 
   bounds = @rows[i].bounds
@@ -34,7 +35,7 @@ pub fn Quadratic.noise(self, i: Size) -> F64 {
 pub fn Quadratic.link_error(self, i: Size, j: Size) -> F64 {
   proved require i < @size(), j < @size()
 
-  error_share * @noise(i).sqrt() * @noise(j).sqrt()
+  error_share * @faint_limit(i).sqrt() * @faint_limit(j).sqrt()
 }
 
 // Whether rounding error may outweigh both an entry and the precision of one of its variables.
@@ -43,8 +44,8 @@ pub fn Quadratic.is_lost(self, i: Size, j: Size) -> Bool {
 
   entry = @precision(i, j)
   not entry.is_zero()
-    and entry.rounded().abs() < @noise(i).sqrt() * @noise(j).sqrt()
-    and [i, j].any(at => @precision(at, at).rounded().abs() < @noise(at))
+    and entry.rounded().abs() < @faint_limit(i).sqrt() * @faint_limit(j).sqrt()
+    and [i, j].any(at => @precision(at, at).rounded().abs() < @faint_limit(at))
 }
 
 // Whether rounding has reached an entry's fifth digit, by an amount that also matters next to the
@@ -54,7 +55,7 @@ pub fn Quadratic.has_drifted(self, i: Size, j: Size) -> Bool {
 
   diagonals = [@precision(i, i), @precision(j, j)]
   roots = diagonals.map(entry => max(entry.rounded().abs() - entry.error(), 0.0).sqrt())
-  @precision(i, j).cleaned().has_drifted(roots[0] * roots[1])
+  @precision(i, j).blanked_if_zero().has_drifted(roots[0] * roots[1])
 }
 
 // The share of its peak that a variable's precision still has. An exact zero has lost no digits.
@@ -81,10 +82,10 @@ fn Quadratic.settle(edit self, at: Size) {
 
   claim @is_like(old self)
 
-  diagonal = @precision(at, at).cleaned()
+  diagonal = @precision(at, at).blanked_if_zero()
   @rows[at].precision[at] = diagonal
   if diagonal.is_zero() and @links(at).all(link => link.weight.is_zero()) {
-    @clean(at)
+    @blank_zeros(at)
     edit row = @rows[at]
     (row.bounds, row.roots) = (zero_bounds, no_roots)
   } else {
@@ -93,7 +94,7 @@ fn Quadratic.settle(edit self, at: Size) {
 }
 
 // Drops all rounding error from a variable's exact zeros.
-pub fn Quadratic.clean(edit self, at: Size) {
+pub fn Quadratic.blank_zeros(edit self, at: Size) {
   proved require at < @size()
 
   claim @is_like(old self)
@@ -102,7 +103,7 @@ pub fn Quadratic.clean(edit self, at: Size) {
     if @precision(at, other).is_zero() { @set_precision(at, other, zero) }
   }
 
-  @rows[at].information = @rows[at].information.cleaned()
+  @rows[at].information = @rows[at].information.blanked_if_zero()
 }
 
 fn Quadratic.legacy(self, at: Size) -> Legacy {
@@ -112,7 +113,7 @@ fn Quadratic.legacy(self, at: Size) -> Legacy {
 }
 
 // Records that the rounding errors of `at` are being passed on to other variables, in these shares.
-pub fn Quadratic.pass_on_noise(edit self, at: Size, shares: [Term]) {
+pub fn Quadratic.pass_on_bounds(edit self, at: Size, shares: [Term]) {
   proved require at < @size(), are_within(shares, @size())
 
   claim @is_like(old self)
@@ -132,7 +133,7 @@ pub fn Quadratic.inherit(edit self, at: Size, legacy: Legacy, share: F64) {
   edit row = @rows[at]
   row.bounds.inherit(legacy, share)
   bulk = max(row.information.bulk, share.abs() * legacy.bulk)
-  row.information = row.information.with_bulk(bulk).tidied()
+  row.information = row.information.with_bulk(bulk).blanked_if_fresh_zero()
   @settle(at)
 }
 
@@ -176,7 +177,11 @@ fn Quadratic.pass_on_bulk(edit self, link: Term, shares: [Term]) {
     bulk = link.weight.bulk * share.weight.rounded().abs()
 
     // An exact zero has no error, and so keeps no bulk.
-    @set_precision(link.at, share.at, entry.with_bulk(max(entry.bulk, bulk)).tidied())
+    @set_precision(
+      link.at,
+      share.at,
+      entry.with_bulk(max(entry.bulk, bulk)).blanked_if_fresh_zero(),
+    )
   }
 }
 
@@ -269,7 +274,7 @@ pub fn Quadratic.own_swamping_errors(edit self) {
 }
 
 // Records that a repair has shown what a variable inherited to be harmless.
-pub fn Quadratic.clear_inheritance(edit self, at: Size) {
+pub fn Quadratic.write_off_inheritance(edit self, at: Size) {
   proved require at < @size()
 
   claim @is_like(old self)

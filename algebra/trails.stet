@@ -40,10 +40,10 @@ pub fn Trails.follow(edit self, at: Size, terms: [Term], sign: F64) {
 }
 
 // The most precision that these errors could have given to a variable.
-pub fn Trails.noise(self, at: Size) -> F64 {
+pub fn Trails.faint_limit(self, at: Size) -> F64 {
   proved require at < @size
 
-  @open.sum(trail => trail.legacy.noise(trail.shares[at]))
+  @open.sum(trail => trail.legacy.faint_limit(trail.shares[at]))
 }
 
 // Passes on the errors of all but the newest trails.

@@ -39,14 +39,14 @@ pub simd fn add_multiple(edit entries: [Number], factor: Number, terms: [Term]) 
     }
 
     if has_zero {
-      for term in batch { entries[term.at] = entries[term.at].tidied() }
+      for term in batch { entries[term.at] = entries[term.at].blanked_if_fresh_zero() }
     }
 
     done += lanes
   }
 
   for term in terms[done..] {
-    entries[term.at] = entries[term.at].plus(factor.times(term.weight)).tidied()
+    entries[term.at] = entries[term.at].plus(factor.times(term.weight)).blanked_if_fresh_zero()
   }
 }
 

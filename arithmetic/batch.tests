@@ -15,7 +15,7 @@ test "terms that are added in batches give what they would one at a time" (seed:
   factor = any_number(edit rng)
   var expected = copy entries
   for term in terms {
-    expected[term.at] = expected[term.at].plus(factor.times(term.weight)).tidied()
+    expected[term.at] = expected[term.at].plus(factor.times(term.weight)).blanked_if_fresh_zero()
   }
 
   add_multiple(edit entries, factor, terms)

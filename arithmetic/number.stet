@@ -131,7 +131,7 @@ fn arbitrary_rate(bits: u64) -> F64 {
   0.5 * (rate + 1.0.copysign(rate))
 }
 
-// The value as it was calculated, which for a zero is whatever rounding left. See `cleaned`.
+// The value as it was calculated, which for a zero is whatever rounding left.
 pub fn Number.rounded(self) -> F64 { @value.high }
 
 // How far rounding has really moved it. That's infinite if the error has overflowed.
@@ -153,13 +153,14 @@ pub fn Number.is_zero(self) -> Bool { @exact == 0 }
 pub fn Number.coins(self) -> Int { @exact }
 
 // Drops the rounding error from a zero.
-pub fn Number.cleaned(self) -> Number {
+pub fn Number.blanked_if_zero(self) -> Number {
   if @is_zero() { zero } else { self }
 }
 
-// Drops the rounding error from a zero, unless it has been building up. That much is matched by
-// errors in other numbers, and a track that dropped just this one at each step could magnify them.
-pub fn Number.tidied(self) -> Number {
+// The same, but only for a fresh zero, whose error hasn't been building up. One that has is matched
+// by errors in other numbers, and a track that dropped just this one at each step could magnify
+// them.
+pub fn Number.blanked_if_fresh_zero(self) -> Number {
   if @is_zero() and not (@rounded().abs() > max_dropped * @bulk) { zero } else { self }
 }
 
@@ -194,20 +195,21 @@ pub inline fn Number.times(self, other: Number) -> Number {
 
 // Multiplies as `times` does, but scales the bulks too, so that an earlier cancellation still
 // shows.
-pub fn Number.scaled(self, factor: Number) -> Number {
+pub fn Number.times_with_bulk(self, factor: Number) -> Number {
   product = @times(factor)
   carried = max(@bulk * factor.rounded().abs(), @rounded().abs() * factor.bulk)
   product.with_bulk(max(product.bulk, carried))
 }
 
-// A quicker `scaled`, for a factor that has no sway. The bulk is first raised to `least_bulk`.
-pub fn Number.weighed(self, factor: Number, least_bulk: F64) -> Number {
+// A quicker `times_with_bulk`, for the power that a curve is raised to, which has no sway. The bulk
+// is first raised to `least_bulk`.
+pub fn Number.times_power(self, power: Number, least_bulk: F64) -> Number {
   size = if @rounded().abs() > least_bulk { @rounded().abs() } else { least_bulk }
   Number {
-    value: @value.times(factor.value),
-    exact: residue.times(@exact, factor.exact),
-    bulk: (if @bulk > size { @bulk } else { size }) * factor.bulk,
-    sway: @sway * factor.rounded(),
+    value: @value.times(power.value),
+    exact: residue.times(@exact, power.exact),
+    bulk: (if @bulk > size { @bulk } else { size }) * power.bulk,
+    sway: @sway * power.rounded(),
   }
 }
 
@@ -234,22 +236,22 @@ fn Number.off_either_way(self, error: F64) -> Number {
 }
 
 // The size below which a number with this bulk has fewer than five digits.
-pub fn Number.noise(self) -> F64 {
+pub fn Number.swamp_limit(self) -> F64 {
   if @is_zero() { 0.0 } else { @bulk * least_share }
 }
 
 // Whether cancellation or drift may have left it with fewer than five digits, and with an error
 // that also matters next to `spread`.
 pub fn Number.is_swamped(self, spread: F64) -> Bool {
-  @noise() > max(@rounded().abs(), spread) or @has_drifted(spread)
+  @swamp_limit() > max(@rounded().abs(), spread) or @has_drifted(spread)
 }
 
 // Whether it may be what's left when terms of size `bulk` were meant to cancel. For that it has to
-// be small next to its sway, or else be no larger than `noise`. It may still hide a real number.
-pub fn Number.is_leftover(self, bulk: F64, noise: F64 = 0.0) -> Bool {
+// be small next to its sway, or else be no larger than `limit`. It may still hide a real number.
+pub fn Number.is_leftover(self, bulk: F64, limit: F64 = 0.0) -> Bool {
   size = @rounded().abs()
   explained = max_leftover_of_sway * (@sway.abs() - sway_resolution * bulk)
-  size <= max_leftover * bulk and (size <= explained or size <= noise)
+  size <= max_leftover * bulk and (size <= explained or size <= limit)
 }
 
 // Whether it's a leftover that the rounding of the caller's own numbers accounts for, given that

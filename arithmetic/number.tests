@@ -9,7 +9,7 @@ test "a zero is recognized though rounding leaves something of it" {
   large = number(7e-30).inverse()
   rest = thirds.plus(large).minus(large).minus(thirds)
   expect rest.rounded() != 0.0
-  expect rest.is_zero() and rest.cleaned().rounded() == 0.0
+  expect rest.is_zero() and rest.blanked_if_zero().rounded() == 0.0
 }
 
 test "a number that rounding has lost isn't taken for zero" {
@@ -28,7 +28,7 @@ test "a sum is a leftover if the caller's rounding explains it, and not if it's 
 
   small = third.plus(number(1e-16)).minus(third)
   expect not small.is_leftover(1.0)
-  expect small.is_leftover(1.0, noise: 2e-16)
+  expect small.is_leftover(1.0, limit: 2e-16)
 }
 
 test "the sway follows products and inverses" {
