@@ -1,14 +1,12 @@
 // Bounds on the rounding errors in one variable's row of a curve.
 
-import ../arithmetic/number { Number }
+import ../arithmetic/number { Number, five_digits }
+import ../arithmetic/wide { least_with_all_digits }
 import ../problem { Problem }
 
 // A precision is taken for rounding error if it's less than this share of the largest that its
 // variable has had, so one that counts has about five digits left.
 pub const resolution = 1e-25
-
-// Below this, a wide float starts to lose digits to underflow.
-pub const least_precision = 1e-290
 
 // How far a variable's inherited error may exceed its own before it's worth a repair.
 const max_inheritance = 1e4
@@ -33,7 +31,9 @@ pub type Bounds {
 pub const zero_bounds = Bounds { peak: 0.0, inherited: 0.0, written_off: 0.0, swayed: 0.0 }
 
 // The size that the row's errors are in proportion to.
-pub fn Bounds.scale(self) -> F64 { max(max(@peak, @inherited), least_precision / resolution) }
+pub fn Bounds.scale(self) -> F64 {
+  max(max(@peak, @inherited), least_with_all_digits / resolution)
+}
 
 // The same, counting what was written off.
 pub fn Bounds.whole_scale(self) -> F64 { max(@scale(), @written_off) }
@@ -41,7 +41,9 @@ pub fn Bounds.whole_scale(self) -> F64 { max(@scale(), @written_off) }
 // The share of the errors that's also in the row's sways.
 pub fn Bounds.share_in_sways(self) -> F64 { min(@swayed / @scale(), 1.0).sqrt() }
 
-pub fn Bounds.share_of_peak(self, precision: F64) -> F64 { precision / max(@peak, least_precision) }
+pub fn Bounds.share_of_peak(self, precision: F64) -> F64 {
+  precision / max(@peak, least_with_all_digits)
+}
 
 pub fn Bounds.has_inherited_much(self) -> Bool { @inherited > max_inheritance * @peak }
 
@@ -55,7 +57,7 @@ pub fn Bounds.cover(edit self, diagonal: Number) {
 
 // Records that the precision may be off by `error`, so it takes five digits more to count.
 pub fn Bounds.distrust(edit self, error: F64) {
-  @inherited = max(@inherited, 1e5 * error / resolution)
+  @inherited = max(@inherited, five_digits * error / resolution)
 }
 
 // Writes off what was inherited, and returns the share of the information's error that's left. That
@@ -80,7 +82,7 @@ pub fn Bounds.combined(self, other: Bounds, combine: pure fn(F64, F64) -> F64) -
 // Returns the bounds of a row that's multiplied by a power of this size. A tiny peak or power has
 // lost digits to underflow, which has to show if the product is large again.
 pub fn Bounds.times(self, size: F64) -> Bounds {
-  peak = max(@peak, least_precision) * max(size, least_precision)
+  peak = max(@peak, least_with_all_digits) * max(size, least_with_all_digits)
   if not peak.is_finite() { fail Problem.out_of_range }
 
   Bounds {

@@ -6,10 +6,11 @@
 
 part rounding
 
-import ../arithmetic/number { Number, add_multiple, zero }
+import ../arithmetic/number { Number, add_multiple, five_digits, zero }
 import ../arithmetic/terms { Term, are_rising, are_within, have_same_variables }
+import ../arithmetic/wide { least_with_all_digits }
 import ../problem { Problem }
-import ./bounds { Bounds, Legacy, least_precision, resolution, zero_bounds }
+import ./bounds { Bounds, Legacy, resolution, zero_bounds }
 import ./roots { Floor, Roots, no_roots, stirred }
 
 // `has_divided` says whether a division went into it, here or in any curve that it was pooled with.
@@ -222,8 +223,8 @@ pub fn Quadratic.raise(edit self, power: Number) {
   if power.rounded() < 0.0 { @net_relations = -@net_relations }
 
   // A tiny number has lost digits to underflow, which has to show if a power makes it large again.
-  // So no bulk is taken to be less than `least_precision`.
-  factor = power.with_bulk(max(size, least_precision))
+  // So no bulk is taken to be less than `least_with_all_digits`.
+  factor = power.with_bulk(max(size, least_with_all_digits))
   for at in 0..@size() {
     edit row = @rows[at]
     for edit entry in row.precision { entry = raised(entry, factor) }
@@ -376,7 +377,7 @@ fn pooled(entry: Number, amount: Number, pooling: Pooling) -> Number {
 
 fn raised(entry: Number, power: Number) -> Number {
   if entry.is_blank() { return zero }
-  product = entry.times_power(power, least_precision)
+  product = entry.times_power(power, least_with_all_digits)
   if not product.is_finite() { fail Problem.out_of_range }
   product
 }

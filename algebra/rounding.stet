@@ -5,8 +5,8 @@ part of quadratic
 // Arithmetic is good to about this share of its operands.
 const roundoff = 1e-32
 
-// So the real rounding error is at most about this share of what's too faint to count.
-pub const error_share = 1e-5
+// The real rounding error is at most about this share of what's too faint to count.
+pub const error_share = 1.0 / five_digits
 
 // Evidence that's just too faint to count can leave a link with this share of its bulk.
 const faint_link = 10.0 * resolution

@@ -27,6 +27,9 @@ pub type Number {
 // A decimal with fewer than 13 digits is taken to be just what the caller meant, so it has no sway.
 const least_rounded_digits = 1_000_000_000_000
 
+// A number only counts if it's this many times the most that it may be off by.
+pub const five_digits = 1e5
+
 // A sum is good to about 1e-32 of its bulk, so one that's this share of it has about five digits.
 const least_share = 1e-27
 
@@ -217,7 +220,7 @@ pub fn Number.with_bulk(self, bulk: F64) -> Number { Number { ..self, bulk } }
 
 // Records that it may be off by `error`, as a sum with a large enough bulk would be.
 pub fn Number.with_error(self, error: F64) -> Number {
-  @with_bulk(max(@bulk, 1e5 * error / least_share)).off_either_way(error)
+  @with_bulk(max(@bulk, five_digits * error / least_share)).off_either_way(error)
 }
 
 // Allows for what it has lost that's too small to measure, in case pooling makes that large again.

@@ -12,7 +12,8 @@
 // give the exact answer, to about 48 digits of the largest term that went into it.
 pub data Wide { high: F64, low: F64, error: F64 = 0.0 }
 
-const least_with_all_digits = 1e-290
+// Below this, a wide float starts to lose digits to underflow.
+pub const least_with_all_digits = 1e-290
 
 const powers_of_five: List<Wide> = List.filled_by(401, exponent => power_of_five(exponent))
 
