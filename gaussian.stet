@@ -207,12 +207,12 @@ pub fn Belief.forget(self, names: [Str]) -> Belief fails Problem {
   claim if succeeds and (@summary() fails :improper) { result.summary() fails :improper }
 
   dropped = Set.of(names.map(name => position_of(name, @names)))
-  (steps, curve) = eliminate(@curve, dropped.keys()) catch NegativePrecision(_) {
+  (conditionals, curve) = eliminate(@curve, dropped.keys()) catch NegativePrecision(_) {
     fail negative_precision(@curve.has_divided)
   }
 
   kept = List.filled_by(@names.size, at => Size(at)).filter(at => not dropped.has(at))
-  if loses_slope(Ties(@curve), steps, curve, kept) is some(at) {
+  if loses_slope(Ties(@curve), conditionals, curve, kept) is some(at) {
     fail Problem.sloped(@names.key_at(at))
   }
 

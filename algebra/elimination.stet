@@ -21,9 +21,9 @@ const max_pivot_error = 0.99
 pub type Strength = firm | faint | flat
 
 // What was known of the variable `at` when it was eliminated: x[at] plus the sum of `shares` has
-// this precision and variance, and a mean of information * variance. Only a firm step's variance
-// has a value.
-pub data Step {
+// this precision and variance, and a mean of information * variance. Only a firm conditional's
+// variance has a value.
+pub data Conditional {
   at: Size,
   strength: Strength,
   shares: List<Term>,
@@ -32,8 +32,8 @@ pub data Step {
   information: Number,
   faint_limit: F64,
 
-  // Only a faint step has these. Its variable has a standard deviation of at most `spread`, and a
-  // mean that's at most `distance` times that from zero.
+  // Only a faint conditional has these. Its variable has a standard deviation of at most `spread`,
+  // and a mean that's at most `distance` times that from zero.
   couplings: List<F64> = [],
   is_parallel: Bool = false,
   loose_links: List<LooseLink> = [],
@@ -41,11 +41,11 @@ pub data Step {
   distance: F64 = F64.infinity(),
 }
 
-// A link to a faint step that may be real, and the most that it can be.
+// A link to a faint conditional that may be real, and the most that it can be.
 pub data LooseLink { at: Size, size: F64 }
 
-// Whether a step could have come from a curve with this many variables.
-pub spec fn Step.fits(self, size: Int) -> Bool {
+// Whether a conditional could have come from a curve with this many variables.
+pub spec fn Conditional.fits(self, size: Int) -> Bool {
   @at < size
     and are_within(@shares, size)
     and are_rising(@shares)
@@ -53,100 +53,101 @@ pub spec fn Step.fits(self, size: Int) -> Bool {
     and @loose_links.all(link => link.at < size)
 }
 
+pub spec fn all_fit(conditionals: [Conditional], size: Int) -> Bool {
+  every conditional in conditionals { conditional.fits(size) }
+}
+
 // The curve rises without limit in some direction, so it has no integral.
 pub data NegativePrecision {}
 
-// Returns the steps, and what the curve says about the variables that weren't chosen.
-pub fn eliminate(curve: Quadratic, take chosen: List<Size>) -> (List<Step>, Quadratic) {
+// Returns the conditionals, and what the curve says about the variables that weren't chosen.
+pub fn eliminate(curve: Quadratic, take chosen: List<Size>) -> (List<Conditional>, Quadratic) {
   proved require every at in chosen { at < curve.size() }
 
   claim if succeeds {
     result.0.size == (old chosen).size and result.1.is_like(curve)
   }
 
-  claim if succeeds {
-    every step in result.0 { step.fits(curve.size()) }
-  }
+  claim if succeeds { all_fit(result.0, curve.size()) }
 
   claim if fails Problem(problem) { problem is :lost_to_rounding | :out_of_range }
 
   is_final = chosen.size == curve.size()
-  var rest = copy curve, waiting = chosen, steps = List<Step>()
+  var rest = copy curve, waiting = chosen, conditionals = List<Conditional>()
   while waiting.find_max_by(at => clarity(rest, at)) is some(best) {
     at = waiting.remove(best)
 
-    // The error in a zero is only worth carrying through a firm step, to variables that are kept.
+    // The error in a zero is only worth carrying through a firm conditional, to variables that are
+    // kept.
     if is_final or not (clarity(rest, at) > 1.0) { rest.blank_zeros(at) }
     links = rest.links(at)
-    var step = eliminate_one(edit rest, at, links)
-    if step.strength == :faint {
-      step.couplings = couplings(curve, steps, at)
-      step.is_parallel = rest.floor(at).is_parallel
-      if step.is_parallel { step.raise_couplings(steps) }
-      step.loose_links = loose_links(rest, step, links)
+    var conditional = eliminate_one(edit rest, at, links)
+    if conditional.strength == :faint {
+      conditional.couplings = couplings(curve, conditionals, at)
+      conditional.is_parallel = rest.floor(at).is_parallel
+      if conditional.is_parallel { conditional.raise_couplings(conditionals) }
+      conditional.loose_links = loose_links(rest, conditional, links)
 
       // If a link is only the caller's rounding, the answer isn't the one for their decimals, whose
       // zeros would wipe out real evidence. It's as if the variable had been fixed at zero.
-      if step.loose_links.size == links.size { step.follow_in_residues(edit rest, links) }
+      if conditional.loose_links.size == links.size {
+        conditional.follow_in_residues(edit rest, links)
+      }
 
       // A variable that really leans on this one would be left far too sure of itself.
-      if links.any(link => leans(rest, link, step)) { fail Problem.lost_to_rounding }
+      if links.any(link => leans(rest, link, conditional)) { fail Problem.lost_to_rounding }
 
-      distrust_linked(edit rest, step, links)
+      distrust_linked(edit rest, conditional, links)
     }
 
-    steps.push(step)
+    conditionals.push(conditional)
   }
 
-  bound_faint_steps(edit steps, curve, rest)
-  for step in steps { distrust_loose_links(edit rest, step) }
+  bound_faint_conditionals(edit conditionals, curve, rest)
+  for conditional in conditionals { distrust_loose_links(edit rest, conditional) }
   rest.check_range()
-  (steps, rest)
+  (conditionals, rest)
 }
 
-pub fn eliminate_all(curve: Quadratic) -> List<Step> {
+pub fn eliminate_all(curve: Quadratic) -> List<Conditional> {
   eliminate(curve, List.filled_by(curve.size(), at => Size(at))).0
 }
 
 // Removes the rounding error from the directions that have no precision. Each step of a tracker can
 // multiply that error, so over a long run it would grow as large as real evidence.
 //
-// The entries among the flat variables are just what the other steps took away from them, so this
-// works them out again from those steps.
+// The entries among the flat variables are just what eliminating the others took away from them, so
+// this works them out again from those conditionals.
 pub fn repair(edit curve: Quadratic) {
   claim curve.is_like(old curve)
   claim if fails Problem(problem) { problem is :lost_to_rounding | :out_of_range }
 
-  steps = eliminate_all(curve)
+  conditionals = eliminate_all(curve)
 
-  // A faint step has no values to work from, so all that's connected to one is left as it is.
-  doubtful =
-    Ties(curve).connected_to(steps.filter(step => step.strength == :faint).map(step => step.at))
-  flat_steps = steps.filter(step => step.strength == :flat and not doubtful.has(step.at))
-  flat = Set.of(flat_steps.map(step => step.at))
-  for step in flat_steps { curve.reset_among(step.at, flat, step.information) }
+  // A faint conditional has no values to work from, so all that's connected to one is left alone.
+  faint = conditionals.filter(item => item.strength == :faint)
+  doubtful = connected_to(curve, faint)
+  rebuilt = conditionals.filter(item => item.strength == :flat and not doubtful.has(item.at))
+  flat = Set.of(rebuilt.map(item => item.at))
+  for item in rebuilt { curve.reset_among(item.at, flat, item.information) }
 
-  for step in steps {
-    shares = step.shares.filter(share => flat.has(share.at))
-    links = each_times(shares, step.precision.negated())
-    curve.subtract_product(shares, links, step.information.negated())
+  for conditional in conditionals {
+    shares = conditional.shares.filter(share => flat.has(share.at))
+    links = each_times(shares, conditional.precision.negated())
+    curve.subtract_product(shares, links, conditional.information.negated())
   }
 
   // The error in a zero would tilt a direction that isn't firm, and a track may magnify that.
-  infirm = steps.filter(step => step.strength != :firm).map(step => step.at)
-  for at in Ties(curve).connected_to(infirm) { curve.blank_zeros(at) }
+  infirm = conditionals.filter(item => item.strength != :firm)
+  for at in connected_to(curve, infirm) { curve.blank_zeros(at) }
 
   // The bounds have to keep up with the error that a track magnifies in a faint direction.
-  for step in steps {
-    if step.strength == :faint { curve.distrust_precision(step.at, step.precision.error()) }
-  }
+  for item in faint { curve.distrust_precision(item.at, item.precision.error()) }
 
   // Inherited error is a worst case, which a long track would compound until nothing seemed firm.
   // Away from faint directions and swamped means, this elimination has just shown it to be
   // harmless. An error that's small next to a large mean isn't, as it can swamp a difference later.
-  swamped =
-    steps.filter(step => step.information.swamp_limit() > step.precision.rounded().abs().sqrt())
-  spoiled = Ties(curve).connected_to(swamped.map(step => step.at))
+  spoiled = connected_to(curve, conditionals.filter(item => item.is_swamped()))
   for at in 0..curve.size() {
     if not (doubtful.has(at) or spoiled.has(at)) { curve.write_off_inheritance(at) }
   }
@@ -154,26 +155,46 @@ pub fn repair(edit curve: Quadratic) {
   curve.check_range()
 }
 
+fn connected_to(curve: Quadratic, conditionals: [Conditional]) -> Set<Size> {
+  proved require all_fit(conditionals, curve.size())
+
+  Ties(curve).connected_to(conditionals.map(conditional => conditional.at))
+}
+
+// Whether the error in its mean may matter next to its standard deviation.
+fn Conditional.is_swamped(self) -> Bool {
+  @information.swamp_limit() > @precision.rounded().abs().sqrt()
+}
+
 // Returns the variables that have a slope: no precision, but still a pull to one side. Dividing two
 // curves of the same width leaves one.
-pub fn slopes(steps: [Step]) -> List<Size> {
-  steps.filter_map(step => {
-    if step.strength == :flat and not step.information.is_zero() { step.at } else { none }
+pub fn slopes(conditionals: [Conditional]) -> List<Size> {
+  conditionals.filter_map(conditional => {
+    if conditional.strength == :flat and not conditional.information.is_zero() {
+      conditional.at
+    } else {
+      none
+    }
   })
 }
 
 // Returns a variable that's kept, and would lose its tie to a slope. `whole` has the ties that
-// there were before these steps eliminated the others, and `rest` is what they left.
-pub fn loses_slope(whole: Ties, steps: [Step], rest: Quadratic, kept: [Size]) -> Size? {
+// there were before the others were eliminated, which left these conditionals and `rest`.
+pub fn loses_slope(
+  whole: Ties,
+  conditionals: [Conditional],
+  rest: Quadratic,
+  kept: [Size],
+) -> Size? {
   proved require rest.size() == whole.size(), every at in kept { at < whole.size() }
-  proved require every step in steps { step.fits(whole.size()) }
+  proved require all_fit(conditionals, whole.size())
 
   claim if succeeds and result is some(at) { at < whole.size() }
   claim if fails { fails :lost_to_rounding | :out_of_range }
 
   // The integral along a slope is infinite. That's a harmless constant, unless it's connected to a
   // variable that's kept, whose mean would then depend on the order of elimination.
-  for at in whole.connected_to(slopes(steps)) {
+  for at in whole.connected_to(slopes(conditionals)) {
     if kept.has(at) { return at }
   }
 
@@ -198,17 +219,18 @@ pub fn clarity(curve: Quadratic, at: Size) -> F64 {
   diagonal.rounded() / max(curve.faint_limit(at), diagonal.error() / max_pivot_error)
 }
 
-// Returns about how far each variable would move with `at`, if nothing in these steps had
+// Returns about how far each variable would move with `at`, if nothing in these conditionals had
 // cancelled.
-fn couplings(curve: Quadratic, steps: [Step], at: Size) -> List<F64> {
-  proved require at < curve.size(), every step in steps { step.fits(curve.size()) }
+fn couplings(curve: Quadratic, conditionals: [Conditional], at: Size) -> List<F64> {
+  proved require at < curve.size(), all_fit(conditionals, curve.size())
 
   claim result.size == curve.size()
 
   var bulks = List.filled_by(curve.size(), other => curve.precision(at, other).bulk)
-  for step in steps {
-    passed_on = step.precision.rounded().abs() / curve.scale(step.at) * bulks[step.at]
-    for share in step.shares {
+  for conditional in conditionals {
+    passed_on =
+      conditional.precision.rounded().abs() / curve.scale(conditional.at) * bulks[conditional.at]
+    for share in conditional.shares {
       bulks[share.at] = max(bulks[share.at], share.weight.rounded().abs() * passed_on)
     }
   }
@@ -217,32 +239,34 @@ fn couplings(curve: Quadratic, steps: [Step], at: Size) -> List<F64> {
 }
 
 // Raises each coupling to how far its variable really moves with this one, through any links.
-fn Step.raise_couplings(edit self, earlier: [Step]) {
-  proved require @at < @couplings.size, every step in earlier { step.fits(@couplings.size) }
+fn Conditional.raise_couplings(edit self, earlier: [Conditional]) {
+  proved require @at < @couplings.size, all_fit(earlier, @couplings.size)
 
   claim @couplings.size == (old self).couplings.size
 
   var moves = List.filled(@couplings.size, 0.0)
   moves[@at] = 1.0
-  for step in reverse earlier {
-    moves[step.at] = -step.shares.sum(share => share.weight.rounded() * moves[share.at])
-    @couplings[step.at] = max(@couplings[step.at], moves[step.at].abs())
+  for conditional in reverse earlier {
+    moves[conditional.at] =
+      -conditional.shares.sum(share => share.weight.rounded() * moves[share.at])
+    @couplings[conditional.at] = max(@couplings[conditional.at], moves[conditional.at].abs())
   }
 }
 
-// Whether a faint step's link moves a firm variable by more than what's left of a cancellation.
-fn leans(curve: Quadratic, link: Term, step: Step) -> Bool {
-  proved require link.at < curve.size() == step.couplings.size
+// Whether a faint conditional's link moves a firm variable by more than what's left of a
+// cancellation.
+fn leans(curve: Quadratic, link: Term, conditional: Conditional) -> Bool {
+  proved require link.at < curve.size() == conditional.couplings.size
 
-  coupled = step.couplings[link.at] * curve.precision(link.at, link.at).rounded()
-  bulk = step.bulk_of(link.weight, coupled)
-  limit = step.faint_limit.sqrt() * curve.faint_limit(link.at).sqrt()
+  coupled = conditional.couplings[link.at] * curve.precision(link.at, link.at).rounded()
+  bulk = conditional.bulk_of(link.weight, coupled)
+  limit = conditional.faint_limit.sqrt() * curve.faint_limit(link.at).sqrt()
   clarity(curve, link.at) > 1.0
     and not link.weight.is_leftover(bulk, limit)
-    and not step.buries(link.weight, bulk, error_share * limit)
+    and not conditional.buries(link.weight, bulk, error_share * limit)
 }
 
-pub fn eliminate_one(edit curve: Quadratic, at: Size, links: [Term]) -> Step {
+pub fn eliminate_one(edit curve: Quadratic, at: Size, links: [Term]) -> Conditional {
   proved require at < curve.size(), are_within(links, curve.size()), are_rising(links)
 
   claim curve.is_like(old curve)
@@ -281,7 +305,7 @@ pub fn eliminate_one(edit curve: Quadratic, at: Size, links: [Term]) -> Step {
   curve.unlink(at)
   curve.subtract_product(shares, links, information)
 
-  Step {
+  Conditional {
     at,
     strength,
     shares,
@@ -292,8 +316,8 @@ pub fn eliminate_one(edit curve: Quadratic, at: Size, links: [Term]) -> Step {
   }
 }
 
-// Makes a faint step in the residues alone, so that they stay those of the exact answer.
-fn Step.follow_in_residues(edit self, edit curve: Quadratic, links: [Term]) {
+// Eliminates a faint variable in the residues alone, so that they stay those of the exact answer.
+fn Conditional.follow_in_residues(edit self, edit curve: Quadratic, links: [Term]) {
   proved require @fits(curve.size()), are_within(links, curve.size()), are_rising(links)
   proved require not @precision.is_zero()
 
@@ -303,17 +327,18 @@ fn Step.follow_in_residues(edit self, edit curve: Quadratic, links: [Term]) {
   curve.subtract_product(@shares, links, @information)
 }
 
-// A faint step takes nothing away from the variables that it's linked to, so what it should have
-// taken is left there as error. The rest of that has to wait until its spread is known.
-fn distrust_linked(edit curve: Quadratic, step: Step, links: [Term]) {
+// A faint conditional takes nothing away from the variables that it's linked to, so what it should
+// have taken is left there as error. The rest of that has to wait until its spread is known.
+fn distrust_linked(edit curve: Quadratic, conditional: Conditional, links: [Term]) {
   proved require are_within(links, curve.size())
 
   claim curve.is_like(old curve)
 
   for link in links {
-    // If the step is pulled, it could be any amount of information.
-    pull = step.lost_pull() * (curve.faint_limit(link.at).sqrt() / step.faint_limit.sqrt())
-    curve.distrust_information(link.at, if step.is_pulled() { F64.infinity() } else { pull })
+    // If the conditional is pulled, it could be any amount of information.
+    pull =
+      conditional.lost_pull() * (curve.faint_limit(link.at).sqrt() / conditional.faint_limit.sqrt())
+    curve.distrust_information(link.at, if conditional.is_pulled() { F64.infinity() } else { pull })
 
     // For another faint variable, it could be all the precision that it has.
     if clarity(curve, link.at).abs() <= 1.0 {
@@ -322,34 +347,36 @@ fn distrust_linked(edit curve: Quadratic, step: Step, links: [Term]) {
   }
 }
 
-fn loose_links(curve: Quadratic, step: Step, links: [Term]) -> List<LooseLink> {
-  proved require step.at < curve.size(), step.couplings.size == curve.size()
+fn loose_links(curve: Quadratic, conditional: Conditional, links: [Term]) -> List<LooseLink> {
+  proved require conditional.at < curve.size(), conditional.couplings.size == curve.size()
   proved require are_within(links, curve.size())
 
   claim result.all(link => link.at < curve.size())
 
   var loose = List<LooseLink>()
   for link in links {
-    coupled = step.couplings[link.at] * curve.precision(link.at, link.at).rounded().abs()
-    bulk = step.bulk_of(link.weight, max(coupled, link.weight.bulk))
-    error = max(curve.link_error(step.at, link.at), link.weight.error())
-    size = step.most_real(link.weight, bulk, error) else continue
+    coupled = conditional.couplings[link.at] * curve.precision(link.at, link.at).rounded().abs()
+    bulk = conditional.bulk_of(link.weight, max(coupled, link.weight.bulk))
+    error = max(curve.link_error(conditional.at, link.at), link.weight.error())
+    size = conditional.most_real(link.weight, bulk, error) else continue
     loose.push(LooseLink { at: link.at, size })
   }
 
   loose
 }
 
-// The size of the terms that cancelled to leave a link to a faint step, or a load on it. A product
-// of a leftover has lost its bulk, but if the step is parallel, its sway still shows it.
-pub fn Step.bulk_of(self, link: Number, bulk: F64) -> F64 {
+// The size of the terms that cancelled to leave a link to a faint conditional, or a load on it. A
+// product of a leftover has lost its bulk, but if the conditional is parallel, its sway still shows
+// it.
+pub fn Conditional.bulk_of(self, link: Number, bulk: F64) -> F64 {
   if @is_parallel { max(bulk, link.sway.abs()) } else { bulk }
 }
 
-// Returns the most that a link to a faint step can be, or a load on it. It's none if the caller's
-// rounding explains it, since relations that are parallel apart from that count as parallel.
-pub fn Step.most_real(self, link: Number, bulk: F64, error: F64) -> F64? {
-  // If the step's own roots show that it's parallel, its links' sways aren't just error.
+// Returns the most that a link to a faint conditional can be, or a load on it. It's none if the
+// caller's rounding explains it, since relations that are parallel apart from that count as
+// parallel.
+pub fn Conditional.most_real(self, link: Number, bulk: F64, error: F64) -> F64? {
+  // If the conditional's own roots show that it's parallel, its links' sways aren't just error.
   if link.is_explained(bulk, if @is_parallel { 0.0 } else { error }) { return none }
 
   // Parallel relations have no precision at all in this direction, so no real link is harmless.
@@ -360,82 +387,95 @@ pub fn Step.most_real(self, link: Number, bulk: F64, error: F64) -> F64? {
 
 // Whether a link, or a load, is what the caller's rounding left of parallel relations, buried under
 // an error of our own. Sharp evidence does that.
-pub fn Step.buries(self, link: Number, bulk: F64, error: F64) -> Bool {
+pub fn Conditional.buries(self, link: Number, bulk: F64, error: F64) -> Bool {
   @is_parallel and link.is_buried(bulk, error)
 }
 
-// Works out the spread and the distance of each faint step, where they can be known. `rest` is what
-// the steps left of `whole`.
-fn bound_faint_steps(edit steps: List<Step>, whole: Quadratic, rest: Quadratic) {
-  proved require rest.size() == whole.size(), every step in steps { step.fits(whole.size()) }
+// Works out the spread and the distance of each faint conditional, where they can be known. `rest`
+// is what the conditionals left of `whole`.
+fn bound_faint_conditionals(
+  edit conditionals: List<Conditional>,
+  whole: Quadratic,
+  rest: Quadratic,
+) {
+  proved require rest.size() == whole.size(), all_fit(conditionals, whole.size())
 
-  claim steps.size == (old steps).size and every step in steps { step.fits(whole.size()) }
+  claim conditionals.size == (old conditionals).size and all_fit(conditionals, whole.size())
 
   var done = Set<Size>()
-  for first in 0..steps.size {
-    if steps[first].strength != :faint or done.has(steps[first].at) { continue }
-    connected = Ties(whole).connected_to([steps[first].at])
+  for first in 0..conditionals.size {
+    if conditionals[first].strength != :faint or done.has(conditionals[first].at) { continue }
+    connected = Ties(whole).connected_to([conditionals[first].at])
     done.add_all(connected)
 
-    group = steps.filter(step => step.strength == :faint and connected.has(step.at))
+    group = conditionals.filter(
+      conditional => conditional.strength == :faint and connected.has(conditional.at)
+    )
     if group.size > max_directions { continue }
 
     // Unless a pull is exactly zero, it may be hidden by its error, or have no value at all.
-    distance = group.filter(step => not step.information.is_zero()).sum(step => {
-      pull = step.information.rounded().abs() + 10.0 * error_share * step.information.swamp_limit()
-      max(pull, F64.smallest_normal()) * step.most_spread(group, rest)
-    })
+    distance = group
+      .filter(conditional => not conditional.information.is_zero())
+      .sum(conditional => {
+        pull = conditional.information.rounded().abs()
+          + 10.0 * error_share * conditional.information.swamp_limit()
+        max(pull, F64.smallest_normal()) * conditional.most_spread(group, rest)
+      })
 
-    for edit step in steps {
-      if step.strength == :faint and connected.has(step.at) {
-        (step.spread, step.distance) = (step.most_spread(group, rest), distance)
+    for edit conditional in conditionals {
+      if conditional.strength == :faint and connected.has(conditional.at) {
+        (conditional.spread, conditional.distance) =
+          (conditional.most_spread(group, rest), distance)
       }
     }
   }
 }
 
-// Returns the largest standard deviation that a faint step's variable can have, if it's one of this
-// group of connected faint steps.
-fn Step.most_spread(self, group: [Step], rest: Quadratic) -> F64 {
-  proved require @at < rest.size(), every step in group { step.at < rest.size() }
+// Returns the largest standard deviation that a faint conditional's variable can have, if it's one
+// of this group of connected faint conditionals.
+fn Conditional.most_spread(self, group: [Conditional], rest: Quadratic) -> F64 {
+  proved require @at < rest.size(), every conditional in group { conditional.at < rest.size() }
 
   // Just below the limit, the precision itself still has a digit.
   precision = @precision.rounded()
   error = max(error_share * @faint_limit, @precision.error())
   if group.size == 1 and precision > 10.0 * error { return 1.0 / precision.sqrt() }
 
-  others = group.filter(step => step.at != @at).map(step => rest.floor(step.at))
+  others = group
+    .filter(conditional => conditional.at != @at)
+    .map(conditional => rest.floor(conditional.at))
   1.0 / rest.floor(@at).least_root(others)
 }
 
-// Counts the most that a faint step could have taken through each link as error at its other end.
-fn distrust_loose_links(edit curve: Quadratic, step: Step) {
-  proved require step.fits(curve.size())
+// Counts the most that a faint conditional could have taken through each link as error at its other
+// end.
+fn distrust_loose_links(edit curve: Quadratic, conditional: Conditional) {
+  proved require conditional.fits(curve.size())
 
   claim curve.is_like(old curve)
 
-  for link in step.loose_links {
+  for link in conditional.loose_links {
     // It can't have taken more precision than there is.
     own = curve.precision(link.at, link.at).rounded().abs()
-    root = min(link.size * step.spread, (own + curve.link_error(link.at, link.at)).sqrt())
+    root = min(link.size * conditional.spread, (own + curve.link_error(link.at, link.at)).sqrt())
     curve.distrust_roots(link.at, root)
     curve.distrust_untaken(link.at, min(root * root, own))
 
     // The distance comes from the spread, so it doesn't hold for a link that nothing bounds.
-    pull = if link.size.is_finite() { root * step.distance } else { F64.infinity() }
+    pull = if link.size.is_finite() { root * conditional.distance } else { F64.infinity() }
     curve.distrust_information(link.at, pull)
   }
 }
 
-// Whether a faint step may have more information than faint evidence explains. Like a slope, it
-// then has a mean so far off that even the slightest link to it matters.
-pub fn Step.is_pulled(self) -> Bool {
+// Whether a faint conditional may have more information than faint evidence explains. Like a slope,
+// it then has a mean so far off that even the slightest link to it matters.
+pub fn Conditional.is_pulled(self) -> Bool {
   limit = @faint_limit.sqrt()
   @lost_pull() > limit or @information.swamp_limit() > limit
 }
 
-// The information that's dropped with a faint step, unless it's only what rounding has left.
-pub fn Step.lost_pull(self) -> F64 {
+// The information that's dropped with a faint conditional, unless it's only what rounding has left.
+pub fn Conditional.lost_pull(self) -> F64 {
   is_leftover = @information.is_leftover(@information.bulk, @information.swamp_limit())
   if is_leftover { 0.0 } else { @information.rounded().abs() }
 }
@@ -448,7 +488,7 @@ fn each_times(terms: [Term], factor: Number) -> List<Term> {
 
 // Whether a variable that isn't firm shows some direction to have negative precision. Either its
 // own is negative, or it has a link that the two precisions don't allow. A linked variable can't
-// wait for its own turn, since this step could change its precision.
+// wait for its own turn, since this conditional could change its precision.
 fn is_negative(curve: Quadratic, at: Size, links: [Term]) -> Bool {
   proved require at < curve.size(), are_within(links, curve.size())
 
@@ -489,7 +529,7 @@ pub fn reach(curve: Quadratic, at: Size) -> F64 {
   (curve.precision(at, at).rounded().abs() + leeway(curve, at)).sqrt()
 }
 
-// Fails if a step is about to cancel a precision exactly, and the rounded values disagree.
+// Fails if a conditional is about to cancel a precision exactly, and the rounded values disagree.
 fn check_drift(curve: Quadratic, shares: [Term], links: [Term]) {
   proved require shares.size == links.size, are_within(links, curve.size())
 

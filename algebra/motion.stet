@@ -7,7 +7,7 @@
 import ../arithmetic/number { Number, one }
 import ../arithmetic/terms { Term, are_within, have_same_variables }
 import ../problem { Problem }
-import ./elimination { Step, clarity, eliminate, eliminate_one, loses_slope, reach }
+import ./elimination { Conditional, clarity, eliminate, eliminate_one, loses_slope, reach }
 import ./quadratic { Quadratic }
 import ./ties { Ties }
 import ./trails { Trails }
@@ -69,14 +69,14 @@ pub fn moved(take curve: Quadratic, own: Size, moves: [Move], size: Size) -> Qua
   }
 
   if motion.is_lost { fail Problem.lost_to_rounding }
-  (steps, rest) = if motion.leaving.is_empty() {
-    (List<Step>(), take motion.curve)
+  (conditionals, rest) = if motion.leaving.is_empty() {
+    (List<Conditional>(), take motion.curve)
   } else {
     eliminate(motion.curve, motion.leaving.keys())
   }
 
   if before is some(whole)
-      and loses_slope(tied(whole, moves), steps, rest, motion.places) is some(place) {
+      and loses_slope(tied(whole, moves), conditionals, rest, motion.places) is some(place) {
     fail Sloped { at: motion.places.find(place) else panic("it's one of those that are kept") }
   }
 

@@ -182,7 +182,7 @@ fn Sample.times(self, factor: Wide) -> Sample {
   Sample { value: @value.times(factor).unmeasured(), sway: @sway * factor.high }
 }
 
-// The roots have probes for their errors, which also cover what a faint step leaves out.
+// The roots have probes for their errors, which also cover what a faint conditional leaves out.
 inline fn Sample.add(edit self, other: Sample) {
   @value = @value.plus(other.value).unmeasured()
   @sway += other.sway

@@ -219,8 +219,8 @@ pub fn Quadratic.distrust_precision(edit self, at: Size, error: F64) {
   @rows[at].bounds.distrust(error)
 }
 
-// Records that a faint step should have taken up to this much of a variable's precision. That isn't
-// rounding, so the measured error has to be told.
+// Records that a faint conditional should have taken up to this much of a variable's precision.
+// That isn't rounding, so the measured error has to be told.
 pub fn Quadratic.distrust_untaken(edit self, at: Size, most: F64) {
   proved require at < @size()
 
