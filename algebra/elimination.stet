@@ -253,17 +253,14 @@ fn Conditional.raise_couplings(edit self, earlier: [Conditional]) {
   }
 }
 
-// Whether a faint conditional's link moves a firm variable by more than what's left of a
-// cancellation.
+// Whether a firm variable has a real link to a faint one.
 fn leans(curve: Quadratic, link: Term, conditional: Conditional) -> Bool {
   proved require link.at < curve.size() == conditional.couplings.size
 
   coupled = conditional.couplings[link.at] * curve.precision(link.at, link.at).rounded()
-  bulk = conditional.bulk_of(link.weight, coupled)
   limit = conditional.faint_limit.sqrt() * curve.faint_limit(link.at).sqrt()
   clarity(curve, link.at) > 1.0
-    and not link.weight.is_leftover(bulk, limit)
-    and not conditional.buries(link.weight, bulk, error_share * limit)
+    and conditional.judge(link.weight, coupled, limit, error_share * limit) is :real(_)
 }
 
 pub fn eliminate_one(edit curve: Quadratic, at: Size, links: [Term]) -> Conditional {
@@ -356,39 +353,39 @@ fn loose_links(curve: Quadratic, conditional: Conditional, links: [Term]) -> Lis
   var loose = List<LooseLink>()
   for link in links {
     coupled = conditional.couplings[link.at] * curve.precision(link.at, link.at).rounded().abs()
-    bulk = conditional.bulk_of(link.weight, max(coupled, link.weight.bulk))
     error = max(curve.link_error(conditional.at, link.at), link.weight.error())
-    size = conditional.most_real(link.weight, bulk, error) else continue
-    loose.push(LooseLink { at: link.at, size })
+    match conditional.judge(link.weight, max(coupled, link.weight.bulk), 0.0, error) {
+      :ignored => {}
+      :doubtful(size) | :real(size) => loose.push(LooseLink { at: link.at, size })
+    }
   }
 
   loose
 }
 
-// The size of the terms that cancelled to leave a link to a faint conditional, or a load on it. A
-// product of a leftover has lost its bulk, but if the conditional is parallel, its sway still shows
-// it.
-pub fn Conditional.bulk_of(self, link: Number, bulk: F64) -> F64 {
-  if @is_parallel { max(bulk, link.sway.abs()) } else { bulk }
-}
+// What a link to a faint direction is, or a load on it. Each F64 is the most that it can be.
+pub type Verdict =
+  | ignored        // The caller's rounding left it, so the relations count as parallel.
+  | doubtful(F64)  // It's what's left of a cancellation, and may hide a real one.
+  | real(F64)
 
-// Returns the most that a link to a faint conditional can be, or a load on it. It's none if the
-// caller's rounding explains it, since relations that are parallel apart from that count as
-// parallel.
-pub fn Conditional.most_real(self, link: Number, bulk: F64, error: F64) -> F64? {
-  // If the conditional's own roots show that it's parallel, its links' sways aren't just error.
-  if link.is_explained(bulk, if @is_parallel { 0.0 } else { error }) { return none }
+// Judges a link or a load. `cancelled` is the size of the terms that were added up to make it,
+// `limit` is the size that's too faint to count, and `error` is how far we may have moved it.
+pub fn Conditional.judge(self, link: Number, cancelled: F64, limit: F64, error: F64) -> Verdict {
+  // A product of a leftover has lost its bulk. But if the direction's own roots show that it's
+  // parallel, its links' sways aren't just error, and they still show that bulk.
+  bulk = if @is_parallel { max(cancelled, link.sway.abs()) } else { cancelled }
+  if link.is_explained(bulk, if @is_parallel { 0.0 } else { error }) { return :ignored }
 
   // Parallel relations have no precision at all in this direction, so no real link is harmless.
-  if @is_parallel and link.is_real(bulk, error) { return F64.infinity() }
-  if @buries(link, bulk, error) { return none }
-  link.rounded().abs() + error
-}
+  is_unbounded = @is_parallel and link.is_real(bulk, error)
 
-// Whether a link, or a load, is what the caller's rounding left of parallel relations, buried under
-// an error of our own. Sharp evidence does that.
-pub fn Conditional.buries(self, link: Number, bulk: F64, error: F64) -> Bool {
-  @is_parallel and link.is_buried(bulk, error)
+  // Sharp evidence can bury what the caller's rounding left under an error of our own.
+  is_buried = @is_parallel and link.is_buried(bulk, error)
+  if is_buried and not is_unbounded { return :ignored }
+
+  most = if is_unbounded { F64.infinity() } else { link.rounded().abs() + error }
+  if is_buried or link.is_leftover(bulk, limit) { :doubtful(most) } else { :real(most) }
 }
 
 // Works out the spread and the distance of each faint conditional, where they can be known. `rest`

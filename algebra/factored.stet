@@ -201,22 +201,22 @@ fn Factored.is_unsettled(
     blur = max(blur, size * (earlier.variance.rounded() * link_limit))
   }
 
-  bulk = conditional.bulk_of(load, bulk)
-
   // Through those links, the conditional's own pull could move the mean this far.
   shift = conditional.lost_pull() * (blur / conditional.faint_limit)
   if shift > max_shift * deviation { return true }
 
-  // A conditional can carry a vague prior's link forward with no cancellation to show for it. So a
-  // load that's too faint to count gets the same chance as a leftover.
-  error = max(error_share * blur, load.error())
-  is_leftover = load.is_leftover(bulk, blur) or conditional.buries(load, bulk, error)
-  if not is_leftover and not (load.rounded().abs() <= blur) { return true }
+  most = match conditional.judge(load, bulk, blur, max(error_share * blur, load.error())) {
+    :ignored => return false
+    :doubtful(size) => size
 
-  // A leftover can hide a real load. If the conditional's spread isn't known, this is infinite or
-  // NaN.
-  most_load = conditional.most_real(load, bulk, error) else return false
-  added = most_load * conditional.spread
+    // A step can carry a vague prior's link forward with no cancellation to show for it. So a load
+    // that's too faint to count gets the same chance as a doubtful one.
+    :real(size) if load.rounded().abs() <= blur => size
+    :real(_) => return true
+  }
+
+  // If the spread isn't known, this is infinite or NaN.
+  added = most * conditional.spread
   not (added <= max_added_spread * deviation
     and added * conditional.distance <= max_shift * deviation)
 }
