@@ -207,17 +207,17 @@ pub fn Belief.forget(self, names: [Str]) -> Belief fails Problem {
   claim if succeeds and (@summary() fails :improper) { result.summary() fails :improper }
 
   dropped = Set.of(names.map(name => position_of(name, @names)))
-  (conditionals, curve) = eliminate(@curve, dropped.keys()) catch NegativePrecision(_) {
+  elimination = eliminate(@curve, dropped.keys()) catch NegativePrecision(_) {
     fail negative_precision(@curve.has_divided)
   }
 
   kept = List.filled_by(@names.size, at => Size(at)).filter(at => not dropped.has(at))
-  if loses_slope(Ties(@curve), conditionals, curve, kept) is some(at) {
+  if loses_slope(Ties(@curve), elimination.conditionals, elimination.rest, kept) is some(at) {
     fail Problem.sloped(@names.key_at(at))
   }
 
   // The rounding error that's passed on can hide negative precision that only just counted.
-  rest = @without(names, curve).repaired_if_due(dropped.size)
+  rest = @without(names, elimination.rest).repaired_if_due(dropped.size)
   if @is_improper() and not rest.is_improper() { fail Problem.improper }
   rest
 }

@@ -14,7 +14,8 @@ fn drifted_sum(link: F64, precision: F64) -> Quadratic {
 
 test "a precision that should cancel may be off by 1e-6, and no more" {
   sign = each(1.0, -1.0)
-  expect eliminate_all(drifted_sum(0.0, sign * 0.9e-6)).map(step => step.strength) == [:firm, :flat]
+  conditionals = eliminate_all(drifted_sum(0.0, sign * 0.9e-6)).conditionals
+  expect conditionals.map(conditional => conditional.strength) == [:firm, :flat]
   expect eliminate_all(drifted_sum(0.0, sign * 1.1e-6)) fails :lost_to_rounding
 }
 

@@ -3,7 +3,8 @@
 import ../arithmetic/number { Number, add_multiple, max_error, one, zero }
 import ../problem { Problem }
 import ./elimination { Conditional, all_fit, eliminate_all, slopes }
-import ./quadratic { Quadratic, error_share }
+import ./faint { Faint }
+import ./quadratic { Quadratic }
 import ./ties { Ties }
 
 // A load that's exactly zero may come out this many times larger than rounding should make it,
@@ -11,14 +12,10 @@ import ./ties { Ties }
 // belongs.
 const max_stray = 1e4
 
-// What a faint conditional could add to a sum is ignored up to these shares of its standard
-// deviation, which leave five digits in its variance and in its mean.
-const max_added_spread = 3e-3
-const max_shift = 1e-5
-
 // A slope has no peak, so the variables that are connected to one have no means. They're `adrift`.
-pub type Factored { conditionals: List<Conditional>, adrift: Set<Size> }
+pub type Factored { conditionals: List<Conditional>, faint: Map<Size, Faint>, adrift: Set<Size> }
   claim every conditional in @conditionals { conditional.fits(@conditionals.size) }
+  claim every _, faint in @faint { faint.fits(@conditionals.size) }
   claim every at in @adrift { at < @conditionals.size }
 
 // A weighted sum of variables, rewritten in terms of the conditionals, whose errors are
@@ -33,9 +30,11 @@ pub fn Factored.new(curve: Quadratic) -> Factored {
   claim if succeeds { result.size() == curve.size() }
   claim if fails Problem(problem) { problem is :lost_to_rounding | :out_of_range }
 
-  var conditionals = eliminate_all(curve)
+  elimination = eliminate_all(curve)
+  var conditionals = take elimination.conditionals
   count_share_errors(edit conditionals)
-  Factored { adrift: Ties(curve).connected_to(slopes(conditionals)), conditionals }
+  adrift = Ties(curve).connected_to(slopes(conditionals))
+  Factored { conditionals, faint: take elimination.faint, adrift }
 }
 
 // The error in a share is multiplied by its variable's mean, which only the later conditionals
@@ -116,11 +115,8 @@ pub fn Factored.mean(self, estimate: Estimate) -> Number {
   for i, conditional in @conditionals {
     // A conditional that the sum doesn't rest on may have overflowed, and zero times that is NaN.
     if estimate.loads[i].is_zero() { continue }
-    mean = mean.plus(
-      conditional.information
-        .times_with_bulk(conditional.variance)
-        .times_with_bulk(estimate.loads[i])
-    )
+    own_mean = conditional.information.times_with_bulk(conditional.variance)
+    mean = mean.plus(own_mean.times_with_bulk(estimate.loads[i]))
   }
 
   mean.blanked_if_zero()
@@ -185,38 +181,9 @@ fn Factored.is_unsettled(
     return false
   }
 
-  if conditional.strength == :flat
-      or conditional.is_pulled()
-      or load.rounded().abs() >= negligible {
-    return true
-  }
-
-  // A faint precision may be far less than that, so even a small load counts unless it cancelled.
-  // `blur` is the load that links which are too faint to count could give.
-  var bulk = load.bulk, blur = 0.0
-  for i, earlier in @conditionals {
-    size = loads[i].rounded().abs()
-    link_limit = earlier.faint_limit.sqrt() * conditional.faint_limit.sqrt()
-    bulk = max(bulk, size * conditional.couplings[earlier.at])
-    blur = max(blur, size * (earlier.variance.rounded() * link_limit))
-  }
-
-  // Through those links, the conditional's own pull could move the mean this far.
-  shift = conditional.lost_pull() * (blur / conditional.faint_limit)
-  if shift > max_shift * deviation { return true }
-
-  most = match conditional.judge(load, bulk, blur, max(error_share * blur, load.error())) {
-    :ignored => return false
-    :doubtful(size) => size
-
-    // A step can carry a vague prior's link forward with no cancellation to show for it. So a load
-    // that's too faint to count gets the same chance as a doubtful one.
-    :real(size) if load.rounded().abs() <= blur => size
-    :real(_) => return true
-  }
-
-  // If the spread isn't known, this is infinite or NaN.
-  added = most * conditional.spread
-  not (added <= max_added_spread * deviation
-    and added * conditional.distance <= max_shift * deviation)
+  // Any load on a flat direction counts. A faint precision may be far less than rounding could
+  // hide, so even a negligible load on that has to be judged.
+  faint = @faint.get(conditional.at) else return true
+  load.rounded().abs() >= negligible
+    or faint.unsettles(conditional, load, @conditionals, loads, deviation)
 }

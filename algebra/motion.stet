@@ -7,7 +7,7 @@
 import ../arithmetic/number { Number, one }
 import ../arithmetic/terms { Term, are_within, have_same_variables }
 import ../problem { Problem }
-import ./elimination { Conditional, clarity, eliminate, eliminate_one, loses_slope, reach }
+import ./elimination { Elimination, clarity, eliminate, eliminate_one, loses_slope, reach }
 import ./quadratic { Quadratic }
 import ./ties { Ties }
 import ./trails { Trails }
@@ -69,8 +69,8 @@ pub fn moved(take curve: Quadratic, own: Size, moves: [Move], size: Size) -> Qua
   }
 
   if motion.is_lost { fail Problem.lost_to_rounding }
-  (conditionals, rest) = if motion.leaving.is_empty() {
-    (List<Conditional>(), take motion.curve)
+  Elimination { conditionals, rest, .. } = if motion.leaving.is_empty() {
+    Elimination { conditionals: [], faint: Map(), rest: take motion.curve }
   } else {
     eliminate(motion.curve, motion.leaving.keys())
   }

@@ -19,3 +19,9 @@ pub spec fn are_rising(terms: [Term]) -> Bool {
 pub spec fn have_same_variables(a: [Term], b: [Term]) -> Bool {
   a.size == b.size and every i, term in a { term.at == b[i].at }
 }
+
+pub fn each_times(terms: [Term], factor: Number) -> List<Term> {
+  claim have_same_variables(result, terms)
+
+  terms.map(term => Term { at: term.at, weight: term.weight.times_with_bulk(factor) })
+}
