@@ -7,7 +7,8 @@ part joint, step, summary
 
 must only panic explicitly
 
-import ./algebra/elimination { NegativePrecision, eliminate, loses_slope, repair }
+import ./algebra/conditional { NegativePrecision }
+import ./algebra/elimination { eliminate, loses_slope, repair }
 import ./algebra/factored { Estimate, Factored, inverted }
 import ./algebra/motion { ConstantSum, Move, Sloped, moved }
 import ./algebra/quadratic { Pooling, Quadratic }

@@ -1,4 +1,4 @@
-import ../arithmetic/number { one }
+import ../arithmetic/number { Number, one, zero }
 import ./factored { Factored }
 
 // Returns a number whose exact value is 1, and that rounding has moved by `error`.

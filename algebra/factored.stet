@@ -2,7 +2,8 @@
 
 import ../arithmetic/number { Number, add_multiple, max_error, one, zero }
 import ../problem { Problem }
-import ./elimination { Conditional, all_fit, eliminate_all, slopes }
+import ./conditional { Conditional, all_fit }
+import ./elimination { eliminate_all, slopes }
 import ./faint { Faint }
 import ./quadratic { Quadratic }
 import ./ties { Ties }

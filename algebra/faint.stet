@@ -11,7 +11,7 @@
 import ../arithmetic/number { Number }
 import ../arithmetic/terms { Term, are_rising, are_within, each_times }
 import ../problem { Problem }
-import ./elimination { Conditional, all_fit, clarity }
+import ./conditional { Conditional, all_fit, clarity }
 import ./quadratic { Quadratic, error_share }
 import ./roots { max_directions }
 import ./ties { Ties }

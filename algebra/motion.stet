@@ -7,7 +7,8 @@
 import ../arithmetic/number { Number, one }
 import ../arithmetic/terms { Term, are_within, have_same_variables }
 import ../problem { Problem }
-import ./elimination { Elimination, clarity, eliminate, eliminate_one, loses_slope, reach }
+import ./conditional { clarity, eliminate_one, reach }
+import ./elimination { Elimination, eliminate, loses_slope }
 import ./quadratic { Quadratic }
 import ./ties { Ties }
 import ./trails { Trails }
