@@ -2,15 +2,16 @@
 
 import ./quadratic { Quadratic }
 
-// Two variables are tied if the curve links them. `added` lists each variable's other ties.
-pub type Ties { curve: read Quadratic, added: Map<Size, List<Size>> }
+// Two variables are tied if the curve links them. `added` lists each variable's other ties, and is
+// empty until there are some.
+pub type Ties { curve: read Quadratic, added: List<List<Size>> }
 
 pub spec fn Ties.size(self) -> Int { @curve.size() }
 
 pub fn Ties.new(curve: Quadratic) -> Ties {
   claim result.size() == curve.size()
 
-  Ties { curve, added: Map() }
+  Ties { curve, added: [] }
 }
 
 pub fn Ties.add(edit self, i: Size, j: Size) {
@@ -18,8 +19,9 @@ pub fn Ties.add(edit self, i: Size, j: Size) {
 
   claim @size() == (old self).size()
 
-  @added.get_or_insert(i, []).push_unique(j)
-  @added.get_or_insert(j, []).push_unique(i)
+  @added.grow_to(@curve.size(), [])
+  @added[i].push_unique(j)
+  @added[j].push_unique(i)
 }
 
 // Returns these variables, and all that a chain of ties leads to from them.
