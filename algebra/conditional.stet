@@ -108,7 +108,7 @@ pub fn eliminate_one(edit curve: Quadratic, at: Size, links: [Term]) -> Conditio
 
 // Whether a variable that isn't firm shows some direction to have negative precision. Either its
 // own is negative, or it has a link that the two precisions don't allow. A linked variable can't
-// wait for its own turn, since this conditional could change its precision.
+// wait for its own turn, since eliminating this one could change its precision.
 fn is_negative(curve: Quadratic, at: Size, links: [Term]) -> Bool {
   proved require at < curve.size(), are_within(links, curve.size())
 
@@ -149,7 +149,7 @@ pub fn reach(curve: Quadratic, at: Size) -> F64 {
   (curve.precision(at, at).rounded().abs() + leeway(curve, at)).sqrt()
 }
 
-// Fails if a conditional is about to cancel a precision exactly, and the rounded values disagree.
+// Fails if an elimination is about to cancel a precision exactly, and the rounded values disagree.
 fn check_drift(curve: Quadratic, shares: [Term], links: [Term]) {
   proved require shares.size == links.size, are_within(links, curve.size())
 

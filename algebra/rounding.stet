@@ -1,4 +1,5 @@
-// The bookkeeping of a curve's rounding errors.
+// The bookkeeping of a curve's rounding errors. ROUNDING.md says how the ways of following them fit
+// together.
 
 part of quadratic
 
@@ -174,14 +175,10 @@ fn Quadratic.pass_on_bulk(edit self, link: Term, shares: [Term]) {
 
   for share in shares {
     entry = @precision(link.at, share.at)
-    bulk = link.weight.bulk * share.weight.rounded().abs()
+    bulk = max(entry.bulk, link.weight.bulk * share.weight.rounded().abs())
 
     // An exact zero has no error, and so keeps no bulk.
-    @set_precision(
-      link.at,
-      share.at,
-      entry.with_bulk(max(entry.bulk, bulk)).blanked_if_fresh_zero(),
-    )
+    @set_precision(link.at, share.at, entry.with_bulk(bulk).blanked_if_fresh_zero())
   }
 }
 

@@ -3,6 +3,7 @@
 // Whether a variable is undetermined depends on whether a precision is zero, and floats can't say.
 // What rounding leaves of a zero can be larger than a real but weak piece of evidence. So every
 // calculation is done twice: in wide floats for its value, and in residues to recognize a zero.
+// algebra/ROUNDING.md says what each part of a number is used to decide.
 
 part batch
 
