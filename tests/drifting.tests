@@ -2,7 +2,7 @@
 
 import gaussian { Belief, Update }
 import random
-import ./helpers { gap, gives, has_moments, is_about, is_right_if_given }
+import ./helpers { gap, gives, has_moments, is_about, is_right_or_withheld }
 import ./kalman { Filter, Reading, Track, Tracker }
 
 test "case 1: a track that never measures one direction is withheld before it goes wrong" {
@@ -22,8 +22,8 @@ test "case 1: a track that never measures one direction is withheld before it go
     belief = belief.step(updates, noise).multiply(readings) catch :lost_to_rounding { return }
   }
 
-  expect is_right_if_given(belief, [("a", 1.0)], 5.58710, 0.00852627)
-  expect is_right_if_given(belief, sum, 9.98952, 0.755981)
+  expect is_right_or_withheld(belief, [("a", 1.0)], 5.58710, 0.00852627)
+  expect is_right_or_withheld(belief, sum, 9.98952, 0.755981)
 }
 
 // Compares each sum that's measured with the Kalman filter, at every round until the track fails.
@@ -44,7 +44,7 @@ fn count_right_rounds(track: Track, rounds: Int, is_by_steps: Bool) -> Int {
 // A number that's wrong fails the test, and one that's withheld just returns false.
 fn is_right_and_given(tracker: Tracker, filter: Filter, weights: [F64]) -> Bool {
   (belief, terms) = (tracker.belief, tracker.terms(weights))
-  expect is_right_if_given(belief, terms, filter.mean(weights), filter.variance(weights))
+  expect is_right_or_withheld(belief, terms, filter.mean(weights), filter.variance(weights))
   (belief.summary().mean_of(terms) catch :lost_to_rounding { none }) is not none
 }
 

@@ -3,7 +3,7 @@
 import gaussian { Belief, Update }
 import random
 import ./fraction { dot }
-import ./helpers { gap, gives, has_moments, is_right_if_given, no_noise }
+import ./helpers { gap, gives, has_moments, is_right_or_withheld, no_noise }
 import ./kalman { Filter, Reading, Track, Tracker }
 import ./twin { Relation, Twin, any_relation }
 
@@ -15,7 +15,7 @@ test "case 7: a lag with no noise is right or withheld, up to where it overflows
     if round == 10 { expect has_moments(belief, "a", 7.03033, 0.107639) }
   }
 
-  expect is_right_if_given(belief, [("a", 1.0)], 7.00186, 0.00660981)
+  expect is_right_or_withheld(belief, [("a", 1.0)], 7.00186, 0.00660981)
 }
 
 test "case 7: and so it is at every round, however quickly it follows" {
@@ -32,7 +32,7 @@ test "case 7: and so it is at every round, however quickly it follows" {
     filter.next_round(track)
     tracker.next_round(track) catch :out_of_range | :lost_to_rounding { return }
     terms = tracker.terms(first)
-    expect is_right_if_given(tracker.belief, terms, filter.mean(first), filter.variance(first))
+    expect is_right_or_withheld(tracker.belief, terms, filter.mean(first), filter.variance(first))
   }
 }
 
@@ -53,9 +53,9 @@ test "faint evidence is right or withheld beside a precision that's close to ove
   for top in 285..308 {
     (power, back) = (F64.from_decimal(1, top - places), F64.from_decimal(1, places - top))
     raised = twin.belief.power(power) catch :out_of_range { return }
-    expect is_right_if_given(raised, [("a", 1.0)], mean.float(), variance.float() * back)
+    expect is_right_or_withheld(raised, [("a", 1.0)], mean.float(), variance.float() * back)
     rest = raised.forget(["c"]).power(back) catch :lost_to_rounding | :out_of_range { continue }
-    expect is_right_if_given(rest, [("a", 1.0)], mean.float(), variance.float())
+    expect is_right_or_withheld(rest, [("a", 1.0)], mean.float(), variance.float())
   }
 }
 
@@ -72,7 +72,7 @@ test "case 8: a faint link to a league that has no level says nothing" {
     .with_relation(sum_of("b"), -2.0, 1.0)
     .with_relation(gap("c", "d"), 0.0, 1e-14)
     .with_relation([("z", 1.0), ("d", 1e-20)], 5.0, 1.0)
-  expect is_right_if_given(belief, [("z", 1.0)], 3.0, 1.0)
+  expect is_right_or_withheld(belief, [("z", 1.0)], 3.0, 1.0)
 }
 
 // Returns a league with no level. Its player e has only met a, who leads by 2 with a variance of 1.
@@ -99,8 +99,8 @@ test "however faint that link is, and whatever is forgotten or comes later" {
 
   dropped: List<Text> = each([], ["c", "d"], ["a", "b", "c", "d", "e"])
   rest = belief.forget(dropped) catch :lost_to_rounding { return }
-  expect is_right_if_given(rest, [("z", 1.0)], 3.0, 1.0)
-  expect is_right_if_given(rest.multiply(Belief.normal("z", 3.0, 1e-8)), [("z", 1.0)], 3.0, 1e-8)
+  expect is_right_or_withheld(rest, [("z", 1.0)], 3.0, 1.0)
+  expect is_right_or_withheld(rest.multiply(Belief.normal("z", 3.0, 1e-8)), [("z", 1.0)], 3.0, 1e-8)
 }
 
 test "but a vague prior in such a league doesn't pass for that link" {

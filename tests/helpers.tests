@@ -1,4 +1,4 @@
-import gaussian { Belief, Update }
+import gaussian { Belief, Problem, Update }
 
 // Whether an answer is determined, and within a few roundings of what's expected.
 pub fn is_near(answer: F64?, expected: F64) -> Bool {
@@ -31,17 +31,42 @@ pub fn has_moments(belief: Belief, name: Str, mean: F64, variance: F64) -> Bool 
   is_about(summary.mean(name), mean) and is_about(summary.variance(name), variance)
 }
 
-// Whether a weighted sum has this mean and this variance, as far as they aren't withheld. A mean
-// that's near zero only has to be right next to its spread.
-pub fn is_right_if_given(belief: Belief, terms: [(Text, F64)], mean: F64, variance: F64) -> Bool {
-  summary = belief.summary() catch :lost_to_rounding | :out_of_range { return true }
-  given_mean = summary.mean_of(terms) catch :lost_to_rounding | :out_of_range { none }
-  given_variance = summary.variance_of(terms) catch :lost_to_rounding | :out_of_range { none }
-  (given_mean else mean).is_near(mean, 1e-5 * max(mean.abs(), variance.sqrt()))
-    and is_about(given_variance else variance, variance)
+// What a test lets pass, besides an answer that's undetermined or a mean that's lost to rounding.
+// With `allows_spread`, a mean that's near zero only has to be right next to its spread.
+pub table Leeway       | allows_any_loss: Bool | allows_overflow: Bool | allows_spread: Bool {
+  lost_mean            | false                 | false                 | false
+  any_loss             | true                  | false                 | true
+  any_loss_or_overflow | true                  | true                  | true
+}
+
+fn Leeway.excuses(self, problem: Problem) -> Bool {
+  (problem is :lost_to_rounding and @allows_any_loss)
+    or (problem is :out_of_range and @allows_overflow)
+}
+
+// Whether a weighted sum has this mean and this variance, as far as they aren't withheld.
+pub fn is_right_or_withheld(
+  belief: Belief,
+  terms: [(Text, F64)],
+  mean: F64,
+  variance: F64,
+  leeway: Leeway = :any_loss_or_overflow,
+) -> Bool {
+  summary = belief.summary() catch problem { return leeway.excuses(problem) }
+  size = max(mean.abs(), if leeway.allows_spread { variance.sqrt() } else { 0.0 })
+  has_mean = (summary.mean_of(terms) else mean).is_near(mean, 1e-5 * size) catch problem {
+    problem is :lost_to_rounding or leeway.excuses(problem)
+  }
+
+  has_variance = is_about(summary.variance_of(terms) else variance, variance) catch problem {
+    leeway.excuses(problem)
+  }
+
+  has_mean and has_variance
 }
 
 // Whether a weighted sum has this mean and this variance, and both are given.
 pub fn gives(belief: Belief, terms: [(Text, F64)], mean: F64, variance: F64) -> Bool {
-  belief.summary().mean_of(terms) is not none and is_right_if_given(belief, terms, mean, variance)
+  belief.summary().mean_of(terms) is not none
+    and is_right_or_withheld(belief, terms, mean, variance)
 }

@@ -3,7 +3,7 @@
 
 import gaussian { Belief }
 import random
-import ./helpers { gap }
+import ./helpers { gap, is_about, is_right_or_withheld }
 
 fn any_coefficient(edit rng: random.Rng, exponent: Int = 0) -> F64 {
   F64.from_decimal(rng.between(11, 99) * (2 * rng.below(2) - 1), exponent - 1)
@@ -27,18 +27,11 @@ fn expect_nothing_learned(evidence: Belief) {
   if summary.mean("x") is some(mean) { expect mean.is_near(5.0, 2.5e-4) }
 }
 
-fn is_right_or_none(answer: F64?, expected: F64) -> Bool {
-  (answer else expected).is_near(expected, 1e-5 * expected.abs())
-}
-
 // Reads a variable from the belief and from its marginal, either of which may withhold it.
-fn expect_right_or_withheld(belief: Belief, name: Str, mean: F64, variance: F64) {
-  {
-    summary = (if each(false, true) { belief.marginal([name]) } else { belief }).summary()
-    expect is_right_or_none(summary.variance(name), variance)
-    answer = summary.mean(name) else mean
-    expect answer.is_near(mean, 1e-5 * max(mean.abs(), variance.sqrt()))
-  } catch :lost_to_rounding {}
+fn expect_in_whole_and_marginal(belief: Belief, name: Str, mean: F64, variance: F64) {
+  expect is_right_or_withheld(belief, [(name, 1.0)], mean, variance, :any_loss)
+  marginal = belief.marginal([name]) catch :lost_to_rounding { return }
+  expect is_right_or_withheld(marginal, [(name, 1.0)], mean, variance, :any_loss)
 }
 
 test "a link that's too faint to count isn't taken for no link" {
@@ -46,7 +39,7 @@ test "a link that's too faint to count isn't taken for no link" {
   belief = Belief.normal("level", 13.0, 70.0)
     .with_relation([("level", 1.0), ("drift", small)], 0.0, 0.001)
     .with_relation([("level", 1.0), ("drift", large), ("total", -1.0)], 0.0, 0.7)
-  expect_right_or_withheld(belief, "level", 13.0, 70.0)
+  expect_in_whole_and_marginal(belief, "level", 13.0, 70.0)
 }
 
 // The quotient only says how b follows c, which is unknown.
@@ -54,7 +47,7 @@ test "nor is one that's left by dividing a belief by its own marginal" {
   whole = Belief.normal("b", 2.8, 1e-20).with_relation(gap("b", "c"), 6.9, 7e40)
   belief = whole.divide(whole.marginal(["c"])).multiply(Belief.normal("b", -9.7, 7e-20))
   wider = belief.with_relation([("b", 0.1), ("c", 0.3), ("total", 1.0)], -2.8, 1e7)
-  expect_right_or_withheld(wider, "b", -9.7, 7e-20)
+  expect_in_whole_and_marginal(wider, "b", -9.7, 7e-20)
 }
 
 test "nor is one beside coefficients that happen to cancel, when none of them was rounded" {
@@ -62,7 +55,8 @@ test "nor is one beside coefficients that happen to cancel, when none of them wa
     .with_relation([("c", 5e-20), ("a", 1.0)], -8.0, 2.0)
     .with_relation([("b", 1.0), ("c", 0.5), ("d", -1.0)], 2.8, 3.0)
     .with_relation([("a", 1e16), ("d", 2.0)], 5.5, 1.0)
-  expect is_right_or_none(belief.summary().variance_of(gap("c", "d")), 12.0040)
+  variance = belief.summary().variance_of(gap("c", "d"))
+  expect variance is none or is_about(variance, 12.0040)
 }
 
 // The sharp relation leaves our own rounding error in the sways, where it looks like the caller's.
@@ -73,7 +67,7 @@ test "nor is one beside a sharp relation whose coefficients were rounded" {
   belief = Belief.relation(terms, 1.8, 1e-6)
     .with_relation([("c", 3.0), ("a", -1.0)], 4.0, 1.0)
     .multiply(Belief.normal("c", -17.2, 8.0))
-  expect_right_or_withheld(belief, "a", -55.6, 73.0)
+  expect_in_whole_and_marginal(belief, "a", -55.6, 73.0)
 }
 
 // Each relation brings in a variable of its own that's unknown, so neither says anything about x.
@@ -158,7 +152,8 @@ test "a vague prior on that variable counts for just what it says, or the answer
 
   spread = (noise + lever * lever * variance).ldexp(-doublings)
   precision = 0.5 + 1.0 / spread
-  expect_right_or_withheld(belief, "x", (2.5 - lever * mean / spread) / precision, 1.0 / precision)
+  information = 2.5 - lever * mean / spread
+  expect_in_whole_and_marginal(belief, "x", information / precision, 1.0 / precision)
 }
 
 test "a fit always gives the coefficients that its nearly parallel columns don't involve" {

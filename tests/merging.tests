@@ -2,7 +2,7 @@
 
 import gaussian { Belief }
 import random
-import ./helpers { after_removing, gains, gap, gives, has_moments, is_right_if_given }
+import ./helpers { after_removing, gains, gap, gives, has_moments, is_right_or_withheld }
 
 fn pair() -> Belief {
   Belief.joint(["x", "y"], [1.0, 2.0], [[4.0, 1.0], [1.0, 2.0]])
@@ -13,7 +13,7 @@ test "case 5: squaring a belief doesn't bring a withheld variable back wrong" {
   exponent = each(1.0, 0.5)
   belief = belief.power(exponent)
   for _ in 0..40 { belief = belief.multiply(belief) }
-  expect is_right_if_given(belief, [("x", 1.0)], 3.0, 6.36646e-12 / exponent)
+  expect is_right_or_withheld(belief, [("x", 1.0)], 3.0, 6.36646e-12 / exponent)
 }
 
 test "case 6: two stations merge their beliefs, and divide out what they shared" {
@@ -109,13 +109,13 @@ fn Damage.done(self, places: Int) -> Belief {
 test "and none makes a damaged belief wrong, or improper" {
   start = each(Damage.all).done(10 + 3 * each(0..22)) catch :lost_to_rounding { return }
   (belief, count) = merged(start, each(Merge.all), each(20, 100, 300))
-  expect is_right_if_given(belief, [("x", 1.0)], 1.0, 4.0 / count)
+  expect is_right_or_withheld(belief, [("x", 1.0)], 1.0, 4.0 / count)
 }
 
 test "nor one whose precision has underflowed" {
   power = F64.from_decimal(3, -each(0..50))
   (belief, count) = merged(pair().power(1e-280).power(power), :square, 300)
-  expect is_right_if_given(belief, [("x", 1.0)], 1.0, 4.0 / (count * 1e-280 * power))
+  expect is_right_or_withheld(belief, [("x", 1.0)], 1.0, 4.0 / (count * 1e-280 * power))
 }
 
 // The first player of each game meets the other three.

@@ -2,7 +2,7 @@
 // is in stepping.tests.
 
 import gaussian { Belief }
-import ./helpers { gap, has_moments, is_about }
+import ./helpers { gap, has_moments, is_about, is_right_or_withheld }
 
 test "case 1: a power divides the variance" {
   belief = Belief.normal("x", 3.0, 2.0)
@@ -120,35 +120,28 @@ test "a power can be tiny or huge, as long as the precision still counts" {
   expect has_moments(Belief.normal("x", 3.0, variance).power(power), "x", 3.0, variance / power)
 }
 
-// Whether x has this mean and this variance, as far as they're given.
-fn is_right_or_withheld(belief: Belief, mean: F64, variance: F64) -> Bool {
-  summary = belief.summary()
-  given = summary.mean("x") catch :lost_to_rounding { none }
-  (given is none or is_about(given, mean))
-    and (summary.variance("x") is none or is_about(summary.variance("x"), variance))
-}
-
 test "a power doesn't pass off a precision that has underflowed as a good one" {
   places = each(0..40)
   faded = Belief.normal("x", 3.0, 7e290).power(F64.from_decimal(1, -places))
   back = faded.power(F64.from_decimal(1, places)).power(7e290)
-  expect is_right_or_withheld(back, 3.0, 1.0)
-  expect is_right_or_withheld(back.multiply(Belief.normal("x", 5.0, 1.0)), 4.0, 0.5)
+  expect is_right_or_withheld(back, [("x", 1.0)], 3.0, 1.0, :lost_mean)
+  seen = back.multiply(Belief.normal("x", 5.0, 1.0))
+  expect is_right_or_withheld(seen, [("x", 1.0)], 4.0, 0.5, :lost_mean)
   if places < 20 { expect has_moments(back, "x", 3.0, 1.0) }
 }
 
 test "nor a mean that has" {
   mean = F64.from_decimal(3, -each(20..50))
   back = Belief.normal("x", mean, 1.0).power(1e-285).power(1e285).power(1e200)
-  expect is_right_or_withheld(back, mean, 1e-200)
+  expect is_right_or_withheld(back, [("x", 1.0)], mean, 1e-200, :lost_mean)
 }
 
 test "and a power that has underflowed itself never gives a wrong number" {
   places = each(290..324)
   faded = Belief.normal("x", 3.0, 1e-300).power(F64.from_decimal(5, -places))
   variance = F64.from_decimal(2, places - 301)
-  expect is_right_or_withheld(faded, 3.0, variance)
+  expect is_right_or_withheld(faded, [("x", 1.0)], 3.0, variance, :lost_mean)
 
   nearly = Belief.normal("x", 3.0, variance).power(0.999_999_999_999_999)
-  expect is_right_or_withheld(faded.divide(nearly), 3.0, 1e15 * variance)
+  expect is_right_or_withheld(faded.divide(nearly), [("x", 1.0)], 3.0, 1e15 * variance, :lost_mean)
 }
