@@ -1,7 +1,7 @@
 // Long runs of damping, in which the new message is built from the old one and has its errors.
 
 import gaussian { Belief }
-import ./helpers { after_removing, gap, has_moments, is_about }
+import ./helpers { after_removing, gap, has_moments, heir, is_about }
 
 fn damped(earlier: Belief, later: Belief, share: F64) -> Belief {
   earlier.power(1.0 - share).multiply(later.power(share))
@@ -36,9 +36,7 @@ test "nor a worn precision" {
 }
 
 test "nor one that has inherited its errors" {
-  copied = Belief.normal("x", 100.0, 3e12).with_relation(gap("y", "x"), 0.0, 7e-20)
-  heir = copied.with_relation(gap("z", "y"), 0.0, 1.0).forget(["x", "y"])
-  expect stirred(heir).summary().undetermined() == ["z"]
+  expect stirred(heir()).summary().undetermined() == ["z"]
 }
 
 test "nor a worn link" {

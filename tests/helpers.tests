@@ -15,6 +15,27 @@ pub fn gap(a: Str, b: Str) -> List<(Text, F64)> { [(a, 1.0), (b, -1.0)] }
 
 pub fn no_noise() -> Belief { Belief.flat([]) }
 
+// x is 1 with a variance of 4, y is 2 with one of 2, and their covariance is 1.
+pub fn pair() -> Belief {
+  Belief.joint(["x", "y"], [1.0, 2.0], [[4.0, 1.0], [1.0, 2.0]])
+}
+
+// It has a precision of -0.5.
+pub fn improper(name: Str) -> Belief {
+  Belief.normal(name, 0.0, 2.0).divide(Belief.normal(name, 0.0, 1.0))
+}
+
+// It has a pull of 1 and no precision.
+pub fn slope(terms: [(Text, F64)]) -> Belief {
+  Belief.relation(terms, 1.0, 1.0).divide(Belief.relation(terms, 0.0, 1.0))
+}
+
+// Leaves z with rounding error that came from other variables, and is far larger than its own.
+pub fn heir() -> Belief {
+  copied = Belief.normal("x", 100.0, 3e12).with_relation(gap("y", "x"), 0.0, 7e-20)
+  copied.with_relation(gap("z", "y"), 0.0, 1.0).forget(["x", "y"])
+}
+
 // The belief with some evidence multiplied in and divided out, which may cost it digits.
 pub fn after_removing(belief: Belief, evidence: Belief) -> Belief {
   belief.multiply(evidence).divide(evidence)

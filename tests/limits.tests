@@ -1,18 +1,11 @@
 // Each limit in README.md and NOTES.md, tried from both sides.
 
 import gaussian { Belief }
-import ./helpers { gap, is_near }
+import ./helpers { after_removing, gap, heir, is_near }
 
 // Leaves a variable's evidence as it was, but for the rounding error of a precision of 1e30.
 fn worn(belief: Belief, name: Str) -> Belief {
-  strong = Belief.normal(name, 0.0, 1.000000007e-30)
-  belief.multiply(strong).divide(strong)
-}
-
-// Leaves z with rounding error that came from other variables, and is far larger than its own.
-fn heir() -> Belief {
-  copied = Belief.normal("x", 100.0, 3e12).with_relation(gap("y", "x"), 0.0, 7e-20)
-  copied.with_relation(gap("z", "y"), 0.0, 1.0).forget(["x", "y"])
+  after_removing(belief, Belief.normal(name, 0.0, 1.000000007e-30))
 }
 
 test "evidence counts until it's 1e25 times weaker than the strongest" {
@@ -50,8 +43,7 @@ fn gives_gap(prior: F64, unknowns: Int, is_worn: Bool = false) -> Bool {
     .with_relation(gap("x", "w") + names.map(name => (name, 0.7)), 0.0, 1.0)
   for name in names + ["x", "y"] { belief = belief.multiply(Belief.normal(name, 2.0, prior)) }
   if is_worn {
-    outlier = Belief.normal("x", 0.0, 1.0)
-    belief = belief.multiply(outlier).divide(outlier)
+    belief = after_removing(belief, Belief.normal("x", 0.0, 1.0))
   }
 
   is_near(belief.summary().variance_of(gap("x", "y")), 3.0)

@@ -2,11 +2,7 @@
 
 import gaussian { Belief }
 import random
-import ./helpers { after_removing, gains, gap, gives, has_moments, is_right_or_withheld }
-
-fn pair() -> Belief {
-  Belief.joint(["x", "y"], [1.0, 2.0], [[4.0, 1.0], [1.0, 2.0]])
-}
+import ./helpers { after_removing, gains, gap, gives, has_moments, is_right_or_withheld, pair }
 
 test "case 5: squaring a belief doesn't bring a withheld variable back wrong" {
   var belief = after_removing(Belief.normal("x", 3.0, 7.0), Belief.normal("x", 1.0, 3e-31))

@@ -6,7 +6,8 @@ import ./fraction { Fraction, dot }
 import ./helpers { is_near }
 import ./twin { Relation, Tenths, Twin, any_relation, names }
 
-fn is_right(answer: F64?, exact: Fraction) -> Bool {
+// Whether an answer is determined, and right to 12 digits.
+pub fn is_right(answer: F64?, exact: Fraction) -> Bool {
   answer is some(x) and x.is_near(exact.float(), 1e-12 * exact.float().abs())
 }
 

@@ -3,8 +3,8 @@
 import gaussian { Belief, Update }
 import random
 import ./exact { Assignment, Model }
-import ./fraction { Fraction, decimal, dot, ratio }
-import ./model { expect_agreement }
+import ./fraction { decimal, dot, ratio }
+import ./model { expect_agreement, is_right }
 import ./soundness { expect_sound }
 import ./twin { Relation, Twin, any_relation, names }
 
@@ -143,10 +143,6 @@ fn expect_matching_sums(motion: Motion, twin: Twin, next: Belief) {
       expect is_right(summary.variance_of(terms), dot(covariances, weights))
     }
   }
-}
-
-fn is_right(answer: F64?, exact: Fraction) -> Bool {
-  answer is some(x) and x.is_near(exact.float(), 1e-12 * exact.float().abs())
 }
 
 fn compare_steps(seed: u64) {

@@ -2,7 +2,7 @@
 // is in stepping.tests.
 
 import gaussian { Belief }
-import ./helpers { gap, has_moments, is_about, is_right_or_withheld }
+import ./helpers { gap, has_moments, improper, is_about, is_right_or_withheld, pair, slope }
 
 test "case 1: a power divides the variance" {
   belief = Belief.normal("x", 3.0, 2.0)
@@ -16,10 +16,6 @@ test "case 1: a power has to be finite" {
   expect belief.power(each(F64.infinity(), -F64.infinity(), 0.0 / 0.0)) fails :not_finite
 }
 
-fn pair() -> Belief {
-  Belief.joint(["x", "y"], [1.0, 2.0], [[4.0, 1.0], [1.0, 2.0]])
-}
-
 test "case 2: it divides the covariances too" {
   faded = pair().power(0.25)
   expect has_moments(faded, "x", 1.0, 16.0) and has_moments(faded, "y", 2.0, 8.0)
@@ -27,17 +23,10 @@ test "case 2: it divides the covariances too" {
   expect has_moments(faded.observe([("y", 4.0)]), "x", 2.0, 14.0)
 }
 
-fn sloped() -> Belief {
-  Belief.normal("x", 1.0, 1.0).divide(Belief.normal("x", 0.0, 1.0))
-}
-
-fn improper() -> Belief {
-  Belief.normal("x", 0.0, 2.0).divide(Belief.normal("x", 0.0, 1.0))
-}
-
 test "case 3: a power of 0 says nothing, whatever the belief was" {
   y = Belief.normal("y", 1.0, 1e-200)
-  blank = each(pair(), sloped().multiply(y), improper().multiply(y)).power(each(0.0, -0.0))
+  belief = each(pair(), slope([("x", 1.0)]).multiply(y), improper("x").multiply(y))
+  blank = belief.power(each(0.0, -0.0))
   expect blank.variables() == ["x", "y"] and blank.summary().undetermined() == ["x", "y"]
   expect not blank.is_improper()
 
@@ -75,19 +64,20 @@ test "case 6: a belief fades at every round of a long run" {
 }
 
 test "case 7: an improper belief stays improper" {
-  faded = improper().power(0.5)
+  faded = improper("x").power(0.5)
   expect faded.is_improper()
   expect has_moments(faded.multiply(Belief.normal("x", 3.0, 1.0)), "x", 4.0, 1.33333)
 }
 
 test "a slope stays a slope, and its pull is multiplied" {
-  faded = sloped().power(0.25)
+  faded = slope([("x", 1.0)]).power(0.25)
   expect not faded.is_improper() and faded.summary().undetermined() == ["x"]
   expect has_moments(faded.multiply(Belief.normal("x", 3.0, 2.0)), "x", 3.5, 2.0)
 }
 
 test "powers that add up divide out exactly" {
-  belief = each(pair(), sloped(), improper()).with_relation(gap("x", "y"), 1.0 / 3.0, 0.7)
+  belief =
+    each(pair(), slope([("x", 1.0)]), improper("x")).with_relation(gap("x", "y"), 1.0 / 3.0, 0.7)
   rest = belief.power(0.1).multiply(belief.power(0.2)).divide(belief.power(0.3))
   expect rest.precision("x", "x") == 0.0 and rest.precision("x", "y") == 0.0
   expect has_moments(rest.multiply(Belief.normal("x", 3.0, 1e60)), "x", 3.0, 1e60)
@@ -99,7 +89,7 @@ test "a negative power can't make a belief improper unless it has had a division
   expect Belief.flat(["x"]).power(-2.0).summary().undetermined() == ["x"]
 
   expect pair().divide(Belief.flat([])).power(-2.0).is_improper()
-  expect has_moments(improper().power(-2.0), "x", 0.0, 1.0)
+  expect has_moments(improper("x").power(-2.0), "x", 0.0, 1.0)
 }
 
 test "a power that overflows is refused" {

@@ -2,7 +2,7 @@
 
 import gaussian { Belief, Update }
 import random
-import ./helpers { gains, gap, has_moments, is_about, no_noise }
+import ./helpers { gains, gap, has_moments, improper, is_about, no_noise, slope }
 
 fn pushed(belief: Belief) -> Belief {
   position = Update { name: "x", terms: [("x", 1.0), ("v", 1.0), ("a", 0.5)] }
@@ -99,10 +99,6 @@ test "case 6: tiny noise and a tiny coefficient withhold nothing" {
   expect has_moments(seen.step([faded], Belief.normal("w", 5.0, 2.0)), "x", 5.0, 2.0)
 }
 
-fn improper(name: Str) -> Belief {
-  Belief.normal(name, 0.0, 2.0).divide(Belief.normal(name, 0.0, 1.0))
-}
-
 test "case 7: a step never makes an improper belief proper" {
   expect improper("x").step([gains("x", "w")], Belief.normal("w", 0.0, 4.0)) fails :improper
   expect improper("x").step([gains("x", "w")], Belief.normal("w", 0.0, 1.0)).is_improper()
@@ -186,11 +182,6 @@ test "updates that are only close to that are made, and any closer are right or 
   near = Update { name: "v", terms: [("x", 1.0), ("v", 1.0 + excess)] }
   variance = cart().step([sum, near], no_noise()).summary().variance("x")
   expect is_about(variance, 5.0) or (variance is none and excess < 1e-8)
-}
-
-// It has a pull of 1 and no precision.
-fn slope(terms: [(Text, F64)]) -> Belief {
-  Belief.relation(terms, 1.0, 1.0).divide(Belief.relation(terms, 0.0, 1.0))
 }
 
 test "a slope can gain noise or be replaced, but can't lose its tie to a variable" {

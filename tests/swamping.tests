@@ -1,14 +1,13 @@
 // A huge value can swamp a mean, just as strong evidence can swamp a precision.
 
 import gaussian { Belief }
-import ./helpers { gap, is_near }
+import ./helpers { after_removing, gap, is_near }
 
 // A sensor that has failed may report the largest F32.
 const glitch = 3.4028234663852886e38
 
 fn with_outlier_removed(value: F64) -> Belief {
-  outlier = Belief.normal("x", value, 0.7)
-  Belief.normal("x", 5.3, 1.0).multiply(outlier).divide(outlier)
+  after_removing(Belief.normal("x", 5.3, 1.0), Belief.normal("x", value, 0.7))
 }
 
 test "an outlier that's divided out leaves the mean as it was, or else there's none" {
