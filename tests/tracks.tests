@@ -87,49 +87,6 @@ fn next_round(belief: Belief, weights: [F64], t: Int) -> Belief {
   next.forget(last.map(name => name[..]))
 }
 
-// The total shrinks by the sum of the weights at each step, so its variance has a simple
-// recurrence. Returns how many steps gave that variance. None may give any other.
-fn count_right_totals(weights: [F64], prior: F64) -> Int {
-  (size, shrinkage) = (weights.size, weights.sum())
-  var belief = Belief.flat([]), expected = F64(size) * prior, count = 0
-  for name in ratings(size, 0) { belief = belief.multiply(Belief.normal(name, 0.0, prior)) }
-
-  // Negative rounding error would now be taken for negative precision.
-  belief = belief.divide(Belief.flat([]))
-  for t in 1..=100 {
-    expected = shrinkage * shrinkage * expected + 0.3 * F64(size)
-    answer = {
-      belief = next_round(belief, weights, t)
-      belief.summary().variance_of(ratings(size, t).map(name => (name, 1.0)))
-    } catch :lost_to_rounding {
-      break
-    }
-
-    if answer is some(variance) {
-      expect variance.is_near(expected, 1e-4 * expected)
-      count += 1
-    }
-  }
-
-  count
-}
-
-test "rounding error doesn't grow into evidence as ratings decay" {
-  _ = count_right_totals([each(0.2, 0.3), 0.4], 1e40)
-}
-
-test "whatever the prior and the decay, a total that's given is right" {
-  var rng = random.new(each(0..40))
-  weights = List.filled_by(rng.between(2, 4), _ => F64(rng.between(5, 25)) / 100.0)
-  _ = count_right_totals(weights, F64.from_decimal(1, rng.between(24, 45)))
-}
-
-test "and it's always given if the prior is strong enough to count" {
-  var rng = random.new(each(0..20))
-  weights = List.filled_by(rng.between(2, 4), _ => F64(rng.between(5, 25)) / 100.0)
-  expect count_right_totals(weights, F64.from_decimal(1, rng.between(0, 22))) == 100
-}
-
 // The same round as `next_round`, by a step, so the ratings keep the names that they started with.
 fn step_round(belief: Belief, weights: [F64], drift: F64, t: Int) -> Belief {
   (size, names) = (weights.size, ratings(weights.size, 0))
@@ -154,17 +111,33 @@ fn with_priors(size: Int, prior: F64) -> Belief {
   belief
 }
 
-test "by steps too, a total that's given is right, and it's given at least as often" {
-  var rng = random.new(each(0..40))
-  weights = List.filled_by(rng.between(2, 4), _ => F64(rng.between(5, 25)) / 100.0)
-  prior = F64.from_decimal(1, rng.between(0, 45))
-  var belief = with_priors(weights.size, prior).divide(no_noise())
-  var expected = F64(weights.size) * prior, count = 0
+// Each round fades the belief by `power`, and then mixes the ratings by `weights`.
+data Decay { weights: List<F64>, prior: F64, is_by_steps: Bool = false, power: F64 = 1.0 }
+
+fn any_weights(edit rng: random.Rng) -> List<F64> {
+  List.filled_by(rng.between(2, 4), _ => F64(rng.between(5, 25)) / 100.0)
+}
+
+// The total shrinks by the sum of the weights at each step, so its variance has a simple
+// recurrence. Returns how many steps gave that variance. None may give any other.
+fn count_right_totals(decay: Decay, has_divided: Bool = true) -> Int {
+  (size, shrinkage) = (decay.weights.size, decay.weights.sum())
+  var belief = with_priors(size, decay.prior), expected = F64(size) * decay.prior, count = 0
+
+  // Negative rounding error would then be taken for negative precision.
+  if has_divided { belief = belief.divide(Belief.flat([])) }
   for t in 1..=100 {
-    expected = weights.sum().powi(2) * expected + 0.3 * F64(weights.size)
+    expected = shrinkage * shrinkage * expected / decay.power + 0.3 * F64(size)
+    total = ratings(size, if decay.is_by_steps { 0 } else { t }).map(name => (name, 1.0))
     answer = {
-      belief = step_round(belief, weights, 0.3, t)
-      belief.summary().variance_of(ratings(weights.size, 0).map(name => (name, 1.0)))
+      faded = belief.power(decay.power)
+      belief = if decay.is_by_steps {
+        step_round(faded, decay.weights, 0.3, t)
+      } else {
+        next_round(faded, decay.weights, t)
+      }
+
+      belief.summary().variance_of(total)
     } catch :lost_to_rounding {
       break
     }
@@ -175,25 +148,41 @@ test "by steps too, a total that's given is right, and it's given at least as of
     }
   }
 
-  expect count >= count_right_totals(weights, prior)
+  count
+}
+
+test "rounding error doesn't grow into evidence as ratings decay" {
+  _ = count_right_totals(Decay { weights: [each(0.2, 0.3), 0.4], prior: 1e40 })
+}
+
+test "whatever the prior and the decay, a total that's given is right" {
+  var rng = random.new(each(0..40))
+  weights = any_weights(edit rng)
+  prior = F64.from_decimal(1, rng.between(24, 45))
+  _ = count_right_totals(Decay { weights, prior })
+}
+
+test "and it's always given if the prior is strong enough to count" {
+  var rng = random.new(each(0..20))
+  weights = any_weights(edit rng)
+  prior = F64.from_decimal(1, rng.between(0, 22))
+  expect count_right_totals(Decay { weights, prior }) == 100
+}
+
+test "by steps too, a total that's given is right, and it's given at least as often" {
+  var rng = random.new(each(0..40))
+  weights = any_weights(edit rng)
+  prior = F64.from_decimal(1, rng.between(0, 45))
+  by_steps = count_right_totals(Decay { weights, prior, is_by_steps: true })
+  expect by_steps >= count_right_totals(Decay { weights, prior })
 }
 
 test "fading at each step doesn't hide the error that a decaying track magnifies" {
   var rng = random.new(each(0..40))
-  weights = List.filled_by(rng.between(2, 4), _ => F64(rng.between(5, 25)) / 100.0)
+  weights = any_weights(edit rng)
   prior = F64.from_decimal(1, rng.between(20, 45))
-  var belief = with_priors(weights.size, prior), expected = F64(weights.size) * prior
-  for t in 1..=100 {
-    expected = weights.sum().powi(2) * expected / 0.7 + 0.3 * F64(weights.size)
-    answer = {
-      belief = step_round(belief.power(0.7), weights, 0.3, t)
-      belief.summary().variance_of(ratings(weights.size, 0).map(name => (name, 1.0)))
-    } catch :lost_to_rounding {
-      break
-    }
-
-    if answer is some(variance) { expect variance.is_near(expected, 1e-4 * expected) }
-  }
+  fading = Decay { weights, prior, is_by_steps: true, power: 0.7 }
+  _ = count_right_totals(fading, has_divided: false)
 }
 
 // Nothing shrinks here, so rounding error doesn't grow, though its shares within a step exceed one.
