@@ -42,7 +42,7 @@ test "a variable has no floor if another can take up its evidence" {
   expect 0.0 < x.floor(2.0).least_root([pinned.floor(2.0)]) <= (1.0 / 1.09).sqrt()
 }
 
-test "nor if a division may have cancelled it" {
+test "a variable has no floor if a division may have cancelled its evidence" {
   (prior, other) = (of_relation(1.0, 1.0, 1), of_relation(2.0, 4.0, 2))
   expect sum(prior, other.reciprocal()).floor(2.0).least_root([]) == 0.0
   expect sum(prior, of_relation(1.0, 1e10, 2).reciprocal()).floor(2.0).least_root([]) > 0.0

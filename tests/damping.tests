@@ -30,22 +30,22 @@ test "damping doesn't make a swamped mean seem good" {
   expect is_about(summary.variance("x"), 3.0)
 }
 
-test "nor a worn precision" {
+test "damping doesn't make a worn precision seem good" {
   worn = after_removing(Belief.normal("x", 5.3, 3.0), Belief.normal("x", 0.0, 1.000000007e-30))
   expect stirred(worn).summary().undetermined() == ["x"]
 }
 
-test "nor one that has inherited its errors" {
+test "damping doesn't hide the errors that a precision has inherited" {
   expect stirred(heir()).summary().undetermined() == ["z"]
 }
 
-test "nor a worn link" {
+test "damping doesn't make a worn link seem good" {
   pair = Belief.relation([("x", 1.0), ("y", 1e-20 / 3.0)], 0.0, 1.0)
   worn = after_removing(pair, Belief.relation([("x", 1.0), ("y", 1e11 / 7.0)], 0.0, 0.3))
   expect stirred(worn).observe([("y", 3e20)]).summary().mean("x") fails :lost_to_rounding
 }
 
-test "and it doesn't magnify errors that are harmless" {
+test "damping doesn't magnify errors that are harmless" {
   linked = Belief.normal("x", 5.3, 3.0).with_relation(gap("y", "x"), 0.0, 1.0)
   rest = linked.with_relation(gap("z", "x"), 0.0, 1.0).forget(["x"])
   expect has_moments(stirred(rest), "y", 5.3, 4.0)

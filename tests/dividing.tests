@@ -25,7 +25,7 @@ test "a precision that rounding has swamped can't be read, but its neighbors can
   expect rest.precision("y", "y") == 0.25 and rest.precision("x", "z") == 0.0
 }
 
-test "nor can a swamped link, however strong its other variable is" {
+test "a swamped link can't be read, however strong its other variable is" {
   strong = Belief.relation([("x", 1.1), ("y", 0.3)], 1.0, 7e-40)
   weak = Belief.relation(gap("x", "y"), 1.0, 3e-9).multiply(Belief.normal("y", 0.0, 1e-50))
   expect weak.multiply(strong).divide(strong).precision("x", "y") fails :lost_to_rounding

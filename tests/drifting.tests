@@ -5,7 +5,7 @@ import random
 import ./helpers { gap, gives, has_moments, is_about, is_right_or_withheld }
 import ./kalman { Filter, Reading, Track, Tracker }
 
-test "case 1: a track that never measures one direction is withheld before it goes wrong" {
+test "a track that never measures one direction is withheld before it goes wrong" {
   updates: List<Update> = [
     Update { name: "b", terms: [("a", 1.0), ("b", 0.5), ("u", 1.0)] },
     Update { name: "d", terms: [("d", 0.5), ("w", 1.0)] },
@@ -59,7 +59,7 @@ fn decaying(decay: F64) -> Track {
   }
 }
 
-test "case 1: at every round, by steps or by relations, and with a faster decay" {
+test "a decaying track is right or withheld at every round, by steps or by relations" {
   (decay, least_rounds) = each((0.5, 80), (0.1, 20))
   expect count_right_rounds(decaying(decay), 300, each(true, false)) >= least_rounds
 }
@@ -90,7 +90,7 @@ test "whatever a track leaves unmeasured, each number that it gives is right" {
   expect count_right_rounds(any_hidden_track(edit rng), 130, each(true, false)) >= 15
 }
 
-test "a precision that has drifted is refused too" {
+test "a precision that has drifted is refused" {
   var tracker = Tracker(3, true), filter = Filter(3)
   for _ in 0..300 {
     filter.next_round(decaying(0.5))
@@ -103,7 +103,7 @@ test "a precision that has drifted is refused too" {
   }
 }
 
-test "case 4: a stable track stays where it settles" {
+test "a stable track stays where it settles" {
   updates: List<Update> = [
     Update { name: "b", terms: [("b", -1.0), ("c", -0.5), ("u", 0.5)] },
     Update { name: "c", terms: [("b", 0.5), ("c", 1.0)] },
@@ -141,7 +141,7 @@ test "every stable track of two variables keeps its answers" {
 }
 
 // Here the link cancels as an old value is integrated out, and not as a sum takes its place.
-test "and so does one of three, whatever is flat beside it" {
+test "a stable track of three variables keeps its answers, whatever is flat beside it" {
   updates: List<Update> = [
     Update { name: "a", terms: [("b", -1.0), ("u", 1.0)] },
     Update { name: "b", terms: [("b", -1.0), ("c", -0.5), ("u", 1.0)] },

@@ -7,7 +7,7 @@ import ./helpers { gap, gives, has_moments, is_right_or_withheld, no_noise }
 import ./kalman { Filter, Reading, Track, Tracker }
 import ./twin { Relation, Twin, any_relation }
 
-test "case 7: a lag with no noise is right or withheld, up to where it overflows" {
+test "a lag with no noise is right or withheld, up to where it overflows" {
   lag = Update { name: "b", terms: [("a", 0.9), ("b", 0.1)] }
   var belief = Belief.normal("a", 0.0, 100.0).multiply(Belief.normal("b", 0.0, 100.0))
   for round in 1..=152 {
@@ -18,7 +18,7 @@ test "case 7: a lag with no noise is right or withheld, up to where it overflows
   expect is_right_or_withheld(belief, [("a", 1.0)], 7.00186, 0.00660981)
 }
 
-test "case 7: and so it is at every round, however quickly it follows" {
+test "a lag with no noise is right or withheld at every round, however quickly it follows" {
   (share, rest) = each((0.9, 0.1), (0.5, 0.5), (0.99, 0.01), (2.0, 0.3))
   track = Track {
     moves: [[1.0, 0.0], [share, rest]],
@@ -64,7 +64,7 @@ fn sum_of(player: Str) -> List<(Text, F64)> {
   ["a", "b", "c", "d"].map(name => ("{name}", if name == player { -1.0 } else { 1.0 / 3.0 }))
 }
 
-test "case 8: a faint link to a league that has no level says nothing" {
+test "a faint link to a league that has no level says nothing" {
   belief = Belief.normal("z", 3.0, 1.0)
     .with_relation(gap("a", "b"), 1.0, 1.0)
     .with_relation(sum_of("a"), -2.0, 1.0)
@@ -87,7 +87,7 @@ fn any_league(edit rng: random.Rng, most_sharp_digits: Int) -> Belief {
 }
 
 // README.md gives the limit for a link that's beside a gap which cancels.
-test "however faint that link is, and whatever is forgotten or comes later" {
+test "a link of 1e-14 to 1e-60 to a league with no level says nothing, even after forgetting" {
   var rng = random.new(each(0..1000))
   is_beside_gap = rng.chance(0.3)
   weight =
@@ -103,7 +103,7 @@ test "however faint that link is, and whatever is forgotten or comes later" {
   expect is_right_or_withheld(rest.multiply(Belief.normal("z", 3.0, 1e-8)), [("z", 1.0)], 3.0, 1e-8)
 }
 
-test "but a vague prior in such a league doesn't pass for that link" {
+test "a league with weights of 1/3 keeps its gaps under a prior that's too vague to count" {
   var rng = random.new(each(0..300)), league = any_league(edit rng, 0)
   prior = F64.from_decimal(1, rng.between(26, 44))
   for name in league.variables() { league = league.multiply(Belief.normal(name, 0.0, prior)) }

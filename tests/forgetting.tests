@@ -38,7 +38,7 @@ test "forgetting can't hide that a belief is improper" {
   expect improper.marginal([]) fails :improper
 }
 
-test "nor can forgetting a variable whose evidence is too faint to count" {
+test "forgetting a faint variable can't hide that a belief is improper" {
   strong = Belief.relation(gap("x", "w"), 0.0, 1e-60)
   shared = Belief.relation([("x", 0.3), ("y", 1.0), ("z", 1.0)], 0.0, 1.0)
   improper = shared.multiply(strong).divide(strong).divide(Belief.normal("z", 0.0, 1.0))
@@ -46,7 +46,7 @@ test "nor can forgetting a variable whose evidence is too faint to count" {
   expect improper.forget(["x"]) fails :improper
 }
 
-test "nor can forgetting pass on enough rounding error to hide it" {
+test "forgetting can't pass on enough rounding error to hide that a belief is improper" {
   improper = Belief.relation(gap("x", "y"), 0.0, 1e-22).divide(Belief.normal("x", 0.0, 1000.0))
   expect improper.is_improper()
   expect (improper.forget(["y"]).is_improper() catch :improper { true })
@@ -87,7 +87,7 @@ test "a slope can be forgotten, unless a variable that's kept is tied to it" {
 }
 
 // The mean of z would be 4 if x went first, and 5 if y did.
-test "nor can the tie to a slope be forgotten, one variable at a time" {
+test "the tie to a slope can't be forgotten one variable at a time" {
   slope = Belief.normal("y", 1.0, 1.0).divide(Belief.normal("y", 0.0, 1.0))
   belief = slope.multiply(Belief.normal("z", 5.0, 1.0))
   linked = belief.with_relation([("x", 1.0), ("y", 1.0), ("z", 1.0)], 0.0, 1.0)

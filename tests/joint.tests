@@ -105,7 +105,7 @@ test "any pairs of rank one read back, in any units and in any order" {
   }
 }
 
-test "a step with any such noise agrees with the Kalman filter" {
+test "a step with any process noise of rank one agrees with the Kalman filter" {
   var rng = random.new(each(0..300))
   time = 0.05 + 2.0 * rng.float()
   covariances = any_accepted(edit rng, time * time / 2.0, time)

@@ -47,7 +47,7 @@ fn League.play_pair(edit self, a: Int, b: Int, margin: F64) {
   @belief = @belief.with_relation(@gap(a, b), margin, 1.0)
 }
 
-test "case 8: five rounds among four players" {
+test "a league with weights of 1/3 and a tiny drift gives its gap after five rounds" {
   var league = League(4, each(1e-14, 1e-18), each(false, true))
   for round in 0..5 {
     league.next_round()

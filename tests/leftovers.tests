@@ -43,14 +43,14 @@ test "a link that's too faint to count isn't taken for no link" {
 }
 
 // The quotient only says how b follows c, which is unknown.
-test "nor is one that's left by dividing a belief by its own marginal" {
+test "a faint link that's left by dividing a belief by its own marginal isn't taken for no link" {
   whole = Belief.normal("b", 2.8, 1e-20).with_relation(gap("b", "c"), 6.9, 7e40)
   belief = whole.divide(whole.marginal(["c"])).multiply(Belief.normal("b", -9.7, 7e-20))
   wider = belief.with_relation([("b", 0.1), ("c", 0.3), ("total", 1.0)], -2.8, 1e7)
   expect_in_whole_and_marginal(wider, "b", -9.7, 7e-20)
 }
 
-test "nor is one beside coefficients that happen to cancel, when none of them was rounded" {
+test "a faint link isn't taken for no link beside unrounded coefficients that happen to cancel" {
   belief = Belief.relation([("a", -2.0), ("b", -1.0), ("c", 0.5)], -8.0, 1.0)
     .with_relation([("c", 5e-20), ("a", 1.0)], -8.0, 2.0)
     .with_relation([("b", 1.0), ("c", 0.5), ("d", -1.0)], 2.8, 3.0)
@@ -60,7 +60,7 @@ test "nor is one beside coefficients that happen to cancel, when none of them wa
 }
 
 // The sharp relation leaves our own rounding error in the sways, where it looks like the caller's.
-test "nor is one beside a sharp relation whose coefficients were rounded" {
+test "a faint link isn't taken for no link beside a sharp relation with rounded coefficients" {
   var rng = random.new(each(0..200))
   lever = any_coefficient(edit rng, rng.between(18, 25))
   terms: List<(Text, F64)> = [("c", lever), ("b", 0.5), ("a", 1.0 + rng.float())]
@@ -84,7 +84,7 @@ test "a relation to an unknown variable says nothing, however lopsided its coeff
   expect_nothing_learned(evidence) catch :lost_to_rounding {}
 }
 
-test "nor do two relations to two unknown variables, however far off the fainter one is" {
+test "two relations to two unknown variables say nothing, however far off the fainter one is" {
   var rng = random.new(each(0..500))
   names = ["x", "y", "z"]
   terms = names.map(name => ("{name}", any_coefficient(edit rng)))
@@ -98,7 +98,7 @@ test "nor do two relations to two unknown variables, however far off the fainter
 }
 
 // The prior on y is too vague to matter, but it leaves x a link to z that's nothing but rounding.
-test "nor does a relation to an unknown variable and one whose mean is huge" {
+test "a relation to an unknown variable and one whose mean is huge says nothing" {
   var rng = random.new(each(0..500))
   terms = ["x", "y", "z"].map(name => ("{name}", any_coefficient(edit rng)))
   sharp = Belief.relation(terms, 0.6, any_variance(edit rng, -rng.between(8, 17)))
@@ -110,7 +110,7 @@ test "nor does a relation to an unknown variable and one whose mean is huge" {
 }
 
 // The relation is either near the limit, or up to 1e100 times weaker than what y has had.
-test "nor does a relation to an unknown variable that stronger evidence has worn down" {
+test "a relation to an unknown variable that stronger evidence has worn down says nothing" {
   var rng = random.new(each(0..500))
   pair = Belief.relation(gap("x", "w"), 0.0, any_variance(edit rng, -rng.between(20, 24)))
   (lever, strength) = (rng.between(0, 4), rng.between(20, 24))
@@ -124,7 +124,7 @@ test "nor does a relation to an unknown variable that stronger evidence has worn
 }
 
 // The prior may be all that y has, or nothing next to what the relation gives it.
-test "a vague prior on that variable counts for just what it says, or the answer is withheld" {
+test "a vague prior on a linked variable counts for just what it says, or the answer is withheld" {
   var rng = random.new(each(0..1000))
   (lever, noise) = (any_coefficient(edit rng, -rng.between(0, 30)), any_variance(edit rng))
   (mean, variance) = (any_coefficient(edit rng, rng.between(0, 30)), 10.0.powi(rng.between(0, 70)))
@@ -210,7 +210,7 @@ test "a league with weights of 1/3 always gives its gaps, however far they are f
   expect league.marginal(["p48", "p49"]).summary().mean_of(gap("p48", "p49")) is not none
 }
 
-test "and so does a track of their ratings, if its steps are up to 1e18 times sharper" {
+test "a track of ratings with weights of 1/3 gives its gaps, with steps up to 1e18 times sharper" {
   var rng = random.new(each(0..5)), belief = Belief.flat([])
   drift = each(1e-10, 1e-14, 1e-18)
   for t in 1..=100 {

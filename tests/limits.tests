@@ -1,4 +1,6 @@
-// Each limit in README.md and NOTES.md, tried from both sides.
+// The limits on faint evidence, vague priors, parallel sums and lopsided matrices, tried from both
+// sides, and how rounding error and overflow travel. Other limits are tested with their own calls,
+// if at all.
 
 import gaussian { Belief }
 import ./helpers { after_removing, gap, heir, is_near }
@@ -14,7 +16,7 @@ test "evidence counts until it's 1e25 times weaker than the strongest" {
   expect worn(Belief.normal("x", 1.0, 3e-5), "x").summary().variance("x") is none
 }
 
-test "negative precision counts until it's that weak too" {
+test "negative precision counts until it's 1e25 times weaker than the strongest" {
   expect worn(Belief.flat([]).divide(Belief.normal("x", 1.0, 3e-6)), "x").is_improper()
 
   faint = worn(Belief.flat([]).divide(Belief.normal("x", 1.0, 3e-5)), "x")
@@ -29,7 +31,7 @@ fn linked_by(link: F64) -> Belief {
   worn(worn(saddle.multiply(priors), "x"), "y")
 }
 
-test "and so does a link that's stronger than its precisions allow" {
+test "a link that's stronger than its precisions allow is improper until it's too faint to count" {
   expect linked_by(3e5).is_improper()
   expect linked_by(3e5).forget(["x"]) fails :improper
   expect not linked_by(3e4).is_improper()
@@ -53,11 +55,11 @@ test "a vague prior can be told from a faint link until it's about 1e50 times we
   expect gives_gap(1e50, 0) and not gives_gap(1e56, 0)
 }
 
-test "or about 1e29 times, once stronger evidence in its direction has been divided out" {
+test "after stronger evidence is divided out, a vague prior can only be about 1e29 times weaker" {
   expect gives_gap(1e28, 0, is_worn: true) and not gives_gap(1e30, 0, is_worn: true)
 }
 
-test "and in up to eight directions that are connected" {
+test "vague priors can be told from faint links in up to eight connected directions" {
   expect gives_gap(1e40, 7) and not gives_gap(1e40, 8)
 }
 
@@ -75,7 +77,7 @@ test "rounding error goes with a belief into any product, in either order" {
   expect other.divide(belief).summary().undetermined() == [name]
 }
 
-test "and it's gone once all of the evidence has been divided out" {
+test "rounding error is gone once all of the evidence has been divided out" {
   belief = each(worn(Belief.normal("z", 1.0, 3e-2), "z"), heir(), with_error_written_off())
   expect belief.divide(belief).multiply(Belief.normal("z", 1.0, 1e60)).summary().mean("z") == 1.0
 }

@@ -4,7 +4,7 @@ import gaussian { Belief }
 import random
 import ./helpers { after_removing, gains, gap, gives, has_moments, is_right_or_withheld, pair }
 
-test "case 5: squaring a belief doesn't bring a withheld variable back wrong" {
+test "squaring a belief doesn't bring a withheld variable back wrong" {
   var belief = after_removing(Belief.normal("x", 3.0, 7.0), Belief.normal("x", 1.0, 3e-31))
   exponent = each(1.0, 0.5)
   belief = belief.power(exponent)
@@ -12,7 +12,7 @@ test "case 5: squaring a belief doesn't bring a withheld variable back wrong" {
   expect is_right_or_withheld(belief, [("x", 1.0)], 3.0, 6.36646e-12 / exponent)
 }
 
-test "case 6: two stations merge their beliefs, and divide out what they shared" {
+test "two stations keep their answers as they merge beliefs and divide out what they shared" {
   var belief = pair()
   reading = Belief.normal("x", 3.0, 1.0)
   for round in 1..=1000 {
@@ -26,7 +26,7 @@ test "case 6: two stations merge their beliefs, and divide out what they shared"
   expect has_moments(belief, "x", 2.99975, 0.000499938)
 }
 
-test "case 6: a message is damped toward a target" {
+test "a message that's damped toward a target settles on it" {
   var message = Belief.normal("x", 0.0, 1.0)
   for _ in 0..200 {
     message = message.multiply(pair().divide(message).power(0.5))
@@ -102,20 +102,20 @@ fn Damage.done(self, places: Int) -> Belief {
   }
 }
 
-test "and none makes a damaged belief wrong, or improper" {
+test "no merge makes a damaged belief wrong, or improper" {
   start = each(Damage.all).done(10 + 3 * each(0..22)) catch :lost_to_rounding { return }
   (belief, count) = merged(start, each(Merge.all), each(20, 100, 300))
   expect is_right_or_withheld(belief, [("x", 1.0)], 1.0, 4.0 / count)
 }
 
-test "nor one whose precision has underflowed" {
+test "squaring a belief whose precision has underflowed gives no wrong number" {
   power = F64.from_decimal(3, -each(0..50))
   (belief, count) = merged(pair().power(1e-280).power(power), :square, 300)
   expect is_right_or_withheld(belief, [("x", 1.0)], 1.0, 4.0 / (count * 1e-280 * power))
 }
 
 // The first player of each game meets the other three.
-test "nor does merging cost a league with weights of 1/3 its gaps" {
+test "merging doesn't cost a league with weights of 1/3 its gaps" {
   var rng = random.new(each(0..100)), names: List<Text> = ["a", "b", "c", "d"]
   var league = Belief.relation(gap("a", "b"), 1.0, 1.0)
   for _ in 0..rng.between(2, 5) {

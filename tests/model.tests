@@ -57,13 +57,15 @@ pub fn expect_agreement(twin: Twin) {
 test "any series of calls agrees with exact arithmetic" (seed: u64) { compare_calls(seed, 4) }
 
 // A forgotten slope is rare, so this has enough runs to always meet one.
-test "a fixed set of such series does too" { compare_calls(u64(each(0..600)), 4) }
+test "a fixed set of series of calls agrees with exact arithmetic" {
+  compare_calls(u64(each(0..600)), 4)
+}
 
-test "and so do longer series, with up to ten variables" {
+test "longer series, with up to ten variables, agree with exact arithmetic" {
   compare_calls(u64(each(0..60)), each(7, 10))
 }
 
-test "and series with powers among the calls" {
+test "series with powers among the calls agree with exact arithmetic" {
   compare_calls(u64(each(0..300)), 4, has_powers: true)
 }
 

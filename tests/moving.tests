@@ -118,8 +118,8 @@ fn Motion.model_after(self, twin: Twin) -> Model? {
   if model.step(assignments, @noise.model.present.keys()) { model } else { none }
 }
 
-// Checks each gap and each variable against the matching sum before the step. This is the rule in
-// the ticket's own words, and doesn't use the model's step.
+// Checks each gap and each variable against the matching sum before the step. This is the rule as
+// NOTES.md words it, and doesn't use the model's step.
 fn expect_matching_sums(motion: Motion, twin: Twin, next: Belief) {
   (before, summary) = (motion.model_before(twin), next.summary())
   present = List.filled_by(belief_size, i => i).filter(i => next.has(names[i]))
@@ -251,7 +251,7 @@ test "series of steps among wildly different strengths never give a wrong number
   run_wild_steps(u64(each(0..150)), each(false, true))
 }
 
-test "nor do some that once did" {
+test "series of steps that once gave wrong numbers are right or withheld" {
   run_wild_steps(1357, false)
   run_wild_steps(each(370, 11_386, 20_908, 32_573, 44_689, 63_577), true)
 }

@@ -1,29 +1,28 @@
-// The ticket's cases for a power, and the ways in which one is refused. Case 8 is about a step, and
-// is in stepping.tests.
+// What a power does, and the ways in which one is refused.
 
 import gaussian { Belief }
 import ./helpers { gap, has_moments, improper, is_about, is_right_or_withheld, pair, slope }
 
-test "case 1: a power divides the variance" {
+test "a power divides the variance" {
   belief = Belief.normal("x", 3.0, 2.0)
   expect has_moments(belief.power(0.5), "x", 3.0, 4.0)
   expect has_moments(belief.power(4.0), "x", 3.0, 0.5)
   expect has_moments(belief.power(1.0), "x", 3.0, 2.0)
 }
 
-test "case 1: a power has to be finite" {
+test "a power has to be finite" {
   belief = each(Belief.normal("x", 3.0, 2.0), Belief.flat([]))
   expect belief.power(each(F64.infinity(), -F64.infinity(), 0.0 / 0.0)) fails :not_finite
 }
 
-test "case 2: it divides the covariances too" {
+test "a power divides the covariances" {
   faded = pair().power(0.25)
   expect has_moments(faded, "x", 1.0, 16.0) and has_moments(faded, "y", 2.0, 8.0)
   expect is_about(faded.summary().covariance("x", "y"), 4.0)
   expect has_moments(faded.observe([("y", 4.0)]), "x", 2.0, 14.0)
 }
 
-test "case 3: a power of 0 says nothing, whatever the belief was" {
+test "a power of 0 says nothing, whatever the belief was" {
   y = Belief.normal("y", 1.0, 1e-200)
   belief = each(pair(), slope([("x", 1.0)]).multiply(y), improper("x").multiply(y))
   blank = belief.power(each(0.0, -0.0))
@@ -35,7 +34,7 @@ test "case 3: a power of 0 says nothing, whatever the belief was" {
   expect has_moments(blank.multiply(Belief.normal("y", 5.0, 1e200)), "y", 5.0, 1e200)
 }
 
-test "case 4: a league needs no prior" {
+test "a league needs no prior to be faded" {
   lead = gap("ann", "bob")
   faded = Belief.relation(lead, 4.0, 9.0).power(0.9)
   summary = faded.summary()
@@ -46,12 +45,12 @@ test "case 4: a league needs no prior" {
   expect is_about(later.mean_of(lead), 2.5) and is_about(later.variance_of(lead), 5.0)
 }
 
-test "case 5: a message is damped" {
+test "two powers that add up to 1 damp a message" {
   (earlier, later) = (Belief.normal("x", 0.0, 1.0), Belief.normal("x", 6.0, 0.5))
   expect has_moments(earlier.power(0.75).multiply(later.power(0.25)), "x", 2.4, 0.8)
 }
 
-test "case 6: a belief fades at every round of a long run" {
+test "a belief that fades at every round settles where it should" {
   var belief = Belief.flat(["x"])
   for reading in [10.0, 20.0, 30.0] {
     belief = belief.power(0.5).multiply(Belief.normal("x", reading, 1.0))
@@ -63,7 +62,7 @@ test "case 6: a belief fades at every round of a long run" {
   expect has_moments(belief, "x", 7.0, 0.5)
 }
 
-test "case 7: an improper belief stays improper" {
+test "an improper belief stays improper when it's faded" {
   faded = improper("x").power(0.5)
   expect faded.is_improper()
   expect has_moments(faded.multiply(Belief.normal("x", 3.0, 1.0)), "x", 4.0, 1.33333)
@@ -97,7 +96,7 @@ test "a power that overflows is refused" {
   expect Belief.normal("x", 1e300, 1.0).power(1e10) fails :out_of_range
 }
 
-test "and so is one that overflows evidence which was divided out" {
+test "a power is refused if it overflows evidence that was divided out" {
   strong = Belief.normal("x", 0.0, 1e-300)
   expect Belief.normal("x", 0.0, 1e-290)
     .multiply(strong)
@@ -120,13 +119,13 @@ test "a power doesn't pass off a precision that has underflowed as a good one" {
   if places < 20 { expect has_moments(back, "x", 3.0, 1.0) }
 }
 
-test "nor a mean that has" {
+test "a power doesn't pass off a mean that has underflowed as a good one" {
   mean = F64.from_decimal(3, -each(20..50))
   back = Belief.normal("x", mean, 1.0).power(1e-285).power(1e285).power(1e200)
   expect is_right_or_withheld(back, [("x", 1.0)], mean, 1e-200, :lost_mean)
 }
 
-test "and a power that has underflowed itself never gives a wrong number" {
+test "a power that has underflowed itself never gives a wrong number" {
   places = each(290..324)
   faded = Belief.normal("x", 3.0, 1e-300).power(F64.from_decimal(5, -places))
   variance = F64.from_decimal(2, places - 301)

@@ -183,9 +183,11 @@ test "evidence of wildly different strengths gives the right answers, unless it'
   run_series(u64(each(0..600)), 4)
 }
 
-test "and so it does with more variables" { run_series(u64(each(0..20)), 7) }
+test "wildly different strengths give sound answers among seven variables" {
+  run_series(u64(each(0..20)), 7)
+}
 
-test "and so it does with powers from 1e-30 to 1e20 among the calls" {
+test "wildly different strengths give sound answers under powers from 1e-30 to 1e20" {
   run_series(u64(each(0..400)), 4, has_powers: true)
 }
 
@@ -212,7 +214,9 @@ fn run_simple_series(seed: u64) {
   }
 }
 
-test "and so it does in simpler series" { run_simple_series(u64(each(0..1000))) }
+test "series that only pool, divide back and forget give sound answers" {
+  run_simple_series(u64(each(0..1000)))
+}
 
 // These series have coefficients up to 1e18 apart, and divide a belief by its own marginals.
 fn run_lopsided_series(seed: u64) {
@@ -241,12 +245,18 @@ fn run_lopsided_series(seed: u64) {
   }
 }
 
-test "and with lopsided coefficients, and divisions by a marginal" {
+test "lopsided coefficients and divisions by a marginal give sound answers" {
   run_lopsided_series(u64(each(0..1000)))
 }
 
-test "series that once gave wrong numbers" { run_simple_series(each(5218, 17_567, 33_564)) }
+test "simple series that once gave wrong numbers are sound" {
+  run_simple_series(each(5218, 17_567, 33_564))
+}
 
-test "and some that did after a division" { run_series(each(2_024_897, 2_010_236), 4) }
+test "series that once gave wrong numbers after a division are sound" {
+  run_series(each(2_024_897, 2_010_236), 4)
+}
 
-test "and one in which forgetting lost the improper flag" { run_series(3_020_780, 4) }
+test "a series in which forgetting once lost the improper flag keeps it" {
+  run_series(3_020_780, 4)
+}

@@ -1,4 +1,4 @@
-// The ticket's cases for a step, and the ways in which one is refused.
+// What a step does, and the ways in which one is refused.
 
 import gaussian { Belief, Update }
 import random
@@ -13,7 +13,7 @@ fn cart() -> Belief {
   Belief.normal("x", 0.0, 4.0).multiply(Belief.normal("v", 1.0, 1.0))
 }
 
-test "case 1: one push moves both the position and the speed" {
+test "one push moves both the position and the speed" {
   next = pushed(cart())
   expect next.variables() == ["v", "x"]
   expect has_moments(next, "x", 1.0, 6.0) and has_moments(next, "v", 1.0, 5.0)
@@ -23,7 +23,7 @@ test "case 1: one push moves both the position and the speed" {
   expect has_moments(seen, "x", 2.5, 1.5) and has_moments(seen, "v", 1.75, 3.875)
 }
 
-test "case 1: and it does so 100,000 times" {
+test "a cart that's pushed and read 100,000 times settles where it should" {
   set_time_limit(120s)
   var belief = cart()
   reading = Belief.normal("x", 3.0, 2.0)
@@ -32,7 +32,7 @@ test "case 1: and it does so 100,000 times" {
   expect is_about(belief.summary().variance("v"), 3.16018)
 }
 
-test "case 2: all updates read the old values" {
+test "all updates read the old values" {
   var updates: List<Update> = [
     Update { name: "c", terms: [("k", 1.0)] },
     Update { name: "k", terms: [("c", 1.8)], constant: 32.0 },
@@ -44,7 +44,7 @@ test "case 2: all updates read the old values" {
   expect has_moments(next, "c", 1.0, 9.0) and has_moments(next, "k", 68.0, 12.96)
 }
 
-test "case 3: a sum that was determined carries forward" {
+test "a sum that was determined carries forward" {
   belief = Belief.normal("x", 1.0, 1.0).multiply(Belief.flat(["v"]))
   next = belief.step([Update { name: "x", terms: [("x", 1.0), ("v", 2.0)] }], no_noise())
   summary = next.summary()
@@ -54,7 +54,7 @@ test "case 3: a sum that was determined carries forward" {
   expect has_moments(next.multiply(Belief.normal("x", 7.0, 1.0)), "v", 3.0, 0.5)
 }
 
-test "case 4: a gap drifts, and a variable that's replaced by noise becomes determined" {
+test "a gap drifts, and a variable that's replaced by noise becomes determined" {
   noise = Belief.normal("u", 0.0, 1.0).multiply(Belief.normal("w", 0.0, 1.0))
   game = Belief.relation(gap("ann", "bob"), 4.0, 9.0)
   next = game.step([gains("ann", "u"), gains("bob", "w")], noise)
@@ -69,14 +69,14 @@ test "case 4: a gap drifts, and a variable that's replaced by noise becomes dete
   expect replaced.summary().undetermined() == ["ann"]
 }
 
-test "case 4: flat noise is a jump of unknown size" {
+test "flat noise is a jump of unknown size" {
   belief = Belief.relation(gap("ann", "bob"), 4.0, 9.0).multiply(Belief.normal("bob", 100.0, 16.0))
   next = belief.step([gains("bob", "jump")], Belief.flat(["jump"]))
   expect next.summary().undetermined() == ["bob"]
   expect has_moments(next, "ann", 104.0, 25.0)
 }
 
-test "case 5: a new variable can keep an old value, but can't be a copy or a constant" {
+test "a new variable can keep an old value, but can't be a copy or a constant" {
   (belief, noise) = (Belief.normal("x", 0.0, 1.0), Belief.normal("w", 0.0, 1.0))
   last = Update { name: "last", terms: [("x", 1.0)] }
   seen = belief.step([last, gains("x", "w")], noise).multiply(Belief.normal("x", 3.0, 1.0))
@@ -89,7 +89,7 @@ test "case 5: a new variable can keep an old value, but can't be a copy or a con
   expect belief.step([five], noise) fails :constant_sum("x")
 }
 
-test "case 6: tiny noise and a tiny coefficient withhold nothing" {
+test "a step with noise of 1e-40 or a coefficient of 1e-30 withholds nothing" {
   next = Belief.normal("x", 2.0, 9.0).step([gains("x", "w")], Belief.normal("w", 0.0, 1e-40))
   expect has_moments(next, "x", 2.0, 9.0)
   seen = next.multiply(Belief.normal("x", 4.0, 9.0))
@@ -99,7 +99,7 @@ test "case 6: tiny noise and a tiny coefficient withhold nothing" {
   expect has_moments(seen.step([faded], Belief.normal("w", 5.0, 2.0)), "x", 5.0, 2.0)
 }
 
-test "case 7: a step never makes an improper belief proper" {
+test "a step never makes an improper belief proper" {
   expect improper("x").step([gains("x", "w")], Belief.normal("w", 0.0, 4.0)) fails :improper
   expect improper("x").step([gains("x", "w")], Belief.normal("w", 0.0, 1.0)).is_improper()
 
@@ -107,7 +107,7 @@ test "case 7: a step never makes an improper belief proper" {
   expect improper("x").step([replaced], Belief.normal("w", 0.0, 1.0)) fails :improper
 }
 
-test "nor does it hide improper noise, even if that feeds no update" {
+test "a step doesn't hide improper noise, even if that feeds no update" {
   expect Belief.normal("x", 0.0, 4.0).step([gains("x", "w")], improper("w")) fails :improper
   expect Belief.normal("x", 0.0, 4.0).step([], improper("w")) fails :improper
 }
@@ -150,7 +150,7 @@ test "updates that would make a sum a constant but for the caller's rounding are
   expect belief.step([third, noisy, kept], noise) fails :constant_sum(_)
 }
 
-test "so is an update that's been calculated as a mix of the others, in any units" {
+test "an update that's been calculated as a mix of the others is refused, in any units" {
   var rng = random.new(each(0..300))
   names = List.filled_by(rng.between(2, 6), i => "x{i}")
   units = names.map(_ => 10.0.powi(rng.between(-20, 20)))
@@ -176,7 +176,7 @@ test "so is an update that's been calculated as a mix of the others, in any unit
 
 // The result's own evidence is 1e15 apart in strength, and the cancellation costs eight digits
 // more.
-test "updates that are only close to that are made, and any closer are right or withheld" {
+test "updates that are 1e-8 from making a constant are made, and any closer are right or withheld" {
   excess = each(1e-7, 1e-9, 1e-11) / 3.0
   sum = Update { name: "x", terms: [("x", 1.0), ("v", 1.0)] }
   near = Update { name: "v", terms: [("x", 1.0), ("v", 1.0 + excess)] }

@@ -59,7 +59,7 @@ test "a large mean that's passed through a sharp relation can swamp a small one"
   expect summary.mean("x") is some(x) and x.is_near(5.6e18, 1e-9 * x)
 }
 
-test "and so it can when the sharp relation's own value is zero" {
+test "a large mean can swamp a small one through a sharp relation whose own value is zero" {
   copied = Belief.normal("x", 1.7e15, 3.0).with_relation([("y", 1.1), ("x", -1.1)], 0.0, 7e-21)
   rest = copied.forget(["x"]).with_relation(gap("z", "y"), 0.3 - 1.7e15, 1.0)
   expect rest.summary().mean("z") fails :lost_to_rounding
@@ -91,7 +91,7 @@ test "a huge mean can swamp another through a link that was mostly divided out" 
   expect rest.summary().mean("y") fails :lost_to_rounding
 }
 
-test "and through a link that cancelled, though the huge mean is the last to be solved for" {
+test "a huge mean that's solved for last can swamp another through a link that cancelled" {
   sharp = Belief.relation([("c", -1.0), ("d", 0.1), ("a", 1.1)], 1.9, 3e-15)
   far = Belief.relation([("b", 0.1), ("d", 1.0)], 0.3, 1.3e7)
     .with_relation([("d", -1.0), ("b", 1.1)], 1e25, 3e4)
@@ -110,21 +110,21 @@ test "faint evidence that's far off gives no mean to what it's linked to" {
   expect belief.summary().mean_of(gap("y", "x")) == 0.3
 }
 
-test "nor does faint evidence whose pull is hidden under a huge value" {
+test "faint evidence whose pull is hidden under a huge value withholds a linked mean" {
   sharp = Belief.relation([("x", 0.3), ("z", 0.3), ("y", 1.0)], -1.2e35, 1e-20)
   weak = Belief.normal("y", 1.9e31, 7e16).multiply(Belief.normal("z", -0.4, 6e7))
   belief = sharp.multiply(weak).multiply(Belief.normal("x", -1.5, 7e-18))
   expect belief.summary().mean("x") is none
 }
 
-test "nor does faint evidence whose pull is only small next to a sharp relation's" {
+test "faint evidence whose pull is only small next to a sharp relation's withholds a linked mean" {
   // Since a and b are otherwise unknown, the two relations say nothing about c.
   sharp = Belief.relation([("c", 0.3), ("a", 0.1), ("b", 1.1)], 0.6, 3e-18)
   far = Belief.relation([("a", 1.1), ("b", 1.0)], 8e17, 1.3e14)
   expect Belief.normal("c", 1.1, 0.1).multiply(sharp).multiply(far).summary().mean("c") is none
 }
 
-test "but faint evidence with an ordinary value is harmless" {
+test "faint evidence with an ordinary value is harmless" {
   pair = Belief.normal("x", 5.0, 1e60).with_relation(gap("x", "y"), 0.0, 1.0)
   summary = pair.with_relation([("x", 1.0), ("y", -1.0 - 2e-14), ("w", 1.0)], 0.0, 1e12).summary()
   expect summary.mean("w") is some(w) and w.abs() < 1e-12

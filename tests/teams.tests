@@ -77,23 +77,23 @@ fn five_games() -> Belief {
   ])
 }
 
-test "case 2: a gap is the same however the other players are dropped" {
+test "a gap is the same however the other players are dropped" {
   expect gives(five_games(), gap("a", "b"), -6.44444, 1.66667)
   rest = keeping(five_games(), players("ab"), each(Dropping.all))
   expect gives(rest, gap("a", "b"), -6.44444, 1.66667)
 }
 
-test "case 2: a league over its own marginal isn't improper" {
+test "a league over its own marginal isn't improper" {
   expect not five_games().divide(five_games().marginal(["a", "b"])).is_improper()
 }
 
-test "case 3: the games still count once more evidence comes" {
+test "the games of players who were dropped still count once more evidence comes" {
   games = league([game("abd", "f", 6.0), game("ae", "bcd", 4.0), game("abd", "cef", 4.0)])
   rest = keeping(games, players("acd"), each(Dropping.all))
   expect gives(rated(rest, players("acd")), gap("c", "a"), 4.77273, 1.43182)
 }
 
-test "case 3: and dropping players succeeds" {
+test "dropping players from a league that mixes team sizes succeeds" {
   games = league([
     game("def", "abc", 6.0),
     game("cde", "f", 9.0),
@@ -158,7 +158,7 @@ test "dropping players changes no gap, now or after more evidence" {
 }
 
 // In both games, f's weight is exactly twice b's, even as a float.
-test "nor does dropping two whose rounded weights are in the same ratio" {
+test "dropping two players whose rounded weights are in the same ratio changes no gap" {
   first: List<(Text, F64)> = [("a", 9.0 / 21.0), ("b", 4.0 / 21.0), ("f", 8.0 / 21.0), ("c", -1.0)]
   second: List<(Text, F64)> = [("c", 0.2), ("b", 4.0 / 15.0), ("f", 8.0 / 15.0), ("a", -1.0)]
   games = Belief.relation(first, 1.0, 1.0).with_relation(second, 8.0, 1.0)

@@ -162,14 +162,14 @@ test "whatever the prior and the decay, a total that's given is right" {
   _ = count_right_totals(Decay { weights, prior })
 }
 
-test "and it's always given if the prior is strong enough to count" {
+test "a decaying total is always given if the prior is strong enough to count" {
   var rng = random.new(each(0..20))
   weights = any_weights(edit rng)
   prior = F64.from_decimal(1, rng.between(0, 22))
   expect count_right_totals(Decay { weights, prior }) == 100
 }
 
-test "by steps too, a total that's given is right, and it's given at least as often" {
+test "by steps, a decaying total is right, and is given at least as often as by relations" {
   var rng = random.new(each(0..40))
   weights = any_weights(edit rng)
   prior = F64.from_decimal(1, rng.between(0, 45))
