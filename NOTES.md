@@ -13,6 +13,8 @@
 10. Fading a belief keeps its means where they were, and divides its variances and covariances by the power, unless that leaves its evidence too faint to count.
 
 ## Other rules
+These add to README.md, and to the limits that it refers to in LIMITS.md.
+- A league with weights of 1/3 keeps its answers under a prior that's too vague to count, though that means ignoring the link in rule 4.
 - Terms with the same name add up, and the call fails with `:lost_to_rounding` if they cancel to less than 1e-27 of the largest without reaching zero. A variable whose coefficient is zero is still one of the belief's.
 - `flat`, `forget` and `marginal` accept a name twice. `observe` does if the two values are equal, and `joint` doesn't.
 - A variance has to be positive and finite. A covariance matrix has to be positive definite, and symmetric to within 1e-6 in its correlations. `joint` takes it for singular if it has a variance below 1e-290, or if its correlations are within about 1e-25 of singular.

@@ -86,7 +86,8 @@ fn any_league(edit rng: random.Rng, most_sharp_digits: Int) -> Belief {
   league.with_relation(gap("c", "d"), 0.0, F64.from_decimal(1, -rng.between(0, most_sharp_digits)))
 }
 
-// README.md gives the limit for a link that's beside a gap which cancels.
+// Beside this gap, a link is only ignored below about 1e-24. Beside most, that begins far sooner,
+// as README.md warns.
 test "a link of 1e-14 to 1e-60 to a league with no level says nothing, even after forgetting" {
   var rng = random.new(each(0..1000))
   is_beside_gap = rng.chance(0.3)

@@ -204,7 +204,7 @@ test "tiny noise and tiny coefficients withhold nothing" {
     return
   }
 
-  // README.md gives this limit, on updates that only a tiny term keeps from making a constant.
+  // LIMITS.md gives this limit, on updates that only a tiny term keeps from making a constant.
   twin.belief = motion.belief_after(twin) catch :lost_to_rounding {
     for edit change in motion.changes { change.parts.retain(part => part.exponent > -25) }
     expect not model.is_clear(model.present.keys()) or motion.model_after(twin) is none

@@ -53,7 +53,7 @@ fn reckon(seed: u64, prior: F64?) -> Reckoning {
   found
 }
 
-// README.md gives the limit, for readings with a variance of 1.
+// LIMITS.md gives the limit, for readings with a variance of 1.
 test "a prior that's too vague to count gives the same answers as none, or fewer past a limit" {
   (seed, prior) = (u64(each(0..40)), each(1e30, 1e40, 1e100))
   (flat, vague) = (reckon(seed, none), reckon(seed, prior))

@@ -1,4 +1,4 @@
-// The ways around the limits that README.md warns of.
+// The ways around the limits that README.md and LIMITS.md warn of.
 
 import gaussian { Belief, Update }
 import ./helpers { gap, gives, has_moments, no_noise }
