@@ -20,6 +20,7 @@ pub fn Belief.joint(names: [Str], means: [F64], covariances: [List<F64>]) -> Bel
 
   var distinct = Set<Text>()
   for at, name in names {
+    // This is why the result has just the variables that were named.
     invariant every other: Text { distinct.has(other) == names[..at].has(other) }
 
     if not distinct.add(name) { fail Problem.repeated_variable(name) }
