@@ -101,7 +101,7 @@ fn raise_couplings(edit couplings: List<F64>, at: Size, earlier: [Conditional]) 
 }
 
 // What a link to a faint direction is, or a load on it. Each F64 is the most that it can be.
-pub type Verdict =
+type Verdict =
   | ignored        // The caller's rounding left it, so the relations count as parallel.
   | doubtful(F64)  // It's what's left of a cancellation, and may hide a real one.
   | real(F64)
